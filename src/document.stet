@@ -1,0 +1,199 @@
+// Reads the text and the comments of a flat OpenDocument file.
+import ./flat_xml { Element, Node }
+
+// What a reviewer wrote. The wording has a line feed between its paragraphs, and `links` has the
+// addresses behind any of its words.
+pub data Remark { author: Text = "", date: Text = "", wording: Text = "", links: List<Text> = [] }
+
+// A remark on the bytes from `start` to `end` of a story's text.
+pub data Comment { remark: Remark, story: Size, start: Size, end: Size }
+
+// Text that reads on by itself: the body, a footnote or a text box. Keeping these apart stops a
+// footnote from interrupting its sentence.
+pub data Story {
+  text: Text = "",               // Each paragraph ends in a line feed.
+  takes_comments: Bool = false,  // This is false for deleted text, page headers and drawings.
+}
+
+pub data Document { stories: List<Story>, comments: List<Comment> }
+
+pub data NotTextDocument {}
+
+type Role =
+  | paragraph
+  | chapter_text  // It starts a story that can take comments.
+  | aside         // It interrupts a paragraph, and may hold chapter text.
+  | hidden        // Nothing inside it is chapter text.
+  | other
+
+fn role_of(name: Str) -> Role {
+  match name {
+    "text:p" | "text:h" => :paragraph
+    "office:text" | "text:note-body" | "draw:text-box" => :chapter_text
+    "office:annotation" | "text:deletion" | "office:change-info" => :hidden
+    "office:master-styles" | "draw:object" => :hidden
+    "text:note" | "text:number" | "text:ruby-text" | "text:script" => :aside
+    else => if name.starts_with("draw:") or name.starts_with("dr3d:") { :aside } else { :other }
+  }
+}
+
+// What holds inside an element that's still open.
+data Scope {
+  story: Size = 0,
+  role: Role = :other,
+  is_in_paragraph: Bool = false,
+  is_hidden: Bool = false,
+  comment: Size? = none,  // The comment whose wording this is.
+}
+
+type Reader {
+  stories: List<Story> = [Story {}],
+  comments: List<Comment> = [],
+  scopes: List<Scope> = [Scope {}],
+  unended: Map<Text, Size> = Map(),   // The comments whose range may still end, by their names.
+  keeps_space: List<Bool> = [false],  // For each story, whether whitespace would now be shown.
+}
+
+pub fn read(nodes: [Node]) -> Document {
+  if not is_text_document(nodes) { fail NotTextDocument {} }
+  read_part(nodes)
+}
+
+fn is_text_document(nodes: [Node]) -> Bool {
+  nodes.first() is some(:open(root))
+    and root.name == "office:document"
+    and nodes.any(node => node is :open(opened) and opened.name == "office:text")
+}
+
+fn read_part(nodes: [Node]) -> Document {
+  var reader = Reader {}
+  for at, node in nodes {
+    match node {
+      :open(element) => reader.open(element, nodes, at)
+      :close => reader.close()
+      :text(text) => reader.add_text(text)
+      :verbatim(_) => {}
+    }
+  }
+
+  Document { stories: reader.stories, comments: reader.comments }
+}
+
+fn Reader.scope(self) -> Scope { @scopes[@scopes.size - 1] }
+
+fn Reader.open(edit self, element: Element, nodes: [Node], at: Size) {
+  outer = @scope()
+  var scope = Scope { ..outer, role: role_of(element.name) }
+  if scope.role is :paragraph {
+    scope.is_in_paragraph = true
+  } else if scope.role is not :other {
+    scope.is_in_paragraph = false
+    scope.is_hidden = outer.is_hidden or scope.role is :hidden
+
+    // All the text in a comment is part of its wording.
+    if outer.comment is none or element.name == "office:annotation" {
+      scope.story = @stories.size
+      @stories.push(Story { takes_comments: scope.role is :chapter_text and not scope.is_hidden })
+      @keeps_space.push(false)
+    }
+  }
+
+  match element.name {
+    "office:annotation" => scope.comment = @start_comment(element)
+    "office:annotation-end" => @end_comment(element)
+    "text:s" => @add_whitespace(" ".repeat(space_count(element)))
+    "text:tab" => @add_whitespace("\t")
+    "text:line-break" => @add_whitespace("\n")
+    else => if outer.comment is some(index) {
+      @comments[index].remark.read_detail(element, nodes, at)
+    }
+  }
+
+  @scopes.push(scope)
+}
+
+fn Reader.close(edit self) {
+  scope = @scopes.pop() else panic("only an open element is closed")
+  if scope.role is :paragraph {
+    @stories[scope.story].text.add("\n")
+    @keeps_space[scope.story] = false
+  }
+
+  if scope.comment is some(index) and @scope().comment != index {
+    @comments[index].remark.wording = @stories[scope.story].text.trim_suffix("\n")
+  }
+}
+
+// A few bytes of XML can ask for any number of spaces, and LibreOffice can't hold more than this.
+const max_spaces = 65_535
+
+fn space_count(element: Element) -> Size {
+  count = (element.get("text:c") else "1").trim().to_int() else fail NotTextDocument {}
+  if not (0 <= count <= max_spaces) { fail NotTextDocument {} }
+  count
+}
+
+// OpenDocument shows a run of whitespace as one space, and none at the start of a paragraph.
+fn Reader.add_text(edit self, text: Str) {
+  scope = @scope()
+  if not scope.is_in_paragraph { return }
+  edit story = @stories[scope.story]
+  edit keeps_space = @keeps_space[scope.story]
+  var at = 0
+  while at < text.size {
+    end = at + (text[at..].find_in(whitespace) else text.size - at)
+    story.text.add(text[at..end])
+    keeps_space = keeps_space or end > at
+    if end < text.size and keeps_space {
+      story.text.add(" ")
+      keeps_space = false
+    }
+
+    at = text.skip(end, whitespace)
+  }
+}
+
+const whitespace = ascii_set(" \t\r\n")
+
+fn Reader.add_whitespace(edit self, text: Str) {
+  scope = @scope()
+  if not scope.is_in_paragraph { return }
+  @stories[scope.story].text.add(text)
+  @keeps_space[scope.story] = true
+}
+
+// A comment is on a point until the end of its range is found.
+fn Reader.start_comment(edit self, element: Element) -> Size {
+  story = @scope().story
+  here = @stories[story].text.size
+  index = @comments.size
+  @comments.push(Comment { remark: Remark {}, story, start: here, end: here })
+  if element.get("office:name") is some(name) { @unended[name] = index }
+  index
+}
+
+fn Reader.end_comment(edit self, element: Element) {
+  name = element.get("office:name") else return
+  index = @unended.swap_remove(name) else return
+  story = @scope().story
+  if @comments[index].story == story { @comments[index].end = @stories[story].text.size }
+}
+
+fn Remark.read_detail(edit self, element: Element, nodes: [Node], at: Size) {
+  match element.name {
+    "dc:creator" => @author = value_at(nodes, at)
+    "dc:date" => @date = value_at(nodes, at)
+    "text:a" => if element.get("xlink:href") is some(address) { _ = @links.push_unique(address) }
+    else => {}
+  }
+}
+
+// Returns the text in the element at `opened`, on one line.
+pub fn value_at(nodes: [Node], opened: Size) -> Text {
+  var value = ""
+  for node in nodes[opened..flat_xml.closing(nodes, opened)] {
+    if node is :text(text) { value.add(text) }
+  }
+
+  value.words().list().join(" ")
+}
