@@ -1,0 +1,133 @@
+// One draft's words, indexed so that a passage can be looked for without reading them all.
+import ./align { Pattern }
+import ./document { Story }
+import ./words { Word }
+
+// How many words on each side of a passage are its surroundings.
+const context_words = 12
+
+// The words from `start` to `end` of a story.
+pub data Span { story: Size, start: Size, end: Size }
+
+pub fn Span.size(self) -> Int { @end - @start }
+
+pub fn Span.overlaps(self, other: Span) -> Bool {
+  @story == other.story and @start < other.end and other.start < @end
+}
+
+// A place that a passage may have gone to. `kept` counts the passage's own words that are there.
+pub data Match { span: Span, score: Int, kept: Size }
+
+// Three words in a row. A passage is only looked for where it shares a triple with the text.
+data Triple { hash: Int, story: Size, at: Size }
+
+pub type Chapter {
+  pub readonly stories: List<Story>,
+  pub readonly words: List<List<Word>>,  // Each story's words.
+  triples: List<Triple>,                 // Those of the stories that take comments, by hash.
+}
+
+pub fn Chapter.new(take stories: List<Story>) -> Chapter {
+  all_words = stories.map(story => words.split(story.text))
+  var triples = List<Triple>()
+  for story, its_words in all_words {
+    if not stories[story].takes_comments { continue }
+    for at, hash in triple_hashes(keys_of(its_words)) { triples.push(Triple { hash, story, at }) }
+  }
+
+  triples.sort_by_int(triple => triple.hash)
+  Chapter { stories, words: all_words, triples }
+}
+
+fn keys_of(run: [Word]) -> List<u64> { run.map(word => word.key) }
+
+fn triple_hashes(keys: [u64]) -> List<Int> {
+  var hashes = List<Int>()
+  for at in 2..keys.size {
+    hashes.push(Int(((keys[at - 2] *% 31 +% keys[at - 1]) *% 31 +% keys[at]) >> 32))
+  }
+
+  hashes
+}
+
+pub fn Chapter.pattern(self, span: Span) -> Pattern {
+  story = @words[span.story]
+  Pattern {
+    before: keys_of(story[..span.start].last_items(context_words)),
+    passage: keys_of(story[span.start..span.end]),
+    after: keys_of(story[span.end..].first_items(context_words)),
+  }
+}
+
+// Returns the places that resemble the pattern. Many of them overlap.
+pub fn Chapter.search(self, pattern: Pattern) -> List<Match> {
+  var areas = List<Span>()
+  for offset, hash in triple_hashes(pattern.before + pattern.passage + pattern.after) {
+    for triple in @triples[@triples.partition_point(it => it.hash < hash)..] {
+      if triple.hash != hash { break }
+      areas.push(@area(pattern, triple.story, triple.at - offset))
+    }
+  }
+
+  merged(areas).flat_map(area => @matches_in(area, pattern))
+}
+
+// Returns the pattern's best score at the span, even in a story that `search` leaves out.
+pub fn Chapter.score_at(self, pattern: Pattern, span: Span) -> Int {
+  var best = 0
+  for found in @matches_in(@area(pattern, span.story, span.start - pattern.before.size), pattern) {
+    if found.span.overlaps(span) { best = max(best, found.score) }
+  }
+
+  best
+}
+
+// Returns the words that the pattern would cover if it began at `start`, with room for edits.
+fn Chapter.area(self, pattern: Pattern, story: Size, start: Int) -> Span {
+  room = context_words + pattern.passage.size
+  Span {
+    story,
+    start: max(start - room, 0),
+    end: min(start + pattern.size() + room, @words[story].size),
+  }
+}
+
+fn merged(take areas: List<Span>) -> List<Span> {
+  areas.sort_by(area => (area.story, area.start))
+  var joined = List<Span>()
+  for area in areas {
+    if edit joined.last() is some(last) and last.overlaps(area) {
+      last.end = max(last.end, area.end)
+    } else {
+      joined.push(area)
+    }
+  }
+
+  joined
+}
+
+fn Chapter.matches_in(self, area: Span, pattern: Pattern) -> List<Match> {
+  keys = keys_of(@words[area.story][area.start..area.end])
+  align.alignments(pattern, keys).filter(it => it.score > 0).map(it => Match {
+    span: Span { story: area.story, start: area.start + it.start, end: area.start + it.end },
+    score: it.score,
+    kept: it.kept,
+  })
+}
+
+// Returns the keys of the whole sentences that the span is in, or none if it's in something else,
+// such as a heading or a table's cell.
+pub fn Chapter.sentences(self, span: Span) -> List<u64>? {
+  story = @words[span.story]
+  previous = story[..span.start].find_last_where(word => word.ends_sentence or word.ends_line)
+  start = previous.map(at => at + 1) else 0
+  end = span.end
+    + (try story[span.end - 1..].find_where(word => word.ends_sentence or word.ends_line))
+  if story[end - 1].ends_sentence { keys_of(story[start..end]) } else { none }
+}
+
+// Returns the span's text.
+pub fn Chapter.quote(self, span: Span) -> Str {
+  story = @words[span.story]
+  @stories[span.story].text[story[span.start].start..story[span.end - 1].end]
+}
