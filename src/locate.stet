@@ -1,0 +1,133 @@
+// Decides where a passage of a reviewer's copy is in the current draft.
+import ./align { Pattern, word_score }
+import ./chapter { Chapter, Match, Span }
+
+pub type Place =
+  | found(Span)
+  | tied(List<Span>)  // These are about equally good, so an editor has to choose.
+  | gone
+
+// Fewer words than this could agree by chance, as "it is very likely that" does.
+const convincing_words = 6
+
+// An editor is shown at most this many locations.
+pub const max_contenders = 5
+
+// A passage in a reviewer's copy, and the draft to find it in.
+data Search { source: read Chapter, passage: Span, pattern: Pattern, draft: read Chapter }
+
+pub fn locate(source: Chapter, passage: Span, draft: Chapter) -> Place {
+  search = Search { source, passage, pattern: source.pattern(passage), draft }
+  place = choose(search.contenders(), search.pattern.perfect_score())
+  if place is :found(span) and not search.leads_back(span) { :gone } else { place }
+}
+
+// The worse the best match is, the further ahead it has to be, since more of its lead is chance.
+fn is_clear_lead(best: Int, other: Int, perfect: Int) -> Bool {
+  best > other and 3 * (best - other) > perfect - best
+}
+
+// `contenders` are different places, with the best one first.
+fn choose(contenders: [Match], perfect: Int) -> Place {
+  require every other in contenders { other.score <= contenders[0].score }
+
+  // A passage is only given a location that's better than every other.
+  claim if result is :found(span) {
+    span == contenders[0].span
+      and every at in 1..contenders.size { contenders[at].score < contenders[0].score }
+  }
+
+  // Equally good locations are all shown to the editor.
+  claim every at in 1..contenders.size {
+    if contenders[at].score == contenders[0].score {
+      result is :tied(spans) and spans.has(contenders[0].span) and spans.has(contenders[at].span)
+    }
+  }
+
+  // Nothing is given up on needlessly.
+  claim (result is :gone) == contenders.is_empty()
+  claim if contenders.size == 1 { result is :found(_) }
+
+  best = contenders.first() else return :gone
+  rivals = contenders[1..].filter(other => not is_clear_lead(best.score, other.score, perfect))
+  if rivals.is_empty() { :found(best.span) } else { :tied([best.span] + rivals.map(it => it.span)) }
+}
+
+// Returns the best places that could be the passage, in order. No two of them overlap.
+fn Search.contenders(self) -> List<Match> {
+  var matches = @draft.search(@pattern)
+  is_cut_out = matches.any(it => @is_gap(it))
+  matches.retain(it => @is_recognizable(it))
+  matches.sort_by(it => (-it.score, it.span.size()))
+
+  var tried = List<Span>(), contenders = List<Match>()
+  for found in matches {
+    if contenders.first() is some(best) {
+      if is_clear_lead(best.score, found.score, @pattern.perfect_score()) { break }
+    }
+
+    if tried.any(span => span.overlaps(found.span)) { continue }
+    tried.push(found.span)
+    if @is_convincing(found, is_cut_out) and not @belongs_elsewhere(found.span) {
+      contenders.push(found)
+      if contenders.size == max_contenders { break }
+    }
+  }
+
+  contenders
+}
+
+// Most of the passage's words have to be there. Half will do if the rest were replaced, as when
+// "medium confidence" becomes "high confidence".
+fn Search.is_recognizable(self, found: Match) -> Bool {
+  size = @passage.size()
+  2 * found.kept > size or (2 * found.kept == size and found.span.size() >= size)
+}
+
+// Returns true if the passage's surroundings are there, and nothing between them resembles it.
+fn Search.is_gap(self, found: Match) -> Bool {
+  surroundings = word_score * (@pattern.before.size + @pattern.after.size)
+  found.kept == 0 and 4 * (found.score + @passage.size()) >= 3 * surroundings
+}
+
+fn Search.is_convincing(self, found: Match, is_cut_out: Bool) -> Bool {
+  perfect = @pattern.perfect_score()
+  if found.score == perfect or @is_same_sentence(found.span) { return true }
+
+  // A few words that were cut from their sentence haven't moved, even if they're used elsewhere.
+  if is_cut_out and found.kept < convincing_words and 4 * found.score < 3 * perfect { return false }
+  found.score >= word_score * convincing_words
+}
+
+fn Search.is_same_sentence(self, span: Span) -> Bool {
+  @source.sentences(@passage) is some(keys) and keys.size >= 3 and @draft.sentences(span) == keys
+}
+
+// How well a place in the draft matches the reviewer's copy, at the passage and at its best rival.
+data Ancestry { own: Int, rival: Int, perfect: Int }
+
+fn Search.ancestry(self, span: Span) -> Ancestry {
+  pattern = @draft.pattern(span)
+  var rival = 0
+  for found in @source.search(pattern) {
+    if 2 * found.kept >= span.size() and not found.span.overlaps(@passage) {
+      rival = max(rival, found.score)
+    }
+  }
+
+  Ancestry { own: @source.score_at(pattern, @passage), rival, perfect: pattern.perfect_score() }
+}
+
+// A chapter repeats its findings in its summary. If the body's sentence is deleted, the summary's
+// is the best match that's left, but the reviewer's copy shows that it was there all along.
+fn Search.belongs_elsewhere(self, span: Span) -> Bool {
+  ancestry = @ancestry(span)
+  is_clear_lead(ancestry.rival, ancestry.own, ancestry.perfect)
+}
+
+// Returns true if looking for the span in the reviewer's copy would find the passage.
+fn Search.leads_back(self, span: Span) -> Bool {
+  Ancestry { own, rival, perfect } = @ancestry(span)
+  is_clear_lead(own, rival, perfect)
+    or (own >= rival and (own == perfect or @is_same_sentence(span)))
+}

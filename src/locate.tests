@@ -1,0 +1,140 @@
+import ./document { Story }
+import ./words
+
+fn chapter_of(text: Str) -> Chapter { Chapter([Story { text, takes_comments: true }]) }
+fn unmarked(text: Str) -> Text { text.replace("[", "").replace("]", "") }
+
+// Looks for the words that are in brackets in `source`, and puts brackets at each place it finds.
+fn moved(source: Str, draft: Str) -> Text {
+  before = chapter_of(unmarked(source))
+  after = chapter_of(draft)
+  open = source.find('[') else panic("it's marked")
+  close = source.find(']') else panic("it's marked")
+  (start, end) =
+    words.covered(unmarked(source), before.words[0], open, close - 1) else panic("it has words")
+
+  spans = match locate(before, Span { story: 0, start, end }, after) {
+    :found(span) => [span].map(it => it)
+    :tied(spans) => spans.sorted_by(span => span.start)
+    :gone => List<Span>()
+  }
+
+  var marked = copy draft
+  for _, span in reverse spans {
+    marked.insert(after.words[0][span.end - 1].end, "]")
+    marked.insert(after.words[0][span.start].start, "[")
+  }
+
+  marked
+}
+
+// The brackets in `draft` are the expected places: none if it's gone, and several for a tie.
+fn check(source: Str, draft: Str) { expect moved(source, unmarked(draft)) == draft }
+
+const ice = "Arctic summer ice has thinned in every decade since satellites began to measure it."
+
+const rain =
+  "Monsoon rainfall is projected to increase over South Asia, with heavier daily extremes."
+
+const crops =
+  "Maize yields fall sharply when daytime temperatures stay above thirty degrees for long."
+
+const fire = "Fire weather now starts earlier across southern Europe and lasts well into autumn."
+const seas = "Global mean sea level rose faster after 1900 than in any earlier century."
+
+test "a passage is found after text is added before it" {
+  check("{ice} [{seas}] {rain}", "{fire} {crops}\n{ice} [{seas}] {rain}")
+}
+
+test "a sentence is followed when it moves, however little of it was marked" {
+  check("{ice} [{seas}] {rain} {fire}", "{ice} {rain} {fire} [{seas}] {crops}")
+  check(
+    "{ice} Coral reefs [bleach] often. {rain} {fire}",
+    "{ice} {rain} {fire} Coral reefs [bleach] often.",
+  )
+}
+
+test "a common word is told from its twins by its surroundings" {
+  text = "Drought is likely in the south. Flooding is [likely] in the north. Hail is likely too."
+  check(text, "{ice} {text}")
+}
+
+test "a reworded passage is found" {
+  check(
+    "{ice} [{seas}] {rain}",
+    "{ice} [Global average sea level has risen faster after 1900 than in any previous century.] {rain}",
+  )
+
+  check(
+    "{ice} We have [medium confidence] in this. {rain}",
+    "{ice} We have [high confidence] in this. {rain}",
+  )
+}
+
+test "a passage is found when its paragraph is split or joined" {
+  check("{ice} [{seas} {fire}]\n{rain}", "{ice}\n[{seas}\n{fire}] {rain}")
+}
+
+test "a passage that's deleted or rewritten is gone" {
+  check("{ice} [{seas}] {rain}", "{ice} {rain}")
+  check("{ice} [{seas}] {rain}", "{ice} {crops} {rain}")
+  check("{ice} [{seas}] {rain}", "")
+  check("{ice} It warms [the ocean] and the land. {rain}", "{ice} It warms the land. {rain}")
+}
+
+test "a deleted sentence isn't mistaken for its repetition in the summary" {
+  check("{fire} {seas} {crops}\n{ice} [{seas}] {rain}", "{fire} {seas} {crops}\n{ice} {rain}")
+  check("Summary\n{seas}\nFindings\n[{seas}]", "Summary\n{seas}\n{fire}")
+}
+
+test "a replaced word isn't mistaken for the same word in new text" {
+  check(
+    "{ice} It is [very] likely that the rate will double. {rain}",
+    "{ice} It is likely that the rate will double. {rain} {fire} It is very likely that the rate fell.",
+  )
+}
+
+test "a table's changed cell isn't mistaken for another row's" {
+  check(
+    "{ice}\nAfrica\n[Very high confidence]\n{rain}\nAsia\nLow\n{fire}",
+    "{ice}\nAfrica\nLow\n{rain}\nAsia\nVery high confidence\n{fire}",
+  )
+}
+
+test "a passage that stays where it was isn't tied with a new repetition" {
+  check("{ice} [{seas}] {rain}", "{fire} {seas} {crops} {ice} [{seas}] {rain}")
+}
+
+test "two equally good locations are a tie" {
+  paragraph = "{ice} [{seas}] {rain}\n"
+  check(paragraph, paragraph + paragraph)
+  check(paragraph, "{fire} [{seas}] {crops} [{seas}]")
+  check(paragraph, "{ice} [{seas}] [{seas}] {rain}")
+}
+
+test "so are two that each kept one side of the surroundings" {
+  check("{ice} [{seas}] {rain}", "{ice} [{seas}] {fire} {crops} [{seas}] {rain}")
+}
+
+table Sentence | text: Str {
+  on_ice       | ice
+  on_rain      | rain
+  on_crops     | crops
+  on_fire      | fire
+  short        | "It is very likely."
+  on_seas      | seas
+}
+
+fn prose(sentences: [Sentence]) -> Text { sentences.map(it => "{it.text} ").join("") }
+
+test "in a draft that has everything twice, nothing is placed" (
+  before: List<Sentence>,
+  after: List<Sentence>,
+  edited: List<Sentence>,
+) {
+  source = chapter_of("{prose(before)} {seas} {prose(after)}")
+  start = words.split(prose(before)).size
+  half = Story { text: prose(edited), takes_comments: true }
+  expect locate(source, Span { story: 0, start, end: start + 13 }, Chapter([half, half]))
+    is not :found(_)
+}
