@@ -13,6 +13,33 @@ pub data Comment { remark: Remark, story: Size, start: Size, end: Size }
 pub data Story {
   text: Text = "",               // Each paragraph ends in a line feed.
   takes_comments: Bool = false,  // This is false for deleted text, page headers and drawings.
+  runs: List<Run> = [],
+}
+
+// The place just before a node, or that many bytes into it if it's text.
+pub data Position { node: Size, offset: Size = 0 }
+
+// A story's text from `start` on is copied from `source`. `field` is the element around it, if
+// that's one that can only hold plain text, as a cross-reference or a citation is.
+pub data Run { start: Size, source: Position, field: Size? }
+
+// Returns where a comment has to start, to cover the word that starts at this byte.
+pub fn Story.position_before(self, at: Size) -> Position {
+  run = @run_at(at)
+  if run.field is some(node) { Position { node } } else { run.position(at) }
+}
+
+// Returns where a comment has to end, to cover the word that ends at this byte.
+pub fn Story.position_after(self, at: Size, nodes: [Node]) -> Position {
+  run = @run_at(at - 1)
+  field = run.field else return run.position(at)
+  Position { node: flat_xml.closing(nodes, field) + 1 }
+}
+
+fn Story.run_at(self, at: Size) -> Run { @runs[@runs.partition_point(run => run.start <= at) - 1] }
+
+fn Run.position(self, at: Size) -> Position {
+  Position { node: @source.node, offset: @source.offset + at - @start }
 }
 
 pub data Document { stories: List<Story>, comments: List<Comment> }
@@ -37,6 +64,10 @@ fn role_of(name: Str) -> Role {
   }
 }
 
+fn can_hold_comments(name: Str) -> Bool {
+  name is "text:span" | "text:a" | "text:meta" | "text:meta-field" | "loext:content-control"
+}
+
 // What holds inside an element that's still open.
 data Scope {
   story: Size = 0,
@@ -44,6 +75,7 @@ data Scope {
   is_in_paragraph: Bool = false,
   is_hidden: Bool = false,
   comment: Size? = none,  // The comment whose wording this is.
+  field: Size? = none,    // The outermost element in this paragraph that can't hold a comment.
 }
 
 type Reader {
@@ -71,7 +103,7 @@ fn read_part(nodes: [Node]) -> Document {
     match node {
       :open(element) => reader.open(element, nodes, at)
       :close => reader.close()
-      :text(text) => reader.add_text(text)
+      :text(text) => reader.add_text(text, at)
       :verbatim(_) => {}
     }
   }
@@ -86,7 +118,10 @@ fn Reader.open(edit self, element: Element, nodes: [Node], at: Size) {
   var scope = Scope { ..outer, role: role_of(element.name) }
   if scope.role is :paragraph {
     scope.is_in_paragraph = true
-  } else if scope.role is not :other {
+    scope.field = none
+  } else if scope.role is :other {
+    if scope.field is none and not can_hold_comments(element.name) { scope.field = at }
+  } else {
     scope.is_in_paragraph = false
     scope.is_hidden = outer.is_hidden or scope.role is :hidden
 
@@ -134,7 +169,7 @@ fn space_count(element: Element) -> Size {
 }
 
 // OpenDocument shows a run of whitespace as one space, and none at the start of a paragraph.
-fn Reader.add_text(edit self, text: Str) {
+fn Reader.add_text(edit self, text: Str, node: Size) {
   scope = @scope()
   if not scope.is_in_paragraph { return }
   edit story = @stories[scope.story]
@@ -142,6 +177,11 @@ fn Reader.add_text(edit self, text: Str) {
   var at = 0
   while at < text.size {
     end = at + (text[at..].find_in(whitespace) else text.size - at)
+    source = Position { node, offset: at }
+    if story.runs.last()?.position(story.text.size) != source {
+      story.runs.push(Run { start: story.text.size, source, field: scope.field })
+    }
+
     story.text.add(text[at..end])
     keeps_space = keeps_space or end > at
     if end < text.size and keeps_space {
@@ -196,4 +236,30 @@ pub fn value_at(nodes: [Node], opened: Size) -> Text {
   }
 
   value.words().list().join(" ")
+}
+
+// Returns paragraphs that read as exactly this text.
+pub fn paragraphs(text: Str, attributes: [(Text, Text)] = []) -> List<Node> {
+  text.split('\n').list().flat_map(line => flat_xml.element("text:p", attributes, spelled(line)))
+}
+
+// Returns a paragraph's contents, with an element for any whitespace that would be collapsed.
+pub fn spelled(line: Str) -> List<Node> {
+  var nodes = List<Node>(), start = 0
+  for at, byte in line.bytes {
+    is_lone_space = byte == ' ' and start < at < line.size - 1 and line[at - 1] != ' '
+    if byte is not ' ' | '\t' | '\n' or is_lone_space { continue }
+    if start < at { nodes.push(:text(line[start..at])) }
+    name = match byte {
+      ' ' => "text:s"
+      '\t' => "text:tab"
+      else => "text:line-break"
+    }
+
+    nodes.append(flat_xml.element(name, [], []))
+    start = at + 1
+  }
+
+  if start < line.size { nodes.push(:text(line[start..])) }
+  nodes
 }

@@ -66,3 +66,17 @@ test "other XML is refused" {
     p("<text:s text:c='{each("-1", "x", "9999999999")}'/>")
   ) fails NotTextDocument {}
 }
+
+table Fragment | text: Str {
+  letter       | "é"
+  markup       | "<&>"
+  space        | " "
+  tab          | "\t"
+  line_end     | "\n"
+}
+
+test "any wording is written so that it reads back the same" (fragments: List<Fragment>) {
+  wording = fragments.map(it => it.text).join("")
+  nodes = flat_xml.element("office:annotation", [], paragraphs(wording))
+  expect read_part(nodes).comments[0].remark.wording == wording
+}
