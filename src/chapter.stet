@@ -131,3 +131,26 @@ pub fn Chapter.quote(self, span: Span) -> Str {
   story = @words[span.story]
   @stories[span.story].text[story[span.start].start..story[span.end - 1].end]
 }
+
+// If the two drafts have the same text, returns the other's number for each story of this one.
+pub fn Chapter.twin_stories(self, other: Chapter) -> Map<Size, Size> {
+  own = @chapter_stories()
+  theirs = other.chapter_stories()
+  var twins = Map<Size, Size>()
+  if own.size != theirs.size { return twins }
+  for at, story in own {
+    if @stories[story].text != other.stories[theirs[at]].text { return Map() }
+    twins[story] = theirs[at]
+  }
+
+  twins
+}
+
+fn Chapter.chapter_stories(self) -> List<Size> {
+  var numbers = List<Size>()
+  for number, story in @stories {
+    if story.takes_comments { numbers.push(number) }
+  }
+
+  numbers
+}

@@ -1,0 +1,68 @@
+// Finds each comment of one file in the current draft.
+import ./chapter { Chapter, Span }
+import ./document { Comment, Document, Remark }
+import ./locate { Place }
+import ./words
+
+// How many words are shown on each side of a quotation.
+const shown_words = 8
+
+// A passage as its reviewer saw it. `quotation` is empty if the comment covers no words.
+pub data Excerpt { before: Text, quotation: Text, after: Text }
+
+// One comment in one file. The same comment may be sighted in other files too.
+pub data Sighting { remark: Remark, file: Size, excerpt: Excerpt, place: Place }
+
+pub fn in_file(file: Size, read_file: Document, draft: Chapter) -> List<Sighting> {
+  // No comment is dropped or changed, wherever its passage went.
+  claim result.size == read_file.comments.size
+  claim every at, comment in read_file.comments { result[at].remark == comment.remark }
+
+  if read_file.comments.is_empty() { return [] }
+  source = Chapter(read_file.stories)
+  twins = source.twin_stories(draft)
+  read_file.comments.map(comment => Sighting {
+    remark: comment.remark,
+    file,
+    excerpt: excerpt_of(source, comment),
+    place: place_of(source, comment, draft, twins),
+  })
+}
+
+fn passage_of(source: Chapter, comment: Comment) -> Span? {
+  Comment { story, start, end, .. } = comment
+  (first, after) = try words.covered(source.stories[story].text, source.words[story], start, end)
+  Span { story, start: first, end: after }
+}
+
+fn place_of(source: Chapter, comment: Comment, draft: Chapter, twins: Map<Size, Size>) -> Place {
+  passage = passage_of(source, comment) else return :gone
+
+  // In a copy of the current draft, even a passage that's repeated has only one possible place.
+  if twins.get(passage.story) is some(story) { return :found(Span { ..passage, story }) }
+  locate.locate(source, passage, draft)
+}
+
+fn excerpt_of(source: Chapter, comment: Comment) -> Excerpt {
+  text = source.stories[comment.story].text
+  is_point = text[comment.start..comment.end].is_blank()
+  if is_point and passage_of(source, comment) is some(span) { return excerpt_at(source, span) }
+  excerpt_between(source, comment.story, comment.start, comment.end)
+}
+
+pub fn excerpt_at(source: Chapter, span: Span) -> Excerpt {
+  story = source.words[span.story]
+  excerpt_between(source, span.story, story[span.start].start, story[span.end - 1].end)
+}
+
+fn excerpt_between(source: Chapter, story: Size, start: Size, end: Size) -> Excerpt {
+  text = source.stories[story].text
+  all = source.words[story]
+  before = all[..all.partition_point(word => word.start < start)].last_items(shown_words)
+  after = all[all.partition_point(word => word.end <= end)..].first_items(shown_words)
+  Excerpt {
+    before: text[(before.first()?.start else start)..start],
+    quotation: text[start..end],
+    after: text[end..(after.last()?.end else end)],
+  }
+}

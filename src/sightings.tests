@@ -1,0 +1,38 @@
+import ./samples { comment, document_of, footnote, p, pin }
+
+fn sight(copy_body: Str, draft_body: Str) -> (Excerpt, Text?) {
+  draft = Chapter(document_of(draft_body).stories)
+  sighting = in_file(1, document_of(copy_body), draft)[0]
+  (sighting.excerpt, if sighting.place is :found(span) { draft.quote(span) } else { none })
+}
+
+test "the quotation is exactly what the reviewer marked" {
+  marked = p("The s{comment("Ann", "?", "eas  ri")}se ever faster.")
+  expect sight(marked, p("News. The seas rise ever faster."))
+    == (Excerpt { before: "The s", quotation: "eas ri", after: "se ever faster." }, "seas rise")
+}
+
+test "a comment on a point goes with the word beside it" {
+  expect sight(p("The seas{pin("Ann", "?")} rise."), p("News. The seas rise."))
+    == (Excerpt { before: "The ", quotation: "seas", after: " rise." }, "seas")
+}
+
+test "a comment in a paragraph with no words keeps only its surroundings" {
+  expect sight(p("Seas rise.") + p(pin("Ann", "?")) + p("Ice melts."), p("Seas rise."))
+    == (Excerpt { before: "Seas rise.\n", quotation: "", after: "\nIce melts." }, none)
+}
+
+test "a comment in a footnote is found in the footnote" {
+  note = "Measured by {comment("Ann", "?", "tide gauges")} since 1880."
+  draft =
+    p("Ice{footnote("New.")} melts. Seas{footnote("Measured by tide gauges since 1880.")} rise.")
+  expect sight(p("Seas{footnote(note)} rise."), draft).1 == "tide gauges"
+}
+
+test "in a copy of the current draft, a repeated passage keeps its place" {
+  line = p("The seas rise.")
+  draft = Chapter(document_of(line.repeat(40)).stories)
+  marked = line.repeat(20) + p("The {comment("Ann", "?", "seas")} rise.") + line.repeat(19)
+  expect in_file(1, document_of(marked), draft)[0].place
+    == :found(Span { story: 1, start: 61, end: 62 })
+}
