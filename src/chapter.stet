@@ -1,6 +1,6 @@
 // One draft's words, indexed so that a passage can be looked for without reading them all.
 import ./align { Pattern }
-import ./document { Story }
+import ./document { Position, Story }
 import ./words { Word }
 
 // How many words on each side of a passage are its surroundings.
@@ -153,4 +153,8 @@ fn Chapter.chapter_stories(self) -> List<Size> {
   }
 
   numbers
+}
+
+pub fn Chapter.start_of(self, span: Span) -> Position {
+  @stories[span.story].position_before(@words[span.story][span.start].start)
 }

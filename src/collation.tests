@@ -1,0 +1,60 @@
+import ./locate { Place }
+import ./samples { document_of, footnote, p }
+
+const timed = "2026-11-02T09:30:00"
+
+fn at(start: Size, end: Size) -> Place { :found(Span { story: 1, start, end }) }
+
+fn seen(file: Size, place: Place, quotation: Str = "seas", date: Str = timed) -> Sighting {
+  remark = Remark { author: "Ann", date, wording: "Cite this." }
+  Sighting { remark, file, excerpt: Excerpt { before: "", quotation, after: "" }, place }
+}
+
+fn collated(all: [Sighting]) -> List<(Place, List<Size>)> {
+  draft = Chapter(document_of(p("The seas{footnote("By gauge.")} rise ever faster.")).stories)
+  collate(all, draft).map(entry => (entry.sighting.place, entry.files))
+}
+
+test "a comment in several copies has one entry" {
+  date = each(timed, "")
+  expect collated([seen(1, at(1, 2), date: date), seen(2, at(1, 2), date: date)])
+    == [(at(1, 2), [1, 2])]
+  expect collated([seen(1, :gone, date: date), seen(2, :gone, date: date)])
+    == [(Place.gone, [1, 2])]
+}
+
+test "so does one that was carried to a draft in which its passage changed" {
+  expect collated([seen(1, :gone, "oceans"), seen(2, at(1, 2)), seen(3, at(1, 3))])
+    == [(at(1, 2), [1, 2, 3])]
+}
+
+test "the same words on different passages are different comments" {
+  expect collated([seen(1, at(1, 2)), seen(each(1, 2), at(3, 4))]).size == 2
+  expect collated([seen(1, at(1, 2)), seen(1, at(1, 3))]).size == 2
+  expect collated([seen(1, :gone), seen(1, :gone, "ice"), seen(2, :gone)]).size == 2
+}
+
+test "anonymous comments aren't taken for one just because they read the same" {
+  date = each("", "2026-11-02", "1970-01-01T00:00:00")
+  expect collated([seen(1, at(1, 2), date: date), seen(2, :gone, "ice", date)]).size == 2
+}
+
+test "another author, date, wording or link makes another comment" {
+  first = seen(1, at(1, 2))
+  remark = each(
+    Remark { ..first.remark, author: "Bo" },
+    Remark { ..first.remark, date: "" },
+    Remark { ..first.remark, wording: "Cite this. " },
+    Remark { ..first.remark, links: ["https://example.org"] },
+  )
+
+  expect collated([first, Sighting { ..first, remark }]).size == 2
+}
+
+test "entries are in reading order, then the ties, and then those whose passage is gone" {
+  in_footnote = Place.found(Span { story: 3, start: 0, end: 1 })
+  tie = Place.tied([Span { story: 1, start: 0, end: 1 }, Span { story: 1, start: 2, end: 3 }])
+  places = [at(0, 1), in_footnote, at(2, 3), tie, :gone]
+  all = places.reversed().map(place => seen(1, place, if place is :gone { "a" } else { "b" }))
+  expect collated(all).map(it => it.0) == places
+}
