@@ -1,0 +1,106 @@
+// Makes the annotated draft.
+import ./chapter { Chapter, Span }
+import ./collation { Entry }
+import ./document { Document, Remark }
+import ./flat_xml { Node, element }
+import ./splice { Insertion }
+
+// The current draft's number among the files.
+pub const draft_file = 0
+
+// A comment to add to the draft.
+data Addition { name: Text, remark: Remark, span: Span }
+
+pub data WouldAlterDraft {}
+
+// Returns the draft's source with the placed comments added. `draft` has to be read from `nodes`.
+pub fn annotate(nodes: [Node], draft: Chapter, entries: [Entry]) -> Text {
+  claim if succeeds { reads_back(source: result) returned true }
+
+  additions = additions_for(entries, nodes)
+  source = flat_xml.write(with_additions(nodes, draft, additions))
+  if not reads_back(source, nodes, additions) { fail WouldAlterDraft {} }
+  source
+}
+
+fn additions_for(entries: [Entry], nodes: [Node]) -> List<Addition> {
+  var used_names = Set<Text>()
+  for node in nodes {
+    if node is :open(opened) and opened.get("office:name") is some(name) {
+      _ = used_names.add(name)
+    }
+  }
+
+  var additions = List<Addition>()
+  for at, entry in entries {
+    :found(span) = entry.sighting.place else continue
+    if entry.files.has(draft_file) { continue }
+    var name = "collated-{at + 1}"
+    while used_names.has(name) { name.add("x") }
+
+    // The row's number goes with the author, so that the wording stays as it was.
+    remark = entry.sighting.remark
+    author = "[#{at + 1}] {remark.author}".trim_end()
+    additions.push(Addition { name, remark: Remark { ..remark, author, links: [] }, span })
+  }
+
+  additions
+}
+
+fn with_additions(nodes: [Node], draft: Chapter, additions: [Addition]) -> List<Node> {
+  splice.splice(nodes, additions.flat_map(it => it.insertions(nodes, draft)))
+}
+
+// Returns the bytes of its story that the comment covers.
+fn Addition.range(self, draft: Chapter) -> (Size, Size) {
+  words = draft.words[@span.story]
+  (words[@span.start].start, words[@span.end - 1].end)
+}
+
+fn Addition.insertions(self, nodes: [Node], draft: Chapter) -> List<Insertion> {
+  var contents = element("dc:creator", [], [:text(@remark.author)])
+  if not @remark.date.is_empty() {
+    contents.append(element("dc:date", [], [:text(@remark.date)]))
+  }
+
+  contents.append(document.paragraphs(@remark.wording))
+
+  story = draft.stories[@span.story]
+  (start, end) = @range(draft)
+  named: List<(Text, Text)> = [("office:name", @name)]
+  [
+    Insertion {
+      position: story.position_before(start),
+      nodes: element("office:annotation", named, contents),
+    },
+    Insertion {
+      position: story.position_after(end, nodes),
+      nodes: element("office:annotation-end", named, []),
+    },
+  ]
+}
+
+// Parses the finished file again, so that the check also covers how it was written.
+fn reads_back(source: Str, nodes: [Node], additions: [Addition]) -> Bool {
+  only_adds(document.read(nodes), document.read(flat_xml.parse(source)), additions)
+}
+
+// Returns true if the chapter's text is the same, and the comments are just the draft's own and the
+// additions, each on its words.
+fn only_adds(before: Document, after: Document, additions: [Addition]) -> Bool {
+  draft = Chapter(before.stories)
+  by_remark = Map.of(after.comments, comment => (comment.remark, comment))
+  chapter_text(after) == chapter_text(before)
+    and after.comments.size == before.comments.size + additions.size
+    and before.comments.all(comment => by_remark.has(comment.remark))
+    and additions.all(addition => {
+      (start, end) = addition.range(draft)
+      by_remark.get(addition.remark) is some(comment)
+        and comment.start <= start
+        and end <= comment.end
+    })
+}
+
+fn chapter_text(of: Document) -> List<Text> {
+  of.stories.filter(story => story.takes_comments).map(story => story.text)
+}

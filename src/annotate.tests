@@ -1,0 +1,97 @@
+import ./samples { comment, document_of, file_of, footnote, p }
+import ./sightings { Excerpt, Sighting }
+
+fn entry(span: Span, wording: Str = "Why?") -> Entry {
+  excerpt = Excerpt { before: "", quotation: "", after: "" }
+  sighting = Sighting {
+    remark: Remark { author: "Ann", wording },
+    file: 1,
+    excerpt,
+    place: :found(span),
+  }
+
+  Entry { sighting, files: [1] }
+}
+
+fn span(start: Size, end: Size) -> Span { Span { story: 1, start, end } }
+
+fn annotated(body: Str, entries: [Entry]) -> Text {
+  annotate(flat_xml.parse(file_of(body)), Chapter(document_of(body).stories), entries)
+}
+
+const opening = `<office:annotation office:name="collated-1"><dc:creator>[#1] Ann</dc:creator><text:p>Why?</text:p></office:annotation>`
+const ending = `<office:annotation-end office:name="collated-1"></office:annotation-end>`
+
+test "a comment goes around its words, with its number beside the author" {
+  expect annotated(p("The  \n seas <text:span>rise fast</text:span>"), [entry(span(1, 3))])
+    .contains(p("The  \n {opening}seas <text:span>rise{ending} fast</text:span>"))
+}
+
+test "a comment goes around a field, and never into it" {
+  field = "<text:bibliography-mark>(Smith et al., 2020)</text:bibliography-mark>"
+  expect annotated(p("See {field} here"), [entry(span(2, 3))])
+    .contains(p("See {opening}{field}{ending} here"))
+}
+
+test "the draft's own comments and those with no place aren't added" {
+  body = p("The {comment("Bo", "Mine", "seas")} rise")
+  own = Entry { ..entry(span(1, 2)), files: [draft_file, 1] }
+  unplaced = Entry {
+    sighting: Sighting { ..own.sighting, place: each(:gone, :tied([span(0, 1)])) },
+    files: [1],
+  }
+
+  expect annotated(body, [own, unplaced]) == flat_xml.write(flat_xml.parse(file_of(body)))
+}
+
+test "a name that the draft uses isn't used again" {
+  body = p("The {comment("collated-1", "Mine", "seas")} rise")
+  expect annotated(body, [entry(span(0, 3))]).contains(`office:name="collated-1x"`)
+}
+
+test "the check refuses changed text, a changed comment and a misplaced one" {
+  body = p("The seas rise")
+  nodes = flat_xml.parse(file_of(body))
+  additions = additions_for([entry(span(1, 2))], nodes)
+  source = annotated(body, [entry(span(1, 2))])
+  expect reads_back(source, nodes, additions)
+  (from, to) =
+    each(("rise", "fall"), ("Why?", "Who?"), ("seas{ending}", "{ending}seas"), (opening, ""))
+  expect not reads_back(source.replace(from, to), nodes, additions)
+}
+
+type Part = word | accent | spaces | hard_space | line_break | styled | field | note | paragraph
+
+fn nodes_of(part: Part) -> List<Node> {
+  match part {
+    :word => [:text("sea")]
+    :accent => [:text("é—")]
+    :spaces => [:text(" \n ")]
+    :hard_space => element("text:s", [], [])
+    :line_break => element("text:line-break", [], [])
+    :styled => element("text:span", [], [:text(" a b")])
+    :field => element("text:sequence", [], [:text(" 1 2 ")])
+    :note => element("text:note", [], element("text:note-body", [], document.paragraphs("n m")))
+    :paragraph => [:close, :open(flat_xml.Element { name: "text:p" })]
+  }
+}
+
+test "comments can be added anywhere" (parts: List<Part>, picks: List<(u8, u8, u8)>) {
+  body = element("text:p", [], parts.flat_map(part => nodes_of(part)))
+  nodes = element("office:document", [], element("office:text", [], body))
+  draft = Chapter(document.read(nodes).stories)
+  var entries = List<Entry>()
+  for (story_pick, start_pick, size_pick) in picks {
+    story = story_pick % draft.stories.size
+    size = draft.words[story].size
+    if size == 0 { continue }
+    start = start_pick % size
+    entries.push(
+      entry(Span { story, start, end: start + 1 + size_pick % (size - start) }, " a  b\n\tc")
+    )
+  }
+
+  additions = additions_for(entries, nodes)
+  after = document.read(with_additions(nodes, draft, additions))
+  expect additions.size == entries.size and only_adds(document.read(nodes), after, additions)
+}
