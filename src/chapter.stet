@@ -158,3 +158,18 @@ fn Chapter.chapter_stories(self) -> List<Size> {
 pub fn Chapter.start_of(self, span: Span) -> Position {
   @stories[span.story].position_before(@words[span.story][span.start].start)
 }
+
+// Says where the span is, as in "Sea level, paragraph 3". A footnote or a text box counts as part
+// of the body's paragraph that it hangs from.
+pub fn Chapter.describe(self, span: Span) -> Text {
+  body = @stories.first_where(story => story.takes_comments) else panic("the span is in one")
+  node = @start_of(span).node
+  earlier = body.paragraphs[..body.paragraphs.partition_point(it => it.node <= node)]
+  at = earlier.find_last_where(it => it.is_heading) else return "Paragraph {max(earlier.size, 1)}"
+  title = body.text[earlier[at].start..earlier[at].end].words().list().join(" ")
+  if at == earlier.size - 1 {
+    "{title}, heading"
+  } else {
+    "{title}, paragraph {earlier.size - 1 - at}"
+  }
+}

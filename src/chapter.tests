@@ -1,3 +1,5 @@
+import ./samples { document_of, footnote, p }
+
 fn chapter_of(text: Str) -> Chapter { Chapter([Story { text, takes_comments: true }]) }
 fn span(start: Size, end: Size) -> Span { Span { story: 0, start, end } }
 
@@ -26,4 +28,16 @@ test "a span's sentences are found, and a heading isn't one" {
   expect draft.sentences(span(3, 4)) == draft.pattern(span(2, 5)).passage
   expect draft.sentences(span(4, 7)) == draft.pattern(span(2, 7)).passage
   expect draft.sentences(span(0, 2)) is none
+}
+
+test "a place is described by its heading and paragraph" {
+  body =
+    "{p("One")}<text:h>3.1<text:tab/>Seas</text:h>{p("Two")}{p("")}{p("Three{footnote("Four")}")}"
+  draft = Chapter(document_of(body).stories)
+  spans =
+    [(1, 0), (1, 2), (1, 3), (3, 0)].map(((story, start)) => Span { story, start, end: start + 1 })
+  expect draft.describe(spans[0]) == "Paragraph 1"
+  expect draft.describe(spans[1]) == "3.1 Seas, heading"
+  expect draft.describe(spans[2]) == "3.1 Seas, paragraph 1"
+  expect draft.describe(spans[3]) == "3.1 Seas, paragraph 2"
 }

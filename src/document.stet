@@ -14,7 +14,11 @@ pub data Story {
   text: Text = "",               // Each paragraph ends in a line feed.
   takes_comments: Bool = false,  // This is false for deleted text, page headers and drawings.
   runs: List<Run> = [],
+  paragraphs: List<Paragraph> = [],  // Those that have any text.
 }
+
+// The bytes from `start` to `end` of a story, which came from the element at `node`.
+pub data Paragraph { node: Size, start: Size, end: Size, is_heading: Bool }
 
 // The place just before a node, or that many bytes into it if it's text.
 pub data Position { node: Size, offset: Size = 0 }
@@ -71,7 +75,7 @@ fn can_hold_comments(name: Str) -> Bool {
 // What holds inside an element that's still open.
 data Scope {
   story: Size = 0,
-  role: Role = :other,
+  paragraph: Paragraph? = none,  // The paragraph that this element is, as far as it's known.
   is_in_paragraph: Bool = false,
   is_hidden: Bool = false,
   comment: Size? = none,  // The comment whose wording this is.
@@ -97,6 +101,9 @@ fn is_text_document(nodes: [Node]) -> Bool {
     and nodes.any(node => node is :open(opened) and opened.name == "office:text")
 }
 
+// Returns the text of these paragraphs.
+pub fn text_of(nodes: [Node]) -> Text { read_part(nodes).stories[0].text.trim_suffix("\n") }
+
 fn read_part(nodes: [Node]) -> Document {
   var reader = Reader {}
   for at, node in nodes {
@@ -115,20 +122,28 @@ fn Reader.scope(self) -> Scope { @scopes[@scopes.size - 1] }
 
 fn Reader.open(edit self, element: Element, nodes: [Node], at: Size) {
   outer = @scope()
-  var scope = Scope { ..outer, role: role_of(element.name) }
-  if scope.role is :paragraph {
+  role = role_of(element.name)
+  var scope = Scope { ..outer, paragraph: none }
+  if role is :paragraph {
     scope.is_in_paragraph = true
     scope.field = none
-  } else if scope.role is :other {
+    start = @stories[scope.story].text.size
+    scope.paragraph = Paragraph {
+      node: at,
+      start,
+      end: start,
+      is_heading: element.name == "text:h",
+    }
+  } else if role is :other {
     if scope.field is none and not can_hold_comments(element.name) { scope.field = at }
   } else {
     scope.is_in_paragraph = false
-    scope.is_hidden = outer.is_hidden or scope.role is :hidden
+    scope.is_hidden = outer.is_hidden or role is :hidden
 
     // All the text in a comment is part of its wording.
     if outer.comment is none or element.name == "office:annotation" {
       scope.story = @stories.size
-      @stories.push(Story { takes_comments: scope.role is :chapter_text and not scope.is_hidden })
+      @stories.push(Story { takes_comments: role is :chapter_text and not scope.is_hidden })
       @keeps_space.push(false)
     }
   }
@@ -149,8 +164,11 @@ fn Reader.open(edit self, element: Element, nodes: [Node], at: Size) {
 
 fn Reader.close(edit self) {
   scope = @scopes.pop() else panic("only an open element is closed")
-  if scope.role is :paragraph {
-    @stories[scope.story].text.add("\n")
+  if scope.paragraph is some(paragraph) {
+    edit story = @stories[scope.story]
+    end = story.text.size
+    if end > paragraph.start { story.paragraphs.push(Paragraph { ..paragraph, end }) }
+    story.text.add("\n")
     @keeps_space[scope.story] = false
   }
 

@@ -1,0 +1,70 @@
+import ./document { Remark }
+import ./samples { document_of, p }
+import ./sightings { Sighting }
+
+fn span(start: Size, end: Size) -> Span { Span { story: 1, start, end } }
+
+fn entry(place: Place, quotation: Str, remark: Remark, files: [Size] = [1]) -> Entry {
+  excerpt = Excerpt { before: "Title\nThe ", quotation, after: " rise." }
+  Entry { sighting: Sighting { remark, file: 1, excerpt, place }, files }
+}
+
+fn source_for(entries: [Entry]) -> Text {
+  draft = Chapter(
+    document_of("<text:h>Coasts</text:h>{p("The seas rise.")}{p("The seas rise.")}").stories
+  )
+  responses(entries, draft, ["draft", "a", "b", "c", "d"])
+}
+
+// Returns the document's paragraphs, with a bar between them.
+fn text_for(entries: [Entry]) -> Text {
+  found = document.read(flat_xml.parse(source_for(entries)))
+  found.stories.filter(it => it.takes_comments)[0].text.replace("\n", "|")
+}
+
+const header = "No.|Location|Passage as reviewed|Reviewer|Comment|Response|"
+const ann = Remark { author: "Ann", date: "2026-11-02", wording: "Why?" }
+
+test "each section has its rows, which are numbered straight through" {
+  text = text_for([
+    entry(:found(span(2, 3)), "seas", ann),
+    entry(:tied([span(2, 3), span(5, 6)]), "seas", ann),
+    entry(:gone, "lakes", Remark { wording: "No." }),
+  ])
+
+  expect text
+    == [
+      "Responses to review comments|Comments on the current draft|{header}",
+      "1|Coasts, paragraph 1|Title ¶ The seas rise.|Ann|2026-11-02|a|Why?||",
+      "Comments for an editor to place|{header}2|One of these:|",
+      "Coasts, paragraph 1|Coasts ¶ The seas rise. ¶ The seas rise.|",
+      "Coasts, paragraph 2|Coasts ¶ The seas rise. ¶ The seas rise.|",
+      "Title ¶ The seas rise.|Ann|2026-11-02|a|Why?||",
+      "Comments on deleted or unrecognizable passages|{header}",
+      "3|Not found|Title ¶ The lakes rise.|(no name)|a|No.||",
+    ].join("")
+}
+
+test "an empty section says so" { expect text_for([]).count("|None.|") == 3 }
+
+test "a row shows a passage's new wording, a comment's links and its first few files" {
+  linked = Remark { ..ann, links: ["https://example.org"] }
+  expect text_for([entry(:found(span(2, 3)), "oceans", linked, [0, 1, 2, 3, 4])]).contains(
+    "oceans rise.|Now reads: seas|Ann|2026-11-02|draft|a|b|and 2 more|Why?|Link: https://example.org|"
+  )
+}
+
+test "awkward wording is kept exactly" {
+  wording = each("", " =A1 < 2 & \"so\"  \n\n\t]]> ")
+  expect text_for([entry(:gone, "seas", Remark { ..ann, wording })])
+    .contains("|a|{wording.replace("\n", "|")}||")
+}
+
+test "the check refuses a missing row, a wrong number and changed wording" {
+  entries = [entry(:gone, "seas", ann)]
+  source = source_for(entries)
+  expect reads_back(source, entries) and not reads_back(source, entries[..] + entries)
+  expect not reads_back(source, [])
+  expect not reads_back(source.replace(">1<", ">2<"), entries)
+  expect not reads_back(source.replace("Why?", "why?"), entries)
+}
