@@ -10,10 +10,10 @@ import ./splice { Insertion }
 // An empty document that has the table's styles.
 const blank: [u8] = embed "blank_responses.fodt"
 
-pub table Section | title: Str {
-  placed          | "Comments on the current draft"
-  tied            | "Comments for an editor to place"
-  gone            | "Comments on deleted or unrecognizable passages"
+pub table Section | title: Str                                       | outcome: Str {
+  placed          | "Comments on the current draft"                  | "placed"
+  tied            | "Comments for an editor to place"                | "for an editor to place"
+  gone            | "Comments on deleted or unrecognizable passages" | "not found"
 }
 
 pub table section_of(place: Place) -> Section {

@@ -1,0 +1,17 @@
+#!/bin/sh
+# Runs the built program, $PROGRAM, on the files in example/.
+set -eu
+cp "$(dirname "$0")"/../example/*.fodt .
+
+summary=$("$PROGRAM" draft.fodt amara.fodt jonas.fodt --out collated)
+test "$summary" = '4 comments: 2 placed, 1 for an editor to place, 1 not found'
+grep -qF '[#2] Jonas Lindqvist' collated/annotated.fodt
+grep -qF 'Tide gauges are unreliable before 1950.' collated/responses.fodt
+
+# The order of the copies doesn't change the draft.
+"$PROGRAM" draft.fodt jonas.fodt amara.fodt --out reversed > /dev/null
+cmp collated/annotated.fodt reversed/annotated.fodt
+
+# A folder that can't be made is named.
+if "$PROGRAM" draft.fodt amara.fodt --out no/such 2> errors; then exit 1; fi
+grep -qF 'no/such: no such file or folder' errors
