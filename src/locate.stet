@@ -13,10 +13,44 @@ const convincing_words = 6
 // An editor is shown at most this many locations.
 pub const max_contenders = 5
 
+// Aligning a passage takes time by the square of its size, so a longer one is found in pieces.
+const max_piece_words = 100
+
 // A passage in a reviewer's copy, and the draft to find it in.
 data Search { source: read Chapter, passage: Span, pattern: Pattern, draft: read Chapter }
 
 pub fn locate(source: Chapter, passage: Span, draft: Chapter) -> Place {
+  count = passage.size().ceil_div(max_piece_words)
+  pieces = List.filled_by(count, at => Span {
+    story: passage.story,
+    start: passage.start + passage.size() * at / count,
+    end: passage.start + passage.size() * (at + 1) / count,
+  })
+
+  if count == 1 { return locate_piece(source, passage, draft) }
+  joined(pieces.map(piece => locate_piece(source, piece, draft)), passage.size())
+}
+
+// A long passage is where most of its pieces are, near each other. If most survive but are tied or
+// scattered, an editor has to choose.
+fn joined(places: [Place], size: Int) -> Place {
+  var spans = places.filter_map(place => if place is :found(span) { span } else { none })
+  spans.sort_by(span => (span.story, span.start))
+  var most = spans[..0]
+  for at, first in spans {
+    near = spans[at..].count(it => it.story == first.story and it.end <= first.start + size * 3 / 2)
+    if near > most.size { most = spans[at..at + near] }
+  }
+
+  if 2 * most.size > places.size {
+    return :found(Span { ..most[0], end: most[most.size - 1].end })
+  }
+
+  if 2 * places.count(place => place is :gone) >= places.size { return :gone }
+  places.first_where(place => place is :tied(_)) else :tied(spans.first_items(max_contenders))
+}
+
+fn locate_piece(source: Chapter, passage: Span, draft: Chapter) -> Place {
   search = Search { source, passage, pattern: source.pattern(passage), draft }
   place = choose(search.contenders(), search.pattern.perfect_score())
   if place is :found(span) and not search.leads_back(span) { :gone } else { place }

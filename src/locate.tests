@@ -138,3 +138,30 @@ test "in a draft that has everything twice, nothing is placed" (
   expect locate(source, Span { story: 0, start, end: start + 13 }, Chapter([half, half]))
     is not :found(_)
 }
+
+// Returns sentences of five words each, which are all different.
+fn section(from: Int, to: Int) -> Text {
+  List.filled_by(to - from, at => "Site {from + at} warmed by {from + at}.1.").join(" ")
+}
+
+test "a comment on a whole section is found, though parts were cut or added" {
+  check(
+    "{ice} [{section(0, 200)}] {rain}",
+    "{ice} [{section(0, 60)} {fire} {section(100, 200)}] {rain}",
+  )
+  check("{ice} [{section(0, 200)}] {rain}", "{ice} [{section(40, 200)}] {rain}")
+}
+
+test "a section that's mostly gone isn't found, and one that's repeated is a tie" {
+  source = "{ice} [{section(0, 200)}] {rain}"
+  check(source, "{ice} {section(0, 60)} {rain}")
+  twice = "[{section(0, 20)}] {section(20, 200)}\n".repeat(2)
+  check(source, twice)
+}
+
+test "a long passage that's repeated on the spot isn't stretched over both" {
+  check(
+    "{ice} [{section(0, 40)}] {rain}",
+    "{ice} [{section(0, 20)}] {section(20, 40)} {section(0, 20)} [{section(20, 40)}] {rain}",
+  )
+}
