@@ -9,10 +9,11 @@ import tasks
 import ./annotate
 import ./chapter { Chapter }
 import ./collation { Entry }
-import ./document
+import ./document { Document }
 import ./flat_xml { Node }
 import ./responses { Section }
 import ./sightings { Sighting }
+import ./struck
 
 // Gathers the comments in reviewers' copies of a chapter, and attaches them to the current draft.
 // All the files are flat OpenDocument text (.fodt).
@@ -45,10 +46,13 @@ fn failure(file: cli.File, reason: Str) -> Failure {
   Failure { messages: ["{file.text()}: {reason}"] }
 }
 
-fn load(file: cli.File) -> (List<Node>, document.Document) {
+fn load(
+  file: cli.File,
+  reader: fn([Node]) -> Document fails document.NotTextDocument,
+) -> (List<Node>, Document) {
   {
     nodes = flat_xml.parse(io.read(file.path()))
-    contents = document.read(nodes)
+    contents = reader(nodes)
     (nodes, contents)
   } catch e {
     fail match e {
@@ -66,7 +70,7 @@ type Reading = sighted(List<Sighting>) | unreadable(Failure)
 // A table that left out one reviewer would look complete, so any unreadable copy stops the run.
 fn read_copies(copies: [cli.File], draft: Chapter) -> List<Sighting> {
   readings = tasks.map(List.filled_by(copies.size, at => at), max_tasks: files_at_once, at => {
-    (_, contents) = load(copies[at]) catch e { return Reading.unreadable(e) }
+    (_, contents) = load(copies[at], struck.read_copy) catch e { return Reading.unreadable(e) }
     Reading.sighted(sightings.in_file(at + 1, contents, draft))
   })
 
@@ -109,7 +113,7 @@ fn run(options: Options) {
     fail failure(options.out, "it already exists, and may hold responses, so name a new folder")
   }
 
-  (nodes, contents) = load(options.draft)
+  (nodes, contents) = load(options.draft, document.read)
   draft = Chapter(contents.stories)
   own = sightings.in_file(annotate.draft_file, contents, draft)
   entries = collation.collate(own + read_copies(options.copies, draft), draft)

@@ -1,0 +1,43 @@
+import ./samples { comment, file_of, p }
+
+const marker = "<text:change text:change-id='ct1'/>"
+
+fn deletion(author: Str, content: Str) -> Text {
+  """
+    <text:tracked-changes><text:changed-region xml:id="ct1" text:id="ct1">
+      <text:deletion>
+        <office:change-info><dc:creator>{author}</dc:creator></office:change-info>
+        {p(content)}
+      </text:deletion>
+    </text:changed-region></text:tracked-changes>
+    """
+}
+
+// Returns the body's words, and each comment's wording with the words that it covers.
+fn read_body(body: Str) -> (Text, List<Text>) {
+  found = read_copy(flat_xml.parse(file_of(body)))
+  comments = found.comments.map(
+    it => "{it.remark.wording} {found.stories[it.story].text[it.start..it.end].trim()}"
+  )
+  (found.stories[1].text.words().list().join(" "), comments)
+}
+
+test "a comment around struck text, or inside it, covers that text" {
+  body = each(
+    deletion("Ann", "very") + p("It is {comment("Ann", "Cut:", marker)} likely."),
+    deletion("Ann", comment("Ann", "Cut:", "very")) + p("It is {marker} likely."),
+  )
+
+  expect read_body(body) == ("It is very likely.", ["Cut: very"])
+}
+
+test "what an author struck stays out" {
+  body = deletion("Bo", "very") + p("It is {marker} {comment("Ann", "Why?", "likely")}.")
+  expect read_body(body) == ("It is likely.", ["Why? likely"])
+}
+
+test "a comment in struck text is kept once, whatever became of the marker" {
+  struck = deletion("Ann", comment("Ann", "Cut:", "very") + each("", marker))
+  expect read_body(struck + p(marker.repeat(each(0, 1, 2)))).1 == ["Cut: very"]
+  expect read_body(struck + struck + p(marker)).1.size == 2
+}
