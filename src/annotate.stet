@@ -3,6 +3,7 @@ import ./chapter { Chapter, Span }
 import ./collation { Entry }
 import ./document { Document, Remark }
 import ./flat_xml { Node, element }
+import ./labels
 import ./splice { Insertion }
 
 // The current draft's number among the files.
@@ -24,10 +25,12 @@ pub fn annotate(nodes: [Node], draft: Chapter, entries: [Entry]) -> Text {
 }
 
 fn additions_for(entries: [Entry], nodes: [Node]) -> List<Addition> {
+  // A reply names its parent, and mustn't get a new one if that has been removed.
   var used_names = Set<Text>()
   for node in nodes {
-    if node is :open(opened) and opened.get("office:name") is some(name) {
-      _ = used_names.add(name)
+    :open(opened) = node else continue
+    for (attribute, value) in opened.attributes {
+      if attribute is "office:name" | "loext:parent-name" { _ = used_names.add(value) }
     }
   }
 
@@ -38,10 +41,9 @@ fn additions_for(entries: [Entry], nodes: [Node]) -> List<Addition> {
     var name = "collated-{at + 1}"
     while used_names.has(name) { name.add("x") }
 
-    // The row's number goes with the author, so that the wording stays as it was.
     remark = entry.sighting.remark
-    author = "[#{at + 1}] {remark.author}".trim_end()
-    additions.push(Addition { name, remark: Remark { ..remark, author, links: [] }, span })
+    author = labels.labeled(remark.author, at + 1)
+    additions.push(Addition { name, remark: Remark { ..remark, author }, span })
   }
 
   additions

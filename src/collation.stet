@@ -3,8 +3,8 @@ import ./chapter { Chapter, Span }
 import ./document { Remark }
 import ./sightings { Excerpt, Sighting }
 
-// `sighting` is the one that stands for the comment, and `files` are all those that have it.
-pub data Entry { sighting: Sighting, files: List<Size> }
+// `sighting` is the one that stands for the comment, and the rest is gathered from all of them.
+pub data Entry { sighting: Sighting, files: List<Size>, links: List<Text> = [] }
 
 // What a comment is about: its place in the current draft, or failing that, what its reviewer saw.
 type Subject = placed(Span) | unplaced(Excerpt)
@@ -78,6 +78,7 @@ fn distinct(all: [Sighting]) -> List<Entry> {
 
     edit entry = entries.get_or_insert(identity(sighting), Entry { sighting, files: [] })
     _ = entry.files.push_unique(sighting.file)
+    for link in sighting.links { _ = entry.links.push_unique(link) }
   }
 
   entries.values()

@@ -39,16 +39,20 @@ test "anonymous comments aren't taken for one just because they read the same" {
   expect collated([seen(1, at(1, 2), date: date), seen(2, :gone, "ice", date)]).size == 2
 }
 
-test "another author, date, wording or link makes another comment" {
+test "another author, date or wording makes another comment" {
   first = seen(1, at(1, 2))
   remark = each(
     Remark { ..first.remark, author: "Bo" },
     Remark { ..first.remark, date: "" },
     Remark { ..first.remark, wording: "Cite this. " },
-    Remark { ..first.remark, links: ["https://example.org"] },
   )
 
   expect collated([first, Sighting { ..first, remark }]).size == 2
+}
+
+test "an entry has the links of all its sightings" {
+  all = [seen(1, :gone), Sighting { ..seen(2, :gone), links: ["https://example.org"] }]
+  expect collate(all, Chapter([])).map(entry => entry.links) == [["https://example.org"]]
 }
 
 test "entries are in reading order, then the ties, and then those whose passage is gone" {

@@ -1,12 +1,12 @@
 // Reads the text and the comments of a flat OpenDocument file.
 import ./flat_xml { Element, Node }
 
-// What a reviewer wrote. The wording has a line feed between its paragraphs, and `links` has the
-// addresses behind any of its words.
-pub data Remark { author: Text = "", date: Text = "", wording: Text = "", links: List<Text> = [] }
+// What a reviewer wrote. The wording has a line feed between its paragraphs.
+pub data Remark { author: Text = "", date: Text = "", wording: Text = "" }
 
-// A remark on the bytes from `start` to `end` of a story's text.
-pub data Comment { remark: Remark, story: Size, start: Size, end: Size }
+// A remark on the bytes from `start` to `end` of a story's text. `links` has the addresses behind
+// any of the remark's words.
+pub data Comment { remark: Remark, story: Size, start: Size, end: Size, links: List<Text> = [] }
 
 // Text that reads on by itself: the body, a footnote or a text box. Keeping these apart stops a
 // footnote from interrupting its sentence.
@@ -98,7 +98,7 @@ pub fn read(nodes: [Node]) -> Document {
 fn is_text_document(nodes: [Node]) -> Bool {
   nodes.first() is some(:open(root))
     and root.name == "office:document"
-    and nodes.any(node => node is :open(opened) and opened.name == "office:text")
+    and flat_xml.find(nodes, "office:text") is not none
 }
 
 // Returns the text of these paragraphs.
@@ -154,9 +154,7 @@ fn Reader.open(edit self, element: Element, nodes: [Node], at: Size) {
     "text:s" => @add_whitespace(" ".repeat(space_count(element)))
     "text:tab" => @add_whitespace("\t")
     "text:line-break" => @add_whitespace("\n")
-    else => if outer.comment is some(index) {
-      @comments[index].remark.read_detail(element, nodes, at)
-    }
+    else => if outer.comment is some(index) { @comments[index].read_detail(element, nodes, at) }
   }
 
   @scopes.push(scope)
@@ -237,10 +235,10 @@ fn Reader.end_comment(edit self, element: Element) {
   if @comments[index].story == story { @comments[index].end = @stories[story].text.size }
 }
 
-fn Remark.read_detail(edit self, element: Element, nodes: [Node], at: Size) {
+fn Comment.read_detail(edit self, element: Element, nodes: [Node], at: Size) {
   match element.name {
-    "dc:creator" => @author = value_at(nodes, at)
-    "dc:date" => @date = value_at(nodes, at)
+    "dc:creator" => @remark.author = value_at(nodes, at)
+    "dc:date" => @remark.date = value_at(nodes, at)
     "text:a" => if element.get("xlink:href") is some(address) { _ = @links.push_unique(address) }
     else => {}
   }

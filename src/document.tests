@@ -32,14 +32,9 @@ test "a comment has its author, date, wording and links" {
   link = "<text:a xlink:href='https://example.org/a'>this</text:a>"
   list = "<text:list><text:list-item>{p("One &amp; <text:s/>two")}</text:list-item></text:list>"
   found = document_of(p(pin("Ann", "See {link}:</text:p>{list}<text:p>")))
-  expect found.comments.map(it => it.remark) == [
-    Remark {
-      author: "Ann",
-      date: "2026-11-02T09:30:00",
-      wording: "See this:\nOne &  two\n",
-      links: ["https://example.org/a"],
-    },
-  ]
+  expect found.comments.map(it => it.remark)
+    == [Remark { author: "Ann", date: "2026-11-02T09:30:00", wording: "See this:\nOne &  two\n" }]
+  expect found.comments[0].links == ["https://example.org/a"]
 }
 
 test "a comment covers its range, which may overlap another or cross paragraphs" {

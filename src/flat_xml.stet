@@ -34,6 +34,11 @@ pub fn Element.get(self, name: Str) -> Str? {
   none
 }
 
+// Returns the index of the first element that has this name.
+pub fn find(nodes: [Node], name: Str) -> Size? {
+  nodes.find_where(node => node is :open(opened) and opened.name == name)
+}
+
 // Returns the index of the node that closes the element at `opened`.
 pub fn closing(nodes: [Node], opened: Size) -> Size {
   var depth = 0

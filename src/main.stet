@@ -11,6 +11,7 @@ import ./chapter { Chapter }
 import ./collation { Entry }
 import ./document { Document }
 import ./flat_xml { Node }
+import ./labels
 import ./responses { Section }
 import ./sightings { Sighting }
 import ./struck
@@ -113,11 +114,21 @@ fn run(options: Options) {
     fail failure(options.out, "it already exists, and may hold responses, so name a new folder")
   }
 
-  (nodes, contents) = load(options.draft, document.read)
+  (as_given, _) = load(options.draft, document.read)
+  nodes = labels.without_labeled(as_given)
+  contents = document.read(nodes)
   draft = Chapter(contents.stories)
+
+  // The comments from an earlier run come back with new numbers, as if from one more copy.
+  copies = if nodes.size == as_given.size {
+    options.copies
+  } else {
+    options.copies + [options.draft]
+  }
+
   own = sightings.in_file(annotate.draft_file, contents, draft)
-  entries = collation.collate(own + read_copies(options.copies, draft), draft)
-  names = [shown_name(options.draft)] + options.copies.map(file => shown_name(file))
+  entries = collation.collate(own + read_copies(copies, draft), draft)
+  names = [shown_name(options.draft)] + copies.map(file => shown_name(file))
   save(
     options.out.path(),
     annotate.annotate(nodes, draft, entries),

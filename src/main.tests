@@ -50,6 +50,23 @@ test "the draft's own comment is listed, and isn't added again" with scenarios {
   })
 }
 
+test "an annotated draft can be collated again, and its comments get their new numbers"
+    with scenarios {
+  with_review(() => {
+    write_file("cy", file_of(p(comment("Cy", "Since when?", ice))))
+    expect run_command("draft ann -o first").exit_code == 0
+    expect run_command(
+      each(
+        "first/annotated.fodt cy",
+        "first/annotated.fodt cy ann",
+        "draft cy first/annotated.fodt",
+      ) + " -o second"
+    ).stdout.starts_with("2 comments: 2 placed")
+    expect margin("second/annotated.fodt")
+      == ["[#1] Cy: Since when? {ice}", "[#2] Ann: By how much? {rain}"]
+  })
+}
+
 test "every unreadable copy is named, and nothing is written" with scenarios {
   with_review(() => {
     write_file("zipped", "PK\x03\x04")

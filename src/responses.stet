@@ -53,8 +53,7 @@ pub fn responses(entries: [Entry], draft: Chapter, names: [Text]) -> Text {
   }
 
   nodes = flat_xml.parse(blank)
-  opened = nodes.find_where(node => node is :open(it) and it.name == "office:text")
-    else panic("the blank document has a body")
+  opened = flat_xml.find(nodes, "office:text") else panic("the blank document has a body")
 
   source = flat_xml.write(splice.splice(nodes, [
     Insertion { position: Position { node: opened + 1 }, nodes: body },
@@ -97,8 +96,8 @@ fn cell(column: Column, number: Int, entry: Entry, draft: Chapter, names: [Text]
       author = styled("Plain", if remark.author.is_empty() { "(no name)" } else { remark.author })
       author + styled("Detail", "{remark.date}\n{file_list(entry.files, names)}".trim_start())
     }
-    :comment => styled("Wording", remark.wording)
-      + remark.links.flat_map(it => styled("Detail", "Link: {it}"))
+    :comment =>
+      styled("Wording", remark.wording) + entry.links.flat_map(it => styled("Detail", "Link: {it}"))
     :response => styled("Plain", "")
   }
 }
@@ -127,12 +126,9 @@ fn new_wording(place: Place, excerpt: Excerpt, draft: Chapter) -> List<Node> {
 }
 
 fn file_list(files: [Size], names: [Text]) -> Text {
-  named = files.first_items(max_named_files).map(file => names[file]).join("\n")
-  if files.size <= max_named_files {
-    named
-  } else {
-    "{named}\nand {files.size - max_named_files} more"
-  }
+  all = Set.of(files.map(file => names[file])).keys()
+  named = all.first_items(max_named_files).join("\n")
+  if all.size <= max_named_files { named } else { "{named}\nand {all.size - max_named_files} more" }
 }
 
 fn styled(style: Str, text: Str) -> List<Node> {

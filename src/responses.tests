@@ -48,8 +48,8 @@ test "each section has its rows, which are numbered straight through" {
 test "an empty section says so" { expect text_for([]).count("|None.|") == 3 }
 
 test "a row shows a passage's new wording, a comment's links and its first few files" {
-  linked = Remark { ..ann, links: ["https://example.org"] }
-  expect text_for([entry(:found(span(2, 3)), "oceans", linked, [0, 1, 2, 3, 4])]).contains(
+  plain = entry(:found(span(2, 3)), "oceans", ann, [0, 1, 2, 3, 4])
+  expect text_for([Entry { ..plain, links: ["https://example.org"] }]).contains(
     "oceans rise.|Now reads: seas|Ann|2026-11-02|draft|a|b|and 2 more|Why?|Link: https://example.org|"
   )
 }

@@ -1,6 +1,7 @@
 // Finds each comment of one file in the current draft.
 import ./chapter { Chapter, Span }
 import ./document { Comment, Document, Remark }
+import ./labels
 import ./locate { Place }
 import ./words
 
@@ -11,18 +12,27 @@ const shown_words = 8
 pub data Excerpt { before: Text, quotation: Text, after: Text }
 
 // One comment in one file. The same comment may be sighted in other files too.
-pub data Sighting { remark: Remark, file: Size, excerpt: Excerpt, place: Place }
+pub data Sighting {
+  remark: Remark,
+  file: Size,
+  excerpt: Excerpt,
+  place: Place,
+  links: List<Text> = [],
+}
 
 pub fn in_file(file: Size, read_file: Document, draft: Chapter) -> List<Sighting> {
-  // No comment is dropped or changed, wherever its passage went.
+  // No comment is dropped or reworded, wherever its passage went.
   claim result.size == read_file.comments.size
-  claim every at, comment in read_file.comments { result[at].remark == comment.remark }
+  claim every at, comment in read_file.comments {
+    result[at].remark.wording == comment.remark.wording and result[at].file == file
+  }
 
   if read_file.comments.is_empty() { return [] }
   source = Chapter(read_file.stories)
   twins = source.twin_stories(draft)
   read_file.comments.map(comment => Sighting {
-    remark: comment.remark,
+    remark: Remark { ..comment.remark, author: labels.unlabeled(comment.remark.author) },
+    links: comment.links,
     file,
     excerpt: excerpt_of(source, comment),
     place: place_of(source, comment, draft, twins),

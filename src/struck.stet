@@ -7,7 +7,7 @@ import ./flat_xml { Node }
 // since that's an author's change.
 pub fn read_copy(nodes: [Node]) -> Document {
   as_saved = document.read(nodes)
-  if not nodes.any(node => node is :open(it) and it.name == "text:deletion") { return as_saved }
+  if flat_xml.find(nodes, "text:deletion") is none { return as_saved }
   document.read(restored(nodes, Set.of(as_saved.comments.map(comment => comment.remark.author))))
 }
 
@@ -45,10 +45,9 @@ fn restored(nodes: [Node], reviewers: Set<Text>) -> List<Node> {
 }
 
 fn is_struck_by(region: [Node], reviewers: Set<Text>) -> Bool {
-  creator =
-    region.find_where(node => node is :open(it) and it.name == "dc:creator") else return false
+  creator = flat_xml.find(region, "dc:creator") else return false
   reviewers.has(document.value_at(region, creator))
-    and region.any(node => node is :open(it) and it.name == "text:deletion")
+    and flat_xml.find(region, "text:deletion") is not none
 }
 
 // A section is read as part of the story around it.
