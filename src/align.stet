@@ -1,16 +1,24 @@
 // Scores how well a passage and its surroundings line up with each place in a run of words.
 
-// The keys of a passage's words, and of the words on each side of it.
-pub data Pattern { before: List<u64>, passage: List<u64>, after: List<u64> }
+// The keys of a passage's words, and the words on each side of it.
+pub data Pattern { before: List<Clue>, passage: List<u64>, after: List<Clue> }
+
+// A word near the passage, and what it earns if it's still there.
+pub data Clue { key: u64, score: Int }
 
 // The passage became the words from `start` to `end`, and `kept` of its own are still among them.
 pub data Alignment { start: Size, end: Size, score: Int, kept: Size }
 
-// A word that agrees earns this, and one that's added, removed or replaced costs 1.
+// A word of the passage that agrees earns this. Any word that's added, removed or replaced costs 1.
 pub const word_score = 2
 
 pub fn Pattern.size(self) -> Int { @before.size + @passage.size + @after.size }
-pub fn Pattern.perfect_score(self) -> Int { word_score * @size() }
+pub fn Pattern.context_score(self) -> Int { (@before + @after).sum(clue => clue.score) }
+pub fn Pattern.perfect_score(self) -> Int { word_score * @passage.size + @context_score() }
+
+pub fn Pattern.keys(self) -> List<u64> {
+  @before.map(clue => clue.key) + @passage + @after.map(clue => clue.key)
+}
 
 // Returns the best alignment that ends at each place in `keys`. The two sides are scored apart from
 // the passage, so that one good place can't hide an equally good one right beside it.
@@ -55,13 +63,13 @@ fn better(first: Alignment, second: Alignment) -> Alignment {
 
 // Returns, for each place in `keys`, how well the words before it agree with the end of `context`.
 // Context that has changed is worth nothing, and never less.
-fn context_scores(context: [u64], keys: [u64]) -> List<Int> {
+fn context_scores(context: [Clue], keys: [u64]) -> List<Int> {
   var row = List.filled(keys.size + 1, 0)
-  for wanted in context {
+  for clue in context {
     var diagonal = 0
     for at, key in keys {
       above = row[at + 1]
-      paired = diagonal + if key == wanted { word_score } else { -1 }
+      paired = diagonal + if key == clue.key { clue.score } else { -1 }
       row[at + 1] = max(max(paired, 0), max(above, row[at]) - 1)
       diagonal = above
     }

@@ -1,8 +1,10 @@
 // Each letter stands for a word.
 fn keys(letters: Str) -> List<u64> { letters.bytes.map(letter => u64(letter)) }
 
+fn clues(words: [u64]) -> List<Clue> { words.map(key => Clue { key, score: 2 }) }
+
 fn pattern(before: Str, passage: Str, after: Str) -> Pattern {
-  Pattern { before: keys(before), passage: keys(passage), after: keys(after) }
+  Pattern { before: clues(keys(before)), passage: keys(passage), after: clues(keys(after)) }
 }
 
 fn best(wanted: Pattern, letters: Str) -> List<(Text, Int)> {
@@ -24,14 +26,15 @@ test "a passage that's repeated on the spot scores the same both times" {
 }
 
 // Tries every way to pair the two lists' words.
-fn slow_score(wanted: [u64], found: [u64]) -> Int {
+fn slow_score(wanted: [Clue], found: [u64]) -> Int {
   if wanted.is_empty() or found.is_empty() { return -(wanted.size + found.size) }
-  paired = slow_score(wanted[1..], found[1..]) + if wanted[0] == found[0] { 2 } else { -1 }
+  paired = slow_score(wanted[1..], found[1..])
+    + if wanted[0].key == found[0] { wanted[0].score } else { -1 }
   max(paired, max(slow_score(wanted[1..], found), slow_score(wanted, found[1..])) - 1)
 }
 
 // Tries every part of the two lists that begins next to the passage.
-fn slow_context_score(wanted: [u64], found: [u64]) -> Int {
+fn slow_context_score(wanted: [Clue], found: [u64]) -> Int {
   var top = 0
   for i in 0..=wanted.size {
     for j in 0..=found.size { top = max(top, slow_score(wanted[..i], found[..j])) }
@@ -47,15 +50,15 @@ type Several = List<Key> where it.size <= 7
 test "scores agree with a slow model" (before: Few, passage: Few, after: Few, several: Several) {
   found = several.map(key => u64(key))
   wanted = Pattern {
-    before: before.map(key => u64(key)),
+    before: before.map(key => Clue { key, score: 1 + Int(key % 2) }),
     passage: passage.map(key => u64(key)),
-    after: after.map(key => u64(key)),
+    after: after.map(key => Clue { key, score: 2 - Int(key % 2) }),
   }
 
   for end, alignment in alignments(wanted, found) {
     scores = List.filled_by(end + 1, start => {
       slow_context_score(wanted.before.reversed(), found[..start].reversed())
-        + slow_score(wanted.passage, found[start..end])
+        + slow_score(clues(wanted.passage), found[start..end])
         + slow_context_score(wanted.after, found[end..])
     })
 

@@ -1,10 +1,15 @@
 // One draft's words, indexed so that a passage can be looked for without reading them all.
-import ./align { Pattern }
+import ./align { Clue, Pattern, word_score }
 import ./document { Position, Story }
 import ./words { Word }
 
-// How many words on each side of a passage are its surroundings.
+// A passage's surroundings are the rest of its sentence, up to a limit, and some words beyond that.
+// Those tell a finding from its repetition in the summary, however long the sentence is.
+const max_sentence_words = 40
 const context_words = 12
+
+// A triple that's this many times as common as the pattern's rarest is a stock phrase.
+const stock_ratio = 20
 
 // The words from `start` to `end` of a story.
 pub data Span { story: Size, start: Size, end: Size }
@@ -52,19 +57,56 @@ fn triple_hashes(keys: [u64]) -> List<Int> {
 
 pub fn Chapter.pattern(self, span: Span) -> Pattern {
   story = @words[span.story]
+  before = story[..span.start].last_items(max_sentence_words + context_words).reversed()
+  after = story[span.end..]
+  (start, end) = sentence_bounds(story, span)
   Pattern {
-    before: keys_of(story[..span.start].last_items(context_words)),
+    before: clues(before, span.start - start).reversed(),
     passage: keys_of(story[span.start..span.end]),
-    after: keys_of(story[span.end..].first_items(context_words)),
+    after: clues(after, end - span.end),
   }
 }
 
-// Returns the places that resemble the pattern. Many of them overlap.
+// `nearby` leads away from the passage. Words in other sentences count for half, since sentences
+// are added, cut and moved whole.
+fn clues(nearby: [Word], in_sentence: Int) -> List<Clue> {
+  List.filled_by(min(in_sentence + context_words, nearby.size), at => Clue {
+    key: nearby[at].key,
+    score: if at < in_sentence { word_score } else { word_score / 2 },
+  })
+}
+
+// Widens the span to whole sentences or lines, as far as the limit allows.
+fn sentence_bounds(story: [Word], span: Span) -> (Size, Size) {
+  var start = span.start, end = span.end
+  while start > max(span.start - max_sentence_words, 0) and not is_last(story[start - 1]) {
+    start -= 1
+  }
+
+  while end < min(span.end + max_sentence_words, story.size) and not is_last(story[end - 1]) {
+    end += 1
+  }
+
+  (start, end)
+}
+
+fn is_last(word: Word) -> Bool { word.ends_sentence or word.ends_line }
+
+// Returns the places that resemble the pattern. Many of them overlap. Places that share only stock
+// phrases with it are left out, or nearly the whole chapter would have to be aligned.
 pub fn Chapter.search(self, pattern: Pattern) -> List<Match> {
+  hits = triple_hashes(pattern.keys()).map(hash => {
+    (
+      @triples.partition_point(it => it.hash < hash),
+      @triples.partition_point(it => it.hash <= hash),
+    )
+  })
+
+  rarest = hits.map(((from, to)) => to - from).filter(count => count > 0).min() else return []
   var areas = List<Span>()
-  for offset, hash in triple_hashes(pattern.before + pattern.passage + pattern.after) {
-    for triple in @triples[@triples.partition_point(it => it.hash < hash)..] {
-      if triple.hash != hash { break }
+  for offset, (from, to) in hits {
+    if to - from > stock_ratio * rarest { continue }
+    for triple in @triples[from..to] {
       areas.push(@area(pattern, triple.story, triple.at - offset))
     }
   }
@@ -119,10 +161,7 @@ fn Chapter.matches_in(self, area: Span, pattern: Pattern) -> List<Match> {
 // such as a heading or a table's cell.
 pub fn Chapter.sentences(self, span: Span) -> List<u64>? {
   story = @words[span.story]
-  previous = story[..span.start].find_last_where(word => word.ends_sentence or word.ends_line)
-  start = previous.map(at => at + 1) else 0
-  end = span.end
-    + (try story[span.end - 1..].find_where(word => word.ends_sentence or word.ends_line))
+  (start, end) = sentence_bounds(story, span)
   if story[end - 1].ends_sentence { keys_of(story[start..end]) } else { none }
 }
 

@@ -4,7 +4,7 @@ import ./chapter { Chapter, Match, Span }
 
 pub type Place =
   | found(Span)
-  | tied(List<Span>)  // These are about equally good, so an editor has to choose.
+  | tied(List<Span>)  // None of these is clearly right, so an editor has to decide.
   | gone
 
 // Fewer words than this could agree by chance, as "it is very likely that" does.
@@ -53,7 +53,7 @@ fn joined(places: [Place], size: Int) -> Place {
 fn locate_piece(source: Chapter, passage: Span, draft: Chapter) -> Place {
   search = Search { source, passage, pattern: source.pattern(passage), draft }
   place = choose(search.contenders(), search.pattern.perfect_score())
-  if place is :found(span) and not search.leads_back(span) { :gone } else { place }
+  if place is :found(span) { search.confirmed(span) } else { place }
 }
 
 // The worse the best match is, the further ahead it has to be, since more of its lead is chance.
@@ -96,8 +96,11 @@ fn Search.contenders(self) -> List<Match> {
 
   var tried = List<Span>(), contenders = List<Match>()
   for found in matches {
-    if contenders.first() is some(best) {
+    if contenders.first() is some(best) and found.score < best.score {
       if is_clear_lead(best.score, found.score, @pattern.perfect_score()) { break }
+
+      // The same words in another sentence are no rival to a sentence that's intact.
+      if @is_same_sentence(best.span) and not @is_same_sentence(found.span) { continue }
     }
 
     if tried.any(span => span.overlaps(found.span)) { continue }
@@ -120,8 +123,7 @@ fn Search.is_recognizable(self, found: Match) -> Bool {
 
 // Returns true if the passage's surroundings are there, and nothing between them resembles it.
 fn Search.is_gap(self, found: Match) -> Bool {
-  surroundings = word_score * (@pattern.before.size + @pattern.after.size)
-  found.kept == 0 and 4 * (found.score + @passage.size()) >= 3 * surroundings
+  found.kept == 0 and 4 * (found.score + @passage.size()) >= 3 * @pattern.context_score()
 }
 
 fn Search.is_convincing(self, found: Match, is_cut_out: Bool) -> Bool {
@@ -159,9 +161,12 @@ fn Search.belongs_elsewhere(self, span: Span) -> Bool {
   is_clear_lead(ancestry.rival, ancestry.own, ancestry.perfect)
 }
 
-// Returns true if looking for the span in the reviewer's copy would find the passage.
-fn Search.leads_back(self, span: Span) -> Bool {
+// A place is only accepted if looking for it in the reviewer's copy leads back to the passage. If
+// that copy had the sentence twice, it may not be clear which of them survived.
+fn Search.confirmed(self, span: Span) -> Place {
+  claim if result is :found(accepted) { accepted == span }
+
   Ancestry { own, rival, perfect } = @ancestry(span)
-  is_clear_lead(own, rival, perfect)
-    or (own >= rival and (own == perfect or @is_same_sentence(span)))
+  if own == perfect or is_clear_lead(own, rival, perfect) { return :found(span) }
+  if own >= rival and @is_same_sentence(span) { :tied([span]) } else { :gone }
 }

@@ -87,6 +87,27 @@ test "a deleted sentence isn't mistaken for its repetition in the summary" {
   check("Summary\n{seas}\nFindings\n[{seas}]", "Summary\n{seas}\n{fire}")
 }
 
+test "nor is a word in the middle of a long one" {
+  long = "{ice} {fire} {seas} {crops} {rain}".replace(".", ",") + " and so on."
+  marked = long.replace("sea level", "[sea] level")
+  summary = "In summary, these are the key findings. {long} The chapter has more about each.\n"
+  check(
+    "{summary}Our own analysis shows this. {marked}",
+    summary + "Our own analysis shows nothing.",
+  )
+  check(
+    "{summary}Our own analysis shows this. {marked}",
+    "News. {summary}Our own analysis shows this. {marked}",
+  )
+}
+
+test "a sentence's last word stays with it when the next sentence moves" {
+  check(
+    "{ice} Glaciers shrank in all regions [overall.] {rain} {fire} Snow fell overall. {crops}",
+    "{ice} Glaciers shrank in all regions [overall.] {fire} Snow fell overall. {rain} {crops}",
+  )
+}
+
 test "a replaced word isn't mistaken for the same word in new text" {
   check(
     "{ice} It is [very] likely that the rate will double. {rain}",
@@ -114,6 +135,12 @@ test "two equally good locations are a tie" {
 
 test "so are two that each kept one side of the surroundings" {
   check("{ice} [{seas}] {rain}", "{ice} [{seas}] {fire} {crops} [{seas}] {rain}")
+}
+
+test "if one of two repetitions survives, and nothing says which, an editor is asked" {
+  source = chapter_of("{seas} {ice} {seas} {rain}")
+  expect locate(source, Span { story: 0, start: 0, end: 13 }, chapter_of("{fire} {seas} {crops}"))
+    == :tied([Span { story: 0, start: 13, end: 26 }])
 }
 
 table Sentence | text: Str {

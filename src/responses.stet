@@ -110,8 +110,13 @@ fn location(place: Place, excerpt: Excerpt, draft: Chapter) -> List<Node> {
         styled("Label", draft.describe(span)) + quoted("Detail", sightings.excerpt_at(draft, span))
       })
 
-      more = if spans.size == locate.max_contenders { " (there may be more)" } else { "" }
-      styled("Plain", "One of these{more}:") + choices
+      introduction = match spans.size {
+        1 => "Possibly here:"
+        locate.max_contenders => "One of these, or another like them:"
+        else => "One of these:"
+      }
+
+      styled("Plain", introduction) + choices
     }
     :gone =>
       styled("Plain", if excerpt.quotation.is_blank() { "Not on any words" } else { "Not found" })
