@@ -1,0 +1,132 @@
+#!/usr/bin/env python3
+"""Runs the built program, $PROGRAM, on a whole review: 200 copies of three drafts of a long chapter.
+
+The script makes the edits itself, so it knows where each passage went. It reads the results with
+code of its own. To try another size, pass the number of copies and of sentences.
+"""
+import itertools
+import os
+import random
+import subprocess
+import sys
+import time
+from collections import Counter
+from xml.etree import ElementTree
+from xml.sax.saxutils import escape
+
+COPIES, SENTENCES = map(int, sys.argv[1:] or (200, 3000))
+COMMENTS_PER_COPY = 25
+NAMESPACES = {name: f"urn:oasis:names:tc:opendocument:xmlns:{name}:1.0" for name in ("office", "text", "table")}
+NAMESPACES["dc"] = "http://purl.org/dc/elements/1.1/"
+OFFICE, TEXT, TABLE, DC = ("{" + uri + "}" for uri in NAMESPACES.values())
+
+rng = random.Random(1)
+word_ids = itertools.count()
+VOCABULARY = [f"w{rank}" for rank in range(1, 5000)]
+FREQUENCIES = list(itertools.accumulate(1 / rank for rank in range(1, 5000)))
+OPENINGS = ["It is very likely that the", "There is high confidence that", "", "", "", ""]
+ENDINGS = ["(high confidence).", "by the end of the 21st century.", "today.", "overall."]
+
+
+def sentence_of(spellings):
+    """A word is an id and a spelling. It keeps its id from one draft to the next."""
+    return [(next(word_ids), spelling) for spelling in spellings]
+
+
+def random_words(count):
+    return rng.choices(VOCABULARY, cum_weights=FREQUENCIES, k=count)
+
+
+def new_sentence():
+    return sentence_of(rng.choice(OPENINGS).split() + random_words(rng.randint(8, 30)) + rng.choice(ENDINGS).split())
+
+
+def revised(draft):
+    """Deletes, rewords, moves and adds sentences."""
+    kept, arriving = [], []
+    for sentence in draft:
+        fate = rng.random()
+        if fate < 0.05:
+            continue
+        if fate < 0.20:
+            at = rng.randrange(len(sentence) - 3)
+            sentence = sentence[:at] + sentence_of(random_words(rng.randint(0, 3))) + sentence[at + rng.randint(0, 3):]
+        (arriving if fate > 0.97 else kept).append(sentence)
+    for sentence in arriving + [new_sentence() for _ in range(len(draft) // 20)]:
+        kept.insert(rng.randrange(len(kept)), sentence)
+    return kept
+
+
+def write(path, draft, marks):
+    """`marks` has the markup to put before and after some of the words, by their ids."""
+    paragraphs = []
+    for at in range(0, len(draft), 5):
+        sentences = (" ".join(spelling.join(marks[id]) if id in marks else spelling for id, spelling in sentence)
+                     for sentence in draft[at:at + 5])
+        paragraphs.append("<text:p>" + " ".join(f'<text:span text:style-name="T1">{it}</text:span>' for it in sentences) + "</text:p>\n")
+    declarations = " ".join(f'xmlns:{name}="{uri}"' for name, uri in NAMESPACES.items())
+    with open(path, "w", encoding="utf-8") as file:
+        file.write(f"<office:document {declarations}><office:body><office:text>{''.join(paragraphs)}</office:text></office:body></office:document>")
+
+
+def review(number, draft, covered):
+    """Writes one reviewer's copy, and notes the words that each comment covers."""
+    marks = {}
+    for index, sentence in enumerate(rng.sample(draft, COMMENTS_PER_COPY)):
+        start = rng.randrange(len(sentence))
+        passage = rng.choice([sentence, sentence[start:start + 1], sentence[start:start + 6]])
+        wording = f"Is <{number}.{index}> “right” & fair?"
+        covered[wording] = {id for id, _ in passage}
+        marks.setdefault(passage[0][0], ["", ""])[0] = (
+            f'<office:annotation office:name="c{index}"><dc:creator>Reviewer {number}</dc:creator>'
+            f"<text:p>{escape(wording)}</text:p></office:annotation>")
+        marks.setdefault(passage[-1][0], ["", ""])[1] = f'<office:annotation-end office:name="c{index}"/>'
+    write(f"copy{number}.fodt", draft, marks)
+    return f"copy{number}.fodt"
+
+
+def read_annotated(element, words, ranges):
+    """Gathers the words, and each comment's wording with its first word and the one after its last."""
+    if element.tag == OFFICE + "annotation":
+        ranges[element.get(OFFICE + "name")] = [element.findtext(TEXT + "p"), len(words)]
+    elif element.tag == OFFICE + "annotation-end":
+        ranges[element.get(OFFICE + "name")].append(len(words))
+    else:
+        words += (element.text or "").split()
+        for child in element:
+            read_annotated(child, words, ranges)
+    words += (element.tail or "").split()
+
+
+body = [new_sentence() for _ in range(SENTENCES)]
+summary = [sentence_of(spelling for _, spelling in sentence) for sentence in rng.sample(body, SENTENCES // 20)]
+drafts = [summary + body]
+drafts += [revised(drafts[0])]
+drafts += [revised(drafts[1])]
+write("draft.fodt", drafts[2], {})
+covered = {}
+copies = [review(number, drafts[number % 3], covered) for number in range(COPIES)]
+
+started = time.monotonic()
+subprocess.run([os.environ["PROGRAM"], "draft.fodt", *copies, copies[0], "--out", "out"], check=True)
+current = [word for sentence in drafts[2] for word in sentence]
+print(f"{COPIES} copies of {len(current)} words took {time.monotonic() - started:.1f} s")
+
+rows = [["".join(cell.itertext()) for cell in row]
+        for table in ElementTree.parse("out/responses.fodt").iter(TABLE + "table")
+        for row in table.findall(TABLE + "table-row")]
+assert [row[0] for row in rows] == [str(number + 1) for number in range(len(covered))], "the rows are misnumbered"
+assert Counter(row[4] for row in rows) == Counter(covered.keys()), "a comment is lost, repeated or reworded"
+
+words, ranges = [], {}
+read_annotated(ElementTree.parse("out/annotated.fodt").getroot(), words, ranges)
+assert words == [spelling for _, spelling in current], "the chapter's text changed"
+
+placed = {wording: {id for id, _ in current[start:end]} for wording, start, end in ranges.values()}
+misplaced = [wording for wording, ids in placed.items() if not ids & covered[wording]]
+surviving = {id for id, _ in current}
+intact = [wording for wording, ids in covered.items() if ids <= surviving]
+missed = [wording for wording in intact if wording not in placed]
+print(f"{len(misplaced)} of {len(placed)} misplaced, and {len(missed)} of {len(intact)} intact passages not placed")
+assert not misplaced, misplaced
+assert len(missed) <= len(intact) // 100, missed
