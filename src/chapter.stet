@@ -107,7 +107,7 @@ pub fn Chapter.search(self, pattern: Pattern) -> List<Match> {
   for offset, (from, to) in hits {
     if to - from > stock_ratio * rarest { continue }
     for triple in @triples[from..to] {
-      areas.push(@area(pattern, triple.story, triple.at - offset))
+      add_area(edit areas, @area(pattern, triple.story, triple.at - offset))
     }
   }
 
@@ -137,15 +137,17 @@ fn Chapter.area(self, pattern: Pattern, story: Size, start: Int) -> Span {
 fn merged(take areas: List<Span>) -> List<Span> {
   areas.sort_by(area => (area.story, area.start))
   var joined = List<Span>()
-  for area in areas {
-    if edit joined.last() is some(last) and last.overlaps(area) {
-      last.end = max(last.end, area.end)
-    } else {
-      joined.push(area)
-    }
-  }
-
+  for area in areas { add_area(edit joined, area) }
   joined
+}
+
+// Joining neighbors as they come keeps the list short when the text is very repetitive.
+fn add_area(edit areas: List<Span>, area: Span) {
+  if edit areas.last() is some(last) and last.overlaps(area) {
+    last = Span { ..area, start: min(last.start, area.start), end: max(last.end, area.end) }
+  } else {
+    areas.push(area)
+  }
 }
 
 fn Chapter.matches_in(self, area: Span, pattern: Pattern) -> List<Match> {

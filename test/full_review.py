@@ -2,19 +2,19 @@
 """Runs the built program, $PROGRAM, on a whole review: 200 copies of three drafts of a long chapter.
 
 The script makes the edits itself, so it knows where each passage went. It reads the results with
-code of its own. To try another size, pass the number of copies and of sentences.
+code of its own.
 """
 import itertools
 import os
 import random
 import subprocess
-import sys
 import time
 from collections import Counter
 from xml.etree import ElementTree
 from xml.sax.saxutils import escape
 
-COPIES, SENTENCES = map(int, sys.argv[1:] or (200, 3000))
+COPIES = 200
+SENTENCES = 3000
 COMMENTS_PER_COPY = 25
 NAMESPACES = {name: f"urn:oasis:names:tc:opendocument:xmlns:{name}:1.0" for name in ("office", "text", "table")}
 NAMESPACES["dc"] = "http://purl.org/dc/elements/1.1/"
