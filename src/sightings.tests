@@ -1,3 +1,5 @@
+import ./flat_xml { Element, Node }
+import ./struck
 import ./samples { comment, document_of, footnote, p, pin }
 
 fn sight(copy_body: Str, draft_body: Str) -> (Excerpt, Text?) {
@@ -35,4 +37,53 @@ test "in a copy of the current draft, a repeated passage keeps its place" {
   marked = line.repeat(20) + p("The {comment("Ann", "?", "seas")} rise.") + line.repeat(19)
   expect in_file(1, document_of(marked), draft)[0].place
     == :found(Span { story: 1, start: 61, end: 62 })
+}
+
+table Tag   | element: Str {
+  paragraph | "text:p"
+  remark    | "office:annotation"
+  range_end | "office:annotation-end"
+  creator   | "dc:creator"
+  field     | "text:sequence"
+  note      | "text:note-body"
+  frame     | "draw:frame"
+  region    | "text:changed-region"
+  deletion  | "text:deletion"
+  marker    | "text:change"
+}
+
+type Step = open(Tag) | close | write
+
+// Elements are nested in any way at all, and share one name and id.
+fn tangled(steps: [Step]) -> List<Node> {
+  var nodes = List<Node>(), depth = 0
+  for name in ["office:document", "office:text", "text:p"] { nodes.push(:open(Element { name })) }
+  for step in steps {
+    match step {
+      :open(tag) => {
+        nodes.push(:open(Element {
+          name: tag.element,
+          attributes: [("office:name", "a"), ("text:id", "a")],
+        }))
+
+        depth += 1
+      }
+      :close => if depth > 0 {
+        nodes.push(:close)
+        depth -= 1
+      }
+      :write => nodes.push(:text(" The  seas rise. É"))
+    }
+  }
+
+  nodes + List.filled(depth + 3, Node.close)
+}
+
+test "however odd a copy is, each of its comments is sighted" (
+  steps: List<Step>,
+  draft_steps: List<Step>,
+) {
+  draft = Chapter(document.read(tangled(draft_steps)).stories)
+  found = in_file(1, struck.read_copy(tangled(steps)), draft)
+  expect found.size == steps.count(step => step == :open(:remark))
 }
