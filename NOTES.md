@@ -2,10 +2,14 @@
 
 ## Open questions
 - **When are two comments the same?** SPEC.md doesn't define "distinct". Here they're the same if
-  they have the same author, date and wording, and are about the same passage. When in doubt, a
-  comment is listed twice rather than lost.
+  they have the same author, date and wording, and are about the same passage. That means the same
+  words of the current draft or, if they aren't placed, the same quotation and surroundings. A comment
+  whose date has a time of day is also recognized where its passage was reworded, unless one file
+  has it twice or it's placed on separate passages. When in doubt, it's listed twice rather than lost.
 - **Do the current draft's own comments belong in the table?** Here they do, since reviewers' copies
-  may carry them too.
+  may carry them too. They stay in the draft as they are, with no number in the margin.
+- **Is formatting part of a comment's wording?** Here it isn't. Its characters, spaces and line breaks
+  are kept, but not italics, bullets or superscripts, so a formatted 10³ reads as 103.
 
 ## Rules that must always hold
 1. Every distinct comment appears exactly once in the response table.
@@ -15,3 +19,26 @@
 5. A comment on a passage that's gone isn't attached to another one. It's listed with its original
    quotation.
 6. A run never overwrites anybody's work, and never leaves half a result.
+
+## Other rules
+- Words are compared without regard to case, punctuation or Unicode form.
+- A reworded passage is recognized if more than half of its words are left, or half with the rest
+  replaced. Its row then shows the new wording too. A single word that was replaced is "not found".
+- A near tie is a tie. The less of a passage and its surroundings is left, the further ahead the best
+  location has to be. An editor is shown up to five.
+- A location that the reviewer's copy already had, such as a finding's repetition in the summary,
+  doesn't compete. If it's unclear which of two repetitions survived, an editor is asked.
+- In a copy whose text is exactly the current draft's, every comment keeps its place.
+- In the draft, a comment covers whole words, and whole fields such as citations.
+- A comment on a point goes with the word beside it. One in a paragraph that has no words, such as a
+  lone figure's, isn't placed.
+- Comments are placed in the body, tables, footnotes and text boxes, but not in page headers, drawn
+  shapes or charts.
+- Text that a reviewer struck out as a tracked change still counts as part of their copy. Other
+  tracked changes count as accepted.
+- Replies and resolved comments are listed like any others. A comment's link addresses are shown in
+  the table only.
+- Rows are in reading order, and those whose passage is gone are in the order of their quotations.
+  Each run numbers them afresh.
+- An annotated draft may be given as a draft or a copy. Its numbered comments are collated again.
+- A file with a DOCTYPE, or with a run of over 65,535 spaces in one element, is refused.
