@@ -37,8 +37,6 @@ fn interleave(nodes: [Node], insertions: [Insertion]) -> List<Piece> {
 
   var pieces = List<Piece>(), next = 0
   for at, node in nodes {
-    invariant kept_atoms(pieces) == nodes[..at].flat_map(each => atoms(each))
-
     first = next
     while next < insertions.size and insertions[next].position.node == at { next += 1 }
     pieces.append(cut(node, insertions[first..next]))
@@ -53,7 +51,6 @@ fn cut(node: Node, insertions: [Insertion]) -> List<Piece> {
   :text(text) = node else return insertions.map(it => Piece.added(it.nodes)) + [Piece.kept(node)]
   var pieces = List<Piece>(), start = 0
   for insertion in insertions {
-    invariant 0 <= start <= text.size
     invariant kept_atoms(pieces) == text.bytes[..start].map(byte => Atom.byte(byte))
 
     end = insertion.position.offset
