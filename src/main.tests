@@ -1,6 +1,9 @@
 // These tests run the real main, with the real Python, on a simulated disk.
 import server/scenarios { CommandResult, check_all_or_nothing, read_file, run_command, write_file }
-import ./samples { comment, file_of, p }
+import ./samples {
+  automatic, comment, common, file_of, in_style, italic, lowered, p, raised, struck_through, style,
+}
+import ./viewer { View }
 
 const ice = "Arctic summer ice has thinned in every decade since 1979."
 const rain = "Monsoon rainfall is projected to increase over South Asia."
@@ -97,6 +100,88 @@ test "responses that have been filled in aren't overwritten" with scenarios {
 test "a copy and a folder have to be named" with scenarios {
   with_review(() => {
     expect run_command(each("draft -o out", "draft ann")).exit_code == 2
+  })
+}
+
+// Collates these files, the first of which is the draft. Returns the annotated draft and the table.
+fn collated(files: [Text], folder: Str = "out") -> (View, View) {
+  names = List.filled_by(files.size, at => "{folder}{at}")
+  for at, file in files { write_file(names[at], file) }
+  result = run_command("{names.join(" ")} -o {folder}")
+  expect result.exit_code == 0 and result.stderr == ""
+  (viewer.view(saved("{folder}/annotated.fodt")), viewer.view(saved("{folder}/responses.fodt")))
+}
+
+fn saved(path: Str) -> Text { read_file(path) else panic("it was written") }
+
+// The draft has another use for the name T1 than the copies do.
+fn glacier_draft() -> Text {
+  file_of(
+    p("Global {in_style("T1", "mean")} sea level rose.")
+      + p("The glacier lost 2 × 10{in_style("T2", "4")} tonnes of ice in one summer."),
+    automatic(style("T1", italic) + style("T2", raised)),
+  )
+}
+
+fn glacier_copy(in_comment: Str, in_chapter: Str, styles: Str) -> Text {
+  wording = "Should be 2 × 10{in_style(in_comment, "3")} tonnes"
+  passage = comment("Ann", wording, "2 × 10{in_style(in_chapter, "4")} tonnes")
+  file_of(
+    p("Global mean sea level rose.") + p("The glacier lost {passage} of ice in one summer."),
+    styles,
+  )
+}
+
+test "a superscript stays one, also when the annotated draft is collated again" with scenarios {
+  scenarios.run(main, autostart: false, () => {
+    ann = glacier_copy("T1", "T1", automatic(style("T1", raised)))
+    first = collated([glacier_draft(), ann])
+    for (draft, responses) in [first, collated([saved("out/annotated.fodt"), ann], "again")] {
+      expect draft.margin == ["Should be 2 × 10^3 tonnes"]
+      expect draft.body
+        == "Global /m/e/a/n sea level rose.\nThe glacier lost [2 × 10^4 tonnes] of ice in one summer."
+      expect responses.comments() == draft.margin
+      expect responses.passages()
+        == ["Global mean sea level rose. ¶ The glacier lost 2 × 10^4 tonnes of ice in one summer."]
+    }
+
+    expect saved("again/annotated.fodt") == saved("out/annotated.fodt")
+  })
+}
+
+test "comments are told apart by their superscripts, and not by their styles' names"
+    with scenarios {
+  scenarios.run(main, autostart: false, () => {
+    inherited = common(style("Exponent", raised)) + automatic(style("T7", italic, "Exponent"))
+    (draft, responses) = collated([
+      glacier_draft(),
+      glacier_copy("T1", "T1", automatic(style("T1", raised))),
+      glacier_copy("T1", "T2", automatic(style("T1", italic) + style("T2", raised))),
+      glacier_copy("T7", "Exponent", inherited),
+    ])
+
+    expect draft.margin == ["Should be 2 × 10^3 tonnes", "Should be 2 × 103 tonnes"]
+    expect responses.comments() == draft.margin
+  })
+}
+
+test "struck words, a subscript and a struck paragraph stay so" with scenarios {
+  scenarios.run(main, autostart: false, () => {
+    styles = style("T1", struck_through)
+      + style("T2", lowered)
+      + style("P1", struck_through, family: "paragraph")
+    wording = "It is {in_style("T1", "very ")}likely CO{in_style("T2", "2")}."
+      + "</text:p><text:p text:style-name='P1'>Or not."
+    body = p("Thaw releases {comment("Ann", wording, "carbon dioxide")} and methane.")
+    (draft, responses) = collated([
+      file_of(p("Thaw releases carbon dioxide and methane.")),
+      file_of(body, automatic(styles)),
+      file_of(body),
+    ])
+
+    expect draft.margin
+      == ["It is ~v~e~r~y~ likely CO_2.\n~O~r~ ~n~o~t~.", "It is very likely CO2.\nOr not."]
+    expect responses.comments() == draft.margin
   })
 }
 

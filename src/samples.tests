@@ -4,13 +4,14 @@ import ./flat_xml
 
 const oasis = "urn:oasis:names:tc:opendocument:xmlns"
 
-// Returns a file whose body is this markup.
-pub fn file_of(body: Str) -> Text {
+// Returns a file whose body is this markup. `styles` goes before the body.
+pub fn file_of(body: Str, styles: Str = "") -> Text {
   """
     <office:document xmlns:office="{oasis}:office:1.0" xmlns:text="{oasis}:text:1.0"
       xmlns:draw="{oasis}:drawing:1.0" xmlns:table="{oasis}:table:1.0"
+      xmlns:style="{oasis}:style:1.0" xmlns:fo="{oasis}:xsl-fo-compatible:1.0"
       xmlns:dc="http://purl.org/dc/elements/1.1/" xmlns:xlink="http://www.w3.org/1999/xlink">
-     <office:body><office:text>{body}</office:text></office:body>
+     {styles}<office:body><office:text>{body}</office:text></office:body>
     </office:document>
     """
 }
@@ -18,6 +19,30 @@ pub fn file_of(body: Str) -> Text {
 pub fn document_of(body: Str) -> Document { document.read(flat_xml.parse(file_of(body))) }
 
 pub fn p(content: Str) -> Text { "<text:p>{content}</text:p>" }
+
+pub const raised = "style:text-position='super 58%'"
+pub const lowered = "style:text-position='sub 58%'"
+pub const struck_through = "style:text-line-through-style='solid'"
+pub const italic = "fo:font-style='italic'"
+
+pub fn style(name: Str, properties: Str, parent: Str = "", family: Str = "text") -> Text {
+  inheritance = if parent.is_empty() { "" } else { "style:parent-style-name='{parent}'" }
+  """
+    <style:style style:name="{name}" style:family="{family}" {inheritance}>
+      <style:text-properties {properties}/>
+    </style:style>
+    """
+}
+
+pub fn common(styles: Str) -> Text { "<office:styles>{styles}</office:styles>" }
+
+pub fn automatic(styles: Str) -> Text {
+  "<office:automatic-styles>{styles}</office:automatic-styles>"
+}
+
+pub fn in_style(name: Str, content: Str) -> Text {
+  "<text:span text:style-name='{name}'>{content}</text:span>"
+}
 
 pub fn footnote(content: Str) -> Text {
   """
