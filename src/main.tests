@@ -3,6 +3,7 @@ import server/scenarios { CommandResult, check_all_or_nothing, read_file, run_co
 import ./samples {
   automatic, comment, common, file_of, in_style, italic, lowered, p, raised, struck_through, style,
 }
+import ./typist { Line, Typist }
 import ./viewer { View }
 
 const ice = "Arctic summer ice has thinned in every decade since 1979."
@@ -182,6 +183,83 @@ test "struck words, a subscript and a struck paragraph stay so" with scenarios {
     expect draft.margin
       == ["It is ~v~e~r~y~ likely CO_2.\n~O~r~ ~n~o~t~.", "It is very likely CO2.\nOr not."]
     expect responses.comments() == draft.margin
+  })
+}
+
+type Lines = List<Line> where 1 <= it.size <= 3
+
+// `habit` chooses how the copy's styles give each character its look.
+fn copy_saying(lines: [Line], habit: u8) -> Text {
+  var ann = Typist { habit }
+  wording = ann.paragraphs(lines)
+  note = "<office:annotation><dc:creator>Ann</dc:creator>{wording}</office:annotation>"
+
+  // The look of the words that a comment is on is no part of it.
+  body = "<text:p text:style-name='Around'>{in_style("Around", "The seas{note} rise.")}</text:p>"
+  ann.automatic.add(style("Around", raised) + style("Around", struck_through, family: "paragraph"))
+  file_of(body, common(ann.common) + automatic(ann.automatic))
+}
+
+// Returns a draft that has its own use for each style that these files name.
+fn clashing_draft(files: [Text], is_defined: Bool) -> Text {
+  names = files.flat_map(file => flat_xml.parse(file)).filter_map(node => {
+    if node is :open(opened) { opened.get("style:name").map(name => copy name) } else { none }
+  })
+
+  var styles = "", body = "The seas rise.</text:p><text:p>"
+  for name in Set.of(names) {
+    if is_defined { styles.add(style(name, italic)) }
+    body.add(in_style(name, "x"))
+  }
+
+  file_of(p(body), common(styles))
+}
+
+test "any comment reads as its reviewer wrote it, and the chapter looks as it did" (
+  wording: Lines,
+  other: Lines,
+  habits: (u8, u8),
+  is_defined: Bool,
+) with scenarios {
+  set_time_limit(120s)
+  scenarios.run(main, autostart: false, () => {
+    copies = [copy_saying(wording, habits.0), copy_saying(other, habits.0)]
+    retyped = copy_saying(wording, habits.1)
+    _ = collated([file_of(p("The seas rise.")), copies[0]], "trial")
+    current = clashing_draft([copies[0], saved("trial/annotated.fodt")], is_defined)
+
+    first = collated([current, copies[0], copies[1], retyped])
+    again = collated([saved("out/annotated.fodt"), retyped], "again")
+    written = Set.of([typist.as_viewed(wording), typist.as_viewed(other)]).keys()
+    for (draft, responses) in [first, again] {
+      expect draft.margin == written and responses.comments() == written
+      expect draft.body.replace("[", "").replace("]", "") == viewer.view(current).body
+    }
+  })
+}
+
+test "every quotation of the chapter keeps its superscripts and subscripts" with scenarios {
+  scenarios.run(main, autostart: false, () => {
+    styles = automatic(style("Up", raised) + style("Down", lowered))
+    gas = "CO{in_style("Down", "2")}"
+    area = "km{in_style("Up", "2")}"
+    heading = "<text:h>The  {gas} sink</text:h>"
+    twice = "Each {area} of peat holds more {gas} than a forest does."
+    old_draft = heading
+      + p("One {area} takes up {comment("Ann", "Placed", "5 t of {gas}")} a year per {area}.")
+      + p(comment("Ann", "Gone", "Ash hid {gas} plumes over every {area} nearby."))
+      + p(comment("Ann", "Tied", twice))
+    current = heading
+      + p("One {area} takes up 7 t of {gas} a year per {area}.")
+      + [ice, twice, fire, twice, rain].map(it => p(it)).join("")
+
+    (_, responses) = collated([file_of(current, styles), file_of(old_draft, styles)])
+    expect responses.comments() == ["Placed", "Tied", "Gone"]
+    expect responses.locations()[0] == "The CO_2 sink, paragraph 1"
+    expect responses.passages()[0].ends_with("\nNow reads: 7 t of CO_2")
+    expect responses.locations()[1].count("Each km^2 of peat holds more CO_2 than") >= 2
+    shown = responses.rows.flat_map(row => row).join("\n")
+    expect shown.count("CO") == shown.count("CO_2") and shown.count("km") == shown.count("km^2")
   })
 }
 
