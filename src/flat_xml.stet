@@ -51,6 +51,21 @@ pub fn closing(nodes: [Node], opened: Size) -> Size {
   panic("every element is closed")
 }
 
+// Returns the elements that are directly in the one at `opened`, each with its index.
+pub fn children(nodes: [Node], opened: Size) -> List<(Size, Element)> {
+  var found = List<(Size, Element)>(), at = opened + 1
+  while nodes[at] is not :close {
+    if nodes[at] is :open(child) {
+      found.push((at, child))
+      at = closing(nodes, at)
+    }
+
+    at += 1
+  }
+
+  found
+}
+
 pub fn element(name: Str, attributes: [(Text, Text)], children: [Node]) -> List<Node> {
   var nodes: List<Node> = [:open(Element { name, attributes })]
   nodes.extend(children)
