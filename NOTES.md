@@ -1,26 +1,30 @@
 # Notes
 
 ## Open questions
-- **When are two comments the same?** SPEC.md doesn't define "distinct". Here they're the same if
-  they have the same author, date and wording, and are about the same passage. That means the same
-  words of the current draft or, if they aren't placed, the same quotation and surroundings. A comment
-  whose date has a time of day is also recognized where its passage was reworded, unless one file
-  has it twice or it's placed on separate passages. When in doubt, it's listed twice rather than lost.
-- **Do the current draft's own comments belong in the table?** Here they do, since reviewers' copies
-  may carry them too. They stay in the draft as they are, with no number in the margin.
-- **Is formatting part of a comment's wording?** Here it isn't. Its characters, spaces and line breaks
-  are kept, but not italics, bullets or superscripts, so a formatted 10³ reads as 103.
+None.
 
 ## Rules that must always hold
-1. Every distinct comment appears exactly once in the response table.
-2. A comment's wording is never changed.
-3. Adding comments never alters the chapter's text.
+1. Every distinct comment appears exactly once in the response table, also when an annotated draft is
+   collated again.
+2. A comment's wording is never changed, in the table or in the margin.
+3. Adding comments never alters the chapter's text or how it looks, whatever names the files' styles
+   have.
 4. A passage with two equally good new locations is left for an editor.
 5. A comment on a passage that's gone isn't attached to another one. It's listed with its original
    quotation.
 6. A run never overwrites anybody's work, and never leaves half a result.
 
 ## Other rules
+- A comment's wording is its characters, spaces and line breaks, and which of them are superscript,
+  subscript or struck through. Other formatting is dropped, as are a script's exact height and the
+  kind of line.
+- Two comments are the same if they have the same author, date and wording, and are about the same
+  passage. That means the same words of the current draft or, if they aren't placed, the same
+  quotation and surroundings. A comment whose date has a time of day is also recognized where its
+  passage was reworded, unless one file has it twice or it's placed on separate passages. When in
+  doubt, it's listed twice rather than lost.
+- The current draft's own comments are in the table too. They stay in the draft as they are, with no
+  number in the margin.
 - Words are compared without regard to case, punctuation or Unicode form.
 - A reworded passage is recognized if more than half of its words are left, or half with the rest
   replaced. Its row then shows the new wording too. A single word that was replaced is "not found".

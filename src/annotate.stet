@@ -3,7 +3,9 @@ import ./chapter { Chapter, Span }
 import ./collation { Entry }
 import ./document { Document, Remark }
 import ./flat_xml { Node, element }
+import ./formatted { Formatted }
 import ./labels
+import ./palette { Palette }
 import ./splice { Insertion }
 
 // The current draft's number among the files.
@@ -50,7 +52,8 @@ fn additions_for(entries: [Entry], nodes: [Node]) -> List<Addition> {
 }
 
 fn with_additions(nodes: [Node], draft: Chapter, additions: [Addition]) -> List<Node> {
-  splice.splice(nodes, additions.flat_map(it => it.insertions(nodes, draft)))
+  (writer, new_styles) = palette.for_file(nodes, additions.map(it => it.remark.wording))
+  splice.splice(nodes, new_styles + additions.flat_map(it => it.insertions(nodes, draft, writer)))
 }
 
 // Returns the bytes of its story that the comment covers.
@@ -59,13 +62,13 @@ fn Addition.range(self, draft: Chapter) -> (Size, Size) {
   (words[@span.start].start, words[@span.end - 1].end)
 }
 
-fn Addition.insertions(self, nodes: [Node], draft: Chapter) -> List<Insertion> {
+fn Addition.insertions(self, nodes: [Node], draft: Chapter, writer: Palette) -> List<Insertion> {
   var contents = element("dc:creator", [], [:text(@remark.author)])
   if not @remark.date.is_empty() {
     contents.append(element("dc:date", [], [:text(@remark.date)]))
   }
 
-  contents.append(document.paragraphs(@remark.wording))
+  contents.append(writer.paragraphs(@remark.wording))
 
   story = draft.stories[@span.story]
   (start, end) = @range(draft)
@@ -87,8 +90,8 @@ fn reads_back(source: Str, nodes: [Node], additions: [Addition]) -> Bool {
   only_adds(document.read(nodes), document.read(flat_xml.parse(source)), additions)
 }
 
-// Returns true if the chapter's text is the same, and the comments are just the draft's own and the
-// additions, each on its words.
+// Returns true if the chapter's text and its looks are the same, and the comments are just the
+// draft's own and the additions, each on its words.
 fn only_adds(before: Document, after: Document, additions: [Addition]) -> Bool {
   draft = Chapter(before.stories)
   by_remark = Map.of(after.comments, comment => (comment.remark, comment))
@@ -103,6 +106,6 @@ fn only_adds(before: Document, after: Document, additions: [Addition]) -> Bool {
     })
 }
 
-fn chapter_text(of: Document) -> List<Text> {
+fn chapter_text(of: Document) -> List<Formatted> {
   of.stories.filter(story => story.takes_comments).map(story => story.text)
 }

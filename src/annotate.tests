@@ -1,10 +1,11 @@
-import ./samples { comment, document_of, file_of, footnote, p }
+import ./formatted { Look }
+import ./samples { automatic, comment, document_of, file_of, footnote, in_style, p, raised, style }
 import ./sightings { Excerpt, Sighting }
 
 fn entry(span: Span, wording: Str = "Why?") -> Entry {
   excerpt = Excerpt { before: "", quotation: "", after: "" }
   sighting = Sighting {
-    remark: Remark { author: "Ann", wording },
+    remark: Remark { author: "Ann", wording: Formatted(wording) },
     file: 1,
     excerpt,
     place: :found(span),
@@ -60,6 +61,17 @@ test "the check refuses changed text, a changed comment and a misplaced one" {
   expect not reads_back(source.replace(from, to), nodes, additions)
 }
 
+test "the check refuses a comment or a chapter whose look has changed" {
+  nodes =
+    flat_xml.parse(file_of(p("10{in_style("T1", "4")} tonnes"), automatic(style("T1", raised))))
+  draft = Chapter(document.read(nodes).stories)
+  var lowered = entry(span(0, 1))
+  lowered.sighting.remark.wording.add("2", Look { level: :lowered })
+  source = annotate(nodes, draft, [lowered])
+  altered = source.replace(each("super 58%", "sub 58%"), "0%")
+  expect not reads_back(altered, nodes, additions_for([lowered], nodes))
+}
+
 type Part = word | accent | spaces | hard_space | line_break | styled | field | note | paragraph
 
 fn nodes_of(part: Part) -> List<Node> {
@@ -71,7 +83,11 @@ fn nodes_of(part: Part) -> List<Node> {
     :line_break => element("text:line-break", [], [])
     :styled => element("text:span", [], [:text(" a b")])
     :field => element("text:sequence", [], [:text(" 1 2 ")])
-    :note => element("text:note", [], element("text:note-body", [], document.paragraphs("n m")))
+    :note => element(
+      "text:note",
+      [],
+      element("text:note-body", [], Palette {}.paragraphs(Formatted("n m"))),
+    )
     :paragraph => [:close, :open(flat_xml.Element { name: "text:p" })]
   }
 }

@@ -33,6 +33,21 @@
   <style:style style:name="Medium" style:family="table-column"><style:table-column-properties style:column-width="3.7cm"/></style:style>
   <style:style style:name="Wide" style:family="table-column"><style:table-column-properties style:column-width="6cm"/></style:style>
   <style:style style:name="Cell" style:family="table-cell"><style:table-cell-properties fo:padding="0.1cm" fo:border="0.5pt solid #999999"/></style:style>
+  <style:style style:name="collated-raised" style:family="text">
+   <style:text-properties style:text-position="super 58%"/>
+  </style:style>
+  <style:style style:name="collated-lowered" style:family="text">
+   <style:text-properties style:text-position="sub 58%"/>
+  </style:style>
+  <style:style style:name="collated-baseline-struck" style:family="text">
+   <style:text-properties style:text-line-through-style="solid" style:text-line-through-type="single"/>
+  </style:style>
+  <style:style style:name="collated-raised-struck" style:family="text">
+   <style:text-properties style:text-position="super 58%" style:text-line-through-style="solid" style:text-line-through-type="single"/>
+  </style:style>
+  <style:style style:name="collated-lowered-struck" style:family="text">
+   <style:text-properties style:text-position="sub 58%" style:text-line-through-style="solid" style:text-line-through-type="single"/>
+  </style:style>
   <style:page-layout style:name="Landscape">
    <style:page-layout-properties fo:page-width="29.7cm" fo:page-height="21cm" style:print-orientation="landscape"
        fo:margin-top="1.5cm" fo:margin-bottom="1.5cm" fo:margin-left="1.5cm" fo:margin-right="1.5cm"/>

@@ -33,7 +33,7 @@ pub type Chapter {
 }
 
 pub fn Chapter.new(take stories: List<Story>) -> Chapter {
-  all_words = stories.map(story => words.split(story.text))
+  all_words = stories.map(story => words.split(story.text.plain))
   var triples = List<Triple>()
   for story, its_words in all_words {
     if not stories[story].takes_comments { continue }
@@ -170,7 +170,7 @@ pub fn Chapter.sentences(self, span: Span) -> List<u64>? {
 // Returns the span's text.
 pub fn Chapter.quote(self, span: Span) -> Str {
   story = @words[span.story]
-  @stories[span.story].text[story[span.start].start..story[span.end - 1].end]
+  @stories[span.story].text.plain[story[span.start].start..story[span.end - 1].end]
 }
 
 // If the two drafts have the same text, returns the other's number for each story of this one.
@@ -180,7 +180,7 @@ pub fn Chapter.twin_stories(self, other: Chapter) -> Map<Size, Size> {
   var twins = Map<Size, Size>()
   if own.size != theirs.size { return twins }
   for at, story in own {
-    if @stories[story].text != other.stories[theirs[at]].text { return Map() }
+    if @stories[story].text.plain != other.stories[theirs[at]].text.plain { return Map() }
     twins[story] = theirs[at]
   }
 
@@ -207,7 +207,7 @@ pub fn Chapter.describe(self, span: Span) -> Text {
   node = @start_of(span).node
   earlier = body.paragraphs[..body.paragraphs.partition_point(it => it.node <= node)]
   at = earlier.find_last_where(it => it.is_heading) else return "Paragraph {max(earlier.size, 1)}"
-  title = body.text[earlier[at].start..earlier[at].end].words().list().join(" ")
+  title = body.text.plain[earlier[at].start..earlier[at].end].words().list().join(" ")
   if at == earlier.size - 1 {
     "{title}, heading"
   } else {

@@ -1,6 +1,10 @@
+import ./formatted { Formatted }
 import ./samples { document_of, footnote, p }
 
-fn chapter_of(text: Str) -> Chapter { Chapter([Story { text, takes_comments: true }]) }
+fn chapter_of(text: Str) -> Chapter {
+  Chapter([Story { text: Formatted(text), takes_comments: true }])
+}
+
 fn span(start: Size, end: Size) -> Span { Span { story: 0, start, end } }
 
 fn perfect_matches(draft: Chapter, pattern: Pattern) -> List<Span> {
@@ -17,7 +21,7 @@ test "a search finds every place where the words are, once each" {
 }
 
 test "a story that takes no comments isn't searched, but can be scored" {
-  draft = Chapter([Story { text: "The seas rise fast." }])
+  draft = Chapter([Story { text: Formatted("The seas rise fast.") }])
   pattern = draft.pattern(span(1, 3))
   expect draft.search(pattern).is_empty()
   expect draft.score_at(pattern, span(1, 3)) == pattern.perfect_score()

@@ -1,3 +1,4 @@
+import ./formatted { Formatted, Look }
 import ./locate { Place }
 import ./samples { document_of, footnote, p }
 
@@ -6,7 +7,7 @@ const timed = "2026-11-02T09:30:00"
 fn at(start: Size, end: Size) -> Place { :found(Span { story: 1, start, end }) }
 
 fn seen(file: Size, place: Place, quotation: Str = "seas", date: Str = timed) -> Sighting {
-  remark = Remark { author: "Ann", date, wording: "Cite this." }
+  remark = Remark { author: "Ann", date, wording: Formatted("Cite this.") }
   Sighting { remark, file, excerpt: Excerpt { before: "", quotation, after: "" }, place }
 }
 
@@ -44,7 +45,8 @@ test "another author, date or wording makes another comment" {
   remark = each(
     Remark { ..first.remark, author: "Bo" },
     Remark { ..first.remark, date: "" },
-    Remark { ..first.remark, wording: "Cite this. " },
+    Remark { ..first.remark, wording: Formatted("Cite this. ") },
+    Remark { ..first.remark, wording: Formatted("Cite this.", Look { is_struck: true }) },
   )
 
   expect collated([first, Sighting { ..first, remark }]).size == 2

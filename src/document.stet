@@ -1,8 +1,10 @@
 // Reads the text and the comments of a flat OpenDocument file.
 import ./flat_xml { Element, Node }
+import ./formatted { Formatted, Look }
+import ./styles { Styles }
 
 // What a reviewer wrote. The wording has a line feed between its paragraphs.
-pub data Remark { author: Text = "", date: Text = "", wording: Text = "" }
+pub data Remark { author: Text = "", date: Text = "", wording: Formatted = Formatted() }
 
 // A remark on the bytes from `start` to `end` of a story's text. `links` has the addresses behind
 // any of the remark's words.
@@ -11,8 +13,8 @@ pub data Comment { remark: Remark, story: Size, start: Size, end: Size, links: L
 // Text that reads on by itself: the body, a footnote or a text box. Keeping these apart stops a
 // footnote from interrupting its sentence.
 pub data Story {
-  text: Text = "",               // Each paragraph ends in a line feed.
-  takes_comments: Bool = false,  // This is false for deleted text, page headers and drawings.
+  text: Formatted = Formatted(),  // Each paragraph ends in a line feed.
+  takes_comments: Bool = false,   // This is false for deleted text, page headers and drawings.
   runs: List<Run> = [],
   paragraphs: List<Paragraph> = [],  // Those that have any text.
 }
@@ -78,6 +80,8 @@ data Scope {
   paragraph: Paragraph? = none,  // The paragraph that this element is, as far as it's known.
   is_in_paragraph: Bool = false,
   is_hidden: Bool = false,
+  look: Look,
+  stylesheet: Size = 0,
   comment: Size? = none,  // The comment whose wording this is.
   field: Size? = none,    // The outermost element in this paragraph that can't hold a comment.
 }
@@ -85,14 +89,15 @@ data Scope {
 type Reader {
   stories: List<Story> = [Story {}],
   comments: List<Comment> = [],
-  scopes: List<Scope> = [Scope {}],
+  scopes: List<Scope>,
+  stylesheets: List<Styles>,          // The file's, and then those of the documents that it embeds.
   unended: Map<Text, Size> = Map(),   // The comments whose range may still end, by their names.
   keeps_space: List<Bool> = [false],  // For each story, whether whitespace would now be shown.
 }
 
 pub fn read(nodes: [Node]) -> Document {
   if not is_text_document(nodes) { fail NotTextDocument {} }
-  read_part(nodes)
+  read_part(nodes, styles.read(nodes))
 }
 
 fn is_text_document(nodes: [Node]) -> Bool {
@@ -101,11 +106,17 @@ fn is_text_document(nodes: [Node]) -> Bool {
     and flat_xml.find(nodes, "office:text") is not none
 }
 
-// Returns the text of these paragraphs.
-pub fn text_of(nodes: [Node]) -> Text { read_part(nodes).stories[0].text.trim_suffix("\n") }
+// Returns the text of these paragraphs, which are from a file that has these styles.
+pub fn text_of(nodes: [Node], stylesheet: Styles) -> Formatted {
+  read_part(nodes, stylesheet).stories[0].without_last_line_feed()
+}
 
-fn read_part(nodes: [Node]) -> Document {
-  var reader = Reader {}
+fn Story.without_last_line_feed(self) -> Formatted {
+  @text.slice(0, @text.plain.trim_suffix("\n").size)
+}
+
+fn read_part(nodes: [Node], stylesheet: Styles) -> Document {
+  var reader = Reader { scopes: [Scope { look: stylesheet.base }], stylesheets: [stylesheet] }
   for at, node in nodes {
     match node {
       :open(element) => reader.open(element, nodes, at)
@@ -124,10 +135,16 @@ fn Reader.open(edit self, element: Element, nodes: [Node], at: Size) {
   outer = @scope()
   role = role_of(element.name)
   var scope = Scope { ..outer, paragraph: none }
+  if element.name == "office:document" and at > 0 {
+    scope.stylesheet = @stylesheets.size
+    @stylesheets.push(styles.read(nodes[at..]))
+    scope.look = @stylesheets[scope.stylesheet].base
+  }
+
   if role is :paragraph {
     scope.is_in_paragraph = true
     scope.field = none
-    start = @stories[scope.story].text.size
+    start = @stories[scope.story].text.plain.size
     scope.paragraph = Paragraph {
       node: at,
       start,
@@ -143,11 +160,13 @@ fn Reader.open(edit self, element: Element, nodes: [Node], at: Size) {
     // All the text in a comment is part of its wording.
     if outer.comment is none or element.name == "office:annotation" {
       scope.story = @stories.size
+      scope.look = @stylesheets[scope.stylesheet].base
       @stories.push(Story { takes_comments: role is :chapter_text and not scope.is_hidden })
       @keeps_space.push(false)
     }
   }
 
+  scope.look = @stylesheets[scope.stylesheet].look_in(element, scope.look)
   match element.name {
     "office:annotation" => scope.comment = @start_comment(element)
     "office:annotation-end" => @end_comment(element)
@@ -164,14 +183,14 @@ fn Reader.close(edit self) {
   scope = @scopes.pop() else panic("only an open element is closed")
   if scope.paragraph is some(paragraph) {
     edit story = @stories[scope.story]
-    end = story.text.size
+    end = story.text.plain.size
     if end > paragraph.start { story.paragraphs.push(Paragraph { ..paragraph, end }) }
     story.text.add("\n")
     @keeps_space[scope.story] = false
   }
 
   if scope.comment is some(index) and @scope().comment != index {
-    @comments[index].remark.wording = @stories[scope.story].text.trim_suffix("\n")
+    @comments[index].remark.wording = @stories[scope.story].without_last_line_feed()
   }
 }
 
@@ -194,14 +213,14 @@ fn Reader.add_text(edit self, text: Str, node: Size) {
   while at < text.size {
     end = at + (text[at..].find_in(whitespace) else text.size - at)
     source = Position { node, offset: at }
-    if story.runs.last()?.position(story.text.size) != source {
-      story.runs.push(Run { start: story.text.size, source, field: scope.field })
+    if story.runs.last()?.position(story.text.plain.size) != source {
+      story.runs.push(Run { start: story.text.plain.size, source, field: scope.field })
     }
 
-    story.text.add(text[at..end])
+    story.text.add(text[at..end], scope.look)
     keeps_space = keeps_space or end > at
     if end < text.size and keeps_space {
-      story.text.add(" ")
+      story.text.add(" ", scope.look)
       keeps_space = false
     }
 
@@ -214,14 +233,14 @@ const whitespace = ascii_set(" \t\r\n")
 fn Reader.add_whitespace(edit self, text: Str) {
   scope = @scope()
   if not scope.is_in_paragraph { return }
-  @stories[scope.story].text.add(text)
+  @stories[scope.story].text.add(text, scope.look)
   @keeps_space[scope.story] = true
 }
 
 // A comment is on a point until the end of its range is found.
 fn Reader.start_comment(edit self, element: Element) -> Size {
   story = @scope().story
-  here = @stories[story].text.size
+  here = @stories[story].text.plain.size
   index = @comments.size
   @comments.push(Comment { remark: Remark {}, story, start: here, end: here })
   if element.get("office:name") is some(name) { @unended[name] = index }
@@ -232,7 +251,7 @@ fn Reader.end_comment(edit self, element: Element) {
   name = element.get("office:name") else return
   index = @unended.swap_remove(name) else return
   story = @scope().story
-  if @comments[index].story == story { @comments[index].end = @stories[story].text.size }
+  if @comments[index].story == story { @comments[index].end = @stories[story].text.plain.size }
 }
 
 fn Comment.read_detail(edit self, element: Element, nodes: [Node], at: Size) {
@@ -252,30 +271,4 @@ pub fn value_at(nodes: [Node], opened: Size) -> Text {
   }
 
   value.words().list().join(" ")
-}
-
-// Returns paragraphs that read as exactly this text.
-pub fn paragraphs(text: Str, attributes: [(Text, Text)] = []) -> List<Node> {
-  text.split('\n').list().flat_map(line => flat_xml.element("text:p", attributes, spelled(line)))
-}
-
-// Returns a paragraph's contents, with an element for any whitespace that would be collapsed.
-pub fn spelled(line: Str) -> List<Node> {
-  var nodes = List<Node>(), start = 0
-  for at, byte in line.bytes {
-    is_lone_space = byte == ' ' and start < at < line.size - 1 and line[at - 1] != ' '
-    if byte is not ' ' | '\t' | '\n' or is_lone_space { continue }
-    if start < at { nodes.push(:text(line[start..at])) }
-    name = match byte {
-      ' ' => "text:s"
-      '\t' => "text:tab"
-      else => "text:line-break"
-    }
-
-    nodes.append(flat_xml.element(name, [], []))
-    start = at + 1
-  }
-
-  if start < line.size { nodes.push(:text(line[start..])) }
-  nodes
 }

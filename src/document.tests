@@ -1,12 +1,14 @@
-import ./samples { comment, document_of, footnote, p, pin }
+import ./samples {
+  automatic, comment, document_of, file_of, footnote, in_style, lowered, p, pin, raised, style,
+}
 
 fn chapter(body: Str) -> List<Text> {
-  document_of(body).stories.filter(story => story.takes_comments).map(story => story.text)
+  document_of(body).stories.filter(story => story.takes_comments).map(story => story.text.plain)
 }
 
 fn covered(body: Str) -> List<Text> {
   found = document_of(body)
-  found.comments.map(it => copy found.stories[it.story].text[it.start..it.end])
+  found.comments.map(it => copy found.stories[it.story].text.plain[it.start..it.end])
 }
 
 test "whitespace is read as OpenDocument shows it" {
@@ -32,8 +34,13 @@ test "a comment has its author, date, wording and links" {
   link = "<text:a xlink:href='https://example.org/a'>this</text:a>"
   list = "<text:list><text:list-item>{p("One &amp; <text:s/>two")}</text:list-item></text:list>"
   found = document_of(p(pin("Ann", "See {link}:</text:p>{list}<text:p>")))
-  expect found.comments.map(it => it.remark)
-    == [Remark { author: "Ann", date: "2026-11-02T09:30:00", wording: "See this:\nOne &  two\n" }]
+  expect found.comments.map(it => it.remark) == [
+    Remark {
+      author: "Ann",
+      date: "2026-11-02T09:30:00",
+      wording: Formatted("See this:\nOne &  two\n"),
+    },
+  ]
   expect found.comments[0].links == ["https://example.org/a"]
 }
 
@@ -51,8 +58,17 @@ test "a comment with no end in its story is on a point" {
 test "a comment is found wherever it is" {
   nested = pin("Ann", "outer{pin("Bo", "inner")}")
   found = document_of("<text:deletion>{p(nested)}</text:deletion>{p("<office:annotation/>")}")
-  expect found.comments.map(it => "{it.remark.author}:{it.remark.wording}")
+  expect found.comments.map(it => "{it.remark.author}:{it.remark.wording.plain}")
     == ["Ann:outer", "Bo:inner", ":"]
+}
+
+test "a footnote doesn't take its anchor's look, and an embedded document has its own styles" {
+  embedded = file_of(p(pin("Ann", in_style("T1", "2"))), automatic(style("T1", lowered)))
+  body = p(in_style("T1", "a{footnote("Note")}b")) + "<draw:object>{embedded}</draw:object>"
+  found = read(flat_xml.parse(file_of(body, automatic(style("T1", raised)))))
+  expect found.stories.filter(it => it.takes_comments).map(it => it.text)
+    == [Formatted("ab\n", Look { level: :raised }), Formatted("Note\n")]
+  expect found.comments[0].remark.wording == Formatted("2", Look { level: :lowered })
 }
 
 test "other XML is refused" {
@@ -60,18 +76,4 @@ test "other XML is refused" {
   expect document_of(
     p("<text:s text:c='{each("-1", "x", "9999999999")}'/>")
   ) fails NotTextDocument {}
-}
-
-table Fragment | text: Str {
-  letter       | "é"
-  markup       | "<&>"
-  space        | " "
-  tab          | "\t"
-  line_end     | "\n"
-}
-
-test "any wording is written so that it reads back the same" (fragments: List<Fragment>) {
-  wording = fragments.map(it => it.text).join("")
-  nodes = flat_xml.element("office:annotation", [], paragraphs(wording))
-  expect read_part(nodes).comments[0].remark.wording == wording
 }

@@ -1,7 +1,11 @@
 import ./document { Story }
+import ./formatted { Formatted }
 import ./words
 
-fn chapter_of(text: Str) -> Chapter { Chapter([Story { text, takes_comments: true }]) }
+fn chapter_of(text: Str) -> Chapter {
+  Chapter([Story { text: Formatted(text), takes_comments: true }])
+}
+
 fn unmarked(text: Str) -> Text { text.replace("[", "").replace("]", "") }
 
 // Looks for the words that are in brackets in `source`, and puts brackets at each place it finds.
@@ -161,7 +165,7 @@ test "in a draft that has everything twice, nothing is placed" (
 ) {
   source = chapter_of("{prose(before)} {seas} {prose(after)}")
   start = words.split(prose(before)).size
-  half = Story { text: prose(edited), takes_comments: true }
+  half = Story { text: Formatted(prose(edited)), takes_comments: true }
   expect locate(source, Span { story: 0, start, end: start + 13 }, Chapter([half, half]))
     is not :found(_)
 }

@@ -29,7 +29,7 @@ fn output(path: Str) -> document.Document {
 fn margin(path: Str) -> List<Text> {
   found = output(path)
   found.comments.map(
-    it => "{it.remark.author}: {it.remark.wording} {found.stories[it.story].text[it.start..it.end]}"
+    it => "{it.remark.author}: {it.remark.wording.plain} {found.stories[it.story].text.plain[it.start..it.end]}"
   )
 }
 
@@ -39,7 +39,7 @@ test "comments are placed, left for an editor or listed as not found" with scena
       == CommandResult { stdout: "3 comments: 1 placed, 1 for an editor to place, 1 not found\n" }
 
     expect margin("out/annotated.fodt") == ["[#1] Ann: By how much? {rain}"]
-    expect output("out/annotated.fodt").stories[1].text == "{ice}\n{seas}\n{rain}\n{seas}\n"
+    expect output("out/annotated.fodt").stories[1].text.plain == "{ice}\n{seas}\n{rain}\n{seas}\n"
     rows = read_file("out/responses.fodt") else ""
     expect rows.contains(">{fire}</text:span>")
     expect ["By how much?", "Which years?", "Source?"].all(wording => rows.count(wording) == 1)

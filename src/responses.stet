@@ -3,12 +3,16 @@ import ./chapter { Chapter, Span }
 import ./collation { Entry }
 import ./document { Position }
 import ./flat_xml { Node, element }
+import ./formatted { Formatted }
 import ./locate { Place }
+import ./palette { Palette }
 import ./sightings { Excerpt }
 import ./splice { Insertion }
+import ./styles
 
-// An empty document that has the table's styles.
+// An empty document that has the table's styles, and the palette's for every look.
 const blank: [u8] = embed "blank_responses.fodt"
+const writer = Palette {}
 
 pub table Section | title: Str                                       | outcome: Str {
   placed          | "Comments on the current draft"                  | "placed"
@@ -96,8 +100,8 @@ fn cell(column: Column, number: Int, entry: Entry, draft: Chapter, names: [Text]
       author = styled("Plain", if remark.author.is_empty() { "(no name)" } else { remark.author })
       author + styled("Detail", "{remark.date}\n{file_list(entry.files, names)}".trim_start())
     }
-    :comment =>
-      styled("Wording", remark.wording) + entry.links.flat_map(it => styled("Detail", "Link: {it}"))
+    :comment => paragraphs("Wording", remark.wording)
+      + entry.links.flat_map(it => styled("Detail", "Link: {it}"))
     :response => styled("Plain", "")
   }
 }
@@ -136,16 +140,21 @@ fn file_list(files: [Size], names: [Text]) -> Text {
   if all.size <= max_named_files { named } else { "{named}\nand {all.size - max_named_files} more" }
 }
 
-fn styled(style: Str, text: Str) -> List<Node> {
-  document.paragraphs(text, [("text:style-name", style)])
+fn styled(style: Str, text: Str) -> List<Node> { paragraphs(style, Formatted(text)) }
+
+fn paragraphs(style: Str, text: Formatted) -> List<Node> {
+  writer.paragraphs(text, [("text:style-name", style)])
 }
 
 // The quotation stands out from the words around it, which are kept on its lines.
 fn quoted(style: Str, excerpt: Excerpt) -> List<Node> {
-  before = document.spelled(excerpt.before.replace("\n", " ¶ "))
-  quotation =
-    element("text:span", [("text:style-name", "Quotation")], document.spelled(excerpt.quotation))
-  after = document.spelled(excerpt.after.replace("\n", " ¶ "))
+  before = writer.contents(Formatted(excerpt.before.replace("\n", " ¶ ")))
+  quotation = element(
+    "text:span",
+    [("text:style-name", "Quotation")],
+    writer.contents(Formatted(excerpt.quotation)),
+  )
+  after = writer.contents(Formatted(excerpt.after.replace("\n", " ¶ ")))
   element("text:p", [("text:style-name", style)], before + quotation + after)
 }
 
@@ -153,14 +162,15 @@ fn quoted(style: Str, excerpt: Excerpt) -> List<Node> {
 // entries' wordings.
 fn reads_back(source: Str, entries: [Entry]) -> Bool {
   nodes = flat_xml.parse(source)
-  var rows = List<(Text, List<Text>)>()
+  stylesheet = styles.read(nodes)
+  var rows = List<(Text, List<Formatted>)>()
   for at, node in nodes {
     :open(opened) = node else continue
     style = opened.get("text:style-name")
     if style != "Number" and style != "Wording" { continue }
-    text = document.text_of(nodes[at..flat_xml.closing(nodes, at) + 1])
+    text = document.text_of(nodes[at..flat_xml.closing(nodes, at) + 1], stylesheet)
     if style == "Number" {
-      rows.push((text, []))
+      rows.push((text.plain, []))
     } else {
       edit last = rows.last() else return false
       last.1.push(text)
@@ -168,6 +178,6 @@ fn reads_back(source: Str, entries: [Entry]) -> Bool {
   }
 
   rows.size == entries.size and every at, (number, lines) in rows {
-    number == "{at + 1}" and lines.join("\n") == entries[at].sighting.remark.wording
+    number == "{at + 1}" and formatted.join(lines, "\n") == entries[at].sighting.remark.wording
   }
 }

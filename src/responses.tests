@@ -1,4 +1,5 @@
 import ./document { Remark }
+import ./formatted { Level, Look }
 import ./samples { document_of, p }
 import ./sightings { Sighting }
 
@@ -19,17 +20,17 @@ fn source_for(entries: [Entry]) -> Text {
 // Returns the document's paragraphs, with a bar between them.
 fn text_for(entries: [Entry]) -> Text {
   found = document.read(flat_xml.parse(source_for(entries)))
-  found.stories.filter(it => it.takes_comments)[0].text.replace("\n", "|")
+  found.stories.filter(it => it.takes_comments)[0].text.plain.replace("\n", "|")
 }
 
 const header = "No.|Location|Passage as reviewed|Reviewer|Comment|Response|"
-const ann = Remark { author: "Ann", date: "2026-11-02", wording: "Why?" }
+const ann = Remark { author: "Ann", date: "2026-11-02", wording: Formatted("Why?") }
 
 test "each section has its rows, which are numbered straight through" {
   text = text_for([
     entry(:found(span(2, 3)), "seas", ann),
     entry(:tied([span(2, 3), span(5, 6)]), "seas", ann),
-    entry(:gone, "lakes", Remark { wording: "No." }),
+    entry(:gone, "lakes", Remark { wording: Formatted("No.") }),
   ])
 
   expect text
@@ -56,7 +57,7 @@ test "a row shows a passage's new wording, a comment's links and its first few f
 
 test "awkward wording is kept exactly" {
   wording = each("", " =A1 < 2 & \"so\"  \n\n\t]]> ")
-  expect text_for([entry(:gone, "seas", Remark { ..ann, wording })])
+  expect text_for([entry(:gone, "seas", Remark { ..ann, wording: Formatted(wording) })])
     .contains("|a|{wording.replace("\n", "|")}||")
 }
 
@@ -67,4 +68,12 @@ test "the check refuses a missing row, a wrong number and changed wording" {
   expect not reads_back(source, [])
   expect not reads_back(source.replace(">1<", ">2<"), entries)
   expect not reads_back(source.replace("Why?", "why?"), entries)
+}
+
+test "the table has a style for every look, and the check refuses one that's changed" {
+  look = Look { level: each(Level.all), is_struck: each(false, true) }
+  entries = [entry(:gone, "seas", Remark { ..ann, wording: Formatted("3", look) })]
+  source = source_for(entries)
+  expect reads_back(source.replace("style:text-properties", "style:other"), entries)
+    == (look == Look {})
 }

@@ -41,7 +41,8 @@ pub fn in_file(file: Size, read_file: Document, draft: Chapter) -> List<Sighting
 
 fn passage_of(source: Chapter, comment: Comment) -> Span? {
   Comment { story, start, end, .. } = comment
-  (first, after) = try words.covered(source.stories[story].text, source.words[story], start, end)
+  (first, after) =
+    try words.covered(source.stories[story].text.plain, source.words[story], start, end)
   Span { story, start: first, end: after }
 }
 
@@ -54,7 +55,7 @@ fn place_of(source: Chapter, comment: Comment, draft: Chapter, twins: Map<Size, 
 }
 
 fn excerpt_of(source: Chapter, comment: Comment) -> Excerpt {
-  text = source.stories[comment.story].text
+  text = source.stories[comment.story].text.plain
   is_point = text[comment.start..comment.end].is_blank()
   if is_point and passage_of(source, comment) is some(span) { return excerpt_at(source, span) }
   excerpt_between(source, comment.story, comment.start, comment.end)
@@ -66,7 +67,7 @@ pub fn excerpt_at(source: Chapter, span: Span) -> Excerpt {
 }
 
 fn excerpt_between(source: Chapter, story: Size, start: Size, end: Size) -> Excerpt {
-  text = source.stories[story].text
+  text = source.stories[story].text.plain
   all = source.words[story]
   before = all[..all.partition_point(word => word.start < start)].last_items(shown_words)
   after = all[all.partition_point(word => word.end <= end)..].first_items(shown_words)

@@ -17,9 +17,9 @@ fn deletion(author: Str, content: Str) -> Text {
 fn read_body(body: Str) -> (Text, List<Text>) {
   found = read_copy(flat_xml.parse(file_of(body)))
   comments = found.comments.map(
-    it => "{it.remark.wording} {found.stories[it.story].text[it.start..it.end].trim()}"
+    it => "{it.remark.wording.plain} {found.stories[it.story].text.plain[it.start..it.end].trim()}"
   )
-  (found.stories[1].text.words().list().join(" "), comments)
+  (found.stories[1].text.plain.words().list().join(" "), comments)
 }
 
 test "a comment around struck text, or inside it, covers that text" {
