@@ -18,6 +18,8 @@ None.
 - A comment's wording is its characters, spaces and line breaks, and which of them are superscript,
   subscript or struck through. Other formatting is dropped, as are a script's exact height and the
   kind of line.
+- Wherever the table quotes the chapter, headings included, it keeps superscripts and subscripts, and
+  no other formatting.
 - Two comments are the same if they have the same author, date and wording, and are about the same
   passage. That means the same words of the current draft or, if they aren't placed, the same
   quotation and surroundings. A comment whose date has a time of day is also recognized where its

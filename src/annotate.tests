@@ -1,9 +1,9 @@
 import ./formatted { Look }
 import ./samples { automatic, comment, document_of, file_of, footnote, in_style, p, raised, style }
-import ./sightings { Excerpt, Sighting }
+import ./sightings { Sighting }
 
 fn entry(span: Span, wording: Str = "Why?") -> Entry {
-  excerpt = Excerpt { before: "", quotation: "", after: "" }
+  excerpt = samples.excerpt("", "", "")
   sighting = Sighting {
     remark: Remark { author: "Ann", wording: Formatted(wording) },
     file: 1,

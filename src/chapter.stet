@@ -1,6 +1,7 @@
 // One draft's words, indexed so that a passage can be looked for without reading them all.
 import ./align { Clue, Pattern, word_score }
 import ./document { Position, Story }
+import ./formatted { Formatted }
 import ./words { Word }
 
 // A passage's surroundings are the rest of its sentence, up to a limit, and some words beyond that.
@@ -168,9 +169,9 @@ pub fn Chapter.sentences(self, span: Span) -> List<u64>? {
 }
 
 // Returns the span's text.
-pub fn Chapter.quote(self, span: Span) -> Str {
+pub fn Chapter.quote(self, span: Span) -> Formatted {
   story = @words[span.story]
-  @stories[span.story].text.plain[story[span.start].start..story[span.end - 1].end]
+  @stories[span.story].quote(story[span.start].start, story[span.end - 1].end)
 }
 
 // If the two drafts have the same text, returns the other's number for each story of this one.
@@ -202,15 +203,14 @@ pub fn Chapter.start_of(self, span: Span) -> Position {
 
 // Says where the span is, as in "Sea level, paragraph 3". A footnote or a text box counts as part
 // of the body's paragraph that it hangs from.
-pub fn Chapter.describe(self, span: Span) -> Text {
+pub fn Chapter.describe(self, span: Span) -> Formatted {
   body = @stories.first_where(story => story.takes_comments) else panic("the span is in one")
   node = @start_of(span).node
   earlier = body.paragraphs[..body.paragraphs.partition_point(it => it.node <= node)]
-  at = earlier.find_last_where(it => it.is_heading) else return "Paragraph {max(earlier.size, 1)}"
-  title = body.text.plain[earlier[at].start..earlier[at].end].words().list().join(" ")
-  if at == earlier.size - 1 {
-    "{title}, heading"
-  } else {
-    "{title}, paragraph {earlier.size - 1 - at}"
-  }
+  at = earlier.find_last_where(it => it.is_heading)
+    else return Formatted("Paragraph {max(earlier.size, 1)}")
+  var description = body.quote(earlier[at].start, earlier[at].end).on_one_line()
+  number = earlier.size - 1 - at
+  description.add(if number == 0 { ", heading" } else { ", paragraph {number}" })
+  description
 }

@@ -17,7 +17,7 @@ test "a search finds every place where the words are, once each" {
     "The seas rise fast. The seas rise fast. {"Other words. ".repeat(50)} The seas rise fast."
   )
   expect perfect_matches(draft, pattern) == [span(1, 3), span(5, 7), span(109, 111)]
-  expect draft.quote(span(5, 8)) == "seas rise fast."
+  expect draft.quote(span(5, 8)).plain == "seas rise fast."
 }
 
 test "a story that takes no comments isn't searched, but can be scored" {
@@ -40,8 +40,8 @@ test "a place is described by its heading and paragraph" {
   draft = Chapter(document_of(body).stories)
   spans =
     [(1, 0), (1, 2), (1, 3), (3, 0)].map(((story, start)) => Span { story, start, end: start + 1 })
-  expect draft.describe(spans[0]) == "Paragraph 1"
-  expect draft.describe(spans[1]) == "3.1 Seas, heading"
-  expect draft.describe(spans[2]) == "3.1 Seas, paragraph 1"
-  expect draft.describe(spans[3]) == "3.1 Seas, paragraph 2"
+  expect draft.describe(spans[0]).plain == "Paragraph 1"
+  expect draft.describe(spans[1]).plain == "3.1 Seas, heading"
+  expect draft.describe(spans[2]).plain == "3.1 Seas, paragraph 1"
+  expect draft.describe(spans[3]).plain == "3.1 Seas, paragraph 2"
 }

@@ -1,24 +1,26 @@
 // Turns the sightings in all the files into one entry for each distinct comment.
 import ./chapter { Chapter, Span }
 import ./document { Remark }
-import ./sightings { Excerpt, Sighting }
+import ./sightings { Sighting }
 
 // `sighting` is the one that stands for the comment, and the rest is gathered from all of them.
 pub data Entry { sighting: Sighting, files: List<Size>, links: List<Text> = [] }
 
-// What a comment is about: its place in the current draft, or failing that, what its reviewer saw.
-type Subject = placed(Span) | unplaced(Excerpt)
+// What a comment is about: its place in the current draft, or failing that, the words that its
+// reviewer saw.
+type Subject = placed(Span) | unplaced(before: Text, quotation: Text, after: Text)
 
 // Two sightings are the same comment if they agree on this.
 data Identity { remark: Remark, subject: Subject }
 
 fn identity(sighting: Sighting) -> Identity {
+  excerpt = sighting.excerpt
   Identity {
     remark: sighting.remark,
     subject: if sighting.place is :found(span) {
       :placed(span)
     } else {
-      :unplaced(sighting.excerpt)
+      :unplaced(excerpt.before.plain, excerpt.quotation.plain, excerpt.after.plain)
     },
   }
 }
@@ -121,8 +123,14 @@ fn rank(sighting: Sighting, draft: Chapter) -> (Int, Size, Size, Text, Text, Tex
   (section, span) = match sighting.place {
     :found(found) => (0, found)
     :tied(spans) => (1, spans[0])
-    :gone =>
-      return (2, 0, 0, sighting.excerpt.quotation, sighting.remark.author, sighting.remark.date)
+    :gone => return (
+      2,
+      0,
+      0,
+      sighting.excerpt.quotation.plain,
+      sighting.remark.author,
+      sighting.remark.date,
+    )
   }
 
   position = draft.start_of(span)

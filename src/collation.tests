@@ -8,7 +8,7 @@ fn at(start: Size, end: Size) -> Place { :found(Span { story: 1, start, end }) }
 
 fn seen(file: Size, place: Place, quotation: Str = "seas", date: Str = timed) -> Sighting {
   remark = Remark { author: "Ann", date, wording: Formatted("Cite this.") }
-  Sighting { remark, file, excerpt: Excerpt { before: "", quotation, after: "" }, place }
+  Sighting { remark, file, excerpt: samples.excerpt("", quotation, ""), place }
 }
 
 fn collated(all: [Sighting]) -> List<(Place, List<Size>)> {
@@ -50,6 +50,13 @@ test "another author, date or wording makes another comment" {
   )
 
   expect collated([first, Sighting { ..first, remark }]).size == 2
+}
+
+test "an unplaced comment is the same one however the words that it quotes are formatted" {
+  first = seen(1, :gone, "103", "")
+  var second = seen(2, :gone, "10", "")
+  second.excerpt.quotation.add("3", Look { level: :raised })
+  expect collated([first, second]) == [(Place.gone, [1, 2])]
 }
 
 test "an entry has the links of all its sightings" {

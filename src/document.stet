@@ -1,6 +1,6 @@
 // Reads the text and the comments of a flat OpenDocument file.
 import ./flat_xml { Element, Node }
-import ./formatted { Formatted, Look }
+import ./formatted { Formatted, Look, whitespace }
 import ./styles { Styles }
 
 // What a reviewer wrote. The wording has a line feed between its paragraphs.
@@ -28,6 +28,9 @@ pub data Position { node: Size, offset: Size = 0 }
 // A story's text from `start` on is copied from `source`. `field` is the element around it, if
 // that's one that can only hold plain text, as a cross-reference or a citation is.
 pub data Run { start: Size, source: Position, field: Size? }
+
+// Returns these bytes as the table quotes them, with their superscripts and subscripts.
+pub fn Story.quote(self, start: Size, end: Size) -> Formatted { @text.slice(start, end).unstruck() }
 
 // Returns where a comment has to start, to cover the word that starts at this byte.
 pub fn Story.position_before(self, at: Size) -> Position {
@@ -227,8 +230,6 @@ fn Reader.add_text(edit self, text: Str, node: Size) {
     at = text.skip(end, whitespace)
   }
 }
-
-const whitespace = ascii_set(" \t\r\n")
 
 fn Reader.add_whitespace(edit self, text: Str) {
   scope = @scope()

@@ -77,6 +77,29 @@ pub fn Formatted.lines(self) -> List<Formatted> {
   lines
 }
 
+pub fn Formatted.unstruck(self) -> Formatted {
+  var result = Formatted {}
+  for it in @stretches() {
+    result.add_stretch(@plain[it.start..it.end], Look { ..it.look, is_struck: false })
+  }
+
+  result
+}
+
+// Returns the words with one space between each two.
+pub fn Formatted.on_one_line(self) -> Formatted {
+  var words = List<Formatted>(), start = @plain.skip(0, whitespace)
+  while start < @plain.size {
+    end = start + (@plain[start..].find_in(whitespace) else @plain.size - start)
+    words.push(@slice(start, end))
+    start = @plain.skip(end, whitespace)
+  }
+
+  join(words, " ")
+}
+
+pub const whitespace = ascii_set(" \t\r\n")
+
 pub fn join(parts: [Formatted], separator: Str = "") -> Formatted {
   var result = Formatted {}
   for at, part in parts {

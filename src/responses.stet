@@ -108,10 +108,11 @@ fn cell(column: Column, number: Int, entry: Entry, draft: Chapter, names: [Text]
 
 fn location(place: Place, excerpt: Excerpt, draft: Chapter) -> List<Node> {
   match place {
-    :found(span) => styled("Plain", draft.describe(span))
+    :found(span) => paragraphs("Plain", draft.describe(span))
     :tied(spans) => {
       choices = spans.flat_map(span => {
-        styled("Label", draft.describe(span)) + quoted("Detail", sightings.excerpt_at(draft, span))
+        paragraphs("Label", draft.describe(span))
+          + quoted("Detail", sightings.excerpt_at(draft, span))
       })
 
       introduction = match spans.size {
@@ -122,8 +123,10 @@ fn location(place: Place, excerpt: Excerpt, draft: Chapter) -> List<Node> {
 
       styled("Plain", introduction) + choices
     }
-    :gone =>
-      styled("Plain", if excerpt.quotation.is_blank() { "Not on any words" } else { "Not found" })
+    :gone => styled(
+      "Plain",
+      if excerpt.quotation.plain.is_blank() { "Not on any words" } else { "Not found" },
+    )
   }
 }
 
@@ -131,7 +134,8 @@ fn location(place: Place, excerpt: Excerpt, draft: Chapter) -> List<Node> {
 fn new_wording(place: Place, excerpt: Excerpt, draft: Chapter) -> List<Node> {
   :found(span) = place else return []
   now = draft.quote(span)
-  if now.contains(excerpt.quotation.trim()) { [] } else { styled("Detail", "Now reads: {now}") }
+  if now.plain.contains(excerpt.quotation.plain.trim()) { return [] }
+  paragraphs("Detail", formatted.join([Formatted("Now reads: "), now]))
 }
 
 fn file_list(files: [Size], names: [Text]) -> Text {
@@ -148,13 +152,10 @@ fn paragraphs(style: Str, text: Formatted) -> List<Node> {
 
 // The quotation stands out from the words around it, which are kept on its lines.
 fn quoted(style: Str, excerpt: Excerpt) -> List<Node> {
-  before = writer.contents(Formatted(excerpt.before.replace("\n", " ¶ ")))
-  quotation = element(
-    "text:span",
-    [("text:style-name", "Quotation")],
-    writer.contents(Formatted(excerpt.quotation)),
-  )
-  after = writer.contents(Formatted(excerpt.after.replace("\n", " ¶ ")))
+  before = writer.contents(formatted.join(excerpt.before.lines(), " ¶ "))
+  quotation =
+    element("text:span", [("text:style-name", "Quotation")], writer.contents(excerpt.quotation))
+  after = writer.contents(formatted.join(excerpt.after.lines(), " ¶ "))
   element("text:p", [("text:style-name", style)], before + quotation + after)
 }
 

@@ -6,7 +6,7 @@ import ./sightings { Sighting }
 fn span(start: Size, end: Size) -> Span { Span { story: 1, start, end } }
 
 fn entry(place: Place, quotation: Str, remark: Remark, files: [Size] = [1]) -> Entry {
-  excerpt = Excerpt { before: "Title\nThe ", quotation, after: " rise." }
+  excerpt = samples.excerpt("Title\nThe ", quotation, " rise.")
   Entry { sighting: Sighting { remark, file: 1, excerpt, place }, files }
 }
 

@@ -1,6 +1,8 @@
 // Builds small flat OpenDocument files for the tests.
 import ./document { Document }
 import ./flat_xml
+import ./formatted { Formatted }
+import ./sightings { Excerpt }
 
 const oasis = "urn:oasis:names:tc:opendocument:xmlns"
 
@@ -17,6 +19,10 @@ pub fn file_of(body: Str, styles: Str = "") -> Text {
 }
 
 pub fn document_of(body: Str) -> Document { document.read(flat_xml.parse(file_of(body))) }
+
+pub fn excerpt(before: Str, quotation: Str, after: Str) -> Excerpt {
+  Excerpt { before: Formatted(before), quotation: Formatted(quotation), after: Formatted(after) }
+}
 
 pub fn p(content: Str) -> Text { "<text:p>{content}</text:p>" }
 

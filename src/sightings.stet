@@ -1,6 +1,7 @@
 // Finds each comment of one file in the current draft.
 import ./chapter { Chapter, Span }
 import ./document { Comment, Document, Remark }
+import ./formatted { Formatted }
 import ./labels
 import ./locate { Place }
 import ./words
@@ -9,7 +10,7 @@ import ./words
 const shown_words = 8
 
 // A passage as its reviewer saw it. `quotation` is empty if the comment covers no words.
-pub data Excerpt { before: Text, quotation: Text, after: Text }
+pub data Excerpt { before: Formatted, quotation: Formatted, after: Formatted }
 
 // One comment in one file. The same comment may be sighted in other files too.
 pub data Sighting {
@@ -67,13 +68,13 @@ pub fn excerpt_at(source: Chapter, span: Span) -> Excerpt {
 }
 
 fn excerpt_between(source: Chapter, story: Size, start: Size, end: Size) -> Excerpt {
-  text = source.stories[story].text.plain
+  quoted = source.stories[story]
   all = source.words[story]
   before = all[..all.partition_point(word => word.start < start)].last_items(shown_words)
   after = all[all.partition_point(word => word.end <= end)..].first_items(shown_words)
   Excerpt {
-    before: text[(before.first()?.start else start)..start],
-    quotation: text[start..end],
-    after: text[end..(after.last()?.end else end)],
+    before: quoted.quote(before.first()?.start else start, start),
+    quotation: quoted.quote(start, end),
+    after: quoted.quote(end, after.last()?.end else end),
   }
 }

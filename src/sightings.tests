@@ -5,23 +5,23 @@ import ./samples { comment, document_of, footnote, p, pin }
 fn sight(copy_body: Str, draft_body: Str) -> (Excerpt, Text?) {
   draft = Chapter(document_of(draft_body).stories)
   sighting = in_file(1, document_of(copy_body), draft)[0]
-  (sighting.excerpt, if sighting.place is :found(span) { draft.quote(span) } else { none })
+  (sighting.excerpt, if sighting.place is :found(span) { draft.quote(span).plain } else { none })
 }
 
 test "the quotation is exactly what the reviewer marked" {
   marked = p("The s{comment("Ann", "?", "eas  ri")}se ever faster.")
   expect sight(marked, p("News. The seas rise ever faster."))
-    == (Excerpt { before: "The s", quotation: "eas ri", after: "se ever faster." }, "seas rise")
+    == (samples.excerpt("The s", "eas ri", "se ever faster."), "seas rise")
 }
 
 test "a comment on a point goes with the word beside it" {
   expect sight(p("The seas{pin("Ann", "?")} rise."), p("News. The seas rise."))
-    == (Excerpt { before: "The ", quotation: "seas", after: " rise." }, "seas")
+    == (samples.excerpt("The ", "seas", " rise."), "seas")
 }
 
 test "a comment in a paragraph with no words keeps only its surroundings" {
   expect sight(p("Seas rise.") + p(pin("Ann", "?")) + p("Ice melts."), p("Seas rise."))
-    == (Excerpt { before: "Seas rise.\n", quotation: "", after: "\nIce melts." }, none)
+    == (samples.excerpt("Seas rise.\n", "", "\nIce melts."), none)
 }
 
 test "a comment in a footnote is found in the footnote" {
