@@ -1,4 +1,5 @@
 // These tests run the real main, with the real Python, on a simulated disk.
+import random
 import server/scenarios { CommandResult, check_all_or_nothing, read_file, run_command, write_file }
 import ./samples {
   automatic, comment, common, file_of, in_style, italic, lowered, p, raised, struck_through, style,
@@ -186,18 +187,17 @@ test "struck words, a subscript and a struck paragraph stay so" with scenarios {
   })
 }
 
-type Lines = List<Line> where 1 <= it.size <= 3
-
 // `habit` chooses how the copy's styles give each character its look.
-fn copy_saying(lines: [Line], habit: u8) -> Text {
-  var ann = Typist { habit }
-  wording = ann.paragraphs(lines)
-  note = "<office:annotation><dc:creator>Ann</dc:creator>{wording}</office:annotation>"
+fn copy_saying(wordings: [List<Line>], habit: u8) -> Text {
+  var ann = Typist { habit }, notes = ""
+  for lines in wordings {
+    notes.add("<office:annotation>{ann.paragraphs(lines)}</office:annotation>")
+  }
 
   // The look of the words that a comment is on is no part of it.
-  body = "<text:p text:style-name='Around'>{in_style("Around", "The seas{note} rise.")}</text:p>"
-  ann.automatic.add(style("Around", raised) + style("Around", struck_through, family: "paragraph"))
-  file_of(body, common(ann.common) + automatic(ann.automatic))
+  body = "<text:p text:style-name='Around'>{in_style("Around", "The seas{notes} rise.")}</text:p>"
+  around = style("Around", raised) + style("Around", struck_through, family: "paragraph")
+  file_of(body, common(ann.common) + automatic(ann.automatic + around))
 }
 
 // Returns a draft that has its own use for each style that these files name.
@@ -215,24 +215,23 @@ fn clashing_draft(files: [Text], is_defined: Bool) -> Text {
   file_of(p(body), common(styles))
 }
 
-test "any comment reads as its reviewer wrote it, and the chapter looks as it did" (
-  wording: Lines,
-  other: Lines,
-  habits: (u8, u8),
-  is_defined: Bool,
-) with scenarios {
+// Parsing a file starts a process, so each run draws a hundred comments.
+test "any comment reads as its reviewer wrote it, and the chapter looks as it did" with scenarios {
   set_time_limit(120s)
+  seed = each(u8(0), 1, 2, 3)
   scenarios.run(main, autostart: false, () => {
-    copies = [copy_saying(wording, habits.0), copy_saying(other, habits.0)]
-    retyped = copy_saying(wording, habits.1)
-    _ = collated([file_of(p("The seas rise.")), copies[0]], "trial")
-    current = clashing_draft([copies[0], saved("trial/annotated.fodt")], is_defined)
+    var rng = random.new(seed)
+    wordings = List.filled_by(100, _ => typist.any_wording(edit rng))
+    typed = copy_saying(wordings, seed)
+    retyped = copy_saying(wordings.reversed(), seed + 100)
+    _ = collated([file_of(p("The seas rise.")), typed], "trial")
+    current = clashing_draft([typed, saved("trial/annotated.fodt")], is_defined: seed % 2 == 0)
 
-    first = collated([current, copies[0], copies[1], retyped])
+    first = collated([current, typed, retyped])
     again = collated([saved("out/annotated.fodt"), retyped], "again")
-    written = Set.of([typist.as_viewed(wording), typist.as_viewed(other)]).keys()
+    written = Set.of(wordings.map(lines => typist.as_viewed(lines))).keys().sorted()
     for (draft, responses) in [first, again] {
-      expect draft.margin == written and responses.comments() == written
+      expect draft.margin.sorted() == written and responses.comments() == draft.margin
       expect draft.body.replace("[", "").replace("]", "") == viewer.view(current).body
     }
   })

@@ -1,4 +1,5 @@
 // Types a comment's wording for the tests, in each of the ways that styles can give it its look.
+import random
 import ./samples { in_style, italic, style }
 
 pub table Height | mark: Str | position: Str | as_percent: Str {
@@ -16,7 +17,16 @@ pub table Key | markup: Str          | shown: Str {
 }
 
 pub data Stroke { key: Key, height: Height, is_struck: Bool }
-pub type Line = List<Stroke> where it.size <= 5
+pub type Line = List<Stroke>
+
+// Some of these are so short that they differ only in their looks.
+pub fn any_wording(edit rng: random.Rng) -> List<Line> {
+  List.filled_by(1 + rng.below(3), _ => List.filled_by(rng.below(6), _ => Stroke {
+    key: Key.all[rng.below(Key.all.size)],
+    height: Height.all[rng.below(Height.all.size)],
+    is_struck: rng.below(2) == 0,
+  }))
+}
 
 // Returns the wording as viewer.tests should show it.
 pub fn as_viewed(lines: [Line]) -> Text {

@@ -1,6 +1,6 @@
 // Shows a finished file as its reader would see it, without the program's own code for reading one.
 // A raised character has ^ before it, a lowered one _, a struck one ~ and an italic one /.
-import ./flat_xml { Element, Node }
+import ./flat_xml { Node }
 
 // `body` has brackets around what each comment covers, and `rows` leaves out the tables' headers.
 pub data View { body: Text, margin: List<Text>, rows: List<List<Text>> }
@@ -9,6 +9,8 @@ type Properties = Map<Text, Text>
 
 pub fn view(source: Str) -> View {
   nodes = flat_xml.parse(source)
+  styles = stylesheet(nodes)
+  defaults = applied(styles, "paragraph", "", Map())
   var margin = List<Text>(), rows = List<List<Text>>(), texts: List<Text> = [""]
   var open: List<(Text, Properties)> = [("", Map())]
   for node in nodes {
@@ -19,8 +21,8 @@ pub fn view(source: Str) -> View {
         style = element.get("text:style-name") else ""
         var properties = copy inherited
         match element.name {
-          "text:p" | "text:h" => properties = applied(nodes, "paragraph", style, defaults(nodes))
-          "text:span" => properties = applied(nodes, "text", style, inherited)
+          "text:p" | "text:h" => properties = applied(styles, "paragraph", style, defaults)
+          "text:span" => properties = applied(styles, "text", style, inherited)
           "text:s" => texts[texts.size - 1].add(marked(" ", inherited))
           "text:tab" => texts[texts.size - 1].add(marked("\t", inherited))
           "text:line-break" => texts[texts.size - 1].add("\n")
@@ -72,30 +74,35 @@ fn marked(text: Str, properties: Properties) -> Text {
   text.char_list().map(char => "{marks}{char}").join("")
 }
 
-fn defaults(nodes: [Node]) -> Properties {
-  at = flat_xml.find(nodes, "style:default-style") else return Map()
-  with_own(nodes, at, Map())
-}
+// The default style has no name.
+data Style { parent: Text?, properties: Properties = Map() }
+type Stylesheet = Map<(Text, Text), Style>
 
-fn applied(nodes: [Node], family: Str, name: Str, outer: Properties) -> Properties {
-  for at, node in nodes {
-    if node is :open(style)
-        and style.get("style:name") == name
-        and style.get("style:family") == family {
-      parent = style.get("style:parent-style-name") else ""
-      return with_own(nodes, at, applied(nodes, family, parent, outer))
+fn stylesheet(nodes: [Node]) -> Stylesheet {
+  var styles: Stylesheet = Map(), key: (Text, Text) = ("", "")
+  for node in nodes {
+    :open(element) = node else continue
+    if element.get("style:family") is some(family) {
+      key = (family, element.get("style:name") else "")
+      styles[key] = Style { parent: element.get("style:parent-style-name") }
+    }
+
+    if element.name == "style:text-properties" {
+      styles[key].properties = Map.of_pairs(element.attributes)
     }
   }
 
-  outer
+  styles
 }
 
-fn with_own(nodes: [Node], style: Size, take properties: Properties) -> Properties {
-  for node in nodes[style..flat_xml.closing(nodes, style)] {
-    if node is :open(Element { name: "style:text-properties", attributes }) {
-      for (name, value) in attributes { properties[name] = value }
-    }
+fn applied(styles: Stylesheet, family: Str, name: Str, outer: Properties) -> Properties {
+  style = styles.get((family, name)) else return outer
+  var properties = if style.parent is some(parent) {
+    applied(styles, family, parent, outer)
+  } else {
+    outer
   }
 
+  for key, value in style.properties { properties[key] = value }
   properties
 }
