@@ -262,6 +262,32 @@ test "every quotation of the chapter keeps its superscripts and subscripts" with
   })
 }
 
+// Returns what each row says that its passage now reads as.
+fn new_wordings(responses: View) -> List<Text?> {
+  responses.passages().map(cell => cell.cut_text("\nNow reads: ").1.map(now => copy now))
+}
+
+test "a passage that changed at its start shows its new wording, and part of a word doesn't"
+    with scenarios {
+  scenarios.run(main, autostart: false, () => {
+    current = p("In the last decade the survey found a rise of 15 mm along the northern coast.")
+      + p(
+        "The models agree that it is unlikely that the ice sheet will recover within this century."
+      )
+      + p("Over the same years the deep water changed by −0.5 °C in the western basin.")
+      + p("Marine heatwaves have doubled in frequency since the 1980s.")
+    reviewed = current
+      .replace("15 mm", comment("Ann", "Give a range.", "5 mm"))
+      .replace("unlikely that the ice", comment("Ann", "Too strong.", "likely that the ice"))
+      .replace("−0.5 °C", comment("Ann", "Check the sign.", "0.5 °C"))
+      .replace("heat", comment("Ann", "Define this.", "heat"))
+
+    (draft, responses) = collated([file_of(current), file_of(reviewed)])
+    expect draft.margin.size == 4
+    expect new_wordings(responses) == ["15 mm", "unlikely that the ice", "−0.5 °C", none]
+  })
+}
+
 // The simulation runs this hundreds of times, so it leaves out the parsing, which writes nothing.
 fn only_save() -> u8 {
   save("out", "the draft", "the table") catch _ { return 1 }
