@@ -1,4 +1,4 @@
-import ./document { Remark }
+import ./document { Comment, Document, Remark, Story }
 import ./formatted { Level, Look }
 import ./samples { document_of, p }
 import ./sightings { Sighting }
@@ -76,4 +76,100 @@ test "the table has a style for every look, and the check refuses one that's cha
   source = source_for(entries)
   expect reads_back(source.replace("style:text-properties", "style:other"), entries)
     == (look == Look {})
+}
+
+// What the authors do to a word, which is where the * is. Some edits leave the word as it was.
+table Edit    | becomes: Str | is_change: Bool {
+  nothing     | "*"          | false
+  comma       | "*,"         | false
+  quoted      | "(“*”)"      | false
+  cited       | "*[12]"      | false
+  respaced    | "\u{a0}* "   | false
+  negated     | "un*"        | true
+  plural      | "*s"         | true
+  larger      | "1*"         | true
+  fraction    | ".*"         | true
+  decimals    | "*.5"        | true
+  thousands   | "*,000"      | true
+  minus       | "−*"         | true
+  hyphen      | "-*"         | true
+  spaced_sign | "<\u{a0}*"   | true
+  percent     | "*%"         | true
+  spaced_unit | "* %"        | true
+  replaced    | "77"         | true
+  shortened   | "*"          | true
+  raised      | "*"          | true
+}
+
+fn Edit.applied(self, word: Str) -> Formatted {
+  if self is not :shortened | :raised { return Formatted(@becomes.replace("*", word)) }
+  var text = Formatted(word[..word.size - 1])
+  if self is :raised { text.add(word.last_bytes(1), Look { level: :raised }) }
+  text
+}
+
+const numbers = ["101", "202", "303", "404", "505", "606", "707", "808"]
+
+// Returns the new wording in a row, or "" if it has none. Returns none if the row isn't placed.
+fn now_reads(reviewed: Str, start: Size, end: Size, current: Formatted) -> Text? {
+  draft = Chapter([Story { text: current, takes_comments: true }])
+  sighting = sightings.in_file(
+    1,
+    Document {
+      stories: [Story { text: Formatted(reviewed), takes_comments: true }],
+      comments: [Comment { remark: ann, story: 0, start, end }],
+    },
+    draft,
+  )[0]
+
+  if sighting.place is not :found(_) { return none }
+  nodes = new_wording(sighting.place, sighting.excerpt, draft)
+  nodes
+    .map(node => match node {
+      :text(text) => copy text
+      :open(opened) => if opened.name == "text:s" { " " } else { "" }
+      else => ""
+    })
+    .join("")
+}
+
+test "a row shows the new wording just if its passage changed, wherever in it that was" {
+  change = each(Edit.all)
+  (before, after) = each(("", ""), ("The survey found these depths: ", " in all of the basins."))
+
+  // The reviewer may have marked only a part of the first word and the last.
+  unmarked = each(0, 1)
+  reviewed = before + numbers.join(" ") + after
+  var placed = 0
+  for (first, last) in [(0, 7), (0, 3), (4, 7), (1, 6), (3, 4), (3, 3)] {
+    for edited in 0..numbers.size {
+      words = List.filled_by(numbers.size, at => {
+        if at == edited { change.applied(numbers[at]) } else { Formatted(numbers[at]) }
+      })
+
+      current = formatted.join([Formatted(before), formatted.join(words, " "), Formatted(after)])
+      start = before.size + 4 * first + unmarked
+      end = before.size + 4 * last + 3 - unmarked
+      shown = now_reads(reviewed, start, end, current) else continue
+      placed += 1
+
+      // Punctuation that's added between the passage's words is a change to the passage.
+      passage = formatted.join(words[first..last + 1], " ").plain
+      is_inside = first <= edited <= last
+      is_punctuated = match change {
+        :comma | :cited => edited < last
+        :quoted => first < last
+        else => false
+      }
+
+      expect shown
+        == if is_inside and (change.is_change or is_punctuated) {
+          "Now reads: {passage}"
+        } else {
+          ""
+        }
+    }
+  }
+
+  expect placed >= 40
 }
