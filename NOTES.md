@@ -29,15 +29,18 @@ None.
   number in the margin.
 - Words are compared without regard to case, punctuation or Unicode form.
 - A reworded passage is recognized if more than half of its words are left, or half with the rest
-  replaced. Its row then shows the new wording too. A single word that was replaced is "not found".
+  replaced. A single word that was replaced is "not found".
+- A placed row shows the new wording if anything that the reviewer marked has changed, other than its
+  spacing or Unicode form. Superscripts and subscripts count. So does the rest of a word or number at
+  either end, with its sign, as in "−0.5", "< 5" or "5 %". Punctuation beside the passage doesn't.
 - A near tie is a tie. The less of a passage and its surroundings is left, the further ahead the best
   location has to be. An editor is shown up to five.
 - A location that the reviewer's copy already had, such as a finding's repetition in the summary,
   doesn't compete. If it's unclear which of two repetitions survived, an editor is asked.
 - In a copy whose text is exactly the current draft's, every comment keeps its place.
 - In the draft, a comment covers whole words, and whole fields such as citations.
-- A comment on a point goes with the word beside it. One in a paragraph that has no words, such as a
-  lone figure's, isn't placed.
+- A comment on a point or a space goes with the word beside it. One in a paragraph that has no words,
+  such as a lone figure's, isn't placed.
 - Comments are placed in the body, tables, footnotes and text boxes, but not in page headers, drawn
   shapes or charts.
 - Text that a reviewer struck out as a tracked change still counts as part of their copy. Other

@@ -80,18 +80,16 @@ fn clues(nearby: [Word], in_sentence: Int) -> List<Clue> {
 // Widens the span to whole sentences or lines, as far as the limit allows.
 fn sentence_bounds(story: [Word], span: Span) -> (Size, Size) {
   var start = span.start, end = span.end
-  while start > max(span.start - max_sentence_words, 0) and not is_last(story[start - 1]) {
+  while start > max(span.start - max_sentence_words, 0) and not story[start - 1].is_last() {
     start -= 1
   }
 
-  while end < min(span.end + max_sentence_words, story.size) and not is_last(story[end - 1]) {
+  while end < min(span.end + max_sentence_words, story.size) and not story[end - 1].is_last() {
     end += 1
   }
 
   (start, end)
 }
-
-fn is_last(word: Word) -> Bool { word.ends_sentence or word.ends_line }
 
 // Returns the places that resemble the pattern. Many of them overlap. Places that share only stock
 // phrases with it are left out, or nearly the whole chapter would have to be aligned.

@@ -6,6 +6,7 @@ import ./flat_xml { Node, element }
 import ./formatted { Formatted }
 import ./locate { Place }
 import ./palette { Palette }
+import ./rewording
 import ./sightings { Excerpt }
 import ./splice { Insertion }
 import ./styles
@@ -133,8 +134,7 @@ fn location(place: Place, excerpt: Excerpt, draft: Chapter) -> List<Node> {
 // Shows the passage's present wording, if the reviewer saw another.
 fn new_wording(place: Place, excerpt: Excerpt, draft: Chapter) -> List<Node> {
   :found(span) = place else return []
-  now = draft.quote(span)
-  if now.plain.contains(excerpt.quotation.plain.trim()) { return [] }
+  now = rewording.new_wording(excerpt, span, draft) else return []
   paragraphs("Detail", formatted.join([Formatted("Now reads: "), now]))
 }
 

@@ -1,4 +1,5 @@
 // Finds each comment of one file in the current draft.
+import unicode
 import ./chapter { Chapter, Span }
 import ./document { Comment, Document, Remark }
 import ./formatted { Formatted }
@@ -57,7 +58,7 @@ fn place_of(source: Chapter, comment: Comment, draft: Chapter, twins: Map<Size, 
 
 fn excerpt_of(source: Chapter, comment: Comment) -> Excerpt {
   text = source.stories[comment.story].text.plain
-  is_point = text[comment.start..comment.end].is_blank()
+  is_point = unicode.trim(text[comment.start..comment.end]).is_empty()
   if is_point and passage_of(source, comment) is some(span) { return excerpt_at(source, span) }
   excerpt_between(source, comment.story, comment.start, comment.end)
 }

@@ -19,6 +19,13 @@ test "a comment on a point goes with the word beside it" {
     == (samples.excerpt("The ", "seas", " rise."), "seas")
 }
 
+test "so does one on a space, of any kind" {
+  expect sight(
+    p("The seas{comment("Ann", "?", each(" ", "\u{a0}"))}rise."),
+    p("The seas rise."),
+  ).0.quotation.plain == "seas"
+}
+
 test "a comment in a paragraph with no words keeps only its surroundings" {
   expect sight(p("Seas rise.") + p(pin("Ann", "?")) + p("Ice melts."), p("Seas rise."))
     == (samples.excerpt("Seas rise.\n", "", "\nIce melts."), none)

@@ -6,6 +6,8 @@ import unicode
 // `end` are places in the text, and take in the punctuation that touches the word.
 pub data Word { key: u64, start: Size, end: Size, ends_sentence: Bool, ends_line: Bool }
 
+pub fn Word.is_last(self) -> Bool { @ends_sentence or @ends_line }
+
 pub fn split(text: Str) -> List<Word> {
   var words = List<Word>(), start = 0
   for (at, char) in unicode.char_indices(text) {
@@ -22,8 +24,14 @@ pub fn split(text: Str) -> List<Word> {
 }
 
 // Em dashes, and Chinese and Japanese writing, have no spaces to show where words end.
-fn stands_alone(char: Char) -> Bool {
+pub fn stands_alone(char: Char) -> Bool {
   char is '—' | '\u{3001}'..='\u{30ff}' | '\u{3400}'..='\u{9fff}'
+}
+
+pub fn is_bracket_or_quote(char: Char) -> Bool {
+  char is '"' | '\''
+    or unicode.category(char) is :open_punctuation | :close_punctuation | :initial_punctuation
+      | :final_punctuation
 }
 
 fn word_at(text: Str, start: Size, end: Size) -> Word {
