@@ -288,6 +288,17 @@ test "a passage that changed at its start shows its new wording, and part of a w
   })
 }
 
+test "a passage isn't shown as changed because its reviewer struck out some of it" with scenarios {
+  scenarios.run(main, autostart: false, () => {
+    sentence = "It is very unlikely, we find, that the ice will recover."
+    part = each("very", "un", "ly", ", we find,", "recover")
+    marked = comment("Ann", "Cut this.", sentence.replace(part, samples.marker))
+    (_, responses) =
+      collated([file_of(p(ice) + p(sentence)), file_of(samples.deletion("Ann", part) + p(marked))])
+    expect responses.passages() == [sentence]
+  })
+}
+
 // The simulation runs this hundreds of times, so it leaves out the parsing, which writes nothing.
 fn only_save() -> u8 {
   save("out", "the draft", "the table") catch _ { return 1 }

@@ -71,3 +71,17 @@ pub fn pin(author: Str, wording: Str) -> Text {
 pub fn comment(author: Str, wording: Str, covered: Str) -> Text {
   "{pin(author, wording)}{covered}<office:annotation-end office:name=\"{author}\"/>"
 }
+
+// Stands where the text of a tracked deletion was.
+pub const marker = "<text:change text:change-id='ct1'/>"
+
+pub fn deletion(author: Str, content: Str) -> Text {
+  """
+    <text:tracked-changes><text:changed-region xml:id="ct1" text:id="ct1">
+      <text:deletion>
+        <office:change-info><dc:creator>{author}</dc:creator></office:change-info>
+        {p(content)}
+      </text:deletion>
+    </text:changed-region></text:tracked-changes>
+    """
+}

@@ -1,17 +1,4 @@
-import ./samples { comment, file_of, p }
-
-const marker = "<text:change text:change-id='ct1'/>"
-
-fn deletion(author: Str, content: Str) -> Text {
-  """
-    <text:tracked-changes><text:changed-region xml:id="ct1" text:id="ct1">
-      <text:deletion>
-        <office:change-info><dc:creator>{author}</dc:creator></office:change-info>
-        {p(content)}
-      </text:deletion>
-    </text:changed-region></text:tracked-changes>
-    """
-}
+import ./samples { comment, deletion, file_of, marker, p }
 
 // Returns the body's words, and each comment's wording with the words that it covers.
 fn read_body(body: Str) -> (Text, List<Text>) {
