@@ -28,3 +28,20 @@ test "a comment in struck text is kept once, whatever became of the marker" {
   expect read_body(struck + p(marker.repeat(each(0, 1, 2)))).1 == ["Cut: very"]
   expect read_body(struck + struck + p(marker)).1.size == 2
 }
+
+test "whichever part of the text was struck, the copy reads as it did before" {
+  text = "It is unlikely, we find.\nIce melts."
+  start = each(0, 2, 3, 6, 8, 14, 24, 25)
+  end = start + each(1, 2, 7)
+  markup = [text[..start], text[start..end], text[end..]].map(
+    part => part.replace(" ", "<text:s/>").replace("\n", "</text:p>\n <text:p>")
+  )
+  body = deletion("Ann", markup[1]) + p("{comment("Ann", "?", markup[0])}{marker}{markup[2]}")
+  expect read_copy(flat_xml.parse(file_of(body))).stories[1].text.plain == "{text}\n"
+}
+
+test "text that was struck between paragraphs is one of its own" {
+  body = deletion("Ann", "Seas rise.") + p(comment("Ann", "?", "Ice")) + marker + p("melts.")
+  expect read_copy(flat_xml.parse(file_of(body))).stories[1].text.plain
+    == "Ice\nSeas rise.\nmelts.\n"
+}
