@@ -77,6 +77,9 @@ fn can_hold_comments(name: Str) -> Bool {
   name is "text:span" | "text:a" | "text:meta" | "text:meta-field" | "loext:content-control"
 }
 
+// Returns true for a paragraph, and for what its text may be in, such as a span.
+pub fn holds_text(name: Str) -> Bool { role_of(name) is :paragraph or can_hold_comments(name) }
+
 // What holds inside an element that's still open.
 data Scope {
   story: Size = 0,
