@@ -299,6 +299,31 @@ test "a passage isn't shown as changed because its reviewer struck out some of i
   })
 }
 
+test "a paragraph that grew is found, unless it's now there twice or not at all" with scenarios {
+  scenarios.run(main, autostart: false, () => {
+    thaw = "Permafrost thaw releases carbon dioxide and methane to the atmosphere."
+    first = "Global mean sea level rose by 0.20 m between 1901 and 2018."
+    added = "New evidence from satellite gravimetry, published after the first review, shows that "
+      + "the loss of ice from Greenland and Antarctica has quadrupled, and that it now outweighs "
+      + "every other contribution to the observed rise."
+    second = "The rate of rise has increased since the 1960s (high confidence)."
+    heat = "Marine heatwaves have doubled in frequency since the 1980s."
+    ann = file_of(p(thaw) + p(comment("Ann", "Needs a reference.", "{first} {second}")) + p(heat))
+    grown = p(thaw) + p("{first} {added} {second}") + p(heat)
+
+    (draft, once) = collated([file_of(grown), ann], "once")
+    expect draft.body == "{thaw}\n[{first} {added} {second}]\n{heat}"
+    expect new_wordings(once) == ["{first} {added} {second}"]
+
+    (_, twice) = collated([file_of(grown + grown), ann], "twice")
+    expect twice.locations()[0].starts_with("One of these:\nParagraph 2\n")
+    expect twice.locations()[0].contains("\nParagraph 5\n")
+
+    (_, replaced) = collated([file_of(p(thaw) + p(added) + p(heat)), ann], "replaced")
+    expect replaced.locations() == ["Not found"]
+  })
+}
+
 // The simulation runs this hundreds of times, so it leaves out the parsing, which writes nothing.
 fn only_save() -> u8 {
   save("out", "the draft", "the table") catch _ { return 1 }
