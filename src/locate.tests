@@ -1,11 +1,19 @@
-import ./document { Story }
+import ./document { Paragraph, Story }
 import ./formatted { Formatted }
 import ./words
 
-fn chapter_of(text: Str) -> Chapter {
-  Chapter([Story { text: Formatted(text), takes_comments: true }])
+// A line feed ends a paragraph, and ↵ stands for a line break within one.
+fn story_of(text: Str) -> Story {
+  var paragraphs = List<Paragraph>(), start = 0
+  for line in text.split('\n') {
+    paragraphs.push(Paragraph { node: 0, start, end: start + line.size, is_heading: false })
+    start += line.size + 1
+  }
+
+  Story { text: Formatted(text.replace("↵", "\n  ")), takes_comments: true, paragraphs }
 }
 
+fn chapter_of(text: Str) -> Chapter { Chapter([story_of(text)]) }
 fn unmarked(text: Str) -> Text { text.replace("[", "").replace("]", "") }
 
 // Looks for the words that are in brackets in `source`, and puts brackets at each place it finds.
@@ -165,7 +173,7 @@ test "in a draft that has everything twice, nothing is placed" (
 ) {
   source = chapter_of("{prose(before)} {seas} {prose(after)}")
   start = words.split(prose(before)).size
-  half = Story { text: Formatted(prose(edited)), takes_comments: true }
+  half = story_of(prose(edited))
   expect locate(source, Span { story: 0, start, end: start + 13 }, Chapter([half, half]))
     is not :found(_)
 }
@@ -195,4 +203,90 @@ test "a long passage that's repeated on the spot isn't stretched over both" {
     "{ice} [{section(0, 40)}] {rain}",
     "{ice} [{section(0, 20)}] {section(20, 40)} {section(0, 20)} [{section(20, 40)}] {rain}",
   )
+}
+
+table Ending | text: Str {
+  period     | "."
+  question   | "?"
+  quoted     | ".”"
+  bracketed  | ".)"
+  cited      | ".¹²"
+  sourced    | ". \{2.3}"
+  line_break | ":↵"
+}
+
+table Length | words: Int {
+  one        | 1
+  two        | 2
+  few        | 7
+  many       | 30
+  very_many  | 120
+}
+
+// A sentence of the passage, and the sentences that are added after it unless it's the last.
+data Growth { length: Length, ending: Ending, added: Additions }
+type Additions = List<(Length, Ending)> where it.size <= 3
+type Growths = List<Growth> where 2 <= it.size <= 4
+
+// Sentences that have different names have no word in common.
+fn sentence_named(name: Str, length: Length, ending: Ending) -> Text {
+  List.filled_by(length.words, at => "{name}w{at}").join(" ") + ending.text
+}
+
+// Returns the passage as it was reviewed, and as it is now.
+fn before_and_after(growths: [Growth]) -> (Text, Text) {
+  var was = List<Text>(), now = List<Text>()
+  for at, growth in growths {
+    is_last = at == growths.size - 1
+    ending = if is_last and growth.ending is :line_break { Ending.period } else { growth.ending }
+    was.push(sentence_named("S{at}", growth.length, ending))
+    now.push(was[at])
+    if is_last { break }
+    for number, (length, its_ending) in growth.added {
+      now.push(sentence_named("A{at}n{number}", length, its_ending))
+    }
+  }
+
+  (was.join(" "), now.join(" "))
+}
+
+type Setting = alone | in_its_paragraph | among_paragraphs | moved
+
+fn Setting.around(self, passage: Str, is_current: Bool) -> Text {
+  match self {
+    :alone => passage
+    :in_its_paragraph => "{ice} {passage} {rain}"
+    :among_paragraphs => "{ice}\n{passage}\n{rain}"
+    :moved => if is_current { "{ice} {rain}\n{fire} {passage}" } else { "{ice} {passage} {rain}" }
+  }
+}
+
+test "whole sentences are found, from first to last, whatever was added between them" (
+  growths: Growths,
+  setting: Setting,
+) {
+  (was, now) = before_and_after(growths)
+  check(setting.around("[{was}]", false), setting.around("[{now}]", true))
+}
+
+test "if they're in two such places, neither is chosen" (growths: Growths, setting: Setting) {
+  (was, now) = before_and_after(growths)
+  half = story_of(setting.around(now, true))
+  source = chapter_of(setting.around(was, false))
+  start = if setting is :alone { 0 } else { words.split(ice).size }
+  passage = Span { story: 0, start, end: start + words.split(was).size }
+  expect locate(source, passage, Chapter([half, half])) is :tied(spans)
+    and spans.any(span => span.story == 0)
+    and spans.any(span => span.story == 1)
+}
+
+test "a repetition that the copy had doesn't compete, or take a deleted passage's comment" (
+  growths: Growths,
+  summary_had_grown: Bool,
+) {
+  (was, now) = before_and_after(growths)
+  source = "{fire}\n{if summary_had_grown { now } else { was }}\n{crops}\n{ice}\n[{was}]\n{rain}"
+  summary = "{fire}\n{now}\n{crops}\n"
+  check(source, "{summary}{ice}\n[{now}]\n{rain}")
+  check(source, "{summary}{ice}\n{rain}")
 }
