@@ -1,6 +1,6 @@
 // One draft's words, indexed so that a passage can be looked for without reading them all.
 import ./align { Clue, Pattern, word_score }
-import ./document { Position, Story }
+import ./document { Paragraph, Position, Story }
 import ./formatted { Formatted }
 import ./words { Word }
 
@@ -94,13 +94,7 @@ fn sentence_bounds(story: [Word], span: Span) -> (Size, Size) {
 // Returns the places that resemble the pattern. Many of them overlap. Places that share only stock
 // phrases with it are left out, or nearly the whole chapter would have to be aligned.
 pub fn Chapter.search(self, pattern: Pattern) -> List<Match> {
-  hits = triple_hashes(pattern.keys()).map(hash => {
-    (
-      @triples.partition_point(it => it.hash < hash),
-      @triples.partition_point(it => it.hash <= hash),
-    )
-  })
-
+  hits = @hits(pattern.keys())
   rarest = hits.map(((from, to)) => to - from).filter(count => count > 0).min() else return []
   var areas = List<Span>()
   for offset, (from, to) in hits {
@@ -111,6 +105,41 @@ pub fn Chapter.search(self, pattern: Pattern) -> List<Match> {
   }
 
   merged(areas).flat_map(area => @matches_in(area, pattern))
+}
+
+// Returns the range of `triples` that each three of these words in a row may be at.
+fn Chapter.hits(self, keys: [u64]) -> List<(Size, Size)> {
+  triple_hashes(keys).map(hash => {
+    (
+      @triples.partition_point(it => it.hash < hash),
+      @triples.partition_point(it => it.hash <= hash),
+    )
+  })
+}
+
+// Returns the words of each paragraph that takes comments and might have all these runs of words.
+pub fn Chapter.paragraphs_for(self, runs: [List<u64>]) -> List<Span> {
+  hits = runs.flat_map(run => @hits(run))
+  (from, to) = hits.min_by(hit => hit.1 - hit.0) else return @chapter_stories().flat_map(story => {
+    @stories[story].paragraphs.map(paragraph => @words_of(story, paragraph))
+  })
+
+  var spans = @triples[from..to].filter_map(triple => {
+    all = @stories[triple.story].paragraphs
+    byte = @words[triple.story][triple.at].start
+    @words_of(triple.story, try all.get(all.partition_point(paragraph => paragraph.end <= byte)))
+  })
+
+  spans.dedup()
+  spans
+}
+
+fn Chapter.words_of(self, story: Size, paragraph: Paragraph) -> Span {
+  Span {
+    story,
+    start: @words[story].partition_point(word => word.start < paragraph.start),
+    end: @words[story].partition_point(word => word.start < paragraph.end),
+  }
 }
 
 // Returns the pattern's best score at the span, even in a story that `search` leaves out.
@@ -150,8 +179,7 @@ fn add_area(edit areas: List<Span>, area: Span) {
 }
 
 fn Chapter.matches_in(self, area: Span, pattern: Pattern) -> List<Match> {
-  keys = keys_of(@words[area.story][area.start..area.end])
-  align.alignments(pattern, keys).filter(it => it.score > 0).map(it => Match {
+  align.alignments(pattern, @keys(area)).filter(it => it.score > 0).map(it => Match {
     span: Span { story: area.story, start: area.start + it.start, end: area.start + it.end },
     score: it.score,
     kept: it.kept,
@@ -164,6 +192,14 @@ pub fn Chapter.sentences(self, span: Span) -> List<u64>? {
   story = @words[span.story]
   (start, end) = sentence_bounds(story, span)
   if story[end - 1].ends_sentence { keys_of(story[start..end]) } else { none }
+}
+
+pub fn Chapter.keys(self, span: Span) -> List<u64> {
+  keys_of(@words[span.story][span.start..span.end])
+}
+
+pub fn Chapter.spelling(self, story: Size, at: Size) -> Str {
+  @stories[story].text.plain[@words[story][at].start..@words[story][at].end]
 }
 
 // Returns the span's text.
