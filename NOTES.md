@@ -33,6 +33,10 @@ None.
 - A placed row shows the new wording if anything that the reviewer marked has changed, other than its
   spacing or Unicode form. Superscripts and subscripts count. So does the rest of a word or number at
   either end, with its sign, as in "−0.5", "< 5" or "5 %". Punctuation beside the passage doesn't.
+- A passage of whole sentences that are all still there, in order and in one paragraph, is found
+  however much was added between them, and is covered from its first word to its last. In choosing
+  between locations, the additions count as one edit. If its first or last sentence is repeated on
+  the spot, the shortest stretch is taken.
 - A near tie is a tie. The less of a passage and its surroundings is left, the further ahead the best
   location has to be. An editor is shown up to five.
 - A location that the reviewer's copy already had, such as a finding's repetition in the summary,

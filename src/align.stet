@@ -56,6 +56,13 @@ pub fn alignments(pattern: Pattern, keys: [u64]) -> List<Alignment> {
   row
 }
 
+// Returns the pattern's score if its passage is taken to be all there, between these two runs.
+pub fn score_between(pattern: Pattern, before: [u64], after: [u64]) -> Int {
+  lead_in = context_scores(pattern.before, before)
+  lead_out = context_scores(pattern.after.reversed(), after.reversed())
+  lead_in[before.size] + word_score * pattern.passage.size + lead_out[after.size]
+}
+
 // On a tie the shorter one wins, so that a passage doesn't take in its neighbors for nothing.
 fn better(first: Alignment, second: Alignment) -> Alignment {
   if (second.score, second.start) > (first.score, first.start) { second } else { first }

@@ -21,6 +21,8 @@ pub fn Span.overlaps(self, other: Span) -> Bool {
   @story == other.story and @start < other.end and other.start < @end
 }
 
+pub fn Span.overlaps_any(self, others: [Span]) -> Bool { others.any(other => @overlaps(other)) }
+
 // A place that a passage may have gone to. `kept` counts the passage's own words that are there.
 pub data Match { span: Span, score: Int, kept: Size }
 
@@ -142,14 +144,24 @@ fn Chapter.words_of(self, story: Size, paragraph: Paragraph) -> Span {
   }
 }
 
-// Returns the pattern's best score at the span, even in a story that `search` leaves out.
-pub fn Chapter.score_at(self, pattern: Pattern, span: Span) -> Int {
-  var best = 0
-  for found in @matches_in(@area(pattern, span.story, span.start - pattern.before.size), pattern) {
-    if found.span.overlaps(span) { best = max(best, found.score) }
-  }
+// Returns the pattern's best match at the span, even in a story that `search` leaves out.
+pub fn Chapter.match_at(self, pattern: Pattern, span: Span) -> Match? {
+  nearby = @matches_in(@area(pattern, span.story, span.start - pattern.before.size), pattern)
+  nearby.filter(found => found.span.overlaps(span)).max_by(found => found.score)
+}
 
-  best
+pub fn Chapter.score_at(self, pattern: Pattern, span: Span) -> Int {
+  @match_at(pattern, span)?.score else 0
+}
+
+// Returns the pattern's score at a span that has its whole passage, whatever else is in it.
+pub fn Chapter.score_around(self, pattern: Pattern, span: Span) -> Int {
+  story = @words[span.story]
+
+  // Reaching any further would cost more than the surroundings can earn.
+  reach = max(pattern.before.size, pattern.after.size) + pattern.context_score()
+  before = story[..span.start].last_items(reach)
+  align.score_between(pattern, keys_of(before), keys_of(story[span.end..].first_items(reach)))
 }
 
 // Returns the words that the pattern would cover if it began at `start`, with room for edits.

@@ -1,6 +1,7 @@
 // Decides where a passage of a reviewer's copy is in the current draft.
 import ./align { Pattern, word_score }
 import ./chapter { Chapter, Match, Span }
+import ./sentences
 
 pub type Place =
   | found(Span)
@@ -16,10 +17,69 @@ pub const max_contenders = 5
 // Aligning a passage takes time by the square of its size, so a longer one is found in pieces.
 const max_piece_words = 100
 
-// A passage in a reviewer's copy, and the draft to find it in.
-data Search { source: read Chapter, passage: Span, pattern: Pattern, draft: read Chapter }
+// A passage in a reviewer's copy, and the draft to find it in. In a search by sentences, `intact`
+// has each place in the draft that has them all, and `repetitions` has the copy's other such
+// places.
+data Search {
+  source: read Chapter,
+  passage: Span,
+  pattern: Pattern,
+  draft: read Chapter,
+  intact: Set<Span> = Set(),
+  repetitions: List<Span> = [],
+}
 
 pub fn locate(source: Chapter, passage: Span, draft: Chapter) -> Place {
+  aligned = locate_by_words(source, passage, draft)
+  sought = sentences.of_passage(source, passage) else return aligned
+  if sought.size == 1 { return aligned }
+  intact = sentences.places(sought, draft)
+
+  // If nothing was added, the sentences can only help where the words weren't found, or were found
+  // in pieces. Most pieces can't see the passage's surroundings, which tell it from a repetition.
+  has_grown = intact.any(span => span.size() > passage.size())
+  is_settled = not has_grown and aligned is not :gone and passage.size() <= max_piece_words
+  if intact.is_empty() or is_settled { return aligned }
+
+  search = Search {
+    source,
+    passage,
+    pattern: source.pattern(passage),
+    draft,
+    intact: Set.of(intact),
+    repetitions: sentences.places(sought, source).filter(span => not span.overlaps(passage)),
+  }
+
+  place = search.locate_by_sentences(aligned)
+  if not has_grown and place is :tied(_) and aligned is :tied(_) { aligned } else { place }
+}
+
+// Aligning the words may have found just one side of an addition, or a rival somewhere else.
+fn Search.locate_by_sentences(self, aligned: Place) -> Place {
+  intact = @intact.keys()
+  rivals = aligned.spans().filter(span => not span.overlaps_any(intact))
+  matches = intact.map(span => @intact_match(span))
+    + rivals.filter_map(span => @draft.match_at(@pattern, span))
+  contenders = @best_of(matches, is_cut_out: false)
+  is_elsewhere = rivals == aligned.spans() and not contenders.any(it => @intact.has(it.span))
+  if is_elsewhere { aligned } else { @decided(contenders) }
+}
+
+fn Place.spans(self) -> List<Span> {
+  match self {
+    :found(span) => [span]
+    :tied(spans) => spans
+    :gone => []
+  }
+}
+
+// An addition costs as much as one edit, however long it is.
+fn Search.intact_match(self, span: Span) -> Match {
+  cost = if span.size() > @passage.size() { 1 } else { 0 }
+  Match { span, score: @draft.score_around(@pattern, span) - cost, kept: @passage.size() }
+}
+
+fn locate_by_words(source: Chapter, passage: Span, draft: Chapter) -> Place {
   count = passage.size().ceil_div(max_piece_words)
   pieces = List.filled_by(count, at => Span {
     story: passage.story,
@@ -52,8 +112,13 @@ fn joined(places: [Place], size: Int) -> Place {
 
 fn locate_piece(source: Chapter, passage: Span, draft: Chapter) -> Place {
   search = Search { source, passage, pattern: source.pattern(passage), draft }
-  place = choose(search.contenders(), search.pattern.perfect_score())
-  if place is :found(span) { search.confirmed(span) } else { place }
+  matches = draft.search(search.pattern)
+  search.decided(search.best_of(matches, is_cut_out: matches.any(it => search.is_gap(it))))
+}
+
+fn Search.decided(self, contenders: [Match]) -> Place {
+  place = choose(contenders, @pattern.perfect_score())
+  if place is :found(span) { @confirmed(span) } else { place }
 }
 
 // The worse the best match is, the further ahead it has to be, since more of its lead is chance.
@@ -88,9 +153,7 @@ fn choose(contenders: [Match], perfect: Int) -> Place {
 }
 
 // Returns the best places that could be the passage, in order. No two of them overlap.
-fn Search.contenders(self) -> List<Match> {
-  var matches = @draft.search(@pattern)
-  is_cut_out = matches.any(it => @is_gap(it))
+fn Search.best_of(self, take matches: List<Match>, is_cut_out: Bool) -> List<Match> {
   matches.retain(it => @is_recognizable(it))
   matches.sort_by(it => (-it.score, it.span.size()))
 
@@ -103,7 +166,7 @@ fn Search.contenders(self) -> List<Match> {
       if @is_same_sentence(best.span) and not @is_same_sentence(found.span) { continue }
     }
 
-    if tried.any(span => span.overlaps(found.span)) { continue }
+    if found.span.overlaps_any(tried) { continue }
     tried.push(found.span)
     if @is_convincing(found, is_cut_out) and not @belongs_elsewhere(found.span) {
       contenders.push(found)
@@ -136,6 +199,7 @@ fn Search.is_convincing(self, found: Match, is_cut_out: Bool) -> Bool {
 }
 
 fn Search.is_same_sentence(self, span: Span) -> Bool {
+  if @intact.has(span) { return true }
   @source.sentences(@passage) is some(keys) and keys.size >= 3 and @draft.sentences(span) == keys
 }
 
@@ -143,15 +207,41 @@ fn Search.is_same_sentence(self, span: Span) -> Bool {
 data Ancestry { own: Int, rival: Int, perfect: Int }
 
 fn Search.ancestry(self, span: Span) -> Ancestry {
+  if @intact.has(span) { return @intact_ancestry(span) }
   pattern = @draft.pattern(span)
+  Ancestry {
+    own: @source.score_at(pattern, @passage),
+    rival: @best_rival(pattern),
+    perfect: pattern.perfect_score(),
+  }
+}
+
+// What was added is left out of the pattern, or it would count against the passage.
+fn Search.intact_ancestry(self, span: Span) -> Ancestry {
+  pattern = Pattern { ..@draft.pattern(span), passage: @pattern.passage }
+  own = @source.score_around(pattern, @passage)
+  var rival = if @passage.size() <= max_piece_words { @best_rival(pattern) } else { 0 }
+
+  // A repetition that already had the same additions is a little ahead.
+  grown = if span.size() > @passage.size() { @draft.keys(span) } else { [] }
+  for other in @repetitions {
+    lead = if @source.keys(other) == grown { 1 } else { 0 }
+    rival = max(rival, @source.score_around(pattern, other) + lead)
+  }
+
+  // With no rival, it doesn't matter how much the surroundings have changed.
+  Ancestry { own, rival, perfect: if rival == 0 { own } else { pattern.perfect_score() } }
+}
+
+fn Search.best_rival(self, pattern: Pattern) -> Int {
   var rival = 0
   for found in @source.search(pattern) {
-    if 2 * found.kept >= span.size() and not found.span.overlaps(@passage) {
+    if 2 * found.kept >= pattern.passage.size and not found.span.overlaps(@passage) {
       rival = max(rival, found.score)
     }
   }
 
-  Ancestry { own: @source.score_at(pattern, @passage), rival, perfect: pattern.perfect_score() }
+  rival
 }
 
 // A chapter repeats its findings in its summary. If the body's sentence is deleted, the summary's

@@ -290,3 +290,45 @@ test "a repetition that the copy had doesn't compete, or take a deleted passage'
   check(source, "{summary}{ice}\n[{now}]\n{rain}")
   check(source, "{summary}{ice}\n{rain}")
 }
+
+test "a passage that grew is covered whole, even if its old neighbor moved into it" {
+  check("{ice} [{seas} It is so.] {rain}", "{ice} [{seas} {rain} It is so.]")
+}
+
+test "how much was added doesn't decide between two places, and their surroundings do" {
+  source = "{ice} [{seas} {fire}] {rain}"
+  check(source, "[{seas} Yes. {fire}]\n[{seas} {crops} {fire}]")
+  check(source, "{ice} [{seas} Yes. {fire}] [{seas} {crops} {fire}] {rain}")
+  check(source, "{seas} {fire}\n{crops}\n{ice} [{seas} {section(0, 50)} {fire}] {rain}")
+  check(source, "{source}\n{ice} {seas} {crops} {fire} {rain}")
+}
+
+test "a passage that was reworded in its place isn't taken by a new repetition that grew" {
+  passage = each("{seas} {fire}", "{seas} {section(0, 30)} {fire}")
+  reworded = passage.replace("faster", "more")
+  grown = passage.replace(seas, "{seas} {crops}")
+  check("{ice} [{passage}] {rain}", "{grown}\n{ice} [{reworded}] {rain}")
+}
+
+test "a deleted passage isn't mistaken for a summary that was brought into line with it" {
+  check(
+    "{crops} {seas.replace("faster", "more")} {fire} {rain}\n{ice}\n[{seas} {fire}]",
+    "{crops} {seas} Yes. {fire} {rain}\n{ice}",
+  )
+}
+
+test "a repetition of one sentence is no rival to a passage that moved and grew" {
+  check(
+    "{ice} [{seas} It is so.] {rain}",
+    "{ice} {rain}\n{fire} {seas} {fire}\n[{seas} {crops} It is so.]",
+  )
+}
+
+test "whole sentences that gained nothing are found too, however short or long they are" {
+  check("[Yes. No.]", "[Yes. No.]")
+  long = section(0, 80)
+  summary = "{fire}\n{long}\n{crops}\n"
+  source = "{summary}{ice}\n[{long}]\n{rain}"
+  check(source, "News.\n{source}")
+  check(source, "{summary}{ice}\n{rain}")
+}
