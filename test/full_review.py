@@ -64,6 +64,10 @@ def write(path, draft, marks):
         sentences = (" ".join(spelling.join(marks[id]) if id in marks else spelling for id, spelling in sentence)
                      for sentence in draft[at:at + 5])
         paragraphs.append("<text:p>" + " ".join(f'<text:span text:style-name="T1">{it}</text:span>' for it in sentences) + "</text:p>\n")
+    save(path, paragraphs)
+
+
+def save(path, paragraphs):
     declarations = " ".join(f'xmlns:{name}="{uri}"' for name, uri in NAMESPACES.items())
     with open(path, "w", encoding="utf-8") as file:
         file.write(f"<office:document {declarations}><office:body><office:text>{''.join(paragraphs)}</office:text></office:body></office:document>")
@@ -130,3 +134,27 @@ missed = [wording for wording in intact if wording not in placed]
 print(f"{len(misplaced)} of {len(placed)} misplaced, and {len(missed)} of {len(intact)} intact passages not placed")
 assert not misplaced, misplaced
 assert len(missed) <= len(intact) // 100, missed
+
+# A second review, of whole paragraphs, each of which has since gained up to 40 sentences.
+paragraphs = [body[at:at + rng.randint(2, 8)] for at in range(0, SENTENCES, 8)]
+grown = []
+for first, *rest in paragraphs:
+    for _ in range(rng.choice([1, 2, 5, 40])):
+        rest.insert(rng.randrange(len(rest)), new_sentence())
+    grown.append([first] + rest)
+
+
+def text_of(sentences):
+    return " ".join(spelling for sentence in sentences for _, spelling in sentence)
+
+
+save("grown.fodt", [f"<text:p>{text_of(sentences)}</text:p>\n" for sentences in grown])
+save("whole.fodt", [
+    f'<text:p><office:annotation office:name="c{at}"><text:p>{at}</text:p></office:annotation>'
+    f'{text_of(sentences)}<office:annotation-end office:name="c{at}"/></text:p>'
+    for at, sentences in enumerate(paragraphs)])
+subprocess.run([os.environ["PROGRAM"], "grown.fodt", "whole.fodt", "--out", "grown"], check=True)
+words, ranges = [], {}
+read_annotated(ElementTree.parse("grown/annotated.fodt").getroot(), words, ranges)
+covering = {wording: " ".join(words[start:end]) for wording, start, end in ranges.values()}
+assert covering == {str(at): text_of(sentences) for at, sentences in enumerate(grown)}, "a paragraph isn't covered"
