@@ -72,6 +72,17 @@ test "an annotated draft can be collated again, and its comments get their new n
   })
 }
 
+test "a comment beside a citation isn't doubled by collating again" with scenarios {
+  scenarios.run(main, autostart: false, () => {
+    cited = "Seas rise <text:bibliography-mark>(Smith et al., 2020)</text:bibliography-mark>"
+    ann = file_of(p("{cited}<office:annotation>{p("Too old.")}</office:annotation> and ice melts."))
+    _ = collated([file_of(p("{cited} and ice melts.")), ann])
+    (draft, responses) = collated([saved("out/annotated.fodt"), ann], "again")
+    expect responses.comments() == ["Too old."] and new_wordings(responses) == [none]
+    expect draft.margin == ["Too old."]
+  })
+}
+
 test "every unreadable copy is named, and nothing is written" with scenarios {
   with_review(() => {
     write_file("zipped", "PK\x03\x04")
