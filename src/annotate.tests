@@ -111,3 +111,20 @@ test "comments can be added anywhere" (parts: List<Part>, picks: List<(u8, u8, u
   after = document.read(with_additions(nodes, draft, additions))
   expect additions.size == entries.size and only_adds(document.read(nodes), after, additions)
 }
+
+test "an added comment is the same comment when it's read again, wherever it is" (
+  parts: List<Part>,
+  pick: u8,
+) {
+  body = element("text:p", [], [:text("The ")] + parts.flat_map(part => nodes_of(part)))
+  nodes = element("office:document", [], element("office:text", [], body))
+  stories = document.read(nodes).stories
+  draft = Chapter(stories)
+  word = draft.words[1][pick % draft.words[1].size]
+  note = document.Comment { remark: Remark {}, story: 1, start: word.start, end: word.end }
+  first = sightings.in_file(1, Document { stories, comments: [note] }, draft)
+
+  additions = additions_for(collation.collate(first, draft), nodes)
+  again = sightings.in_file(2, document.read(with_additions(nodes, draft, additions)), draft)
+  expect collation.collate(first + again, draft).map(it => it.files) == [[1, 2]]
+}
