@@ -243,6 +243,22 @@ fn Chapter.chapter_stories(self) -> List<Size> {
   numbers
 }
 
+// A comment can't begin or end inside a field, such as a citation, so it's on all the field's
+// words.
+pub fn Chapter.with_whole_fields(self, take span: Span) -> Span {
+  while @is_inside_field(span.story, span.start) { span.start -= 1 }
+  while @is_inside_field(span.story, span.end) { span.end += 1 }
+  span
+}
+
+// Returns true if one field runs from the word before this one into it.
+fn Chapter.is_inside_field(self, story: Size, at: Size) -> Bool {
+  all = @words[story]
+  0 < at < all.size
+    and @stories[story].field_at(all[at].start) is some(field)
+    and @stories[story].field_at(all[at - 1].end - 1) == field
+}
+
 pub fn Chapter.start_of(self, span: Span) -> Position {
   @stories[span.story].position_before(@words[span.story][span.start].start)
 }

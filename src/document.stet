@@ -45,6 +45,11 @@ pub fn Story.position_after(self, at: Size, nodes: [Node]) -> Position {
   Position { node: flat_xml.closing(nodes, field) + 1 }
 }
 
+// Returns the field that this byte is in, if any.
+pub fn Story.field_at(self, at: Size) -> Size? {
+  @runs[..@runs.partition_point(run => run.start <= at)].last()?.field
+}
+
 fn Story.run_at(self, at: Size) -> Run { @runs[@runs.partition_point(run => run.start <= at) - 1] }
 
 fn Run.position(self, at: Size) -> Position {

@@ -52,8 +52,13 @@ fn place_of(source: Chapter, comment: Comment, draft: Chapter, twins: Map<Size, 
   passage = passage_of(source, comment) else return :gone
 
   // In a copy of the current draft, even a passage that's repeated has only one possible place.
-  if twins.get(passage.story) is some(story) { return :found(Span { ..passage, story }) }
-  locate.locate(source, passage, draft)
+  place = if twins.get(passage.story) is some(story) {
+    Place.found(Span { ..passage, story })
+  } else {
+    locate.locate(source, passage, draft)
+  }
+
+  if place is :found(span) { :found(draft.with_whole_fields(span)) } else { place }
 }
 
 fn excerpt_of(source: Chapter, comment: Comment) -> Excerpt {
