@@ -23,7 +23,8 @@ None.
 - Two comments are the same if they have the same author, date and wording, and are about the same
   passage. That means the same words of the current draft or, if they aren't placed, the same
   quotation and surroundings. A comment whose date has a time of day is also recognized where its
-  passage was reworded, unless one file has it twice or it's placed on separate passages. When in
+  passage was reworded, unless one file has it twice or any two files place it on separate passages.
+  It's then placed if any file places it, or else goes to the editor if any file has it tied. When in
   doubt, it's listed twice rather than lost.
 - The current draft's own comments are in the table too. They stay in the draft as they are, with no
   number in the margin.

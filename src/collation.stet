@@ -96,15 +96,19 @@ fn reconciled(all: [Sighting]) -> List<Sighting> {
 
   var best = Map<Remark, Sighting>()
   for remark, group in all.group_by(sighting => sighting.remark) {
-    if has_time(remark) and can_be_one_comment(group) {
-      best[remark] = group.first_where(it => it.place is :found(_)) else group[0]
-    }
+    if has_time(remark) and can_be_one_comment(group) { best[remark] = best_placed(group) }
   }
 
   all.map(sighting => {
     model = best.get(sighting.remark) else sighting
     Sighting { ..sighting, excerpt: model.excerpt, place: model.place }
   })
+}
+
+fn best_placed(group: [Sighting]) -> Sighting {
+  group.first_where(it => it.place is :found(_))
+    else group.first_where(it => it.place is :tied(_))
+    else group[0]
 }
 
 // Removing personal details from a file drops its comments' dates, or sets them all to a midnight.
@@ -114,8 +118,9 @@ fn has_time(remark: Remark) -> Bool {
 
 // A reviewer can paste one remark on several passages within a minute.
 fn can_be_one_comment(group: [Sighting]) -> Bool {
-  spans = group.filter_map(it => if it.place is :found(span) { span } else { none })
-  Set.of(group.map(it => it.file)).size == group.size and spans.all(span => span.overlaps(spans[0]))
+  spans = Set.of(group.filter_map(it => if it.place is :found(span) { span } else { none }))
+  Set.of(group.map(it => it.file)).size == group.size
+    and spans.all(span => spans.all(other => span.overlaps(other)))
 }
 
 // Placed comments come first, in reading order. The rest are grouped by what they quote.

@@ -35,6 +35,19 @@ test "the same words on different passages are different comments" {
   expect collated([seen(1, :gone), seen(1, :gone, "ice"), seen(2, :gone)]).size == 2
 }
 
+test "a comment on a whole sentence doesn't join two on separate words of it" {
+  all = [seen(1, at(0, 5)), seen(2, at(0, 1)), seen(3, at(3, 4))]
+  first = each(0..3)
+  expect collated(all[first..] + all[..first]).size == 3
+}
+
+test "a carried comment that's tied in one copy goes to the editor, whichever copy comes first" {
+  tie = Place.tied([Span { story: 1, start: 0, end: 1 }, Span { story: 1, start: 2, end: 3 }])
+  all = [seen(1, :gone, "oceans"), seen(2, tie)]
+  first = each(0..2)
+  expect collated(all[first..] + all[..first]).map(it => it.0) == [tie]
+}
+
 test "anonymous comments aren't taken for one just because they read the same" {
   date = each("", "2026-11-02", "1970-01-01T00:00:00")
   expect collated([seen(1, at(1, 2), date: date), seen(2, :gone, "ice", date)]).size == 2
