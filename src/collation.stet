@@ -1,6 +1,7 @@
 // Turns the sightings in all the files into one entry for each distinct comment.
 import ./chapter { Chapter, Span }
 import ./document { Remark }
+import ./locate { Place }
 import ./sightings { Sighting }
 
 // `sighting` is the one that stands for the comment, and the rest is gathered from all of them.
@@ -27,19 +28,40 @@ fn identity(sighting: Sighting) -> Identity {
 
 // Returns the entries in the order of the response table.
 pub fn collate(all: [Sighting], draft: Chapter) -> List<Entry> {
-  // Nobody's comment is lost or reworded, and none is made up.
+  // Nobody's comment is lost or reworded. It keeps its own passage, unless it may have been carried
+  // from one draft to the next, and then it gets none that's worse.
   claim every sighting in all {
     any entry in result {
-      entry.sighting.remark == sighting.remark and entry.files.has(sighting.file)
+      entry.sighting.remark == sighting.remark
+        and entry.files.has(sighting.file)
+        and is_placed_as_well(entry.sighting.place, sighting.place)
+        and (may_be_carried(sighting.remark, all) or is_same_comment(entry.sighting, sighting))
     }
   }
 
-  claim every entry in result {
-    any sighting in all { sighting.remark == entry.sighting.remark }
+  // No comment is made up, or given a quotation or a place that it didn't have in any file.
+  claim every entry in result { is_sighted(entry.sighting, all) }
+
+  // No comment is listed twice, even if its passage was reworded as it was carried.
+  claim has_no_repeats(result)
+  claim every i in 0..result.size {
+    every j in 0..i {
+      if result[i].sighting.remark == result[j].sighting.remark {
+        not may_be_carried(result[i].sighting.remark, all)
+      }
+    }
   }
 
-  // No comment is listed twice.
-  claim has_no_repeats(result)
+  // One remark on two separate passages is on both of them in the table.
+  claim every one in all {
+    every other in all {
+      if one.remark == other.remark and are_apart(one.place, other.place) {
+        any entry in result {
+          entry.sighting.remark == one.remark and entry.sighting.place == one.place
+        }
+      }
+    }
+  }
 
   same = reconciled(all)
   var entries = distinct(same)
@@ -47,16 +69,61 @@ pub fn collate(all: [Sighting], draft: Chapter) -> List<Entry> {
   entries
 }
 
+// This says again what `identity` does, so that a slip there doesn't change the claims too.
+spec fn is_same_comment(one: Sighting, other: Sighting) -> Bool {
+  if one.remark != other.remark { return false }
+  if one.place is :found(_) or other.place is :found(_) { return one.place == other.place }
+  one.excerpt.before.plain == other.excerpt.before.plain
+    and one.excerpt.quotation.plain == other.excerpt.quotation.plain
+    and one.excerpt.after.plain == other.excerpt.after.plain
+}
+
+// The remark has a time of day, no file has it twice, and it isn't placed on separate passages.
+spec fn may_be_carried(remark: Remark, all: [Sighting]) -> Bool {
+  has_time(remark) and could_all_be_one(all.filter(it => it.remark == remark))
+}
+
+spec fn could_all_be_one(group: [Sighting]) -> Bool {
+  every i, one in group {
+    every j, other in group {
+      (i == j or one.file != other.file) and not are_apart(one.place, other.place)
+    }
+  }
+}
+
+spec fn are_apart(one: Place, other: Place) -> Bool {
+  one is :found(a)
+    and other is :found(b)
+    and (a.story != b.story or a.end <= b.start or b.end <= a.start)
+}
+
+// A placed comment stays on some of its words, and one for an editor isn't given up on.
+spec fn is_placed_as_well(now: Place, was: Place) -> Bool {
+  match was {
+    :found(_) => now == was or (now is :found(_) and not are_apart(now, was))
+    :tied(_) => now is not :gone
+    :gone => true
+  }
+}
+
+spec fn is_sighted(listed: Sighting, all: [Sighting]) -> Bool {
+  any it in all {
+    it.remark == listed.remark and it.excerpt == listed.excerpt and it.place == listed.place
+  }
+}
+
 spec fn has_no_repeats(entries: [Entry]) -> Bool {
   every i in 0..entries.size {
     every j in 0..i {
-      identity(entries[i].sighting) != identity(entries[j].sighting)
+      not is_same_comment(entries[i].sighting, entries[j].sighting)
     }
   }
 }
 
 spec fn lists(entry: Entry, sighting: Sighting) -> Bool {
-  identity(entry.sighting) == identity(sighting) and entry.files.has(sighting.file)
+  is_same_comment(entry.sighting, sighting)
+    and entry.files.has(sighting.file)
+    and is_placed_as_well(entry.sighting.place, sighting.place)
 }
 
 fn distinct(all: [Sighting]) -> List<Entry> {
@@ -75,10 +142,11 @@ fn distinct(all: [Sighting]) -> List<Entry> {
     }
 
     invariant every done in all[..at] {
-      entries.get(identity(done)) is some(entry) and entry.files.has(done.file)
+      entries.get(identity(done)) is some(entry) and lists(entry, done)
     }
 
     edit entry = entries.get_or_insert(identity(sighting), Entry { sighting, files: [] })
+    if entry.sighting.place is :gone and sighting.place is :tied(_) { entry.sighting = sighting }
     _ = entry.files.push_unique(sighting.file)
     for link in sighting.links { _ = entry.links.push_unique(link) }
   }
@@ -91,21 +159,66 @@ fn distinct(all: [Sighting]) -> List<Entry> {
 fn reconciled(all: [Sighting]) -> List<Sighting> {
   claim result.size == all.size
   claim every at, was in all {
-    result[at].remark == was.remark and result[at].file == was.file
+    result[at].remark == was.remark
+      and result[at].file == was.file
+      and is_placed_as_well(result[at].place, was.place)
+      and is_sighted(result[at], all)
   }
 
-  var best = Map<Remark, Sighting>()
-  for remark, group in all.group_by(sighting => sighting.remark) {
-    if has_time(remark) and can_be_one_comment(group) { best[remark] = best_placed(group) }
+  claim every at, was in all {
+    if may_be_carried(was.remark, all) {
+      every other in result {
+        if other.remark == was.remark { is_same_comment(other, result[at]) }
+      }
+    } else {
+      result[at] == was
+    }
   }
 
+  best = best_of_carried(all)
   all.map(sighting => {
     model = best.get(sighting.remark) else sighting
     Sighting { ..sighting, excerpt: model.excerpt, place: model.place }
   })
 }
 
+// Returns the best sighting of each comment that may have been carried.
+fn best_of_carried(all: [Sighting]) -> Map<Remark, Sighting> {
+  claim every it in all { result.has(it.remark) == may_be_carried(it.remark, all) }
+  claim every remark, model in result { is_best(model, remark, all) }
+
+  groups = all.group_by(sighting => sighting.remark)
+  var best = Map<Remark, Sighting>()
+  for remark, group in groups {
+    invariant every key, _ in groups {
+      best.has(key) == (not _rest.has(key) and may_be_carried(key, all))
+    }
+
+    invariant every key, model in best { is_best(model, key, all) }
+
+    prove group == all.filter(it => it.remark == remark)
+    prove every it in all {
+      if it.remark == remark { group.has(it) }
+    }
+
+    if has_time(remark) and can_be_one_comment(group) { best[remark] = best_placed(group) }
+  }
+
+  best
+}
+
+spec fn is_best(model: Sighting, remark: Remark, all: [Sighting]) -> Bool {
+  all.has(model) and model.remark == remark and every it in all {
+    if it.remark == remark { is_placed_as_well(model.place, it.place) }
+  }
+}
+
 fn best_placed(group: [Sighting]) -> Sighting {
+  claim group.has(result)
+  claim if could_all_be_one(group) {
+    every it in group { is_placed_as_well(result.place, it.place) }
+  }
+
   group.first_where(it => it.place is :found(_))
     else group.first_where(it => it.place is :tied(_))
     else group[0]
@@ -118,6 +231,8 @@ fn has_time(remark: Remark) -> Bool {
 
 // A reviewer can paste one remark on several passages within a minute.
 fn can_be_one_comment(group: [Sighting]) -> Bool {
+  claim result == could_all_be_one(group)
+
   spans = Set.of(group.filter_map(it => if it.place is :found(span) { span } else { none }))
   Set.of(group.map(it => it.file)).size == group.size
     and spans.all(span => spans.all(other => span.overlaps(other)))

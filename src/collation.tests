@@ -41,9 +41,10 @@ test "a comment on a whole sentence doesn't join two on separate words of it" {
   expect collated(all[first..] + all[..first]).size == 3
 }
 
-test "a carried comment that's tied in one copy goes to the editor, whichever copy comes first" {
+test "a comment that's tied in one copy goes to the editor, whichever copy comes first" {
   tie = Place.tied([Span { story: 1, start: 0, end: 1 }, Span { story: 1, start: 2, end: 3 }])
-  all = [seen(1, :gone, "oceans"), seen(2, tie)]
+  (quotation, date) = each(("oceans", timed), ("seas", ""))
+  all = [seen(1, :gone, quotation, date), seen(2, tie, date: date)]
   first = each(0..2)
   expect collated(all[first..] + all[..first]).map(it => it.0) == [tie]
 }

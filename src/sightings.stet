@@ -23,10 +23,13 @@ pub data Sighting {
 }
 
 pub fn in_file(file: Size, read_file: Document, draft: Chapter) -> List<Sighting> {
-  // No comment is dropped or reworded, wherever its passage went.
+  // No comment is dropped, reworded or put down to somebody else, wherever its passage went.
   claim result.size == read_file.comments.size
   claim every at, comment in read_file.comments {
-    result[at].remark.wording == comment.remark.wording and result[at].file == file
+    result[at].remark.wording == comment.remark.wording
+      and result[at].remark.author == labels.unlabeled(comment.remark.author)
+      and result[at].remark.date == comment.remark.date
+      and result[at].file == file
   }
 
   if read_file.comments.is_empty() { return [] }
