@@ -254,9 +254,12 @@ fn Search.belongs_elsewhere(self, span: Span) -> Bool {
 // A place is only accepted if looking for it in the reviewer's copy leads back to the passage. If
 // that copy had the sentence twice, it may not be clear which of them survived.
 fn Search.confirmed(self, span: Span) -> Place {
-  claim if result is :found(accepted) { accepted == span }
+  claim if result is :found(accepted) { accepted == span and @leads_back(span) }
 
   Ancestry { own, rival, perfect } = @ancestry(span)
-  if own == perfect or is_clear_lead(own, rival, perfect) { return :found(span) }
-  if own >= rival and @is_same_sentence(span) { :tied([span]) } else { :gone }
+  if is_clear_lead(own, rival, perfect) { return :found(span) }
+  if own == perfect or (own >= rival and @is_same_sentence(span)) { :tied([span]) } else { :gone }
 }
+
+// The place is more like the passage than like anything else in the reviewer's copy.
+spec fn Search.leads_back(self, span: Span) -> Bool { @ancestry(span).own > @ancestry(span).rival }

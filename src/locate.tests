@@ -155,6 +155,19 @@ test "if one of two repetitions survives, and nothing says which, an editor is a
     == :tied([Span { story: 0, start: 13, end: 26 }])
 }
 
+test "so is one if even their surroundings were the same, as two footnotes' may be" {
+  note = story_of(seas)
+  whole = Span { story: 0, start: 0, end: 13 }
+  passage = each(whole, Span { ..whole, start: 2, end: 4 })
+  expect locate(Chapter([note, note]), passage, Chapter([note])) == :tied([passage])
+}
+
+test "nor does one of two like notes take the comment of the other, which was reworded" {
+  note = story_of(seas)
+  draft = Chapter([story_of(seas.replace("faster after 1900", "more since 1970")), note])
+  expect locate(Chapter([note, note]), Span { story: 0, start: 0, end: 13 }, draft) is :tied(_)
+}
+
 table Sentence | text: Str {
   on_ice       | ice
   on_rain      | rain
