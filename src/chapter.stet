@@ -21,6 +21,10 @@ pub fn Span.overlaps(self, other: Span) -> Bool {
   @story == other.story and @start < other.end and other.start < @end
 }
 
+pub fn Span.covers(self, other: Span) -> Bool {
+  @story == other.story and @start <= other.start and other.end <= @end
+}
+
 pub fn Span.overlaps_any(self, others: [Span]) -> Bool { others.any(other => @overlaps(other)) }
 
 // A place that a passage may have gone to. `kept` counts the passage's own words that are there.

@@ -93,21 +93,55 @@ fn locate_by_words(source: Chapter, passage: Span, draft: Chapter) -> Place {
 
 // A long passage is where most of its pieces are, near each other. If most survive but are tied or
 // scattered, an editor has to choose.
-fn joined(places: [Place], size: Int) -> Place {
+fn joined(places: [Place], size: Size) -> Place {
+  // A location has more than half of the pieces, so no separate one can be as good.
+  claim if result is :found(span) {
+    2 * places.count(piece => is_found_in(piece, span)) > places.size
+      and span.size() <= size * 3 / 2
+  }
+
+  // A passage that's mostly still there is never given up on, and one that isn't is never placed.
+  claim (result is :gone) == (2 * places.count(piece => piece is :gone) >= places.size)
+
   var spans = places.filter_map(place => if place is :found(span) { span } else { none })
   spans.sort_by(span => (span.story, span.start))
-  var most = spans[..0]
-  for at, first in spans {
-    near = spans[at..].count(it => it.story == first.story and it.end <= first.start + size * 3 / 2)
-    if near > most.size { most = spans[at..at + near] }
+  var most: Span? = none, most_pieces = 0
+  for first in spans {
+    invariant if most is some(span) {
+      most_pieces == places.count(piece => is_found_in(piece, span)) and span.size() <= size * 3 / 2
+    } else {
+      most_pieces == 0
+    }
+
+    span = stretch_from(first, spans, size * 3 / 2)
+    pieces = places.count(piece => piece is :found(it) and span.covers(it))
+    if pieces > most_pieces {
+      most = span
+      most_pieces = pieces
+    }
   }
 
-  if 2 * most.size > places.size {
-    return :found(Span { ..most[0], end: most[most.size - 1].end })
-  }
-
+  if most is some(span) and 2 * most_pieces > places.size { return :found(span) }
   if 2 * places.count(place => place is :gone) >= places.size { return :gone }
   places.first_where(place => place is :tied(_)) else :tied(spans.first_items(max_contenders))
+}
+
+spec fn is_found_in(piece: Place, whole: Span) -> Bool {
+  piece is :found(span)
+    and span.story == whole.story
+    and whole.start <= span.start
+    and span.end <= whole.end
+}
+
+// Returns the words from the start of `first` to the end of the last span that's within reach.
+fn stretch_from(first: Span, spans: [Span], reach: Size) -> Span {
+  claim result.size() <= reach
+
+  near = Span { ..first, end: first.start + reach }
+  Span {
+    ..first,
+    end: spans.filter(it => near.covers(it)).map(it => it.end).max() else first.start,
+  }
 }
 
 fn locate_piece(source: Chapter, passage: Span, draft: Chapter) -> Place {

@@ -218,6 +218,14 @@ test "a long passage that's repeated on the spot isn't stretched over both" {
   )
 }
 
+test "a long passage takes in all its pieces, even if one was found within another" {
+  pieces = [(0, 120), (40, 60), (900, 1000)].map(((start, end)) => {
+    Place.found(Span { story: 0, start, end })
+  })
+
+  expect joined(pieces, 300) == pieces[0]
+}
+
 table Ending | text: Str {
   period     | "."
   question   | "?"
