@@ -1,4 +1,6 @@
 // Decides where a passage of a reviewer's copy is in the current draft.
+part ties
+
 import ./align { Pattern, word_score }
 import ./chapter { Chapter, Match, Span }
 import ./sentences
@@ -30,18 +32,36 @@ data Search {
 }
 
 pub fn locate(source: Chapter, passage: Span, draft: Chapter) -> Place {
+  spec by_words = locate_by_words(source, passage, draft)
+
+  // Nothing overrules the last search that was made, except in which places an editor is shown.
+  claim if sentence_search(source, passage, draft, by_words) is some(search) {
+    (result is :tied(_) and search.locate_by_sentences(by_words) is :tied(_))
+      or result == search.locate_by_sentences(by_words)
+  } else {
+    result == by_words
+  }
+
   aligned = locate_by_words(source, passage, draft)
-  sought = sentences.of_passage(source, passage) else return aligned
-  if sought.size == 1 { return aligned }
+  search = sentence_search(source, passage, draft, aligned) else return aligned
+  place = search.locate_by_sentences(aligned)
+  has_grown = search.intact.any(span => span.size() > passage.size())
+  if not has_grown and place is :tied(_) and aligned is :tied(_) { aligned } else { place }
+}
+
+// Returns none if looking for the passage's whole sentences can't add to what its words found.
+fn sentence_search(source: Chapter, passage: Span, draft: Chapter, aligned: Place) -> Search? {
+  sought = try sentences.of_passage(source, passage)
+  if sought.size == 1 { return none }
   intact = sentences.places(sought, draft)
 
   // If nothing was added, the sentences can only help where the words weren't found, or were found
   // in pieces. Most pieces can't see the passage's surroundings, which tell it from a repetition.
   has_grown = intact.any(span => span.size() > passage.size())
   is_settled = not has_grown and aligned is not :gone and passage.size() <= max_piece_words
-  if intact.is_empty() or is_settled { return aligned }
+  if intact.is_empty() or is_settled { return none }
 
-  search = Search {
+  Search {
     source,
     passage,
     pattern: source.pattern(passage),
@@ -49,20 +69,52 @@ pub fn locate(source: Chapter, passage: Span, draft: Chapter) -> Place {
     intact: Set.of(intact),
     repetitions: sentences.places(sought, source).filter(span => not span.overlaps(passage)),
   }
+}
 
-  place = search.locate_by_sentences(aligned)
-  if not has_grown and place is :tied(_) and aligned is :tied(_) { aligned } else { place }
+fn Search.locate_by_sentences(self, aligned: Place) -> Place {
+  spec matches = @sentence_matches(aligned)
+  claim if @has_tie(matches, false) { result is :tied(_) }
+
+  // The passage goes to the best match of all. Or else it stays where its words were found, and no
+  // separate place that has its sentences is as good.
+  claim if result is :found(span) {
+    @is_rightly_chosen(span, matches, false)
+      or (result == aligned and @outranks_all(@draft.match_at(@pattern, span), matches, false))
+  }
+
+  contenders = @best_of(@sentence_matches(aligned), is_cut_out: false)
+  is_elsewhere =
+    @rivals(aligned) == aligned.spans() and not contenders.any(it => @intact.has(it.span))
+
+  // This step makes the proof quicker.
+  prove if is_elsewhere and aligned is not :tied(_) { contenders.size <= 1 }
+  if is_elsewhere { aligned } else { @decided(contenders) }
+}
+
+// Returns a match for each place that has the sentences, and for each other that the words found.
+fn Search.sentence_matches(self, aligned: Place) -> List<Match> {
+  claim every span in @intact {
+    any it in result { it.span == span }
+  }
+
+  claim every span in aligned.spans() {
+    if @draft.match_at(@pattern, span) is some(rival) {
+      result.has(rival) or any place in @intact { span.overlaps(place) }
+    }
+  }
+
+  claim every it in result {
+    @intact.has(it.span) or any span in aligned.spans() { @draft.match_at(@pattern, span) == it }
+  }
+
+  @intact.keys().map(span => @intact_match(span))
+    + @rivals(aligned).filter_map(span => @draft.match_at(@pattern, span))
 }
 
 // Aligning the words may have found just one side of an addition, or a rival somewhere else.
-fn Search.locate_by_sentences(self, aligned: Place) -> Place {
+fn Search.rivals(self, aligned: Place) -> List<Span> {
   intact = @intact.keys()
-  rivals = aligned.spans().filter(span => not span.overlaps_any(intact))
-  matches = intact.map(span => @intact_match(span))
-    + rivals.filter_map(span => @draft.match_at(@pattern, span))
-  contenders = @best_of(matches, is_cut_out: false)
-  is_elsewhere = rivals == aligned.spans() and not contenders.any(it => @intact.has(it.span))
-  if is_elsewhere { aligned } else { @decided(contenders) }
+  aligned.spans().filter(span => not span.overlaps_any(intact))
 }
 
 fn Place.spans(self) -> List<Span> {
@@ -147,7 +199,14 @@ fn stretch_from(first: Span, spans: [Span], reach: Size) -> Span {
 fn locate_piece(source: Chapter, passage: Span, draft: Chapter) -> Place {
   search = Search { source, passage, pattern: source.pattern(passage), draft }
   matches = draft.search(search.pattern)
-  search.decided(search.best_of(matches, is_cut_out: matches.any(it => search.is_gap(it))))
+  search.locate_among(matches, is_cut_out: matches.any(it => search.is_gap(it)))
+}
+
+fn Search.locate_among(self, matches: [Match], is_cut_out: Bool) -> Place {
+  claim if @has_tie(matches, is_cut_out) { result is :tied(_) }
+  claim if result is :found(span) { @is_rightly_chosen(span, matches, is_cut_out) }
+
+  @decided(@best_of(matches, is_cut_out))
 }
 
 fn Search.decided(self, contenders: [Match]) -> Place {
@@ -187,12 +246,49 @@ fn choose(contenders: [Match], perfect: Int) -> Place {
 }
 
 // Returns the best places that could be the passage, in order. No two of them overlap.
-fn Search.best_of(self, take matches: List<Match>, is_cut_out: Bool) -> List<Match> {
-  matches.retain(it => @is_recognizable(it))
-  matches.sort_by(it => (-it.score, it.span.size()))
+fn Search.best_of(self, matches: [Match], is_cut_out: Bool) -> List<Match> {
+  claim result.size <= max_contenders
+  claim every it in result { matches.has(it) and @is_eligible(it, is_cut_out) }
+  claim is_best_first(result) and are_separate(result)
+
+  // Skipping matches, and stopping early, never hides a better place or a tie.
+  claim every it in matches {
+    if @is_candidate(it, matches, is_cut_out) { accounts_for(result, it) }
+  }
+
+  var ranked = matches.filter(it => @is_recognizable(it))
+  ranked.sort_by(it => (-it.score, it.span.size()))
 
   var tried = List<Span>(), contenders = List<Match>()
-  for found in matches {
+  for at, found in ranked {
+    invariant contenders.size < max_contenders
+    invariant every it in contenders { ranked[..at].has(it) and @is_eligible(it, is_cut_out) }
+    invariant is_best_first(contenders) and are_separate(contenders)
+    invariant every it in contenders { tried.has(it.span) }
+    invariant every span in tried {
+      any it in ranked[..at] {
+        it.span == span and (contenders.has(it) or not @is_eligible(it, is_cut_out))
+      }
+    }
+
+    invariant every it in ranked[..at] {
+      if @is_candidate(it, matches, is_cut_out) { accounts_for(contenders, it) }
+    }
+
+    // These steps make the proof quicker.
+    prove every it in ranked[..at] {
+      matches.has(it) and @is_recognizable(it) and it.score >= found.score
+    }
+
+    prove every it in contenders { it.score >= found.score }
+    prove if @is_candidate(found, matches, is_cut_out) and found.span.overlaps_any(tried) {
+      any it in contenders { it.span.overlaps(found.span) }
+    }
+
+    prove if @is_candidate(found, matches, is_cut_out) and found.span.overlaps_any(tried) {
+      accounts_for(contenders, found)
+    }
+
     if contenders.first() is some(best) and found.score < best.score {
       if is_clear_lead(best.score, found.score, @pattern.perfect_score()) { break }
 
@@ -215,7 +311,8 @@ fn Search.best_of(self, take matches: List<Match>, is_cut_out: Bool) -> List<Mat
 // "medium confidence" becomes "high confidence".
 fn Search.is_recognizable(self, found: Match) -> Bool {
   size = @passage.size()
-  2 * found.kept > size or (2 * found.kept == size and found.span.size() >= size)
+  found.span.size() > 0
+    and (2 * found.kept > size or (2 * found.kept == size and found.span.size() >= size))
 }
 
 // Returns true if the passage's surroundings are there, and nothing between them resembles it.
@@ -294,6 +391,3 @@ fn Search.confirmed(self, span: Span) -> Place {
   if is_clear_lead(own, rival, perfect) { return :found(span) }
   if own == perfect or (own >= rival and @is_same_sentence(span)) { :tied([span]) } else { :gone }
 }
-
-// The place is more like the passage than like anything else in the reviewer's copy.
-spec fn Search.leads_back(self, span: Span) -> Bool { @ancestry(span).own > @ancestry(span).rival }
