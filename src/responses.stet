@@ -7,9 +7,9 @@ import ./formatted { Formatted }
 import ./locate { Place }
 import ./palette { Palette }
 import ./rewording
-import ./sightings { Excerpt }
+import ./table_reader { Row }
+import ./sightings { Excerpt, Sighting }
 import ./splice { Insertion }
-import ./styles
 
 // An empty document that has the table's styles, and the palette's for every look.
 const blank: [u8] = embed "blank_responses.fodt"
@@ -39,12 +39,14 @@ table Column | title: Str            | width: Str {
 // A comment that was in a circulated draft is in hundreds of copies.
 const max_named_files = 3
 
+const no_name = "(no name)"
+
 pub data WouldAlterComments {}
 
 // Returns the document's source. `entries` are in their sections' order, and `names` has each
 // file's name.
 pub fn responses(entries: [Entry], draft: Chapter, names: [Text]) -> Text {
-  claim if succeeds { reads_back(source: result) returned true }
+  claim if succeeds { reads_back(result, entries, draft) returned true }
 
   var body = styled("Title", "Responses to review comments")
   for section in Section.all {
@@ -63,7 +65,7 @@ pub fn responses(entries: [Entry], draft: Chapter, names: [Text]) -> Text {
   source = flat_xml.write(splice.splice(nodes, [
     Insertion { position: Position { node: opened + 1 }, nodes: body },
   ]))
-  if not reads_back(source, entries) { fail WouldAlterComments {} }
+  if not reads_back(source, entries, draft) { fail WouldAlterComments {} }
   source
 }
 
@@ -98,7 +100,7 @@ fn cell(column: Column, number: Int, entry: Entry, draft: Chapter, names: [Text]
     :passage =>
       quoted("Plain", sighting.excerpt) + new_wording(sighting.place, sighting.excerpt, draft)
     :reviewer => {
-      author = styled("Plain", if remark.author.is_empty() { "(no name)" } else { remark.author })
+      author = styled("Plain", if remark.author.is_empty() { no_name } else { remark.author })
       author + styled("Detail", "{remark.date}\n{file_list(entry.files, names)}".trim_start())
     }
     :comment => paragraphs("Wording", remark.wording)
@@ -159,26 +161,30 @@ fn quoted(style: Str, excerpt: Excerpt) -> List<Node> {
   element("text:p", [("text:style-name", style)], before + quotation + after)
 }
 
-// Parses the finished file again. Returns true if its rows are numbered from 1, and have just the
-// entries' wordings.
-fn reads_back(source: Str, entries: [Entry]) -> Bool {
-  nodes = flat_xml.parse(source)
-  stylesheet = styles.read(nodes)
-  var rows = List<(Text, List<Formatted>)>()
-  for at, node in nodes {
-    :open(opened) = node else continue
-    style = opened.get("text:style-name")
-    if style != "Number" and style != "Wording" { continue }
-    text = document.text_of(nodes[at..flat_xml.closing(nodes, at) + 1], stylesheet)
-    if style == "Number" {
-      rows.push((text.plain, []))
-    } else {
-      edit last = rows.last() else return false
-      last.1.push(text)
-    }
+// Parses the finished file again. Returns true if it has just one row for each entry, in order.
+fn reads_back(source: Str, entries: [Entry], draft: Chapter) -> Bool {
+  written = table_reader.read(flat_xml.parse(source))
+  written.size == entries.size and every at, it in written { shows(it, at + 1, entries[at], draft) }
+}
+
+// This doesn't call `cell` or `section_of`, so that a slip there can't pass it.
+fn shows(written: Row, number: Int, entry: Entry, draft: Chapter) -> Bool {
+  [numbered, locations, passage, reviewer, comment, response] = written.cells else return false
+  Sighting { remark, excerpt, place, .. } = entry.sighting
+  (section, offered) = match place {
+    :found(_) => (Section.placed, List<Formatted>())
+    :tied(spans) => (Section.tied, spans.map(span => draft.quote(span)))
+    :gone => (Section.gone, List<Formatted>())
   }
 
-  rows.size == entries.size and every at, (number, lines) in rows {
-    number == "{at + 1}" and formatted.join(lines, "\n") == entries[at].sighting.remark.wording
-  }
+  signature = reviewer.lines()
+  wording = comment.paragraphs.filter(it => it.style == "Wording").map(it => it.text)
+  written.section == section.title
+    and numbered.lines() == ["{number}"]
+    and locations.quotations == offered
+    and passage.quotations == [excerpt.quotation]
+    and signature.first() == (if remark.author.is_empty() { no_name } else { remark.author })
+    and (remark.date.is_empty() or signature.get(1) == remark.date)
+    and formatted.join(wording, "\n") == remark.wording
+    and response.lines() == [""]
 }

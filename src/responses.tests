@@ -1,7 +1,6 @@
 import ./document { Comment, Document, Remark, Story }
 import ./formatted { Level, Look }
 import ./samples { document_of, p }
-import ./sightings { Sighting }
 
 fn span(start: Size, end: Size) -> Span { Span { story: 1, start, end } }
 
@@ -10,12 +9,15 @@ fn entry(place: Place, quotation: Str, remark: Remark, files: [Size] = [1]) -> E
   Entry { sighting: Sighting { remark, file: 1, excerpt, place }, files }
 }
 
-fn source_for(entries: [Entry]) -> Text {
-  draft = Chapter(
-    document_of("<text:h>Coasts</text:h>{p("The seas rise.")}{p("The seas rise.")}").stories
-  )
-  responses(entries, draft, ["draft", "a", "b", "c", "d"])
+fn coasts() -> Chapter {
+  Chapter(document_of("<text:h>Coasts</text:h>{p("The seas rise.")}{p("The seas rise.")}").stories)
 }
+
+fn source_for(entries: [Entry]) -> Text {
+  responses(entries, coasts(), ["draft", "a", "b", "c", "d"])
+}
+
+fn passes(source: Str, entries: [Entry]) -> Bool { reads_back(source, entries, coasts()) }
 
 // Returns the document's paragraphs, with a bar between them.
 fn text_for(entries: [Entry]) -> Text {
@@ -64,17 +66,68 @@ test "awkward wording is kept exactly" {
 test "the check refuses a missing row, a wrong number and changed wording" {
   entries = [entry(:gone, "seas", ann)]
   source = source_for(entries)
-  expect reads_back(source, entries) and not reads_back(source, entries[..] + entries)
-  expect not reads_back(source, [])
-  expect not reads_back(source.replace(">1<", ">2<"), entries)
-  expect not reads_back(source.replace("Why?", "why?"), entries)
+  expect passes(source, entries) and not passes(source, entries[..] + entries)
+  expect not passes(source, [])
+  expect not passes(source.replace(">1<", ">2<"), entries)
+  expect not passes(source.replace("Why?", "why?"), entries)
+}
+
+test "the check refuses a wrong quotation, reviewer, date, section or choice of places" {
+  var raised = entry(:gone, "lakes", ann)
+  raised.sighting.excerpt.quotation.add("2", Look { level: :raised })
+  entries = [entry(:tied([span(3, 4), span(5, 6)]), "oceans", Remark {}), raised]
+  source = source_for(entries)
+  expect passes(source, entries)
+  (from, to) = each(
+    ("lakes", "seas"),
+    ("super 58%", "0%"),
+    (`"Quotation">oceans`, `"Plain">oceans`),
+    ("Ann", "Bo"),
+    ("(no name)", "Ann"),
+    ("2026-11-02", "2026-11-03"),
+    (Section.tied.title, Section.placed.title),
+    (`"Quotation">rise.`, `"Plain">rise.`),
+    (`"Plain"></text:p>`, `"Plain">Agreed.</text:p>`),
+  )
+
+  expect not passes(source.replace(from, to), entries)
+}
+
+test "no table is made if its rows would be numbered out of order" {
+  expect source_for([
+    entry(:gone, "lakes", ann),
+    entry(:found(span(2, 3)), "seas", ann),
+  ]) fails WouldAlterComments {}
+}
+
+table Scrap | text: Str {
+  word      | "é<&"
+  space     | " "
+  tab       | "\t"
+  line_end  | "\n"
+}
+
+type Scraps = List<(Scrap, Level)> where it.size <= 6
+
+fn text_from(scraps: Scraps) -> Formatted {
+  formatted.join(scraps.map(((scrap, level)) => Formatted(scrap.text, Look { level })))
+}
+
+// Parsing a file starts a process, so this leaves that out.
+test "any quotation is read back as it was" (before: Scraps, marked: Scraps, after: Scraps) {
+  quotation = text_from(marked)
+  excerpt = Excerpt { before: text_from(before), quotation, after: text_from(after) }
+  contents = element("table:table", [], row(_ => quoted("Plain", excerpt)))
+  (_, added) = palette.for_file(element("office:document", [], []), [quotation])
+  nodes = splice.splice(element("office:document", [], element("office:text", [], contents)), added)
+  expect table_reader.read(nodes)[0].cells[0].quotations == [quotation]
 }
 
 test "the table has a style for every look, and the check refuses one that's changed" {
   look = Look { level: each(Level.all), is_struck: each(false, true) }
   entries = [entry(:gone, "seas", Remark { ..ann, wording: Formatted("3", look) })]
   source = source_for(entries)
-  expect reads_back(source.replace("style:text-properties", "style:other"), entries)
+  expect passes(source.replace("style:text-properties", "style:other"), entries)
     == (look == Look {})
 }
 
