@@ -5,6 +5,7 @@ import ./document { Document, Remark }
 import ./flat_xml { Node, element }
 import ./formatted { Formatted }
 import ./labels
+import ./markup
 import ./palette { Palette }
 import ./splice { Insertion }
 
@@ -87,7 +88,9 @@ fn Addition.insertions(self, nodes: [Node], draft: Chapter, writer: Palette) -> 
 
 // Parses the finished file again, so that the check also covers how it was written.
 fn reads_back(source: Str, nodes: [Node], additions: [Addition]) -> Bool {
-  only_adds(document.read(nodes), document.read(flat_xml.parse(source)), additions)
+  written = flat_xml.parse(source)
+  markup.only_adds(nodes, written, additions.map(it => it.name))
+    and only_adds(document.read(nodes), document.read(written), additions)
 }
 
 // Returns true if the chapter's text and its looks are the same, and the comments are just the

@@ -72,6 +72,13 @@ test "the check refuses a comment or a chapter whose look has changed" {
   expect not reads_back(altered, nodes, additions_for([lowered], nodes))
 }
 
+test "the check refuses a change to markup that the program doesn't read" {
+  body = p("The <text:a xlink:href='a'>seas</text:a> rise")
+  nodes = flat_xml.parse(file_of(body))
+  source = annotated(body, [entry(span(1, 2))]).replace(`href="a"`, `href="b"`)
+  expect not reads_back(source, nodes, additions_for([entry(span(1, 2))], nodes))
+}
+
 type Part = word | accent | spaces | hard_space | line_break | styled | field | note | paragraph
 
 fn nodes_of(part: Part) -> List<Node> {
@@ -108,8 +115,10 @@ test "comments can be added anywhere" (parts: List<Part>, picks: List<(u8, u8, u
   }
 
   additions = additions_for(entries, nodes)
-  after = document.read(with_additions(nodes, draft, additions))
-  expect additions.size == entries.size and only_adds(document.read(nodes), after, additions)
+  after = with_additions(nodes, draft, additions)
+  expect additions.size == entries.size
+  expect only_adds(document.read(nodes), document.read(after), additions)
+  expect markup.only_adds(nodes, after, additions.map(it => it.name))
 }
 
 test "an added comment is the same comment when it's read again, wherever it is" (
