@@ -1,7 +1,8 @@
 // Makes the annotated draft.
+import unicode
 import ./chapter { Chapter, Span }
 import ./collation { Entry }
-import ./document { Document, Remark }
+import ./document { Comment, Document, Remark }
 import ./flat_xml { Node, element }
 import ./formatted { Formatted }
 import ./labels
@@ -19,7 +20,9 @@ pub data WouldAlterDraft {}
 
 // Returns the draft's source with the placed comments added. `draft` has to be read from `nodes`.
 pub fn annotate(nodes: [Node], draft: Chapter, entries: [Entry]) -> Text {
-  claim if succeeds { reads_back(source: result) returned true }
+  claim if succeeds {
+    reads_back(result, nodes, additions_for(entries, nodes)) returned true
+  }
 
   additions = additions_for(entries, nodes)
   source = flat_xml.write(with_additions(nodes, draft, additions))
@@ -28,6 +31,20 @@ pub fn annotate(nodes: [Node], draft: Chapter, entries: [Entry]) -> Text {
 }
 
 fn additions_for(entries: [Entry], nodes: [Node]) -> List<Addition> {
+  // The margin gets each placed comment that the draft doesn't have, and no other.
+  claim every entry in entries {
+    if entry.sighting.place is :found(_) and not entry.files.has(draft_file) {
+      any addition in result { is_addition_of(addition, entry) }
+    }
+  }
+
+  claim every addition in result {
+    any entry in entries { is_addition_of(addition, entry) }
+  }
+
+  claim result.size
+    == entries.count(it => it.sighting.place is :found(_) and not it.files.has(draft_file))
+
   // A reply names its parent, and mustn't get a new one if that has been removed.
   var used_names = Set<Text>()
   for node in nodes {
@@ -50,6 +67,12 @@ fn additions_for(entries: [Entry], nodes: [Node]) -> List<Addition> {
   }
 
   additions
+}
+
+spec fn is_addition_of(addition: Addition, entry: Entry) -> Bool {
+  entry.sighting.place == :found(addition.span)
+    and addition.remark.wording == entry.sighting.remark.wording
+    and addition.remark.date == entry.sighting.remark.date
 }
 
 fn with_additions(nodes: [Node], draft: Chapter, additions: [Addition]) -> List<Node> {
@@ -94,19 +117,32 @@ fn reads_back(source: Str, nodes: [Node], additions: [Addition]) -> Bool {
 }
 
 // Returns true if the chapter's text and its looks are the same, and the comments are just the
-// draft's own and the additions, each on its words.
+// draft's own and the additions, each on its words and no others.
 fn only_adds(before: Document, after: Document, additions: [Addition]) -> Bool {
   draft = Chapter(before.stories)
   by_remark = Map.of(after.comments, comment => (comment.remark, comment))
+
+  // Each comment's wording is a story too, so the stories after it have new numbers.
+  twins = Chapter(after.stories).twin_stories(draft)
   chapter_text(after) == chapter_text(before)
     and after.comments.size == before.comments.size + additions.size
     and before.comments.all(comment => by_remark.has(comment.remark))
     and additions.all(addition => {
-      (start, end) = addition.range(draft)
       by_remark.get(addition.remark) is some(comment)
-        and comment.start <= start
-        and end <= comment.end
+        and twins.get(comment.story) == addition.span.story
+        and covers_just(comment, draft.with_whole_fields(addition.span), draft)
     })
+}
+
+// A field is covered whole, with any spaces at its ends.
+fn covers_just(comment: Comment, span: Span, draft: Chapter) -> Bool {
+  story = draft.stories[span.story]
+  start = draft.words[span.story][span.start].start
+  end = draft.words[span.story][span.end - 1].end
+  if comment.start > start or comment.end < end { return false }
+  (comment.start == start or story.field_at(start) is not none)
+    and (comment.end == end or story.field_at(end - 1) is not none)
+    and unicode.trim(story.text.plain[comment.start..comment.end]).size == end - start
 }
 
 fn chapter_text(of: Document) -> List<Formatted> {

@@ -1,5 +1,7 @@
 import ./formatted { Look }
-import ./samples { automatic, comment, document_of, file_of, footnote, in_style, p, raised, style }
+import ./samples {
+  Step, automatic, comment, document_of, file_of, footnote, in_style, p, raised, style,
+}
 import ./sightings { Sighting }
 
 fn entry(span: Span, wording: Str = "Why?") -> Entry {
@@ -79,6 +81,30 @@ test "the check refuses a change to markup that the program doesn't read" {
   expect not reads_back(source, nodes, additions_for([entry(span(1, 2))], nodes))
 }
 
+test "the check refuses a comment that covers more than its words, or is in another story" {
+  body = p("The seas rise{footnote("The seas rise")} <text:date> in May </text:date> too")
+  nodes = flat_xml.parse(file_of(body))
+  (wanted, given) = each(
+    (span(1, 2), span(0, 2)),
+    (span(1, 2), span(1, 3)),
+    (span(1, 2), Span { ..span(1, 2), story: 3 }),
+    (span(3, 5), span(2, 5)),
+    (span(3, 5), span(3, 6)),
+  )
+
+  additions = additions_for([entry(wanted)], nodes)
+  expect reads_back(annotated(body, [entry(wanted)]), nodes, additions)
+  expect not reads_back(annotated(body, [entry(given)]), nodes, additions)
+}
+
+test "the check refuses even a space more" {
+  body = p("The seas rise")
+  nodes = flat_xml.parse(file_of(body))
+  (from, to) = each((" {opening}", "{opening} "), ("{ending} ", " {ending}"))
+  source = annotated(body, [entry(span(1, 2))]).replace(from, to)
+  expect not reads_back(source, nodes, additions_for([entry(span(1, 2))], nodes))
+}
+
 type Part = word | accent | spaces | hard_space | line_break | styled | field | note | paragraph
 
 fn nodes_of(part: Part) -> List<Node> {
@@ -136,4 +162,22 @@ test "an added comment is the same comment when it's read again, wherever it is"
   additions = additions_for(collation.collate(first, draft), nodes)
   again = sightings.in_file(2, document.read(with_additions(nodes, draft, additions)), draft)
   expect collation.collate(first + again, draft).map(it => it.files) == [[1, 2]]
+}
+
+test "however odd a draft is, a comment on any of its words passes the checks" (steps: List<Step>) {
+  nodes = samples.tangled(steps)
+  before = document.read(nodes)
+  draft = Chapter(before.stories)
+  var entries = List<Entry>()
+  for story, its_words in draft.words {
+    if not draft.stories[story].takes_comments { continue }
+    for start in 0..its_words.size {
+      entries.push(entry(draft.with_whole_fields(Span { story, start, end: start + 1 })))
+    }
+  }
+
+  additions = additions_for(entries, nodes)
+  after = with_additions(nodes, draft, additions)
+  expect only_adds(before, document.read(after), additions)
+  expect markup.only_adds(nodes, after, additions.map(it => it.name))
 }

@@ -154,7 +154,9 @@ fn Reader.open(edit self, element: Element, nodes: [Node], at: Size) {
 
   if role is :paragraph {
     scope.is_in_paragraph = true
-    scope.field = none
+
+    // A paragraph that's within another one's field is part of that field.
+    if not outer.is_in_paragraph { scope.field = none }
     start = @stories[scope.story].text.plain.size
     scope.paragraph = Paragraph {
       node: at,

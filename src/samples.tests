@@ -1,6 +1,6 @@
 // Builds small flat OpenDocument files for the tests.
 import ./document { Document }
-import ./flat_xml
+import ./flat_xml { Element, Node }
 import ./formatted { Formatted }
 import ./sightings { Excerpt }
 
@@ -84,4 +84,44 @@ pub fn deletion(author: Str, content: Str) -> Text {
       </text:deletion>
     </text:changed-region></text:tracked-changes>
     """
+}
+
+pub table Tag | element: Str {
+  paragraph   | "text:p"
+  remark      | "office:annotation"
+  range_end   | "office:annotation-end"
+  creator     | "dc:creator"
+  field       | "text:sequence"
+  note        | "text:note-body"
+  frame       | "draw:frame"
+  region      | "text:changed-region"
+  deletion    | "text:deletion"
+  marker      | "text:change"
+}
+
+pub type Step = open(Tag) | close | write
+
+// Elements are nested in any way at all, and share one name and id.
+pub fn tangled(steps: [Step]) -> List<Node> {
+  var nodes = List<Node>(), depth = 0
+  for name in ["office:document", "office:text", "text:p"] { nodes.push(:open(Element { name })) }
+  for step in steps {
+    match step {
+      :open(tag) => {
+        nodes.push(:open(Element {
+          name: tag.element,
+          attributes: [("office:name", "a"), ("text:id", "a")],
+        }))
+
+        depth += 1
+      }
+      :close => if depth > 0 {
+        nodes.push(:close)
+        depth -= 1
+      }
+      :write => nodes.push(:text(" The  seas rise. É"))
+    }
+  }
+
+  nodes + List.filled(depth + 3, Node.close)
 }

@@ -1,6 +1,5 @@
-import ./flat_xml { Element, Node }
 import ./struck
-import ./samples { comment, document_of, footnote, p, pin }
+import ./samples { Step, comment, document_of, footnote, p, pin, tangled }
 
 fn sight(copy_body: Str, draft_body: Str) -> (Excerpt, Text?) {
   draft = Chapter(document_of(draft_body).stories)
@@ -38,52 +37,17 @@ test "a comment in a footnote is found in the footnote" {
   expect sight(p("Seas{footnote(note)} rise."), draft).1 == "tide gauges"
 }
 
+test "a comment in a field is on all its words, even if it holds a paragraph" {
+  draft = p("See <text:unknown>the {p("seas")} rise</text:unknown> here.")
+  expect sight(draft.replace("the", comment("Ann", "?", "the")), draft).1 == "the seas\nrise"
+}
+
 test "in a copy of the current draft, a repeated passage keeps its place" {
   line = p("The seas rise.")
   draft = Chapter(document_of(line.repeat(40)).stories)
   marked = line.repeat(20) + p("The {comment("Ann", "?", "seas")} rise.") + line.repeat(19)
   expect in_file(1, document_of(marked), draft)[0].place
     == :found(Span { story: 1, start: 61, end: 62 })
-}
-
-table Tag   | element: Str {
-  paragraph | "text:p"
-  remark    | "office:annotation"
-  range_end | "office:annotation-end"
-  creator   | "dc:creator"
-  field     | "text:sequence"
-  note      | "text:note-body"
-  frame     | "draw:frame"
-  region    | "text:changed-region"
-  deletion  | "text:deletion"
-  marker    | "text:change"
-}
-
-type Step = open(Tag) | close | write
-
-// Elements are nested in any way at all, and share one name and id.
-fn tangled(steps: [Step]) -> List<Node> {
-  var nodes = List<Node>(), depth = 0
-  for name in ["office:document", "office:text", "text:p"] { nodes.push(:open(Element { name })) }
-  for step in steps {
-    match step {
-      :open(tag) => {
-        nodes.push(:open(Element {
-          name: tag.element,
-          attributes: [("office:name", "a"), ("text:id", "a")],
-        }))
-
-        depth += 1
-      }
-      :close => if depth > 0 {
-        nodes.push(:close)
-        depth -= 1
-      }
-      :write => nodes.push(:text(" The  seas rise. É"))
-    }
-  }
-
-  nodes + List.filled(depth + 3, Node.close)
 }
 
 test "however odd a copy is, each of its comments is sighted" (
