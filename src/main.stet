@@ -35,7 +35,20 @@ claim never uses files except [
   file_trees.TreeWriter.add_file,
 ]
 
+claim never uses file_trees.save_tree_with except [save]
 claim before file_trees.save_tree_with(_, options, _) { not options.replace_target }
+
+// Only files that passed their checks are saved, and both are made from the same entries.
+claim before save(_, annotated, response_table) {
+  any collation.collate(_, _) returned entries {
+    (any annotate.annotate(_, _, in_margin) returned source {
+      source == annotated and in_margin == entries
+    })
+      and any responses.responses(in_table, _, _) returned source {
+        source == response_table and in_table == entries
+      }
+  }
+}
 
 // Each file is parsed by a process of its own, so this many can be under way at once.
 const files_at_once = 4
@@ -75,15 +88,28 @@ fn read_copies(copies: [cli.File], draft: Chapter) -> List<Sighting> {
     Reading.sighted(sightings.in_file(at + 1, contents, draft))
   })
 
-  var all = List<Sighting>(), messages = List<Text>()
+  gathered(readings)
+}
+
+fn gathered(take readings: List<Reading>) -> List<Sighting> {
+  // No copy's comments are left out.
+  claim succeeds == every reading in old readings { reading is :sighted(_) }
+  claim if succeeds {
+    result == (old readings).flat_map(it => if it is :sighted(more) { more[..] } else { [] })
+  }
+
+  var all = List<Sighting>(), problems = List<Failure>()
   for reading in take readings {
     match take reading {
       :sighted(more) => all.append(more)
-      :unreadable(problem) => messages.append(problem.messages)
+      :unreadable(problem) => problems.push(problem)
     }
   }
 
-  if not messages.is_empty() { fail Failure { messages } }
+  if not problems.is_empty() {
+    fail Failure { messages: problems.flat_map(it => it.messages) }
+  }
+
   all
 }
 

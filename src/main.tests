@@ -1,6 +1,8 @@
 // These tests run the real main, with the real Python, on a simulated disk.
 import random
-import server/scenarios { CommandResult, check_all_or_nothing, read_file, run_command, write_file }
+import server/scenarios {
+  CommandResult, check_all_or_nothing, check_concurrent, read_file, run_command, write_file,
+}
 import ./samples {
   automatic, comment, common, file_of, in_style, italic, lowered, p, raised, struck_through, style,
 }
@@ -339,6 +341,26 @@ test "a paragraph that grew is found, unless it's now there twice or not at all"
 fn only_save() -> u8 {
   save("out", "the draft", "the table") catch _ { return 1 }
   0
+}
+
+fn save_arguments() -> u8 {
+  name = Env.args().first() else panic("the test gives one")
+  save("out", "{name}'s draft", "{name}'s table") catch e { return io.report(1, "{e}") }
+  0
+}
+
+test "of two runs that save to one folder at once, one gets it whole and the other fails"
+    with scenarios {
+  scenarios.run(save_arguments, autostart: false, () => check_concurrent("ann", "bo", busy: [
+    "in progress",
+  ]))
+}
+
+test "a folder that was made while the copies were being read is left alone" with scenarios {
+  scenarios.run(only_save, autostart: false, files: [("out/notes", "Agreed.".bytes)], () => {
+    expect run_command("").exit_code == 1
+    expect read_file("out/notes") == "Agreed." and read_file("out/responses.fodt") is none
+  })
 }
 
 test "whatever fails, there are both files or neither" with scenarios {
