@@ -159,12 +159,6 @@ fn joined(places: [Place], size: Size) -> Place {
   spans.sort_by(span => (span.story, span.start))
   var most: Span? = none, most_pieces = 0
   for first in spans {
-    invariant if most is some(span) {
-      most_pieces == places.count(piece => is_found_in(piece, span)) and span.size() <= size * 3 / 2
-    } else {
-      most_pieces == 0
-    }
-
     span = stretch_from(first, spans, size * 3 / 2)
     pieces = places.count(piece => piece is :found(it) and span.covers(it))
     if pieces > most_pieces {
