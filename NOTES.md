@@ -1,7 +1,10 @@
 # Notes
 
 ## Open questions
-None.
+- Two files have a remark with the same author, time and wording, and in one of them its passage is
+  gone or tied. It's taken for one comment that was carried between drafts, and gets one row. If a
+  reviewer really pasted it on different passages of two copies at that very time, one quotation is
+  lost. Should it be listed twice when the quotations have nothing in common?
 
 ## Rules that must always hold
 1. Every distinct comment appears exactly once in the response table, also when an annotated draft is
@@ -24,13 +27,16 @@ None.
   passage. That means the same words of the current draft or, if they aren't placed, the same
   quotation and surroundings. A comment whose date has a time of day is also recognized where its
   passage was reworded, unless one file has it twice or any two files place it on separate passages.
-  It's then placed if any file places it, or else goes to the editor if any file has it tied. When in
-  doubt, it's listed twice rather than lost.
+  When in doubt, it's listed twice rather than lost.
+- A comment that's in several files is placed if any of them places it, or else goes to the editor if
+  any has it tied.
 - The current draft's own comments are in the table too. They stay in the draft as they are, with no
   number in the margin.
 - Words are compared without regard to case, punctuation or Unicode form.
 - A reworded passage is recognized if more than half of its words are left, or half with the rest
   replaced. A single word that was replaced is "not found".
+- A passage of under six words that isn't a whole sentence, such as a heading, is "not found" if
+  nothing that was around it still is.
 - A placed row shows the new wording if anything that the reviewer marked has changed, other than its
   spacing or Unicode form. Superscripts and subscripts count. So does the rest of a word or number at
   either end, with its sign, as in "−0.5", "< 5" or "5 %". Punctuation beside the passage doesn't.

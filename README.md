@@ -26,31 +26,61 @@ A wrong command line exits with 2. NOTES.md has the finer rules. 800 copies of a
 words, with 20,000 comments, took about 40 seconds and 300 MB.
 
 ## How sure it is
-**Proved**
-- Every comment that was read from a file has an entry with the same wording, and no two entries have
-  the same author, date, wording and passage. Reading the comments and their formatting, and deciding
-  when two are worded alike or are about the same passage, are only tested.
-- Of the locations that compete for a passage, one is chosen only if it scores higher than all the
-  others, and those that tie for best all go to the editor. Finding and scoring them is only tested,
-  as are putting together a passage of over 100 words from its pieces, and choosing between what a
-  search by words and one by whole sentences found.
-- Cutting the draft open to take the comments keeps all its text and markup, in order.
-- The program writes only by making a new folder, and never asks to replace one.
+**Proved,** of each step that finishes. Nothing is proved about panics.
+- *No comment is lost or doubled.* Every comment that was read has an entry with its author, date and
+  wording, and no two entries have those and the passage in common. One remark that's placed on two
+  separate passages has an entry on each. Reading the comments and their formatting, removing an
+  earlier run's numbers, and handing the files from one step to the next are only tested.
+- *A comment keeps its passage.* The exception is one that may have been carried between drafts: it
+  has a time of day, no file has it twice, and no two place it apart. That has exactly one entry,
+  whose quotation and place are from one of its files. If any file placed it, it's placed on some of
+  the same words, and if any had it tied, it isn't listed as not found. Recognizing a time of day is
+  only tested.
+- *Ties go to the editor.* In a search by words or by whole sentences, a location is chosen only if it
+  scores higher than every separate one that's in the running. If none does, the editor is asked, and
+  no later choice between the two searches overrules that. But a search by sentences may settle a tie
+  between words, by scoring the locations again. Finding and scoring the locations, and ruling out
+  those that are too weak or that the reviewer's copy already had, are only tested. So are widening a
+  place to whole fields, and the shortcut for a copy of the current draft.
+- *A repetition isn't taken for the passage.* A location that a search picks scores higher against the
+  passage than against the best rival that was found in the reviewer's copy. Finding that rival is
+  only tested.
+- *A passage of over 100 words* is looked for in pieces. From those, it's placed only where more than
+  half of them were found, within one and a half times its length. It's not found just if half or
+  more weren't, and otherwise it goes to the editor.
+- *The margin* is given just the placed comments that the draft doesn't have, with their wording, date
+  and place. Cutting the draft open to take them keeps all its text and markup, in order.
+- *Saving.* The program writes only by making a new folder, and never asks to replace one. Both files
+  are made from the same entries, and are saved only after passing the checks below. That the checks
+  refuse a wrong file, and accept a right one, is only tested.
 
 **Checked on every run,** by parsing both files again before they're saved
-- The chapter's text is the same, and each added comment has its wording and covers its words.
-- The table has one row for each entry, numbered from 1, with that entry's wording.
-- Both checks compare superscripts, subscripts and strike-through too, as the program reads them.
+- Without the added comments and styles, the annotated draft is the draft, with every element,
+  attribute, style and character. An added style has a name that the draft never mentions. This is
+  after an earlier run's comments are removed, and doesn't cover what the parser drops, such as an XML
+  comment outside the root element.
+- Each added comment has its wording and its labeled author, is in the right story (the body, or a
+  certain footnote or text box), isn't inside a field, and covers its words and no others.
+- The table has one row for each entry, numbered from 1, in the right section. The row has that
+  entry's quotation, reviewer, date and wording, the passages that an editor is offered, and an empty
+  response.
+- Wordings, quotations and what a comment covers are compared as the program's own reader sees them,
+  with their superscripts, subscripts and strike-through.
 
 **Only tested**
 - That a comment lands on the right passage, which is a judgment. In a simulated review of 5,000
   comments, none is misplaced, and under 1% of the intact passages go unplaced. In one of 20,000, a
   comment on a deleted sentence went to a word-for-word repetition of it.
-- That styles are read rightly, that the chapter's other formatting isn't disturbed, and that the
-  table's quotations keep their superscripts and subscripts.
-- That a row shows the new wording just when its passage changed.
+- The same in a review of 1,600 formatted comments on a chapter with tables, footnotes and citations,
+  where some passages are several reworded sentences or paragraphs. None is misplaced, and at least
+  95% of each kind of intact or lightly reworded passage is placed. That leaves out footnotes that are
+  repeated word for word, and headings that lost both their neighbors. In eleven more such reviews,
+  run by hand, three comments went to new words that replaced theirs and happened to read the same.
+- That styles are read rightly.
+- The rest of a row: its location's heading and paragraph, the words around its quotation, its files
+  and links, and that it shows the new wording just when its passage changed.
 - That whole sentences are found whatever was added between them.
 - That a comment still has one row when an annotated draft is collated again.
-- That a kill, a power cut or a failing disk leaves both files or neither.
+- That a kill, a power cut, a failing disk or a second run at once leaves both files or neither.
 
 The tests' files were written by hand or by script. The results haven't been opened in LibreOffice.
