@@ -48,8 +48,9 @@ words, with 20,000 comments, took about 40 seconds and 300 MB.
 - *A passage of over 100 words* is looked for in pieces. From those, it's placed only where more than
   half of them were found, within one and a half times its length. It's not found just if half or
   more weren't, and otherwise it goes to the editor.
-- *The margin* is given just the placed comments that the draft doesn't have, with their wording, date
-  and place. Cutting the draft open to take them keeps all its text and markup, in order.
+- *The margin* is given just the placed comments that the draft doesn't have, with their row's number,
+  author, date, wording and place. Cutting the draft open to take them keeps all its text and markup,
+  in order.
 - *Saving.* The program writes only by making a new folder, and never asks to replace one. Both files
   are made from the same entries, and are saved only after passing the checks below. That the checks
   refuse a wrong file, and accept a right one, is only tested.
@@ -75,7 +76,8 @@ words, with 20,000 comments, took about 40 seconds and 300 MB.
   where some passages are several reworded sentences or paragraphs. None is misplaced, and at least
   95% of each kind of intact or lightly reworded passage is placed. That leaves out footnotes that are
   repeated word for word, and headings that lost both their neighbors. In eleven more such reviews,
-  run by hand, three comments went to new words that replaced theirs and happened to read the same.
+  run by hand, three comments went to new words that replaced theirs and happened to read the same,
+  and four reviews fell short of 95% on reworded footnotes or on headings.
 - That styles are read rightly.
 - The rest of a row: its location's heading and paragraph, the words around its quotation, its files
   and links, and that it shows the new wording just when its passage changed.

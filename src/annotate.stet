@@ -31,10 +31,14 @@ pub fn annotate(nodes: [Node], draft: Chapter, entries: [Entry]) -> Text {
 }
 
 fn additions_for(entries: [Entry], nodes: [Node]) -> List<Addition> {
-  // The margin gets each placed comment that the draft doesn't have, and no other.
-  claim every entry in entries {
+  // The margin gets each placed comment that the draft doesn't have, with its row's number, and no
+  // other.
+  claim every at, entry in entries {
     if entry.sighting.place is :found(_) and not entry.files.has(draft_file) {
-      any addition in result { is_addition_of(addition, entry) }
+      any addition in result {
+        is_addition_of(addition, entry)
+          and addition.remark.author == labels.labeled(entry.sighting.remark.author, at + 1)
+      }
     }
   }
 
@@ -71,6 +75,7 @@ fn additions_for(entries: [Entry], nodes: [Node]) -> List<Addition> {
 
 spec fn is_addition_of(addition: Addition, entry: Entry) -> Bool {
   entry.sighting.place == :found(addition.span)
+    and not entry.files.has(draft_file)
     and addition.remark.wording == entry.sighting.remark.wording
     and addition.remark.date == entry.sighting.remark.date
 }

@@ -42,6 +42,9 @@ pub fn collate(all: [Sighting], draft: Chapter) -> List<Entry> {
   // No comment is made up, or given a quotation or a place that it didn't have in any file.
   claim every entry in result { is_sighted(entry.sighting, all) }
 
+  // A comment that's wrongly put down to the draft would be left out of the margin.
+  claim every entry in result { has_true_files(entry, all) }
+
   // No comment is listed twice, even if its passage was reworded as it was carried.
   claim has_no_repeats(result)
   claim every i in 0..result.size {
@@ -112,6 +115,12 @@ spec fn is_sighted(listed: Sighting, all: [Sighting]) -> Bool {
   }
 }
 
+spec fn has_true_files(entry: Entry, all: [Sighting]) -> Bool {
+  every file in entry.files {
+    any it in all { it.file == file and it.remark == entry.sighting.remark }
+  }
+}
+
 spec fn has_no_repeats(entries: [Entry]) -> Bool {
   every i in 0..entries.size {
     every j in 0..i {
@@ -133,12 +142,12 @@ fn distinct(all: [Sighting]) -> List<Entry> {
   }
 
   claim has_no_repeats(result)
-  claim every entry in result { all.has(entry.sighting) }
+  claim every entry in result { all.has(entry.sighting) and has_true_files(entry, all) }
 
   var entries = Map<Identity, Entry>()
   for at, sighting in all {
     invariant every key, entry in entries {
-      identity(entry.sighting) == key and all.has(entry.sighting)
+      identity(entry.sighting) == key and all.has(entry.sighting) and has_true_files(entry, all)
     }
 
     invariant every done in all[..at] {
