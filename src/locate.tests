@@ -218,6 +218,28 @@ test "a long passage that's repeated on the spot isn't stretched over both" {
   )
 }
 
+fn place_of_section(sentences: Int, draft: Str) -> Place {
+  start = words.split(ice).size
+  passage = Span { story: 0, start, end: start + 5 * sentences }
+  locate(chapter_of("{ice} {section(0, sentences)} {rain}"), passage, chapter_of(draft))
+}
+
+// Replaces the middle word of each of these sentences.
+fn edited(text: Str, sentences: [Int]) -> Text {
+  var result = copy text
+  for number in sentences {
+    result = result.replace(" {number} warmed", " {number} cooled")
+  }
+
+  result
+}
+
+test "a long passage is a tie between two places that each changed two of its words" {
+  one = edited(section(0, 60), [10, 30])
+  other = edited(section(0, 60), [45, 55])
+  expect place_of_section(60, "{crops}\n{one}\n{fire}\n{other}\n{crops}") is :tied(_)
+}
+
 test "a long passage takes in all its pieces, even if one was found within another" {
   pieces = [(0, 120), (40, 60), (900, 1000)].map(((start, end)) => {
     Place.found(Span { story: 0, start, end })
