@@ -240,6 +240,22 @@ test "a long passage is a tie between two places that each changed two of its wo
   expect place_of_section(60, "{crops}\n{one}\n{fire}\n{other}\n{crops}") is :tied(_)
 }
 
+type Sentences = Int where 21 <= it <= 100
+type Edits = List<(u8, u8)> where 1 <= it.size <= 6
+
+test "however long a passage is, and wherever the edits fall, two places with as many are a tie" (
+  size: Sentences,
+  edits: Edits,
+  are_neighbors: Bool,
+) {
+  one = Set.of(edits.map(edit_at => Int(edit_at.0) % size)).keys()
+  other = Set.of(edits.map(edit_at => Int(edit_at.1) % size)).keys()
+  count = min(one.size, other.size)
+  places = [one, other].map(sentences => edited(section(0, size), sentences[..count]))
+  expect place_of_section(size, places.join(if are_neighbors { " " } else { "\n{fire}\n" }))
+    is :tied(_)
+}
+
 test "a long passage takes in all its pieces, even if one was found within another" {
   pieces = [(0, 120), (40, 60), (900, 1000)].map(((start, end)) => {
     Place.found(Span { story: 0, start, end })
