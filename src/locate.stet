@@ -133,20 +133,65 @@ fn Search.intact_match(self, span: Span) -> Match {
 
 fn locate_by_words(source: Chapter, passage: Span, draft: Chapter) -> Place {
   count = passage.size().ceil_div(max_piece_words)
-  pieces = List.filled_by(count, at => Span {
+  if count == 1 {
+    search = Search { source, passage, pattern: source.pattern(passage), draft }
+    return search.locate_by(draft.search(search.pattern))
+  }
+
+  pieces = List.filled_by(count, at => locate_piece(source, draft, Span {
     story: passage.story,
     start: passage.start + passage.size() * at / count,
     end: passage.start + passage.size() * (at + 1) / count,
-  })
+  }))
 
-  if count == 1 { return locate_piece(source, passage, draft) }
-  joined(pieces.map(piece => locate_piece(source, piece, draft)), passage.size())
+  unrivaled(joined(pieces.map(piece => piece.place), passage.size()), pieces)
+}
+
+// Where a piece of a passage is. If it's found, `runner_up` is a worse place that could be it too.
+data Piece { place: Place, runner_up: Span? = none }
+
+// If a long passage is in the draft twice, its pieces may prefer different places, and the place
+// that most of them prefer needn't be the better one.
+fn unrivaled(place: Place, pieces: [Piece]) -> Place {
+  claim result == place or (place is :found(_) and result is :tied(_))
+
+  // Either every piece chose the location, in order, or most of them have no other to choose.
+  claim if result is :found(whole) {
+    2 * pieces.count(it => is_found_in(it.place, whole) and it.runner_up is none) > pieces.size
+      or every at, it in pieces {
+        is_found_in(it.place, whole) and (at == 0 or is_in_order(pieces[at - 1].place, it.place))
+      }
+  }
+
+  :found(whole) = place else return place
+  only_here = pieces.count(it => it.place.start_in(whole) is not none and it.runner_up is none)
+  is_unanimous = every at, it in pieces {
+    it.place.start_in(whole) is some(start)
+      and (at == 0 or (pieces[at - 1].place.start_in(whole) is some(last) and last < start))
+  }
+
+  if is_unanimous or 2 * only_here > pieces.size { return place }
+  for piece in pieces {
+    if piece is Piece { place: :found(span), runner_up: some(other) } {
+      return :tied([span, other])
+    }
+  }
+
+  panic("most pieces are in the location, so one of them has a runner-up")
+}
+
+fn Place.start_in(self, whole: Span) -> Size? {
+  if self is :found(span) and whole.covers(span) { span.start } else { none }
+}
+
+spec fn is_in_order(first: Place, second: Place) -> Bool {
+  first is :found(one) and second is :found(other) and one.start < other.start
 }
 
 // A long passage is where most of its pieces are, near each other. If most survive but are tied or
 // scattered, an editor has to choose.
 fn joined(places: [Place], size: Size) -> Place {
-  // A location has more than half of the pieces, so no separate one can be as good.
+  // A location has more than half of the pieces.
   claim if result is :found(span) {
     2 * places.count(piece => is_found_in(piece, span)) > places.size
       and span.size() <= size * 3 / 2
@@ -190,10 +235,30 @@ fn stretch_from(first: Span, spans: [Span], reach: Size) -> Span {
   }
 }
 
-fn locate_piece(source: Chapter, passage: Span, draft: Chapter) -> Place {
+fn locate_piece(source: Chapter, draft: Chapter, passage: Span) -> Piece {
   search = Search { source, passage, pattern: source.pattern(passage), draft }
   matches = draft.search(search.pattern)
-  search.locate_among(matches, is_cut_out: matches.any(it => search.is_gap(it)))
+  place = search.locate_by(matches)
+  :found(span) = place else return Piece { place }
+  Piece { place, runner_up: search.runner_up(matches, span) }
+}
+
+// Only the next few places are tried, since ruling one out takes a search, and a table may have
+// hundreds.
+fn Search.runner_up(self, matches: [Match], best: Span) -> Span? {
+  var tried: List<Span> = [best]
+  for found in matches.filter(it => @is_recognizable(it)).sorted_by(it => -it.score) {
+    if tried.size == max_contenders { break }
+    if found.span.overlaps_any(tried) { continue }
+    if not @belongs_elsewhere(found.span) { return found.span }
+    tried.push(found.span)
+  }
+
+  none
+}
+
+fn Search.locate_by(self, matches: [Match]) -> Place {
+  @locate_among(matches, is_cut_out: matches.any(it => @is_gap(it)))
 }
 
 fn Search.locate_among(self, matches: [Match], is_cut_out: Bool) -> Place {

@@ -252,8 +252,15 @@ test "however long a passage is, and wherever the edits fall, two places with as
   other = Set.of(edits.map(edit_at => Int(edit_at.1) % size)).keys()
   count = min(one.size, other.size)
   places = [one, other].map(sentences => edited(section(0, size), sentences[..count]))
-  expect place_of_section(size, places.join(if are_neighbors { " " } else { "\n{fire}\n" }))
+  expect place_of_section(size, places.join(if are_neighbors { "\n" } else { "\n{fire}\n" }))
     is :tied(_)
+}
+
+test "a long passage is still placed if one piece is repeated, or all prefer one place" {
+  source = "{ice} [{section(0, 60)}] {rain}"
+  check(source, "{section(20, 40)}\n{fire}\n{ice} [{edited(section(0, 60), [5])}] {rain}")
+  worse = edited(section(0, 60), [1, 10, 11, 12, 30, 31, 32, 50, 51, 52])
+  check(source, "{worse}\n{fire}\n{ice} [{edited(section(0, 60), [5])}] {rain}")
 }
 
 test "a long passage takes in all its pieces, even if one was found within another" {
