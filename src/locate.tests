@@ -299,6 +299,26 @@ fn sentence_named(name: Str, length: Length, ending: Ending) -> Text {
   List.filled_by(length.words, at => "{name}w{at}").join(" ") + ending.text
 }
 
+// Looks for a paragraph whose sentences have these lengths, after those that aren't kept were cut.
+fn place_after_cuts(sentences: [(Length, Bool)]) -> Place {
+  var was = "", now = ""
+  for at, (length, is_kept) in sentences {
+    sentence = sentence_named("S{at}", length, :period) + " "
+    was.add(sentence)
+    if is_kept { now.add(sentence) }
+  }
+
+  start = words.split(ice).size
+  passage = Span { story: 0, start, end: start + words.split(was).size }
+  locate(chapter_of("{ice}\n{was}\n{rain}"), passage, chapter_of("{ice}\n{now}\n{rain}"))
+}
+
+test "a paragraph of 127 words isn't given up on because 37 of them were cut" {
+  kept = (Length.many, true)
+  expect place_after_cuts([kept, (Length.many, false), (Length.few, false), kept, kept])
+    is not :gone
+}
+
 // Returns the passage as it was reviewed, and as it is now.
 fn before_and_after(growths: [Growth]) -> (Text, Text) {
   var was = List<Text>(), now = List<Text>()
