@@ -319,6 +319,18 @@ test "a paragraph of 127 words isn't given up on because 37 of them were cut" {
     is not :gone
 }
 
+type Halves = List<Bool> where 4 <= it.size <= 40
+
+test "a long passage that has most of its words is never given up on, whichever were cut" (
+  halves: Halves,
+  are_short: Bool,
+) {
+  larger_half = 2 * halves.count(it => it) > halves.size
+  length = if are_short and halves.size >= 15 { Length.few } else { Length.many }
+  sentences = halves.map(it => (length, it == larger_half)) + [(length, true)]
+  expect place_after_cuts(sentences) is not :gone
+}
+
 // Returns the passage as it was reviewed, and as it is now.
 fn before_and_after(growths: [Growth]) -> (Text, Text) {
   var was = List<Text>(), now = List<Text>()
