@@ -148,6 +148,25 @@ fn Chapter.words_of(self, story: Size, paragraph: Paragraph) -> Span {
   }
 }
 
+// Counts the words of a passage that are within its own length of these spans, three or more in a
+// row.
+pub fn Chapter.count_left(self, passage: [u64], spans: [Span]) -> Size {
+  areas = spans.map(span => Span {
+    story: span.story,
+    start: max(span.start - passage.size, 0),
+    end: min(span.end + passage.size, @words[span.story].size),
+  })
+
+  nearby = Set.of(merged(areas).flat_map(area => triple_hashes(@keys(area))))
+  var is_left = List.filled(passage.size, false)
+  for first, hash in triple_hashes(passage) {
+    if not nearby.has(hash) { continue }
+    for at in first..first + 3 { is_left[at] = true }
+  }
+
+  is_left.count(it => it)
+}
+
 // Returns the pattern's best match at the span, even in a story that `search` leaves out.
 pub fn Chapter.match_at(self, pattern: Pattern, span: Span) -> Match? {
   nearby = @matches_in(@area(pattern, span.story, span.start - pattern.before.size), pattern)

@@ -144,7 +144,18 @@ fn locate_by_words(source: Chapter, passage: Span, draft: Chapter) -> Place {
     end: passage.start + passage.size() * (at + 1) / count,
   }))
 
-  unrivaled(joined(pieces.map(piece => piece.place), passage.size()), pieces)
+  places = pieces.map(piece => piece.place)
+  place = unrivaled(joined(places, passage.size()), pieces)
+  if place is :gone { remains(places, source.keys(passage), draft) } else { place }
+}
+
+// A piece that's gone may have left nearly half of its words, so most of a passage can be there
+// though half of its pieces aren't.
+fn remains(places: [Place], keys: [u64], draft: Chapter) -> Place {
+  // A tie with one place may be a repetition that the reviewer's copy had too.
+  spans = places.flat_map(it => if it is :tied([_]) { [] } else { it.spans() })
+  is_mostly_there = 2 * draft.count_left(keys, spans) > keys.size
+  if is_mostly_there { :tied(spans.first_items(max_contenders)) } else { :gone }
 }
 
 // Where a piece of a passage is. If it's found, `runner_up` is a worse place that could be it too.
@@ -197,7 +208,7 @@ fn joined(places: [Place], size: Size) -> Place {
       and span.size() <= size * 3 / 2
   }
 
-  // A passage that's mostly still there is never given up on, and one that isn't is never placed.
+  // The pieces only give up on a passage if half of them are gone.
   claim (result is :gone) == (2 * places.count(piece => piece is :gone) >= places.size)
 
   var spans = places.filter_map(place => if place is :found(span) { span } else { none })
