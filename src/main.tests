@@ -85,6 +85,20 @@ test "a comment beside a citation isn't doubled by collating again" with scenari
   })
 }
 
+test "one remark on both ends of a range has two rows, also when it's collated again"
+    with scenarios {
+  scenarios.run(main, autostart: false, () => {
+    range = ["1.5", "4.5"].map(number => comment("Ann", "Check this.", number)).join("–")
+    ann = file_of(p("Warming of {range} degrees is expected."))
+    first = collated([file_of(p("Warming of 1.5–4.5 degrees is expected.")), ann, ann])
+    again = collated([saved("out/annotated.fodt"), ann], "again")
+    alone = collated([saved("out/annotated.fodt"), file_of(p(ice))], "alone")
+    for (draft, responses) in [first, again, alone] {
+      expect draft.margin == ["Check this.", "Check this."] and responses.comments() == draft.margin
+    }
+  })
+}
+
 test "every unreadable copy is named, and nothing is written" with scenarios {
   with_review(() => {
     write_file("zipped", "PK\x03\x04")
