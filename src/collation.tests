@@ -1,3 +1,4 @@
+import ./document { Comment, Document }
 import ./formatted { Formatted, Look }
 import ./locate { Place }
 import ./samples { document_of, footnote, p }
@@ -33,6 +34,31 @@ test "the same words on different passages are different comments" {
   expect collated([seen(1, at(1, 2)), seen(each(1, 2), at(3, 4))]).size == 2
   expect collated([seen(1, at(1, 2)), seen(1, at(1, 3))]).size == 2
   expect collated([seen(1, :gone), seen(1, :gone, "ice"), seen(2, :gone)]).size == 2
+}
+
+// The bytes from `start` to `end` of the first or the second of two footnotes that read the same.
+data Selection { is_in_first: Bool, start: Offset, end: Offset }
+type Offset = Int where 0 <= it <= 13
+type Selections = List<Selection> where it.size <= 6
+
+test "a file's remark has an entry for each thing that it's on, whatever became of them" (
+  selections: Selections,
+  is_timed: Bool,
+  is_current: Bool,
+) {
+  note = footnote("By 1.5-4.5 m.")
+  stories = document_of(p("Seas{note} rise{note}.")).stories
+  notes = List.filled_by(stories.size, at => at).filter(at => stories[at].takes_comments)[1..]
+  comments = selections.map(it => Comment {
+    remark: seen(1, :gone, date: if is_timed { timed } else { "" }).remark,
+    story: notes[if it.is_in_first { 0 } else { 1 }],
+    start: min(it.start, it.end),
+    end: max(it.start, it.end),
+  })
+
+  draft = Chapter(if is_current { stories } else { document_of(p("Seas rise.")).stories })
+  all = [1, 2].flat_map(file => sightings.in_file(file, Document { stories, comments }, draft))
+  expect collate(all, draft).size == Set.of(comments.map(it => (it.story, it.start, it.end))).size
 }
 
 test "a comment on a whole sentence doesn't join two on separate words of it" {
