@@ -27,7 +27,8 @@
   passage. That means the same words of the current draft or, if they aren't placed, the same
   quotation and surroundings. A comment whose date has a time of day is also recognized where its
   passage was reworded, unless one file has it twice or any two files place it on separate passages.
-  When in doubt, it's listed twice rather than lost.
+  Two comments in one file are only the same if they cover exactly the same characters. When in doubt,
+  it's listed twice rather than lost.
 - A comment that's in several files is placed if any of them places it, or else goes to the editor if
   any has it tied.
 - The current draft's own comments are in the table too. They stay in the draft as they are, with no

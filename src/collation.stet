@@ -2,29 +2,10 @@
 import ./chapter { Chapter, Span }
 import ./document { Remark }
 import ./locate { Place }
-import ./sightings { Sighting }
+import ./sightings { Identity, Sighting }
 
 // `sighting` is the one that stands for the comment, and the rest is gathered from all of them.
 pub data Entry { sighting: Sighting, files: List<Size>, links: List<Text> = [] }
-
-// What a comment is about: its place in the current draft, or failing that, the words that its
-// reviewer saw.
-type Subject = placed(Span) | unplaced(before: Text, quotation: Text, after: Text)
-
-// Two sightings are the same comment if they agree on this.
-data Identity { remark: Remark, subject: Subject }
-
-fn identity(sighting: Sighting) -> Identity {
-  excerpt = sighting.excerpt
-  Identity {
-    remark: sighting.remark,
-    subject: if sighting.place is :found(span) {
-      :placed(span)
-    } else {
-      :unplaced(excerpt.before.plain, excerpt.quotation.plain, excerpt.after.plain)
-    },
-  }
-}
 
 // Returns the entries in the order of the response table.
 pub fn collate(all: [Sighting], draft: Chapter) -> List<Entry> {
@@ -74,7 +55,7 @@ pub fn collate(all: [Sighting], draft: Chapter) -> List<Entry> {
 
 // This says again what `identity` does, so that a slip there doesn't change the claims too.
 spec fn is_same_comment(one: Sighting, other: Sighting) -> Bool {
-  if one.remark != other.remark { return false }
+  if one.remark != other.remark or one.repeat != other.repeat { return false }
   if one.place is :found(_) or other.place is :found(_) { return one.place == other.place }
   one.excerpt.before.plain == other.excerpt.before.plain
     and one.excerpt.quotation.plain == other.excerpt.quotation.plain
@@ -147,14 +128,14 @@ fn distinct(all: [Sighting]) -> List<Entry> {
   var entries = Map<Identity, Entry>()
   for at, sighting in all {
     invariant every key, entry in entries {
-      identity(entry.sighting) == key and all.has(entry.sighting) and has_true_files(entry, all)
+      entry.sighting.identity() == key and all.has(entry.sighting) and has_true_files(entry, all)
     }
 
     invariant every done in all[..at] {
-      entries.get(identity(done)) is some(entry) and lists(entry, done)
+      entries.get(done.identity()) is some(entry) and lists(entry, done)
     }
 
-    edit entry = entries.get_or_insert(identity(sighting), Entry { sighting, files: [] })
+    edit entry = entries.get_or_insert(sighting.identity(), Entry { sighting, files: [] })
     if entry.sighting.place is :gone and sighting.place is :tied(_) { entry.sighting = sighting }
     _ = entry.files.push_unique(sighting.file)
     for link in sighting.links { _ = entry.links.push_unique(link) }
@@ -187,7 +168,7 @@ fn reconciled(all: [Sighting]) -> List<Sighting> {
   best = best_of_carried(all)
   all.map(sighting => {
     model = best.get(sighting.remark) else sighting
-    Sighting { ..sighting, excerpt: model.excerpt, place: model.place }
+    Sighting { ..sighting, excerpt: model.excerpt, place: model.place, repeat: model.repeat }
   })
 }
 

@@ -1,4 +1,4 @@
-import ./document { Comment, Document }
+import ./document { Comment, Document, Position, Run, Story }
 import ./formatted { Formatted, Look }
 import ./locate { Place }
 import ./samples { document_of, footnote, p }
@@ -36,6 +36,11 @@ test "the same words on different passages are different comments" {
   expect collated([seen(1, :gone), seen(1, :gone, "ice"), seen(2, :gone)]).size == 2
 }
 
+fn story_of(text: Str) -> Story {
+  run = Run { start: 0, source: Position { node: 0 }, field: none }
+  Story { text: Formatted(text), takes_comments: true, runs: [run] }
+}
+
 // The bytes from `start` to `end` of the first or the second of two footnotes that read the same.
 data Selection { is_in_first: Bool, start: Offset, end: Offset }
 type Offset = Int where 0 <= it <= 13
@@ -46,17 +51,15 @@ test "a file's remark has an entry for each thing that it's on, whatever became 
   is_timed: Bool,
   is_current: Bool,
 ) {
-  note = footnote("By 1.5-4.5 m.")
-  stories = document_of(p("Seas{note} rise{note}.")).stories
-  notes = List.filled_by(stories.size, at => at).filter(at => stories[at].takes_comments)[1..]
+  stories = [story_of("By 1.5-4.5 m."), story_of("By 1.5-4.5 m.")]
   comments = selections.map(it => Comment {
     remark: seen(1, :gone, date: if is_timed { timed } else { "" }).remark,
-    story: notes[if it.is_in_first { 0 } else { 1 }],
+    story: if it.is_in_first { 0 } else { 1 },
     start: min(it.start, it.end),
     end: max(it.start, it.end),
   })
 
-  draft = Chapter(if is_current { stories } else { document_of(p("Seas rise.")).stories })
+  draft = Chapter(if is_current { stories } else { [story_of("Seas rise.")] })
   all = [1, 2].flat_map(file => sightings.in_file(file, Document { stories, comments }, draft))
   expect collate(all, draft).size == Set.of(comments.map(it => (it.story, it.start, it.end))).size
 }

@@ -13,13 +13,35 @@ const shown_words = 8
 // A passage as its reviewer saw it. `quotation` is empty if the comment covers no words.
 pub data Excerpt { before: Formatted, quotation: Formatted, after: Formatted }
 
-// One comment in one file. The same comment may be sighted in other files too.
+// One comment in one file. The same comment may be sighted in other files too. A file may have one
+// remark more than once on the same subject, such as on two parts of a word, and `repeat` numbers
+// those from 0.
 pub data Sighting {
   remark: Remark,
   file: Size,
   excerpt: Excerpt,
   place: Place,
   links: List<Text> = [],
+  repeat: Size = 0,
+}
+
+// What a comment is about: its place in the current draft, or failing that, the words that its
+// reviewer saw.
+pub type Subject = placed(Span) | unplaced(before: Text, quotation: Text, after: Text)
+
+// Two sightings are the same comment if they agree on this.
+pub data Identity { remark: Remark, subject: Subject, repeat: Size }
+
+pub fn Sighting.identity(self) -> Identity {
+  Identity {
+    remark: @remark,
+    subject: if @place is :found(span) {
+      :placed(span)
+    } else {
+      :unplaced(@excerpt.before.plain, @excerpt.quotation.plain, @excerpt.after.plain)
+    },
+    repeat: @repeat,
+  }
 }
 
 pub fn in_file(file: Size, read_file: Document, draft: Chapter) -> List<Sighting> {
@@ -32,16 +54,51 @@ pub fn in_file(file: Size, read_file: Document, draft: Chapter) -> List<Sighting
       and result[at].file == file
   }
 
+  // Two comments of one file are only taken for one if they're exact duplicates.
+  claim are_told_apart(result, read_file.comments)
+
   if read_file.comments.is_empty() { return [] }
   source = Chapter(read_file.stories)
   twins = source.twin_stories(draft)
-  read_file.comments.map(comment => Sighting {
+  sighted = read_file.comments.map(comment => Sighting {
     remark: Remark { ..comment.remark, author: labels.unlabeled(comment.remark.author) },
     links: comment.links,
     file,
     excerpt: excerpt_of(source, comment),
     place: place_of(source, comment, draft, twins),
   })
+
+  with_repeats(sighted, read_file.comments)
+}
+
+spec fn are_told_apart(sighted: [Sighting], comments: [Comment]) -> Bool {
+  every i, one in sighted {
+    every j, other in sighted {
+      if one.identity() == other.identity() { comments[i] == comments[j] }
+    }
+  }
+}
+
+// `sighted` has a sighting for each comment.
+fn with_repeats(sighted: [Sighting], comments: [Comment]) -> List<Sighting> {
+  claim result.size == sighted.size and are_told_apart(result, comments)
+  claim every at, it in result { it == Sighting { ..sighted[at], repeat: it.repeat } }
+
+  var alike = Map<Identity, List<Comment>>(), numbered = List<Sighting>()
+  for at, sighting in sighted {
+    invariant numbered.size == at
+    invariant every done, it in numbered {
+      it == Sighting { ..sighted[done], repeat: it.repeat }
+        and alike.get(Identity { ..it.identity(), repeat: 0 })?.get(it.repeat) == comments[done]
+    }
+
+    edit others = alike.get_or_insert(Identity { ..sighting.identity(), repeat: 0 }, [])
+    _ = others.push_unique(comments[at])
+    repeat = others.find(comments[at]) else panic("it was just added")
+    numbered.push(Sighting { ..sighting, repeat })
+  }
+
+  numbered
 }
 
 fn passage_of(source: Chapter, comment: Comment) -> Span? {
