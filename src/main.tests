@@ -326,6 +326,18 @@ test "a passage isn't shown as changed because its reviewer struck out some of i
   })
 }
 
+test "a comment on a number that its reviewer typed over is on that number" with scenarios {
+  scenarios.run(main, autostart: false, () => {
+    sentence = "Sea level rose by 0.20 m between 1901 and 2018."
+    typed_over = comment("Ann", "Out of date.", samples.marker + samples.inserted("0.25"))
+    changes = samples.deletion("Ann", "0.20") + samples.insertion("Ann")
+    (draft, responses) =
+      collated([file_of(p(sentence)), file_of(changes + p(sentence.replace("0.20", typed_over)))])
+    expect responses.passages() == [sentence]
+    expect draft.body == sentence.replace("0.20", "[0.20]")
+  })
+}
+
 test "a paragraph that grew is found, unless it's now there twice or not at all" with scenarios {
   scenarios.run(main, autostart: false, () => {
     thaw = "Permafrost thaw releases carbon dioxide and methane to the atmosphere."

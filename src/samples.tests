@@ -86,6 +86,21 @@ pub fn deletion(author: Str, content: Str) -> Text {
     """
 }
 
+// Declares the tracked insertion that `inserted` marks.
+pub fn insertion(author: Str) -> Text {
+  """
+    <text:tracked-changes><text:changed-region xml:id="ct2" text:id="ct2">
+      <text:insertion>
+        <office:change-info><dc:creator>{author}</dc:creator></office:change-info>
+      </text:insertion>
+    </text:changed-region></text:tracked-changes>
+    """
+}
+
+pub fn inserted(content: Str) -> Text {
+  "<text:change-start text:change-id='ct2'/>{content}<text:change-end text:change-id='ct2'/>"
+}
+
 pub table Tag | element: Str {
   paragraph   | "text:p"
   remark      | "office:annotation"
