@@ -1,4 +1,4 @@
-import ./samples { comment, deletion, file_of, marker, p }
+import ./samples { comment, deletion, file_of, inserted, insertion, marker, p }
 
 // Returns the body's words, and each comment's wording with the words that it covers.
 fn read_body(body: Str) -> (Text, List<Text>) {
@@ -44,4 +44,36 @@ test "text that was struck between paragraphs is one of its own" {
   body = deletion("Ann", "Seas rise.") + p(comment("Ann", "?", "Ice")) + marker + p("melts.")
   expect read_copy(flat_xml.parse(file_of(body))).stories[1].text.plain
     == "Ice\nSeas rise.\nmelts.\n"
+}
+
+// A word processor may save struck text inside the list or the section that it came from.
+fn deletion_from(containers: [Str], content: Str) -> Text {
+  starts = containers.map(name => "<{name}>").join("")
+  ends = containers.reversed().map(name => "</{name}>").join("")
+  deletion("Ann", content).replace(p(content), starts + p(content) + ends)
+}
+
+test "whichever part was typed over, the copy reads as it did, and a comment is on that part" {
+  text = "It is unlikely, we find."
+  (start, end) = each((0, 2), (6, 8), (8, 14), (3, 24))
+  [before, old_part, after] = [text[..start], text[start..end], text[end..]]
+  new_part = each("x", "<text:s/>quite <text:span>so</text:span>{samples.footnote("Sure.")}")
+  edit_made = each(
+    comment("Ann", "?", marker + inserted(new_part)),
+    comment("Ann", "?", inserted(new_part) + marker),
+    "<text:span>{marker}</text:span>" + comment("Ann", "?", inserted(new_part)),
+    marker + inserted("a {comment("Ann", "?", new_part)} b"),
+  )
+
+  containers: List<Str> = each([], ["text:list", "text:list-item"], ["text:section"])
+  changes = deletion_from(containers, old_part) + insertion("Ann")
+  found = read_copy(flat_xml.parse(file_of(changes + p(before + edit_made + after))))
+  expect found.stories[1].text.plain == "{text}\n"
+  expect found.comments.map(it => (it.story, it.start, it.end)) == [(1, start, end)]
+}
+
+test "an insertion that replaces nothing counts as accepted" {
+  changes = deletion("Ann", "very ") + insertion("Ann")
+  body = p("It is {marker}likely{comment("Ann", "Add:", inserted(" now"))}.")
+  expect read_body(changes + body) == ("It is very likely now.", ["Add: now"])
 }
