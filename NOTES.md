@@ -55,8 +55,9 @@
   such as a lone figure's, isn't placed.
 - Comments are placed in the body, tables, footnotes and text boxes, but not in page headers, drawn
   shapes or charts.
-- Text that a reviewer struck out as a tracked change still counts as part of their copy. Other
-  tracked changes count as accepted.
+- Text that a reviewer struck out as a tracked change still counts as part of their copy, and what
+  they typed in its place doesn't. A comment on the new words is on the old ones. Other tracked changes
+  count as accepted.
 - Replies and resolved comments are listed like any others. A comment's link addresses are shown in
   the table only.
 - Rows are in reading order, and those whose passage is gone are in the order of their quotations.

@@ -77,3 +77,10 @@ test "an insertion that replaces nothing counts as accepted" {
   body = p("It is {marker}likely{comment("Ann", "Add:", inserted(" now"))}.")
   expect read_body(changes + body) == ("It is very likely now.", ["Add: now"])
 }
+
+test "two deletions side by side keep their own comments" {
+  second = deletion("Ann", "seas").replace("ct1", "ct3")
+  body = comment("Ann", "One:", marker) + comment("Ann", "Two:", marker.replace("ct1", "ct3"))
+  expect read_body(deletion("Ann", "High ") + second + p("{body} rise."))
+    == ("High seas rise.", ["One: High", "Two: seas"])
+}
