@@ -338,6 +338,35 @@ test "a comment on a number that its reviewer typed over is on that number" with
   })
 }
 
+// Returns a file in which Bo, an author, changed "medium" to `now` and left a comment.
+fn revised_by_bo(now: Str) -> Text {
+  changes = samples.deletion("Bo", "medium") + samples.insertion("Bo")
+  finding = "Seas rise ({samples.marker}{samples.inserted(now)} confidence)."
+  file_of(
+    changes.replace("</dc:creator>", "</dc:creator><dc:date>2026-10-01T12:00:00</dc:date>")
+      + p(comment("Bo", "Revised.", ice))
+      + p(finding)
+  )
+}
+
+test "a comment on an author's new word is on that word, though he left a comment too"
+    with scenarios {
+  scenarios.run(main, autostart: false, () => {
+    (draft, _) =
+      collated([revised_by_bo("high"), revised_by_bo(comment("Ann", "Too strong.", "high"))])
+    expect draft.body.ends_with("Seas rise [(high] confidence).")
+  })
+}
+
+test "a comment on a sentence that an author struck isn't put on the next one" with scenarios {
+  scenarios.run(main, autostart: false, () => {
+    body = p("{ice} {comment("Ann", "Source?", samples.marker)} {rain}")
+    (_, responses) =
+      collated([file_of(p("{ice} {rain}")), file_of(samples.deletion("Bo", fire) + body)])
+    expect responses.locations() == ["Not found"] and responses.passages()[0].contains(fire)
+  })
+}
+
 test "a paragraph that grew is found, unless it's now there twice or not at all" with scenarios {
   scenarios.run(main, autostart: false, () => {
     thaw = "Permafrost thaw releases carbon dioxide and methane to the atmosphere."
