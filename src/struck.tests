@@ -84,3 +84,42 @@ test "two deletions side by side keep their own comments" {
   expect read_body(deletion("Ann", "High ") + second + p("{body} rise."))
     == ("High seas rise.", ["One: High", "Two: seas"])
 }
+
+// Ann's comment is dated between these two.
+table Timing | date: Str {
+  earlier    | "2026-10-01T12:00:00"
+  later      | "2026-12-01T12:00:00"
+}
+
+// Ann's comment covers some of four words, and Bo struck some. An end of her comment that's at an
+// edge of his deletion is either just inside it or just outside.
+test "a comment keeps its words that were there when it was made, whoever struck some of them" {
+  (start, end) = each((0, 1), (0, 2), (1, 2), (1, 3), (0, 4), (2, 4))
+  (from, to) = each((0, 1), (1, 3))
+  (timing, is_reviewer) =
+    each((Timing.earlier, false), (Timing.earlier, true), (Timing.later, true))
+  is_edge_inside = each(false, true)
+
+  (opening, closing) = comment("Ann", "Ann:", "|").cut('|')
+  var before = "", struck = "", after = ""
+  for at in 0..=4 {
+    is_struck = from < at < to or (is_edge_inside and from <= at <= to)
+    edit part = if is_struck { struck } else if at <= from { before } else { after }
+    if at == end { part.add(closing else "") }
+    if at == start { part.add(opening) }
+    edit words = if at < from { before } else if at < to { struck } else { after }
+    words.add("w{at}<text:s/>")
+  }
+
+  dated = deletion("Bo", struck)
+    .replace("Bo</dc:creator>", "Bo</dc:creator><dc:date>{timing.date}</dc:date>")
+  own = if is_reviewer { comment("Bo", "Bo:", "End") } else { "" }
+  covered = read_body(dated + p(before + marker + after) + p(own)).1
+
+  all = List.filled_by(end - start, at => start + at)
+  left = all.filter(at => not (from <= at < to))
+  has_end_inside = [start, end].any(at => from < at < to or (is_edge_inside and from <= at <= to))
+  seen = if timing is :later or has_end_inside or left.is_empty() { all } else { left }
+  expect covered.filter(it => it.starts_with("Ann:"))
+    == ["Ann: {seen.map(at => "w{at}").join(" ")}"]
+}
