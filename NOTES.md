@@ -58,6 +58,9 @@
 - Text that a reviewer struck out as a tracked change still counts as part of their copy, and what
   they typed in its place doesn't. A comment on the new words is on the old ones. Other tracked changes
   count as accepted.
+- A reviewer is anybody who has a comment in the copy. For a comment that's dated after all of somebody
+  else's changes, those count as accepted too. But a comment that begins or ends in struck text, or is on
+  nothing else, is read with that text, whoever struck it.
 - Replies and resolved comments are listed like any others. A comment's link addresses are shown in
   the table only.
 - Rows are in reading order, and those whose passage is gone are in the order of their quotations.

@@ -157,10 +157,10 @@ test "an added comment is the same comment when it's read again, wherever it is"
   draft = Chapter(stories)
   word = draft.words[1][pick % draft.words[1].size]
   note = document.Comment { remark: Remark {}, story: 1, start: word.start, end: word.end }
-  first = sightings.in_file(1, Document { stories, comments: [note] }, draft)
+  first = sightings.in_file(1, [Document { stories, comments: [note] }], draft)
 
   additions = additions_for(collation.collate(first, draft), nodes)
-  again = sightings.in_file(2, document.read(with_additions(nodes, draft, additions)), draft)
+  again = sightings.in_file(2, [document.read(with_additions(nodes, draft, additions))], draft)
   expect collation.collate(first + again, draft).map(it => it.files) == [[1, 2]]
 }
 

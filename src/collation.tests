@@ -60,7 +60,7 @@ test "a file's remark has an entry for each thing that it's on, whatever became 
   })
 
   draft = Chapter(if is_current { stories } else { [story_of("Seas rise.")] })
-  all = [1, 2].flat_map(file => sightings.in_file(file, Document { stories, comments }, draft))
+  all = [1, 2].flat_map(file => sightings.in_file(file, [Document { stories, comments }], draft))
   expect collate(all, draft).size == Set.of(comments.map(it => (it.story, it.start, it.end))).size
 }
 

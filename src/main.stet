@@ -9,7 +9,7 @@ import tasks
 import ./annotate
 import ./chapter { Chapter }
 import ./collation { Entry }
-import ./document { Document }
+import ./document
 import ./flat_xml { Node }
 import ./labels
 import ./responses { Section }
@@ -60,10 +60,10 @@ fn failure(file: cli.File, reason: Str) -> Failure {
   Failure { messages: ["{file.text()}: {reason}"] }
 }
 
-fn load(
+fn load<T: Owned>(
   file: cli.File,
-  reader: fn([Node]) -> Document fails document.NotTextDocument,
-) -> (List<Node>, Document) {
+  reader: fn([Node]) -> T fails document.NotTextDocument,
+) -> (List<Node>, T) {
   {
     nodes = flat_xml.parse(io.read(file.path()))
     contents = reader(nodes)
@@ -84,8 +84,8 @@ type Reading = sighted(List<Sighting>) | unreadable(Failure)
 // A table that left out one reviewer would look complete, so any unreadable copy stops the run.
 fn read_copies(copies: [cli.File], draft: Chapter) -> List<Sighting> {
   readings = tasks.map(List.filled_by(copies.size, at => at), max_tasks: files_at_once, at => {
-    (_, contents) = load(copies[at], struck.read_copy) catch e { return Reading.unreadable(e) }
-    Reading.sighted(sightings.in_file(at + 1, contents, draft))
+    (_, versions) = load(copies[at], struck.read_copy) catch e { return Reading.unreadable(e) }
+    Reading.sighted(sightings.in_file(at + 1, versions, draft))
   })
 
   gathered(readings)
@@ -152,7 +152,7 @@ fn run(options: Options) {
     options.copies + [options.draft]
   }
 
-  own = sightings.in_file(annotate.draft_file, contents, draft)
+  own = sightings.in_file(annotate.draft_file, [contents], draft)
   entries = collation.collate(own + read_copies(copies, draft), draft)
   names = [shown_name(options.draft)] + copies.map(file => shown_name(file))
   save(

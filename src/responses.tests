@@ -168,10 +168,12 @@ fn now_reads(reviewed: Str, start: Size, end: Size, current: Formatted) -> Text?
   draft = Chapter([Story { text: current, takes_comments: true }])
   sighting = sightings.in_file(
     1,
-    Document {
-      stories: [Story { text: Formatted(reviewed), takes_comments: true }],
-      comments: [Comment { remark: ann, story: 0, start, end }],
-    },
+    [
+      Document {
+        stories: [Story { text: Formatted(reviewed), takes_comments: true }],
+        comments: [Comment { remark: ann, story: 0, start, end }],
+      },
+    ],
     draft,
   )[0]
 

@@ -44,31 +44,50 @@ pub fn Sighting.identity(self) -> Identity {
   }
 }
 
-pub fn in_file(file: Size, read_file: Document, draft: Chapter) -> List<Sighting> {
+// `versions` has the file's comments, each with the text that it was made on.
+pub fn in_file(file: Size, versions: [Document], draft: Chapter) -> List<Sighting> {
+  spec all = versions.flat_map(version => version.comments)
+
   // No comment is dropped, reworded or put down to somebody else, wherever its passage went.
-  claim result.size == read_file.comments.size
-  claim every at, comment in read_file.comments {
-    result[at].remark.wording == comment.remark.wording
-      and result[at].remark.author == labels.unlabeled(comment.remark.author)
-      and result[at].remark.date == comment.remark.date
-      and result[at].file == file
-  }
+  claim are_sighted(result, all, file)
 
   // Two comments of one file are only taken for one if they're exact duplicates.
-  claim are_told_apart(result, read_file.comments)
+  claim are_told_apart(result, all)
 
-  if read_file.comments.is_empty() { return [] }
-  source = Chapter(read_file.stories)
+  var sighted = List<Sighting>(), comments = List<Comment>()
+  for at, version in versions {
+    invariant comments == versions[..at].flat_map(it => it.comments)
+    invariant are_sighted(sighted, comments, file)
+
+    sighted.append(in_version(file, version, draft))
+    comments.extend(version.comments)
+  }
+
+  with_repeats(sighted, comments)
+}
+
+fn in_version(file: Size, version: Document, draft: Chapter) -> List<Sighting> {
+  claim are_sighted(result, version.comments, file)
+
+  if version.comments.is_empty() { return [] }
+  source = Chapter(version.stories)
   twins = source.twin_stories(draft)
-  sighted = read_file.comments.map(comment => Sighting {
+  version.comments.map(comment => Sighting {
     remark: Remark { ..comment.remark, author: labels.unlabeled(comment.remark.author) },
     links: comment.links,
     file,
     excerpt: excerpt_of(source, comment),
     place: place_of(source, comment, draft, twins),
   })
+}
 
-  with_repeats(sighted, read_file.comments)
+spec fn are_sighted(sighted: [Sighting], comments: [Comment], file: Size) -> Bool {
+  sighted.size == comments.size and every at, comment in comments {
+    sighted[at].remark.wording == comment.remark.wording
+      and sighted[at].remark.author == labels.unlabeled(comment.remark.author)
+      and sighted[at].remark.date == comment.remark.date
+      and sighted[at].file == file
+  }
 }
 
 spec fn are_told_apart(sighted: [Sighting], comments: [Comment]) -> Bool {

@@ -3,7 +3,7 @@ import ./samples { Step, comment, document_of, footnote, p, pin, tangled }
 
 fn sight(copy_body: Str, draft_body: Str) -> (Excerpt, Text?) {
   draft = Chapter(document_of(draft_body).stories)
-  sighting = in_file(1, document_of(copy_body), draft)[0]
+  sighting = in_file(1, [document_of(copy_body)], draft)[0]
   (sighting.excerpt, if sighting.place is :found(span) { draft.quote(span).plain } else { none })
 }
 
@@ -46,7 +46,7 @@ test "in a copy of the current draft, a repeated passage keeps its place" {
   line = p("The seas rise.")
   draft = Chapter(document_of(line.repeat(40)).stories)
   marked = line.repeat(20) + p("The {comment("Ann", "?", "seas")} rise.") + line.repeat(19)
-  expect in_file(1, document_of(marked), draft)[0].place
+  expect in_file(1, [document_of(marked)], draft)[0].place
     == :found(Span { story: 1, start: 61, end: 62 })
 }
 

@@ -1,18 +1,67 @@
 // Puts back the text that a reviewer struck out as a tracked change. It's still in the authors'
 // draft, and the comment on it often says why it should go.
-import ./document { Document }
+import ./document { Comment, Document, Remark }
 import ./flat_xml { Element, Node, element }
 import ./replacements
 
-// Reads a reviewer's copy. Text that was struck by somebody who has no comment in it stays out,
-// since that's an author's change.
-pub fn read_copy(nodes: [Node]) -> Document {
+// Reads a reviewer's copy, as the versions of its text that its comments were made on. Each comment
+// is in just one of them.
+pub fn read_copy(nodes: [Node]) -> List<Document> {
   as_saved = document.read(nodes)
-  if flat_xml.find(nodes, "text:deletion") is none { return as_saved }
-  document.read(undone(nodes, as_saved.comments.map(comment => comment.remark.author)))
+  changes = changes_in(nodes)
+  strikers = Set.of(changes.filter(it => it.is_deletion).map(it => it.author)).keys()
+  if strikers.is_empty() { return [as_saved] }
+
+  // Somebody who has no comment in the copy is one of the chapter's authors.
+  commenters = Set.of(as_saved.comments.map(comment => comment.remark.author))
+  reviewers = strikers.filter(it => commenters.has(it)).map(it => (it, last_date(it, changes)))
+  groups = List
+    .filled_by(as_saved.comments.size, at => at)
+    .group_by(at => undone_for(as_saved.comments[at].remark, reviewers))
+
+  // If a comment's words are out of its reach, they're in text that somebody else struck.
+  oldest = read_undone(nodes, changes, strikers)
+  var versions = List<Document>(), stranded = List<Comment>()
+  for people, numbers in groups {
+    version = if people == strikers { copy oldest } else { read_undone(nodes, changes, people) }
+    var comments = List<Comment>()
+    for at in numbers {
+      if footing(version, at) < footing(oldest, at) {
+        stranded.push(oldest.comments[at])
+      } else {
+        comments.push(version.comments[at])
+      }
+    }
+
+    versions.push(Document { stories: version.stories, comments })
+  }
+
+  versions + [Document { stories: oldest.stories, comments: stranded }]
 }
 
-data Change { id: Text, author: Text, is_deletion: Bool }
+// Returns the reviewers whose changes weren't in the text that this remark is about. Its writer saw
+// anybody else's that are known to be older.
+fn undone_for(remark: Remark, reviewers: [(Text, Text)]) -> List<Text> {
+  reviewers.filter_map(((name, date)) => {
+    is_older = not date.is_empty() and date < remark.date
+    if name == remark.author or not is_older { copy name } else { none }
+  })
+}
+
+fn last_date(author: Str, changes: [Change]) -> Text {
+  changes.filter(it => it.author == author).map(it => it.date).max() else ""
+}
+
+// Says whether the comment is in the chapter's text, and whether it covers any words.
+fn footing(version: Document, number: Size) -> (Bool, Bool) {
+  Comment { story, start, end, .. } = version.comments[number]
+  (
+    version.stories[story].takes_comments,
+    not version.stories[story].text.plain[start..end].is_blank(),
+  )
+}
+
+data Change { id: Text, author: Text, date: Text, is_deletion: Bool }
 
 fn changes_in(nodes: [Node]) -> List<Change> {
   var changes = List<Change>()
@@ -24,6 +73,7 @@ fn changes_in(nodes: [Node]) -> List<Change> {
     changes.push(Change {
       id: id_of(opened),
       author: document.value_at(region, creator),
+      date: flat_xml.find(region, "dc:date").map(date => document.value_at(region, date)) else "",
       is_deletion: flat_xml.find(region, "text:deletion") is not none,
     })
   }
@@ -35,11 +85,33 @@ fn id_of(opened: Element) -> Str {
   opened.get("text:id") else opened.get("xml:id") else opened.get("text:change-id") else ""
 }
 
-// Undoes these people's deletions and replacements.
-fn undone(nodes: [Node], people: [Text]) -> List<Node> {
-  changes = changes_in(nodes).filter(change => people.has(change.author))
+// Reads the copy with these people's deletions and replacements undone. That moves comments, so
+// they're put back in the order that they were saved in.
+fn read_undone(nodes: [Node], all: [Change], people: [Text]) -> Document {
+  changes = all.filter(change => people.has(change.author))
+  ids = Set.of(changes.map(change => change.id))
   deletions = Set.of(changes.filter(change => change.is_deletion).map(change => change.id))
-  restored(replacements.without_new_text(nodes, Set.of(changes.map(it => it.id))), deletions)
+  undone = restored(replacements.without_new_text(with_positions(nodes), ids), deletions)
+  positions =
+    undone.filter_map(node => if node is :open(it) { it.get(position)?.to_int() } else { none })
+
+  Document { stories, comments } = take document.read(undone)
+  order = List.filled_by(comments.size, at => at).sorted_by(at => positions[at])
+  Document { stories, comments: order.map(at => comments[at]) }
+}
+
+// No file can have an attribute of this name.
+const position = "#position"
+
+// Notes on each comment where it is among the nodes.
+fn with_positions(take nodes: List<Node>) -> List<Node> {
+  for at in 0..nodes.size {
+    if edit nodes[at] is :open(opened) and opened.name == "office:annotation" {
+      opened.attributes.push((position, "{at}"))
+    }
+  }
+
+  nodes
 }
 
 // A file lists its deletions first, and has a marker at the place that each came from.

@@ -2,11 +2,13 @@ import ./samples { comment, deletion, file_of, inserted, insertion, marker, p }
 
 // Returns the body's words, and each comment's wording with the words that it covers.
 fn read_body(body: Str) -> (Text, List<Text>) {
-  found = read_copy(flat_xml.parse(file_of(body)))
-  comments = found.comments.map(
-    it => "{it.remark.wording.plain} {found.stories[it.story].text.plain[it.start..it.end].trim()}"
+  versions = read_copy(flat_xml.parse(file_of(body)))
+  comments = versions.flat_map(
+    found => found.comments.map(
+      it => "{it.remark.wording.plain} {found.stories[it.story].text.plain[it.start..it.end].trim()}"
+    )
   )
-  (found.stories[1].text.plain.words().list().join(" "), comments)
+  (versions[0].stories[1].text.plain.words().list().join(" "), comments)
 }
 
 test "a comment around struck text, or inside it, covers that text" {
@@ -37,12 +39,12 @@ test "whichever part of the text was struck, the copy reads as it did before" {
     part => part.replace(" ", "<text:s/>").replace("\n", "</text:p>\n <text:p>")
   )
   body = deletion("Ann", markup[1]) + p("{comment("Ann", "?", markup[0])}{marker}{markup[2]}")
-  expect read_copy(flat_xml.parse(file_of(body))).stories[1].text.plain == "{text}\n"
+  expect read_copy(flat_xml.parse(file_of(body)))[0].stories[1].text.plain == "{text}\n"
 }
 
 test "text that was struck between paragraphs is one of its own" {
   body = deletion("Ann", "Seas rise.") + p(comment("Ann", "?", "Ice")) + marker + p("melts.")
-  expect read_copy(flat_xml.parse(file_of(body))).stories[1].text.plain
+  expect read_copy(flat_xml.parse(file_of(body)))[0].stories[1].text.plain
     == "Ice\nSeas rise.\nmelts.\n"
 }
 
@@ -67,7 +69,7 @@ test "whichever part was typed over, the copy reads as it did, and a comment is 
 
   containers: List<Str> = each([], ["text:list", "text:list-item"], ["text:section"])
   changes = deletion_from(containers, old_part) + insertion("Ann")
-  found = read_copy(flat_xml.parse(file_of(changes + p(before + edit_made + after))))
+  found = read_copy(flat_xml.parse(file_of(changes + p(before + edit_made + after))))[0]
   expect found.stories[1].text.plain == "{text}\n"
   expect found.comments.map(it => (it.story, it.start, it.end)) == [(1, start, end)]
 }
