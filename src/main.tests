@@ -367,6 +367,18 @@ test "a comment on a sentence that an author struck isn't put on the next one" w
   })
 }
 
+test "an author's comment in an annotated draft isn't doubled by his own tracked change"
+    with scenarios {
+  scenarios.run(main, autostart: false, () => {
+    softened = undated(comment("Bo", "Softened.", "{samples.marker}likely"))
+    body = p(comment("[#1] Ann", "Why?", ice)) + p("It is {softened} to rain.")
+    (_, responses) = collated([file_of(samples.deletion("Bo", "very ") + body), file_of(p(ice))])
+    expect responses.comments() == ["Why?", "Softened."]
+  })
+}
+
+fn undated(markup: Str) -> Text { markup.replace("<dc:date>2026-11-02T09:30:00</dc:date>", "") }
+
 test "a paragraph that grew is found, unless it's now there twice or not at all" with scenarios {
   scenarios.run(main, autostart: false, () => {
     thaw = "Permafrost thaw releases carbon dioxide and methane to the atmosphere."
