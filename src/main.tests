@@ -377,6 +377,27 @@ test "an author's comment in an annotated draft isn't doubled by his own tracked
   })
 }
 
+test "collating a revised annotated draft again leaves each comment once, on the words that it's on"
+    with scenarios {
+  scenarios.run(main, autostart: false, () => {
+    changed = samples.marker + each("", samples.inserted("high "))
+    authors = each(("Bo", "[#1] Ann"), ("[#1] Ann", "Bo"))
+    finding =
+      comment(authors.0, "Outer.", "We have {comment(authors.1, "Inner.", "{changed}faith")} now.")
+    twice = p(rain) + p(comment("[#2] Cy", "Again?", rain))
+    revised = file_of(
+      samples.deletion("Bo", "low ")
+        + samples.insertion("Bo")
+        + p(undated(finding))
+        + twice.repeat(9)
+    )
+
+    (draft, responses) = collated([revised, file_of(p(ice))])
+    expect draft.body == viewer.view(revised).body
+    expect responses.comments() == ["Outer.", "Inner."] + List<Text>.filled(9, "Again?")
+  })
+}
+
 fn undated(markup: Str) -> Text { markup.replace("<dc:date>2026-11-02T09:30:00</dc:date>", "") }
 
 test "a paragraph that grew is found, unless it's now there twice or not at all" with scenarios {
