@@ -9,7 +9,7 @@ import tasks
 import ./annotate
 import ./chapter { Chapter }
 import ./collation { Entry }
-import ./document
+import ./document { Comment, Document }
 import ./flat_xml { Node }
 import ./labels
 import ./responses { Section }
@@ -60,14 +60,14 @@ fn failure(file: cli.File, reason: Str) -> Failure {
   Failure { messages: ["{file.text()}: {reason}"] }
 }
 
-fn load<T: Owned>(
+fn load(
   file: cli.File,
-  reader: fn([Node]) -> T fails document.NotTextDocument,
-) -> (List<Node>, T) {
+  reader: fn([Node]) -> List<Document> fails document.NotTextDocument,
+) -> (List<Node>, List<Document>) {
   {
     nodes = flat_xml.parse(io.read(file.path()))
-    contents = reader(nodes)
-    (nodes, contents)
+    versions = reader(nodes)
+    (nodes, versions)
   } catch e {
     fail match e {
       io.Error(problem) => Failure { messages: ["{problem.unquoted()}"] }
@@ -134,27 +134,30 @@ fn summary(entries: [Entry]) -> Text {
   "{entries.size.with_noun("comment", "comments")}: {counts.join(", ")}"
 }
 
+fn without(comments: [Comment], take versions: List<Document>) -> List<Document> {
+  remarks = Set.of(comments.map(comment => comment.remark))
+  for edit version in versions { version.comments.retain(it => not remarks.has(it.remark)) }
+  versions
+}
+
 fn run(options: Options) {
   // The save would refuse it too, but only after all the work.
   if io.exists(options.out.path()) {
     fail failure(options.out, "it already exists, and may hold responses, so name a new folder")
   }
 
-  (as_given, _) = load(options.draft, document.read)
+  (as_given, versions) = load(options.draft, struck.read_draft)
   nodes = labels.without_labeled(as_given)
   contents = document.read(nodes)
   draft = Chapter(contents.stories)
+  own = sightings.in_file(annotate.draft_file, [contents], draft)
 
   // The comments from an earlier run come back with new numbers, as if from one more copy.
-  copies = if nodes.size == as_given.size {
-    options.copies
-  } else {
-    options.copies + [options.draft]
-  }
+  files = [options.draft] + options.copies + [options.draft]
+  earlier = sightings.in_file(files.size - 1, without(contents.comments, versions), draft)
 
-  own = sightings.in_file(annotate.draft_file, [contents], draft)
-  entries = collation.collate(own + read_copies(copies, draft), draft)
-  names = [shown_name(options.draft)] + copies.map(file => shown_name(file))
+  entries = collation.collate(own + read_copies(options.copies, draft) + earlier, draft)
+  names = files.map(file => shown_name(file))
   save(
     options.out.path(),
     annotate.annotate(nodes, draft, entries),

@@ -8,16 +8,25 @@ import ./replacements
 // is in just one of them.
 pub fn read_copy(nodes: [Node]) -> List<Document> {
   as_saved = document.read(nodes)
+
+  // Somebody who has no comment in the copy is one of the chapter's authors.
+  versions_of(nodes, as_saved, Set.of(as_saved.comments.map(comment => comment.remark.author)))
+}
+
+// Reads the current draft in the same way. All its changes are the authors'.
+pub fn read_draft(nodes: [Node]) -> List<Document> {
+  versions_of(nodes, document.read(nodes), Set())
+}
+
+fn versions_of(nodes: [Node], take as_saved: Document, reviewers: Set<Text>) -> List<Document> {
   changes = changes_in(nodes)
   strikers = Set.of(changes.filter(it => it.is_deletion).map(it => it.author)).keys()
   if strikers.is_empty() { return [as_saved] }
 
-  // Somebody who has no comment in the copy is one of the chapter's authors.
-  commenters = Set.of(as_saved.comments.map(comment => comment.remark.author))
-  reviewers = strikers.filter(it => commenters.has(it)).map(it => (it, last_date(it, changes)))
+  last_dates = strikers.filter(it => reviewers.has(it)).map(it => (it, last_date(it, changes)))
   groups = List
     .filled_by(as_saved.comments.size, at => at)
-    .group_by(at => undone_for(as_saved.comments[at].remark, reviewers))
+    .group_by(at => undone_for(as_saved.comments[at].remark, last_dates))
 
   // If a comment's words are out of its reach, they're in text that somebody else struck.
   oldest = read_undone(nodes, changes, strikers)
@@ -41,8 +50,8 @@ pub fn read_copy(nodes: [Node]) -> List<Document> {
 
 // Returns the reviewers whose changes weren't in the text that this remark is about. Its writer saw
 // anybody else's that are known to be older.
-fn undone_for(remark: Remark, reviewers: [(Text, Text)]) -> List<Text> {
-  reviewers.filter_map(((name, date)) => {
+fn undone_for(remark: Remark, last_dates: [(Text, Text)]) -> List<Text> {
+  last_dates.filter_map(((name, date)) => {
     is_older = not date.is_empty() and date < remark.date
     if name == remark.author or not is_older { copy name } else { none }
   })
