@@ -54,6 +54,9 @@ pub fn in_file(file: Size, versions: [Document], draft: Chapter) -> List<Sightin
   // Two comments of one file are only taken for one if they're exact duplicates.
   claim are_told_apart(result, all)
 
+  // A needless number would keep a comment from being recognized in another file.
+  claim has_each_first(result)
+
   var sighted = List<Sighting>(), comments = List<Comment>()
   for at, version in versions {
     invariant comments == versions[..at].flat_map(it => it.comments)
@@ -98,14 +101,25 @@ spec fn are_told_apart(sighted: [Sighting], comments: [Comment]) -> Bool {
   }
 }
 
+// Every repeat follows a sighting of the same remark on the same subject.
+spec fn has_each_first(sighted: [Sighting]) -> Bool {
+  every it in sighted {
+    any first in sighted { first.identity() == Identity { ..it.identity(), repeat: 0 } }
+  }
+}
+
 // `sighted` has a sighting for each comment.
 fn with_repeats(sighted: [Sighting], comments: [Comment]) -> List<Sighting> {
-  claim result.size == sighted.size and are_told_apart(result, comments)
+  claim result.size == sighted.size and are_told_apart(result, comments) and has_each_first(result)
   claim every at, it in result { it == Sighting { ..sighted[at], repeat: it.repeat } }
 
   var alike = Map<Identity, List<Comment>>(), numbered = List<Sighting>()
   for at, sighting in sighted {
     invariant numbered.size == at
+    invariant every key, _ in alike {
+      any first in numbered { first.identity() == key }
+    }
+
     invariant every done, it in numbered {
       it == Sighting { ..sighted[done], repeat: it.repeat }
         and alike.get(Identity { ..it.identity(), repeat: 0 })?.get(it.repeat) == comments[done]
