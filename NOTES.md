@@ -1,10 +1,33 @@
 # Notes
 
 ## Open questions
-- Two files have a remark with the same author, time and wording, and in one of them its passage is
-  gone or tied. It's taken for one comment that was carried between drafts, and gets one row. If a
-  reviewer really pasted it on different passages of two copies at that very time, one quotation is
-  lost. Should it be listed twice when the quotations have nothing in common?
+1. Two files have a remark with the same author, time and wording, and in one of them its passage is
+   gone or tied. It's taken for one comment that was carried between drafts, and gets one row, with the
+   placed one's quotation. So the other quotation is lost, if a reviewer pasted the remark on different
+   passages of two copies, or if the authors rewrote the passage in the annotated draft, or deleted it
+   without tracking and left the comment. Should the row show both quotations when they have little in
+   common, or should there be two rows?
+2. A phrase of six or more words follows its words into a new, short sentence, even one on another
+   subject. A comment on "by the end of the 21st century" in a deleted sentence about Venice went to a
+   new one about wheat, and its row looked unchanged. Should an editor be asked whenever only the phrase
+   itself agrees? That would also stop some right placements.
+3. The table doesn't show what a reviewer typed in place of struck text. A comment only on text that they
+   added is "not found", and quotes that text. Should the table show such proposals, and should that
+   comment go where the text would be added?
+4. In a copy without dates, an author who left a comment can't be told from a reviewer, so their tracked
+   changes are undone. A comment on their new word then quotes the old one, and is "not found". Should
+   the command be told who the authors are?
+5. Collating an annotated draft again writes its numbered comments afresh. They lose their "resolved"
+   marks, and replies to them are no longer threaded. Their links, and the unplaced comments, only come
+   back if the copies are named again. Should the marks and threads be kept?
+6. A comment on a lone figure or in a drawn shape is listed among the deleted passages, even in a copy of
+   the current draft. So is one in an outdated copy on a footnote of two words, or on a short heading
+   whose neighbors changed. Should these go to the editor?
+7. Two reviewers with the same name, such as "Author1", who make the same undated remark on the same
+   passage get one row, which names both files. Should they get two? A comment that was sent out with
+   the draft would then have a row for each copy.
+8. Hidden text counts as part of the draft, so a comment may be placed where it isn't shown. Should a
+   hidden passage count as deleted?
 
 ## Rules that must always hold
 1. Every distinct comment appears exactly once in the response table, also when an annotated draft is
@@ -34,8 +57,10 @@
 - The current draft's own comments are in the table too. They stay in the draft as they are, with no
   number in the margin.
 - Words are compared without regard to case, punctuation or Unicode form.
-- A reworded passage is recognized if more than half of its words are left, or half with the rest
-  replaced. A single word that was replaced is "not found".
+- A reworded passage needs more than half of its words left, or half with the rest replaced. A single
+  word that was replaced is "not found".
+- A passage of over 100 words goes to the editor if most of its words are left but half of its pieces
+  aren't recognized, or if it's there twice and not every piece is clearly better in one place.
 - A passage of under six words that isn't a whole sentence, such as a heading, is "not found" if
   nothing that was around it still is.
 - A placed row shows the new wording if anything that the reviewer marked has changed, other than its

@@ -15,8 +15,8 @@ The folder gets two files:
   number before its author, as in `[#2] Jonas Lindqvist`.
 - **responses.fodt** is the numbered response table, with an empty column for the responses. It has
   three sections: placed comments, comments for an editor to place, with the possible locations, and
-  comments on deleted or unrecognizable passages. Every row quotes the passage as its reviewer saw it,
-  and a placed row adds the present wording if that has changed.
+  comments on deleted or unrecognizable passages. Every row quotes the passage from a file that has the
+  comment, and a placed row adds the present wording if that's different.
 
 In both, a comment keeps its superscripts, subscripts and strike-through. The draft gets a few
 automatic styles for them, under names that it has no other use for.
@@ -28,26 +28,30 @@ words, with 20,000 comments, took about 40 seconds and 300 MB.
 ## How sure it is
 **Proved,** of each step that finishes. Nothing is proved about panics.
 - *No comment is lost or doubled.* Every comment that was read has an entry with its author, date and
-  wording, and no two entries have those and the passage in common. One remark that's placed on two
-  separate passages has an entry on each. Reading the comments and their formatting, removing an
-  earlier run's numbers, and handing the files from one step to the next are only tested.
+  wording. Two comments in one file never share an entry, unless they're exact duplicates. No two entries
+  have the author, date, wording and passage in common, unless one file has that remark twice on that
+  passage. One remark that's placed on two separate passages has an entry on each. Reading the comments,
+  their formatting and tracked changes, removing an earlier run's numbers, and handing the files from
+  one step to the next are only tested.
 - *A comment keeps its passage.* The exception is one that may have been carried between drafts: it
   has a time of day, no file has it twice, and no two place it apart. That has exactly one entry,
   whose quotation and place are from one of its files. If any file placed it, it's placed on some of
   the same words, and if any had it tied, it isn't listed as not found. Recognizing a time of day is
   only tested.
-- *Ties go to the editor.* In a search by words or by whole sentences, a location is chosen only if it
-  scores higher than every separate one that's in the running. If none does, the editor is asked, and
-  no later choice between the two searches overrules that. But a search by sentences may settle a tie
-  between words, by scoring the locations again. Finding and scoring the locations, and ruling out
-  those that are too weak or that the reviewer's copy already had, are only tested. So are widening a
-  place to whole fields, and the shortcut for a copy of the current draft.
+- *Ties go to the editor.* In a search for up to 100 words, or for whole sentences, a location is
+  chosen only if it scores higher than every separate one that's in the running. If none does, the
+  editor is asked, and no later choice between the two searches overrules that. But a search by
+  sentences may settle a tie between words, by scoring the locations again. Finding and scoring the
+  locations, and ruling out those that are too weak or that the reviewer's copy already had, are only
+  tested. So are widening a place to whole fields, and the shortcut for a copy of the current draft.
 - *A repetition isn't taken for the passage.* A location that a search picks scores higher against the
   passage than against the best rival that was found in the reviewer's copy. Finding that rival is
   only tested.
 - *A passage of over 100 words* is looked for in pieces. From those, it's placed only where more than
-  half of them were found, within one and a half times its length. It's not found just if half or
-  more weren't, and otherwise it goes to the editor.
+  half of them were found, within one and a half times its length. Either most of its pieces have no
+  second place, or all of them chose that one, in order. It's only "not found" if half or more are gone.
+  Finding a second place, and counting the words that are left, are only tested. So is that two equally
+  good locations for the whole passage are a tie.
 - *The margin* is given just the placed comments that the draft doesn't have, with their row's number,
   author, date, wording and place. Cutting the draft open to take them keeps all its text and markup,
   in order.
@@ -78,7 +82,8 @@ words, with 20,000 comments, took about 40 seconds and 300 MB.
   repeated word for word, and headings that lost both their neighbors. In eleven more such reviews,
   run by hand, three comments went to new words that replaced theirs and happened to read the same,
   and four reviews fell short of 95% on reworded footnotes or on headings.
-- That styles are read rightly.
+- That styles are read rightly, and that a comment keeps its words when somebody struck or typed over
+  them with tracked changes.
 - The rest of a row: its location's heading and paragraph, the words around its quotation, its files
   and links, and that it shows the new wording just when its passage changed.
 - That whole sentences are found whatever was added between them.
