@@ -133,11 +133,11 @@ test "a copy and a folder have to be named" with scenarios {
 }
 
 // Collates these files, the first of which is the draft. Returns the annotated draft and the table.
-fn collated(files: [Text], folder: Str = "out") -> (View, View) {
+fn collated(files: [Text], folder: Str = "out", counts: Str = "") -> (View, View) {
   names = List.filled_by(files.size, at => "{folder}{at}")
   for at, file in files { write_file(names[at], file) }
   result = run_command("{names.join(" ")} -o {folder}")
-  expect result.exit_code == 0 and result.stderr == ""
+  expect result.exit_code == 0 and result.stderr == "" and result.stdout.contains(counts)
   (viewer.view(saved("{folder}/annotated.fodt")), viewer.view(saved("{folder}/responses.fodt")))
 }
 
@@ -422,6 +422,65 @@ test "a paragraph that grew is found, unless it's now there twice or not at all"
 
     (_, replaced) = collated([file_of(p(thaw) + p(added) + p(heat)), ann], "replaced")
     expect replaced.locations() == ["Not found"]
+  })
+}
+
+const rose = "Global mean sea level rose by 0.20 m between 1901 and 2018."
+const rate = "The rate of rise has increased since the 1960s (high confidence)."
+const causes = "Thermal expansion explained half of the rise, and glaciers a further fifth."
+const floods = "Coastal flooding will become more frequent in most low-lying regions."
+const carbon = "Permafrost thaw releases carbon dioxide and methane to the atmosphere."
+const heatwaves = "Marine heatwaves have doubled in frequency since the 1980s."
+const soils = "Soils hold twice as much carbon as the air."
+const drought = "Drought has killed trees on every continent."
+const century = "by the end of the 21st century"
+const pathways = "pathways that limit warming with no or limited overshoot"
+
+fn h(content: Str) -> Text { "<text:h>{content}</text:h>" }
+
+// Returns a short chapter in which the first text of each pair is replaced by the second.
+fn chapter_with(edits: [(Text, Text)]) -> Text {
+  var body = h("Sea level")
+    + p("{rose} {rate}")
+    + p("{causes} {floods}")
+    + h("Land")
+    + p("{carbon} {heatwaves}")
+    + p("{soils} {drought}")
+  for (from, to) in edits { body = body.replace(from, to) }
+  file_of(body)
+}
+
+fn copy_with_phrases() -> Text {
+  chapter_with([
+    (rate, "Coal use ends before 2050 in {comment("Ann", "Define these.", pathways)}. {rate}"),
+    (floods, "Venice will be flooded every winter {comment("Ann", "Late.", century)}. {floods}"),
+  ])
+}
+
+test "a comment doesn't follow a stock phrase into a sentence on another subject" with scenarios {
+  scenarios.run(main, autostart: false, () => {
+    current = chapter_with([
+      (heatwaves, "Wheat yields fall {century}. {heatwaves}"),
+      (drought, "Forests expand along {pathways}. {drought}"),
+    ])
+
+    (draft, responses) =
+      collated([current, copy_with_phrases()], counts: "0 placed, 2 for an editor to place")
+    expect draft.margin.is_empty()
+    expect responses.locations()[0].starts_with("Possibly here:\nLand, paragraph 1\n")
+    expect responses.passages()[0].contains("Venice will be flooded every winter {century}")
+  })
+}
+
+test "it does follow one whose sentence moved, or was rewritten on the spot" with scenarios {
+  scenarios.run(main, autostart: false, () => {
+    current = chapter_with([
+      (floods, "Annual floods reach the lagoon city {century}. {floods}"),
+      (drought, "Coal use ends before 2050 in {pathways}. {drought}"),
+    ])
+
+    (draft, _) = collated([current, copy_with_phrases()], counts: "2 placed")
+    expect draft.body.contains("city [{century}.]") and draft.body.contains("in [{pathways}.]")
   })
 }
 
