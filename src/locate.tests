@@ -16,16 +16,21 @@ fn story_of(text: Str) -> Story {
 fn chapter_of(text: Str) -> Chapter { Chapter([story_of(text)]) }
 fn unmarked(text: Str) -> Text { text.replace("[", "").replace("]", "") }
 
-// Looks for the words that are in brackets in `source`, and puts brackets at each place it finds.
-fn moved(source: Str, draft: Str) -> Text {
+// Looks for the words that are in brackets in `source`.
+fn place_in(source: Str, draft: Str) -> Place {
   before = chapter_of(unmarked(source))
-  after = chapter_of(draft)
   open = source.find('[') else panic("it's marked")
   close = source.find(']') else panic("it's marked")
   (start, end) =
     words.covered(unmarked(source), before.words[0], open, close - 1) else panic("it has words")
 
-  spans = match locate(before, Span { story: 0, start, end }, after) {
+  locate(before, Span { story: 0, start, end }, chapter_of(draft))
+}
+
+// Puts brackets at each place that it finds.
+fn moved(source: Str, draft: Str) -> Text {
+  after = chapter_of(draft)
+  spans = match place_in(source, draft) {
     :found(span) => [span].map(it => it)
     :tied(spans) => spans.sorted_by(span => span.start)
     :gone => List<Span>()
@@ -429,4 +434,66 @@ test "whole sentences that gained nothing are found too, however short or long t
   source = "{summary}{ice}\n[{long}]\n{rain}"
   check(source, "News.\n{source}")
   check(source, "{summary}{ice}\n{rain}")
+}
+
+type PhraseWords = Int where 1 <= it <= 12
+type OtherWords = Int where 0 <= it <= 30
+
+// How many words a sentence has before its phrase, and after it.
+data Frame { lead: OtherWords, trail: OtherWords } where lead + trail >= 2
+
+// Sentences that have different names share only the phrase, and any stock words beside it.
+fn Frame.around(self, name: Str, size: PhraseWords, is_stock: Bool) -> Text {
+  phrase = List.filled_by(size, at => "Phrase{at}").join(" ")
+  lead = List.filled_by(@lead, at => "{name}{at} ").join("")
+  trail = List.filled_by(@trail, at => " {name}{@lead + at}").join("")
+  if is_stock { return "{lead}in [{phrase}]{trail} (high confidence)." }
+  "{lead}[{phrase}]{trail}.".replace("].", ".]")
+}
+
+test "a phrase of a deleted sentence is never placed in a new one elsewhere" (
+  size: PhraseWords,
+  was: Frame,
+  now: Frame,
+  is_stock: Bool,
+) {
+  source = "{ice} {was.around("Venice", size, is_stock)} The {rain}\n{fire} The {crops}"
+  draft = "{ice} The {rain}\n{fire} {now.around("Wheat", size, is_stock)} The {crops}"
+  place = place_in(source, unmarked(draft))
+  expect place is not :found(_)
+  if size >= 6 { check(source, draft) }
+}
+
+test "a phrase is placed if its sentence moved, or was rewritten between the same neighbors" (
+  size: PhraseWords,
+  was: Frame,
+  now: Frame,
+  is_stock: Bool,
+) {
+  sentence = was.around("Venice", size, is_stock)
+  source = "{ice} {sentence} {rain}\n{fire} {crops}"
+  moved_on = "{ice} {rain}\n{fire} {sentence} {crops}"
+  check(source, moved_on)
+  expect place_in(source, unmarked(moved_on)) is :found(_)
+  if size >= 6 {
+    rewritten = source.replace(sentence, now.around("Lagoon", size, is_stock))
+    check(source, rewritten)
+    expect place_in(source, unmarked(rewritten)) is :found(_)
+  }
+}
+
+test "a whole sentence or heading, or thirteen words, can be placed on its own words" {
+  (was, now) = each(
+    ("[Seas will go on rising for many more centuries.]", "Seas will go on rising for centuries."),
+    ("\n[Changes in the level of the sea]\n", "\nChanges in the level of the sea\n"),
+    ("So [{seas}]", "Thus {seas}"),
+  )
+
+  expect place_in("{ice} {was} {rain}", "{fire} {now} {crops}") is :found(_)
+}
+
+test "what follows an abbreviation isn't a whole sentence" {
+  phrase = "by the end of the 21st century."
+  expect place_in("{ice} Venice floods, e.g. [{phrase}]", "{fire} Wheat fails {phrase}")
+    is :tied([_])
 }
