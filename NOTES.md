@@ -7,10 +7,6 @@
    passages of two copies, or if the authors rewrote the passage in the annotated draft, or deleted it
    without tracking and left the comment. Should the row show both quotations when they have little in
    common, or should there be two rows?
-2. A phrase of six or more words follows its words into a new, short sentence, even one on another
-   subject. A comment on "by the end of the 21st century" in a deleted sentence about Venice went to a
-   new one about wheat, and its row looked unchanged. Should an editor be asked whenever only the phrase
-   itself agrees? That would also stop some right placements.
 3. The table doesn't show what a reviewer typed in place of struck text. A comment only on text that they
    added is "not found", and quotes that text. Should the table show such proposals, and should that
    comment go where the text would be added?
@@ -61,6 +57,10 @@
   word that was replaced is "not found".
 - A passage of over 100 words goes to the editor if most of its words are left but half of its pieces
   aren't recognized, or if it's there twice and not every piece is clearly better in one place.
+- A passage of up to twelve words that's only part of a sentence is never placed on its own words
+  alone. It needs some of the rest of its sentence close by, or most of the sentence before or after
+  that. Stock words, such as "in", "the" and "high confidence", aren't enough. Otherwise an editor is
+  shown the location.
 - A passage of under six words that isn't a whole sentence, such as a heading, is "not found" if
   nothing that was around it still is.
 - A placed row shows the new wording if anything that the reviewer marked has changed, other than its

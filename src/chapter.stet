@@ -221,6 +221,11 @@ fn Chapter.matches_in(self, area: Span, pattern: Pattern) -> List<Match> {
   })
 }
 
+pub fn Chapter.whole_sentences(self, span: Span) -> Span {
+  (start, end) = sentence_bounds(@words[span.story], span)
+  Span { ..span, start, end }
+}
+
 // Returns the keys of the whole sentences that the span is in, or none if it's in something else,
 // such as a heading or a table's cell.
 pub fn Chapter.sentences(self, span: Span) -> List<u64>? {

@@ -3,6 +3,7 @@ part ties
 
 import ./align { Pattern, word_score }
 import ./chapter { Chapter, Match, Span }
+import ./phrases
 import ./sentences
 
 pub type Place =
@@ -457,7 +458,24 @@ fn Search.belongs_elsewhere(self, span: Span) -> Bool {
 fn Search.confirmed(self, span: Span) -> Place {
   claim if result is :found(accepted) { accepted == span and @leads_back(span) }
 
+  // A phrase is never placed on its own words alone.
+  claim if result is :found(_) and phrases.is_phrase(@source, @passage) {
+    not phrases.surroundings(@source, @passage, @draft, span).are_gone()
+  }
+
   Ancestry { own, rival, perfect } = @ancestry(span)
-  if is_clear_lead(own, rival, perfect) { return :found(span) }
+  is_ahead = is_clear_lead(own, rival, perfect)
+  if phrases.is_phrase(@source, @passage) {
+    around = phrases.surroundings(@source, @passage, @draft, span)
+    if is_ahead and around.are_gone() { return :tied([span]) }
+
+    // A long new sentence hides even a perfect match's lead, and puts its neighbors out of reach.
+    if not is_ahead and own >= rival and @passage.size() >= convincing_words {
+      is_on_the_spot = own > rival and around.has_previous and around.has_next
+      return if is_on_the_spot { :found(span) } else { :tied([span]) }
+    }
+  }
+
+  if is_ahead { return :found(span) }
   if own == perfect or (own >= rival and @is_same_sentence(span)) { :tied([span]) } else { :gone }
 }

@@ -474,7 +474,9 @@ test "a phrase is placed if its sentence moved, or was rewritten between the sam
   source = "{ice} {sentence} {rain}\n{fire} {crops}"
   moved_on = "{ice} {rain}\n{fire} {sentence} {crops}"
   check(source, moved_on)
-  expect place_in(source, unmarked(moved_on)) is :found(_)
+
+  // A shorter sentence that has lost both its neighbors is only offered to the editor.
+  if words.split(sentence).size >= 5 { expect place_in(source, unmarked(moved_on)) is :found(_) }
   if size >= 6 {
     rewritten = source.replace(sentence, now.around("Lagoon", size, is_stock))
     check(source, rewritten)
