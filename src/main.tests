@@ -484,6 +484,33 @@ test "it does follow one whose sentence moved, or was rewritten on the spot" wit
   })
 }
 
+const expansion = "Thermal expansion explained half of the rise"
+
+test "a row keeps its reviewer's quotation when the authors rewrote it in the annotated draft"
+    with scenarios {
+  scenarios.run(main, autostart: false, () => {
+    rewriting = "Warmer water accounts for 38% of it"
+    annotated = chapter_with([(expansion, comment("[#1] Ann", "Source?", rewriting))])
+    ann = chapter_with([(expansion, comment("Ann", "Source?", expansion))])
+    (draft, responses) = collated([annotated, ann], counts: "1 comment: 1 placed")
+    expect draft.body.contains("[{rewriting},]")
+    expect responses.passages()[0].contains(causes)
+    expect new_wordings(responses) == ["{rewriting},"]
+  })
+}
+
+test "a row gives each other quotation of its comment once, with a file's name" with scenarios {
+  scenarios.run(main, autostart: false, () => {
+    venice = "{comment("Ann", "Cite a source.", "Venice")} will be flooded every winter {century}."
+    first = chapter_with([("0.20 m", comment("Ann", "Cite a source.", "0.20 m"))])
+    second = chapter_with([(floods, "{venice} {floods}")])
+    (_, responses) =
+      collated([chapter_with([]), second, first, second, first], counts: "1 comment: 1 placed")
+    lines = responses.passages()[0].lines()
+    expect lines[0].contains("rose by 0.20 m between") and lines[1..] == ["In out1: Venice"]
+  })
+}
+
 // The simulation runs this hundreds of times, so it leaves out the parsing, which writes nothing.
 fn only_save() -> u8 {
   save("out", "the draft", "the table") catch _ { return 1 }
