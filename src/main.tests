@@ -511,6 +511,43 @@ test "a row gives each other quotation of its comment once, with a file's name" 
   })
 }
 
+// What the authors made of a passage. Without a date, a comment is only known by its place.
+table Revision | text: Str                                     | is_dated: Bool {
+  untouched    | expansion                                     | true
+  reworded     | "Thermal expansion explained 38% of the rise" | true
+  undated      | "Thermal expansion explained 38% of the rise" | false
+  rewritten    | "Warmer water accounts for 38% of it"         | true
+}
+
+test "whatever the authors made of a passage, and in any order of files, its row has what was seen"
+    with scenarios {
+  revision = each(Revision.all)
+  order = each([0, 2, 3, 3], [1, 0, 2, 3], [1, 2, 3, 0], [0, 0, 3, 2])
+  scenarios.run(main, autostart: false, () => {
+    earlier = expansion.replace("half", "most")
+    files = [
+      comment("[#1] Ann", "Source?", revision.text),
+      copy revision.text,
+      comment("Ann", "Source?", expansion),
+      comment("Ann", "Source?", earlier),
+    ].map(it => chapter_with([(expansion, if revision.is_dated { it } else { undated(it) })]))
+
+    (_, responses) = collated(order.map(at => files[at]), counts: "1 comment: 1 placed")
+    is_newer_first = order.first_where(at => at >= 2) == 2
+    (quoted, other) = if is_newer_first {
+      (expansion, earlier[..])
+    } else {
+      (earlier[..], expansion)
+    }
+
+    lines = responses.passages()[0].lines()
+    now: List<Text> = if revision.text == quoted { [] } else { ["Now reads: {revision.text},"] }
+    first_other = order.find(if is_newer_first { 3 } else { 2 }) else panic("it's given")
+    expect lines[0].contains("{quoted}, and glaciers")
+    expect lines[1..].map(line => copy line) == now + ["In out{first_other}: {other}"]
+  })
+}
+
 // The simulation runs this hundreds of times, so it leaves out the parsing, which writes nothing.
 fn only_save() -> u8 {
   save("out", "the draft", "the table") catch _ { return 1 }
