@@ -1,12 +1,6 @@
 # Notes
 
 ## Open questions
-1. Two files have a remark with the same author, time and wording, and in one of them its passage is
-   gone or tied. It's taken for one comment that was carried between drafts, and gets one row, with the
-   placed one's quotation. So the other quotation is lost, if a reviewer pasted the remark on different
-   passages of two copies, or if the authors rewrote the passage in the annotated draft, or deleted it
-   without tracking and left the comment. Should the row show both quotations when they have little in
-   common, or should there be two rows?
 3. The table doesn't show what a reviewer typed in place of struck text. A comment only on text that they
    added is "not found", and quotes that text. Should the table show such proposals, and should that
    comment go where the text would be added?
@@ -50,6 +44,9 @@
   it's listed twice rather than lost.
 - A comment that's in several files is placed if any of them places it, or else goes to the editor if
   any has it tied.
+- Its row quotes a file where it has no number, if there is one, preferring one that placed it. Each
+  other wording from such files follows once, as "In FILE: …". Spacing and Unicode form make no other
+  wording.
 - The current draft's own comments are in the table too. They stay in the draft as they are, with no
   number in the margin.
 - Words are compared without regard to case, punctuation or Unicode form.

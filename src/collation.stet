@@ -1,11 +1,21 @@
 // Turns the sightings in all the files into one entry for each distinct comment.
 import ./chapter { Chapter, Span }
 import ./document { Remark }
+import ./formatted { Formatted }
 import ./locate { Place }
 import ./sightings { Identity, Sighting }
 
-// `sighting` is the one that stands for the comment, and the rest is gathered from all of them.
-pub data Entry { sighting: Sighting, files: List<Size>, links: List<Text> = [] }
+// `sighting` is the one that the row quotes, with the best place that any of them had. The rest is
+// gathered from all of them.
+pub data Entry {
+  sighting: Sighting,
+  files: List<Size>,
+  links: List<Text> = [],
+  quotations: List<Quotation> = [],
+}
+
+// What a comment covers in a file where it has no number.
+pub data Quotation { file: Size, text: Formatted }
 
 // Returns the entries in the order of the response table.
 pub fn collate(all: [Sighting], draft: Chapter) -> List<Entry> {
@@ -13,9 +23,7 @@ pub fn collate(all: [Sighting], draft: Chapter) -> List<Entry> {
   // from one draft to the next, and then it gets none that's worse.
   claim every sighting in all {
     any entry in result {
-      entry.sighting.remark == sighting.remark
-        and entry.files.has(sighting.file)
-        and is_placed_as_well(entry.sighting.place, sighting.place)
+      lists(entry, sighting)
         and (may_be_carried(sighting.remark, all) or is_same_comment(entry.sighting, sighting))
     }
   }
@@ -47,8 +55,7 @@ pub fn collate(all: [Sighting], draft: Chapter) -> List<Entry> {
     }
   }
 
-  same = reconciled(all)
-  var entries = distinct(same)
+  var entries = distinct(all)
   entries.sort_by(entry => rank(entry.sighting, draft))
   entries
 }
@@ -91,8 +98,10 @@ spec fn is_placed_as_well(now: Place, was: Place) -> Bool {
 }
 
 spec fn is_sighted(listed: Sighting, all: [Sighting]) -> Bool {
-  any it in all {
-    it.remark == listed.remark and it.excerpt == listed.excerpt and it.place == listed.place
+  (any it in all { it.remark == listed.remark and it.place == listed.place }) and any it in all {
+    it.remark == listed.remark
+      and it.excerpt == listed.excerpt
+      and it.is_numbered == listed.is_numbered
   }
 }
 
@@ -110,96 +119,58 @@ spec fn has_no_repeats(entries: [Entry]) -> Bool {
   }
 }
 
+// The authors may have rewritten what a numbered comment covers, so only the others show what the
+// reviewer saw.
 spec fn lists(entry: Entry, sighting: Sighting) -> Bool {
-  is_same_comment(entry.sighting, sighting)
+  entry.sighting.remark == sighting.remark
     and entry.files.has(sighting.file)
     and is_placed_as_well(entry.sighting.place, sighting.place)
+    and (sighting.is_numbered
+      or (not entry.sighting.is_numbered and any it in entry.quotations {
+        it.file == sighting.file and it.text == sighting.excerpt.quotation
+      }))
 }
 
+// A comment that was carried from one draft to the next may cover different words in each, so it's
+// known by its remark alone.
 fn distinct(all: [Sighting]) -> List<Entry> {
-  // Every distinct comment has exactly one entry.
-  claim every sighting in all {
-    any entry in result { lists(entry, sighting) }
-  }
-
-  claim has_no_repeats(result)
-  claim every entry in result { all.has(entry.sighting) and has_true_files(entry, all) }
-
-  var entries = Map<Identity, Entry>()
-  for at, sighting in all {
-    invariant every key, entry in entries {
-      entry.sighting.identity() == key and all.has(entry.sighting) and has_true_files(entry, all)
-    }
-
-    invariant every done in all[..at] {
-      entries.get(done.identity()) is some(entry) and lists(entry, done)
-    }
-
-    edit entry = entries.get_or_insert(sighting.identity(), Entry { sighting, files: [] })
-    if entry.sighting.place is :gone and sighting.place is :tied(_) { entry.sighting = sighting }
-    _ = entry.files.push_unique(sighting.file)
-    for link in sighting.links { _ = entry.links.push_unique(link) }
-  }
-
-  entries.values()
+  carried = carried_remarks(all)
+  groups = all.group_by(it => key_of(it, carried))
+  groups.values().map(group => entry_of(group))
 }
 
-// A comment that was carried from one draft to the next may cover different words in each. This
-// gives all its sightings the passage of the best one.
-fn reconciled(all: [Sighting]) -> List<Sighting> {
-  claim result.size == all.size
-  claim every at, was in all {
-    result[at].remark == was.remark
-      and result[at].file == was.file
-      and is_placed_as_well(result[at].place, was.place)
-      and is_sighted(result[at], all)
-  }
+type Key = carried(Remark) | other(Identity)
 
-  claim every at, was in all {
-    if may_be_carried(was.remark, all) {
-      every other in result {
-        if other.remark == was.remark { is_same_comment(other, result[at]) }
-      }
-    } else {
-      result[at] == was
-    }
-  }
-
-  best = best_of_carried(all)
-  all.map(sighting => {
-    model = best.get(sighting.remark) else sighting
-    Sighting { ..sighting, excerpt: model.excerpt, place: model.place, repeat: model.repeat }
-  })
+fn key_of(sighting: Sighting, carried: Set<Remark>) -> Key {
+  if carried.has(sighting.remark) { :carried(sighting.remark) } else { :other(sighting.identity()) }
 }
 
-// Returns the best sighting of each comment that may have been carried.
-fn best_of_carried(all: [Sighting]) -> Map<Remark, Sighting> {
+fn carried_remarks(all: [Sighting]) -> Set<Remark> {
   claim every it in all { result.has(it.remark) == may_be_carried(it.remark, all) }
-  claim every remark, model in result { is_best(model, remark, all) }
 
   groups = all.group_by(sighting => sighting.remark)
-  var best = Map<Remark, Sighting>()
+  var carried = Set<Remark>()
   for remark, group in groups {
     invariant every key, _ in groups {
-      best.has(key) == (not _rest.has(key) and may_be_carried(key, all))
+      carried.has(key) == (not _rest.has(key) and may_be_carried(key, all))
     }
-
-    invariant every key, model in best { is_best(model, key, all) }
 
     prove group == all.filter(it => it.remark == remark)
-    prove every it in all {
-      if it.remark == remark { group.has(it) }
-    }
-
-    if has_time(remark) and can_be_one_comment(group) { best[remark] = best_placed(group) }
+    if has_time(remark) and can_be_one_comment(group) { _ = carried.add(remark) }
   }
 
-  best
+  carried
 }
 
-spec fn is_best(model: Sighting, remark: Remark, all: [Sighting]) -> Bool {
-  all.has(model) and model.remark == remark and every it in all {
-    if it.remark == remark { is_placed_as_well(model.place, it.place) }
+// `group` has the sightings of one comment.
+fn entry_of(group: [Sighting]) -> Entry {
+  unnumbered = group.filter(it => not it.is_numbered)
+  quoted = best_placed(if unnumbered.is_empty() { group } else { unnumbered })
+  Entry {
+    sighting: Sighting { ..quoted, place: best_placed(group).place },
+    files: Set.of(group.map(it => it.file)).keys(),
+    links: Set.of(group.flat_map(it => it.links)).keys(),
+    quotations: unnumbered.map(it => Quotation { file: it.file, text: it.excerpt.quotation }),
   }
 }
 

@@ -30,6 +30,15 @@ test "so does one that was carried to a draft in which its passage changed" {
     == [(at(1, 2), [1, 2, 3])]
 }
 
+test "an entry quotes a file where it has no number, and among those one that placed it" {
+  numbered = Sighting { ..seen(1, at(1, 2), "rewritten"), is_numbered: true }
+  all = [numbered, seen(2, :gone, "oceans"), seen(3, at(1, 2))]
+  (count, quotation) = each((1, "rewritten"), (2, "oceans"), (3, "seas"))
+  entries = collate(all[..count], Chapter(document_of(p("The seas rise.")).stories))
+  expect entries.map(it => (it.sighting.place, it.sighting.excerpt.quotation.plain))
+    == [(at(1, 2), quotation)]
+}
+
 test "the same words on different passages are different comments" {
   expect collated([seen(1, at(1, 2)), seen(each(1, 2), at(3, 4))]).size == 2
   expect collated([seen(1, at(1, 2)), seen(1, at(1, 3))]).size == 2

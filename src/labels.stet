@@ -11,6 +11,8 @@ pub fn unlabeled(author: Str) -> Str {
   if digits.to_u64() is none { author } else { name.trim_start() }
 }
 
+pub fn is_labeled(author: Str) -> Bool { unlabeled(author) != author }
+
 // Removes the comments that an earlier run added, since their numbers are out of date.
 pub fn without_labeled(nodes: [Node]) -> List<Node> {
   var kept = List<Node>(), removed_names = Set<Text>(), next = 0
@@ -19,7 +21,7 @@ pub fn without_labeled(nodes: [Node]) -> List<Node> {
     if node is :open(opened) {
       name = opened.get("office:name") else ""
       starts_one =
-        opened.name == "office:annotation" and is_labeled(nodes[at..flat_xml.closing(nodes, at)])
+        opened.name == "office:annotation" and has_label(nodes[at..flat_xml.closing(nodes, at)])
       if starts_one { _ = removed_names.add(name) }
       if starts_one or (opened.name == "office:annotation-end" and removed_names.has(name)) {
         next = flat_xml.closing(nodes, at) + 1
@@ -33,8 +35,7 @@ pub fn without_labeled(nodes: [Node]) -> List<Node> {
   kept
 }
 
-fn is_labeled(annotation: [Node]) -> Bool {
+fn has_label(annotation: [Node]) -> Bool {
   creator = flat_xml.find(annotation, "dc:creator") else return false
-  author = document.value_at(annotation, creator)
-  unlabeled(author) != author
+  is_labeled(document.value_at(annotation, creator))
 }

@@ -97,8 +97,9 @@ fn cell(column: Column, number: Int, entry: Entry, draft: Chapter, names: [Text]
   match column {
     :number => styled("Number", "{number}")
     :location => location(sighting.place, sighting.excerpt, draft)
-    :passage =>
-      quoted("Plain", sighting.excerpt) + new_wording(sighting.place, sighting.excerpt, draft)
+    :passage => quoted("Plain", sighting.excerpt)
+      + new_wording(sighting.place, sighting.excerpt, draft)
+      + other_quotations(entry, names)
     :reviewer => {
       author = styled("Plain", if remark.author.is_empty() { no_name } else { remark.author })
       author + styled("Detail", "{remark.date}\n{file_list(entry.files, names)}".trim_start())
@@ -137,7 +138,22 @@ fn location(place: Place, excerpt: Excerpt, draft: Chapter) -> List<Node> {
 fn new_wording(place: Place, excerpt: Excerpt, draft: Chapter) -> List<Node> {
   :found(span) = place else return []
   now = rewording.new_wording(excerpt, span, draft) else return []
-  paragraphs("Detail", formatted.join([Formatted("Now reads: "), now]))
+  detail("Now reads: ", now)
+}
+
+// Shows each other wording that the comment was on, with the first file that has it.
+fn other_quotations(entry: Entry, names: [Text]) -> List<Node> {
+  var shown = Set.of([entry.sighting.excerpt.quotation, Formatted()].map(it => rewording.key(it)))
+  var nodes = List<Node>()
+  for it in entry.quotations {
+    if shown.add(rewording.key(it.text)) { nodes.append(detail("In {names[it.file]}: ", it.text)) }
+  }
+
+  nodes
+}
+
+fn detail(label: Str, text: Formatted) -> List<Node> {
+  paragraphs("Detail", formatted.join([Formatted(label), text]))
 }
 
 fn file_list(files: [Size], names: [Text]) -> Text {

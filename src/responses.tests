@@ -57,6 +57,18 @@ test "a row shows a passage's new wording, a comment's links and its first few f
   )
 }
 
+test "another quotation is given if more than its spacing or Unicode form differs" {
+  raised = formatted.join([Formatted("café 10"), Formatted("3", Look { level: :raised })])
+  texts = ["café 103", " cafe\u{301}\n103", "", "Café 103"].map(it => Formatted(it))
+  quotations = (texts[..] + [raised, raised]).map(text => collation.Quotation { file: 2, text })
+  expect text_for([Entry { ..entry(:gone, "café 103", ann), quotations }])
+    .contains("rise.|In b: Café 103|In b: café 103|Ann|")
+}
+
+test "a comment that its reviewer left on no words shows those that another file placed it on" {
+  expect text_for([entry(:found(span(2, 3)), "", ann)]).contains("|Now reads: seas|")
+}
+
 test "awkward wording is kept exactly" {
   wording = each("", " =A1 < 2 & \"so\"  \n\n\t]]> ")
   expect text_for([entry(:gone, "seas", Remark { ..ann, wording: Formatted(wording) })])

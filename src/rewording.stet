@@ -7,6 +7,7 @@ import ./words
 
 // Returns the passage's present wording, or none if that's what the reviewer saw.
 pub fn new_wording(seen: Excerpt, placed: Span, draft: Chapter) -> Formatted? {
+  if unicode.trim(seen.quotation.plain).is_empty() { return draft.quote(placed) }
   var span = with_replaced_ends(seen, placed, draft)
   was = Line(seen)
   now = Line(sightings.excerpt_at(draft, span))
@@ -29,7 +30,7 @@ fn with_replaced_ends(seen: Excerpt, placed: Span, draft: Chapter) -> Span {
     was,
     seen.before.plain.size,
     text.size - seen.after.plain.size,
-  ) else panic("a placed passage has words")
+  ) else panic("the quotation has words")
 
   now = draft.words[placed.story]
   passage = was[first..after]
@@ -52,7 +53,13 @@ fn with_replaced_ends(seen: Excerpt, placed: Span, draft: Chapter) -> Span {
   Span { ..placed, start, end }
 }
 
-data Glyph { char: Char, level: Level }
+pub data Glyph { char: Char, level: Level }
+
+// Two quotations are worded alike if they have the same key.
+pub fn key(quotation: Formatted) -> List<Glyph> {
+  line = Line(Excerpt { before: Formatted(), quotation, after: Formatted() })
+  line.glyphs[line.start..line.end]
+}
 
 // An excerpt without what makes no difference to a reader: its Unicode form, and the kind and
 // amount of its whitespace. Its passage is the glyphs from `start` to `end`.

@@ -15,7 +15,7 @@ pub data Excerpt { before: Formatted, quotation: Formatted, after: Formatted }
 
 // One comment in one file. The same comment may be sighted in other files too. A file may have one
 // remark more than once on the same subject, such as on two parts of a word, and `repeat` numbers
-// those from 0.
+// those from 0. `is_numbered` says that an earlier run put the comment there.
 pub data Sighting {
   remark: Remark,
   file: Size,
@@ -23,6 +23,7 @@ pub data Sighting {
   place: Place,
   links: List<Text> = [],
   repeat: Size = 0,
+  is_numbered: Bool = false,
 }
 
 // What a comment is about: its place in the current draft, or failing that, the words that its
@@ -79,6 +80,7 @@ fn in_version(file: Size, version: Document, draft: Chapter) -> List<Sighting> {
     remark: Remark { ..comment.remark, author: labels.unlabeled(comment.remark.author) },
     links: comment.links,
     file,
+    is_numbered: labels.is_labeled(comment.remark.author),
     excerpt: excerpt_of(source, comment),
     place: place_of(source, comment, draft, twins),
   })
@@ -90,6 +92,7 @@ spec fn are_sighted(sighted: [Sighting], comments: [Comment], file: Size) -> Boo
       and sighted[at].remark.author == labels.unlabeled(comment.remark.author)
       and sighted[at].remark.date == comment.remark.date
       and sighted[at].file == file
+      and sighted[at].is_numbered == (sighted[at].remark.author != comment.remark.author)
   }
 }
 
