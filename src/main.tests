@@ -548,6 +548,16 @@ test "whatever the authors made of a passage, and in any order of files, its row
   })
 }
 
+test "a numbered comment whose sentence was deleted isn't put on the next one" with scenarios {
+  scenarios.run(main, autostart: false, () => {
+    annotated = chapter_with([("{causes} ", comment("[#1] Ann", "Source?", ""))])
+    ann = chapter_with([(causes, comment("Ann", "Source?", causes))])
+    (draft, responses) = collated([annotated, ann], counts: "1 comment: 0 placed, 0 for an editor")
+    expect draft.margin.is_empty() and responses.locations() == ["Not found"]
+    expect responses.passages()[0].contains(causes)
+  })
+}
+
 // The simulation runs this hundreds of times, so it leaves out the parsing, which writes nothing.
 fn only_save() -> u8 {
   save("out", "the draft", "the table") catch _ { return 1 }
