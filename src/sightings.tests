@@ -58,3 +58,26 @@ test "however odd a copy is, each of its comments is sighted" (
   found = in_file(1, struck.read_copy(tangled(steps)), draft)
   expect found.size == steps.count(step => step == :open(:remark))
 }
+
+test "a numbered comment that covers no word is gone, wherever it is and whatever it has left" {
+  (before, after) = each(
+    ("Seas rise", " fast."),
+    ("Seas ri", "se fast."),
+    ("", " Seas rise."),
+    ("Seas rise.</text:p><text:p>", ""),
+  )
+
+  left = each("", " ", "\u{a0}", "</text:p><text:p>", ",")
+  if left == "," and not before.ends_with("rise") { return }
+  body = p(before + comment("[#1] Ann", "?", left) + after)
+  draft = Chapter(document_of(each(copy body, p("News.") + body)).stories)
+  sighting = in_file(1, [document_of(body)], draft)[0]
+  expect sighting.place is :gone
+  expect sighting.excerpt.quotation.plain == left.replace("</text:p><text:p>", "\n")
+}
+
+test "one that still has some of a word, or a whole sign, is placed" {
+  (marked, word) = each(("se", "rise"), ("2", "2"), ("×", "×"))
+  body = p("They rise 2 × faster.".replace(marked, comment("[#1] Ann", "?", marked)))
+  expect sight(body, body).1 == word
+}
