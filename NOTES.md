@@ -73,8 +73,10 @@
   doesn't compete. If it's unclear which of two repetitions survived, an editor is asked.
 - In a copy whose text is exactly the current draft's, every comment keeps its place.
 - In the draft, a comment covers whole words, and whole fields such as citations.
-- A comment on a point or a space goes with the word beside it. One in a paragraph that has no words,
-  such as a lone figure's, isn't placed.
+- A numbered comment that covers nothing now, or only spaces and the punctuation of another word, has
+  lost its passage in that file.
+- Any other comment on a point or a space goes with the word beside it. One in a paragraph that has no
+  words, such as a lone figure's, isn't placed.
 - Comments are placed in the body, tables, footnotes and text boxes, but not in page headers, drawn
   shapes or charts.
 - Text that a reviewer struck out as a tracked change still counts as part of their copy, and what

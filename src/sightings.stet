@@ -137,7 +137,19 @@ fn with_repeats(sighted: [Sighting], comments: [Comment]) -> List<Sighting> {
   numbered
 }
 
+// A numbered comment was put on whole words. If it has none left, somebody deleted them.
+fn has_lost_its_words(source: Chapter, comment: Comment) -> Bool {
+  Comment { remark, story, start, end, .. } = comment
+  if not labels.is_labeled(remark.author) { return false }
+  all = source.words[story]
+  next = all.get(all.partition_point(word => word.start < start))
+  if next is some(word) and word.end <= end { return false }
+  source.stories[story].text.plain[start..end].char_list()
+    .all(char => char.is_space() or unicode.is_punctuation_or_symbol(char))
+}
+
 fn passage_of(source: Chapter, comment: Comment) -> Span? {
+  if has_lost_its_words(source, comment) { return none }
   Comment { story, start, end, .. } = comment
   (first, after) =
     try words.covered(source.stories[story].text.plain, source.words[story], start, end)

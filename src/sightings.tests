@@ -69,7 +69,7 @@ test "a numbered comment that covers no word is gone, wherever it is and whateve
 
   left = each("", " ", "\u{a0}", "</text:p><text:p>", ",")
   if left == "," and not before.ends_with("rise") { return }
-  body = p(before + comment("[#1] Ann", "?", left) + after)
+  body = p(before + comment("[#1] Ann", "?", left.replace(" ", "<text:s/>")) + after)
   draft = Chapter(document_of(each(copy body, p("News.") + body)).stories)
   sighting = in_file(1, [document_of(body)], draft)[0]
   expect sighting.place is :gone
