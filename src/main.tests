@@ -558,6 +558,40 @@ test "a numbered comment whose sentence was deleted isn't put on the next one" w
   })
 }
 
+test "a comment on a figure or in a shape goes to the editor, after those with locations"
+    with scenarios {
+  scenarios.run(main, autostart: false, () => {
+    picture = "<draw:frame><draw:image xlink:href='sea.png'/></draw:frame>"
+    uptake = "Ocean heat uptake"
+    shape = "<draw:custom-shape>{p(uptake)}</draw:custom-shape>"
+    figures = "</text:p>{p(picture)}{p("Figure 1. Sea level since 1900.")}<text:p>{shape}Figure 2."
+    marked = figures
+      .replace(picture, comment("Ann", "Axis is unlabeled", picture))
+      .replace(uptake, comment("Ann", "The arrow is reversed.", uptake))
+    ann = chapter_with([
+      (drought, drought + marked),
+      ("methane", comment("Ann", "How much?", "methane")),
+    ])
+
+    (draft, responses) = collated(
+      [chapter_with([(drought, "{drought} Wheat fails {century}.")]), ann, copy_with_phrases()],
+      counts: "1 placed, 3 for an editor to place, 1 not found",
+    )
+
+    expect draft.margin == ["How much?"]
+    expect responses.comments()[1..4] == ["Late.", "Axis is unlabeled", "The arrow is reversed."]
+    expect responses.locations()[2..4] == ["Not in the running text", "Not in the running text"]
+    expect responses.passages()[2].contains("{drought} ¶  ¶ Figure 1.")
+    expect responses.passages()[3] == uptake
+
+    _ = collated(
+      [chapter_with([(drought, drought + figures)]), ann],
+      "current",
+      "1 placed, 2 for an editor to place, 0 not found",
+    )
+  })
+}
+
 // The simulation runs this hundreds of times, so it leaves out the parsing, which writes nothing.
 fn only_save() -> u8 {
   save("out", "the draft", "the table") catch _ { return 1 }
