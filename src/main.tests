@@ -592,6 +592,52 @@ test "a comment on a figure or in a shape goes to the editor, after those with l
   })
 }
 
+// Markup that has a comment where the * is, which isn't on the running text.
+table Aside    | markup: Str                                         | covered: Str {
+  blank_line   | "<text:p>*</text:p>"                                | ""
+  figure       | "<text:p>*</text:p>"                                | "<draw:frame/>"
+  cell         | "<table:table><text:p>*</text:p></table:table>"     | "<text:s/>"
+  frame        | "<text:p>See <draw:frame>*</draw:frame> this.</text:p>" | ""
+  shape        | "<draw:g><draw:rect><text:p>*</text:p></draw:rect></draw:g>" | rain
+  chart        | "<draw:object><text:p>*</text:p></draw:object>"     | rain
+  header       | "<style:header><text:p>*</text:p></style:header>"   | rain
+  header_frame | "<draw:text-box><text:p>*</text:p></draw:text-box>" | fire
+}
+
+fn Aside.in_file(self, content: Str, body: Str) -> Text {
+  markup = @markup.replace("*", content)
+  if self is not :header | :header_frame { return file_of(body + markup) }
+  file_of(body, "<office:master-styles>{markup}</office:master-styles>")
+}
+
+test "a comment outside the running text goes to the editor, even if the body has its words"
+    with scenarios {
+  aside = each(Aside.all)
+  scenarios.run(main, autostart: false, () => {
+    marked = comment("Ann", "Here.", aside.covered)
+    ann = aside.in_file(marked, p(ice))
+    for at, current in [ann, aside.in_file(aside.covered, p(ice)), file_of(p(rain))] {
+      (_, responses) = collated([current, ann], "out{at}_", "1 comment: 0 placed, 1 for an editor")
+      expect responses.locations() == ["Not in the running text"]
+    }
+  })
+}
+
+test "but not if it's in text that was struck, or is numbered and has no words" with scenarios {
+  scenarios.run(main, autostart: false, () => {
+    shape = "<draw:rect>{p(comment("Ann", "Here.", fire))}</draw:rect>"
+    file = file_of(
+      p(ice) + each(
+        samples.deletion("Bo", comment("Ann", "Here.", fire)),
+        samples.deletion("Bo", shape),
+        p(comment("[#1] Ann", "Here.", "")),
+      )
+    )
+
+    _ = collated([file, file], counts: "1 comment: 0 placed, 0 for an editor to place, 1 not found")
+  })
+}
+
 // The simulation runs this hundreds of times, so it leaves out the parsing, which writes nothing.
 fn only_save() -> u8 {
   save("out", "the draft", "the table") catch _ { return 1 }
