@@ -43,7 +43,7 @@
   Two comments in one file are only the same if they cover exactly the same characters. When in doubt,
   it's listed twice rather than lost.
 - A comment that's in several files is placed if any of them places it, or else goes to the editor if
-  any has it tied.
+  any sends it there.
 - Its row quotes a file where it has no number, if there is one, preferring one that placed it. Each
   other wording from such files follows once, as "In FILE: …". Spacing and Unicode form make no other
   wording.
@@ -75,10 +75,10 @@
 - In the draft, a comment covers whole words, and whole fields such as citations.
 - A numbered comment that covers nothing now, or only spaces and the punctuation of another word, has
   lost its passage in that file.
-- Any other comment on a point or a space goes with the word beside it. One in a paragraph that has no
-  words, such as a lone figure's, isn't placed.
-- Comments are placed in the body, tables, footnotes and text boxes, but not in page headers, drawn
-  shapes or charts.
+- Any other comment on a point or a space goes with the word beside it.
+- Comments are placed in the body, tables, footnotes and text boxes. One in a page header, a drawn
+  shape, a chart or a line that has no words goes to the editor as "Not in the running text", with no
+  location. Those come last in their section, in the order of their quotations.
 - Text that a reviewer struck out as a tracked change still counts as part of their copy, and what
   they typed in its place doesn't. A comment on the new words is on the old ones. Other tracked changes
   count as accepted.

@@ -92,7 +92,8 @@ spec fn are_apart(one: Place, other: Place) -> Bool {
 spec fn is_placed_as_well(now: Place, was: Place) -> Bool {
   match was {
     :found(_) => now == was or (now is :found(_) and not are_apart(now, was))
-    :tied(_) => now is not :gone
+    :tied(_) => now is :found(_) | :tied(_)
+    :outside => now is not :gone
     :gone => true
   }
 }
@@ -165,7 +166,7 @@ fn carried_remarks(all: [Sighting]) -> Set<Remark> {
 // `group` has the sightings of one comment.
 fn entry_of(group: [Sighting]) -> Entry {
   unnumbered = group.filter(it => not it.is_numbered)
-  quoted = best_placed(if unnumbered.is_empty() { group } else { unnumbered })
+  quoted = best_to_quote(if unnumbered.is_empty() { group } else { unnumbered })
   Entry {
     sighting: Sighting { ..quoted, place: best_placed(group).place },
     files: Set.of(group.map(it => it.file)).keys(),
@@ -182,7 +183,18 @@ fn best_placed(group: [Sighting]) -> Sighting {
 
   group.first_where(it => it.place is :found(_))
     else group.first_where(it => it.place is :tied(_))
+    else group.first_where(it => it.place is :outside)
     else group[0]
+}
+
+// A comment that was left in an emptied paragraph has nothing to quote.
+fn best_to_quote(group: [Sighting]) -> Sighting {
+  claim group.has(result)
+  claim if any it in group { it.place is :found(_) } { result.place is :found(_) }
+
+  best = best_placed(group)
+  if best.place is :found(_) or best.excerpt.has_words() { return best }
+  group.first_where(it => it.excerpt.has_words()) else best
 }
 
 // Removing personal details from a file drops its comments' dates, or sets them all to a midnight.
@@ -201,19 +213,14 @@ fn can_be_one_comment(group: [Sighting]) -> Bool {
 
 // Placed comments come first, in reading order. The rest are grouped by what they quote.
 fn rank(sighting: Sighting, draft: Chapter) -> (Int, Size, Size, Text, Text, Text) {
+  Remark { author, date, .. } = sighting.remark
   (section, span) = match sighting.place {
     :found(found) => (0, found)
     :tied(spans) => (1, spans[0])
-    :gone => return (
-      2,
-      0,
-      0,
-      sighting.excerpt.quotation.plain,
-      sighting.remark.author,
-      sighting.remark.date,
-    )
+    :outside => return (2, 0, 0, sighting.excerpt.quotation.plain, author, date)
+    :gone => return (3, 0, 0, sighting.excerpt.quotation.plain, author, date)
   }
 
   position = draft.start_of(span)
-  (section, position.node, position.offset, "", sighting.remark.author, sighting.remark.date)
+  (section, position.node, position.offset, "", author, date)
 }

@@ -87,6 +87,14 @@ test "a comment that's tied in one copy goes to the editor, whichever copy comes
   expect collated(all[first..] + all[..first]).map(it => it.0) == [tie]
 }
 
+test "one that was left in an emptied paragraph goes to the editor, with the words that it was on" {
+  all = [seen(1, :outside, ""), seen(2, :gone)]
+  first = each(0..2)
+  entries = collate(all[first..] + all[..first], Chapter([]))
+  expect entries.map(it => (it.sighting.place, it.sighting.excerpt.quotation.plain))
+    == [(Place.outside, "seas")]
+}
+
 test "anonymous comments aren't taken for one just because they read the same" {
   date = each("", "2026-11-02", "1970-01-01T00:00:00")
   expect collated([seen(1, at(1, 2), date: date), seen(2, :gone, "ice", date)]).size == 2
@@ -116,10 +124,15 @@ test "an entry has the links of all its sightings" {
   expect collate(all, Chapter([])).map(entry => entry.links) == [["https://example.org"]]
 }
 
-test "entries are in reading order, then the ties, and then those whose passage is gone" {
+test "entries are in reading order, then the ties, those outside the text and those that are gone" {
   in_footnote = Place.found(Span { story: 3, start: 0, end: 1 })
   tie = Place.tied([Span { story: 1, start: 0, end: 1 }, Span { story: 1, start: 2, end: 3 }])
-  places = [at(0, 1), in_footnote, at(2, 3), tie, :gone]
-  all = places.reversed().map(place => seen(1, place, if place is :gone { "a" } else { "b" }))
+  places = [at(0, 1), in_footnote, at(2, 3), tie, :outside, :gone]
+  all = places.reversed().map(place => seen(1, place, match place {
+    :gone => "a"
+    :outside => "b"
+    else => "c"
+  }))
+
   expect collated(all).map(it => it.0) == places
 }

@@ -15,6 +15,7 @@ pub data Comment { remark: Remark, story: Size, start: Size, end: Size, links: L
 pub data Story {
   text: Formatted = Formatted(),  // Each paragraph ends in a line feed.
   takes_comments: Bool = false,   // This is false for deleted text, page headers and drawings.
+  is_outside: Bool = false,       // It's shown, but isn't running text, as a page header isn't.
   runs: List<Run> = [],
   paragraphs: List<Paragraph> = [],  // Those that have any text.
 }
@@ -74,9 +75,11 @@ fn role_of(name: Str) -> Role {
     "office:annotation" | "text:deletion" | "office:change-info" => :hidden
     "office:master-styles" | "draw:object" => :hidden
     "text:note" | "text:number" | "text:ruby-text" | "text:script" => :aside
-    else => if name.starts_with("draw:") or name.starts_with("dr3d:") { :aside } else { :other }
+    else => if is_drawing(name) { :aside } else { :other }
   }
 }
+
+fn is_drawing(name: Str) -> Bool { name.starts_with("draw:") or name.starts_with("dr3d:") }
 
 fn can_hold_comments(name: Str) -> Bool {
   name is "text:span" | "text:a" | "text:meta" | "text:meta-field" | "loext:content-control"
@@ -91,6 +94,8 @@ data Scope {
   paragraph: Paragraph? = none,  // The paragraph that this element is, as far as it's known.
   is_in_paragraph: Bool = false,
   is_hidden: Bool = false,
+  is_deleted: Bool = false,
+  is_in_layout: Bool = false,  // It's in a drawing, or in a page's header or footer.
   look: Look,
   stylesheet: Size = 0,
   comment: Size? = none,  // The comment whose wording this is.
@@ -169,12 +174,18 @@ fn Reader.open(edit self, element: Element, nodes: [Node], at: Size) {
   } else {
     scope.is_in_paragraph = false
     scope.is_hidden = outer.is_hidden or role is :hidden
+    if element.name == "text:deletion" { scope.is_deleted = true }
+    if is_drawing(element.name) or element.name == "office:master-styles" {
+      scope.is_in_layout = true
+    }
 
     // All the text in a comment is part of its wording.
     if outer.comment is none or element.name == "office:annotation" {
       scope.story = @stories.size
       scope.look = @stylesheets[scope.stylesheet].base
-      @stories.push(Story { takes_comments: role is :chapter_text and not scope.is_hidden })
+      takes_comments = role is :chapter_text and not scope.is_hidden
+      is_outside = scope.is_in_layout and not takes_comments and not scope.is_deleted
+      @stories.push(Story { takes_comments, is_outside })
       @keeps_space.push(false)
     }
   }

@@ -9,6 +9,7 @@ import ./sentences
 pub type Place =
   | found(Span)
   | tied(List<Span>)  // None of these is clearly right, so an editor has to decide.
+  | outside           // The comment isn't on the running text, so that's for an editor too.
   | gone
 
 // Fewer words than this could agree by chance, as "it is very likely that" does.
@@ -122,7 +123,7 @@ fn Place.spans(self) -> List<Span> {
   match self {
     :found(span) => [span]
     :tied(spans) => spans
-    :gone => []
+    :outside | :gone => []
   }
 }
 

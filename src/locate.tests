@@ -33,7 +33,7 @@ fn moved(source: Str, draft: Str) -> Text {
   spans = match place_in(source, draft) {
     :found(span) => [span].map(it => it)
     :tied(spans) => spans.sorted_by(span => span.start)
-    :gone => List<Span>()
+    :outside | :gone => List<Span>()
   }
 
   var marked = copy draft

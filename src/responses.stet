@@ -24,6 +24,7 @@ pub table Section | title: Str                                       | outcome: 
 pub table section_of(place: Place) -> Section {
   :found(_) => :placed
   :tied(_)  => :tied
+  :outside  => :tied
   :gone     => :gone
 }
 
@@ -127,6 +128,7 @@ fn location(place: Place, excerpt: Excerpt, draft: Chapter) -> List<Node> {
 
       styled("Plain", introduction) + choices
     }
+    :outside => styled("Plain", "Not in the running text")
     :gone => styled(
       "Plain",
       if excerpt.quotation.plain.is_blank() { "Not on any words" } else { "Not found" },
@@ -190,6 +192,7 @@ fn shows(written: Row, number: Int, entry: Entry, draft: Chapter) -> Bool {
   (section, offered) = match place {
     :found(_) => (Section.placed, List<Formatted>())
     :tied(spans) => (Section.tied, spans.map(span => draft.quote(span)))
+    :outside => (Section.tied, List<Formatted>())
     :gone => (Section.gone, List<Formatted>())
   }
 

@@ -7,7 +7,7 @@ import ./words
 
 // Returns the passage's present wording, or none if that's what the reviewer saw.
 pub fn new_wording(seen: Excerpt, placed: Span, draft: Chapter) -> Formatted? {
-  if unicode.trim(seen.quotation.plain).is_empty() { return draft.quote(placed) }
+  if not seen.has_words() { return draft.quote(placed) }
   var span = with_replaced_ends(seen, placed, draft)
   was = Line(seen)
   now = Line(sightings.excerpt_at(draft, span))

@@ -13,6 +13,8 @@ const shown_words = 8
 // A passage as its reviewer saw it. `quotation` is empty if the comment covers no words.
 pub data Excerpt { before: Formatted, quotation: Formatted, after: Formatted }
 
+pub fn Excerpt.has_words(self) -> Bool { not unicode.trim(@quotation.plain).is_empty() }
+
 // One comment in one file. The same comment may be sighted in other files too. A file may have one
 // remark more than once on the same subject, such as on two parts of a word, and `repeat` numbers
 // those from 0. `is_numbered` says that an earlier run put the comment there.
@@ -157,7 +159,9 @@ fn passage_of(source: Chapter, comment: Comment) -> Span? {
 }
 
 fn place_of(source: Chapter, comment: Comment, draft: Chapter, twins: Map<Size, Size>) -> Place {
-  passage = passage_of(source, comment) else return :gone
+  if has_lost_its_words(source, comment) { return :gone }
+  passage = passage_of(source, comment) else return :outside
+  if source.stories[passage.story].is_outside { return :outside }
 
   // In a copy of the current draft, even a passage that's repeated has only one possible place.
   place = if twins.get(passage.story) is some(story) {
