@@ -638,6 +638,28 @@ test "but not if it's in text that was struck, or is numbered and has no words" 
   })
 }
 
+test "a comment on a short heading or footnote that's still there goes to the editor"
+    with scenarios {
+  scenarios.run(main, autostart: false, () => {
+    current = h("Sea level")
+      + p("{rose}{samples.footnote("Own data.")} {rate}")
+      + p("Warmer water and melting ice both add to it.")
+      + h("Land")
+      + p("Frozen ground is thawing across Siberia and Alaska.")
+    ann = chapter_with([
+      (rose, rose + samples.footnote(comment("Ann", "Which data?", "Own data."))),
+      ("Land", comment("Ann", "Rename this.", "Land")),
+      (p("{soils} {drought}"), h(comment("Ann", "Merge this.", "Forests")) + p(soils)),
+    ])
+
+    (_, responses) =
+      collated([file_of(current), ann], counts: "0 placed, 2 for an editor to place, 1 not found")
+    expect responses.comments() == ["Which data?", "Rename this.", "Merge this."]
+    expect responses.locations()[0] == "Possibly here:\nSea level, paragraph 1\nOwn data."
+    expect responses.locations()[1].starts_with("Possibly here:\nLand, heading\n")
+  })
+}
+
 // The simulation runs this hundreds of times, so it leaves out the parsing, which writes nothing.
 fn only_save() -> u8 {
   save("out", "the draft", "the table") catch _ { return 1 }
