@@ -81,3 +81,65 @@ test "one that still has some of a word, or a whole sign, is placed" {
   body = p("They rise 2 × faster.".replace(marked, comment("[#1] Ann", "?", marked)))
   expect sight(body, body).1 == word
 }
+
+type Holder = heading | footnote
+
+// Returns a heading or a footnote that says `title`, amid sentences that no other name shares.
+fn Holder.amid(self, name: Str, title: Str) -> Text {
+  before = numbered_words("{name}a", 14) + "."
+  after = numbered_words("{name}b", 14) + "."
+  match self {
+    :heading => p(before) + "<text:h>{title}</text:h>" + p(after)
+    :footnote => p(before + footnote(title)) + p(after)
+  }
+}
+
+fn numbered_words(stem: Str, count: Int) -> Text {
+  List.filled_by(count, at => "{stem}{at}").join(" ")
+}
+
+// Returns the first word after each location that the comment is given or offered.
+fn offered(copy_body: Str, draft_body: Str) -> List<Text> {
+  draft = Chapter(document_of(draft_body).stories)
+  spans: List<Span> = match in_file(1, [document_of(copy_body)], draft)[0].place {
+    :found(span) => [span]
+    :tied(all) => all
+    :outside | :gone => []
+  }
+
+  spans.map(span => {
+    node = draft.start_of(span).node
+    next = draft.stories[1].paragraphs.first_where(it => it.node > node) else panic("there's one")
+    copy draft.stories[1].text.plain[next.start..].cut(' ').0
+  })
+}
+
+test "a whole heading or footnote isn't given up on while the draft has one of the same words" {
+  holder = each(Holder.all)
+  title = numbered_words("Title", each(1, 2, 3, 5))
+  marked = holder.amid("Old", comment("Ann", "?", title))
+  expect offered(marked, holder.amid("New", title.lower_ascii())) == ["Newb0"]
+  expect offered(marked, holder.amid("One", title) + holder.amid("Two", title))
+    == ["Oneb0", "Twob0"]
+  expect offered(marked, holder.amid("New", title).repeat(7)).size == locate.max_contenders
+}
+
+test "it has to be whole, of the same kind and of just those words" {
+  (holder, other) = each((Holder.heading, Holder.footnote), (Holder.footnote, Holder.heading))
+  whole = holder.amid("Old", comment("Ann", "?", "Own data"))
+  expect offered(whole, other.amid("New", "Own data") + p("Own data")).is_empty()
+  expect offered(whole, holder.amid("New", "Our own data")).is_empty()
+  part = holder.amid("Old", "Our {comment("Ann", "?", "data")}")
+  expect offered(part, holder.amid("New", "Data") + holder.amid("Too", "Our data")).is_empty()
+}
+
+test "one that the copy had elsewhere doesn't count, unless it's unclear which of them is left" {
+  holder = each(Holder.all)
+  title = numbered_words("Title", each(1, 2))
+  (own, other) = (holder.amid("Own", comment("Ann", "?", title)), holder.amid("Other", title))
+  both = each(own + other, other + own)
+  expect offered(both, other).is_empty()
+  expect offered(both, p("News.") + holder.amid("Own", title) + other) == ["Ownb0"]
+  expect offered(both, other + holder.amid("New", title)) == ["Newb0"]
+  expect offered(both, holder.amid("New", title)) == ["Newb0"]
+}
