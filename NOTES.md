@@ -10,9 +10,6 @@
 5. Collating an annotated draft again writes its numbered comments afresh. They lose their "resolved"
    marks, and replies to them are no longer threaded. Their links, and the unplaced comments, only come
    back if the copies are named again. Should the marks and threads be kept?
-6. A comment on a lone figure or in a drawn shape is listed among the deleted passages, even in a copy of
-   the current draft. So is one in an outdated copy on a footnote of two words, or on a short heading
-   whose neighbors changed. Should these go to the editor?
 7. Two reviewers with the same name, such as "Author1", who make the same undated remark on the same
    passage get one row, which names both files. Should they get two? A comment that was sent out with
    the draft would then have a row for each copy.
@@ -58,8 +55,11 @@
   alone. It needs some of the rest of its sentence close by, or most of the sentence before or after
   that. Stock words, such as "in", "the" and "high confidence", aren't enough. Otherwise an editor is
   shown the location.
-- A passage of under six words that isn't a whole sentence, such as a heading, is "not found" if
-  nothing that was around it still is.
+- A passage of under six words that isn't a whole sentence is "not found" if nothing that was around
+  it still is.
+- A whole heading that would be "not found" goes to the editor if the draft has headings of just the
+  same words, and so does a footnote if it has such footnotes. One that the reviewer's copy had
+  elsewhere doesn't count. A footnote is told from its like by the text that it hangs from.
 - A placed row shows the new wording if anything that the reviewer marked has changed, other than its
   spacing or Unicode form. Superscripts and subscripts count. So does the rest of a word or number at
   either end, with its sign, as in "−0.5", "< 5" or "5 %". Punctuation beside the passage doesn't.

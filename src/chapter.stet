@@ -140,6 +140,24 @@ pub fn Chapter.paragraphs_for(self, runs: [List<u64>]) -> List<Span> {
   spans
 }
 
+pub fn Chapter.headings(self) -> List<Span> {
+  @chapter_stories().flat_map(story => {
+    @stories[story].paragraphs.filter(it => it.is_heading).map(it => @words_of(story, it))
+  })
+}
+
+pub fn Chapter.footnotes(self) -> List<Span> {
+  @chapter_stories()
+    .filter(story => @stories[story].anchor is not none)
+    .map(story => Span { story, start: 0, end: @words[story].size })
+}
+
+// Returns the words that these bytes touch, or else the one beside them in their line.
+pub fn Chapter.covered(self, story: Size, start: Size, end: Size) -> Span? {
+  (first, after) = try words.covered(@stories[story].text.plain, @words[story], start, end)
+  Span { story, start: first, end: after }
+}
+
 fn Chapter.words_of(self, story: Size, paragraph: Paragraph) -> Span {
   Span {
     story,

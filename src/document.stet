@@ -16,9 +16,13 @@ pub data Story {
   text: Formatted = Formatted(),  // Each paragraph ends in a line feed.
   takes_comments: Bool = false,   // This is false for deleted text, page headers and drawings.
   is_outside: Bool = false,       // It's shown, but isn't running text, as a page header isn't.
+  anchor: Anchor? = none,         // Only a footnote has one.
   runs: List<Run> = [],
   paragraphs: List<Paragraph> = [],  // Those that have any text.
 }
+
+// The byte of another story that a footnote hangs from.
+pub data Anchor { story: Size, at: Size }
 
 // The bytes from `start` to `end` of a story, which came from the element at `node`.
 pub data Paragraph { node: Size, start: Size, end: Size, is_heading: Bool }
@@ -96,6 +100,7 @@ data Scope {
   is_hidden: Bool = false,
   is_deleted: Bool = false,
   is_in_layout: Bool = false,  // It's in a drawing, or in a page's header or footer.
+  anchor: Anchor? = none,      // Where the footnote that this is in hangs from.
   look: Look,
   stylesheet: Size = 0,
   comment: Size? = none,  // The comment whose wording this is.
@@ -179,13 +184,18 @@ fn Reader.open(edit self, element: Element, nodes: [Node], at: Size) {
       scope.is_in_layout = true
     }
 
+    if element.name == "text:note" {
+      scope.anchor = Anchor { story: outer.story, at: @stories[outer.story].text.plain.size }
+    }
+
     // All the text in a comment is part of its wording.
     if outer.comment is none or element.name == "office:annotation" {
       scope.story = @stories.size
       scope.look = @stylesheets[scope.stylesheet].base
       takes_comments = role is :chapter_text and not scope.is_hidden
       is_outside = scope.is_in_layout and not takes_comments and not scope.is_deleted
-      @stories.push(Story { takes_comments, is_outside })
+      anchor = if element.name == "text:note-body" { scope.anchor } else { none }
+      @stories.push(Story { takes_comments, is_outside, anchor })
       @keeps_space.push(false)
     }
   }

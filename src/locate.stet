@@ -287,7 +287,7 @@ fn Search.decided(self, contenders: [Match]) -> Place {
 }
 
 // The worse the best match is, the further ahead it has to be, since more of its lead is chance.
-fn is_clear_lead(best: Int, other: Int, perfect: Int) -> Bool {
+pub fn is_clear_lead(best: Int, other: Int, perfect: Int) -> Bool {
   best > other and 3 * (best - other) > perfect - best
 }
 

@@ -5,7 +5,7 @@ import ./document { Comment, Document, Remark }
 import ./formatted { Formatted }
 import ./labels
 import ./locate { Place }
-import ./words
+import ./namesakes
 
 // How many words are shown on each side of a quotation.
 const shown_words = 8
@@ -152,10 +152,7 @@ fn has_lost_its_words(source: Chapter, comment: Comment) -> Bool {
 
 fn passage_of(source: Chapter, comment: Comment) -> Span? {
   if has_lost_its_words(source, comment) { return none }
-  Comment { story, start, end, .. } = comment
-  (first, after) =
-    try words.covered(source.stories[story].text.plain, source.words[story], start, end)
-  Span { story, start: first, end: after }
+  source.covered(comment.story, comment.start, comment.end)
 }
 
 fn place_of(source: Chapter, comment: Comment, draft: Chapter, twins: Map<Size, Size>) -> Place {
@@ -170,7 +167,11 @@ fn place_of(source: Chapter, comment: Comment, draft: Chapter, twins: Map<Size, 
     locate.locate(source, passage, draft)
   }
 
-  if place is :found(span) { :found(draft.with_whole_fields(span)) } else { place }
+  match place {
+    :found(span) => :found(draft.with_whole_fields(span))
+    :gone => namesakes.place_of(source, passage, draft)
+    else => place
+  }
 }
 
 fn excerpt_of(source: Chapter, comment: Comment) -> Excerpt {
