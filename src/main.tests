@@ -660,6 +660,36 @@ test "a comment on a short heading or footnote that's still there goes to the ed
   })
 }
 
+const islands = "Small islands face the greatest risk."
+
+// Returns the chapter as Ann edited it with tracked changes.
+fn copy_with_proposals() -> Text {
+  typed = samples.marker + samples.inserted(comment("Ann", "Use this.", "0.25"))
+  sentence = samples.inserted(comment("Ann", "Please add this.", islands) + " ", "ct3")
+  word = samples.inserted(comment("Ann", "Stronger.", "much") + " ", "ct4")
+  changes = samples.deletion("Ann", "0.20")
+    + ["ct2", "ct3", "ct4"].map(id => samples.insertion("Ann", id)).join("")
+  chapter_with([
+    ("0.20", typed),
+    ("Coastal", "{sentence}Coastal"),
+    ("more", "{word}more"),
+    (h("Sea level"), changes + h("Sea level")),
+  ])
+}
+
+// Returns what each row has below its quotation.
+fn below_quotations(responses: View) -> List<Text> {
+  responses.passages().map(cell => copy (cell.cut('\n').1 else ""))
+}
+
+test "a row says what its reviewer added, or typed over the passage" with scenarios {
+  scenarios.run(main, autostart: false, () => {
+    (_, responses) = collated([chapter_with([]), copy_with_proposals()])
+    expect below_quotations(responses).sorted()
+      == ["Proposed: 0.25", "Proposed: {islands}", "Proposed: much"]
+  })
+}
+
 // The simulation runs this hundreds of times, so it leaves out the parsing, which writes nothing.
 fn only_save() -> u8 {
   save("out", "the draft", "the table") catch _ { return 1 }

@@ -87,9 +87,9 @@ pub fn deletion(author: Str, content: Str) -> Text {
 }
 
 // Declares the tracked insertion that `inserted` marks.
-pub fn insertion(author: Str) -> Text {
+pub fn insertion(author: Str, id: Str = "ct2") -> Text {
   """
-    <text:tracked-changes><text:changed-region xml:id="ct2" text:id="ct2">
+    <text:tracked-changes><text:changed-region xml:id="{id}" text:id="{id}">
       <text:insertion>
         <office:change-info><dc:creator>{author}</dc:creator></office:change-info>
       </text:insertion>
@@ -97,8 +97,8 @@ pub fn insertion(author: Str) -> Text {
     """
 }
 
-pub fn inserted(content: Str) -> Text {
-  "<text:change-start text:change-id='ct2'/>{content}<text:change-end text:change-id='ct2'/>"
+pub fn inserted(content: Str, id: Str = "ct2") -> Text {
+  "<text:change-start text:change-id='{id}'/>{content}<text:change-end text:change-id='{id}'/>"
 }
 
 pub table Tag | element: Str {
