@@ -690,6 +690,51 @@ test "a row says what its reviewer added, or typed over the passage" with scenar
   })
 }
 
+// Returns ways for Ann to edit "by 0.20 m", each with the proposals that her row should have. The
+// deletion is her own, of `struck`, and the insertion ct4 is Bo's.
+fn ways_to_propose() -> List<(Text, Text, List<Text>)> {
+  (marker, pin) = (samples.marker, samples.pin("Ann", "?"))
+  (typed, other) = (samples.inserted("0.25"), samples.inserted("7", "ct3"))
+  units = "10{in_style("Up", "3")} t CO{in_style("Down", "2")}"
+  [
+    ("0.20", "by {on(marker + typed)} m", ["0.25"]),
+    ("0.20", "by {on(typed)}{marker} m", ["0.25"]),
+    (on("0.20"), "by {marker}{typed} m", ["0.25"]),
+    ("0.20", on("by {marker}{typed} m"), ["0.25"]),
+    ("0.20", "by {marker}{typed}{pin} m", ["0.25"]),
+    ("0.20", "by {on(marker + typed + other)} m", ["0.257"]),
+    ("0.20", "by {marker}{on(samples.inserted(units))} m", ["10^3 t CO_2"]),
+    ("0.20", "by {on(marker)} m", []),
+    ("0.20", "{on("by")} {marker}{typed} m", []),
+    ("0.20", "by {on(marker + samples.inserted("0.25", "ct4"))} m", []),
+    ("", "by 0.20 m{samples.inserted(" or {on(units)}")}", ["or 10^3 t CO_2"]),
+    ("", "by 0.20 m{samples.inserted(" or{pin} so")}", ["or so"]),
+    ("", "by{on(" {samples.inserted("0.25-")}")}{other}0.20 m", ["0.25-7"]),
+    ("", "by 0.20 m {on(samples.inserted("One.</text:p><text:p>Two."))}", ["One.\nTwo."]),
+    ("", "by 0.20 m{samples.inserted(samples.footnote(on("Own data.")))}", ["Own data."]),
+    ("", "by {on("{samples.inserted("about ")}0.20")} m", []),
+    ("", "by {samples.inserted("about ")}{pin}0.20 m", []),
+    ("", "by {on(samples.inserted("about ", "ct4"))}0.20 m", []),
+  ]
+}
+
+fn on(covered: Str) -> Text { comment("Ann", "?", covered) }
+
+test "a row proposes just what its own reviewer typed, however the comment lies on it"
+    with scenarios {
+  (struck_text, edited, proposed) = each(ways_to_propose())
+  scenarios.run(main, autostart: false, () => {
+    changes = samples.deletion("Ann", struck_text)
+      + samples.insertion("Ann")
+      + samples.insertion("Ann", "ct3")
+      + samples.insertion("Bo", "ct4")
+    styles = automatic(style("Up", raised) + style("Down", lowered))
+    ann = file_of(changes + p(rose.replace("by 0.20 m", edited)), styles)
+    (_, responses) = collated([file_of(p(rose)), ann, ann], counts: "1 comment:")
+    expect responses.passages()[0].split_text("\nProposed: ")[1..].map(it => copy it) == proposed
+  })
+}
+
 // The simulation runs this hundreds of times, so it leaves out the parsing, which writes nothing.
 fn only_save() -> u8 {
   save("out", "the draft", "the table") catch _ { return 1 }
