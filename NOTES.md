@@ -82,6 +82,9 @@
 - Text that a reviewer struck out as a tracked change still counts as part of their copy, and what
   they typed in its place doesn't. A comment on the new words is on the old ones. Other tracked changes
   count as accepted.
+- A row has a "Proposed: " line for each different text that its own reviewer typed over any of the
+  comment's words. If the comment is only on text that they added, the line has all of that addition,
+  even if they marked just a part.
 - A reviewer is anybody who has a comment in the copy. For a comment that's dated after all of somebody
   else's changes, those count as accepted too. But a comment that begins or ends in struck text, or is on
   nothing else, is read with that text, whoever struck it.

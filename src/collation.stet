@@ -12,6 +12,7 @@ pub data Entry {
   files: List<Size>,
   links: List<Text> = [],
   quotations: List<Quotation> = [],
+  proposals: List<Formatted> = [],
 }
 
 // What a comment covers in a file where it has no number.
@@ -125,6 +126,7 @@ spec fn has_no_repeats(entries: [Entry]) -> Bool {
 spec fn lists(entry: Entry, sighting: Sighting) -> Bool {
   entry.sighting.remark == sighting.remark
     and entry.files.has(sighting.file)
+    and (every proposal in sighting.proposals { entry.proposals.has(proposal) })
     and is_placed_as_well(entry.sighting.place, sighting.place)
     and (sighting.is_numbered
       or (not entry.sighting.is_numbered and any it in entry.quotations {
@@ -172,6 +174,7 @@ fn entry_of(group: [Sighting]) -> Entry {
     files: Set.of(group.map(it => it.file)).keys(),
     links: Set.of(group.flat_map(it => it.links)).keys(),
     quotations: unnumbered.map(it => Quotation { file: it.file, text: it.excerpt.quotation }),
+    proposals: Set.of(group.flat_map(it => it.proposals)).keys(),
   }
 }
 

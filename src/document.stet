@@ -17,6 +17,7 @@ pub data Story {
   takes_comments: Bool = false,   // This is false for deleted text, page headers and drawings.
   is_outside: Bool = false,       // It's shown, but isn't running text, as a page header isn't.
   anchor: Anchor? = none,         // Only a footnote has one.
+  inserted_by: Text? = none,      // The id of the tracked insertion that all of it is within.
   runs: List<Run> = [],
   paragraphs: List<Paragraph> = [],  // Those that have any text.
 }
@@ -61,7 +62,23 @@ fn Run.position(self, at: Size) -> Position {
   Position { node: @source.node, offset: @source.offset + at - @start }
 }
 
-pub data Document { stories: List<Story>, comments: List<Comment> }
+// The bytes from `start` to `end` of a story, which a tracked change inserted. `author` is only
+// given for a reviewer. If what they replaced has been put back, the bytes are that, and `typed` is
+// the text that was inserted.
+pub data Insertion {
+  id: Text,
+  story: Size,
+  start: Size,
+  end: Size,
+  author: Text? = none,
+  typed: Formatted? = none,
+}
+
+pub data Document {
+  stories: List<Story>,
+  comments: List<Comment>,
+  insertions: List<Insertion> = [],
+}
 
 pub data NotTextDocument {}
 
@@ -110,6 +127,8 @@ data Scope {
 type Reader {
   stories: List<Story> = [Story {}],
   comments: List<Comment> = [],
+  insertions: List<Insertion> = [],
+  open_insertions: List<Insertion> = [],
   scopes: List<Scope>,
   stylesheets: List<Styles>,          // The file's, and then those of the documents that it embeds.
   unended: Map<Text, Size> = Map(),   // The comments whose range may still end, by their names.
@@ -147,7 +166,7 @@ fn read_part(nodes: [Node], stylesheet: Styles) -> Document {
     }
   }
 
-  Document { stories: reader.stories, comments: reader.comments }
+  Document { stories: reader.stories, comments: reader.comments, insertions: reader.insertions }
 }
 
 fn Reader.scope(self) -> Scope { @scopes[@scopes.size - 1] }
@@ -195,7 +214,8 @@ fn Reader.open(edit self, element: Element, nodes: [Node], at: Size) {
       takes_comments = role is :chapter_text and not scope.is_hidden
       is_outside = scope.is_in_layout and not takes_comments and not scope.is_deleted
       anchor = if element.name == "text:note-body" { scope.anchor } else { none }
-      @stories.push(Story { takes_comments, is_outside, anchor })
+      inserted_by = @open_insertions.first().map(it => copy it.id)
+      @stories.push(Story { takes_comments, is_outside, anchor, inserted_by })
       @keeps_space.push(false)
     }
   }
@@ -204,6 +224,8 @@ fn Reader.open(edit self, element: Element, nodes: [Node], at: Size) {
   match element.name {
     "office:annotation" => scope.comment = @start_comment(element)
     "office:annotation-end" => @end_comment(element)
+    "text:change-start" => @start_insertion(element)
+    "text:change-end" => @end_insertion(element)
     "text:s" => @add_whitespace(" ".repeat(space_count(element)))
     "text:tab" => @add_whitespace("\t")
     "text:line-break" => @add_whitespace("\n")
@@ -284,6 +306,21 @@ fn Reader.end_comment(edit self, element: Element) {
   index = @unended.swap_remove(name) else return
   story = @scope().story
   if @comments[index].story == story { @comments[index].end = @stories[story].text.plain.size }
+}
+
+fn Reader.start_insertion(edit self, element: Element) {
+  id = element.get("text:change-id") else return
+  story = @scope().story
+  here = @stories[story].text.plain.size
+  @open_insertions.push(Insertion { id, story, start: here, end: here })
+}
+
+fn Reader.end_insertion(edit self, element: Element) {
+  at = @open_insertions.find_last_where(it => it.id == element.get("text:change-id")) else return
+  started = @open_insertions.remove(at)
+  if started.story == @scope().story {
+    @insertions.push(Insertion { ..started, end: @stories[started.story].text.plain.size })
+  }
 }
 
 fn Comment.read_detail(edit self, element: Element, nodes: [Node], at: Size) {

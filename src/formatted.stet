@@ -1,4 +1,5 @@
 // Text with the formatting that changes what it says: superscript, subscript and strike-through.
+import unicode
 
 pub type Level = baseline | raised | lowered
 pub data Look { level: Level = :baseline, is_struck: Bool = false }
@@ -84,6 +85,12 @@ pub fn Formatted.unstruck(self) -> Formatted {
   }
 
   result
+}
+
+pub fn Formatted.trimmed(self) -> Formatted {
+  kept = unicode.trim(@plain)
+  start = @plain.find_bytes(kept) else panic("it's a part of the text")
+  @slice(start, start + kept.size)
 }
 
 // Returns the words with one space between each two.

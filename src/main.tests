@@ -333,7 +333,7 @@ test "a comment on a number that its reviewer typed over is on that number" with
     changes = samples.deletion("Ann", "0.20") + samples.insertion("Ann")
     (draft, responses) =
       collated([file_of(p(sentence)), file_of(changes + p(sentence.replace("0.20", typed_over)))])
-    expect responses.passages() == [sentence]
+    expect responses.passages() == ["{sentence}\nProposed: 0.25"]
     expect draft.body == sentence.replace("0.20", "[0.20]")
   })
 }

@@ -16,22 +16,28 @@ type Kind =
 data Unit { kind: Kind, start: Size, end: Size }
 
 // Takes out the new text of each replacement that's made of the changes with these ids. A comment
-// on any of that text then covers the deletion's marker.
-pub fn without_new_text(nodes: [Node], ids: Set<Text>) -> List<Node> {
+// on any of that text then covers the deletion's marker, and so do its insertions, whose ids are
+// returned too.
+pub fn without_new_text(nodes: [Node], ids: Set<Text>) -> (List<Node>, Set<Text>) {
   units = units_of(nodes, ids)
   var insertion_ends = Map<Text, Size>()
   for at, unit in units {
     if unit.kind is :insertion_end(id) { insertion_ends[id] = at }
   }
 
-  var kept = List<Node>(), at = 0
+  var kept = List<Node>(), replacing = Set<Text>(), at = 0
   while at < units.size {
     run = units[at..run_end(units, at, insertion_ends)]
-    for unit in emptied(run) { kept.extend(nodes[unit.start..unit.end]) }
+    is_replacement = run.any(unit => unit.kind is :deletion)
+    for unit in if is_replacement { emptied(run) } else { copy run } {
+      if is_replacement and unit.kind is :insertion_start(id) { _ = replacing.add(id) }
+      kept.extend(nodes[unit.start..unit.end])
+    }
+
     at += run.size
   }
 
-  kept
+  (kept, replacing)
 }
 
 // Returns the end of the changes that begin at `start` and have no other text between them. A
@@ -60,10 +66,11 @@ fn run_end(units: [Unit], start: Size, insertion_ends: Map<Text, Size>) -> Size 
 }
 
 fn emptied(run: [Unit]) -> List<Unit> {
-  if not run.any(unit => unit.kind is :deletion) { return copy run }
-  run.filter(unit => unit.kind is :comment_start)
-    + run.filter(unit => unit.kind is not :comment_start | :comment_end | :text)
-    + run.filter(unit => unit.kind is :comment_end)
+  run.filter(unit => unit.kind is not :text).sorted_by(unit => match unit.kind {
+    :comment_start | :insertion_start(_) => 0
+    :comment_end | :insertion_end(_) => 2
+    else => 1
+  })
 }
 
 fn units_of(nodes: [Node], ids: Set<Text>) -> List<Unit> {
@@ -96,6 +103,7 @@ fn unit_at(nodes: [Node], start: Size, ids: Set<Text>) -> Unit {
     else => :other
   }
 
-  is_whole = kind is :comment_start | :comment_end | :text or opened.name == "text:changed-region"
+  is_whole =
+    kind is not :deletion | :paragraph_start | :other or opened.name == "text:changed-region"
   Unit { kind, start, end: 1 + if is_whole { flat_xml.closing(nodes, start) } else { start } }
 }

@@ -101,6 +101,7 @@ fn cell(column: Column, number: Int, entry: Entry, draft: Chapter, names: [Text]
     :passage => quoted("Plain", sighting.excerpt)
       + new_wording(sighting.place, sighting.excerpt, draft)
       + other_quotations(entry, names)
+      + entry.proposals.flat_map(text => detail("Proposed: ", text))
     :reviewer => {
       author = styled("Plain", if remark.author.is_empty() { no_name } else { remark.author })
       author + styled("Detail", "{remark.date}\n{file_list(entry.files, names)}".trim_start())

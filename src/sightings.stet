@@ -6,6 +6,7 @@ import ./formatted { Formatted }
 import ./labels
 import ./locate { Place }
 import ./namesakes
+import ./proposals
 
 // How many words are shown on each side of a quotation.
 const shown_words = 8
@@ -24,6 +25,7 @@ pub data Sighting {
   excerpt: Excerpt,
   place: Place,
   links: List<Text> = [],
+  proposals: List<Formatted> = [],
   repeat: Size = 0,
   is_numbered: Bool = false,
 }
@@ -78,9 +80,11 @@ fn in_version(file: Size, version: Document, draft: Chapter) -> List<Sighting> {
   if version.comments.is_empty() { return [] }
   source = Chapter(version.stories)
   twins = source.twin_stories(draft)
+  edits = proposals.by_author(version.insertions)
   version.comments.map(comment => Sighting {
     remark: Remark { ..comment.remark, author: labels.unlabeled(comment.remark.author) },
     links: comment.links,
+    proposals: edits.get(comment.remark.author).map(own => own.proposed(comment, source)) else [],
     file,
     is_numbered: labels.is_labeled(comment.remark.author),
     excerpt: excerpt_of(source, comment),

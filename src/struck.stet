@@ -1,6 +1,6 @@
 // Puts back the text that a reviewer struck out as a tracked change. It's still in the authors'
 // draft, and the comment on it often says why it should go.
-import ./document { Comment, Document, Remark }
+import ./document { Comment, Document, Insertion, Remark }
 import ./flat_xml { Element, Node, element }
 import ./replacements
 
@@ -20,6 +20,12 @@ pub fn read_draft(nodes: [Node]) -> List<Document> {
 
 fn versions_of(nodes: [Node], take as_saved: Document, reviewers: Set<Text>) -> List<Document> {
   changes = changes_in(nodes)
+  inserters = Map.of(
+    changes.filter(it => it.is_insertion and reviewers.has(it.author)),
+    it => (it.id, it.author),
+  )
+  for edit insertion in as_saved.insertions { insertion.author = inserters.get(insertion.id) }
+
   strikers = Set.of(changes.filter(it => it.is_deletion).map(it => it.author)).keys()
   if strikers.is_empty() { return [as_saved] }
 
@@ -29,10 +35,15 @@ fn versions_of(nodes: [Node], take as_saved: Document, reviewers: Set<Text>) -> 
     .group_by(at => undone_for(as_saved.comments[at].remark, last_dates))
 
   // If a comment's words are out of its reach, they're in text that somebody else struck.
-  oldest = read_undone(nodes, changes, strikers)
+  oldest = read_undone(nodes, as_saved, changes, strikers)
   var versions = List<Document>(), stranded = List<Comment>()
   for people, numbers in groups {
-    version = if people == strikers { copy oldest } else { read_undone(nodes, changes, people) }
+    version = if people == strikers {
+      copy oldest
+    } else {
+      read_undone(nodes, as_saved, changes, people)
+    }
+
     var comments = List<Comment>()
     for at in numbers {
       if footing(version, at) < footing(oldest, at) {
@@ -42,10 +53,10 @@ fn versions_of(nodes: [Node], take as_saved: Document, reviewers: Set<Text>) -> 
       }
     }
 
-    versions.push(Document { stories: version.stories, comments })
+    versions.push(Document { ..version, comments })
   }
 
-  versions + [Document { stories: oldest.stories, comments: stranded }]
+  versions + [Document { ..oldest, comments: stranded }]
 }
 
 // Returns the reviewers whose changes weren't in the text that this remark is about. Its writer saw
@@ -70,7 +81,7 @@ fn footing(version: Document, number: Size) -> (Bool, Bool) {
   )
 }
 
-data Change { id: Text, author: Text, date: Text, is_deletion: Bool }
+data Change { id: Text, author: Text, date: Text, is_deletion: Bool, is_insertion: Bool }
 
 fn changes_in(nodes: [Node]) -> List<Change> {
   var changes = List<Change>()
@@ -84,6 +95,7 @@ fn changes_in(nodes: [Node]) -> List<Change> {
       author: document.value_at(region, creator),
       date: flat_xml.find(region, "dc:date").map(date => document.value_at(region, date)) else "",
       is_deletion: flat_xml.find(region, "text:deletion") is not none,
+      is_insertion: flat_xml.find(region, "text:insertion") is not none,
     })
   }
 
@@ -96,17 +108,32 @@ fn id_of(opened: Element) -> Str {
 
 // Reads the copy with these people's deletions and replacements undone. That moves comments, so
 // they're put back in the order that they were saved in.
-fn read_undone(nodes: [Node], all: [Change], people: [Text]) -> Document {
+fn read_undone(nodes: [Node], as_saved: Document, all: [Change], people: [Text]) -> Document {
   changes = all.filter(change => people.has(change.author))
   ids = Set.of(changes.map(change => change.id))
   deletions = Set.of(changes.filter(change => change.is_deletion).map(change => change.id))
-  undone = restored(replacements.without_new_text(with_positions(nodes), ids), deletions)
+  (emptied, replacing) = replacements.without_new_text(with_positions(nodes), ids)
+  undone = restored(emptied, deletions)
   positions =
     undone.filter_map(node => if node is :open(it) { it.get(position)?.to_int() } else { none })
 
-  Document { stories, comments } = take document.read(undone)
+  Document { stories, comments, insertions } = take document.read(undone)
   order = List.filled_by(comments.size, at => at).sorted_by(at => positions[at])
-  Document { stories, comments: order.map(at => comments[at]) }
+  Document {
+    stories,
+    comments: order.map(at => comments[at]),
+    insertions: as_typed(insertions, as_saved, replacing),
+  }
+}
+
+// Gives each insertion its author, and each that's `replacing` something the text that it lost.
+fn as_typed(insertions: [Insertion], as_saved: Document, replacing: Set<Text>) -> List<Insertion> {
+  by_id = Map.of(as_saved.insertions, it => (it.id, it))
+  insertions.filter_map(it => {
+    saved = try by_id.get(it.id)
+    text = as_saved.stories[saved.story].quote(saved.start, saved.end)
+    Insertion { ..it, author: saved.author, typed: if replacing.has(it.id) { text } else { none } }
+  })
 }
 
 // No file can have an attribute of this name.

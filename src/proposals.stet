@@ -1,0 +1,101 @@
+// What a reviewer typed with tracked changes, and which of their comments are on it.
+import unicode
+import ./chapter { Chapter }
+import ./document { Comment, Insertion }
+import ./formatted { Formatted }
+
+// One reviewer's insertions. `additions` replace nothing, and `runs` has the same text with those
+// that touch joined, since a word processor begins a new one every minute.
+pub type Edits { additions: List<Insertion>, runs: List<Insertion>, replacements: List<Insertion> }
+
+pub fn by_author(insertions: [Insertion]) -> Map<Text, Edits> {
+  var edits = Map<Text, Edits>()
+  for author, own in insertions.group_by(it => it.author) {
+    name = author else continue
+    additions = own.filter(it => it.typed is none)
+    edits[name] = Edits {
+      additions,
+      runs: joined(additions),
+      replacements: joined(own.filter(it => it.typed is not none)),
+    }
+  }
+
+  edits
+}
+
+// Replacements are only joined if they're of the same text.
+fn joined(insertions: [Insertion]) -> List<Insertion> {
+  var runs = List<Insertion>()
+  for next in insertions.sorted_by(it => (it.story, it.start)) {
+    if edit runs.last() is some(last)
+        and last.story == next.story
+        and next.start <= (if next.typed is none { last.end } else { last.start }) {
+      last.end = max(last.end, next.end)
+      if edit last.typed is some(typed) and next.typed is some(more) { typed.append(more) }
+    } else {
+      runs.push(next)
+    }
+  }
+
+  runs
+}
+
+// Returns the added text that the comment is on, or else what was typed over its words.
+pub fn Edits.proposed(self, comment: Comment, source: Chapter) -> List<Formatted> {
+  texts: List<Formatted> = if @addition_under(comment, source) is some(addition) {
+    [addition.text]
+  } else {
+    @replacements.filter(it => touches(comment, it, source)).filter_map(it => it.typed)
+  }
+
+  texts.map(text => text.trimmed()).filter(text => not text.plain.is_empty())
+}
+
+// Added text, which begins at or hangs from this byte of a story.
+pub data Addition { text: Formatted, story: Size, at: Size }
+
+// Returns none unless the comment is only on added text.
+pub fn Edits.addition_under(self, comment: Comment, source: Chapter) -> Addition? {
+  story = source.stories[comment.story]
+  if story.takes_comments
+      and story.inserted_by is some(id)
+      and @additions.first_where(it => it.id == id) is some(outer) {
+    text = story.quote(0, story.text.plain.size)
+    return Addition { text, story: outer.story, at: outer.start }
+  }
+
+  runs = @runs.filter(it => touches(comment, it, source))
+  (first, last) = (try runs.first(), try runs.last())
+  is_only_on_them = if is_blank(story.text.plain[comment.start..comment.end]) {
+    beside = try source.covered(comment.story, comment.start, comment.end)
+    word = source.words[comment.story][beside.start]
+    first.start < word.end and word.start < last.end
+  } else {
+    gaps(comment.start, comment.end, runs).all(((from, to)) => is_blank(story.text.plain[from..to]))
+  }
+
+  if not is_only_on_them { return none }
+  Addition { text: story.quote(first.start, last.end), story: comment.story, at: first.start }
+}
+
+// A comment that covers no words touches what it's beside too.
+fn touches(comment: Comment, insertion: Insertion, source: Chapter) -> Bool {
+  if comment.story != insertion.story { return false }
+  shared_bytes = min(comment.end, insertion.end) - max(comment.start, insertion.start)
+  text = source.stories[comment.story].text.plain[comment.start..comment.end]
+  shared_bytes > 0 or (shared_bytes == 0 and is_blank(text))
+}
+
+// Returns the ranges from `start` to `end` that aren't in these runs, each of which touches that.
+fn gaps(start: Size, end: Size, runs: [Insertion]) -> List<(Size, Size)> {
+  var ranges = List<(Size, Size)>(), from = start
+  for run in runs {
+    if from < run.start { ranges.push((from, run.start)) }
+    from = run.end
+  }
+
+  if from < end { ranges.push((from, end)) }
+  ranges
+}
+
+fn is_blank(text: Str) -> Bool { unicode.trim(text).is_empty() }
