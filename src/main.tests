@@ -735,6 +735,18 @@ test "a row proposes just what its own reviewer typed, however the comment lies 
   })
 }
 
+test "a comment on text that its reviewer added is placed where that would go" with scenarios {
+  scenarios.run(main, autostart: false, () => {
+    current = chapter_with([])
+    (draft, _) = collated([current, copy_with_proposals()], counts: "3 comments: 3 placed")
+    expect draft.body
+      == viewer.view(current).body
+        .replace("0.20", "[0.20]")
+        .replace("Coastal", "[Coastal]")
+        .replace("more", "[more]")
+  })
+}
+
 // The simulation runs this hundreds of times, so it leaves out the parsing, which writes nothing.
 fn only_save() -> u8 {
   save("out", "the draft", "the table") catch _ { return 1 }
