@@ -1,3 +1,4 @@
+import ./flat_xml
 import ./struck
 import ./samples { Step, comment, document_of, footnote, p, pin, tangled }
 
@@ -142,4 +143,65 @@ test "one that the copy had elsewhere doesn't count, unless it's unclear which o
   expect offered(both, p("News.") + holder.amid("Own", title) + other) == ["Ownb0"]
   expect offered(both, other + holder.amid("New", title)) == ["Newb0"]
   expect offered(both, holder.amid("New", title)) == ["Newb0"]
+}
+
+const ice = "Arctic summer ice has thinned in every decade since 1979."
+const rain = "Monsoon rainfall is likely to increase over South Asia."
+const fire = "Fire weather now starts earlier across southern Europe."
+
+// Ann adds text at the * of `site`, and comments on what's in brackets. `beside` is the word that
+// her comment goes with, and `adopted` is what it covers if the draft has the text.
+data Added { site: Text, text: Text, beside: Text, adopted: Text }
+
+fn ways_to_add() -> List<Added> {
+  (islands, enter) = ("Small islands face the greatest risk.", "</text:p><text:p>")
+  ways: List<(Text, Text, Text, Text)> = [
+    ("{ice} *{rain} {fire}", "[{islands}] ", "Monsoon", islands),
+    ("{ice}* {rain} {fire}", " [{islands}]", "1979.", islands),
+    (
+      "{ice} *{rain} {fire}",
+      "Small islands [face the greatest] risk. ",
+      "Monsoon",
+      "face the greatest",
+    ),
+    ("{ice} *{rain} {fire}", "Small islands[] face the greatest risk. ", "Monsoon", "islands"),
+    ("*{rain} {fire}", "[{islands}]{enter}", "Monsoon", islands),
+    ("{ice} {rain}*", "{enter}[{islands}]", "Asia.", islands),
+    ("{ice} {rain.replace("likely", "*likely")}", "[very] ", "likely", "very"),
+    ("{ice} {rain.replace("likely", "*likely")}", "[un]", "likely", "unlikely"),
+    ("{ice} {rain.replace(".", "*.")} {fire}", "[ and East Africa]", "Asia.", "and East Africa."),
+    ("{ice} {rain.replace("to", "*to")}", "[to vary and ]", "to", "to vary and"),
+    ("{ice}* {rain}", footnote("[{islands}]"), "1979.", islands),
+  ]
+
+  ways.map(((site, text, beside, adopted)) => Added { site, text, beside, adopted })
+}
+
+fn Added.unmarked(self) -> Text { @text.replace("[", "").replace("]", "") }
+
+// Returns what Ann's comment is placed on in the draft.
+fn Added.placed_in(self, draft_body: Str) -> Text? {
+  (opening, closing) = comment("Ann", "?", "|").cut('|')
+  marked = samples.inserted(@text.replace("[", opening).replace("]", closing else ""))
+  file = samples.file_of(samples.insertion("Ann") + p(@site.replace("*", marked)))
+  draft = Chapter(document_of(draft_body).stories)
+  sighting = in_file(1, struck.read_copy(flat_xml.parse(file)), draft)[0]
+  if sighting.place is :found(span) { draft.quote(span).plain } else { none }
+}
+
+test "a comment on added text goes with the word beside its point, until the draft has it there" {
+  added = each(ways_to_add())
+  news = each("", p("Several findings of this chapter have been revised."))
+  without = news + p(added.site.replace("*", ""))
+  expect added.placed_in(without) == added.beside
+  expect added.placed_in(without + p("Elsewhere, {added.unmarked()}")) == added.beside
+  expect added.placed_in(news + p(added.site.replace("*", added.unmarked()))) == added.adopted
+  expect added.placed_in(news + p("Nothing of it is left.")) is none
+}
+
+test "it's on the adopted text even if that was reworded, or the sentence after it moved or went" {
+  added = ways_to_add()[0]
+  adopted = added.adopted.replace("greatest", each("greatest", "highest"))
+  expect added.placed_in(p("{ice} {adopted} {each(copy rain, copy fire, "{fire} {rain}")}"))
+    == adopted
 }
