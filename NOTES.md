@@ -1,9 +1,6 @@
 # Notes
 
 ## Open questions
-3. The table doesn't show what a reviewer typed in place of struck text. A comment only on text that they
-   added is "not found", and quotes that text. Should the table show such proposals, and should that
-   comment go where the text would be added?
 4. In a copy without dates, an author who left a comment can't be told from a reviewer, so their tracked
    changes are undone. A comment on their new word then quotes the old one, and is "not found". Should
    the command be told who the authors are?
@@ -82,6 +79,9 @@
 - Text that a reviewer struck out as a tracked change still counts as part of their copy, and what
   they typed in its place doesn't. A comment on the new words is on the old ones. Other tracked changes
   count as accepted.
+- A comment that's only on text which its reviewer added is on the point where that would go, so its
+  row quotes the word beside that. An added footnote goes where it would hang. If the draft has the text
+  at that point, even reworded, the comment is on it. So it is if the text is found and the point isn't.
 - A row has a "Proposed: " line for each different text that its own reviewer typed over any of the
   comment's words. If the comment is only on text that they added, the line has all of that addition,
   even if they marked just a part.

@@ -25,6 +25,11 @@ pub fn Span.covers(self, other: Span) -> Bool {
   @story == other.story and @start <= other.start and other.end <= @end
 }
 
+// The result may reach past the end of its story.
+pub fn Span.widened(self, count: Size) -> Span {
+  Span { ..self, start: max(@start - count, 0), end: @end + count }
+}
+
 pub fn Span.overlaps_any(self, others: [Span]) -> Bool { others.any(other => @overlaps(other)) }
 
 // A place that a passage may have gone to. `kept` counts the passage's own words that are there.
@@ -156,6 +161,12 @@ pub fn Chapter.footnotes(self) -> List<Span> {
 pub fn Chapter.covered(self, story: Size, start: Size, end: Size) -> Span? {
   (first, after) = try words.covered(@stories[story].text.plain, @words[story], start, end)
   Span { story, start: first, end: after }
+}
+
+// Returns the word that this story hangs from, if it's a footnote.
+pub fn Chapter.hung_from(self, story: Size) -> Span? {
+  anchor = try @stories[story].anchor
+  @covered(anchor.story, anchor.at, anchor.at)
 }
 
 fn Chapter.words_of(self, story: Size, paragraph: Paragraph) -> Span {

@@ -119,7 +119,7 @@ fn Search.rivals(self, aligned: Place) -> List<Span> {
   aligned.spans().filter(span => not span.overlaps_any(intact))
 }
 
-fn Place.spans(self) -> List<Span> {
+pub fn Place.spans(self) -> List<Span> {
   match self {
     :found(span) => [span]
     :tied(spans) => spans

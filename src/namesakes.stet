@@ -55,11 +55,6 @@ fn Namesake.score(self, pattern: Pattern?, source: Chapter) -> Int {
 fn named(chapter: Chapter, keys: [u64], is_footnote: Bool) -> List<Namesake> {
   spans = if is_footnote { chapter.footnotes() } else { chapter.headings() }
   spans.filter(span => span.size() == keys.size and chapter.keys(span) == keys).map(span => {
-    Namesake { span, spot: if is_footnote { hung_from(chapter, span.story) } else { span } }
+    Namesake { span, spot: if is_footnote { chapter.hung_from(span.story) } else { span } }
   })
-}
-
-fn hung_from(chapter: Chapter, footnote: Size) -> Span? {
-  anchor = try chapter.stories[footnote].anchor
-  chapter.covered(anchor.story, anchor.at, anchor.at)
 }

@@ -1,7 +1,7 @@
 // What a reviewer typed with tracked changes, and which of their comments are on it.
 import unicode
 import ./chapter { Chapter }
-import ./document { Comment, Insertion }
+import ./document { Comment, Insertion, Paragraph, Story }
 import ./formatted { Formatted }
 
 // One reviewer's insertions. `additions` replace nothing, and `runs` has the same text with those
@@ -76,6 +76,39 @@ pub fn Edits.addition_under(self, comment: Comment, source: Chapter) -> Addition
 
   if not is_only_on_them { return none }
   Addition { text: story.quote(first.start, last.end), story: comment.story, at: first.start }
+}
+
+// Returns the stories as they were before the additions. They can be searched for and quoted, but
+// they no longer say where their text is in the file.
+pub fn Edits.without_additions(self, take stories: List<Story>) -> List<Story> {
+  ids = Set.of(@additions.map(it => it.id))
+  for number in 0..stories.size {
+    edit story = stories[number]
+    kept = gaps(0, story.text.plain.size, @runs.filter(it => it.story == number))
+    story.text = formatted.join(kept.map(((from, to)) => story.text.slice(from, to)))
+    story.runs = []
+    story.paragraphs = story.paragraphs
+      .map(it => Paragraph {
+        ..it,
+        start: @shifted(number, it.start),
+        end: @shifted(number, it.end),
+      })
+      .filter(it => it.start < it.end)
+
+    if edit story.anchor is some(anchor) { anchor.at = @shifted(anchor.story, anchor.at) }
+    if story.inserted_by is some(id) and ids.has(id) { story.takes_comments = false }
+  }
+
+  stories
+}
+
+// Returns where this byte of a story is without the additions.
+pub fn Edits.shifted(self, story: Size, at: Size) -> Size {
+  at - @runs.sum(it => if it.story == story and it.start < at {
+    min(it.end, at) - it.start
+  } else {
+    0
+  })
 }
 
 // A comment that covers no words touches what it's beside too.

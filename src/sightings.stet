@@ -1,12 +1,15 @@
 // Finds each comment of one file in the current draft.
+part additions
+
 import unicode
 import ./chapter { Chapter, Span }
-import ./document { Comment, Document, Remark }
+import ./document { Comment, Document, Remark, Story }
 import ./formatted { Formatted }
 import ./labels
 import ./locate { Place }
 import ./namesakes
-import ./proposals
+import ./proposals { Edits }
+import ./words
 
 // How many words are shown on each side of a quotation.
 const shown_words = 8
@@ -78,17 +81,21 @@ fn in_version(file: Size, version: Document, draft: Chapter) -> List<Sighting> {
   claim are_sighted(result, version.comments, file)
 
   if version.comments.is_empty() { return [] }
-  source = Chapter(version.stories)
-  twins = source.twin_stories(draft)
+  source = Source(version.stories, draft)
   edits = proposals.by_author(version.insertions)
-  version.comments.map(comment => Sighting {
-    remark: Remark { ..comment.remark, author: labels.unlabeled(comment.remark.author) },
-    links: comment.links,
-    proposals: edits.get(comment.remark.author).map(own => own.proposed(comment, source)) else [],
-    file,
-    is_numbered: labels.is_labeled(comment.remark.author),
-    excerpt: excerpt_of(source, comment),
-    place: place_of(source, comment, draft, twins),
+  added = on_additions(version, source, edits, draft)
+  version.comments.map(comment => {
+    finding = added.get(comment) else source.find(comment, draft)
+    own = edits.get(comment.remark.author)
+    Sighting {
+      remark: Remark { ..comment.remark, author: labels.unlabeled(comment.remark.author) },
+      links: comment.links,
+      proposals: own.map(it => it.proposed(comment, source.chapter)) else [],
+      file,
+      is_numbered: labels.is_labeled(comment.remark.author),
+      excerpt: finding.excerpt,
+      place: finding.place,
+    }
   })
 }
 
@@ -154,35 +161,44 @@ fn has_lost_its_words(source: Chapter, comment: Comment) -> Bool {
     .all(char => char.is_space() or unicode.is_punctuation_or_symbol(char))
 }
 
-fn passage_of(source: Chapter, comment: Comment) -> Span? {
-  if has_lost_its_words(source, comment) { return none }
-  source.covered(comment.story, comment.start, comment.end)
+// The text that some comments were made on. If it's the current draft's, `twins` has the draft's
+// number for each of its stories.
+data Source { chapter: Chapter, twins: Map<Size, Size> }
+
+fn Source.new(take stories: List<Story>, draft: Chapter) -> Source {
+  text = Chapter(stories)
+  Source { twins: text.twin_stories(draft), chapter: text }
 }
 
-fn place_of(source: Chapter, comment: Comment, draft: Chapter, twins: Map<Size, Size>) -> Place {
-  if has_lost_its_words(source, comment) { return :gone }
-  passage = passage_of(source, comment) else return :outside
-  if source.stories[passage.story].is_outside { return :outside }
+data Finding { excerpt: Excerpt, place: Place }
+
+fn Source.find(self, comment: Comment, draft: Chapter) -> Finding {
+  Comment { story, start, end, .. } = comment
+  marked = excerpt_between(@chapter, story, start, end)
+  if has_lost_its_words(@chapter, comment) { return Finding { excerpt: marked, place: :gone } }
+  passage = @chapter.covered(story, start, end)
+    else return Finding { excerpt: marked, place: :outside }
+  Finding {
+    excerpt: if marked.has_words() { marked } else { excerpt_at(@chapter, passage) },
+    place: @place_of(passage, draft),
+  }
+}
+
+fn Source.place_of(self, passage: Span, draft: Chapter) -> Place {
+  if @chapter.stories[passage.story].is_outside { return :outside }
 
   // In a copy of the current draft, even a passage that's repeated has only one possible place.
-  place = if twins.get(passage.story) is some(story) {
+  place = if @twins.get(passage.story) is some(story) {
     Place.found(Span { ..passage, story })
   } else {
-    locate.locate(source, passage, draft)
+    locate.locate(@chapter, passage, draft)
   }
 
   match place {
     :found(span) => :found(draft.with_whole_fields(span))
-    :gone => namesakes.place_of(source, passage, draft)
+    :gone => namesakes.place_of(@chapter, passage, draft)
     else => place
   }
-}
-
-fn excerpt_of(source: Chapter, comment: Comment) -> Excerpt {
-  text = source.stories[comment.story].text.plain
-  is_point = unicode.trim(text[comment.start..comment.end]).is_empty()
-  if is_point and passage_of(source, comment) is some(span) { return excerpt_at(source, span) }
-  excerpt_between(source, comment.story, comment.start, comment.end)
 }
 
 pub fn excerpt_at(source: Chapter, span: Span) -> Excerpt {

@@ -194,7 +194,8 @@ test "a comment on added text goes with the word beside its point, until the dra
   news = each("", p("Several findings of this chapter have been revised."))
   without = news + p(added.site.replace("*", ""))
   expect added.placed_in(without) == added.beside
-  expect added.placed_in(without + p("Elsewhere, {added.unmarked()}")) == added.beside
+  elsewhere = p("Other findings have a section of their own, at the end. {added.unmarked()}")
+  expect added.placed_in(without + elsewhere) == added.beside
   expect added.placed_in(news + p(added.site.replace("*", added.unmarked()))) == added.adopted
   expect added.placed_in(news + p("Nothing of it is left.")) is none
 }

@@ -1,0 +1,75 @@
+// A comment that's only on text which its reviewer added is on the point where that would go,
+// unless the draft has adopted it there.
+part of sightings
+
+// Returns a finding for each such comment. `source` has the version's text.
+fn on_additions(
+  version: Document,
+  source: Source,
+  edits: Map<Text, Edits>,
+  draft: Chapter,
+) -> Map<Comment, Finding> {
+  var findings = Map<Comment, Finding>()
+
+  // A copy that reads just as the draft does has nothing that's still to be adopted.
+  if not source.twins.is_empty() { return findings }
+  for author, own in edits {
+    added = version.comments.filter_map(comment => {
+      if comment.remark.author != author { return none }
+      (copy comment, try own.addition_under(comment, source.chapter))
+    })
+
+    if added.is_empty() { continue }
+    original = Source(own.without_additions(copy version.stories), draft)
+    for (comment, addition) in added {
+      at = own.shifted(addition.story, addition.at)
+      point = Comment { remark: Remark {}, story: addition.story, start: at, end: at }
+      on_text = source.find(comment, draft)
+      gap = original.gap_at(point, words.split(addition.text.plain).size, draft)
+      is_adopted = on_text.place.spans().any(span => {
+        if addition.story == comment.story { gap.holds(span) } else { gap.has_note(span, draft) }
+      })
+
+      findings[comment] = if is_adopted { on_text } else { original.find(point, draft) }
+    }
+  }
+
+  findings
+}
+
+// Where the draft has the words on each side of a point, if that's known. `room` is how many words
+// were to go between them.
+data Gap { before: Span?, after: Span?, room: Size }
+
+fn Source.gap_at(self, point: Comment, room: Size, draft: Chapter) -> Gap {
+  next = @chapter.words[point.story].partition_point(word => word.start < point.start)
+  Gap {
+    before: @find_word(point.story, next - 1, draft),
+    after: @find_word(point.story, next, draft),
+    room,
+  }
+}
+
+fn Source.find_word(self, story: Size, at: Int, draft: Chapter) -> Span? {
+  if not (0 <= at < @chapter.words[story].size) { return none }
+  if @place_of(Span { story, start: at, end: at + 1 }, draft) is :found(span) { span } else { none }
+}
+
+// If neither side was found, nothing says that the span is anywhere else.
+fn Gap.holds(self, span: Span) -> Bool {
+  match (@before, @after) {
+    (none, none) => true
+    (some(before), some(after)) if before.widened(1).overlaps(after) => false
+    else => (@before is some(word) and @is_near(word, span) and word.end < span.end)
+      or (@after is some(word) and @is_near(word, span) and span.start < word.start)
+  }
+}
+
+fn Gap.is_near(self, side: Span, span: Span) -> Bool { side.widened(@room + 1).overlaps(span) }
+
+// An added footnote leaves no gap in the text that it hangs from. Nothing says where a text box is.
+fn Gap.has_note(self, span: Span, draft: Chapter) -> Bool {
+  spot = draft.hung_from(span.story) else return true
+  sides = [@before, @after].filter_map(side => side)
+  sides.is_empty() or sides.any(side => side.widened(1).overlaps(spot))
+}
