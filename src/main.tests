@@ -747,6 +747,16 @@ test "a comment on text that its reviewer added is placed where that would go" w
   })
 }
 
+test "a proposal has one row when the authors adopt it in the annotated draft" with scenarios {
+  scenarios.run(main, autostart: false, () => {
+    _ = collated([chapter_with([]), copy_with_proposals()])
+    adopted = saved("out/annotated.fodt").replace("fifth. ", "fifth. {islands} ")
+    (draft, responses) = collated([adopted, copy_with_proposals()], "again", "3 comments: 3 placed")
+    expect draft.body.contains("fifth. [{islands}] Coastal")
+    expect below_quotations(responses)[1] == "Proposed: {islands}"
+  })
+}
+
 // The simulation runs this hundreds of times, so it leaves out the parsing, which writes nothing.
 fn only_save() -> u8 {
   save("out", "the draft", "the table") catch _ { return 1 }
