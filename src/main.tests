@@ -757,6 +757,42 @@ test "a proposal has one row when the authors adopt it in the annotated draft" w
   })
 }
 
+test "each of several proposals with one remark keeps its one row, whichever are adopted"
+    with scenarios {
+  deltas = "Several large deltas are sinking as well."
+  adopted = each("", "{islands} ", "{deltas} ", "{islands} {deltas} ")
+  is_dated = each(false, true)
+  scenarios.run(main, autostart: false, () => {
+    // The same remark is also on the word that both proposals go with.
+    marked = samples.inserted("{on(islands)} {on(deltas)} ") + on("Coastal")
+    dated = file_of(samples.insertion("Ann") + p("{causes} {floods.replace("Coastal", marked)}"))
+    ann = if is_dated { dated } else { undated(dated) }
+    _ = collated([file_of(p("{causes} {floods}")), ann], counts: "3 comments: 3 placed")
+
+    first = saved("out/annotated.fodt")
+    revised = first.replace("fifth. ", "fifth. {adopted}")
+    (draft, _) = collated([revised, ann, first], "again", "3 comments: 3 placed")
+    expect [islands, deltas].all(it => draft.body.contains("[{it}]") == adopted.contains(it))
+  })
+}
+
+test "a comment that's placed in the annotated draft isn't offered the same place again"
+    with scenarios {
+  scenarios.run(main, autostart: false, () => {
+    numbered = "Annual floods reach the lagoon city {comment("[#1] Ann", "?", "{century}.")}"
+    files = [
+      chapter_with([(drought, "{numbered} {drought}")]),
+      chapter_with([(floods, "Venice will be flooded every winter {on(century)}. {floods}")]),
+    ]
+
+    is_dated = each(false, true)
+    _ = collated(
+      files.map(it => if is_dated { it } else { undated(it) }),
+      counts: "1 comment: 1 placed",
+    )
+  })
+}
+
 // The simulation runs this hundreds of times, so it leaves out the parsing, which writes nothing.
 fn only_save() -> u8 {
   save("out", "the draft", "the table") catch _ { return 1 }
