@@ -10,9 +10,6 @@ fn on_additions(
   draft: Chapter,
 ) -> Map<Comment, Finding> {
   var findings = Map<Comment, Finding>()
-
-  // A copy that reads just as the draft does has nothing that's still to be adopted.
-  if not source.twins.is_empty() { return findings }
   for author, own in edits {
     added = version.comments.filter_map(comment => {
       if comment.remark.author != author { return none }
@@ -26,11 +23,18 @@ fn on_additions(
       point = Comment { remark: Remark {}, story: addition.story, start: at, end: at }
       on_text = source.find(comment, draft)
       gap = original.gap_at(point, words.split(addition.text.plain).size, draft)
-      is_adopted = on_text.place.spans().any(span => {
+
+      // A copy that reads just as the draft does has nothing that's still to be adopted.
+      is_adopted = not source.twins.is_empty() or on_text.place.spans().any(span => {
         if addition.story == comment.story { gap.holds(span) } else { gap.has_note(span, draft) }
       })
 
-      findings[comment] = if is_adopted { on_text } else { original.find(point, draft) }
+      findings[comment] = if is_adopted {
+        vicinity = on_text.place.spans().map(span => span.widened(1)) + gap.sides()
+        Finding { ..on_text, vicinity }
+      } else {
+        original.find(point, draft)
+      }
     }
   }
 
@@ -55,6 +59,8 @@ fn Source.find_word(self, story: Size, at: Int, draft: Chapter) -> Span? {
   if @place_of(Span { story, start: at, end: at + 1 }, draft) is :found(span) { span } else { none }
 }
 
+fn Gap.sides(self) -> List<Span> { [@before, @after].filter_map(side => side) }
+
 // If neither side was found, nothing says that the span is anywhere else.
 fn Gap.holds(self, span: Span) -> Bool {
   match (@before, @after) {
@@ -70,6 +76,5 @@ fn Gap.is_near(self, side: Span, span: Span) -> Bool { side.widened(@room + 1).o
 // An added footnote leaves no gap in the text that it hangs from. Nothing says where a text box is.
 fn Gap.has_note(self, span: Span, draft: Chapter) -> Bool {
   spot = draft.hung_from(span.story) else return true
-  sides = [@before, @after].filter_map(side => side)
-  sides.is_empty() or sides.any(side => side.widened(1).overlaps(spot))
+  @sides().is_empty() or @sides().any(side => side.widened(1).overlaps(spot))
 }

@@ -14,6 +14,7 @@ import ./flat_xml { Node }
 import ./labels
 import ./responses { Section }
 import ./sightings { Sighting }
+import ./strays
 import ./struck
 
 // Gathers the comments in reviewers' copies of a chapter, and attaches them to the current draft.
@@ -156,7 +157,8 @@ fn run(options: Options) {
   files = [options.draft] + options.copies + [options.draft]
   earlier = sightings.in_file(files.size - 1, without(contents.comments, versions), draft)
 
-  entries = collation.collate(own + read_copies(options.copies, draft) + earlier, draft)
+  sighted = own + read_copies(options.copies, draft) + earlier
+  entries = collation.collate(strays.reunited(sighted), draft)
   names = files.map(file => shown_name(file))
   save(
     options.out.path(),

@@ -21,7 +21,9 @@ pub fn Excerpt.has_words(self) -> Bool { not unicode.trim(@quotation.plain).is_e
 
 // One comment in one file. The same comment may be sighted in other files too. A file may have one
 // remark more than once on the same subject, such as on two parts of a word, and `repeat` numbers
-// those from 0. `is_numbered` says that an earlier run put the comment there.
+// those from 0. `is_numbered` says that an earlier run put the comment there. If the comment is
+// on added text that the draft has adopted, `vicinity` has that text and the words beside its
+// point.
 pub data Sighting {
   remark: Remark,
   file: Size,
@@ -31,6 +33,7 @@ pub data Sighting {
   proposals: List<Formatted> = [],
   repeat: Size = 0,
   is_numbered: Bool = false,
+  vicinity: List<Span> = [],
 }
 
 // What a comment is about: its place in the current draft, or failing that, the words that its
@@ -95,6 +98,7 @@ fn in_version(file: Size, version: Document, draft: Chapter) -> List<Sighting> {
       is_numbered: labels.is_labeled(comment.remark.author),
       excerpt: finding.excerpt,
       place: finding.place,
+      vicinity: finding.vicinity,
     }
   })
 }
@@ -170,7 +174,7 @@ fn Source.new(take stories: List<Story>, draft: Chapter) -> Source {
   Source { twins: text.twin_stories(draft), chapter: text }
 }
 
-data Finding { excerpt: Excerpt, place: Place }
+data Finding { excerpt: Excerpt, place: Place, vicinity: List<Span> = [] }
 
 fn Source.find(self, comment: Comment, draft: Chapter) -> Finding {
   Comment { story, start, end, .. } = comment
