@@ -36,11 +36,15 @@ pub fn place_of(source: Chapter, passage: Span, draft: Chapter) -> Place {
 // One of the draft's, and how well its surroundings agree with the passage's.
 data Candidate { span: Span, score: Int, pattern: Pattern? }
 
+// A chapter may have hundreds of "Ibid.", so only the rival that a search leads to is scored.
 fn Candidate.is_one_of(self, rivals: [Namesake], source: Chapter) -> Bool {
   pattern = @pattern else return false
-  perfect = pattern.perfect_score()
-  @score < perfect
-    and rivals.any(it => locate.is_clear_lead(it.score(pattern, source), @score, perfect))
+  likeliest = source.search(pattern).max_by(it => it.score)?.span else return false
+  rivals.any(it => {
+    it.spot is some(spot)
+      and spot.overlaps(likeliest.widened(1))
+      and locate.is_clear_lead(it.score(pattern, source), @score, pattern.perfect_score())
+  })
 }
 
 fn Namesake.score(self, pattern: Pattern?, source: Chapter) -> Int {

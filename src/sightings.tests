@@ -145,6 +145,13 @@ test "one that the copy had elsewhere doesn't count, unless it's unclear which o
   expect offered(both, holder.amid("New", title)) == ["Newb0"]
 }
 
+test "among hundreds of like footnotes, only the one that hangs from the same text is offered" {
+  draft = List.filled_by(400, at => Holder.footnote.amid("N{at}", "Ibid."))
+  var marked = copy draft
+  marked[300] = Holder.footnote.amid("N300", comment("Ann", "?", "Ibid."))
+  expect offered(marked.join(""), p("News.") + draft.join("")) == ["N300b0"]
+}
+
 const ice = "Arctic summer ice has thinned in every decade since 1979."
 const rain = "Monsoon rainfall is likely to increase over South Asia."
 const fire = "Fire weather now starts earlier across southern Europe."
