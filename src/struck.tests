@@ -80,6 +80,13 @@ test "an insertion that replaces nothing counts as accepted" {
   expect read_body(changes + body) == ("It is very likely now.", ["Add: now"])
 }
 
+test "text that was only restyled beside a deletion doesn't replace it" {
+  changes = deletion("Ann", "very ") + insertion("Ann").replace(":insertion", ":format-change")
+  restyled = inserted(comment("Ann", "Why?", "likely"))
+  expect read_body(changes + p("It is {marker}{restyled}."))
+    == ("It is very likely.", ["Why? likely"])
+}
+
 test "two deletions side by side keep their own comments" {
   second = deletion("Ann", "seas").replace("ct1", "ct3")
   body = comment("Ann", "One:", marker) + comment("Ann", "Two:", marker.replace("ct1", "ct3"))
