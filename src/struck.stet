@@ -110,7 +110,7 @@ fn id_of(opened: Element) -> Str {
 // they're put back in the order that they were saved in.
 fn read_undone(nodes: [Node], as_saved: Document, all: [Change], people: [Text]) -> Document {
   changes = all.filter(change => people.has(change.author))
-  ids = Set.of(changes.map(change => change.id))
+  ids = Set.of(changes.filter(it => it.is_deletion or it.is_insertion).map(change => change.id))
   deletions = Set.of(changes.filter(change => change.is_deletion).map(change => change.id))
   (emptied, replacing) = replacements.without_new_text(with_positions(nodes), ids)
   undone = restored(emptied, deletions)
