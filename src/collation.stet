@@ -21,12 +21,10 @@ pub data Quotation { file: Size, text: Formatted }
 // Returns the entries in the order of the response table.
 pub fn collate(all: [Sighting], draft: Chapter) -> List<Entry> {
   // Nobody's comment is lost or reworded. It keeps its own passage, unless it may have been carried
-  // from one draft to the next, and then it gets none that's worse.
+  // from one draft to the next, and then it gets none that's worse. Its entry has what its
+  // reviewer saw and proposed.
   claim every sighting in all {
-    any entry in result {
-      lists(entry, sighting)
-        and (may_be_carried(sighting.remark, all) or is_same_comment(entry.sighting, sighting))
-    }
+    any entry in result { stands_for(entry, sighting, all) }
   }
 
   // No comment is made up, or given a quotation or a place that it didn't have in any file.
@@ -36,14 +34,7 @@ pub fn collate(all: [Sighting], draft: Chapter) -> List<Entry> {
   claim every entry in result { has_true_files(entry, all) }
 
   // No comment is listed twice, even if its passage was reworded as it was carried.
-  claim has_no_repeats(result)
-  claim every i in 0..result.size {
-    every j in 0..i {
-      if result[i].sighting.remark == result[j].sighting.remark {
-        not may_be_carried(result[i].sighting.remark, all)
-      }
-    }
-  }
+  claim has_no_repeats(result, all)
 
   // One remark on two separate passages is on both of them in the table.
   claim every one in all {
@@ -113,12 +104,15 @@ spec fn has_true_files(entry: Entry, all: [Sighting]) -> Bool {
   }
 }
 
-spec fn has_no_repeats(entries: [Entry]) -> Bool {
+spec fn has_no_repeats(entries: [Entry], all: [Sighting]) -> Bool {
   every i in 0..entries.size {
-    every j in 0..i {
-      not is_same_comment(entries[i].sighting, entries[j].sighting)
-    }
+    every j in 0..i { are_distinct(entries[i].sighting, entries[j].sighting, all) }
   }
+}
+
+spec fn are_distinct(one: Sighting, other: Sighting, all: [Sighting]) -> Bool {
+  not is_same_comment(one, other)
+    and (one.remark != other.remark or not may_be_carried(one.remark, all))
 }
 
 // The authors may have rewritten what a numbered comment covers, so only the others show what the
@@ -134,12 +128,71 @@ spec fn lists(entry: Entry, sighting: Sighting) -> Bool {
       }))
 }
 
+spec fn stands_for(entry: Entry, sighting: Sighting, all: [Sighting]) -> Bool {
+  lists(entry, sighting)
+    and (may_be_carried(sighting.remark, all) or is_same_comment(entry.sighting, sighting))
+}
+
+spec fn have_one_remark(group: [Sighting]) -> Bool {
+  every one in group {
+    every other in group { one.remark == other.remark }
+  }
+}
+
+spec fn agree_on_place(group: [Sighting]) -> Bool {
+  every one in group {
+    every other in group {
+      one.place == other.place or not are_apart(one.place, other.place)
+    }
+  }
+}
+
 // A comment that was carried from one draft to the next may cover different words in each, so it's
 // known by its remark alone.
 fn distinct(all: [Sighting]) -> List<Entry> {
+  claim every sighting in all {
+    any entry in result { stands_for(entry, sighting, all) }
+  }
+
+  claim every entry in result {
+    is_sighted(entry.sighting, all) and has_true_files(entry, all)
+  }
+
+  claim has_no_repeats(result, all)
+
   carried = carried_remarks(all)
   groups = all.group_by(it => key_of(it, carried))
-  groups.values().map(group => entry_of(group))
+  var entries = Map<Key, Entry>()
+  for key, group in groups {
+    invariant every done, _ in groups { entries.has(done) == not _rest.has(done) }
+    invariant every done, entry in entries {
+      key_of(entry.sighting, carried) == done
+        and is_sighted(entry.sighting, all)
+        and has_true_files(entry, all)
+    }
+
+    invariant every it in all {
+      if entries.get(key_of(it, carried)) is some(entry) { stands_for(entry, it, all) }
+    }
+
+    prove group == all.filter(it => key_of(it, carried) == key)
+    prove every it in all {
+      if key_of(it, carried) == key { group.has(it) }
+    }
+
+    prove every it in group { all.has(it) and key_of(it, carried) == key }
+    prove if key is :carried(remark) { group == all.filter(it => it.remark == remark) }
+    prove have_one_remark(group)
+    prove agree_on_place(group)
+    entry = entry_of(group)
+    prove key_of(entry.sighting, carried) == key
+    prove is_sighted(entry.sighting, all)
+    prove has_true_files(entry, all)
+    prove every it in group { stands_for(entry, it, all) }
+    entries[key] = entry
+  }
+
+  entries.values()
 }
 
 type Key = carried(Remark) | other(Identity)
@@ -167,6 +220,25 @@ fn carried_remarks(all: [Sighting]) -> Set<Remark> {
 
 // `group` has the sightings of one comment.
 fn entry_of(group: [Sighting]) -> Entry {
+  claim if have_one_remark(group) {
+    is_sighted(result.sighting, group) and has_true_files(result, group)
+  }
+
+  claim if have_one_remark(group) and agree_on_place(group) {
+    every it in group { lists(result, it) }
+  }
+
+  claim if every it in group { it.identity() == group[0].identity() } {
+    result.sighting.identity() == group[0].identity()
+  }
+
+  // The row quotes a file that placed the comment, if any where it has no number did.
+  claim if any it in group { not it.is_numbered and it.place is :found(_) } {
+    any it in group {
+      not it.is_numbered and it.place is :found(_) and it.excerpt == result.sighting.excerpt
+    }
+  }
+
   unnumbered = group.filter(it => not it.is_numbered)
   quoted = best_to_quote(if unnumbered.is_empty() { group } else { unnumbered })
   Entry {
@@ -180,7 +252,7 @@ fn entry_of(group: [Sighting]) -> Entry {
 
 fn best_placed(group: [Sighting]) -> Sighting {
   claim group.has(result)
-  claim if could_all_be_one(group) {
+  claim if agree_on_place(group) {
     every it in group { is_placed_as_well(result.place, it.place) }
   }
 

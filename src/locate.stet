@@ -44,6 +44,11 @@ pub fn locate(source: Chapter, passage: Span, draft: Chapter) -> Place {
     result == by_words
   }
 
+  // A phrase is never placed on its own words alone.
+  claim if result is :found(span) and phrases.is_phrase(source, passage) {
+    not phrases.surroundings(source, passage, draft, span).are_gone()
+  }
+
   aligned = locate_by_words(source, passage, draft)
   search = sentence_search(source, passage, draft, aligned) else return aligned
   place = search.locate_by_sentences(aligned)
@@ -458,8 +463,6 @@ fn Search.belongs_elsewhere(self, span: Span) -> Bool {
 // that copy had the sentence twice, it may not be clear which of them survived.
 fn Search.confirmed(self, span: Span) -> Place {
   claim if result is :found(accepted) { accepted == span and @leads_back(span) }
-
-  // A phrase is never placed on its own words alone.
   claim if result is :found(_) and phrases.is_phrase(@source, @passage) {
     not phrases.surroundings(@source, @passage, @draft, span).are_gone()
   }

@@ -7,6 +7,8 @@ data Key { file: Size, identity: Identity }
 
 fn key_of(sighting: Sighting) -> Key { Key { file: sighting.file, identity: sighting.identity() } }
 
+fn Key.led_by(self, leader: Sighting) -> Key { Key { ..self, identity: leader.identity() } }
+
 // Gives such a stray and its original one place, so that they're collated as one comment.
 pub fn reunited(all: [Sighting]) -> List<Sighting> {
   // Nothing but a comment's place is changed.
@@ -30,6 +32,8 @@ pub fn reunited(all: [Sighting]) -> List<Sighting> {
 
 // Returns the sighting whose place each comment is to take, if any.
 fn leaders_in(all: [Sighting]) -> Map<Key, Sighting> {
+  claim are_free(result, all)
+
   originals = Set.of(all.filter(it => not it.is_numbered).map(it => it.identity()))
   unsettled = all.filter(it => {
     if it.is_numbered {
@@ -42,18 +46,33 @@ fn leaders_in(all: [Sighting]) -> Map<Key, Sighting> {
   groups = unsettled.group_by(it => (it.remark, it.is_numbered))
   var taken = Set.of(all.map(it => key_of(it))), leaders = Map<Key, Sighting>()
   for sighting in unsettled {
+    invariant are_free(leaders, all)
+    invariant every it in all { taken.has(key_of(it)) }
+    invariant every key, leader in leaders { taken.has(key.led_by(leader)) }
+
     others = groups.get((sighting.remark, not sighting.is_numbered)) else continue
-    if leaders.has(key_of(sighting)) { continue }
-    for other in others {
-      if follows(sighting, other)
-          and taken.add(Key { file: sighting.file, identity: other.identity() }) {
-        leaders[key_of(sighting)] = other
-        break
-      }
-    }
+    key = key_of(sighting)
+    if leaders.has(key) { continue }
+    leader = others.first_where(it => follows(sighting, it) and not taken.has(key.led_by(it)))
+      else continue
+    _ = taken.add(key.led_by(leader))
+    leaders[key] = leader
   }
 
   leaders
+}
+
+// Each leader is placed, and has the same remark. No other comment of the file has or takes its
+// place.
+spec fn are_free(leaders: Map<Key, Sighting>, all: [Sighting]) -> Bool {
+  every key, leader in leaders {
+    leader.place is :found(_)
+      and leader.remark == key.identity.remark
+      and (every it in all { key_of(it) != key.led_by(leader) })
+      and every other, theirs in leaders {
+        other == key or other.led_by(theirs) != key.led_by(leader)
+      }
+  }
 }
 
 // A stray goes to the adopted text beside it. An original goes to a stray if that's on the one
