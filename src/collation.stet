@@ -175,6 +175,7 @@ fn distinct(all: [Sighting]) -> List<Entry> {
       if entries.get(key_of(it, carried)) is some(entry) { stands_for(entry, it, all) }
     }
 
+    // These steps carry what `entry_of` says of the group over to all the sightings.
     prove group == all.filter(it => key_of(it, carried) == key)
     prove every it in all {
       if key_of(it, carried) == key { group.has(it) }
@@ -211,7 +212,6 @@ fn carried_remarks(all: [Sighting]) -> Set<Remark> {
       carried.has(key) == (not _rest.has(key) and may_be_carried(key, all))
     }
 
-    prove group == all.filter(it => it.remark == remark)
     if has_time(remark) and can_be_one_comment(group) { _ = carried.add(remark) }
   }
 
