@@ -793,6 +793,35 @@ test "a comment that's placed in the annotated draft isn't offered the same plac
   })
 }
 
+test "a comment without a time of its own keeps one row too, whatever became of its passage"
+    with scenarios {
+  left = each("Warmer water accounts for 38% of it", "Expansion explained half of the rise too", "")
+  is_pasted = each(false, true)
+  scenarios.run(main, autostart: false, () => {
+    other = if is_pasted { "methane" } else { "no such word" }
+    files = [
+      chapter_with([
+        (expansion, comment("[#1] Ann", "?", left)),
+        (other, comment("[#2] Ann", "?", other)),
+      ]),
+      chapter_with([(expansion, on(expansion)), (other, on(other))]),
+    ].map(it => if is_pasted { it } else { undated(it) })
+
+    (draft, responses) = collated(files)
+    expect responses.rows.size == if is_pasted { 2 } else { 1 }
+    expect responses.passages().count(it => it.lines()[0].contains(causes)) == 1
+    expect draft.margin.size == responses.rows.size - if left.is_empty() { 1 } else { 0 }
+  })
+}
+
+test "the same undated remark on another passage isn't taken for a numbered one" with scenarios {
+  scenarios.run(main, autostart: false, () => {
+    annotated = chapter_with([(expansion, comment("[#1] Ann", "?", each("Warmer water", "")))])
+    ann = chapter_with([(floods, "{on("Venice")} will be flooded every winter. {floods}")])
+    _ = collated([undated(annotated), undated(ann)], counts: "2 comments")
+  })
+}
+
 // The simulation runs this hundreds of times, so it leaves out the parsing, which writes nothing.
 fn only_save() -> u8 {
   save("out", "the draft", "the table") catch _ { return 1 }
