@@ -36,9 +36,10 @@
   passage was reworded, unless one file has it twice or any two files place it on separate passages.
   Two comments in one file are only the same if they cover exactly the same characters. When in doubt,
   it's listed twice rather than lost.
-- A numbered comment that no copy puts in the same place is also its original if it's beside the text
-  that the original proposed and the draft has adopted, and it then moves to that text. So it is if it's
-  on the only location that an editor would be shown for the original, and it then stays there.
+- Any other numbered comment that no copy puts in the same place is still recognized in three cases:
+  if it has the same three words on each side as its original, if it's on the only location that an
+  editor would be shown for that, or if it's beside the text that was proposed and has been adopted.
+  In the last case it moves to that text.
 - A comment that's in several files is placed if any of them places it, or else goes to the editor if
   any sends it there.
 - Its row quotes a file where it has no number, if there is one, preferring one that placed it. Each

@@ -202,7 +202,8 @@ fn key_of(sighting: Sighting, carried: Set<Remark>) -> Key {
   if carried.has(sighting.remark) { :carried(sighting.remark) } else { :other(sighting.identity()) }
 }
 
-fn carried_remarks(all: [Sighting]) -> Set<Remark> {
+// Returns the remarks that are one comment wherever they are.
+pub fn carried_remarks(all: [Sighting]) -> Set<Remark> {
   claim every it in all { result.has(it.remark) == may_be_carried(it.remark, all) }
 
   groups = all.group_by(sighting => sighting.remark)

@@ -1,6 +1,12 @@
-// A stray is a numbered comment that isn't where any reviewer's copy puts it. That's expected when
-// the authors adopt a proposal, or when all that's left of a phrase is its own words.
-import ./sightings { Identity, Sighting }
+// A stray is a numbered comment that isn't where any reviewer's copy puts it, because the authors
+// have since rewritten or deleted its passage, or adopted what it proposed.
+import unicode
+import ./collation
+import ./sightings { Excerpt, Identity, Sighting }
+import ./words
+
+// How many words on each side of a passage have to agree.
+const flank_words = 3
 
 // A comment of one file.
 data Key { file: Size, identity: Identity }
@@ -11,9 +17,10 @@ fn Key.led_by(self, leader: Sighting) -> Key { Key { ..self, identity: leader.id
 
 // Gives such a stray and its original one place, so that they're collated as one comment.
 pub fn reunited(all: [Sighting]) -> List<Sighting> {
-  // Nothing but a comment's place is changed.
+  // Nothing is changed but a comment's place, and what a numbered one quotes.
   claim result.size == all.size and every at, it in result {
-    it == Sighting { ..all[at], place: it.place, repeat: it.repeat }
+    it == Sighting { ..all[at], place: it.place, repeat: it.repeat, excerpt: it.excerpt }
+      and (it.is_numbered or it.excerpt == all[at].excerpt)
   }
 
   // Two comments of one file are never made one.
@@ -26,7 +33,11 @@ pub fn reunited(all: [Sighting]) -> List<Sighting> {
   leaders = leaders_in(all)
   all.map(sighting => {
     leader = leaders.get(key_of(sighting)) else sighting
-    Sighting { ..sighting, place: leader.place, repeat: leader.repeat }
+    moved = Sighting { ..sighting, place: leader.place, repeat: leader.repeat }
+    if leader.place is :found(_) { return moved }
+
+    // A comment that isn't placed is known by what it quotes.
+    if sighting.is_numbered { Sighting { ..moved, excerpt: leader.excerpt } } else { sighting }
   })
 }
 
@@ -35,26 +46,29 @@ fn leaders_in(all: [Sighting]) -> Map<Key, Sighting> {
   claim are_free(result, all)
 
   originals = Set.of(all.filter(it => not it.is_numbered).map(it => it.identity()))
-  unsettled = all.filter(it => {
-    if it.is_numbered {
-      it.place is :found(_) and not originals.has(it.identity())
-    } else {
-      not it.vicinity.is_empty() or it.place is :tied([_])
-    }
-  })
+  numbered = Set.of(all.filter(it => it.is_numbered).map(it => it.identity()))
+  carried = collation.carried_remarks(all)
+  unsettled = all
+    .filter(
+      it => not carried.has(it.remark) and not (it.is_numbered and originals.has(it.identity()))
+    )
+    .map(sighting => Unsettled { sighting, flanks: flanks_of(sighting.excerpt) })
 
-  groups = unsettled.group_by(it => (it.remark, it.is_numbered))
+  groups = unsettled.group_by(it => (it.sighting.remark, it.sighting.is_numbered))
   var taken = Set.of(all.map(it => key_of(it))), leaders = Map<Key, Sighting>()
-  for sighting in unsettled {
+  for one in unsettled {
     invariant are_free(leaders, all)
     invariant every it in all { taken.has(key_of(it)) }
     invariant every key, leader in leaders { taken.has(key.led_by(leader)) }
 
-    others = groups.get((sighting.remark, not sighting.is_numbered)) else continue
-    key = key_of(sighting)
-    if leaders.has(key) { continue }
-    leader = others.first_where(it => follows(sighting, it) and not taken.has(key.led_by(it)))
-      else continue
+    others = groups.get((one.sighting.remark, not one.sighting.is_numbered)) else continue
+    key = key_of(one.sighting)
+
+    // An original that has its numbered comment stays where it is, though a stray may join it.
+    if leaders.has(key) or (originals.has(key.identity) and numbered.has(key.identity)) { continue }
+    leader = others.first_where(
+      it => one.follows(it) and not taken.has(key.led_by(it.sighting))
+    )?.sighting else continue
     _ = taken.add(key.led_by(leader))
     leaders[key] = leader
   }
@@ -62,12 +76,10 @@ fn leaders_in(all: [Sighting]) -> Map<Key, Sighting> {
   leaders
 }
 
-// Each leader is placed, and has the same remark. No other comment of the file has or takes its
-// place.
+// Each leader has the same remark. No other comment of the file has or takes its place.
 spec fn are_free(leaders: Map<Key, Sighting>, all: [Sighting]) -> Bool {
   every key, leader in leaders {
-    leader.place is :found(_)
-      and leader.remark == key.identity.remark
+    leader.remark == key.identity.remark
       and (every it in all { key_of(it) != key.led_by(leader) })
       and every other, theirs in leaders {
         other == key or other.led_by(theirs) != key.led_by(leader)
@@ -75,13 +87,38 @@ spec fn are_free(leaders: Map<Key, Sighting>, all: [Sighting]) -> Bool {
   }
 }
 
-// A stray goes to the adopted text beside it. An original goes to a stray if that's on the one
-// location that an editor would be shown.
-fn follows(sighting: Sighting, other: Sighting) -> Bool {
-  :found(theirs) = other.place else return false
-  match sighting.place {
-    :found(own) => own.overlaps_any(other.vicinity)
-    :tied([offered]) => theirs.overlaps(offered)
-    else => false
+// `flanks` has the keys of the words before the passage, and of those after it.
+data Unsettled { sighting: Sighting, flanks: (List<u64>, List<u64>) }
+
+fn flanks_of(excerpt: Excerpt) -> (List<u64>, List<u64>) {
+  (
+    copy keys_in(excerpt.before.plain).last_items(flank_words),
+    copy keys_in(excerpt.after.plain).first_items(flank_words),
+  )
+}
+
+// A numbered comment covers its words' punctuation, and its original may not.
+fn keys_in(text: Str) -> List<u64> {
+  words.split(text)
+    .filter(
+      it => not text[it.start..it.end].char_list()
+        .all(char => unicode.is_punctuation_or_symbol(char))
+    )
+    .map(it => it.key)
+}
+
+// A stray goes to the adopted text beside it. An original goes to a placed stray that's on the only
+// location that an editor would be shown. Between the same words, they go to the stray if it's
+// placed, and to the original if it's gone.
+fn Unsettled.follows(self, other: Unsettled) -> Bool {
+  (own, theirs) = (@sighting, other.sighting)
+  has_same_flanks = @flanks == other.flanks and @flanks.0.size + @flanks.1.size >= flank_words
+  if own.is_numbered {
+    :found(span) = own.place else return own.place is :gone and has_same_flanks
+    theirs.place is :found(_) and span.overlaps_any(theirs.vicinity)
+  } else {
+    :found(span) = theirs.place else return false
+    (has_same_flanks and own.vicinity.is_empty())
+      or (own.place is :tied([offered]) and span.overlaps(offered))
   }
 }
