@@ -1,27 +1,26 @@
 # Notes
 
 ## Open questions
-4. In a copy without dates, an author who left a comment can't be told from a reviewer, so their tracked
-   changes are undone. A comment on their new word then quotes the old one, and is "not found". Should
-   the command be told who the authors are?
-5. Collating an annotated draft again writes its numbered comments afresh. They lose their "resolved"
-   marks, and replies to them are no longer threaded. Their links, and the unplaced comments, only come
-   back if the copies are named again. Should the marks and threads be kept?
-7. Two reviewers with the same name, such as "Author1", who make the same undated remark on the same
-   passage get one row, which names both files. Should they get two? A comment that was sent out with
-   the draft would then have a row for each copy.
-8. Hidden text counts as part of the draft, so a comment may be placed where it isn't shown. Should a
-   hidden passage count as deleted?
+1. Should a phrase of under six words go to the editor too, when nothing around it is left? It's still
+   "not found", since a word or two is in any chapter by chance, and an editor would be shown noise.
+2. A comment that has no time of day, or whose remark is twice in one file, is only known by its place
+   and the words beside it. If the authors change both in the annotated draft and collate that with its
+   copy, it gets a second row. Should a numbered comment be taken for its original whenever the author
+   and wording agree? One could then be lost, if its own copy isn't named again.
+3. If the draft adopts a number that a reviewer typed over the old one, the comment is "not found", with
+   its "Proposed" line, like any on a replaced word. Should it be placed on the new number?
+4. The row of a comment on part of an addition proposes all of it, and until that's adopted doesn't say
+   which words were marked. Should it?
 
 ## Rules that must always hold
 1. Every distinct comment appears exactly once in the response table, also when an annotated draft is
    collated again.
 2. A comment's wording is never changed, in the table or in the margin.
 3. Adding comments never alters the chapter's text or how it looks, whatever names the files' styles
-   have.
+   have. A proposal appears only in the table.
 4. A passage with two equally good new locations is left for an editor.
-5. A comment on a passage that's gone isn't attached to another one. It's listed with its original
-   quotation.
+5. A comment on a passage that's gone isn't attached to another one, and its row keeps the words that
+   its reviewer saw.
 6. A run never overwrites anybody's work, and never leaves half a result.
 
 ## Other rules
@@ -55,7 +54,7 @@
 - A passage of up to twelve words that's only part of a sentence is never placed on its own words
   alone. It needs some of the rest of its sentence close by, or most of the sentence before or after
   that. Stock words, such as "in", "the" and "high confidence", aren't enough. Otherwise an editor is
-  shown the location.
+  shown the location. In a long sentence that's all new, it needs both of those neighbors.
 - A passage of under six words that isn't a whole sentence is "not found" if nothing that was around
   it still is.
 - A whole heading that would be "not found" goes to the editor if the draft has headings of just the

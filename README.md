@@ -14,16 +14,30 @@ The folder gets two files:
 - **annotated.fodt** is the current draft with the placed comments in its margin. Each has its row's
   number before its author, as in `[#2] Jonas Lindqvist`.
 - **responses.fodt** is the numbered response table, with an empty column for the responses. It has
-  three sections: placed comments, comments for an editor to place, with the possible locations, and
-  comments on deleted or unrecognizable passages. Every row quotes the passage from a file that has the
-  comment, and a placed row adds the present wording if that's different.
+  three sections: placed comments, comments for an editor to place, and comments on deleted or
+  unrecognizable passages. The editor is shown the possible locations, unless the comment isn't in the
+  running text, as one on a figure isn't. A row quotes the passage as its reviewer saw it, from their
+  copy if that's named. Below that come the present wording if that's different, any other wording that
+  the comment was on in another file, and what the reviewer proposed with tracked changes.
 
 In both, a comment keeps its superscripts, subscripts and strike-through. The draft gets a few
 automatic styles for them, under names that it has no other use for.
 
 If a file can't be read, or the folder already exists, it says so, writes nothing and exits with 1.
 A wrong command line exits with 2. NOTES.md has the finer rules. 800 copies of a chapter of 150,000
-words, with 20,000 comments, took about 40 seconds and 300 MB.
+words, with 20,000 comments, took about a minute and 300 MB.
+
+## Limits
+- A new sentence on the same spot can't be told from a rewriting. If it has a phrase of the old one, it
+  gets the comments on that phrase.
+- In a copy without dates, an author who left a comment can't be told from a reviewer, so their tracked
+  changes are undone. A comment on their new word then quotes the old one, and is "not found".
+- Collating an annotated draft again writes its numbered comments afresh. They lose their "resolved"
+  marks, and replies to them are no longer threaded. Their links, proposals and original quotations, and
+  the unplaced comments, only come back if the copies are named again.
+- Two reviewers with the same name, such as "Author1", who make the same undated remark on the same
+  passage get one row, which names both files.
+- Hidden text counts as part of the draft, so a comment may be placed where it isn't shown.
 
 ## How sure it is
 **Proved,** of each step that finishes. Nothing is proved about panics.
@@ -35,9 +49,17 @@ words, with 20,000 comments, took about 40 seconds and 300 MB.
   one step to the next are only tested.
 - *A comment keeps its passage.* The exception is one that may have been carried between drafts: it
   has a time of day, no file has it twice, and no two place it apart. That has exactly one entry,
-  whose quotation and place are from one of its files. If any file placed it, it's placed on some of
-  the same words, and if any had it tied, it isn't listed as not found. Recognizing a time of day is
-  only tested.
+  whose quotation and place are each from one of its files. If any file placed it, it's placed on some
+  of the same words, and if any sent it to the editor, it isn't listed as not found. Recognizing a time
+  of day is only tested. Before all this, a numbered comment and its original may be given one place.
+  That changes nothing else but the numbered one's quotation, and never joins two comments of one file.
+  When it's done is only tested.
+- *What the reviewer saw is kept.* An entry has every proposal that was read with its comment, and the
+  quotation from each file where that has no number. If there's such a file, the entry's main quotation
+  is from one, and from one that placed it if any did. Finding the proposals, and writing them and the
+  other quotations in the row, are only tested.
+- *A phrase isn't placed on its own words.* A search never places a short part of a sentence where
+  nothing that was around it is left. Telling what's such a phrase, and what's left, is only tested.
 - *Ties go to the editor.* In a search for up to 100 words, or for whole sentences, a location is
   chosen only if it scores higher than every separate one that's in the running. If none does, the
   editor is asked, and no later choice between the two searches overrules that. But a search by
@@ -75,7 +97,8 @@ words, with 20,000 comments, took about 40 seconds and 300 MB.
 **Only tested**
 - That a comment lands on the right passage, which is a judgment. In a simulated review of 5,000
   comments, none is misplaced, and under 1% of the intact passages go unplaced. In one of 20,000, a
-  comment on a deleted sentence went to a word-for-word repetition of it.
+  comment on a deleted sentence went to a word-for-word repetition of it, and in another, two comments
+  were misplaced.
 - The same in a review of 1,600 formatted comments on a chapter with tables, footnotes and citations,
   where some passages are several reworded sentences or paragraphs. None is misplaced, and at least
   95% of each kind of intact or lightly reworded passage is placed. That leaves out footnotes that are
@@ -86,6 +109,9 @@ words, with 20,000 comments, took about 40 seconds and 300 MB.
   them with tracked changes.
 - The rest of a row: its location's heading and paragraph, the words around its quotation, its files
   and links, and that it shows the new wording just when its passage changed.
+- That a comment on added text goes to its point, or to that text if the draft has adopted it.
+- That a comment outside the running text, or on a heading or footnote that's still there, goes to the
+  editor, and that a numbered comment with no words left is gone.
 - That whole sentences are found whatever was added between them.
 - That a comment still has one row when an annotated draft is collated again.
 - That a kill, a power cut, a failing disk or a second run at once leaves both files or neither.
