@@ -1,16 +1,12 @@
 # Notes
 
 ## Open questions
-1. Should a phrase of under six words go to the editor too, when nothing around it is left? It's still
-   "not found", since a word or two is in any chapter by chance, and an editor would be shown noise.
-2. A comment that has no time of day, or whose remark is twice in one file, is only known by its place
-   and the words beside it. If the authors change both in the annotated draft and collate that with its
-   copy, it gets a second row. Should a numbered comment be taken for its original whenever the author
-   and wording agree? One could then be lost, if its own copy isn't named again.
-3. If the draft adopts a number that a reviewer typed over the old one, the comment is "not found", with
-   its "Proposed" line, like any on a replaced word. Should it be placed on the new number?
-4. The row of a comment on part of an addition proposes all of it, and until that's adopted doesn't say
-   which words were marked. Should it?
+1. Rows that are alike in remark, quotation, surroundings and Location leave a choice, so the ticket
+   would have them unmatched. But the same files must add no row. So if there are just as many such
+   comments, they're paired in order. Is that right?
+2. An annotated draft may be older than the table, and numbered differently. Its number then mustn't put
+   a response beside a like remark on another passage, so it's set aside where it looks out of date (see
+   below). Should such a draft be refused instead?
 
 ## Rules that must always hold
 1. Every distinct comment appears exactly once in the response table, also when an annotated draft is
@@ -19,9 +15,12 @@
 3. Adding comments never alters the chapter's text or how it looks, whatever names the files' styles
    have. A proposal appears only in the table.
 4. A passage with two equally good new locations is left for an editor.
-5. A comment on a passage that's gone isn't attached to another one, and its row keeps the words that
-   its reviewer saw.
+5. A comment on a passage that's gone isn't attached to another one, unless an editor says so, and its
+   row keeps the words that its reviewer saw.
 6. A run never overwrites anybody's work, and never leaves half a result.
+7. No response is lost, reworded or put beside another comment, and no row's number passes to another
+   comment.
+8. Carrying a table forward with the same files changes no number and adds no row.
 
 ## Other rules
 - A comment's wording is its characters, spaces and line breaks, and which of them are superscript,
@@ -48,7 +47,7 @@
   number in the margin.
 - Words are compared without regard to case, punctuation or Unicode form.
 - A reworded passage needs more than half of its words left, or half with the rest replaced. A single
-  word that was replaced is "not found".
+  word that was replaced is "not found", unless its reviewer proposed the new one.
 - A passage of over 100 words goes to the editor if most of its words are left but half of its pieces
   aren't recognized, or if it's there twice and not every piece is clearly better in one place.
 - A passage of up to twelve words that's only part of a sentence is never placed on its own words
@@ -82,6 +81,8 @@
 - Text that a reviewer struck out as a tracked change still counts as part of their copy, and what
   they typed in its place doesn't. A comment on the new words is on the old ones. Other tracked changes
   count as accepted.
+- If the draft has all the words that a comment's own reviewer typed over its passage, in that spot and
+  in place of the old ones, the comment is on them. Its row still quotes the old words.
 - A comment that's only on text which its reviewer added is on the point where that would go, so its
   row quotes the word beside that. An added footnote goes where it would hang. If the draft has the text
   at that point, even reworded, the comment is on it. So it is if the text is found and the point isn't.
@@ -94,6 +95,25 @@
 - Replies and resolved comments are listed like any others. A comment's link addresses are shown in
   the table only.
 - Rows are in reading order, and those whose passage is gone are in the order of their quotations.
-  Each run numbers them afresh.
+  A run without `--earlier` numbers them afresh.
 - An annotated draft may be given as a draft or a copy. Its numbered comments are collated again.
 - A file with a DOCTYPE, or with a run of over 65,535 spaces in one element, is refused.
+
+### With an earlier table
+- A comment's number is out of date if the comment has another row's quotation and surroundings and
+  not its own row's, unless its own row's Location or "Place:" line decides for that. It's also out of
+  date if the rows of its remark fit their comments one for one without it.
+- If one file has a number on two comments, the Location decides which has the row.
+- A numbered comment and its original that are placed apart go where the numbered one is. But they're
+  two comments if the draft reads the same at both places, and the row has no "Place:" line.
+- Where rows are alike, those that were matched last time come first. When the Location has settled
+  all but one row and one comment, those two match.
+- The fourth section is left out if it has no rows. A response of only spaces isn't counted.
+- A response's links stay on their words.
+- "Place:" may be in any case. Of several such lines, all stay and the last counts. Its words may run
+  over paragraphs, with or without the table's "¶". On one of the draft's own comments, standard error
+  says that it has no effect.
+- Every table in the file needs the six columns' header, and no merged cells. An empty row has no number,
+  so it's refused, and so is a number too large to count on from, of about 19 digits.
+- A margin comment, picture or footnote is refused outside the rows too, but not in a page's header or
+  footer. Any frame or shape counts as a picture.
