@@ -267,6 +267,25 @@ pub fn Chapter.keys(self, span: Span) -> List<u64> {
   keys_of(@words[span.story][span.start..span.end])
 }
 
+// Returns the keys of the span, and of up to `count` words on each side of it.
+pub fn Chapter.keys_around(self, span: Span, count: Size) -> List<u64> {
+  @keys(Span { ..span.widened(count), end: min(span.end + count, @words[span.story].size) })
+}
+
+// Returns each place within the span that has just these words. They may overlap.
+pub fn Chapter.occurrences(self, keys: [u64], within: Span) -> List<Span> {
+  story = @words[within.story]
+  var spans = List<Span>()
+  if keys.is_empty() { return spans }
+  for start in within.start..within.end - keys.size + 1 {
+    if every at, key in keys { story[start + at].key == key } {
+      spans.push(Span { ..within, start, end: start + keys.size })
+    }
+  }
+
+  spans
+}
+
 pub fn Chapter.spelling(self, story: Size, at: Size) -> Str {
   @stories[story].text.plain[@words[story][at].start..@words[story][at].end]
 }

@@ -757,6 +757,28 @@ test "a proposal has one row when the authors adopt it in the annotated draft" w
   })
 }
 
+test "a comment on a number that was typed over and adopted is on it, and quotes the old one"
+    with scenarios {
+  scenarios.run(main, autostart: false, () => {
+    (draft, responses) =
+      collated([chapter_with([("0.20", "0.25")]), copy_with_proposals()], counts: "3 placed")
+    expect draft.body.contains("rose by [0.25] m") and responses.passages()[0].contains(rose)
+    expect below_quotations(responses)[0] == "Now reads: 0.25\nProposed: 0.25"
+  })
+}
+
+test "it has one row, wherever adopting it in the annotated draft left its numbered comment"
+    with scenarios {
+  (before, covered, after) = each(("", "0.25", ""), ("0.25", "", ""), ("", "", "0.25"))
+  is_dated = each(false, true)
+  scenarios.run(main, autostart: false, () => {
+    adopted = chapter_with([("0.20", before + comment("[#1] Ann", "Use this.", covered) + after)])
+    files = [adopted, copy_with_proposals()].map(it => if is_dated { it } else { undated(it) })
+    (draft, _) = collated(files, counts: "3 comments: 3 placed")
+    expect draft.body.contains("rose by [0.25] m")
+  })
+}
+
 test "each of several proposals with one remark keeps its one row, whichever are adopted"
     with scenarios {
   deltas = "Several large deltas are sinking as well."

@@ -23,13 +23,14 @@ pub fn by_author(insertions: [Insertion]) -> Map<Text, Edits> {
   edits
 }
 
-// Replacements are only joined if they're of the same text.
+// Replacements are only joined if they're of some of the same text.
 fn joined(insertions: [Insertion]) -> List<Insertion> {
   var runs = List<Insertion>()
   for next in insertions.sorted_by(it => (it.story, it.start)) {
     if edit runs.last() is some(last)
         and last.story == next.story
-        and next.start <= (if next.typed is none { last.end } else { last.start }) {
+        and next.start
+          <= (if next.typed is none { last.end } else { max(last.start, last.end - 1) }) {
       last.end = max(last.end, next.end)
       if edit last.typed is some(typed) and next.typed is some(more) { typed.append(more) }
     } else {
@@ -45,10 +46,14 @@ pub fn Edits.proposed(self, comment: Comment, source: Chapter) -> List<Formatted
   texts: List<Formatted> = if @addition_under(comment, source) is some(addition) {
     [addition.text]
   } else {
-    @replacements.filter(it => touches(comment, it, source)).filter_map(it => it.typed)
+    @replacements_under(comment, source).filter_map(it => it.typed)
   }
 
   texts.map(text => text.trimmed()).filter(text => not text.plain.is_empty())
+}
+
+pub fn Edits.replacements_under(self, comment: Comment, source: Chapter) -> List<Insertion> {
+  @replacements.filter(it => touches(comment, it, source))
 }
 
 // Added text, which begins at or hangs from this byte of a story.
@@ -78,34 +83,61 @@ pub fn Edits.addition_under(self, comment: Comment, source: Chapter) -> Addition
   Addition { text: story.quote(first.start, last.end), story: comment.story, at: first.start }
 }
 
-// Returns the stories as they were before the additions. They can be searched for and quoted, but
-// they no longer say where their text is in the file.
+// Returns the stories as they were before the additions.
 pub fn Edits.without_additions(self, take stories: List<Story>) -> List<Story> {
   ids = Set.of(@additions.map(it => it.id))
+  for edit story in stories {
+    if story.inserted_by is some(id) and ids.has(id) { story.takes_comments = false }
+  }
+
+  rewritten(stories, @runs)
+}
+
+// Returns where this byte of a story is without the additions.
+pub fn Edits.shifted(self, story: Size, at: Size) -> Size { moved(story, at, @runs) }
+
+// Returns the stories with what was typed in place of what it replaced.
+pub fn Edits.with_replacements(self, take stories: List<Story>) -> List<Story> {
+  rewritten(stories, @replacements)
+}
+
+// Returns where this byte of a story is with the replacements.
+pub fn Edits.retyped(self, story: Size, at: Size) -> Size { moved(story, at, @replacements) }
+
+// Replaces each change's bytes by what was typed, if anything. The stories can then be searched for
+// and quoted, but they no longer say where their text is in the file.
+fn rewritten(take stories: List<Story>, changes: [Insertion]) -> List<Story> {
   for number in 0..stories.size {
     edit story = stories[number]
-    kept = gaps(0, story.text.plain.size, @runs.filter(it => it.story == number))
-    story.text = formatted.join(kept.map(((from, to)) => story.text.slice(from, to)))
+    var text = Formatted(), from = 0
+    for change in changes {
+      if change.story != number { continue }
+      text.append(story.text.slice(from, change.start))
+      if change.typed is some(typed) { text.append(typed) }
+      from = change.end
+    }
+
+    text.append(story.text.slice(from, story.text.plain.size))
+    story.text = text
     story.runs = []
     story.paragraphs = story.paragraphs
       .map(it => Paragraph {
         ..it,
-        start: @shifted(number, it.start),
-        end: @shifted(number, it.end),
+        start: moved(number, it.start, changes),
+        end: moved(number, it.end, changes),
       })
       .filter(it => it.start < it.end)
 
-    if edit story.anchor is some(anchor) { anchor.at = @shifted(anchor.story, anchor.at) }
-    if story.inserted_by is some(id) and ids.has(id) { story.takes_comments = false }
+    if edit story.anchor is some(anchor) { anchor.at = moved(anchor.story, anchor.at, changes) }
   }
 
   stories
 }
 
-// Returns where this byte of a story is without the additions.
-pub fn Edits.shifted(self, story: Size, at: Size) -> Size {
-  at - @runs.sum(it => if it.story == story and it.start < at {
-    min(it.end, at) - it.start
+// A byte that's inside a change moves to the end of it.
+fn moved(story: Size, at: Size, changes: [Insertion]) -> Size {
+  at + changes.sum(it => if it.story == story and it.start < at {
+    (it.typed?.plain.size else 0) - (min(it.end, at) - it.start)
   } else {
     0
   })

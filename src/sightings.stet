@@ -1,5 +1,5 @@
 // Finds each comment of one file in the current draft.
-part additions
+part additions, adoptions
 
 import unicode
 import ./chapter { Chapter, Span }
@@ -22,8 +22,7 @@ pub fn Excerpt.has_words(self) -> Bool { not unicode.trim(@quotation.plain).is_e
 // One comment in one file. The same comment may be sighted in other files too. A file may have one
 // remark more than once on the same subject, such as on two parts of a word, and `repeat` numbers
 // those from 0. `is_numbered` says that an earlier run put the comment there. If the comment is
-// on added text that the draft has adopted, `vicinity` has that text and the words beside its
-// point.
+// on a proposal that the draft has adopted, `vicinity` has that text and the words beside it.
 pub data Sighting {
   remark: Remark,
   file: Size,
@@ -87,8 +86,9 @@ fn in_version(file: Size, version: Document, draft: Chapter) -> List<Sighting> {
   source = Source(version.stories, draft)
   edits = proposals.by_author(version.insertions)
   added = on_additions(version, source, edits, draft)
+  typed_over = on_replacements(version, source, edits, draft)
   version.comments.map(comment => {
-    finding = added.get(comment) else source.find(comment, draft)
+    finding = added.get(comment) else typed_over.get(comment) else source.find(comment, draft)
     own = edits.get(comment.remark.author)
     Sighting {
       remark: Remark { ..comment.remark, author: labels.unlabeled(comment.remark.author) },

@@ -213,3 +213,51 @@ test "it's on the adopted text even if that was reworded, or the sentence after 
   expect added.placed_in(p("{ice} {adopted} {each(copy rain, copy fire, "{fire} {rain}")}"))
     == adopted
 }
+
+// Ann types over `struck_text` at the * of `site`, and comments on what's in brackets. Returns what
+// that's placed on in the draft.
+fn typed_over(site: Str, struck_text: Str, typed: Str, draft_body: Str) -> Text? {
+  (opening, closing) = comment("Ann", "?", "|").cut('|')
+  body = site
+    .replace("[", opening)
+    .replace("]", closing else "")
+    .replace("*", samples.marker + samples.inserted(typed))
+  file = samples.file_of(samples.deletion("Ann", struck_text) + samples.insertion("Ann") + p(body))
+  draft = Chapter(document_of(draft_body).stories)
+  sighting = in_file(1, struck.read_copy(flat_xml.parse(file)), draft)[0]
+  if sighting.place is :found(span) { draft.quote(span).plain } else { none }
+}
+
+const deltas = "Several large deltas are sinking as well."
+
+test "a comment on typed-over words is on the old ones, until the draft has the new ones there" {
+  ways: List<(Text, Text, Text, Text, Text)> = [
+    ("{ice} {rain.replace("likely", "[*]")}", "likely", "sure", "likely", "sure"),
+    ("{ice} {rain.replace("likely", "*[]")}", "likely", "sure", "likely", "sure"),
+    ("{ice} {rain.replace("likely", "[*]")}", "likely", "very likely", "likely", "very likely"),
+    ("{ice} {rain.replace("likely", "[*]")}", "very likely", "likely", "very likely", "likely"),
+    ("{ice} {rain.replace("likely to", "[* to]")}", "likely", "sure", "likely to", "sure to"),
+    ("{ice.replace("79", "[*]")} {rain}", "79", "80", "1979.", "1980."),
+    ("{ice} [*] {fire}", rain, deltas, rain, deltas),
+    ("[*] {fire}", rain, deltas, rain, deltas),
+    ("{ice}{footnote("About [*] m.")} {fire}", "0.20", "0.25", "0.20", "0.25"),
+  ]
+
+  (site, was, typed, on_old, on_new) = each(ways)
+  news = each("", p("Several findings of this chapter have been revised."))
+  current = news + p(site.replace("[", "").replace("]", ""))
+  expect typed_over(site, was, typed, current.replace("*", was)) == on_old
+  expect typed_over(site, was, typed, current.replace("*", typed)) == on_new
+}
+
+test "it isn't on other words in that spot, or on the new words in another" {
+  site = "{ice.replace("1979", "[*]")} {rain}"
+  current = p("{ice.replace("1979", "1985")} {rain} Snow has thinned since 1980.")
+  expect typed_over(site, "1979", "1980", current) is none
+
+  later = p("Other findings have a section of their own. {deltas}")
+  expect typed_over("{ice} [*] {fire}", rain, deltas, p("{ice} {fire}") + later) is none
+  for kept in [p("{ice} {rain} {fire}") + later, p("{ice} {rain} {deltas} {fire}")] {
+    expect typed_over("{ice} [*] {fire}", rain, deltas, kept) == rain
+  }
+}

@@ -2,6 +2,7 @@
 // have since rewritten or deleted its passage, or adopted what it proposed.
 import unicode
 import ./collation
+import ./formatted
 import ./sightings { Excerpt, Identity, Sighting }
 import ./words
 
@@ -114,11 +115,21 @@ fn Unsettled.follows(self, other: Unsettled) -> Bool {
   (own, theirs) = (@sighting, other.sighting)
   has_same_flanks = @flanks == other.flanks and @flanks.0.size + @flanks.1.size >= flank_words
   if own.is_numbered {
-    :found(span) = own.place else return own.place is :gone and has_same_flanks
+    :found(span) =
+      own.place else return own.place is :gone and (has_same_flanks or @is_beside_adopted(theirs))
     theirs.place is :found(_) and span.overlaps_any(theirs.vicinity)
   } else {
     :found(span) = theirs.place else return false
     (has_same_flanks and own.vicinity.is_empty())
       or (own.place is :tied([offered]) and span.overlaps(offered))
   }
+}
+
+// Typing over a numbered comment's words can leave it empty, at one end of the new ones.
+fn Unsettled.is_beside_adopted(self, original: Sighting) -> Bool {
+  seen = original.excerpt
+  not original.vicinity.is_empty() and original.proposals.any(typed => {
+    @flanks == flanks_of(Excerpt { ..seen, before: formatted.join([copy seen.before, typed]) })
+      or @flanks == flanks_of(Excerpt { ..seen, after: formatted.join([typed, copy seen.after]) })
+  })
 }
