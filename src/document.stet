@@ -137,7 +137,9 @@ type Reader {
 
 pub fn read(nodes: [Node]) -> Document {
   if not is_text_document(nodes) { fail NotTextDocument {} }
-  read_part(nodes, styles.read(nodes))
+  var reader = Reader(styles.read(nodes))
+  for at in 0..nodes.size { reader.read_node(nodes, at) }
+  Document { stories: reader.stories, comments: reader.comments, insertions: reader.insertions }
 }
 
 fn is_text_document(nodes: [Node]) -> Bool {
@@ -146,27 +148,33 @@ fn is_text_document(nodes: [Node]) -> Bool {
     and flat_xml.find(nodes, "office:text") is not none
 }
 
-// Returns the text of these paragraphs, which are from a file that has these styles.
-pub fn text_of(nodes: [Node], stylesheet: Styles) -> Formatted {
-  read_part(nodes, stylesheet).stories[0].without_last_line_feed()
+// Returns the running text of these nodes, which are from a file that has these styles. A node's
+// own part of it is from its offset to the next.
+pub fn text_of(nodes: [Node], stylesheet: Styles) -> (Formatted, List<Size>) {
+  var reader = Reader(stylesheet), offsets: List<Size> = [0]
+  for at in 0..nodes.size {
+    reader.read_node(nodes, at)
+    offsets.push(reader.stories[0].text.plain.size)
+  }
+
+  (reader.stories[0].text, offsets)
 }
 
 fn Story.without_last_line_feed(self) -> Formatted {
   @text.slice(0, @text.plain.trim_suffix("\n").size)
 }
 
-fn read_part(nodes: [Node], stylesheet: Styles) -> Document {
-  var reader = Reader { scopes: [Scope { look: stylesheet.base }], stylesheets: [stylesheet] }
-  for at, node in nodes {
-    match node {
-      :open(element) => reader.open(element, nodes, at)
-      :close => reader.close()
-      :text(text) => reader.add_text(text, at)
-      :verbatim(_) => {}
-    }
-  }
+fn Reader.new(take stylesheet: Styles) -> Reader {
+  Reader { scopes: [Scope { look: stylesheet.base }], stylesheets: [stylesheet] }
+}
 
-  Document { stories: reader.stories, comments: reader.comments, insertions: reader.insertions }
+fn Reader.read_node(edit self, nodes: [Node], at: Size) {
+  match nodes[at] {
+    :open(element) => @open(element, nodes, at)
+    :close => @close()
+    :text(text) => @add_text(text, at)
+    :verbatim(_) => {}
+  }
 }
 
 fn Reader.scope(self) -> Scope { @scopes[@scopes.size - 1] }

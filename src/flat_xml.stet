@@ -66,6 +66,23 @@ pub fn children(nodes: [Node], opened: Size) -> List<(Size, Element)> {
   found
 }
 
+// Returns the elements that have one of these names and are within the one at `opened`, but not
+// within each other.
+pub fn outermost(nodes: [Node], opened: Size, names: [Str]) -> List<(Size, Element)> {
+  var found = List<(Size, Element)>(), at = opened + 1
+  end = closing(nodes, opened)
+  while at < end {
+    if nodes[at] is :open(inner) and names.has(inner.name) {
+      found.push((at, inner))
+      at = closing(nodes, at)
+    }
+
+    at += 1
+  }
+
+  found
+}
+
 pub fn element(name: Str, attributes: [(Text, Text)], children: [Node]) -> List<Node> {
   var nodes: List<Node> = [:open(Element { name, attributes })]
   nodes.extend(children)

@@ -1,4 +1,5 @@
 // Makes the response table, as a flat OpenDocument file for the authors to fill in.
+import ./cells { Cell }
 import ./chapter { Chapter, Span }
 import ./collation { Entry }
 import ./document { Position }
@@ -7,7 +8,7 @@ import ./formatted { Formatted }
 import ./locate { Place }
 import ./palette { Palette }
 import ./rewording
-import ./table_reader { Row }
+import ./table_reader
 import ./sightings { Excerpt, Sighting }
 import ./splice { Insertion }
 
@@ -182,12 +183,21 @@ fn quoted(style: Str, excerpt: Excerpt) -> List<Node> {
 
 // Parses the finished file again. Returns true if it has just one row for each entry, in order.
 fn reads_back(source: Str, entries: [Entry], draft: Chapter) -> Bool {
-  written = table_reader.read(flat_xml.parse(source))
+  var written = List<Written>()
+  for it in table_reader.read(flat_xml.parse(source)) {
+    for contents in it.rows[1..] {
+      written.push(Written { section: it.section, cells: contents })
+    }
+  }
+
   written.size == entries.size and every at, it in written { shows(it, at + 1, entries[at], draft) }
 }
 
+// A row that was read back, and the heading that it's under.
+data Written { section: Text, cells: List<Cell> }
+
 // This doesn't call `cell` or `section_of`, so that a slip there can't pass it.
-fn shows(written: Row, number: Int, entry: Entry, draft: Chapter) -> Bool {
+fn shows(written: Written, number: Int, entry: Entry, draft: Chapter) -> Bool {
   [numbered, locations, passage, reviewer, comment, response] = written.cells else return false
   Sighting { remark, excerpt, place, .. } = entry.sighting
   (section, offered) = match place {
@@ -198,11 +208,11 @@ fn shows(written: Row, number: Int, entry: Entry, draft: Chapter) -> Bool {
   }
 
   signature = reviewer.lines()
-  wording = comment.paragraphs.filter(it => it.style == "Wording").map(it => it.text)
+  wording = comment.paragraphs.filter(it => it.style == "Wording").map(it => it.text())
   written.section == section.title
     and numbered.lines() == ["{number}"]
-    and locations.quotations == offered
-    and passage.quotations == [excerpt.quotation]
+    and locations.quotations() == offered
+    and passage.quotations() == [excerpt.quotation].filter(it => not it.plain.is_empty())
     and signature.first() == (if remark.author.is_empty() { no_name } else { remark.author })
     and (remark.date.is_empty() or signature.get(1) == remark.date)
     and formatted.join(wording, "\n") == remark.wording

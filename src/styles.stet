@@ -21,11 +21,12 @@ data Style { own: Setting, parent: Text? }
 pub type Styles {
   pub readonly base: Look = Look {},    // The look of text that has no style.
   settings: Map<Key, Setting> = Map(),  // Each has what it inherits too.
+  parents: Map<Key, Text> = Map(),
 }
 
 // Reads the styles of the document that `nodes` begins with, and not of any that it embeds.
 pub fn read(nodes: [Node]) -> Styles {
-  var base = Look {}, defined = Map<Key, Style>()
+  var base = Look {}, defined = Map<Key, Style>(), parents = Map<Key, Text>()
   for (list_at, list) in flat_xml.children(nodes, 0) {
     if list.name is not "office:styles" | "office:automatic-styles" { continue }
     for (at, style) in flat_xml.children(nodes, list_at) {
@@ -36,10 +37,11 @@ pub fn read(nodes: [Node]) -> Styles {
       name = style.get("style:name") else continue
       key = Key { family, name, is_automatic: list.name == "office:automatic-styles" }
       defined[key] = Style { own, parent: style.get("style:parent-style-name") }
+      if defined[key].parent is some(parent) { parents[key] = parent }
     }
   }
 
-  Styles { base, settings: with_inheritance(defined) }
+  Styles { base, settings: with_inheritance(defined), parents }
 }
 
 fn with_inheritance(defined: Map<Key, Style>) -> Map<Key, Setting> {
@@ -117,4 +119,10 @@ fn Styles.applied(self, family: Str, name: Str, outer: Look) -> Look {
   key = Key { family, name, is_automatic: true }
   setting = @settings.get(key) else @settings.get(Key { ..key, is_automatic: false })
   if setting is some(found) { found.applied(outer) } else { outer }
+}
+
+// Returns the name of the style that a user sees. A word processor hides it behind an automatic one
+// wherever the text was edited.
+pub fn Styles.common_name(self, family: Str, name: Str) -> Text {
+  copy (@parents.get(Key { family, name, is_automatic: true }) else name)
 }
