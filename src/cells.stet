@@ -1,4 +1,5 @@
 // What a cell of a response table holds, as far as it's carried from one table to the next.
+import unicode
 import ./formatted { Formatted }
 
 pub data Cell { paragraphs: List<Paragraph> = [] }
@@ -23,6 +24,11 @@ pub fn Paragraph.text(self) -> Formatted { text_of(@pieces) }
 pub fn text_of(pieces: [Piece]) -> Formatted { formatted.join(pieces.map(it => it.text)) }
 
 pub fn Cell.lines(self) -> List<Text> { @paragraphs.map(it => it.text().plain) }
+
+// Returns the lines that aren't blank, without the spaces at their ends.
+pub fn Cell.filled_lines(self) -> List<Text> {
+  @lines().join("\n").lines().map(it => copy unicode.trim(it)).filter(it => not it.is_empty())
+}
 
 pub fn Cell.quotations(self) -> List<Formatted> {
   @paragraphs.flat_map(it => it.pieces).filter(it => it.mark.is_quoted).map(it => it.text)

@@ -100,7 +100,7 @@ fn role_of(name: Str) -> Role {
   }
 }
 
-fn is_drawing(name: Str) -> Bool { name.starts_with("draw:") or name.starts_with("dr3d:") }
+pub fn is_drawing(name: Str) -> Bool { name.starts_with("draw:") or name.starts_with("dr3d:") }
 
 fn can_hold_comments(name: Str) -> Bool {
   name is "text:span" | "text:a" | "text:meta" | "text:meta-field" | "loext:content-control"
@@ -142,7 +142,7 @@ pub fn read(nodes: [Node]) -> Document {
   Document { stories: reader.stories, comments: reader.comments, insertions: reader.insertions }
 }
 
-fn is_text_document(nodes: [Node]) -> Bool {
+pub fn is_text_document(nodes: [Node]) -> Bool {
   nodes.first() is some(:open(root))
     and root.name == "office:document"
     and flat_xml.find(nodes, "office:text") is not none

@@ -29,19 +29,19 @@ pub table section_of(place: Place) -> Section {
   :gone     => :gone
 }
 
-table Column | title: Str            | width: Str {
-  number     | "No."                 | "Narrow"
-  location   | "Location"            | "Medium"
-  passage    | "Passage as reviewed" | "Wide"
-  reviewer   | "Reviewer"            | "Medium"
-  comment    | "Comment"             | "Wide"
-  response   | "Response"            | "Wide"
+pub table Column | title: Str            | width: Str {
+  number         | "No."                 | "Narrow"
+  location       | "Location"            | "Medium"
+  passage        | "Passage as reviewed" | "Wide"
+  reviewer       | "Reviewer"            | "Medium"
+  comment        | "Comment"             | "Wide"
+  response       | "Response"            | "Wide"
 }
 
 // A comment that was in a circulated draft is in hundreds of copies.
 const max_named_files = 3
 
-const no_name = "(no name)"
+pub const no_name = "(no name)"
 
 pub data WouldAlterComments {}
 

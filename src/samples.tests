@@ -72,6 +72,22 @@ pub fn comment(author: Str, wording: Str, covered: Str) -> Text {
   "{pin(author, wording)}{covered}<office:annotation-end office:name=\"{author}\"/>"
 }
 
+// Returns a table's row, whose cells have this markup.
+pub fn row_of(cells: [Text]) -> Text {
+  markup = cells.map(it => "<table:table-cell>{it}</table:table-cell>")
+  "<table:table-row>{markup.join("")}</table:table-row>"
+}
+
+// Returns a table that has a response table's header, and then these rows.
+pub fn table_of(rows: Str) -> Text {
+  titles = ["No.", "Location", "Passage as reviewed", "Reviewer", "Comment", "Response"]
+  "<table:table>{row_of(titles.map(it => p(it)))}{rows}</table:table>"
+}
+
+pub fn styled(name: Str, content: Str) -> Text {
+  "<text:p text:style-name='{name}'>{content}</text:p>"
+}
+
 // Stands where the text of a tracked deletion was.
 pub const marker = "<text:change text:change-id='ct1'/>"
 

@@ -1,0 +1,139 @@
+// Reads a response table from an earlier run, which people have filled in.
+import ./cells { Cell, Paragraph }
+import ./document { Remark }
+import ./flat_xml { Node }
+import ./formatted
+import ./responses { Column, Section }
+import ./table_reader
+
+// `remark` is what the cells say of their comment.
+pub data Row {
+  remark: Remark,
+  location: Cell,
+  passage: Cell,
+  reviewer: Cell,
+  comment: Cell,
+  response: Cell,
+}
+
+// A table's rows by their numbers, in that order.
+pub type Rows = Map<Int, Row>
+
+pub data Refused { reason: Text }
+
+// There has to be room to number new comments on from it.
+const max_number = Int.max_value() - Size.largest()
+
+pub fn read(nodes: [Node]) -> Rows {
+  if not document.is_text_document(nodes) { fail document.NotTextDocument {} }
+  tables = table_reader.read(nodes)
+  if not has_a_section(nodes) and not tables.any(it => it.rows.any(row => is_header(row))) {
+    fail Refused { reason: "it isn't a response table" }
+  }
+
+  if uncarried_work(nodes) is some(reason) { fail Refused { reason } }
+  var rows = Map<Int, Row>()
+  for it in tables {
+    if not it.rows.any(row => is_header(row)) { fail other_columns() }
+    for contents in it.rows {
+      if is_header(contents) { continue }
+      [numbered, location, passage, reviewer, comment, response] =
+        contents else fail other_columns()
+      number = number_in(numbered)
+      if rows.has(number) { fail Refused { reason: "the number {number} is used twice" } }
+      remark = remark_in(reviewer, comment)
+      rows[number] = Row { remark, location, passage, reviewer, comment, response }
+    }
+  }
+
+  var in_order = rows.into_list()
+  in_order.sort_by_int(it => it.0)
+  Map.of_pairs(in_order)
+}
+
+// A table of no comments has only its headings.
+fn has_a_section(nodes: [Node]) -> Bool {
+  flat_xml.outermost(nodes, 0, ["text:h"]).any(heading => {
+    Section.all.any(it => it.title == document.value_at(nodes, heading.0))
+  })
+}
+
+fn is_header(row: [Cell]) -> Bool {
+  row.size == Column.all.size and every at, cell in row { value_in(cell) == Column.all[at].title }
+}
+
+fn other_columns() -> Refused {
+  Refused { reason: "it has other columns than {Column.all.map(it => it.title).join(", ")}" }
+}
+
+fn uncarried_work(nodes: [Node]) -> Text? {
+  if flat_xml.find(nodes, "text:changed-region") is not none {
+    return "it has pending tracked changes, so accept or reject them first"
+  }
+
+  body = flat_xml.find(nodes, "office:text") else panic("it's a text document")
+  for at in body..flat_xml.closing(nodes, body) {
+    :open(opened) = nodes[at] else continue
+    work = match opened.name {
+      "office:annotation" => "a margin comment"
+      "text:note" => "a footnote"
+      "table:table" if not flat_xml.outermost(nodes, at, ["table:table"]).is_empty() =>
+        "a nested table"
+      else => if document.is_drawing(opened.name) { "a picture" } else { continue }
+    }
+
+    return "it holds {work}, which can't be carried"
+  }
+
+  none
+}
+
+fn value_in(cell: Cell) -> Text { cell.filled_lines().join(" ") }
+
+fn number_in(cell: Cell) -> Int {
+  digits = value_in(cell)
+  if not digits.bytes.all(it => it.is_digit()) or digits.bytes.all(it => it == '0') {
+    fail Refused { reason: "a row's number, '{digits}', isn't a positive whole number" }
+  }
+
+  if digits.parse_digits(10) is some(number) and number <= max_number { return number }
+  fail Refused { reason: "the number {digits} is too large to count on from" }
+}
+
+// Below the reviewer's name come the date, if there is one, and the files.
+fn remark_in(reviewer: Cell, comment: Cell) -> Remark {
+  lines = reviewer.filled_lines()
+  wording = comment.paragraphs.filter(it => link_in(it) is none).map(it => it.text())
+  Remark {
+    author: if lines.first() is some(name) and name != responses.no_name { name } else { "" },
+    date: if lines.get(1) is some(line) and looks_like_date(line) { line } else { "" },
+    wording: formatted.join(wording, "\n"),
+  }
+}
+
+fn looks_like_date(line: Str) -> Bool {
+  line.get(4) == '-' and line.bytes.all(it => it.is_digit() or "-T:.+Z".has(it))
+}
+
+// A comment's own wording may begin with "Link: " too, but has another style.
+fn link_in(paragraph: Paragraph) -> Text? {
+  if paragraph.style != "Detail" { return none }
+  copy (try paragraph.text().plain.strip_prefix("Link: "))
+}
+
+// A table doesn't say which line is a date, and a file may give a comment any date or author at
+// all. So a row is read another way if that's a remark in the files, whose names these are.
+pub fn clarified(take rows: Rows, remarks: Set<Remark>, names: [Text]) -> Rows {
+  for at in 0..rows.size {
+    edit row = rows.value_at(at)
+    if remarks.has(row.remark) { continue }
+    [name, line, ..] = row.reviewer.filled_lines() else continue
+    date = if names.has(line) { "" } else { line }
+    readings = [copy row.remark.author, name].map(author => Remark { ..row.remark, author, date })
+    if readings.first_where(it => remarks.has(it)) is some(known) { row.remark = known }
+  }
+
+  rows
+}
+
+pub fn Row.has_response(self) -> Bool { not @response.filled_lines().is_empty() }
