@@ -8,6 +8,7 @@ import ./formatted { Formatted }
 import ./labels
 import ./markup
 import ./palette { Palette }
+import ./rounds { Listing }
 import ./splice { Insertion }
 
 // The current draft's number among the files.
@@ -19,35 +20,36 @@ data Addition { name: Text, remark: Remark, span: Span }
 pub data WouldAlterDraft {}
 
 // Returns the draft's source with the placed comments added. `draft` has to be read from `nodes`.
-pub fn annotate(nodes: [Node], draft: Chapter, entries: [Entry]) -> Text {
+pub fn annotate(nodes: [Node], draft: Chapter, listings: [Listing]) -> Text {
   claim if succeeds {
-    reads_back(result, nodes, additions_for(entries, nodes)) returned true
+    reads_back(result, nodes, additions_for(listings, nodes)) returned true
   }
 
-  additions = additions_for(entries, nodes)
+  additions = additions_for(listings, nodes)
   source = flat_xml.write(with_additions(nodes, draft, additions))
   if not reads_back(source, nodes, additions) { fail WouldAlterDraft {} }
   source
 }
 
-fn additions_for(entries: [Entry], nodes: [Node]) -> List<Addition> {
+fn additions_for(listings: [Listing], nodes: [Node]) -> List<Addition> {
   // The margin gets each placed comment that the draft doesn't have, with its row's number, and no
   // other.
-  claim every at, entry in entries {
-    if entry.sighting.place is :found(_) and not entry.files.has(draft_file) {
+  claim every it in listings {
+    if it.entry.sighting.place is :found(_) and not it.entry.files.has(draft_file) {
       any addition in result {
-        is_addition_of(addition, entry)
-          and addition.remark.author == labels.labeled(entry.sighting.remark.author, at + 1)
+        is_addition_of(addition, it.entry)
+          and addition.remark.author == labels.labeled(it.entry.sighting.remark.author, it.number)
       }
     }
   }
 
   claim every addition in result {
-    any entry in entries { is_addition_of(addition, entry) }
+    any it in listings { is_addition_of(addition, it.entry) }
   }
 
-  claim result.size
-    == entries.count(it => it.sighting.place is :found(_) and not it.files.has(draft_file))
+  claim result.size == listings.count(
+    it => it.entry.sighting.place is :found(_) and not it.entry.files.has(draft_file)
+  )
 
   // A reply names its parent, and mustn't get a new one if that has been removed.
   var used_names = Set<Text>()
@@ -59,14 +61,15 @@ fn additions_for(entries: [Entry], nodes: [Node]) -> List<Addition> {
   }
 
   var additions = List<Addition>()
-  for at, entry in entries {
+  for listing in listings {
+    Listing { number, entry, .. } = listing
     :found(span) = entry.sighting.place else continue
     if entry.files.has(draft_file) { continue }
-    var name = "collated-{at + 1}"
+    var name = "collated-{number}"
     while used_names.has(name) { name.add("x") }
 
     remark = entry.sighting.remark
-    author = labels.labeled(remark.author, at + 1)
+    author = labels.labeled(remark.author, number)
     additions.push(Addition { name, remark: Remark { ..remark, author }, span })
   }
 

@@ -19,7 +19,15 @@ fn entry(span: Span, wording: Str = "Why?") -> Entry {
 fn span(start: Size, end: Size) -> Span { Span { story: 1, start, end } }
 
 fn annotated(body: Str, entries: [Entry]) -> Text {
-  annotate(flat_xml.parse(file_of(body)), Chapter(document_of(body).stories), entries)
+  annotate(
+    flat_xml.parse(file_of(body)),
+    Chapter(document_of(body).stories),
+    rounds.first(entries).listings,
+  )
+}
+
+fn first_additions(entries: [Entry], nodes: [Node]) -> List<Addition> {
+  additions_for(rounds.first(entries).listings, nodes)
 }
 
 const opening = `<office:annotation office:name="collated-1"><dc:creator>[#1] Ann</dc:creator><text:p>Why?</text:p></office:annotation>`
@@ -55,7 +63,7 @@ test "a name that the draft uses isn't used again" {
 test "the check refuses changed text, a changed comment and a misplaced one" {
   body = p("The seas rise")
   nodes = flat_xml.parse(file_of(body))
-  additions = additions_for([entry(span(1, 2))], nodes)
+  additions = first_additions([entry(span(1, 2))], nodes)
   source = annotated(body, [entry(span(1, 2))])
   expect reads_back(source, nodes, additions)
   (from, to) =
@@ -69,16 +77,16 @@ test "the check refuses a comment or a chapter whose look has changed" {
   draft = Chapter(document.read(nodes).stories)
   var lowered = entry(span(0, 1))
   lowered.sighting.remark.wording.add("2", Look { level: :lowered })
-  source = annotate(nodes, draft, [lowered])
+  source = annotate(nodes, draft, rounds.first([lowered]).listings)
   altered = source.replace(each("super 58%", "sub 58%"), "0%")
-  expect not reads_back(altered, nodes, additions_for([lowered], nodes))
+  expect not reads_back(altered, nodes, first_additions([lowered], nodes))
 }
 
 test "the check refuses a change to markup that the program doesn't read" {
   body = p("The <text:a xlink:href='a'>seas</text:a> rise")
   nodes = flat_xml.parse(file_of(body))
   source = annotated(body, [entry(span(1, 2))]).replace(`href="a"`, `href="b"`)
-  expect not reads_back(source, nodes, additions_for([entry(span(1, 2))], nodes))
+  expect not reads_back(source, nodes, first_additions([entry(span(1, 2))], nodes))
 }
 
 test "the check refuses a comment that covers more than its words, or is in another story" {
@@ -92,7 +100,7 @@ test "the check refuses a comment that covers more than its words, or is in anot
     (span(3, 5), span(3, 6)),
   )
 
-  additions = additions_for([entry(wanted)], nodes)
+  additions = first_additions([entry(wanted)], nodes)
   expect reads_back(annotated(body, [entry(wanted)]), nodes, additions)
   expect not reads_back(annotated(body, [entry(given)]), nodes, additions)
 }
@@ -102,7 +110,7 @@ test "the check refuses even a space more" {
   nodes = flat_xml.parse(file_of(body))
   (from, to) = each((" {opening}", "{opening} "), ("{ending} ", " {ending}"))
   source = annotated(body, [entry(span(1, 2))]).replace(from, to)
-  expect not reads_back(source, nodes, additions_for([entry(span(1, 2))], nodes))
+  expect not reads_back(source, nodes, first_additions([entry(span(1, 2))], nodes))
 }
 
 type Part = word | accent | spaces | hard_space | line_break | styled | field | note | paragraph
@@ -140,7 +148,7 @@ test "comments can be added anywhere" (parts: List<Part>, picks: List<(u8, u8, u
     )
   }
 
-  additions = additions_for(entries, nodes)
+  additions = first_additions(entries, nodes)
   after = with_additions(nodes, draft, additions)
   expect additions.size == entries.size
   expect only_adds(document.read(nodes), document.read(after), additions)
@@ -159,7 +167,7 @@ test "an added comment is the same comment when it's read again, wherever it is"
   note = document.Comment { remark: Remark {}, story: 1, start: word.start, end: word.end }
   first = sightings.in_file(1, [Document { stories, comments: [note] }], draft)
 
-  additions = additions_for(collation.collate(first, draft), nodes)
+  additions = first_additions(collation.collate(first, draft), nodes)
   again = sightings.in_file(2, [document.read(with_additions(nodes, draft, additions))], draft)
   expect collation.collate(first + again, draft).map(it => it.files) == [[1, 2]]
 }
@@ -176,7 +184,7 @@ test "however odd a draft is, a comment on any of its words passes the checks" (
     }
   }
 
-  additions = additions_for(entries, nodes)
+  additions = first_additions(entries, nodes)
   after = with_additions(nodes, draft, additions)
   expect only_adds(before, document.read(after), additions)
   expect markup.only_adds(nodes, after, additions.map(it => it.name))

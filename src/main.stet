@@ -8,11 +8,12 @@ import system
 import tasks
 import ./annotate
 import ./chapter { Chapter }
-import ./collation { Entry }
+import ./collation
 import ./document { Comment, Document }
 import ./flat_xml { Node }
 import ./labels
 import ./responses { Section }
+import ./rounds { Listing, Round }
 import ./sightings { Sighting }
 import ./strays
 import ./struck
@@ -41,12 +42,12 @@ claim before file_trees.save_tree_with(_, options, _) { not options.replace_targ
 
 // Only files that passed their checks are saved, and both are made from the same entries.
 claim before save(_, annotated, response_table) {
-  any collation.collate(_, _) returned entries {
+  any round_of(_, _) returned round {
     (any annotate.annotate(_, _, in_margin) returned source {
-      source == annotated and in_margin == entries
+      source == annotated and in_margin == round.listings
     })
       and any responses.responses(in_table, _, _) returned source {
-        source == response_table and in_table == entries
+        source == response_table and in_table == round
       }
   }
 }
@@ -129,16 +130,24 @@ fn save(folder: Path, annotated: Str, response_table: Str) {
   })
 }
 
-fn summary(entries: [Entry]) -> Text {
-  sections = entries.map(entry => responses.section_of(entry.sighting.place))
+fn summary(listings: [Listing]) -> Text {
+  sections = listings.map(it => responses.section_of(it.entry.sighting.place))
   counts = Section.all.map(section => "{sections.count(it => it == section)} {section.outcome}")
-  "{entries.size.with_noun("comment", "comments")}: {counts.join(", ")}"
+  "{listings.size.with_noun("comment", "comments")}: {counts.join(", ")}"
 }
 
 fn without(comments: [Comment], take versions: List<Document>) -> List<Document> {
   remarks = Set.of(comments.map(comment => comment.remark))
   for edit version in versions { version.comments.retain(it => not remarks.has(it.remark)) }
   versions
+}
+
+fn round_of(sighted: [Sighting], draft: Chapter) -> Round {
+  claim any collation.collate(_, _) returned entries {
+    any rounds.first(listed) returned round { listed == entries and round == result }
+  }
+
+  rounds.first(collation.collate(strays.reunited(sighted), draft))
 }
 
 fn run(options: Options) {
@@ -158,14 +167,14 @@ fn run(options: Options) {
   earlier = sightings.in_file(files.size - 1, without(contents.comments, versions), draft)
 
   sighted = own + read_copies(options.copies, draft) + earlier
-  entries = collation.collate(strays.reunited(sighted), draft)
+  round = round_of(sighted, draft)
   names = files.map(file => shown_name(file))
   save(
     options.out.path(),
-    annotate.annotate(nodes, draft, entries),
-    responses.responses(entries, draft, names),
+    annotate.annotate(nodes, draft, round.listings),
+    responses.responses(round, draft, names),
   )
-  Console.print(summary(entries))
+  Console.print(summary(round.listings))
 }
 
 fn main() -> u8 {

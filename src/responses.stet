@@ -1,13 +1,15 @@
 // Makes the response table, as a flat OpenDocument file for the authors to fill in.
-import ./cells { Cell }
+import ./cells { Cell, Paragraph }
 import ./chapter { Chapter, Span }
 import ./collation { Entry }
 import ./document { Position }
+import ./earlier { Row }
 import ./flat_xml { Node, element }
 import ./formatted { Formatted }
 import ./locate { Place }
 import ./palette { Palette }
 import ./rewording
+import ./rounds { Listing, Round }
 import ./table_reader
 import ./sightings { Excerpt, Sighting }
 import ./splice { Insertion }
@@ -21,6 +23,9 @@ pub table Section | title: Str                                       | outcome: 
   tied            | "Comments for an editor to place"                | "for an editor to place"
   gone            | "Comments on deleted or unrecognizable passages" | "not found"
 }
+
+// The title of a fourth section, which is only there if it has rows.
+pub const unmatched_title = "Earlier comments that weren't matched"
 
 pub table section_of(place: Place) -> Section {
   :found(_) => :placed
@@ -45,20 +50,29 @@ pub const no_name = "(no name)"
 
 pub data WouldAlterComments {}
 
-// Returns the document's source. `entries` are in their sections' order, and `names` has each
+// Returns the document's source. The listings are in their sections' order, and `names` has each
 // file's name.
-pub fn responses(entries: [Entry], draft: Chapter, names: [Text]) -> Text {
-  claim if succeeds { reads_back(result, entries, draft) returned true }
+pub fn responses(round: Round, draft: Chapter, names: [Text]) -> Text {
+  claim if succeeds { reads_back(result, round, draft) returned true }
 
   var body = styled("Title", "Responses to review comments")
   for section in Section.all {
     var rows = List<Node>()
-    for at, entry in entries {
-      if section_of(entry.sighting.place) != section { continue }
-      rows.append(row(column => cell(column, at + 1, entry, draft, names)))
+    for listing in round.listings {
+      if section_of(listing.entry.sighting.place) != section { continue }
+      rows.append(row(column => cell(column, listing, draft, names)))
     }
 
-    body.append(section_nodes(section, rows))
+    body.append(section_nodes(section.name, section.title, rows))
+  }
+
+  if not round.unmatched.is_empty() {
+    var rows = List<Node>()
+    for number, kept in round.unmatched {
+      rows.append(row(column => kept_cell(column, number, kept)))
+    }
+
+    body.append(section_nodes("unmatched", unmatched_title, rows))
   }
 
   nodes = flat_xml.parse(blank)
@@ -67,22 +81,19 @@ pub fn responses(entries: [Entry], draft: Chapter, names: [Text]) -> Text {
   source = flat_xml.write(splice.splice(nodes, [
     Insertion { position: Position { node: opened + 1 }, nodes: body },
   ]))
-  if not reads_back(source, entries, draft) { fail WouldAlterComments {} }
+  if not reads_back(source, round, draft) { fail WouldAlterComments {} }
   source
 }
 
-fn section_nodes(section: Section, rows: [Node]) -> List<Node> {
-  heading = element(
-    "text:h",
-    [("text:style-name", "Section"), ("text:outline-level", "1")],
-    [:text(section.title)],
-  )
+fn section_nodes(name: Str, title: Str, rows: [Node]) -> List<Node> {
+  heading =
+    element("text:h", [("text:style-name", "Section"), ("text:outline-level", "1")], [:text(title)])
   if rows.is_empty() { return heading + styled("Plain", "None.") }
 
   columns =
     Column.all.flat_map(it => element("table:table-column", [("table:style-name", it.width)], []))
   header = element("table:table-header-rows", [], row(column => styled("Label", column.title)))
-  attributes: List<(Text, Text)> = [("table:name", section.name), ("table:style-name", "Table")]
+  attributes: List<(Text, Text)> = [("table:name", name), ("table:style-name", "Table")]
   heading + element("table:table", attributes, columns + header + rows)
 }
 
@@ -93,7 +104,8 @@ fn row(contents: fn(Column) -> List<Node>) -> List<Node> {
   element("table:table-row", [], cells)
 }
 
-fn cell(column: Column, number: Int, entry: Entry, draft: Chapter, names: [Text]) -> List<Node> {
+fn cell(column: Column, listing: Listing, draft: Chapter, names: [Text]) -> List<Node> {
+  Listing { number, entry, .. } = listing
   sighting = entry.sighting
   remark = sighting.remark
   match column {
@@ -109,8 +121,41 @@ fn cell(column: Column, number: Int, entry: Entry, draft: Chapter, names: [Text]
     }
     :comment => paragraphs("Wording", remark.wording)
       + entry.links.flat_map(it => styled("Detail", "Link: {it}"))
-    :response => styled("Plain", "")
+    :response => if listing.row is some(kept) {
+      copied(kept.response.paragraphs)
+    } else {
+      styled("Plain", "")
+    }
   }
+}
+
+fn kept_cell(column: Column, number: Int, kept: Row) -> List<Node> {
+  match column {
+    :number => styled("Number", "{number}")
+    :location => copied(kept.location.paragraphs)
+    :passage => copied(kept.passage.paragraphs)
+    :reviewer => copied(kept.reviewer.paragraphs)
+    :comment => copied(kept.comment.paragraphs)
+    :response => copied(kept.response.paragraphs)
+  }
+}
+
+// Writes paragraphs that were read from an earlier table.
+fn copied(kept: [Paragraph]) -> List<Node> {
+  kept.flat_map(paragraph => {
+    contents = paragraph.pieces.flat_map(piece => {
+      text = if piece.mark.is_quoted {
+        highlighted(piece.text)
+      } else {
+        writer.contents(piece.text)
+      }
+
+      address = piece.mark.link else return text
+      element("text:a", [("xlink:type", "simple"), ("xlink:href", address)], text)
+    })
+
+    element("text:p", [("text:style-name", paragraph.style)], contents)
+  })
 }
 
 fn location(place: Place, excerpt: Excerpt, draft: Chapter) -> List<Node> {
@@ -175,14 +220,17 @@ fn paragraphs(style: Str, text: Formatted) -> List<Node> {
 // The quotation stands out from the words around it, which are kept on its lines.
 fn quoted(style: Str, excerpt: Excerpt) -> List<Node> {
   before = writer.contents(formatted.join(excerpt.before.lines(), " ¶ "))
-  quotation =
-    element("text:span", [("text:style-name", "Quotation")], writer.contents(excerpt.quotation))
   after = writer.contents(formatted.join(excerpt.after.lines(), " ¶ "))
-  element("text:p", [("text:style-name", style)], before + quotation + after)
+  element("text:p", [("text:style-name", style)], before + highlighted(excerpt.quotation) + after)
 }
 
-// Parses the finished file again. Returns true if it has just one row for each entry, in order.
-fn reads_back(source: Str, entries: [Entry], draft: Chapter) -> Bool {
+fn highlighted(text: Formatted) -> List<Node> {
+  element("text:span", [("text:style-name", "Quotation")], writer.contents(text))
+}
+
+// Parses the finished file again. Returns true if it has just one row for each listing, in order,
+// and then the unmatched rows.
+fn reads_back(source: Str, round: Round, draft: Chapter) -> Bool {
   var written = List<Written>()
   for it in table_reader.read(flat_xml.parse(source)) {
     for contents in it.rows[1..] {
@@ -190,14 +238,20 @@ fn reads_back(source: Str, entries: [Entry], draft: Chapter) -> Bool {
     }
   }
 
-  written.size == entries.size and every at, it in written { shows(it, at + 1, entries[at], draft) }
+  Round { listings, unmatched } = round
+  written.size == listings.size + unmatched.size
+    and (every at, listing in listings { shows(written[at], listing, draft) })
+    and every at, it in written[listings.size..] {
+      keeps(it, unmatched.key_at(at), unmatched.value_at(at))
+    }
 }
 
 // A row that was read back, and the heading that it's under.
 data Written { section: Text, cells: List<Cell> }
 
 // This doesn't call `cell` or `section_of`, so that a slip there can't pass it.
-fn shows(written: Written, number: Int, entry: Entry, draft: Chapter) -> Bool {
+fn shows(written: Written, listing: Listing, draft: Chapter) -> Bool {
+  Listing { number, entry, .. } = listing
   [numbered, locations, passage, reviewer, comment, response] = written.cells else return false
   Sighting { remark, excerpt, place, .. } = entry.sighting
   (section, offered) = match place {
@@ -216,5 +270,12 @@ fn shows(written: Written, number: Int, entry: Entry, draft: Chapter) -> Bool {
     and signature.first() == (if remark.author.is_empty() { no_name } else { remark.author })
     and (remark.date.is_empty() or signature.get(1) == remark.date)
     and formatted.join(wording, "\n") == remark.wording
-    and response.lines() == [""]
+    and if listing.row is some(kept) { response == kept.response } else { response.lines() == [""] }
+}
+
+fn keeps(written: Written, number: Int, kept: Row) -> Bool {
+  written.section == unmatched_title
+    and written.cells[0].lines() == ["{number}"]
+    and written.cells[1..]
+      == [kept.location, kept.passage, kept.reviewer, kept.comment, kept.response]
 }

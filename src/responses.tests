@@ -1,6 +1,7 @@
 import ./document { Comment, Document, Remark, Story }
 import ./formatted { Level, Look }
 import ./samples { document_of, p }
+import ./viewer
 
 fn span(start: Size, end: Size) -> Span { Span { story: 1, start, end } }
 
@@ -14,10 +15,12 @@ fn coasts() -> Chapter {
 }
 
 fn source_for(entries: [Entry]) -> Text {
-  responses(entries, coasts(), ["draft", "a", "b", "c", "d"])
+  responses(rounds.first(entries), coasts(), ["draft", "a", "b", "c", "d"])
 }
 
-fn passes(source: Str, entries: [Entry]) -> Bool { reads_back(source, entries, coasts()) }
+fn passes(source: Str, entries: [Entry]) -> Bool {
+  reads_back(source, rounds.first(entries), coasts())
+}
 
 // Returns the document's paragraphs, with a bar between them.
 fn text_for(entries: [Entry]) -> Text {
@@ -110,6 +113,56 @@ test "no table is made if its rows would be numbered out of order" {
     entry(:gone, "lakes", ann),
     entry(:found(span(2, 3)), "seas", ann),
   ]) fails WouldAlterComments {}
+}
+
+// Ann's comment was row 7, and row 3 is no comment's now. Both have a response with a link.
+fn second_round() -> Round {
+  response = p("See <text:a xlink:href='https://example.org/?a&amp;b'>the atlas</text:a>.") + p("")
+  passage = p("The {samples.in_style("Quotation", "lakes")} rise.")
+  markup = ["7", "3"].map(number => {
+    samples.row_of([
+      p(number),
+      p("Not found"),
+      copy passage,
+      p("Bo"),
+      p("How?"),
+      p("Yes {number}") + response,
+    ])
+  })
+
+  rows = earlier.read(flat_xml.parse(samples.file_of(samples.table_of(markup.join("")))))
+  Round {
+    listings: [Listing { number: 7, entry: entry(:gone, "seas", ann), row: rows[7] }],
+    unmatched: rows.filter((number, _) => number == 3),
+  }
+}
+
+test "a row keeps its number and response, and an unmatched one is kept whole at the end" {
+  source = responses(second_round(), coasts(), ["draft", "a"])
+  expect viewer.view(source).rows.map(it => it.join("|")) == [
+    "7|Not found|Title ¶ The seas rise.|Ann\n2026-11-02\na|Why?|Yes 7\nSee the atlas.\n",
+    "3|Not found|The lakes rise.|Bo|How?|Yes 3\nSee the atlas.\n",
+  ]
+
+  expect source.count(`xlink:href="https://example.org/?a&amp;b">the atlas<`) == 2
+}
+
+test "the check refuses a changed response, link or unmatched row" {
+  round = second_round()
+  (from, to) = each(
+    ("Yes 7", "Yes 3"),
+    ("Yes 3", ""),
+    ("example.org", "example.com"),
+    ("lakes", "seas"),
+    (">3<", ">4<"),
+    (unmatched_title, Section.gone.title),
+  )
+
+  expect not reads_back(
+    responses(round, coasts(), ["draft", "a"]).replace(from, to),
+    round,
+    coasts(),
+  )
 }
 
 table Scrap | text: Str {

@@ -15,7 +15,7 @@ pub fn view(source: Str) -> View {
   var open: List<(Text, Properties)> = [("", Map())]
   for node in nodes {
     (outer, inherited) = open[open.size - 1]
-    is_in_paragraph = outer is "text:p" | "text:h" | "text:span"
+    is_in_paragraph = outer is "text:p" | "text:h" | "text:span" | "text:a"
     match node {
       :open(element) => {
         style = element.get("text:style-name") else ""
