@@ -21,6 +21,8 @@ pub fn Paragraph.add(edit self, take text: Formatted, mark: Mark) {
 
 pub fn Paragraph.text(self) -> Formatted { text_of(@pieces) }
 
+pub fn Paragraph.has_quotation(self) -> Bool { @pieces.any(it => it.mark.is_quoted) }
+
 pub fn text_of(pieces: [Piece]) -> Formatted { formatted.join(pieces.map(it => it.text)) }
 
 pub fn Cell.lines(self) -> List<Text> { @paragraphs.map(it => it.text().plain) }

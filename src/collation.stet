@@ -6,13 +6,14 @@ import ./locate { Place }
 import ./sightings { Identity, Sighting }
 
 // `sighting` is the one that the row quotes, with the best place that any of them had. The rest is
-// gathered from all of them.
+// gathered from all of them, which are in `group`.
 pub data Entry {
   sighting: Sighting,
   files: List<Size>,
   links: List<Text> = [],
   quotations: List<Quotation> = [],
   proposals: List<Formatted> = [],
+  group: List<Sighting> = [],
 }
 
 // What a comment covers in a file where it has no number.
@@ -220,7 +221,7 @@ pub fn carried_remarks(all: [Sighting]) -> Set<Remark> {
 }
 
 // `group` has the sightings of one comment.
-fn entry_of(group: [Sighting]) -> Entry {
+pub fn entry_of(group: [Sighting]) -> Entry {
   claim if have_one_remark(group) {
     is_sighted(result.sighting, group) and has_true_files(result, group)
   }
@@ -248,6 +249,7 @@ fn entry_of(group: [Sighting]) -> Entry {
     links: Set.of(group.flat_map(it => it.links)).keys(),
     quotations: unnumbered.map(it => Quotation { file: it.file, text: it.excerpt.quotation }),
     proposals: Set.of(group.flat_map(it => it.proposals)).keys(),
+    group,
   }
 }
 
@@ -274,7 +276,7 @@ fn best_to_quote(group: [Sighting]) -> Sighting {
 }
 
 // Removing personal details from a file drops its comments' dates, or sets them all to a midnight.
-fn has_time(remark: Remark) -> Bool {
+pub fn has_time(remark: Remark) -> Bool {
   remark.date.contains("T") and not remark.date.contains("T00:00:00")
 }
 
@@ -288,7 +290,7 @@ fn can_be_one_comment(group: [Sighting]) -> Bool {
 }
 
 // Placed comments come first, in reading order. The rest are grouped by what they quote.
-fn rank(sighting: Sighting, draft: Chapter) -> (Int, Size, Size, Text, Text, Text) {
+pub fn rank(sighting: Sighting, draft: Chapter) -> (Int, Size, Size, Text, Text, Text) {
   Remark { author, date, .. } = sighting.remark
   (section, span) = match sighting.place {
     :found(found) => (0, found)

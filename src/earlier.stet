@@ -2,13 +2,15 @@
 import ./cells { Cell, Paragraph }
 import ./document { Remark }
 import ./flat_xml { Node }
-import ./formatted
+import ./formatted { Formatted }
 import ./responses { Column, Section }
+import ./sightings { Excerpt }
 import ./table_reader
 
-// `remark` is what the cells say of their comment.
+// `remark` is what the cells say of their comment. `was_matched` is false in the fourth section.
 pub data Row {
   remark: Remark,
+  was_matched: Bool,
   location: Cell,
   passage: Cell,
   reviewer: Cell,
@@ -42,7 +44,8 @@ pub fn read(nodes: [Node]) -> Rows {
       number = number_in(numbered)
       if rows.has(number) { fail Refused { reason: "the number {number} is used twice" } }
       remark = remark_in(reviewer, comment)
-      rows[number] = Row { remark, location, passage, reviewer, comment, response }
+      was_matched = it.section != responses.unmatched_title
+      rows[number] = Row { remark, was_matched, location, passage, reviewer, comment, response }
     }
   }
 
@@ -137,3 +140,25 @@ pub fn clarified(take rows: Rows, remarks: Set<Remark>, names: [Text]) -> Rows {
 }
 
 pub fn Row.has_response(self) -> Bool { not @response.filled_lines().is_empty() }
+
+// Returns the Location as `responses.location_lines` gives it.
+pub fn Row.location_lines(self) -> List<Text> {
+  Cell { paragraphs: @location.paragraphs.filter(it => not it.has_quotation()) }.filled_lines()
+}
+
+// An empty quotation leaves no trace, so then all the surroundings are before it.
+pub fn Row.excerpt(self) -> Excerpt {
+  all = @passage.paragraphs
+  pieces = (all.first_where(it => it.has_quotation()) else all.first())?.pieces else []
+  start = pieces.find_where(it => it.mark.is_quoted) else pieces.size
+  end = pieces.find_last_where(it => it.mark.is_quoted).map(at => at + 1) else start
+  Excerpt {
+    before: with_line_feeds(cells.text_of(pieces[..start])),
+    quotation: cells.text_of(pieces[start..end]),
+    after: with_line_feeds(cells.text_of(pieces[end..])),
+  }
+}
+
+fn with_line_feeds(text: Formatted) -> Formatted {
+  formatted.join(text.split(responses.line_end), "\n")
+}

@@ -68,14 +68,16 @@ pub fn Formatted.slice(self, start: Size, end: Size) -> Formatted {
   result
 }
 
-pub fn Formatted.lines(self) -> List<Formatted> {
-  var lines = List<Formatted>(), start = 0
-  for line in @plain.split('\n') {
-    lines.push(@slice(start, start + line.size))
-    start += line.size + 1
+pub fn Formatted.lines(self) -> List<Formatted> { @split("\n") }
+
+pub fn Formatted.split(self, separator: Str) -> List<Formatted> {
+  var parts = List<Formatted>(), start = 0
+  for part in @plain.split_text(separator) {
+    parts.push(@slice(start, start + part.size))
+    start += part.size + separator.size
   }
 
-  lines
+  parts
 }
 
 pub fn Formatted.unstruck(self) -> Formatted {

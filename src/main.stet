@@ -1,4 +1,4 @@
-// collate DRAFT COPY... --out FOLDER
+// collate DRAFT COPY... [--earlier TABLE] --out FOLDER
 import cli
 import error
 import file_trees
@@ -10,6 +10,7 @@ import ./annotate
 import ./chapter { Chapter }
 import ./collation
 import ./document { Comment, Document }
+import ./earlier { Rows }
 import ./flat_xml { Node }
 import ./labels
 import ./responses { Section }
@@ -21,14 +22,17 @@ import ./struck
 // Gathers the comments in reviewers' copies of a chapter, and attaches them to the current draft.
 // All the files are flat OpenDocument text (.fodt).
 data Options {
-  draft: cli.File,  // the current draft
-  copies: Copies,   // the reviewers' copies, of this draft or earlier ones
-  out: cli.File,    // a new folder, for annotated.fodt and responses.fodt
+  draft: cli.File,     // the current draft
+  copies: Copies,      // the reviewers' copies, of this draft or earlier ones
+  earlier: cli.File?,  // an earlier response table, whose numbers and responses are kept
+  out: cli.File,       // a new folder, for annotated.fodt and responses.fodt
 }
 
 type Copies = List<cli.File> where it.size > 0, "name at least one copy"
 
-Options is cli.Cli { draft as "DRAFT", copies as "COPY", out as "-o --out FOLDER" }
+Options is cli.Cli {
+  draft as "DRAFT", copies as "COPY", earlier as "--earlier TABLE", out as "-o --out FOLDER"
+}
 
 // The only way to write is the one that makes a whole new folder.
 claim never uses files except [
@@ -42,7 +46,7 @@ claim before file_trees.save_tree_with(_, options, _) { not options.replace_targ
 
 // Only files that passed their checks are saved, and both are made from the same entries.
 claim before save(_, annotated, response_table) {
-  any round_of(_, _) returned round {
+  any round_of(_, _, _, _) returned round {
     (any annotate.annotate(_, _, in_margin) returned source {
       source == annotated and in_margin == round.listings
     })
@@ -136,18 +140,44 @@ fn summary(listings: [Listing]) -> Text {
   "{listings.size.with_noun("comment", "comments")}: {counts.join(", ")}"
 }
 
+fn earlier_summary(all: Rows, unmatched: Rows) -> Text {
+  with_response = all.count((_, row) => row.has_response())
+  matched = all.size - unmatched.size
+  "Earlier rows: {matched} matched, {unmatched.size} unmatched, {with_response} with a response"
+}
+
 fn without(comments: [Comment], take versions: List<Document>) -> List<Document> {
   remarks = Set.of(comments.map(comment => comment.remark))
   for edit version in versions { version.comments.retain(it => not remarks.has(it.remark)) }
   versions
 }
 
-fn round_of(sighted: [Sighting], draft: Chapter) -> Round {
+fn read_table(file: cli.File) -> Rows {
+  earlier.read(flat_xml.parse(io.read(file.path()))) catch e {
+    fail match e {
+      io.Error(problem) => Failure { messages: ["{problem.unquoted()}"] }
+      flat_xml.Malformed(problem) =>
+        failure(file, "it isn't a response table (.fodt): {problem.reason}")
+      document.NotTextDocument(_) => failure(file, "it isn't a response table (.fodt)")
+      earlier.Refused(problem) => failure(file, problem.reason)
+      NoAnswer(_) => failure(file, "the XML parser didn't answer")
+    }
+  }
+}
+
+fn round_of(sighted: [Sighting], rows: Rows?, draft: Chapter, names: [Text]) -> Round {
   claim any collation.collate(_, _) returned entries {
-    any rounds.first(listed) returned round { listed == entries and round == result }
+    if rows is none {
+      any rounds.first(listed) returned round { listed == entries and round == result }
+    } else {
+      any rounds.next(listed, _, _) returned round { listed == entries and round == result }
+    }
   }
 
-  rounds.first(collation.collate(strays.reunited(sighted), draft))
+  entries = collation.collate(strays.reunited(sighted), draft)
+  as_read = rows else return rounds.first(entries)
+  remarks = Set.of(entries.map(it => it.sighting.remark))
+  rounds.next(entries, earlier.clarified(as_read, remarks, names), draft)
 }
 
 fn run(options: Options) {
@@ -156,25 +186,27 @@ fn run(options: Options) {
     fail failure(options.out, "it already exists, and may hold responses, so name a new folder")
   }
 
+  rows = options.earlier.map(file => read_table(file))
   (as_given, versions) = load(options.draft, struck.read_draft)
   nodes = labels.without_labeled(as_given)
   contents = document.read(nodes)
   draft = Chapter(contents.stories)
   own = sightings.in_file(annotate.draft_file, [contents], draft)
 
-  // The comments from an earlier run come back with new numbers, as if from one more copy.
+  // The comments from an earlier run come back as if from one more copy.
   files = [options.draft] + options.copies + [options.draft]
-  earlier = sightings.in_file(files.size - 1, without(contents.comments, versions), draft)
+  numbered = sightings.in_file(files.size - 1, without(contents.comments, versions), draft)
 
-  sighted = own + read_copies(options.copies, draft) + earlier
-  round = round_of(sighted, draft)
+  sighted = own + read_copies(options.copies, draft) + numbered
   names = files.map(file => shown_name(file))
+  round = round_of(sighted, rows, draft, names)
   save(
     options.out.path(),
     annotate.annotate(nodes, draft, round.listings),
     responses.responses(round, draft, names),
   )
   Console.print(summary(round.listings))
+  if rows is some(all) { Console.print(earlier_summary(all, round.unmatched)) }
 }
 
 fn main() -> u8 {

@@ -844,6 +844,176 @@ test "the same undated remark on another passage isn't taken for a numbered one"
   })
 }
 
+// Returns a saved table in which each empty response is "Re" and its row's number.
+fn answered(folder: Str) -> Text {
+  empty = `<text:p text:style-name="Plain"></text:p>`
+  numbered = `<text:p text:style-name="Number">`
+  saved("{folder}/responses.fodt")
+    .split_text(numbered)
+    .map(row => row.replace(empty, p("Re {row.cut('<').0}")))
+    .join(numbered)
+}
+
+// Collates these files with an earlier table, and again with the new one, which has to change
+// nothing. Returns the annotated draft and the table.
+fn carried(
+  files: [Text],
+  filled: Str,
+  folder: Str,
+  counts: Str,
+  warnings: Str = "",
+) -> (View, View) {
+  names = List.filled_by(files.size, at => "out{at}")
+  for at, file in files { write_file(names[at], file) }
+  write_file("table", filled)
+  result = run_command("{names.join(" ")} --earlier table -o {folder}")
+  expect result.exit_code == 0 and result.stderr == warnings and result.stdout.contains(counts)
+
+  expect run_command("{names.join(" ")} --earlier {folder}/responses.fodt -o {folder}_").exit_code
+    == 0
+  for name in ["annotated.fodt", "responses.fodt"] {
+    expect saved("{folder}_/{name}") == saved("{folder}/{name}")
+  }
+
+  (viewer.view(saved("{folder}/annotated.fodt")), viewer.view(saved("{folder}/responses.fodt")))
+}
+
+// Returns each row's number, comment and response.
+fn exchanges(responses: View) -> List<Text> { responses.rows.map(it => "{it[0]} {it[4]} {it[5]}") }
+
+const venice_floods = "Venice will be flooded every winter."
+
+test "numbers and responses outlast a late copy, a missing one and a new draft" with scenarios {
+  scenarios.run(main, autostart: false, () => {
+    current = chapter_with([])
+    ann = chapter_with([
+      (
+        causes,
+        "{comment("Ann", "Source?", causes)} {comment("Ann", "Too strong.", venice_floods)}",
+      ),
+      ("methane", comment("Ann", "How much?", "methane")),
+    ])
+    bo = chapter_with([("0.20 m", comment("Bo", "Range?", "0.20 m"))])
+    _ = collated([current, ann])
+    amount = "Re 2</text:p><text:p>10{in_style("collated-raised", "9")} t"
+    expected: List<Text> = [
+      "4 Range? ",
+      "1 Source? Re 1",
+      "2 How much? Re 2\n10^9 t",
+      "3 Too strong. ",
+    ]
+
+    (_, late) = carried(
+      [current, ann, bo],
+      answered("out").replace("Re 2", amount).replace("Re 3", ""),
+      "late",
+      "4 comments: 3 placed, 0 for an editor to place, 1 not found\n"
+        + "Earlier rows: 3 matched, 0 unmatched, 2 with a response\n",
+    )
+    expect exchanges(late) == expected
+    expect margin("late/annotated.fodt").map(it => copy it.cut(':').0)
+      == ["[#4] Bo", "[#1] Ann", "[#2] Ann"]
+
+    (draft, missing) = carried(
+      [current, bo],
+      saved("late/responses.fodt"),
+      "missing",
+      "1 comment: 1 placed, 0 for an editor to place, 0 not found\n"
+        + "Earlier rows: 1 matched, 3 unmatched, 2 with a response\n",
+    )
+    expect draft.margin == ["Range?"] and missing.rows[1..] == late.rows[1..]
+
+    (_, revised) = carried(
+      [chapter_with([("{carbon} ", "")]), ann, bo],
+      saved("missing/responses.fodt"),
+      "revised",
+      "4 comments: 2 placed, 0 for an editor to place, 2 not found\n"
+        + "Earlier rows: 4 matched, 0 unmatched, 2 with a response\n",
+    )
+    expect exchanges(revised).sorted() == expected.sorted()
+  })
+}
+
+test "a like remark on another passage only gets the row if it has a time of day" with scenarios {
+  is_dated = each(false, true)
+  scenarios.run(main, autostart: false, () => {
+    copies = [causes, "methane"]
+      .map(it => chapter_with([(it, on(it))]))
+      .map(it => if is_dated { it } else { undated(it) })
+    _ = collated([chapter_with([]), copies[0]])
+    (_, responses) = carried([chapter_with([]), copies[1]], answered("out"), "next", "1 comment:")
+    expect exchanges(responses).join("|") == if is_dated { "1 ? Re 1" } else { "2 ? |1 ? Re 1" }
+  })
+}
+
+test "a time of day isn't enough if another row or comment has it too" with scenarios {
+  scenarios.run(main, autostart: false, () => {
+    one = chapter_with([(causes, on(causes))])
+    two = chapter_with([(soils, on(soils)), (rose, on(rose))])
+    (first, second) = each((one, two), (two, one))
+    _ = collated([chapter_with([]), first])
+    _ = carried([chapter_with([]), second], answered("out"), "next", "Earlier rows: 0 matched")
+  })
+}
+
+// Returns a chapter that has the same paragraph under each heading, and a comment under those that
+// are `marked`.
+fn regions(headings: Str, marked: Str = "") -> Text {
+  file_of(
+    headings.words()
+      .map(it => {
+        h(it) + p("{ice} {if marked.contains(it) { on(rain) } else { rain }} {seas}")
+      })
+      .join("")
+  )
+}
+
+test "among like passages the Location decides, or else the row is unmatched" with scenarios {
+  (first, headings, second, expected) = each(
+    ("B", "A B C", "A B C", "2 ? |1 ? Re 1|3 ? "),
+    ("A B", "A B C", "B", "2 ? Re 2|1 ? Re 1"),
+    ("A B", "B X C", "B X", "2 ? Re 2|1 ? Re 1"),
+    ("B", "X Y", "X Y", "2 ? |3 ? |1 ? Re 1"),
+    ("A B", "X Y", "X Y", "3 ? |4 ? |1 ? Re 1|2 ? Re 2"),
+  )
+
+  scenarios.run(main, autostart: false, () => {
+    _ = collated([regions("A B C"), regions("A B C", first)])
+    (_, responses) =
+      carried([regions(headings), regions(headings, second)], answered("out"), "next", "")
+    expect exchanges(responses).join("|") == expected
+  })
+}
+
+test "rows that read just alike keep their numbers, unless a comment is missing" with scenarios {
+  scenarios.run(main, autostart: false, () => {
+    (plain, marked) = (samples.footnote("Ibid."), samples.footnote(on("Ibid.")))
+    files = [plain + plain, marked + marked, plain + marked].map(it => file_of(p(ice + it)))
+    _ = collated(files[..2])
+    expect exchanges(carried(files[..2], answered("out"), "both", "2 matched").1)
+      == ["1 ? Re 1", "2 ? Re 2"]
+    _ = carried([files[0], files[2]], answered("out"), "one", "0 matched")
+  })
+}
+
+test "a table that can't be carried is named, and nothing is written" with scenarios {
+  with_review(() => {
+    expect run_command("draft ann bo -o out").exit_code == 0
+    write_file("twice", answered("out").replace(">2<", ">1<"))
+    write_file("page", "<html/>")
+    for (name, reason) in [
+      ("twice", "the number 1 is used twice"),
+      ("ann", "it isn't a response table"),
+      ("page", "it isn't a response table (.fodt)"),
+      ("missing", "no such file or folder"),
+    ] {
+      expect run_command("draft ann --earlier {name} -o next")
+        == CommandResult { exit_code: 1, stderr: "collate: {name}: {reason}\n" }
+      expect read_file("next/responses.fodt") is none
+    }
+  })
+}
+
 // The simulation runs this hundreds of times, so it leaves out the parsing, which writes nothing.
 fn only_save() -> u8 {
   save("out", "the draft", "the table") catch _ { return 1 }

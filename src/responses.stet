@@ -1,4 +1,5 @@
 // Makes the response table, as a flat OpenDocument file for the authors to fill in.
+import unicode
 import ./cells { Cell, Paragraph }
 import ./chapter { Chapter, Span }
 import ./collation { Entry }
@@ -47,6 +48,7 @@ pub table Column | title: Str            | width: Str {
 const max_named_files = 3
 
 pub const no_name = "(no name)"
+pub const line_end = " ¶ "
 
 pub data WouldAlterComments {}
 
@@ -159,28 +161,30 @@ fn copied(kept: [Paragraph]) -> List<Node> {
 }
 
 fn location(place: Place, excerpt: Excerpt, draft: Chapter) -> List<Node> {
+  if place is :found(span) { return paragraphs("Plain", draft.describe(span)) }
+  offered = place.spans().flat_map(span => {
+    paragraphs("Label", draft.describe(span)) + quoted("Detail", sightings.excerpt_at(draft, span))
+  })
+
+  verdict(place, excerpt).flat_map(line => styled("Plain", line)) + offered
+}
+
+// Returns the line that a Location begins with, unless the comment is placed.
+fn verdict(place: Place, excerpt: Excerpt) -> List<Text> {
   match place {
-    :found(span) => paragraphs("Plain", draft.describe(span))
-    :tied(spans) => {
-      choices = spans.flat_map(span => {
-        paragraphs("Label", draft.describe(span))
-          + quoted("Detail", sightings.excerpt_at(draft, span))
-      })
-
-      introduction = match spans.size {
-        1 => "Possibly here:"
-        locate.max_contenders => "One of these, or another like them:"
-        else => "One of these:"
-      }
-
-      styled("Plain", introduction) + choices
-    }
-    :outside => styled("Plain", "Not in the running text")
-    :gone => styled(
-      "Plain",
-      if excerpt.quotation.plain.is_blank() { "Not on any words" } else { "Not found" },
-    )
+    :found(_) => []
+    :tied([_]) => ["Possibly here:"]
+    :tied(spans) if spans.size == locate.max_contenders => ["One of these, or another like them:"]
+    :tied(_) => ["One of these:"]
+    :outside => ["Not in the running text"]
+    :gone => if excerpt.quotation.plain.is_blank() { ["Not on any words"] } else { ["Not found"] }
   }
+}
+
+// Returns a comment's Location, without the passages that an editor is offered.
+pub fn location_lines(sighting: Sighting, draft: Chapter) -> List<Text> {
+  verdict(sighting.place, sighting.excerpt)
+    + sighting.place.spans().map(span => copy unicode.trim(draft.describe(span).plain))
 }
 
 // Shows the passage's present wording, if the reviewer saw another.
@@ -219,8 +223,8 @@ fn paragraphs(style: Str, text: Formatted) -> List<Node> {
 
 // The quotation stands out from the words around it, which are kept on its lines.
 fn quoted(style: Str, excerpt: Excerpt) -> List<Node> {
-  before = writer.contents(formatted.join(excerpt.before.lines(), " ¶ "))
-  after = writer.contents(formatted.join(excerpt.after.lines(), " ¶ "))
+  before = writer.contents(formatted.join(excerpt.before.lines(), line_end))
+  after = writer.contents(formatted.join(excerpt.after.lines(), line_end))
   element("text:p", [("text:style-name", style)], before + highlighted(excerpt.quotation) + after)
 }
 

@@ -1,6 +1,9 @@
 // Gives each comment its number, and what it carries from an earlier table.
+import ./chapter { Chapter }
 import ./collation { Entry }
 import ./earlier { Row, Rows }
+import ./matching { Id }
+import ./sightings { Sighting }
 
 // `row` is the comment's row in the earlier table.
 pub data Listing { number: Int, entry: Entry, row: Row? = none }
@@ -17,4 +20,53 @@ pub fn first(entries: [Entry]) -> Round {
   Round {
     listings: List.filled_by(entries.size, at => Listing { number: at + 1, entry: entries[at] }),
   }
+}
+
+pub fn next(entries: [Entry], rows: Rows, draft: Chapter) -> Round {
+  var matches = regrouped(members(entries, matching.row_numbers(entries, rows, draft)))
+  matches.sort_by(it => collation.rank(it.entry.sighting, draft))
+  numbered(matches, rows)
+}
+
+// A sighting belongs to an earlier row, or else to the entry that it was collated in.
+type Owner = row(number: Int) | entry(at: Size)
+data Member { sighting: Sighting, owner: Owner }
+
+fn members(entries: [Entry], numbers: Map<Id, Int>) -> List<Member> {
+  var all = List<Member>()
+  for comment, entry in entries {
+    for at, sighting in entry.group {
+      number = numbers.get(Id { comment, sighting: at })
+      all.push(Member {
+        sighting,
+        owner: if number is some(it) { :row(it) } else { :entry(comment) },
+      })
+    }
+  }
+
+  all
+}
+
+data Match { entry: Entry, owner: Owner }
+
+fn regrouped(all: [Member]) -> List<Match> {
+  all.group_by(it => it.owner).map((owner, group) => Match {
+    entry: collation.entry_of(group.map(it => it.sighting).sorted_by(it => it.file)),
+    owner,
+  })
+}
+
+fn numbered(matches: [Match], rows: Rows) -> Round {
+  var listings = List<Listing>(), highest = rows.keys().max() else 0
+  for it in matches {
+    if it.owner is :row(number) {
+      listings.push(Listing { number, entry: it.entry, row: rows[number] })
+    } else {
+      highest += 1
+      listings.push(Listing { number: highest, entry: it.entry })
+    }
+  }
+
+  taken = Set.of(listings.map(it => it.number))
+  Round { listings, unmatched: rows.filter((number, _) => not taken.has(number)) }
 }

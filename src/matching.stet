@@ -1,0 +1,133 @@
+// Decides which row of an earlier table is which comment's.
+import ./chapter { Chapter }
+import ./collation { Entry }
+import ./earlier { Row, Rows }
+import ./responses
+import ./sightings { Excerpt, Sighting }
+
+// The position of a comment, and of one of its sightings.
+pub data Id { comment: Size, sighting: Size }
+
+// Returns the number of each sighting's row, if it has one.
+pub fn row_numbers(entries: [Entry], rows: Rows, draft: Chapter) -> Map<Id, Int> {
+  by_remark = rows.keys().group_by(number => rows[number].remark)
+  positions = List.filled_by(entries.size, at => at)
+  var numbers = Map<Id, Int>()
+  for remark, alike in positions.group_by(at => entries[at].sighting.remark) {
+    its_rows = by_remark.get(remark) else continue
+    var matcher = Matcher {
+      rows: Map.of(its_rows, number => (number, Clues(rows[number]))),
+      comments: alike.map(at => Candidate(entries[at], draft)),
+    }
+
+    for pass in Pass.all { matcher.pair(pass) }
+    if collation.has_time(remark) { matcher.pair_by_time() }
+    for id, number in matcher.numbers { numbers[Id { ..id, comment: alike[id.comment] }] = number }
+  }
+
+  numbers
+}
+
+// A quotation and its surroundings, as far as a saved table can tell them apart.
+data Passage { before: Text, quotation: Text = "", after: Text = "" }
+
+fn Passage.new(excerpt: Excerpt) -> Passage {
+  Excerpt { before, quotation, after } = excerpt
+  if quotation.plain.is_blank() {
+    return Passage { before: on_one_line(before.plain + quotation.plain + after.plain) }
+  }
+
+  Passage {
+    before: on_one_line(before.plain),
+    quotation: on_one_line(quotation.plain),
+    after: on_one_line(after.plain),
+  }
+}
+
+fn on_one_line(text: Str) -> Text {
+  text.replace("\n", responses.line_end).words().list().join(" ")
+}
+
+// What a row is known by.
+data Clues { passage: Passage, location: List<Text>, was_matched: Bool }
+
+fn Clues.new(row: Row) -> Clues {
+  Clues {
+    passage: Passage(row.excerpt()),
+    location: row.location_lines(),
+    was_matched: row.was_matched,
+  }
+}
+
+// A comment in the files. It has a passage for each sighting.
+data Candidate { sightings: List<Sighting>, passages: List<Passage>, location: List<Text> }
+
+fn Candidate.new(entry: Entry, draft: Chapter) -> Candidate {
+  Candidate {
+    sightings: entry.group,
+    passages: entry.group.map(it => Passage(it.excerpt)),
+    location: responses.location_lines(entry.sighting, draft),
+  }
+}
+
+// The rows and the comments that have one remark.
+data Matcher {
+  rows: Map<Int, Clues>,
+  comments: List<Candidate>,
+  numbers: Map<Id, Int> = Map(),
+  paired: Set<Int> = Set(),  // The rows that have been given a comment.
+}
+
+// Returns the comment's sightings that have no row yet.
+fn Matcher.rest_of(self, comment: Size) -> List<Id> {
+  List
+    .filled_by(@comments[comment].sightings.size, sighting => Id { comment, sighting })
+    .filter(id => not @numbers.has(id))
+}
+
+fn Matcher.passage(self, id: Id) -> read Passage { @comments[id.comment].passages[id.sighting] }
+
+fn Matcher.give(edit self, number: Int, comment: Size) {
+  for id in @rest_of(comment) { @numbers[id] = number }
+  _ = @paired.add(number)
+}
+
+// The surest pairs are made first, and each pass leaves fewer choices to the next.
+table Pass  | uses_location: Bool | takes_unmatched: Bool {
+  recent    | true                | false
+  located   | true                | true
+  remaining | false               | true
+}
+
+fn Pass.key(self, passage: Passage, location: [Text]) -> (Passage, List<Text>) {
+  (passage, if @uses_location { location } else { [] })
+}
+
+// Pairs rows with comments that have their passage. Several that are alike were numbered in the
+// order that they're still in, so they're paired too if none is missing.
+fn Matcher.pair(edit self, pass: Pass) {
+  var waiting = Map<(Passage, List<Text>), List<Size>>()
+  for at, comment in @comments {
+    for key in Set.of(@rest_of(at).map(id => pass.key(@passage(id), comment.location))) {
+      waiting.get_or_insert(key, []).push(at)
+    }
+  }
+
+  free = @rows.keys()
+    .filter(it => not @paired.has(it) and (pass.takes_unmatched or @rows[it].was_matched))
+  var offers = Map<Size, List<Int>>()
+  for key, numbers in free.group_by(it => pass.key(@rows[it].passage, @rows[it].location)) {
+    comments = waiting.get(key) else continue
+    if comments.size != numbers.size or not (pass.uses_location or numbers.size == 1) { continue }
+    for at, comment in comments { offers.get_or_insert(comment, []).push(numbers[at]) }
+  }
+
+  // A comment has a passage in each of its files, and those may lead to different rows.
+  for comment, numbers in offers {
+    if numbers is [number] { @give(number, comment) }
+  }
+}
+
+fn Matcher.pair_by_time(edit self) {
+  if @rows.size == 1 and @comments.size == 1 { @give(@rows.key_at(0), 0) }
+}
