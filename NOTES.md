@@ -106,8 +106,8 @@
 - If one file has a number on two comments, the Location decides which has the row.
 - A numbered comment and its original that are placed apart go where the numbered one is. But they're
   two comments if the draft reads the same at both places, and the row has no "Place:" line.
-- Where rows are alike, those that were matched last time come first. When the Location has settled
-  all but one row and one comment, those two match.
+- Where rows are alike, those that were matched last time come first. One that the Location doesn't
+  settle is unmatched, even if just one comment is left over.
 - The fourth section is left out if it has no rows. A response of only spaces isn't counted.
 - A response's links stay on their words.
 - "Place:" may be in any case. Of several such lines, all stay and the last counts. Its words may run

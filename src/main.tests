@@ -972,7 +972,7 @@ test "among like passages the Location decides, or else the row is unmatched" wi
   (first, headings, second, expected) = each(
     ("B", "A B C", "A B C", "2 ? |1 ? Re 1|3 ? "),
     ("A B", "A B C", "B", "2 ? Re 2|1 ? Re 1"),
-    ("A B", "B X C", "B X", "2 ? Re 2|1 ? Re 1"),
+    ("A B", "B X C", "B X", "2 ? Re 2|3 ? |1 ? Re 1"),
     ("B", "X Y", "X Y", "2 ? |3 ? |1 ? Re 1"),
     ("A B", "X Y", "X Y", "3 ? |4 ? |1 ? Re 1|2 ? Re 2"),
   )

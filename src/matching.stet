@@ -94,9 +94,9 @@ fn Matcher.give(edit self, number: Int, comment: Size) {
 
 // The surest pairs are made first, and each pass leaves fewer choices to the next.
 table Pass  | uses_location: Bool | takes_unmatched: Bool {
+  unrivaled | false               | true
   recent    | true                | false
   located   | true                | true
-  remaining | false               | true
 }
 
 fn Pass.key(self, passage: Passage, location: [Text]) -> (Passage, List<Text>) {
@@ -115,16 +115,21 @@ fn Matcher.pair(edit self, pass: Pass) {
 
   free = @rows.keys()
     .filter(it => not @paired.has(it) and (pass.takes_unmatched or @rows[it].was_matched))
-  var offers = Map<Size, List<Int>>()
+  var offers = Map<Size, List<Int?>>()
   for key, numbers in free.group_by(it => pass.key(@rows[it].passage, @rows[it].location)) {
     comments = waiting.get(key) else continue
-    if comments.size != numbers.size or not (pass.uses_location or numbers.size == 1) { continue }
-    for at, comment in comments { offers.get_or_insert(comment, []).push(numbers[at]) }
+    is_clear = comments.size == numbers.size and (pass.uses_location or numbers.size == 1)
+    for at, comment in comments {
+      offers.get_or_insert(comment, []).push(if is_clear { numbers[at] } else { none })
+    }
   }
 
   // A comment has a passage in each of its files, and those may lead to different rows.
   for comment, numbers in offers {
-    if numbers is [number] { @give(number, comment) }
+    clear = numbers.filter_map(it => it)
+    if clear is [number] and (pass is not :unrivaled or numbers.size == 1) {
+      @give(number, comment)
+    }
   }
 }
 
