@@ -7,6 +7,9 @@
 2. An annotated draft may be older than the table, and numbered differently. Its number then mustn't put
    a response beside a like remark on another passage, so it's set aside where it looks out of date (see
    below). Should such a draft be refused instead?
+3. With or without `--earlier`, a numbered comment is taken for a like remark that has the same three
+   words on each side. So if its own copy isn't named, and a late one has that remark, by the same name
+   and date, on a repetition of the passage, they get one row. Should that stay?
 
 ## Rules that must always hold
 1. Every distinct comment appears exactly once in the response table, also when an annotated draft is
@@ -104,8 +107,9 @@
   not its own row's, unless its own row's Location or "Place:" line decides for that. It's also out of
   date if the rows of its remark fit their comments one for one without it.
 - If one file has a number on two comments, the Location decides which has the row.
-- A numbered comment and its original that are placed apart go where the numbered one is. But they're
-  two comments if the draft reads the same at both places, and the row has no "Place:" line.
+- A numbered comment's originals are those that have its row's quotation and surroundings, or whose
+  file and quoted words the row gives, or that are the same comment without the table.
+- A numbered comment and its original that are placed apart go where the numbered one is.
 - Where rows are alike, those that were matched last time come first. One that the Location doesn't
   settle is unmatched, even if just one comment is left over.
 - The fourth section is left out if it has no rows. A response of only spaces isn't counted.

@@ -13,7 +13,12 @@ pub fn unlabeled(author: Str) -> Str {
 
 pub fn is_labeled(author: Str) -> Bool { unlabeled(author) != author }
 
-// Removes the comments that an earlier run added, since their numbers are out of date.
+pub fn number_of(author: Str) -> Int? {
+  (digits, some(_)) = (try author.strip_prefix("[#")).cut(']') else return none
+  digits.parse_digits(10)
+}
+
+// Removes the comments that an earlier run added, so that they can be written afresh.
 pub fn without_labeled(nodes: [Node]) -> List<Node> {
   var kept = List<Node>(), removed_names = Set<Text>(), next = 0
   for at, node in nodes {

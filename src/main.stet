@@ -170,14 +170,14 @@ fn round_of(sighted: [Sighting], rows: Rows?, draft: Chapter, names: [Text]) -> 
     if rows is none {
       any rounds.first(listed) returned round { listed == entries and round == result }
     } else {
-      any rounds.next(listed, _, _) returned round { listed == entries and round == result }
+      any rounds.next(listed, _, _, _) returned round { listed == entries and round == result }
     }
   }
 
   entries = collation.collate(strays.reunited(sighted), draft)
   as_read = rows else return rounds.first(entries)
   remarks = Set.of(entries.map(it => it.sighting.remark))
-  rounds.next(entries, earlier.clarified(as_read, remarks, names), draft)
+  rounds.next(entries, earlier.clarified(as_read, remarks, names), draft, names)
 }
 
 fn run(options: Options) {

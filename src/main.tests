@@ -996,6 +996,102 @@ test "rows that read just alike keep their numbers, unless a comment is missing"
   })
 }
 
+// Returns the table as LibreOffice might save it, after sorting the rows of its one section.
+fn resaved(filled: Str) -> Text {
+  (head, some(rest)) = filled.cut_text("</table:table-header-rows>") else panic("it has rows")
+  (rows, some(tail)) = rest.cut_text("</table:table>") else panic("they end")
+  sorted =
+    rows.split_text("<table:table-row>")[1..].reversed().map(it => "\n <table:table-row>{it}")
+  var source =
+    "{head}</table:table-header-rows><text:soft-page-break/>{sorted.join("")}</table:table>{tail}"
+  for at, name in ["Number", "Plain", "Wording", "Detail", "Label"] {
+    source = source
+      .replace("text:style-name=\"{name}\"", "text:style-name=\"P{at}\"")
+      .replace(
+        "</office:automatic-styles>",
+        style("P{at}", "", name, "paragraph") + "</office:automatic-styles>",
+      )
+  }
+
+  source.replace("<text:s></text:s>", " ")
+}
+
+test "a number makes one comment of a rewritten passage and its original" with scenarios {
+  scenarios.run(main, autostart: false, () => {
+    ann = undated(chapter_with([("0.20 m", on("0.20 m")), (causes, on(causes))]))
+    older = ann.replace("since the 1960s", "since the 1970s")
+    _ = collated([chapter_with([]), ann, older], counts: "2 comments")
+    rewriting = "Warmer water accounts for most of it."
+    revised = saved("out/annotated.fodt")
+      .replace(causes, rewriting)
+      .replace("Coastal flooding", "Floods on coasts")
+      .replace(drought, each(copy drought, "{causes} {drought}"))
+
+    (draft, responses) = carried(
+      [revised, ann, older],
+      resaved(answered("out")),
+      "next",
+      "2 comments: 2 placed, 0 for an editor to place, 0 not found\n"
+        + "Earlier rows: 2 matched, 0 unmatched, 2 with a response\n",
+    )
+    expect exchanges(responses) == ["1 ? Re 1", "2 ? Re 2"] and draft.body.contains("[{rewriting}]")
+    expect responses.passages()[1].contains(causes) and new_wordings(responses) == [none, rewriting]
+  })
+}
+
+test "a number outranks a Location that has shifted, and a like passage keeps its own comment"
+    with scenarios {
+  scenarios.run(main, autostart: false, () => {
+    _ = collated([regions("A B C"), regions("A B C", "A B")])
+    renamed = saved("out/annotated.fodt").replace(">B<", ">X<").replace(">A<", ">B<")
+    (_, shifted) = carried([renamed, regions("A")], answered("out"), "shifted", "2 matched")
+    expect exchanges(shifted) == ["1 ? Re 1", "2 ? Re 2"]
+
+    _ = collated([regions("A B C"), regions("A B C", "A")], "one")
+    (_, late) = carried(
+      [saved("one/annotated.fodt"), regions("A B C", "C"), regions("A B C", "A")],
+      answered("one"),
+      "late",
+      "2 comments",
+    )
+    expect exchanges(late) == ["1 ? Re 1", "2 ? "]
+  })
+}
+
+test "a number from before the rows were renumbered doesn't move a response" with scenarios {
+  scenarios.run(main, autostart: false, () => {
+    files = each(
+      [regions("A B C"), regions("A B C", "B C"), regions("A B C", "A")],
+      [
+        chapter_with([]),
+        chapter_with([("methane", on("methane")), ("doubled", on("doubled"))]),
+        chapter_with([("thaw", on("thaw"))]),
+      ],
+    )
+
+    _ = collated(files[..2], "first")
+    again = [saved("first/annotated.fodt")][..] + files[1..]
+    _ = collated(again, counts: "3 comments")
+    (_, responses) = carried(again, answered("out"), "next", "3 matched")
+    expect exchanges(responses) == ["1 ? Re 1", "2 ? Re 2", "3 ? Re 3"]
+    expect saved("next/annotated.fodt") == saved("out/annotated.fodt")
+  })
+}
+
+test "a numbered comment that was copied keeps its row at its Location" with scenarios {
+  scenarios.run(main, autostart: false, () => {
+    _ = collated([chapter_with([]), chapter_with([(soils, on(soils))])])
+    copied = comment("[#1] Ann", "?", "Peat holds most.")
+    (_, responses) = carried(
+      [chapter_with([(rate, copied), (soils, copied)]), regions("A")],
+      answered("out"),
+      "next",
+      "2 comments",
+    )
+    expect exchanges(responses) == ["2 ? ", "1 ? Re 1"]
+  })
+}
+
 test "a table that can't be carried is named, and nothing is written" with scenarios {
   with_review(() => {
     expect run_command("draft ann bo -o out").exit_code == 0

@@ -1,7 +1,10 @@
 // Decides which row of an earlier table is which comment's.
+part numbers
+
 import ./chapter { Chapter }
 import ./collation { Entry }
 import ./earlier { Row, Rows }
+import ./locate { Place }
 import ./responses
 import ./sightings { Excerpt, Sighting }
 
@@ -9,7 +12,7 @@ import ./sightings { Excerpt, Sighting }
 pub data Id { comment: Size, sighting: Size }
 
 // Returns the number of each sighting's row, if it has one.
-pub fn row_numbers(entries: [Entry], rows: Rows, draft: Chapter) -> Map<Id, Int> {
+pub fn row_numbers(entries: [Entry], rows: Rows, draft: Chapter, names: [Text]) -> Map<Id, Int> {
   by_remark = rows.keys().group_by(number => rows[number].remark)
   positions = List.filled_by(entries.size, at => at)
   var numbers = Map<Id, Int>()
@@ -18,9 +21,12 @@ pub fn row_numbers(entries: [Entry], rows: Rows, draft: Chapter) -> Map<Id, Int>
     var matcher = Matcher {
       rows: Map.of(its_rows, number => (number, Clues(rows[number]))),
       comments: alike.map(at => Candidate(entries[at], draft)),
+      names,
     }
 
+    matcher.pin_numbered()
     for pass in Pass.all { matcher.pair(pass) }
+    matcher.gather_originals()
     if collation.has_time(remark) { matcher.pair_by_time() }
     for id, number in matcher.numbers { numbers[Id { ..id, comment: alike[id.comment] }] = number }
   }
@@ -49,13 +55,21 @@ fn on_one_line(text: Str) -> Text {
 }
 
 // What a row is known by.
-data Clues { passage: Passage, location: List<Text>, was_matched: Bool }
+data Clues {
+  passage: Passage,
+  location: List<Text>,
+  was_matched: Bool,
+  files: List<Text>,
+  details: List<Text>,
+}
 
 fn Clues.new(row: Row) -> Clues {
   Clues {
     passage: Passage(row.excerpt()),
     location: row.location_lines(),
     was_matched: row.was_matched,
+    files: row.reviewer.filled_lines(),
+    details: row.passage.filled_lines(),
   }
 }
 
@@ -74,8 +88,11 @@ fn Candidate.new(entry: Entry, draft: Chapter) -> Candidate {
 data Matcher {
   rows: Map<Int, Clues>,
   comments: List<Candidate>,
+  names: [Text],
   numbers: Map<Id, Int> = Map(),
-  paired: Set<Int> = Set(),  // The rows that have been given a comment.
+  // The sightings so far of each row that was found by its number.
+  pinned: Map<Int, List<Id>> = Map(),
+  paired: Set<Int> = Set(),  // The rows that have been given a comment in another way.
 }
 
 // Returns the comment's sightings that have no row yet.
@@ -85,10 +102,15 @@ fn Matcher.rest_of(self, comment: Size) -> List<Id> {
     .filter(id => not @numbers.has(id))
 }
 
+fn Matcher.sighting(self, id: Id) -> read Sighting { @comments[id.comment].sightings[id.sighting] }
+
 fn Matcher.passage(self, id: Id) -> read Passage { @comments[id.comment].passages[id.sighting] }
 
 fn Matcher.give(edit self, number: Int, comment: Size) {
-  for id in @rest_of(comment) { @numbers[id] = number }
+  rest = @rest_of(comment)
+  if rest.is_empty() or not @can_join(number, rest) { return }
+  for id in rest { @numbers[id] = number }
+  if edit @pinned.get(number) is some(ids) { ids.extend(rest) }
   _ = @paired.add(number)
 }
 

@@ -1,7 +1,9 @@
 // Gives each comment its number, and what it carries from an earlier table.
+import ./annotate
 import ./chapter { Chapter }
 import ./collation { Entry }
 import ./earlier { Row, Rows }
+import ./locate { Place }
 import ./matching { Id }
 import ./sightings { Sighting }
 
@@ -22,8 +24,9 @@ pub fn first(entries: [Entry]) -> Round {
   }
 }
 
-pub fn next(entries: [Entry], rows: Rows, draft: Chapter) -> Round {
-  var matches = regrouped(members(entries, matching.row_numbers(entries, rows, draft)))
+pub fn next(entries: [Entry], rows: Rows, draft: Chapter, names: [Text]) -> Round {
+  var matches = regrouped(members(entries, matching.row_numbers(entries, rows, draft, names)))
+  for edit it in matches { it.entry.sighting.place = place_of(it.entry) }
   matches.sort_by(it => collation.rank(it.entry.sighting, draft))
   numbered(matches, rows)
 }
@@ -54,6 +57,15 @@ fn regrouped(all: [Member]) -> List<Match> {
     entry: collation.entry_of(group.map(it => it.sighting).sorted_by(it => it.file)),
     owner,
   })
+}
+
+// The draft's own comments never move. A numbered one is where the authors left it, even if a
+// search for its original's words leads somewhere else.
+fn place_of(entry: Entry) -> Place {
+  place = entry.sighting.place
+  if entry.files.has(annotate.draft_file) { return place }
+  latest = entry.group.last_where(it => it.is_numbered and it.place is :found(_)) else return place
+  if latest.place.spans()[0].overlaps_any(place.spans()) { place } else { latest.place }
 }
 
 fn numbered(matches: [Match], rows: Rows) -> Round {

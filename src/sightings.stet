@@ -32,6 +32,7 @@ pub data Sighting {
   proposals: List<Formatted> = [],
   repeat: Size = 0,
   is_numbered: Bool = false,
+  number: Int? = none,  // The one that it was given then.
   vicinity: List<Span> = [],
 }
 
@@ -96,6 +97,7 @@ fn in_version(file: Size, version: Document, draft: Chapter) -> List<Sighting> {
       proposals: own.map(it => it.proposed(comment, source.chapter)) else [],
       file,
       is_numbered: labels.is_labeled(comment.remark.author),
+      number: labels.number_of(comment.remark.author),
       excerpt: finding.excerpt,
       place: finding.place,
       vicinity: finding.vicinity,

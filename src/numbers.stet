@@ -1,0 +1,104 @@
+// A comment in an annotated draft has its row's number, whatever became of its passage. Its
+// original is then found by what the row quotes.
+part of matching
+
+// A sighting that has the number of a row with its remark.
+data Label { id: Id, file: Size, number: Int, place: Place }
+
+fn Matcher.labels(self) -> List<Label> {
+  List.filled_by(@comments.size, at => at).flat_map(at => @rest_of(at)).filter_map(id => {
+    Sighting { file, place, .. } = @sighting(id)
+    number = try @sighting(id).number
+    if @rows.has(number) { Label { id, file, number, place } } else { none }
+  })
+}
+
+fn Matcher.pin_numbered(edit self) {
+  all = @labels()
+  if all.is_empty() { return }
+  fits_already = @fits_one_for_one()
+  current = all.filter(it => not @is_outdated(it, all, fits_already))
+  for (_, number), alike in current.group_by(it => (it.file, it.number)) {
+    // Copying a passage copies its comment, number and all.
+    located = alike.filter(it => @has_location(it.id.comment, number))
+    chosen = if located.is_empty() { alike } else { located }
+    if chosen.any(it => it.id.comment != chosen[0].id.comment) { continue }
+    for it in chosen {
+      @numbers[it.id] = number
+      @pinned.get_or_insert(number, []).push(it.id)
+    }
+  }
+
+  // An original that was collated with its numbered comment needs no Location.
+  for it in all {
+    is_with_original = @numbers.has(it.id)
+      and not @paired.has(it.number)
+      and @rest_of(it.id.comment).any(id => @passage(id) == @rows[it.number].passage)
+    if is_with_original { @give(it.number, it.id.comment) }
+  }
+}
+
+fn Matcher.has_location(self, comment: Size, number: Int) -> Bool {
+  @comments[comment].location == @rows[number].location
+}
+
+fn Matcher.has_passage(self, comment: Size, number: Int) -> Bool {
+  @comments[comment].passages.has(@rows[number].passage)
+}
+
+// Returns true if the table could have been made from just these comments.
+fn Matcher.fits_one_for_one(self) -> Bool {
+  shown = @rows.values().filter(it => it.was_matched).map(it => (it.passage, it.location))
+  known = Set.of(shown)
+  shown.size == @comments.size
+    and @comments.all(
+      comment => comment.passages.any(it => known.has((copy it, copy comment.location)))
+    )
+}
+
+// An annotated draft may be from before a run that numbered the rows afresh. If its reviewer made
+// one remark several times, a number may then be that of the same remark on another passage.
+fn Matcher.is_outdated(self, label: Label, all: [Label], fits_already: Bool) -> Bool {
+  (comment, own) = (label.id.comment, label.number)
+  is_located = @has_location(comment, own)
+  if @has_passage(comment, own) { return fits_already and not is_located }
+
+  // A row whose own number is on the same words is no rival.
+  @rows.any((rival, _) => {
+    @has_passage(comment, rival)
+      and (@has_location(comment, rival)
+        or (not is_located and @passage(label.id) == @rows[rival].passage))
+      and not all.any(
+        it => it.number == rival and it.file == label.file and it.place == label.place
+      )
+  })
+}
+
+// Gives a numbered comment's row the rest of its originals: those that were collated with it, and
+// those whose file and words the row gives. It only has the surroundings of one.
+fn Matcher.gather_originals(edit self) {
+  for it in @labels() {
+    if @pinned.get(it.number) is some(ids) and ids.has(it.id) { @give(it.number, it.id.comment) }
+  }
+
+  for comment in 0..@comments.size {
+    rest = @rest_of(comment).filter(id => not @sighting(id).is_numbered)
+    if rest.is_empty() { continue }
+    citing = @pinned.keys().filter(number => rest.any(id => @cites(number, id)))
+    if citing is [number] { @give(number, comment) }
+  }
+}
+
+fn Matcher.cites(self, number: Int, id: Id) -> Bool {
+  row = @rows[number]
+  name = @names[@sighting(id).file]
+  quotation = @passage(id).quotation
+  (row.files.has(name) and row.passage.quotation == quotation)
+    or (row.details.size > 1 and row.details.has("In {name}: {quotation}"))
+}
+
+// Two comments of one file are never one.
+fn Matcher.can_join(self, number: Int, joining: [Id]) -> Bool {
+  ids = @pinned.get(number) else return true
+  ids.all(one => joining.all(other => @sighting(one).file != @sighting(other).file))
+}
