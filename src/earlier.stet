@@ -162,3 +162,22 @@ pub fn Row.excerpt(self) -> Excerpt {
 fn with_line_feeds(text: Formatted) -> Formatted {
   formatted.join(text.split(responses.line_end), "\n")
 }
+
+pub fn Row.links(self) -> List<Text> { @comment.paragraphs.filter_map(it => link_in(it)) }
+
+// Returns the other quotations and the proposals, which follow any present wording.
+pub fn Row.details(self) -> [Paragraph] {
+  lines = @passage.lines()
+  files = @reviewer.filled_lines()
+
+  // If the present wording has several paragraphs, one may begin with "In short: ".
+  is_long = @excerpt().quotation.plain.has('\n') and lines.any(it => it.starts_with("Now reads: "))
+  for at in 1..lines.size {
+    (label, some(_)) = lines[at].cut_text(": ") else continue
+    is_quotation = label.strip_prefix("In ") is some(name)
+      and (not is_long or files.has(name) or name.ends_with(".fodt"))
+    if is_quotation or label == "Proposed" { return @passage.paragraphs[at..] }
+  }
+
+  []
+}

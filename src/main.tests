@@ -1092,6 +1092,35 @@ test "a numbered comment that was copied keeps its row at its Location" with sce
   })
 }
 
+test "without its copies, a row keeps its quotations, proposals and links" with scenarios {
+  scenarios.run(main, autostart: false, () => {
+    linked = "See <text:a xlink:href='https://example.org'>this</text:a>."
+    copies = [copy expansion, expansion.replace("half", "most")].map(it => chapter_with([
+      (expansion, comment("Bo", linked, it)),
+    ]))
+    (_, first) =
+      collated([chapter_with([("half", "38%")]), copies[0], copies[1], copy_with_proposals()])
+    revised = saved("out/annotated.fodt").replace("38%", "42%")
+    (_, second) = carried([revised, regions("A")], resaved(answered("out")), "next", "4 matched")
+    expect second.passages() == first.passages().map(it => it.replace("38%", "42%"))
+    expect below_quotations(second)[..2] == [
+      "Proposed: 0.25",
+      "Now reads: {expansion.replace("half", "42%")},\nIn out2: {expansion.replace("half", "most")}",
+    ]
+    expect second.comments()[1] == "See this.\nLink: https://example.org"
+  })
+}
+
+test "a paragraph of the present wording isn't kept as a quotation" with scenarios {
+  scenarios.run(main, autostart: false, () => {
+    passage = "{ice}</text:p><text:p>In short: {rain}"
+    _ = collated([file_of(p(passage.replace("1979", "1980"))), file_of(p(on(passage)))])
+    restored = saved("out/annotated.fodt").replace("1980", "1979")
+    (_, responses) = carried([restored, regions("A")], answered("out"), "next", "1 matched")
+    expect responses.passages() == ["{ice}\nIn short: {rain}"]
+  })
+}
+
 test "a table that can't be carried is named, and nothing is written" with scenarios {
   with_review(() => {
     expect run_command("draft ann bo -o out").exit_code == 0

@@ -117,6 +117,7 @@ fn cell(column: Column, listing: Listing, draft: Chapter, names: [Text]) -> List
       + new_wording(sighting.place, sighting.excerpt, draft)
       + other_quotations(entry, names)
       + entry.proposals.flat_map(text => detail("Proposed: ", text))
+      + if sighting.is_numbered and listing.row is some(kept) { copied(kept.details()) } else { [] }
     :reviewer => {
       author = styled("Plain", if remark.author.is_empty() { no_name } else { remark.author })
       author + styled("Detail", "{remark.date}\n{file_list(entry.files, names)}".trim_start())
@@ -270,7 +271,8 @@ fn shows(written: Written, listing: Listing, draft: Chapter) -> Bool {
   written.section == section.title
     and numbered.lines() == ["{number}"]
     and locations.quotations() == offered
-    and passage.quotations() == [excerpt.quotation].filter(it => not it.plain.is_empty())
+    and Cell { paragraphs: passage.paragraphs.first_items(1) }.quotations()
+      == [excerpt.quotation].filter(it => not it.plain.is_empty())
     and signature.first() == (if remark.author.is_empty() { no_name } else { remark.author })
     and (remark.date.is_empty() or signature.get(1) == remark.date)
     and formatted.join(wording, "\n") == remark.wording

@@ -26,7 +26,10 @@ pub fn first(entries: [Entry]) -> Round {
 
 pub fn next(entries: [Entry], rows: Rows, draft: Chapter, names: [Text]) -> Round {
   var matches = regrouped(members(entries, matching.row_numbers(entries, rows, draft, names)))
-  for edit it in matches { it.entry.sighting.place = place_of(it.entry) }
+  for edit it in matches {
+    if it.owner is :row(number) { carry(rows[number], edit it.entry) }
+  }
+
   matches.sort_by(it => collation.rank(it.entry.sighting, draft))
   numbered(matches, rows)
 }
@@ -57,6 +60,16 @@ fn regrouped(all: [Member]) -> List<Match> {
     entry: collation.entry_of(group.map(it => it.sighting).sorted_by(it => it.file)),
     owner,
   })
+}
+
+fn carry(row: Row, edit entry: Entry) {
+  // The entry only quotes a numbered comment if no file shows what its reviewer saw.
+  if entry.sighting.is_numbered {
+    entry.sighting.excerpt = row.excerpt()
+    entry.links = Set.of(row.links() + entry.links).keys()
+  }
+
+  entry.sighting.place = place_of(entry)
 }
 
 // The draft's own comments never move. A numbered one is where the authors left it, even if a
