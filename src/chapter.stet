@@ -151,10 +151,13 @@ pub fn Chapter.headings(self) -> List<Span> {
   })
 }
 
+// Returns all the words of each story that takes comments.
+pub fn Chapter.running_text(self) -> List<Span> {
+  @chapter_stories().map(story => Span { story, start: 0, end: @words[story].size })
+}
+
 pub fn Chapter.footnotes(self) -> List<Span> {
-  @chapter_stories()
-    .filter(story => @stories[story].anchor is not none)
-    .map(story => Span { story, start: 0, end: @words[story].size })
+  @running_text().filter(span => @stories[span.story].anchor is not none)
 }
 
 // Returns the words that these bytes touch, or else the one beside them in their line.

@@ -1,8 +1,12 @@
 // Reads a response table from an earlier run, which people have filled in.
+import unicode
 import ./cells { Cell, Paragraph }
+import ./chapter { Chapter }
+import ./choices
 import ./document { Remark }
 import ./flat_xml { Node }
 import ./formatted { Formatted }
+import ./locate { Place }
 import ./responses { Column, Section }
 import ./sightings { Excerpt }
 import ./table_reader
@@ -141,9 +145,48 @@ pub fn clarified(take rows: Rows, remarks: Set<Remark>, names: [Text]) -> Rows {
 
 pub fn Row.has_response(self) -> Bool { not @response.filled_lines().is_empty() }
 
-// Returns the Location as `responses.location_lines` gives it.
-pub fn Row.location_lines(self) -> List<Text> {
-  Cell { paragraphs: @location.paragraphs.filter(it => not it.has_quotation()) }.filled_lines()
+// `lines` are as `responses.location_lines` gives them, and `choices` are an editor's lines.
+pub data Location { lines: List<Text> = [], choices: List<Formatted> = [] }
+
+// The draft may have a heading or a passage that begins with "Place: " too.
+pub fn Row.read_location(self) -> Location {
+  all = @location.paragraphs
+  var location = Location {}
+  for at, paragraph in all {
+    lines = if offered_in(all, at) is some(quoted) {
+      copy cells.text_of(paragraph.pieces[quoted + 1..]).lines()[1..]
+    } else {
+      paragraph.text().lines()
+    }
+
+    may_describe = at == 0 or offered_in(all, at + 1) is not none
+    for position, line in lines {
+      text = unicode.trim(line.plain)
+      is_ours = may_describe and position == 0 and is_description(text)
+      if choices.words_in(text) is not none and not is_ours {
+        location.choices.push(line)
+      } else if not text.is_empty() {
+        location.lines.push(text)
+      }
+    }
+  }
+
+  location
+}
+
+// Returns where the editor's last line puts a comment on this excerpt.
+pub fn Row.chosen_place(self, seen: Excerpt, draft: Chapter) -> Place? {
+  choices.place_of((try @read_location().choices.last()).plain, seen, draft)
+}
+
+// If this paragraph is a passage that the editor was offered, returns its highlighted piece.
+fn offered_in(all: [Paragraph], at: Size) -> Size? {
+  if all.get(at - 1)?.style != "Label" or all.get(at)?.style != "Detail" { return none }
+  all[at].pieces.find_where(it => it.mark.is_quoted)
+}
+
+fn is_description(line: Str) -> Bool {
+  line.ends_with(", heading") or line.cut_last(' ').0.ends_with(", paragraph")
 }
 
 // An empty quotation leaves no trace, so then all the surroundings are before it.

@@ -180,6 +180,8 @@ fn round_of(sighted: [Sighting], rows: Rows?, draft: Chapter, names: [Text]) -> 
   rounds.next(entries, earlier.clarified(as_read, remarks, names), draft, names)
 }
 
+fn log(message: Str) { Log.line("collate: {system.unquoted_line(message)}") }
+
 fn run(options: Options) {
   // The save would refuse it too, but only after all the work.
   if io.exists(options.out.path()) {
@@ -207,6 +209,11 @@ fn run(options: Options) {
   )
   Console.print(summary(round.listings))
   if rows is some(all) { Console.print(earlier_summary(all, round.unmatched)) }
+  if options.earlier is some(file) {
+    for warning in round.listings.filter_map(it => it.warning(draft)) {
+      log("{file.text()}: {warning}")
+    }
+  }
 }
 
 fn main() -> u8 {
@@ -224,7 +231,7 @@ fn main() -> u8 {
       ]
     }
 
-    for message in messages { Log.line("collate: {system.unquoted_line(message)}") }
+    for message in messages { log(message) }
     return 1
   }
 

@@ -1121,6 +1121,121 @@ test "a paragraph of the present wording isn't kept as a quotation" with scenari
   })
 }
 
+// Adds a line to the Location of each of these rows.
+fn with_lines(take filled: Text, lines: [(Int, Text)]) -> Text {
+  for (number, line) in lines {
+    start = ">{number}</text:p></table:table-cell>"
+    (before, some(rest)) = filled.cut_text(start) else panic("the row is there")
+    (location, some(after)) = rest.cut_text("</table:table-cell>") else panic("it has a Location")
+    filled = "{before}{start}{location}{p(line)}</table:table-cell>{after}"
+  }
+
+  filled
+}
+
+test "an editor's words place a comment, or are offered, or are reported" with scenarios {
+  scenarios.run(main, autostart: false, () => {
+    (picture, caption) = ("<draw:frame/>", p("Figure 1. Sea level since 1900."))
+    current = h("Sea level")
+      + p("{rose} {rate}")
+      + p(picture)
+      + caption
+      + h("Deltas")
+      + p("Sinking land adds to the rise. {floods} Rice farms are the most exposed.")
+      + h("Islands")
+      + p("Reefs give less shelter as they erode. {floods} Fresh water may turn salty.")
+    ann = h("Sea level")
+      + p("{rose} {rate}".replace("0.20 m", comment("Ann", "Range?", "0.20 m")))
+      + p(comment("Ann", "Axis?", picture))
+      + caption
+      + p(comment("Ann", "Not all.", "Tide gauges are unreliable before 1950."))
+      + p("{comment("Ann", "Too strong.", venice_floods)} Satellites now cover most of the ocean.")
+      + h("Impacts")
+      + p(comment("Ann", "How much?", floods))
+    files = [file_of(current), file_of(ann)]
+    (_, first) = collated(files, counts: "1 placed, 2 for an editor to place, 2 not found")
+    filled = with_lines(answered("out"), [
+      (1, "Place: rose by two metres"),
+      (2, "Place: as they erode. {floods}"),
+      (3, "Place: figure 1"),
+      (4, "Place: between 1901 and 2018"),
+      (5, "Place: Coastal flooding"),
+    ])
+
+    counts = "5 comments: 4 placed, 1 for an editor to place, 0 not found\nEarlier rows: 5 matched"
+    warning = "collate: table: row 1: the draft doesn't have the words to place it on\n"
+    second = carried(files, filled, "second", counts, warning)
+    third = carried(
+      [saved("second/annotated.fodt"), files[1]],
+      saved("second/responses.fodt"),
+      "third",
+      counts,
+      warning,
+    )
+    for (draft, responses) in [second, third] {
+      expect responses.rows.map(it => "{it[0]} {it[5]}").join("|")
+        == "1 Re 1|4 Re 4|3 Re 3|2 Re 2|5 Re 5"
+      expect draft.body.contains("[0.20 m] [between 1901 and 2018.]")
+      expect draft.body.contains("[Figure 1.]") and draft.body.contains("erode. [{floods}]")
+      expect responses.locations()[0] == "Sea level, paragraph 1\nPlace: rose by two metres"
+      expect responses.locations()[4].starts_with("One of these:\nDeltas, paragraph 1\n")
+      expect responses.locations().all(it => it.count("\nPlace: ") == 1)
+      expect responses.passages().map(it => copy it.lines()[0]).sorted()
+        == first.passages().sorted()
+    }
+  })
+}
+
+test "the last of an editor's lines counts, and never moves the draft's own comment"
+    with scenarios {
+  scenarios.run(main, autostart: false, () => {
+    files = [chapter_with([(rose, comment("Bo", "Mine.", rose))]), chapter_with([(rate, on(rate))])]
+    _ = collated(files)
+    filled = with_lines(answered("out"), [
+      (1, "Place: Soils"),
+      (2, "Place: Drought"),
+      (2, "Place: methane"),
+    ])
+    (draft, responses) = carried(
+      files,
+      filled,
+      "next",
+      "2 placed",
+      "collate: table: row 1: the draft's own comments never move\n",
+    )
+    expect draft.body == viewer.view(files[0]).body.replace("methane", "[methane]")
+    expect responses.locations() == [
+      "Sea level, paragraph 1\nPlace: Soils",
+      "Land, paragraph 1\nPlace: Drought\nPlace: methane",
+    ]
+  })
+}
+
+test "like rows keep their numbers wherever an editor moves one" with scenarios {
+  (number, heading, expected) =
+    each((1, "Bb", "1 Bb|2 Bb"), (1, "Cc", "1 Cc|2 Bb"), (2, "Aa", "1 Aa|2 Aa"))
+  scenarios.run(main, autostart: false, () => {
+    files = [regions("Aa Bb Cc"), regions("Aa Bb Cc", "Aa Bb")]
+    _ = collated(files)
+    filled = with_lines(answered("out"), [(number, "Place: {heading} {ice} {rain}")])
+    second = carried(files, filled, "second", "2 matched")
+    again = [saved("second/annotated.fodt"), files[1]]
+    third = carried(again, saved("second/responses.fodt"), "third", "2 comments")
+    for (_, responses) in [second, third] {
+      expect responses.rows.map(it => "{it[0]} {it[1].cut(',').0}").sorted().join("|") == expected
+    }
+  })
+}
+
+test "a heading that begins as an editor's line does is none" with scenarios {
+  count = each(1, 2)
+  scenarios.run(main, autostart: false, () => {
+    files = [file_of((h("Place: deltas") + p(rain)).repeat(count)), file_of(p(on(rain)))]
+    (_, first) = collated(files)
+    expect carried(files, answered("out"), "next", "1 matched").1.locations() == first.locations()
+  })
+}
+
 test "a table that can't be carried is named, and nothing is written" with scenarios {
   with_review(() => {
     expect run_command("draft ann bo -o out").exit_code == 0

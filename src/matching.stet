@@ -19,7 +19,7 @@ pub fn row_numbers(entries: [Entry], rows: Rows, draft: Chapter, names: [Text]) 
   for remark, alike in positions.group_by(at => entries[at].sighting.remark) {
     its_rows = by_remark.get(remark) else continue
     var matcher = Matcher {
-      rows: Map.of(its_rows, number => (number, Clues(rows[number]))),
+      rows: Map.of(its_rows, number => (number, Clues(rows[number], draft))),
       comments: alike.map(at => Candidate(entries[at], draft)),
       names,
     }
@@ -54,19 +54,22 @@ fn on_one_line(text: Str) -> Text {
   text.replace("\n", responses.line_end).words().list().join(" ")
 }
 
-// What a row is known by.
+// What a row is known by. `chosen` is where an editor's line puts its comment.
 data Clues {
   passage: Passage,
   location: List<Text>,
+  chosen: Place?,
   was_matched: Bool,
   files: List<Text>,
   details: List<Text>,
 }
 
-fn Clues.new(row: Row) -> Clues {
+fn Clues.new(row: Row, draft: Chapter) -> Clues {
+  excerpt = row.excerpt()
   Clues {
-    passage: Passage(row.excerpt()),
-    location: row.location_lines(),
+    passage: Passage(excerpt),
+    location: row.read_location().lines,
+    chosen: row.chosen_place(excerpt, draft),
     was_matched: row.was_matched,
     files: row.reviewer.filled_lines(),
     details: row.passage.filled_lines(),
@@ -115,10 +118,20 @@ fn Matcher.give(edit self, number: Int, comment: Size) {
 }
 
 // The surest pairs are made first, and each pass leaves fewer choices to the next.
-table Pass  | uses_location: Bool | takes_unmatched: Bool {
-  unrivaled | false               | true
-  recent    | true                | false
-  located   | true                | true
+table Pass  | uses_location: Bool {
+  unrivaled | false  // There's no choice.
+  searched  | true   // The row's Location is from a search, and not from an editor.
+  recent    | true   // The row was matched last time.
+  moved     | false  // An editor's line has replaced some of the Locations.
+  located   | true
+}
+
+fn Pass.takes(self, row: Clues) -> Bool {
+  match self {
+    :unrivaled | :located => true
+    :searched => row.was_matched and row.chosen is none
+    :recent | :moved => row.was_matched
+  }
 }
 
 fn Pass.key(self, passage: Passage, location: [Text]) -> (Passage, List<Text>) {
@@ -135,12 +148,16 @@ fn Matcher.pair(edit self, pass: Pass) {
     }
   }
 
-  free = @rows.keys()
-    .filter(it => not @paired.has(it) and (pass.takes_unmatched or @rows[it].was_matched))
+  free = @rows.keys().filter(it => not @paired.has(it) and pass.takes(@rows[it]))
   var offers = Map<Size, List<Int?>>()
   for key, numbers in free.group_by(it => pass.key(@rows[it].passage, @rows[it].location)) {
     comments = waiting.get(key) else continue
-    is_clear = comments.size == numbers.size and (pass.uses_location or numbers.size == 1)
+    is_clear = comments.size == numbers.size and match pass {
+      :unrivaled => numbers.size == 1
+      :moved => every at, comment in comments { @may_be_at(comment, numbers[at]) }
+      :searched | :recent | :located => true
+    }
+
     for at, comment in comments {
       offers.get_or_insert(comment, []).push(if is_clear { numbers[at] } else { none })
     }
@@ -153,6 +170,14 @@ fn Matcher.pair(edit self, pass: Pass) {
       @give(number, comment)
     }
   }
+}
+
+// Once an editor has moved a row, only its files are left to tell it from its like.
+fn Matcher.may_be_at(self, comment: Size, number: Int) -> Bool {
+  row = @rows[number]
+  @has_location(comment, number)
+    or (row.chosen is not none
+      and @comments[comment].sightings.any(it => row.files.has(@names[it.file])))
 }
 
 fn Matcher.pair_by_time(edit self) {

@@ -60,6 +60,10 @@ fn Matcher.fits_one_for_one(self) -> Bool {
 // one remark several times, a number may then be that of the same remark on another passage.
 fn Matcher.is_outdated(self, label: Label, all: [Label], fits_already: Bool) -> Bool {
   (comment, own) = (label.id.comment, label.number)
+  if @rows[own].chosen is some(:found(span)) and span.overlaps_any(label.place.spans()) {
+    return false
+  }
+
   is_located = @has_location(comment, own)
   if @has_passage(comment, own) { return fits_already and not is_located }
 

@@ -113,6 +113,7 @@ fn cell(column: Column, listing: Listing, draft: Chapter, names: [Text]) -> List
   match column {
     :number => styled("Number", "{number}")
     :location => location(sighting.place, sighting.excerpt, draft)
+      + listing.choices().flat_map(line => paragraphs("Plain", line))
     :passage => quoted("Plain", sighting.excerpt)
       + new_wording(sighting.place, sighting.excerpt, draft)
       + other_quotations(entry, names)

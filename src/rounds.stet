@@ -3,12 +3,29 @@ import ./annotate
 import ./chapter { Chapter }
 import ./collation { Entry }
 import ./earlier { Row, Rows }
+import ./formatted { Formatted }
 import ./locate { Place }
 import ./matching { Id }
 import ./sightings { Sighting }
 
 // `row` is the comment's row in the earlier table.
 pub data Listing { number: Int, entry: Entry, row: Row? = none }
+
+pub fn Listing.choices(self) -> List<Formatted> {
+  @row.map(it => it.read_location().choices) else []
+}
+
+// Says why an editor's line has no effect, if it hasn't.
+pub fn Listing.warning(self, draft: Chapter) -> Text? {
+  row = try @row
+  if @choices().is_empty() { return none }
+  if @entry.files.has(annotate.draft_file) {
+    return "row {@number}: the draft's own comments never move"
+  }
+
+  if row.chosen_place(@entry.sighting.excerpt, draft) is not none { return none }
+  "row {@number}: the draft doesn't have the words to place it on"
+}
 
 // All that goes in a response table, in its order.
 pub data Round { listings: List<Listing>, unmatched: Rows = Map() }
@@ -27,7 +44,7 @@ pub fn first(entries: [Entry]) -> Round {
 pub fn next(entries: [Entry], rows: Rows, draft: Chapter, names: [Text]) -> Round {
   var matches = regrouped(members(entries, matching.row_numbers(entries, rows, draft, names)))
   for edit it in matches {
-    if it.owner is :row(number) { carry(rows[number], edit it.entry) }
+    if it.owner is :row(number) { carry(rows[number], edit it.entry, draft) }
   }
 
   matches.sort_by(it => collation.rank(it.entry.sighting, draft))
@@ -62,21 +79,22 @@ fn regrouped(all: [Member]) -> List<Match> {
   })
 }
 
-fn carry(row: Row, edit entry: Entry) {
+fn carry(row: Row, edit entry: Entry, draft: Chapter) {
   // The entry only quotes a numbered comment if no file shows what its reviewer saw.
   if entry.sighting.is_numbered {
     entry.sighting.excerpt = row.excerpt()
     entry.links = Set.of(row.links() + entry.links).keys()
   }
 
-  entry.sighting.place = place_of(entry)
+  entry.sighting.place = place_of(entry, row, draft)
 }
 
 // The draft's own comments never move. A numbered one is where the authors left it, even if a
 // search for its original's words leads somewhere else.
-fn place_of(entry: Entry) -> Place {
+fn place_of(entry: Entry, row: Row, draft: Chapter) -> Place {
   place = entry.sighting.place
   if entry.files.has(annotate.draft_file) { return place }
+  if row.chosen_place(entry.sighting.excerpt, draft) is some(chosen) { return chosen }
   latest = entry.group.last_where(it => it.is_numbered and it.place is :found(_)) else return place
   if latest.place.spans()[0].overlaps_any(place.spans()) { place } else { latest.place }
 }
