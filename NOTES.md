@@ -104,8 +104,9 @@
 
 ### With an earlier table
 - A comment's number is out of date if the comment has another row's quotation and surroundings and
-  not its own row's, unless its own row's Location or "Place:" line decides for that. It's also out of
-  date if the rows of its remark fit their comments one for one without it.
+  not its own row's, unless its own row's Location or "Place:" line decides for that, or the other
+  row's number is on that passage too. It's also out of date if it doesn't fit its row, and the rows of
+  its remark fit their comments one for one without it.
 - If one file has a number on two comments, the Location decides which has the row.
 - A numbered comment's originals are those that have its row's quotation and surroundings, or whose
   file and quoted words the row gives, or that are the same comment without the table.

@@ -17,7 +17,7 @@ pub fn place_of(line: Str, seen: Excerpt, draft: Chapter) -> Place? {
   spans = occurrences(try words_in(line), draft)
   if spans.size > 1 { return :tied(spans.first_items(locate.max_contenders)) }
   span = try spans.first()
-  passages = draft.occurrences(passage_of(seen), span)
+  passages = draft.occurrences(seen.keys(), span)
   :found(draft.with_whole_fields(if passages is [passage] { passage } else { span }))
 }
 
@@ -30,13 +30,4 @@ fn occurrences(text: Str, draft: Chapter) -> List<Span> {
   }
 
   []
-}
-
-// Returns the keys of the whole words that the reviewer marked any of.
-fn passage_of(seen: Excerpt) -> List<u64> {
-  start = seen.before.plain.size
-  end = start + seen.quotation.plain.size
-  words.split(seen.before.plain + seen.quotation.plain + seen.after.plain)
-    .filter(it => max(it.start, start) < min(it.end, end))
-    .map(it => it.key)
 }

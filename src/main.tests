@@ -1078,6 +1078,44 @@ test "a number from before the rows were renumbered doesn't move a response" wit
   })
 }
 
+test "like originals that are both gone keep their rows, whether or not both are numbered"
+    with scenarios {
+  is_numbered = each(false, true)
+  scenarios.run(main, autostart: false, () => {
+    ann = regions("A B C", "A B")
+    _ = collated([regions("A B C"), ann])
+    second = if is_numbered { comment("[#2] Ann", "?", soils) } else { copy soils }
+    revised = chapter_with([(rose, comment("[#1] Ann", "?", rose)), (soils, second)])
+    filled = with_lines(answered("out"), [(2, "Place: {soils}")])
+    (_, responses) = carried([revised, ann], filled, "next", "2 comments: 2 placed")
+    expect exchanges(responses) == ["1 ? Re 1", "2 ? Re 2"]
+  })
+}
+
+test "an old number that happens to fit one of two like rows leaves the other its comment"
+    with scenarios {
+  scenarios.run(main, autostart: false, () => {
+    both = comment("[#2] Ann", "?", comment("[#7] Ann", "?", rose))
+    files = [chapter_with([(rose, both)]), regions("A")]
+    _ = collated(files)
+    _ = carried(files, answered("out"), "next", "2 matched")
+  })
+}
+
+test "a number isn't out of date because a like remark was on some of the same words"
+    with scenarios {
+  scenarios.run(main, autostart: false, () => {
+    (part, more) = ("is projected", "is projected to increase")
+    sections = [part, more].map(it => h("Asia") + p("{ice} {rain.replace(it, on(it))} {seas}"))
+    ann = file_of(sections.join(""))
+    _ = collated([regions("Asia Asia"), ann])
+    kept = rain.replace(more, comment("[#2] Ann", "?", more))
+    revised = file_of(h("India") + p("{ice} {kept} {seas.replace("rose", "climbed")}"))
+    _ = carried([revised, ann], answered("out"), "next", "2 comments")
+    expect margin("next/annotated.fodt").has("[#2] Ann: ? {more}")
+  })
+}
+
 test "a numbered comment that was copied keeps its row at its Location" with scenarios {
   scenarios.run(main, autostart: false, () => {
     _ = collated([chapter_with([]), chapter_with([(soils, on(soils))])])

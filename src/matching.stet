@@ -25,8 +25,12 @@ pub fn row_numbers(entries: [Entry], rows: Rows, draft: Chapter, names: [Text]) 
     }
 
     matcher.pin_numbered()
-    for pass in Pass.all { matcher.pair(pass) }
-    matcher.gather_originals()
+    for pass in Pass.all {
+      // An unmatched row mustn't take an original that a numbered comment had last time.
+      if pass is :located { matcher.gather_originals() }
+      matcher.pair(pass)
+    }
+
     if collation.has_time(remark) { matcher.pair_by_time() }
     for id, number in matcher.numbers { numbers[Id { ..id, comment: alike[id.comment] }] = number }
   }
@@ -57,6 +61,7 @@ fn on_one_line(text: Str) -> Text {
 // What a row is known by. `chosen` is where an editor's line puts its comment.
 data Clues {
   passage: Passage,
+  keys: List<u64>,
   location: List<Text>,
   chosen: Place?,
   was_matched: Bool,
@@ -68,6 +73,7 @@ fn Clues.new(row: Row, draft: Chapter) -> Clues {
   excerpt = row.excerpt()
   Clues {
     passage: Passage(excerpt),
+    keys: excerpt.keys(),
     location: row.read_location().lines,
     chosen: row.chosen_place(excerpt, draft),
     was_matched: row.was_matched,
@@ -76,13 +82,20 @@ fn Clues.new(row: Row, draft: Chapter) -> Clues {
   }
 }
 
-// A comment in the files. It has a passage for each sighting.
-data Candidate { sightings: List<Sighting>, passages: List<Passage>, location: List<Text> }
+// A comment in the files. `passages` has one for each sighting, and `distinct` has the same.
+data Candidate {
+  sightings: List<Sighting>,
+  passages: List<Passage>,
+  distinct: Set<Passage>,
+  location: List<Text>,
+}
 
 fn Candidate.new(entry: Entry, draft: Chapter) -> Candidate {
+  passages = entry.group.map(it => Passage(it.excerpt))
   Candidate {
     sightings: entry.group,
-    passages: entry.group.map(it => Passage(it.excerpt)),
+    distinct: Set.of(passages),
+    passages,
     location: responses.location_lines(entry.sighting, draft),
   }
 }
@@ -120,15 +133,16 @@ fn Matcher.give(edit self, number: Int, comment: Size) {
 // The surest pairs are made first, and each pass leaves fewer choices to the next.
 table Pass  | uses_location: Bool {
   unrivaled | false  // There's no choice.
+  numbered  | false  // All the rows have their numbered comments, so no response is at stake.
   searched  | true   // The row's Location is from a search, and not from an editor.
   recent    | true   // The row was matched last time.
-  moved     | false  // An editor's line has replaced some of the Locations.
+  moved     | false  // Some of the Locations aren't from a search.
   located   | true
 }
 
 fn Pass.takes(self, row: Clues) -> Bool {
   match self {
-    :unrivaled | :located => true
+    :unrivaled | :numbered | :located => true
     :searched => row.was_matched and row.chosen is none
     :recent | :moved => row.was_matched
   }
@@ -150,10 +164,12 @@ fn Matcher.pair(edit self, pass: Pass) {
 
   free = @rows.keys().filter(it => not @paired.has(it) and pass.takes(@rows[it]))
   var offers = Map<Size, List<Int?>>()
-  for key, numbers in free.group_by(it => pass.key(@rows[it].passage, @rows[it].location)) {
+  for key, alike in free.group_by(it => pass.key(@rows[it].passage, @rows[it].location)) {
     comments = waiting.get(key) else continue
+    numbers = alike.filter(number => comments.any(it => @can_join(number, @rest_of(it))))
     is_clear = comments.size == numbers.size and match pass {
       :unrivaled => numbers.size == 1
+      :numbered => numbers.all(it => @pinned.has(it))
       :moved => every at, comment in comments { @may_be_at(comment, numbers[at]) }
       :searched | :recent | :located => true
     }
@@ -172,11 +188,11 @@ fn Matcher.pair(edit self, pass: Pass) {
   }
 }
 
-// Once an editor has moved a row, only its files are left to tell it from its like.
+// If an editor or a numbered comment gave a row its Location, only its files tell it from its like.
 fn Matcher.may_be_at(self, comment: Size, number: Int) -> Bool {
   row = @rows[number]
   @has_location(comment, number)
-    or (row.chosen is not none
+    or ((row.chosen is not none or @pinned.has(number))
       and @comments[comment].sightings.any(it => row.files.has(@names[it.file])))
 }
 

@@ -43,7 +43,7 @@ fn Matcher.has_location(self, comment: Size, number: Int) -> Bool {
 }
 
 fn Matcher.has_passage(self, comment: Size, number: Int) -> Bool {
-  @comments[comment].passages.has(@rows[number].passage)
+  @comments[comment].distinct.has(@rows[number].passage)
 }
 
 // Returns true if the table could have been made from just these comments.
@@ -52,7 +52,7 @@ fn Matcher.fits_one_for_one(self) -> Bool {
   known = Set.of(shown)
   shown.size == @comments.size
     and @comments.all(
-      comment => comment.passages.any(it => known.has((copy it, copy comment.location)))
+      comment => comment.distinct.any(it => known.has((copy it, copy comment.location)))
     )
 }
 
@@ -67,16 +67,23 @@ fn Matcher.is_outdated(self, label: Label, all: [Label], fits_already: Bool) -> 
   is_located = @has_location(comment, own)
   if @has_passage(comment, own) { return fits_already and not is_located }
 
-  // A row whose own number is on the same words is no rival.
-  @rows.any((rival, _) => {
+  // A row whose own number is here too, or on its passage, is no rival. Nor is one whose original
+  // a search only put there for its likeness.
+  fits_already or @rows.any((rival, row) => {
     @has_passage(comment, rival)
-      and (@has_location(comment, rival)
-        or (not is_located and @passage(label.id) == @rows[rival].passage))
-      and not all.any(
-        it => it.number == rival and it.file == label.file and it.place == label.place
-      )
+      and (@has_location(comment, rival) or not is_located)
+      and @sighting(label.id).excerpt.keys() == row.keys
+      and @passage(label.id).letters().contains(row.passage.letters())
+      and not all.any(it => {
+        it.number == rival
+          and it.file == label.file
+          and (it.place == label.place or @passage(it.id) == row.passage)
+      })
   })
 }
+
+// A numbered comment covers whole words, so it may show a little more than its original.
+fn Passage.letters(self) -> Text { (@before + @quotation + @after).replace(" ", "") }
 
 // Gives a numbered comment's row the rest of its originals: those that were collated with it, and
 // those whose file and words the row gives. It only has the surroundings of one.

@@ -19,6 +19,15 @@ pub data Excerpt { before: Formatted, quotation: Formatted, after: Formatted }
 
 pub fn Excerpt.has_words(self) -> Bool { not unicode.trim(@quotation.plain).is_empty() }
 
+// Returns the keys of the whole words that any of the quotation is in.
+pub fn Excerpt.keys(self) -> List<u64> {
+  start = @before.plain.size
+  end = start + @quotation.plain.size
+  words.split(@before.plain + @quotation.plain + @after.plain)
+    .filter(it => max(it.start, start) < min(it.end, end))
+    .map(it => it.key)
+}
+
 // One comment in one file. The same comment may be sighted in other files too. A file may have one
 // remark more than once on the same subject, such as on two parts of a word, and `repeat` numbers
 // those from 0. `is_numbered` says that an earlier run put the comment there. If the comment is
