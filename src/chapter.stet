@@ -277,6 +277,16 @@ pub fn Chapter.keys_around(self, span: Span, count: Size) -> List<u64> {
 
 // Returns each place within the span that has just these words. They may overlap.
 pub fn Chapter.occurrences(self, keys: [u64], within: Span) -> List<Span> {
+  claim every span in result {
+    within.covers(span) and span.size() == keys.size and @has_at(keys, span.story, span.start)
+  }
+
+  claim every start in within.start..within.end - keys.size + 1 {
+    if keys.size > 0 and @has_at(keys, within.story, start) {
+      any span in result { span.start == start }
+    }
+  }
+
   story = @words[within.story]
   var spans = List<Span>()
   if keys.is_empty() { return spans }
@@ -287,6 +297,10 @@ pub fn Chapter.occurrences(self, keys: [u64], within: Span) -> List<Span> {
   }
 
   spans
+}
+
+spec fn Chapter.has_at(self, keys: [u64], story: Int, start: Int) -> Bool {
+  every at, key in keys { @words[story].get(start + at)?.key == key }
 }
 
 pub fn Chapter.spelling(self, story: Size, at: Size) -> Str {

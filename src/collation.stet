@@ -121,6 +121,7 @@ spec fn are_distinct(one: Sighting, other: Sighting, all: [Sighting]) -> Bool {
 spec fn lists(entry: Entry, sighting: Sighting) -> Bool {
   entry.sighting.remark == sighting.remark
     and entry.files.has(sighting.file)
+    and entry.group.has(sighting)
     and (every proposal in sighting.proposals { entry.proposals.has(proposal) })
     and is_placed_as_well(entry.sighting.place, sighting.place)
     and (sighting.is_numbered
@@ -134,7 +135,7 @@ spec fn stands_for(entry: Entry, sighting: Sighting, all: [Sighting]) -> Bool {
     and (may_be_carried(sighting.remark, all) or is_same_comment(entry.sighting, sighting))
 }
 
-spec fn have_one_remark(group: [Sighting]) -> Bool {
+pub spec fn have_one_remark(group: [Sighting]) -> Bool {
   every one in group {
     every other in group { one.remark == other.remark }
   }
@@ -224,6 +225,12 @@ pub fn carried_remarks(all: [Sighting]) -> Set<Remark> {
 pub fn entry_of(group: [Sighting]) -> Entry {
   claim if have_one_remark(group) {
     is_sighted(result.sighting, group) and has_true_files(result, group)
+  }
+
+  claim if have_one_remark(group) {
+    every it in group {
+      result.sighting.remark == it.remark and result.files.has(it.file) and result.group.has(it)
+    }
   }
 
   claim if have_one_remark(group) and agree_on_place(group) {
