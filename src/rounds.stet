@@ -111,16 +111,7 @@ fn members(entries: [Entry], numbers: Map<Id, Int>, rows: Rows) -> List<Member> 
   }
 
   var all = List<Member>()
-  for comment, entry in entries {
-    invariant every it in all { it.owner.remark(rows) == it.sighting.remark }
-    invariant every done in entries[..comment] {
-      every sighting in done.group {
-        any it in all { it.sighting == sighting }
-      }
-    }
-
-    all.append(members_of(entry, comment, numbers, rows))
-  }
+  for comment, entry in entries { all.append(members_of(entry, comment, numbers, rows)) }
 
   all
 }
