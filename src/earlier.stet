@@ -78,7 +78,7 @@ fn uncarried_work(nodes: [Node]) -> Text? {
     return "it has pending tracked changes, so accept or reject them first"
   }
 
-  body = flat_xml.find(nodes, "office:text") else panic("it's a text document")
+  body = table_reader.body_of(nodes)
   for at in body..flat_xml.closing(nodes, body) {
     :open(opened) = nodes[at] else continue
     work = match opened.name {

@@ -59,6 +59,12 @@ test "work that can't be carried is refused, in a row or outside" {
   expect refusal(each(table_of(row("1", work)), work + table_of(row("1")))).contains(name)
 }
 
+test "a letterhead isn't refused, or taken for the body" {
+  logo =
+    "<office:master-styles><draw:object>{file_of(p("IPCC"))}</draw:object></office:master-styles>"
+  expect read(flat_xml.parse(file_of(table_of(row("1")), logo))).keys() == [1]
+}
+
 test "changes that were all accepted are no obstacle" {
   expect refusal("<text:tracked-changes/>" + table_of(row("1"))) == "accepted"
 }

@@ -934,6 +934,31 @@ test "numbers and responses outlast a late copy, a missing one and a new draft" 
   })
 }
 
+test "any comment is matched, and any response reads as its author wrote it" with scenarios {
+  set_time_limit(120s)
+  (seed, is_named) = each((u8(0), true), (u8(1), false))
+  scenarios.run(main, autostart: false, () => {
+    var rng = random.new(seed), author = Typist { habit: seed }
+    current = file_of(p("The seas rise."))
+    ann = copy_saying(List.filled_by(100, _ => typist.any_wording(edit rng)), seed)
+    (_, first) = collated([current, ann])
+    answers = first.rows.map(_ => typist.any_wording(edit rng))
+    var filled = answered("out")
+    for at, lines in answers {
+      filled = filled.replace(p("Re {at + 1}"), author.paragraphs(lines))
+    }
+
+    filled = filled
+      .replace("</office:styles>", "{author.common}</office:styles>")
+      .replace("</office:automatic-styles>", "{author.automatic}</office:automatic-styles>")
+
+    counts = if is_named { " 0 unmatched" } else { " 0 matched" }
+    (_, second) = carried([current, if is_named { ann } else { current }], filled, "next", counts)
+    expect second.comments() == first.comments()
+    expect second.rows.map(it => it[5]) == answers.map(lines => typist.as_viewed(lines))
+  })
+}
+
 test "a like remark on another passage only gets the row if it has a time of day" with scenarios {
   is_dated = each(false, true)
   scenarios.run(main, autostart: false, () => {

@@ -12,8 +12,14 @@ pub data Table { section: Text, rows: List<List<Cell>> }
 // The file's body, with its text as `document.text_of` gives it.
 data Body { nodes: [Node], stylesheet: Styles, text: Formatted, offsets: List<Size> }
 
+// A page header may embed another document, whose body comes first in the file.
+pub fn body_of(nodes: [Node]) -> Size {
+  parts = flat_xml.outermost(nodes, 0, ["office:master-styles", "office:text"])
+  parts.first_where(it => it.1.name == "office:text")?.0 else fail document.NotTextDocument {}
+}
+
 pub fn read(nodes: [Node]) -> List<Table> {
-  opened = flat_xml.find(nodes, "office:text") else fail document.NotTextDocument {}
+  opened = body_of(nodes)
   inside = nodes[opened + 1..flat_xml.closing(nodes, opened)]
   stylesheet = styles.read(nodes)
   (text, offsets) = document.text_of(inside, stylesheet)
