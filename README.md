@@ -27,20 +27,64 @@ If a file can't be read, or the folder already exists, it says so, writes nothin
 A wrong command line exits with 2. NOTES.md has the finer rules. 800 copies of a chapter of 150,000
 words, with 20,000 comments, took about a minute and 300 MB.
 
+## A second round
+Fill in the table, sort it if you like, and save it as .fodt. When there's a late copy or a new draft,
+name the table with `--earlier`, and the copies again:
+
+    $ tmp/main tmp/collated/annotated.fodt example/amara.fodt example/jonas.fodt \
+        --earlier tmp/collated/responses.fodt --out tmp/second
+    4 comments: 2 placed, 1 for an editor to place, 1 not found
+    Earlier rows: 4 matched, 0 unmatched, 0 with a response
+
+A comment keeps its row's number and response, and new ones are numbered on from the highest. A row
+needs its comment's reviewer, date and wording. It also needs its number in an annotated draft, or its
+quotation and surroundings, or a time of day that no other row or comment shares. If that leaves a
+choice, the Location decides. A row that matches nothing is kept whole under "Earlier comments that
+weren't matched", where a later run can match it.
+
+To place a comment, an editor adds a line to its Location, with some words from the draft:
+
+    Place: as they erode. Coastal flooding will become more frequent.
+
+If the draft has them once, the comment goes on them, or on just the reviewer's passage if they include
+that once. If it has them more often, the editor is shown up to five of the locations. If it lacks them,
+standard error names the row. The line stays for later rounds. The draft's own comments never move.
+
+**What's not carried**
+- Text outside the rows, page headers and footers, and the table's layout.
+- A response's formatting, such as bold, colors and a list's bullets or numbers. Its text, superscripts,
+  subscripts, strike-through and links are kept. The same goes for all of an unmatched row.
+- What was typed in a matched row's other cells, apart from "Place:" lines.
+
+The run refuses a file that isn't a response table, and one that has other columns, merged cells, pending
+tracked changes, a margin comment, a picture, a footnote or a nested table. Each row needs a positive
+whole number of its own. A refusal names the table, says why, writes nothing and exits with 1.
+
 ## Limits
+- A phrase of under six words is "not found" if nothing that was around it is left, even if the draft
+  has its words elsewhere.
+- Without `--earlier`, a comment that has no time of day, or whose remark is twice in one file, is only
+  known by its place and the words beside it. If the authors change both in the annotated draft and
+  collate that with its copy, it gets a second row.
+- The row of a comment on part of an addition proposes all of it, and until that's adopted doesn't say
+  which words were marked.
+- Give `--earlier` the annotated draft that was made with that table. Numbers from before a run that
+  numbered the rows afresh are usually noticed, but not where their passage has been rewritten too.
 - A new sentence on the same spot can't be told from a rewriting. If it has a phrase of the old one, it
   gets the comments on that phrase.
 - In a copy without dates, an author who left a comment can't be told from a reviewer, so their tracked
   changes are undone. A comment on their new word then quotes the old one, and is "not found".
 - Collating an annotated draft again writes its numbered comments afresh. They lose their "resolved"
   marks, and replies to them are no longer threaded. Their links, proposals and original quotations, and
-  the unplaced comments, only come back if the copies are named again.
+  the unplaced comments, only come back if the copies are named again, or stay in the table with
+  `--earlier`.
 - Two reviewers with the same name, such as "Author1", who make the same undated remark on the same
   passage get one row, which names both files.
 - Hidden text counts as part of the draft, so a comment may be placed where it isn't shown.
 
 ## How sure it is
-**Proved,** of each step that finishes. Nothing is proved about panics.
+**Proved,** of each step that finishes. Nothing is proved about panics. The first three are about the
+entries that the files give, before any earlier table is applied.
 - *No comment is lost or doubled.* Every comment that was read has an entry with its author, date and
   wording. Two comments in one file never share an entry, unless they're exact duplicates. No two entries
   have the author, date, wording and passage in common, unless one file has that remark twice on that
@@ -58,6 +102,13 @@ words, with 20,000 comments, took about a minute and 300 MB.
   quotation from each file where that has no number. If there's such a file, the entry's main quotation
   is from one, and from one that placed it if any did. Finding the proposals, and writing them and the
   other quotations in the row, are only tested.
+- *No earlier row is lost, and no number is reused.* Each row that was read is kept just once, with its
+  response: either under its number beside one comment, or as unmatched. No two comments share a number,
+  and a new one's is above all the table's. Every comment in every file is still listed with its
+  author, date and wording. An editor's line never moves one of the draft's own comments, or changes
+  a quotation from a reviewer's copy. Reading the table is only tested. So are which of several like
+  remarks gets a row, that matching neither joins nor doubles comments, and that the same files change
+  no number and add no row.
 - *A phrase isn't placed on its own words.* A search never places a short part of a sentence where
   nothing that was around it is left. Telling what's such a phrase, and what's left, is only tested.
 - *Ties go to the editor.* In a search for up to 100 words, or for whole sentences, a location is
@@ -88,9 +139,10 @@ words, with 20,000 comments, took about a minute and 300 MB.
   comment outside the root element.
 - Each added comment has its wording and its labeled author, is in the right story (the body, or a
   certain footnote or text box), isn't inside a field, and covers its words and no others.
-- The table has one row for each entry, numbered from 1, in the right section. The row has that
-  entry's quotation, reviewer, date and wording, the passages that an editor is offered, and an empty
-  response.
+- The table has one row for each entry, with its number, in the right section. The row has that
+  entry's quotation, reviewer, date and wording, the passages that an editor is offered, and its earlier
+  response with its links, or else an empty one. Each unmatched row follows, with all its cells.
+- Before that, a matched row is checked to have its comment's reviewer, date and wording.
 - Wordings, quotations and what a comment covers are compared as the program's own reader sees them,
   with their superscripts, subscripts and strike-through.
 
@@ -109,11 +161,16 @@ words, with 20,000 comments, took about a minute and 300 MB.
   them with tracked changes.
 - The rest of a row: its location's heading and paragraph, the words around its quotation, its files
   and links, and that it shows the new wording just when its passage changed.
-- That a comment on added text goes to its point, or to that text if the draft has adopted it.
+- That a comment on added text goes to its point, or to that text if the draft has adopted it, and
+  that one on typed-over words goes to the new ones if it has adopted those.
+- Where an editor's line puts a comment, and that a row keeps its earlier quotations, proposals and links.
+- Five rounds of a review of 1,200 comments, with repeated remarks and paragraphs, late and missing
+  copies, sorted tables and a rewritten draft. Every response stays with its number and its comment.
 - That a comment outside the running text, or on a heading or footnote that's still there, goes to the
   editor, and that a numbered comment with no words left is gone.
 - That whole sentences are found whatever was added between them.
 - That a comment still has one row when an annotated draft is collated again.
 - That a kill, a power cut, a failing disk or a second run at once leaves both files or neither.
 
-The tests' files were written by hand or by script. The results haven't been opened in LibreOffice.
+The tests' files were written by hand or by script. The results haven't been opened in LibreOffice, and
+the tests' earlier tables only imitate how it saves one.

@@ -12,6 +12,13 @@ grep -qF 'Tide gauges are unreliable before 1950.' collated/responses.fodt
 "$PROGRAM" draft.fodt jonas.fodt amara.fodt --out reversed > /dev/null
 cmp collated/annotated.fodt reversed/annotated.fodt
 
+# A second round, as README.md shows it.
+line='<text:p>Place: as they erode. Coastal flooding will become more frequent.</text:p>'
+sed "s|One of these:</text:p>|&$line|" collated/responses.fodt > filled.fodt
+summary=$("$PROGRAM" collated/annotated.fodt amara.fodt jonas.fodt --earlier filled.fodt --out second)
+test "$summary" = '4 comments: 3 placed, 0 for an editor to place, 1 not found
+Earlier rows: 4 matched, 0 unmatched, 0 with a response'
+
 # A folder that can't be made is named.
 if "$PROGRAM" draft.fodt amara.fodt --out no/such 2> errors; then exit 1; fi
 grep -qF 'no/such: no such file or folder' errors
