@@ -1,15 +1,14 @@
 # Notes
 
 ## Open questions
-1. Rows that are alike in remark, quotation, surroundings and Location leave a choice, so the ticket
-   would have them unmatched. But the same files must add no row. So if there are just as many such
-   comments, they're paired in order. Is that right?
-2. An annotated draft may be older than the table, and numbered differently. Its number then mustn't put
-   a response beside a like remark on another passage, so it's set aside where it looks out of date (see
-   below). Should such a draft be refused instead?
-3. With or without `--earlier`, a numbered comment is taken for a like remark that has the same three
-   words on each side. So if its own copy isn't named, and a late one has that remark, by the same name
-   and date, on a repetition of the passage, they get one row. Should that stay?
+1. Two tables may have different responses in one row, and the ticket doesn't say which it takes. No
+   response may be lost, so it keeps both, with a warning. Should the run be refused instead?
+2. Tables from separate runs may have one number on different comments. The ticket would make those one
+   row, which puts a response beside another comment. So the run is refused, also where it's in doubt
+   (see "With several tables"). Is that right?
+3. Tables from separate runs may also have one comment under two numbers. Those are two rows, as in one
+   table, so both are unmatched unless the Location or an annotated draft decides. Should that be
+   refused too?
 
 ## Rules that must always hold
 1. Every distinct comment appears exactly once in the response table, also when an annotated draft is
@@ -24,6 +23,7 @@
 7. No response is lost, reworded or put beside another comment, and no row's number passes to another
    comment.
 8. Carrying a table forward with the same files changes no number and adds no row.
+9. Naming a table twice gives the same result as naming it once.
 
 ## Other rules
 - A comment's wording is its characters, spaces and line breaks, and which of them are superscript,
@@ -106,7 +106,10 @@
 - A comment's number is out of date if the comment has another row's quotation and surroundings and
   not its own row's, unless its own row's Location or "Place:" line decides for that, or the other
   row's number is on that passage too. It's also out of date if it doesn't fit its row, and the rows of
-  its remark fit their comments one for one without it.
+  its remark fit their comments one for one without it. Such a number is set aside, and the draft isn't
+  refused.
+- Rows that are alike in remark, quotation, surroundings and Location are paired with their comments in
+  order, if there are just as many of those.
 - If one file has a number on two comments, the Location decides which has the row.
 - A numbered comment's originals are those that have its row's quotation and surroundings, or whose
   file and quoted words the row gives, or that are the same comment without the table.
@@ -122,3 +125,23 @@
   so it's refused, and so is a number too large to count on from, of about 19 digits.
 - A margin comment, picture or footnote is refused outside the rows too, but not in a page's header or
   footer. Any frame or shape counts as a picture.
+
+### With several tables
+- Rows with one number are one row, which is counted and listed once. New comments are numbered on from
+  the highest number in any table. Of several tables that would be refused alone, the first is named.
+- A row's different responses are all kept, each whole, in the order that their tables are named.
+  Standard error names the row and those tables.
+- A response is left out if another has all its paragraphs, together and in order. Blank paragraphs and
+  spacing make no other response, but superscripts, subscripts, strike-through and links do.
+- A later table adds the "Place:" lines that no table before it gave the row, even one that it repeats
+  itself. Lines are compared by their characters, without regard to spacing or formatting. A line came
+  from the first table that has it.
+- The rest of a row is from the first table that has it. But it's matched by another table's Location if
+  only that fits a comment, and it wasn't "matched last time" if any table has it in the fourth section.
+- The run is refused, naming the number and two tables, if their rows under that number differ in:
+  - reviewer, date or wording;
+  - quotation or surroundings, unless one comment has both in its files, or the date has a time of day
+    and no other row or comment has that remark;
+  - Location, if the files have that remark and passage at both, or if one row is just like a row that
+    only the other table has there under another number. A Location that the row's "Place:" line gives
+    doesn't count.
