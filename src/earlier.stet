@@ -20,6 +20,8 @@ pub data Row {
   reviewer: Cell,
   comment: Cell,
   response: Cell,
+  // Once it's pooled, the table that each of its responses came from.
+  answered_in: List<Text> = [],
 }
 
 // A table's rows by their numbers, in that order.

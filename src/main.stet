@@ -1,4 +1,4 @@
-// collate DRAFT COPY... [--earlier TABLE] --out FOLDER
+// collate DRAFT COPY... [--earlier TABLE]... --out FOLDER
 import cli
 import error
 import file_trees
@@ -13,6 +13,7 @@ import ./document { Comment, Document }
 import ./earlier { Rows }
 import ./flat_xml { Node }
 import ./labels
+import ./pool { Table }
 import ./responses { Section }
 import ./rounds { Listing, Round }
 import ./sightings { Sighting }
@@ -22,10 +23,10 @@ import ./struck
 // Gathers the comments in reviewers' copies of a chapter, and attaches them to the current draft.
 // All the files are flat OpenDocument text (.fodt).
 data Options {
-  draft: cli.File,     // the current draft
-  copies: Copies,      // the reviewers' copies, of this draft or earlier ones
-  earlier: cli.File?,  // an earlier response table, whose numbers and responses are kept
-  out: cli.File,       // a new folder, for annotated.fodt and responses.fodt
+  draft: cli.File,          // the current draft
+  copies: Copies,           // the reviewers' copies, of this draft or earlier ones
+  earlier: List<cli.File>,  // an earlier response table, whose numbers and responses are kept
+  out: cli.File,            // a new folder, for annotated.fodt and responses.fodt
 }
 
 type Copies = List<cli.File> where it.size > 0, "name at least one copy"
@@ -140,9 +141,11 @@ fn summary(listings: [Listing]) -> Text {
   "{listings.size.with_noun("comment", "comments")}: {counts.join(", ")}"
 }
 
-fn earlier_summary(all: Rows, unmatched: Rows) -> Text {
-  with_response = all.count((_, row) => row.has_response())
-  matched = all.size - unmatched.size
+fn earlier_summary(round: Round) -> Text {
+  Round { listings, unmatched } = round
+  matched = listings.count(it => it.row is not none)
+  with_response = listings.count(it => it.row is some(row) and row.has_response())
+    + unmatched.count((_, row) => row.has_response())
   "Earlier rows: {matched} matched, {unmatched.size} unmatched, {with_response} with a response"
 }
 
@@ -165,19 +168,20 @@ fn read_table(file: cli.File) -> Rows {
   }
 }
 
-fn round_of(sighted: [Sighting], rows: Rows?, draft: Chapter, names: [Text]) -> Round {
+fn round_of(sighted: [Sighting], take tables: List<Table>, draft: Chapter, names: [Text]) -> Round {
   claim any collation.collate(_, _) returned entries {
-    if rows is none {
-      any rounds.first(listed) returned round { listed == entries and round == result }
-    } else {
+    if (old tables).is_empty() {
+      succeeds and any rounds.first(listed) returned round { listed == entries and round == result }
+    } else if succeeds {
       any rounds.next(listed, _, _, _) returned round { listed == entries and round == result }
     }
   }
 
   entries = collation.collate(strays.reunited(sighted), draft)
-  as_read = rows else return rounds.first(entries)
+  if tables.is_empty() { return rounds.first(entries) }
   remarks = Set.of(entries.map(it => it.sighting.remark))
-  rounds.next(entries, earlier.clarified(as_read, remarks, names), draft, names)
+  for edit it in tables { it.rows = earlier.clarified(it.rows, remarks, names) }
+  rounds.next(entries, pool.pooled(tables), draft, names)
 }
 
 fn log(message: Str) { Log.line("collate: {system.unquoted_line(message)}") }
@@ -188,7 +192,7 @@ fn run(options: Options) {
     fail failure(options.out, "it already exists, and may hold responses, so name a new folder")
   }
 
-  rows = options.earlier.map(file => read_table(file))
+  tables = options.earlier.map(file => Table { name: file.text(), rows: read_table(file) })
   (as_given, versions) = load(options.draft, struck.read_draft)
   nodes = labels.without_labeled(as_given)
   contents = document.read(nodes)
@@ -201,19 +205,21 @@ fn run(options: Options) {
 
   sighted = own + read_copies(options.copies, draft) + numbered
   names = files.map(file => shown_name(file))
-  round = round_of(sighted, rows, draft, names)
+  round = round_of(sighted, tables, draft, names)
   save(
     options.out.path(),
     annotate.annotate(nodes, draft, round.listings),
     responses.responses(round, draft, names),
   )
   Console.print(summary(round.listings))
-  if rows is some(all) { Console.print(earlier_summary(all, round.unmatched)) }
-  if options.earlier is some(file) {
+  if options.earlier.first() is some(file) {
+    Console.print(earlier_summary(round))
     for warning in round.listings.filter_map(it => it.warning(draft)) {
       log("{file.text()}: {warning}")
     }
   }
+
+  for warning in round.warnings() { log(warning) }
 }
 
 fn main() -> u8 {
@@ -221,6 +227,7 @@ fn main() -> u8 {
   run(options) catch e {
     messages: List<Text> = match e {
       Failure(problem) => problem.messages
+      pool.Clash(clash) => [clash.message()]
       io.Error(problem) => ["{problem.unquoted()}"]
       error.Error(problem) => ["{options.out.text()}: {problem}"]
       NoAnswer(_) => ["the XML parser didn't answer"]

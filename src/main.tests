@@ -1317,6 +1317,155 @@ test "a table that can't be carried is named, and nothing is written" with scena
   })
 }
 
+// Runs the scene after a first round in "out", whose rows are Ann's. Bo's copy comes late.
+fn with_first_round(scene: fn()) {
+  scenarios.run(main, autostart: false, () => {
+    marked = "{comment("Ann", "Source?", causes)} {comment("Ann", "Too strong.", venice_floods)}"
+    write_file("draft", chapter_with([]))
+    write_file("ann", chapter_with([
+      (causes, marked),
+      ("methane", comment("Ann", "How much?", "methane")),
+    ]))
+    write_file("bo", chapter_with([("0.20 m", comment("Bo", "Range?", "0.20 m"))]))
+    expect run_command("draft ann -o out").exit_code == 0
+    write_file("sea", share("out", [1]))
+    write_file("land", share("out", [2]))
+    write_file("cities", share("out", [3]))
+    scene()
+  })
+}
+
+// Returns an author's copy of a saved table, in which just these rows are answered.
+fn share(folder: Str, numbers: [Int]) -> Text {
+  blank = saved("{folder}/responses.fodt").split_text(row_start)
+  filled = answered(folder).split_text(row_start)
+  List
+    .filled_by(blank.size, at => if is_one_of(blank[at], numbers) { filled[at] } else { blank[at] })
+    .join(row_start)
+}
+
+fn without_rows(filled: Str, numbers: [Int]) -> Text {
+  var kept = copy filled
+  for rest in filled.split_text(row_start) {
+    row = "{row_start}{rest.cut_text(row_end).0}{row_end}"
+    if is_one_of(row, numbers) { kept = kept.replace(row, "") }
+  }
+
+  kept
+}
+
+const row_start = "<table:table-row>"
+const row_end = "</table:table-row>"
+
+fn is_one_of(row: Str, numbers: [Int]) -> Bool { numbers.any(it => row.contains("Number\">{it}<")) }
+
+fn run_with(files: Str, tables: Str, folder: Str) -> CommandResult {
+  run_command("{files} {tables.words().map(it => "--earlier {it}").join(" ")} -o {folder}")
+}
+
+// Collates these files with these tables, and returns the new one. It has to be the same if they're
+// all named twice, or if it's named with them.
+fn pooled(files: Str, tables: Str, folder: Str, counts: Str, warnings: Str = "") -> View {
+  result = run_with(files, tables, folder)
+  expect result.stderr == warnings and result.exit_code == 0 and result.stdout.contains(counts)
+  expect run_with(files, "{tables} {tables}", "{folder}-twice") == result
+  expect run_with(files, "{tables} {folder}/responses.fodt", "{folder}-again").exit_code == 0
+  for name in ["annotated.fodt", "responses.fodt"] {
+    expect saved("{folder}-twice/{name}") == saved("{folder}/{name}")
+    expect saved("{folder}-again/{name}") == saved("{folder}/{name}")
+  }
+
+  viewer.view(saved("{folder}/responses.fodt"))
+}
+
+test "a row that's in several tables is one, with the response that any of them has"
+    with scenarios {
+  with_first_round(() => {
+    counts = "4 comments: 3 placed, 0 for an editor to place, 1 not found\nEarlier rows:"
+    first = pooled(
+      "draft ann bo",
+      "sea land",
+      "first",
+      "{counts} 3 matched, 0 unmatched, 2 with a response\n",
+    )
+    expect exchanges(first) == ["4 Range? ", "1 Source? Re 1", "2 How much? Re 2", "3 Too strong. "]
+
+    second = pooled(
+      "draft ann bo",
+      "first/responses.fodt sea",
+      "second",
+      "{counts} 4 matched, 0 unmatched, 2 with a response\n",
+    )
+    expect second == first
+  })
+}
+
+test "an unmatched row that's in several tables is counted and listed once" with scenarios {
+  with_first_round(() => {
+    counts = "1 comment: 1 placed, 0 for an editor to place, 0 not found\n"
+      + "Earlier rows: 0 matched, 3 unmatched, 2 with a response\n"
+    expect exchanges(pooled("draft bo", "land sea", "next", counts))
+      == ["4 Range? ", "1 Source? Re 1", "2 How much? Re 2", "3 Too strong. "]
+  })
+}
+
+test "authors may delete each other's rows, and new ones are numbered on from any table's"
+    with scenarios {
+  with_first_round(() => {
+    write_file("sea", without_rows(saved("sea"), [2, 3]))
+    write_file("land", without_rows(saved("land"), [1, 3]))
+    write_file("cities", without_rows(saved("cities"), [1, 2]))
+    expect viewer.view(saved("land")).comments() == ["How much?"]
+    counts = "4 comments: 3 placed, 0 for an editor to place, 1 not found\n"
+      + "Earlier rows: 3 matched, 0 unmatched, 3 with a response\n"
+    expect exchanges(pooled("draft ann bo", "cities sea land", "next", counts))
+      == ["4 Range? ", "1 Source? Re 1", "2 How much? Re 2", "3 Too strong. Re 3"]
+  })
+}
+
+test "different responses in one row are both kept, and reported" with scenarios {
+  files = each("draft ann bo", "draft bo")
+  with_first_round(() => {
+    write_file("other", saved("sea").replace("Re 1", "Rejected."))
+    warning = "collate: sea, other: row 1: the responses differ, so each is kept\n"
+    responses = pooled(files, "land sea other", "next", "2 with a response", warning)
+    expect exchanges(responses)[1] == "1 Source? Re 1\nRejected."
+  })
+}
+
+test "a table that's refused alone is refused wherever it's named" with scenarios {
+  with_first_round(() => {
+    write_file("sea", saved("sea").replace(">1<", ">1a<"))
+    for tables in ["sea", "sea land", "land sea", "land sea cities", "sea sea"] {
+      expect run_with("draft ann", tables, "next") == CommandResult {
+        exit_code: 1,
+        stderr: "collate: sea: a row's number, '1a', isn't a positive whole number\n",
+      }
+
+      expect read_file("next/responses.fodt") is none
+    }
+  })
+}
+
+fn expect_clash(files: Str, one: Str, other: Str, number: Int) {
+  for (first, second) in [(one, other), (other, one)] {
+    expect run_with(files, "{first} {second}", "next") == CommandResult {
+      exit_code: 1,
+      stderr: "collate: {first}, {second}: row {number}: the number seems to be on two different "
+        + "comments, so the tables can't be pooled\n",
+    }
+
+    expect read_file("next/responses.fodt") is none
+  }
+}
+
+test "tables that have one number on different remarks are refused" with scenarios {
+  with_first_round(() => {
+    expect run_command("draft ann bo -o afresh").exit_code == 0
+    expect_clash("draft ann bo", "sea", "afresh/responses.fodt", 1)
+  })
+}
+
 // The simulation runs this hundreds of times, so it leaves out the parsing, which writes nothing.
 fn only_save() -> u8 {
   save("out", "the draft", "the table") catch _ { return 1 }

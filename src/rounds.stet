@@ -31,6 +31,16 @@ pub fn Listing.warning(self, draft: Chapter) -> Text? {
 // All that goes in a response table, in its order.
 pub data Round { listings: List<Listing>, unmatched: Rows = Map() }
 
+pub fn Round.warnings(self) -> List<Text> {
+  @listings.filter_map(it => disagreement(it.number, try it.row))
+    + @unmatched.filter_map((number, row) => disagreement(number, row))
+}
+
+fn disagreement(number: Int, row: Row) -> Text? {
+  if row.answered_in.size < 2 { return none }
+  "{row.answered_in.join(", ")}: row {number}: the responses differ, so each is kept"
+}
+
 pub fn first(entries: [Entry]) -> Round {
   claim result.unmatched.is_empty() and result.listings.size == entries.size
   claim every at, it in result.listings {

@@ -1,0 +1,82 @@
+// Makes one table of the copies that several authors have filled in.
+import ./cells { Cell, Paragraph, Piece }
+import ./earlier { Row, Rows }
+import ./formatted { Formatted }
+
+pub data Table { name: Text, rows: Rows }
+
+// Pooling these two tables could put a response beside another comment.
+pub data Clash { number: Int, one: Text, other: Text }
+
+pub fn Clash.message(self) -> Text {
+  "{@one}, {@other}: row {@number}: the number seems to be on two different comments, "
+    + "so the tables can't be pooled"
+}
+
+pub fn pooled(tables: [Table]) -> Rows {
+  var rows = Map<Int, Row>()
+  for number in Set.of(tables.flat_map(it => it.rows.keys())).keys().sorted() {
+    rows[number] = merged(number, versions_of(number, tables))
+  }
+
+  rows
+}
+
+// A row as the table of this name has it. `said` is its response.
+data Version { name: Text, row: Row, said: List<Statement> }
+
+fn versions_of(number: Int, tables: [Table]) -> List<Version> {
+  tables.filter_map(it => {
+    row = try it.rows.get(number)
+    Version { name: it.name, row, said: statements(row.response) }
+  })
+}
+
+fn merged(number: Int, versions: [Version]) -> Row {
+  first = versions[0]
+  if versions.first_where(it => it.row.remark != first.row.remark) is some(other) {
+    fail Clash { number, one: first.name, other: other.name }
+  }
+
+  answers = with_own_responses(versions)
+  Row {
+    ..first.row,
+    was_matched: versions.all(it => it.row.was_matched),
+    response: Cell { paragraphs: answers.flat_map(it => it.row.response.paragraphs) },
+    answered_in: answers.map(it => it.name),
+  }
+}
+
+// A response is part of another if it's empty, if its author has since added a paragraph, or if an
+// earlier run has pooled it already.
+fn with_own_responses(versions: [Version]) -> List<Version> {
+  var kept = List<Version>()
+  for version in versions {
+    if kept.any(it => is_part_of(version.said, it.said)) { continue }
+    kept.retain(it => not is_part_of(it.said, version.said))
+    kept.push(version)
+  }
+
+  kept
+}
+
+fn is_part_of(some_of: [Statement], whole: [Statement]) -> Bool {
+  any at in 0..=whole.size - some_of.size { whole[at..at + some_of.size] == some_of }
+}
+
+// What a paragraph of a response says, whatever its style and spacing.
+data Statement { text: Formatted, links: List<Piece> }
+
+fn Statement.new(paragraph: Paragraph) -> Statement {
+  linked = paragraph.pieces.filter(it => it.mark.link is not none)
+  Statement {
+    text: evenly_spaced(paragraph.text()),
+    links: linked.map(it => Piece { ..it, text: evenly_spaced(it.text) }),
+  }
+}
+
+fn evenly_spaced(text: Formatted) -> Formatted { text.trimmed().on_one_line() }
+
+fn statements(response: Cell) -> List<Statement> {
+  response.paragraphs.map(it => Statement(it)).filter(it => not it.text.plain.is_empty())
+}
