@@ -11,9 +11,11 @@ import ./responses { Column, Section }
 import ./sightings { Excerpt }
 import ./table_reader
 
-// `remark` is what the cells say of their comment. `was_matched` is false in the fourth section.
+// `remark` and `located` are what the cells say of their comment. `was_matched` is false in the
+// fourth section.
 pub data Row {
   remark: Remark,
+  located: Location,
   was_matched: Bool,
   location: Cell,
   passage: Cell,
@@ -22,6 +24,7 @@ pub data Row {
   response: Cell,
   // Once it's pooled, the table that each of its responses came from.
   answered_in: List<Text> = [],
+  placed_in: Text = "",  // The same for its last "Place:" line.
 }
 
 // A table's rows by their numbers, in that order.
@@ -51,7 +54,17 @@ pub fn read(nodes: [Node]) -> Rows {
       if rows.has(number) { fail Refused { reason: "the number {number} is used twice" } }
       remark = remark_in(reviewer, comment)
       was_matched = it.section != responses.unmatched_title
-      rows[number] = Row { remark, was_matched, location, passage, reviewer, comment, response }
+      located = location_in(location)
+      rows[number] = Row {
+        remark,
+        located,
+        was_matched,
+        location,
+        passage,
+        reviewer,
+        comment,
+        response,
+      }
     }
   }
 
@@ -151,8 +164,8 @@ pub fn Row.has_response(self) -> Bool { not @response.filled_lines().is_empty() 
 pub data Location { lines: List<Text> = [], choices: List<Formatted> = [] }
 
 // The draft may have a heading or a passage that begins with "Place: " too.
-pub fn Row.read_location(self) -> Location {
-  all = @location.paragraphs
+fn location_in(cell: Cell) -> Location {
+  all = cell.paragraphs
   var location = Location {}
   for at, paragraph in all {
     lines = if offered_in(all, at) is some(quoted) {
@@ -178,7 +191,7 @@ pub fn Row.read_location(self) -> Location {
 
 // Returns where the editor's last line puts a comment on this excerpt.
 pub fn Row.chosen_place(self, seen: Excerpt, draft: Chapter) -> Place? {
-  choices.place_of((try @read_location().choices.last()).plain, seen, draft)
+  choices.place_of((try @located.choices.last()).plain, seen, draft)
 }
 
 // If this paragraph is a passage that the editor was offered, returns its highlighted piece.

@@ -212,14 +212,8 @@ fn run(options: Options) {
     responses.responses(round, draft, names),
   )
   Console.print(summary(round.listings))
-  if options.earlier.first() is some(file) {
-    Console.print(earlier_summary(round))
-    for warning in round.listings.filter_map(it => it.warning(draft)) {
-      log("{file.text()}: {warning}")
-    }
-  }
-
-  for warning in round.warnings() { log(warning) }
+  if not options.earlier.is_empty() { Console.print(earlier_summary(round)) }
+  for warning in round.warnings(draft) { log(warning) }
 }
 
 fn main() -> u8 {

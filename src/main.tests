@@ -1433,6 +1433,55 @@ test "different responses in one row are both kept, and reported" with scenarios
   })
 }
 
+test "a row gets an editor's line from one table, and its response from another" with scenarios {
+  tables = each("editor cities", "cities editor")
+  with_first_round(() => {
+    write_file("editor", with_lines(share("out", []), [(3, "Place: {floods}")]))
+    counts = "3 comments: 3 placed, 0 for an editor to place, 0 not found\n"
+      + "Earlier rows: 3 matched, 0 unmatched, 1 with a response\n"
+    responses = pooled("draft ann", tables, "next", counts)
+    expect exchanges(responses) == ["1 Source? ", "3 Too strong. Re 3", "2 How much? "]
+    expect margin("next/annotated.fodt")[1] == "[#3] Ann: Too strong. {floods}"
+  })
+}
+
+test "the last line that a table adds counts, also after a round as an unmatched row"
+    with scenarios {
+  with_first_round(() => {
+    for (name, words) in [("sea", "Drought"), ("land", "Soils"), ("cities", "Drought")] {
+      write_file(name, with_lines(saved(name), [(3, "Place: {words}")]))
+    }
+
+    matched = pooled("draft ann bo", "sea land cities", "matched", "3 matched")
+    expect matched.locations()[3] == "Land, paragraph 2\nPlace: Drought\nPlace: Soils"
+    expect margin("matched/annotated.fodt")[3] == "[#3] Ann: Too strong. Soils"
+
+    unmatched = pooled("draft bo", "sea land cities", "unmatched", "3 unmatched")
+    expect unmatched.locations()[3] == "Not found\nPlace: Drought\nPlace: Soils"
+    expect pooled("draft ann bo", "unmatched/responses.fodt", "later", "4 matched") == matched
+  })
+}
+
+test "a warning about a line names the table that it came from" with scenarios {
+  with_first_round(() => {
+    for name in ["editor", "same"] {
+      write_file(name, with_lines(share("out", []), [(3, "Place: floods in Venice")]))
+    }
+
+    write_file("other", with_lines(share("out", []), [(3, "Place: Soils")]))
+    for at, tables in ["editor sea", "sea editor", "other editor sea same other"] {
+      expect run_with("draft ann", tables, "next{at}") == CommandResult {
+        stdout: "3 comments: 2 placed, 0 for an editor to place, 1 not found\n"
+          + "Earlier rows: 3 matched, 0 unmatched, 1 with a response\n",
+        stderr: "collate: editor: row 3: the draft doesn't have the words to place it on\n",
+      }
+    }
+
+    expect run_with("ann bo", "sea editor land", "own").stderr
+      == "collate: editor: row 3: the draft's own comments never move\n"
+  })
+}
+
 test "a table that's refused alone is refused wherever it's named" with scenarios {
   with_first_round(() => {
     write_file("sea", saved("sea").replace(">1<", ">1a<"))

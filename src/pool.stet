@@ -39,13 +39,33 @@ fn merged(number: Int, versions: [Version]) -> Row {
   }
 
   answers = with_own_responses(versions)
-  Row {
+  var row = Row {
     ..first.row,
     was_matched: versions.all(it => it.row.was_matched),
     response: Cell { paragraphs: answers.flat_map(it => it.row.response.paragraphs) },
     answered_in: answers.map(it => it.name),
+    placed_in: first.name,
   }
+
+  for later in versions[1..] { add_choices(edit row, later) }
+  row
 }
+
+// The lines go in the cell too, since an unmatched row is written from its cells.
+fn add_choices(edit row: Row, later: Version) {
+  had = Set.of(row.located.choices.map(it => spelling(it)))
+  added = later.row.located.choices.filter(it => not had.has(spelling(it)))
+  if added.is_empty() { return }
+  row.location.paragraphs += added.map(text => Paragraph {
+    style: "Plain",
+    pieces: [Piece { text }],
+  })
+
+  row.located.choices += added
+  row.placed_in = later.name
+}
+
+fn spelling(line: Formatted) -> Text { evenly_spaced(line).plain }
 
 // A response is part of another if it's empty, if its author has since added a paragraph, or if an
 // earlier run has pooled it already.

@@ -1,8 +1,8 @@
 import ./flat_xml
 import ./samples { automatic, file_of, in_style, p, row_of, style, styled, table_of }
 
-fn table_with(name: Str, response: Str) -> Table {
-  row = row_of([p("1"), p("Not found"), p("seas"), p("Ann"), p("Why?"), response])
+fn table_with(name: Str, response: Str, lines: Str = "") -> Table {
+  row = row_of([p("1"), p("Not found") + lines, p("seas"), p("Ann"), p("Why?"), response])
   styles = automatic(style("Up", samples.raised) + style("Out", samples.struck_through))
   Table { name, rows: earlier.read(flat_xml.parse(file_of(table_of(row), styles))) }
 }
@@ -56,4 +56,28 @@ test "each response is kept whole, unless it's whole in another" {
   )
 
   expect pooled_letters(responses) == expected
+}
+
+test "a later table adds the lines that no table before it had" {
+  (lines, expected, source) = each(
+    ("aba", "aba", "aba"),
+    ("a b a", "ab", "b"),
+    ("ab ba", "ab", "ab"),
+    ("b ab", "ba", "ab"),
+    ("a bcb bcb", "abcb", "bcb"),
+  )
+
+  tables = lines.words().map(word => {
+    table_with(word, "", word.char_list().map(it => p("Place: {it}")).join(""))
+  })
+
+  row = pooled(tables)[1]
+  expect row.located.choices.map(it => it.plain).join("").replace("Place: ", "") == expected
+  expect row.placed_in == source
+}
+
+test "spacing and formatting make no other line" {
+  again = p(" Place: <text:s/>{in_style("Out", "seas")}\u{a0}")
+  row = pooled([table_with("a", "", p("Place: seas")), table_with("b", "", again)])[1]
+  expect row.location.lines() == ["Not found", "Place: seas"]
 }

@@ -12,27 +12,26 @@ import ./sightings { Sighting }
 // `row` is the comment's row in the earlier table.
 pub data Listing { number: Int, entry: Entry, row: Row? = none }
 
-pub fn Listing.choices(self) -> List<Formatted> {
-  @row.map(it => it.read_location().choices) else []
-}
+pub fn Listing.choices(self) -> List<Formatted> { @row.map(it => it.located.choices) else [] }
 
 // Says why an editor's line has no effect, if it hasn't.
-pub fn Listing.warning(self, draft: Chapter) -> Text? {
+fn Listing.warning(self, draft: Chapter) -> Text? {
   row = try @row
   if @choices().is_empty() { return none }
   if @entry.files.has(annotate.draft_file) {
-    return "row {@number}: the draft's own comments never move"
+    return "{row.placed_in}: row {@number}: the draft's own comments never move"
   }
 
   if row.chosen_place(@entry.sighting.excerpt, draft) is not none { return none }
-  "row {@number}: the draft doesn't have the words to place it on"
+  "{row.placed_in}: row {@number}: the draft doesn't have the words to place it on"
 }
 
 // All that goes in a response table, in its order.
 pub data Round { listings: List<Listing>, unmatched: Rows = Map() }
 
-pub fn Round.warnings(self) -> List<Text> {
-  @listings.filter_map(it => disagreement(it.number, try it.row))
+pub fn Round.warnings(self, draft: Chapter) -> List<Text> {
+  @listings.filter_map(it => it.warning(draft))
+    + @listings.filter_map(it => disagreement(it.number, try it.row))
     + @unmatched.filter_map((number, row) => disagreement(number, row))
 }
 
