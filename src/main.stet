@@ -19,6 +19,7 @@ import ./rounds { Listing, Round }
 import ./sightings { Sighting }
 import ./strays
 import ./struck
+import ./matching
 
 // Gathers the comments in reviewers' copies of a chapter, and attaches them to the current draft.
 // All the files are flat OpenDocument text (.fodt).
@@ -181,7 +182,9 @@ fn round_of(sighted: [Sighting], take tables: List<Table>, draft: Chapter, names
   if tables.is_empty() { return rounds.first(entries) }
   remarks = Set.of(entries.map(it => it.sighting.remark))
   for edit it in tables { it.rows = earlier.clarified(it.rows, remarks, names) }
-  rounds.next(entries, pool.pooled(tables), draft, names)
+  var rows = pool.pooled(tables)
+  matching.reconcile(edit rows, tables, entries, draft)
+  rounds.next(entries, rows, draft, names)
 }
 
 fn log(message: Str) { Log.line("collate: {system.unquoted_line(message)}") }

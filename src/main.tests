@@ -1515,6 +1515,68 @@ test "tables that have one number on different remarks are refused" with scenari
   })
 }
 
+test "so are those that have it on one remark about different passages" with scenarios {
+  (is_dated, files) =
+    each((true, "a0 a1 b1"), (false, "a0 a1 b1"), (false, "a0 a1"), (false, "a0 b0"))
+  scenarios.run(main, autostart: false, () => {
+    for (folder, passage) in [("a", causes), ("b", soils)] {
+      marked = chapter_with([(passage, on(passage))])
+      _ = collated([chapter_with([]), if is_dated { marked } else { undated(marked) }], folder)
+    }
+
+    expect_clash(files, "a/responses.fodt", "b/responses.fodt", 1)
+  })
+}
+
+test "and those that have it on different repetitions of a passage" with scenarios {
+  (marked, files) = each(("Aa", "a0 a1 b1"), ("Aa Bb", "a0 b1"), ("Aa Bb", "a0 b0"))
+  line = each("", "Place: Cc")
+  scenarios.run(main, autostart: false, () => {
+    _ = collated([regions("Aa Bb Cc"), regions("Aa Bb Cc", "Bb")], "a")
+    _ = collated([regions("Aa Bb Cc"), regions("Aa Bb Cc", marked)], "b")
+    write_file("filled", with_lines(answered("a"), [(1, line)]))
+    expect_clash(files, "filled", "b/responses.fodt", 1)
+  })
+}
+
+// Pools a slow author's answers to the round in "out" with the table in "second", in either order.
+fn expect_late_answers(files: Str, expected: [Text]) {
+  write_file("slow", answered("out"))
+  for at, tables in ["slow second/responses.fodt", "second/responses.fodt slow"] {
+    expect exchanges(pooled(files, tables, "third{at}", " 0 unmatched")) == expected
+  }
+}
+
+test "a row is still one if a later round quoted another of its comment's files" with scenarios {
+  (is_dated, files) = each((true, "out0 out1"), (false, "out0 out1 out2"))
+  scenarios.run(main, autostart: false, () => {
+    marked = chapter_with([(causes, on(causes))])
+    ann = if is_dated { marked } else { undated(marked) }
+    (_, first) = collated([chapter_with([]), ann])
+    older = ann.replace("1960s", "1970s")
+    (_, second) = carried([chapter_with([]), older, ann], share("out", []), "second", "1 matched")
+    expect second.passages() != first.passages()
+    expect_late_answers(files, ["1 ? Re 1"])
+  })
+}
+
+test "like rows are still one each if a new draft or an editor has changed their Locations"
+    with scenarios {
+  (headings, line) = each(("Aa Bb Cc", ""), ("Xx Yy", ""), ("Aa Bb Cc", "Place: Bb Arctic"))
+
+  scenarios.run(main, autostart: false, () => {
+    ann = regions("Aa Bb Cc", "Aa Bb")
+    (_, first) = collated([regions("Aa Bb Cc"), ann])
+    opening = if line.is_empty() { p("In brief.") } else { "" }
+    revised = regions(headings).replace("</text:h>", "</text:h>{opening}")
+    filled = with_lines(share("out", []), [(1, line)])
+    (_, second) =
+      carried([revised, ann, saved("out/annotated.fodt")], filled, "second", "2 matched")
+    expect second.locations()[0].lines()[0] != first.locations()[0]
+    expect_late_answers("out0 out1", ["1 ? Re 1", "2 ? Re 2"])
+  })
+}
+
 // The simulation runs this hundreds of times, so it leaves out the parsing, which writes nothing.
 fn only_save() -> u8 {
   save("out", "the draft", "the table") catch _ { return 1 }

@@ -1,10 +1,11 @@
 // Decides which row of an earlier table is which comment's.
-part numbers
+part clashes, numbers
 
 import ./chapter { Chapter }
 import ./collation { Entry }
 import ./earlier { Row, Rows }
 import ./locate { Place }
+import ./pool { Clash, Table }
 import ./responses
 import ./sightings { Excerpt, Sighting }
 
@@ -96,7 +97,7 @@ fn Candidate.new(entry: Entry, draft: Chapter) -> Candidate {
     sightings: entry.group,
     distinct: Set.of(passages),
     passages,
-    location: responses.location_lines(entry.sighting, draft),
+    location: responses.location_lines(entry.sighting.place, entry.sighting.excerpt, draft),
   }
 }
 

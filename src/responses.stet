@@ -184,9 +184,8 @@ fn verdict(place: Place, excerpt: Excerpt) -> List<Text> {
 }
 
 // Returns a comment's Location, without the passages that an editor is offered.
-pub fn location_lines(sighting: Sighting, draft: Chapter) -> List<Text> {
-  verdict(sighting.place, sighting.excerpt)
-    + sighting.place.spans().map(span => copy unicode.trim(draft.describe(span).plain))
+pub fn location_lines(place: Place, excerpt: Excerpt, draft: Chapter) -> List<Text> {
+  verdict(place, excerpt) + place.spans().map(span => copy unicode.trim(draft.describe(span).plain))
 }
 
 // Shows the passage's present wording, if the reviewer saw another.
