@@ -135,7 +135,7 @@
   spacing make no other response, but superscripts, subscripts, strike-through and links do.
 - A later table adds the "Place:" lines that no table before it gave the row, even one that it repeats
   itself. Lines are compared by their characters, without regard to spacing or formatting. A line came
-  from the first table that has it.
+  from the first table that has it, and is added without its links or its paragraph's style.
 - The rest of a row is from the first table that has it. But it's matched by another table's Location if
   only that fits a comment, and it wasn't "matched last time" if any table has it in the fourth section.
 - The run is refused, naming the number and two tables, if their rows under that number differ in:
@@ -143,5 +143,5 @@
   - quotation or surroundings, unless one comment has both in its files, or the date has a time of day
     and no other row or comment has that remark;
   - Location, if the files have that remark and passage at both, or if one row is just like a row that
-    only the other table has there under another number. A Location that the row's "Place:" line gives
+    only the other table has there under another number. A Location that a row's "Place:" line gives
     doesn't count.

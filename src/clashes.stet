@@ -50,7 +50,8 @@ fn Account.new(given: Table, numbers: [Int], draft: Chapter) -> Account {
 // Returns true if only the other table has some row where this one has the row of this number.
 fn Account.is_renumbered_in(self, other: Account, number: Int) -> Bool {
   spot = @spots[number]
-  other.numbers.get(spot) is some(rivals) and rivals.any(it => @spots.get(it) != spot)
+  other.numbers.get(spot) is some(rivals)
+    and rivals.any(it => @spots.get(it) != spot and not other.moved.has(it))
 }
 
 // Where the files have the comments of one remark, and which of them have each passage.

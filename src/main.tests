@@ -1577,6 +1577,16 @@ test "like rows are still one each if a new draft or an editor has changed their
   })
 }
 
+test "a row that an editor moved to a like row's old Location wasn't renumbered" with scenarios {
+  scenarios.run(main, autostart: false, () => {
+    _ = collated([regions("Aa Bb Cc"), regions("Aa Bb Cc", "Aa Bb")])
+    renamed = saved("out/annotated.fodt").replace(">Aa<", ">Xx<").replace(">Cc<", ">Aa<")
+    filled = with_lines(share("out", []), [(2, "Place: Aa Arctic")])
+    _ = carried([renamed, regions("Aa")], filled, "second", "2 matched")
+    expect_late_answers("out0 out1", ["1 ? Re 1", "2 ? Re 2"])
+  })
+}
+
 // The simulation runs this hundreds of times, so it leaves out the parsing, which writes nothing.
 fn only_save() -> u8 {
   save("out", "the draft", "the table") catch _ { return 1 }

@@ -57,10 +57,10 @@ def text_of(element):
     return "".join(element.itertext())
 
 
-def collate(folder, files, earlier=None):
+def collate(folder, files, *tables):
     """Returns the table's rows by their numbers."""
     started = time.monotonic()
-    options = ["--out", folder] + (["--earlier", earlier] if earlier else [])
+    options = ["--out", folder] + [part for table in tables for part in ("--earlier", table)]
     result = subprocess.run([os.environ["PROGRAM"], *files, *options], stderr=subprocess.PIPE, text=True)
     assert result.returncode == 0, result.stderr
     print(f"{folder} took {time.monotonic() - started:.1f} s", flush=True)
@@ -102,6 +102,30 @@ def check_same_files(folder, files, rows):
     again = collate(f"{folder}-again", files, f"{folder}/responses.fodt")
     changed = {number: (rows.get(number), row) for number, row in again.items() if rows.get(number) != row}
     assert again == rows, f"the same files changed the table: {changed}"
+
+
+def source_of(path):
+    """A "Place:" line that a later table adds is in the plain style, whichever it was typed in."""
+    with open(path, encoding="utf-8") as file:
+        return file.read().replace('"Detail">Place: ', '"Plain">Place: ')
+
+
+def check_shared_out(folder, files, filled):
+    """Gives each row to one or two of three authors. The others delete it or leave it unanswered."""
+    trees = [ElementTree.parse(filled) for _ in range(3)]
+    for tables in zip(*(list(tree.iter(TABLE + "table")) for tree in trees)):
+        for versions in zip(*(table.findall(TABLE + "table-row") for table in tables)):
+            for table, row in rng.sample(list(zip(tables, versions)), rng.choice([1, 2])):
+                if rng.random() < 0.5:
+                    table.remove(row)
+                row[1][:] = [line for line in row[1] if not text_of(line).startswith("Place: ")]
+                row[-1][:] = [ElementTree.Element(TEXT + "p")]
+    shares = [f"{folder}-{author}.fodt" for author in range(3)]
+    for tree, path in zip(trees, shares):
+        tree.write(path, encoding="utf-8")
+    collate(f"{folder}-pooled", files, *shares, shares[0])
+    for name in ["annotated.fodt", "responses.fodt"]:
+        assert source_of(f"{folder}/{name}") == source_of(f"{folder}-pooled/{name}"), f"pooling changed {name}"
 
 
 def carry(earlier, rows, folder, files):
@@ -154,6 +178,8 @@ rows = carry("first", rows, "late-only", [draft, *late])
 rows = carry("late-only", rows, "all", [draft, *late, *early])
 check_each_once(rows)
 assert len(rows) == COPIES * COMMENTS_PER_COPY, "a row wasn't matched again"
+mixed = collate("mixed", [draft, *late, *early], "first.fodt", "all/responses.fodt", "late-only.fodt")
+assert mixed == rows, "tables that were carried already changed the rows"
 
 revised = revise("all")
 rows = carry("all", rows, "rewritten", [revised, *copies])
@@ -165,3 +191,6 @@ rows = carry("rewritten", rows, "few", ["rewritten/annotated.fodt", *late])
 
 # A run without the option numbers the rows afresh, so the annotated draft's numbers are out of date.
 check_same_files("afresh", [revised, *copies], collate("afresh", [revised, *copies]))
+
+check_shared_out("late-only", [draft, *late], "first.fodt")
+check_shared_out("rewritten", [revised, *copies], "all.fodt")
