@@ -14,25 +14,96 @@ pub fn Clash.message(self) -> Text {
 }
 
 pub fn pooled(tables: [Table]) -> Rows {
+  // No table's row or response is lost, or put beside another remark.
+  claim if succeeds {
+    every given in tables {
+      every number, _ in given.rows { result.has(number) }
+    }
+  }
+
+  claim if succeeds {
+    every number, row in result { stands_for(row, number, tables) }
+  }
+
+  // Nothing else makes this refuse the tables.
+  claim if fails {
+    any one in tables {
+      any other in tables {
+        any number, row in one.rows {
+          other.rows.get(number) is some(it) and it.remark != row.remark
+        }
+      }
+    }
+  }
+
   var rows = Map<Int, Row>()
   for number in Set.of(tables.flat_map(it => it.rows.keys())).keys().sorted() {
-    rows[number] = merged(number, versions_of(number, tables))
+    rows[number] = merged(number, tables)
   }
 
   rows
+}
+
+spec fn stands_for(row: Row, number: Int, tables: [Table]) -> Bool {
+  (any given in tables { given.rows.has(number) })
+    and (every given in tables {
+      if given.rows.get(number) is some(it) {
+        it.remark == row.remark and any source in tables {
+          source.rows.get(number) is some(kept) and keeps(row.response, kept.response, it.response)
+        }
+      }
+    })
+    and every paragraph in row.response.paragraphs {
+      any given in tables {
+        given.rows.get(number) is some(it) and it.response.paragraphs.has(paragraph)
+      }
+    }
+}
+
+// The cell has each paragraph of `kept`, which says all that `response` does.
+spec fn keeps(cell: Cell, kept: Cell, response: Cell) -> Bool {
+  (every it in kept.paragraphs { cell.paragraphs.has(it) })
+    and says_all(statements(kept), statements(response))
+}
+
+spec fn says_all(whole: [Statement], some_of: [Statement]) -> Bool {
+  every it in some_of { whole.has(it) }
 }
 
 // A row as the table of this name has it. `said` is its response.
 data Version { name: Text, row: Row, said: List<Statement> }
 
 fn versions_of(number: Int, tables: [Table]) -> List<Version> {
+  claim every it in result {
+    it.said == statements(it.row.response)
+      and any given in tables { given.rows.get(number) == it.row }
+  }
+
+  claim every given in tables {
+    if given.rows.get(number) is some(row) {
+      any it in result { it.row == row }
+    }
+  }
+
   tables.filter_map(it => {
     row = try it.rows.get(number)
     Version { name: it.name, row, said: statements(row.response) }
   })
 }
 
-fn merged(number: Int, versions: [Version]) -> Row {
+fn merged(number: Int, tables: [Table]) -> Row {
+  claim if succeeds { stands_for(result, number, tables) }
+  claim if fails {
+    any one in tables {
+      any other in tables {
+        one.rows.get(number) is some(a)
+          and other.rows.get(number) is some(b)
+          and a.remark != b.remark
+      }
+    }
+  }
+
+  versions = versions_of(number, tables)
   first = versions[0]
   if versions.first_where(it => it.row.remark != first.row.remark) is some(other) {
     fail Clash { number, one: first.name, other: other.name }
@@ -48,6 +119,17 @@ fn merged(number: Int, versions: [Version]) -> Row {
   }
 
   for later in versions[1..] { add_choices(edit row, later) }
+
+  // What holds for the versions then holds for their tables.
+  prove every it in versions { it.row.remark == row.remark }
+  prove every it in versions {
+    any kept in versions { keeps(row.response, kept.row.response, it.row.response) }
+  }
+
+  prove every paragraph in row.response.paragraphs {
+    any it in versions { it.row.response.paragraphs.has(paragraph) }
+  }
+
   row
 }
 
@@ -70,6 +152,11 @@ fn spelling(line: Formatted) -> Text { evenly_spaced(line).plain }
 // A response is part of another if it's empty, if its author has since added a paragraph, or if an
 // earlier run has pooled it already.
 fn with_own_responses(versions: [Version]) -> List<Version> {
+  claim every it in result { versions.has(it) }
+  claim every version in versions {
+    any it in result { says_all(it.said, version.said) }
+  }
+
   var kept = List<Version>()
   for version in versions {
     if kept.any(it => is_part_of(version.said, it.said)) { continue }
@@ -81,6 +168,8 @@ fn with_own_responses(versions: [Version]) -> List<Version> {
 }
 
 fn is_part_of(some_of: [Statement], whole: [Statement]) -> Bool {
+  claim if result { says_all(whole, some_of) }
+
   any at in 0..=whole.size - some_of.size { whole[at..at + some_of.size] == some_of }
 }
 

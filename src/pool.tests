@@ -81,3 +81,21 @@ test "spacing and formatting make no other line" {
   row = pooled([table_with("a", "", p("Place: seas")), table_with("b", "", again)])[1]
   expect row.location.lines() == ["Not found", "Place: seas"]
 }
+
+type Letter = a | b | c
+
+fn lettered(label: Str, letters: [Letter]) -> Text {
+  letters.map(it => p("{label}{it.name}")).join("")
+}
+
+test "naming a table again changes nothing" (typed: [(List<Letter>, List<Letter>); 3]) {
+  tables = List.filled_by(3, at => {
+    table_with("{at}", lettered("", typed[at].0), lettered("Place: ", typed[at].1))
+  })
+
+  for at, again in tables {
+    for later in at + 1..=3 {
+      expect pooled(tables[..later] + [again] + tables[later..]) == pooled(tables)
+    }
+  }
+}
