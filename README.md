@@ -60,6 +60,28 @@ The run refuses a file that isn't a response table, and one that has other colum
 tracked changes, a margin comment, a picture, a footnote or a nested table. Each row needs a positive
 whole number of its own. A refusal names the table, says why, writes nothing and exits with 1.
 
+## Several authors' tables
+Each author may fill in their own copy of the table, and delete the rows that aren't theirs. Name each
+with `--earlier`. Here sea.fodt and land.fodt are copies of tmp/collated/responses.fodt, with one
+response each:
+
+    $ tmp/main tmp/collated/annotated.fodt example/amara.fodt example/jonas.fodt \
+        --earlier tmp/sea.fodt --earlier tmp/land.fodt --out tmp/pooled
+    4 comments: 2 placed, 1 for an editor to place, 1 not found
+    Earlier rows: 4 matched, 0 unmatched, 2 with a response
+
+Rows with the same number are one row, which is then carried as above.
+- It takes its response from whichever table has one, and a response that several have appears once.
+  If they have different ones, it keeps them all, one below the other, and standard error says so.
+- It gets the "Place:" lines in the order that the tables are named, leaving out those that it has from
+  an earlier one. The last counts, and a warning about that names its table.
+- Its other cells are from the first table that has it. So name the newest first, if the tables are
+  from different rounds.
+
+A table that would be refused alone stops the run. So do two that have one number on different comments,
+as tables from separate runs may. To go on, move that row's response to its comment's row in the other
+table, and delete the row. Ten tables of 20,000 rows took 30 s and 200 MB more than one did.
+
 ## Limits
 - A phrase of under six words is "not found" if nothing that was around it is left, even if the draft
   has its words elsewhere.
@@ -70,6 +92,15 @@ whole number of its own. A refusal names the table, says why, writes nothing and
   which words were marked.
 - Give `--earlier` the annotated draft that was made with that table. Numbers from before a run that
   numbered the rows afresh are usually noticed, but not where their passage has been rewritten too.
+- With or without `--earlier`, a numbered comment is taken for a like remark that has the same three
+  words on each side. So if its own copy isn't named, and a late one has that remark, by the same name
+  and date, on a repetition of the passage, they get one row.
+- Name every author's table. A row that's in none of those named is unknown, so its comment counts as
+  new, and its number may be given out again.
+- Tables from different rounds are refused where they can't be told from tables that were numbered
+  separately, as when a new draft moves a repeated passage to where its repetition was, and both have
+  the same remark. One comment that two tables have under different numbers keeps both rows, usually as
+  unmatched.
 - A new sentence on the same spot can't be told from a rewriting. If it has a phrase of the old one, it
   gets the comments on that phrase.
 - In a copy without dates, an author who left a comment can't be told from a reviewer, so their tracked
@@ -109,6 +140,11 @@ entries that the files give, before any earlier table is applied.
   a quotation from a reviewer's copy. Reading the table is only tested. So are which of several like
   remarks gets a row, that matching neither joins nor doubles comments, and that the same files change
   no number and add no row.
+- *Pooling loses no row or response.* Each row that was read from any table has a pooled row with its
+  number, reviewer, date and wording. For each paragraph of its response that isn't blank, the pooled
+  row has one that says the same, and it has none from under another number. Telling when paragraphs say
+  the same is only tested. So are their order, that a response appears once, the "Place:" lines, refusing
+  one number on like remarks, handing the pooled rows on, and that naming a table twice changes nothing.
 - *A phrase isn't placed on its own words.* A search never places a short part of a sentence where
   nothing that was around it is left. Telling what's such a phrase, and what's left, is only tested.
 - *Ties go to the editor.* In a search for up to 100 words, or for whole sentences, a location is
@@ -166,6 +202,7 @@ entries that the files give, before any earlier table is applied.
 - Where an editor's line puts a comment, and that a row keeps its earlier quotations, proposals and links.
 - Five rounds of a review of 1,200 comments, with repeated remarks and paragraphs, late and missing
   copies, sorted tables and a rewritten draft. Every response stays with its number and its comment.
+  Sharing a table out among three authors gives the same result as the whole table.
 - That a comment outside the running text, or on a heading or footnote that's still there, goes to the
   editor, and that a numbered comment with no words left is gone.
 - That whole sentences are found whatever was added between them.

@@ -19,6 +19,15 @@ summary=$("$PROGRAM" collated/annotated.fodt amara.fodt jonas.fodt --earlier fil
 test "$summary" = '4 comments: 3 placed, 0 for an editor to place, 1 not found
 Earlier rows: 4 matched, 0 unmatched, 0 with a response'
 
+# Two authors' tables, as README.md shows them.
+empty='<text:p text:style-name="Plain"></text:p>'
+sed "s|$empty|<text:p>Accepted.</text:p>|1" collated/responses.fodt > sea.fodt
+sed "s|$empty|<text:p>Noted.</text:p>|2" collated/responses.fodt > land.fodt
+summary=$("$PROGRAM" collated/annotated.fodt amara.fodt jonas.fodt \
+  --earlier sea.fodt --earlier land.fodt --out pooled)
+test "$summary" = '4 comments: 2 placed, 1 for an editor to place, 1 not found
+Earlier rows: 4 matched, 0 unmatched, 2 with a response'
+
 # A folder that can't be made is named.
 if "$PROGRAM" draft.fodt amara.fodt --out no/such 2> errors; then exit 1; fi
 grep -qF 'no/such: no such file or folder' errors
