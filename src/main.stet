@@ -13,13 +13,13 @@ import ./document { Comment, Document }
 import ./earlier { Rows }
 import ./flat_xml { Node }
 import ./labels
+import ./matching
 import ./pool { Table }
 import ./responses { Section }
 import ./rounds { Listing, Round }
 import ./sightings { Sighting }
 import ./strays
 import ./struck
-import ./matching
 
 // Gathers the comments in reviewers' copies of a chapter, and attaches them to the current draft.
 // All the files are flat OpenDocument text (.fodt).
