@@ -114,59 +114,66 @@ table, and delete the row. Ten tables of 20,000 rows took 30 s and 200 MB more t
 - Hidden text counts as part of the draft, so a comment may be placed where it isn't shown.
 
 ## How sure it is
-**Proved,** of each step that finishes. Nothing is proved about panics. The first three are about the
-entries that the files give, before any earlier table is applied.
-- *No comment is lost or doubled.* Every comment that was read has an entry with its author, date and
-  wording. Two comments in one file never share an entry, unless they're exact duplicates. No two entries
-  have the author, date, wording and passage in common, unless one file has that remark twice on that
-  passage. One remark that's placed on two separate passages has an entry on each. Reading the comments,
-  their formatting and tracked changes, removing an earlier run's numbers, and handing the files from
-  one step to the next are only tested.
-- *A comment keeps its passage.* The exception is one that may have been carried between drafts: it
-  has a time of day, no file has it twice, and no two place it apart. That has exactly one entry,
-  whose quotation and place are each from one of its files. If any file placed it, it's placed on some
-  of the same words, and if any sent it to the editor, it isn't listed as not found. Recognizing a time
-  of day is only tested. Before all this, a numbered comment and its original may be given one place.
-  That changes nothing else but the numbered one's quotation, and never joins two comments of one file.
-  When it's done is only tested.
-- *What the reviewer saw is kept.* An entry has every proposal that was read with its comment, and the
-  quotation from each file where that has no number. If there's such a file, the entry's main quotation
-  is from one, and from one that placed it if any did. Finding the proposals, and writing them and the
-  other quotations in the row, are only tested.
-- *No earlier row is lost, and no number is reused.* Each row that was read is kept just once, with its
-  response: either under its number beside one comment, or as unmatched. No two comments share a number,
-  and a new one's is above all the table's. Every comment in every file is still listed with its
-  author, date and wording. An editor's line never moves one of the draft's own comments, or changes
-  a quotation from a reviewer's copy. Reading the table is only tested. So are which of several like
-  remarks gets a row, that matching neither joins nor doubles comments, and that the same files change
-  no number and add no row.
-- *Pooling loses no row or response.* Each row that was read from any table has a pooled row with its
-  number, reviewer, date and wording. For each paragraph of its response that isn't blank, the pooled
-  row has one that says the same, and it has none from under another number. Telling when paragraphs say
-  the same is only tested. So are their order, that a response appears once, the "Place:" lines, refusing
-  one number on like remarks, handing the pooled rows on, and that naming a table twice changes nothing.
-- *A phrase isn't placed on its own words.* A search never places a short part of a sentence where
+**Proved**
+
+Each proof is about one step of a run, if that step finishes. Nothing is proved about panics. Reading
+the files and tables, and most of the handing on from one step to the next, are only tested.
+
+*Gathering the comments into rows,* before any earlier table is applied:
+- *No comment is lost or doubled.* Every comment that was read has a row with its author, date and
+  wording. Two comments in one file never share a row, unless they're exact duplicates. No two rows have
+  the same author, date, wording and passage, unless one file has that remark twice there.
+- *A comment keeps the place that was found for it,* so one remark on two separate passages has a row on
+  each. The exception is a remark with a time of day, which no file has twice and no two place apart.
+  That's taken for one comment, and gets one row, with a quotation and a place from its files. If any
+  file placed it, it's on some of the same words. If any sent it to the editor, it isn't "not found".
+  Recognizing a time of day is only tested.
+- *What the reviewer saw is kept.* A row is given every proposal that was read with its comment, and the
+  quotation from each file where the comment has no number. Its main quotation is from such a file if
+  there is one, preferring one that placed it. Finding the quotations and proposals, and writing all but
+  the main quotation, are only tested.
+
+With an annotated draft, a step comes before these. It moves comments, so that a numbered one and its
+original share a place. It's proved to lose none, to keep their wording, and never to join two of one
+file. Which comments it moves, and where to, is only tested. It can mistake a like remark on another
+passage for the original, and move that.
+
+*Earlier tables:*
+- *No earlier row is lost.* Each row that was read is kept just once, with its number and response,
+  either beside one comment or as unmatched. Every comment is still listed with its author, date and
+  wording. The matching is only tested: that a row finds its comment, which of several like remarks gets
+  it, that no comments are joined or doubled, and that the same files change no number and add no row.
+- *No two comments share a number,* and a new one's is above all those in the tables that were named.
+- *An editor's line* never moves one of the draft's own comments, or changes a quotation from a
+  reviewer's copy.
+- *Pooling loses no row or response.* Each row of each table has a pooled row with its number, reviewer,
+  date and wording. That has every paragraph of its response, or one that says the same, and none from
+  under another number. Blank paragraphs may be left out. Telling which are blank or say the same is only
+  tested. So are their order, that a response appears once, the "Place:" lines, refusing one number on
+  like remarks, and that naming a table twice changes nothing.
+
+*Searching for a passage.* These rules limit where a search may put a comment. It isn't proved that a
+passage which is still there gets found, since finding, scoring and ruling out locations are only tested.
+A comment may also be placed in other ways, which are only tested too: by a copy of the current draft, an
+adopted proposal or an editor's line. So is widening a place to whole fields.
+- *Ties go to the editor.* For up to 100 words, or for whole sentences, a location is chosen only if it
+  scores higher than every separate one that wasn't ruled out. If there are some and none is ahead, the
+  editor is asked. A search by whole sentences may settle a tie between words, by scoring them again.
+- *A phrase isn't placed on its own words alone.* A short part of a sentence is never placed where
   nothing that was around it is left. Telling what's such a phrase, and what's left, is only tested.
-- *Ties go to the editor.* In a search for up to 100 words, or for whole sentences, a location is
-  chosen only if it scores higher than every separate one that's in the running. If none does, the
-  editor is asked, and no later choice between the two searches overrules that. But a search by
-  sentences may settle a tie between words, by scoring the locations again. Finding and scoring the
-  locations, and ruling out those that are too weak or that the reviewer's copy already had, are only
-  tested. So are widening a place to whole fields, and the shortcut for a copy of the current draft.
-- *A repetition isn't taken for the passage.* A location that a search picks scores higher against the
-  passage than against the best rival that was found in the reviewer's copy. Finding that rival is
-  only tested.
-- *A passage of over 100 words* is looked for in pieces. From those, it's placed only where more than
-  half of them were found, within one and a half times its length. Either most of its pieces have no
-  second place, or all of them chose that one, in order. It's only "not found" if half or more are gone.
-  Finding a second place, and counting the words that are left, are only tested. So is that two equally
-  good locations for the whole passage are a tie.
-- *The margin* is given just the placed comments that the draft doesn't have, with their row's number,
-  author, date, wording and place. Cutting the draft open to take them keeps all its text and markup,
-  in order.
+- *A repetition isn't taken for the passage.* A chosen location scores higher against the passage than
+  against the best rival that was found in the reviewer's copy.
+- *A passage of over 100 words* is looked for in pieces. They place it only where more than half of them
+  were found, within one and a half times its length. Most of them must have no second location, or else
+  all must have chosen this one, in order. They give up on it only if half or more are gone. That two
+  equally good locations for the whole passage are a tie is only tested.
+
+*Writing the results:*
+- *The margin* is given just the placed comments that the draft doesn't have, each with its row's number,
+  author, date, wording and place. Making room for them keeps all the draft's text and markup, in order.
 - *Saving.* The program writes only by making a new folder, and never asks to replace one. Both files
-  are made from the same entries, and are saved only after passing the checks below. That the checks
-  refuse a wrong file, and accept a right one, is only tested.
+  are made from the same rows, and are saved only after passing the checks below. That the checks refuse
+  a wrong file, and accept a right one, is only tested.
 
 **Checked on every run,** by parsing both files again before they're saved
 - Without the added comments and styles, the annotated draft is the draft, with every element,
@@ -175,8 +182,8 @@ entries that the files give, before any earlier table is applied.
   comment outside the root element.
 - Each added comment has its wording and its labeled author, is in the right story (the body, or a
   certain footnote or text box), isn't inside a field, and covers its words and no others.
-- The table has one row for each entry, with its number, in the right section. The row has that
-  entry's quotation, reviewer, date and wording, the passages that an editor is offered, and its earlier
+- The table has one row for each comment, with its number, in the right section. The row has that
+  comment's quotation, reviewer, date and wording, the passages that an editor is offered, and its earlier
   response with its links, or else an empty one. Each unmatched row follows, with all its cells.
 - Before that, a matched row is checked to have its comment's reviewer, date and wording.
 - Wordings, quotations and what a comment covers are compared as the program's own reader sees them,
