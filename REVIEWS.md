@@ -93,3 +93,96 @@ These follow the ticket, README.md or NOTES.md, but could hurt a user. None but 
    on the same spot. A comment can also be placed in a hidden section.
 7. `test/later_rounds.py 194 24 10` still fails. With the same files, a copy's name and link pass
    between two rows of one remark on the same words. No row was added, and neither had a response.
+
+## 2027-01-07, of 552df15
+A second review of the same code, which looks where the first didn't. Its bugs still stand, and aren't
+repeated. All of this was seen in the built program. Nothing panicked, and no comment or response was lost.
+
+**Tried**
+- Text that changes its order: parallel findings, sections, clauses and tracked moves, also in a second round.
+- 360 random data tables with a comment on every value, where a row or column was added, deleted or moved.
+- 900 random documents with fields, ruby, footnotes, odd spaces, invisible characters and the table's own
+  labels, each collated again in three ways. Every run succeeded, with the right number of rows.
+- 300 MB of pictures took 8 s, and one comment on all of 100,000 words took 17 s. A copy shared by 100
+  reviewers, one with 10,000 tracked replacements, and a table of 8,000 like cells each took under 3 s.
+- LibreOffice still isn't here, so the tracked changes were written by script.
+
+### Bugs, worst first
+«…» marks what a comment covers, and ¶ a new paragraph. In a table, | parts the cells and ; the rows.
+Unless it's said otherwise, each input stands between two unrelated paragraphs that don't change.
+
+1. **When two parallel findings change places, a comment goes to the wrong one, with no warning.**
+   - Input: the copy has "Under SSP1-2.6, sea level is «likely» to rise by 0.44 m by the end of the
+     century. ¶ Under SSP5-8.5, sea level is likely to rise by 0.77 m by the end of the century." The
+     draft has the same two paragraphs, in the other order.
+   - Right: it's on the SSP1-2.6 sentence, which is in the draft once, word for word. At worst it goes to
+     the editor. NOTES.md: a location "that the reviewer's copy already had… doesn't compete".
+   - Got: "1 placed", on the SSP5-8.5 sentence, with no "Now reads". A comment on «0.44 m» goes there too,
+     and its row says "Now reads: 0.77 m", as if the authors had changed the number. So does one on the
+     whole sentence, even if the two are several paragraphs apart. When sections headed "Africa" and
+     "Asia", with one such sentence each, were swapped, Africa's comment was put in "Asia, paragraph 1".
+2. **A comment on a table's cell goes to another row or column, with no warning.**
+   - Input: "Region | Risk; Asia | «High»; Africa | High; Europe | Low", and the draft sorts Africa first.
+     Or "Region | Heat | Drought; Africa | «High» | High; Asia | Low | Low", and the draft swaps the last
+     two columns. Or the draft deletes Africa's row from this, where X is "Increase (high confidence)",
+     Y "Decrease (medium confidence)", Z "Increase (low confidence)" and W "Decrease (low confidence)":
+     "Region | Heat | Drought | Flood; Africa | «X» | Y | Z; Asia | X | Y | Z; Europe | Z | Y | W".
+   - Right: the first two stay with Asia and with Heat, or go to the editor. The third is "not found", by
+     NOTES.md's rule 5: a comment on a passage that's gone isn't attached to another.
+   - Got: all are placed, on Africa's cell, on Drought's and on Asia's. In random tables of such
+     three-word values, shuffling the rows put 25 of 300 comments in another row.
+3. **A response and its number pass to another comment when paragraphs are added above them.**
+   - Input: paragraphs 2 and 4 of five both read "Shading shows the very likely range across all the
+     «CMIP6 models» that were available at the time of the literature cutoff." Ann has "Why?" on each, in
+     the same minute or undated. Collate, and answer rows 1 and 2. Add two paragraphs at the top of the
+     plain draft, and collate it with the same copy and `--earlier`.
+   - Right: each keeps its row, or both rows are unmatched, as they are if one paragraph is added.
+     README.md lets the Location decide, but NOTES.md's rule 7 says that no response is put beside another
+     comment, and no number passes to one.
+   - Got: the first comment, now in paragraph 4, has number 2 and the second's response. The second is a
+     new row 3, and row 1 is unmatched. Standard error is empty.
+4. **A comment on an unchanged cell is "not found" when other rows or columns change.**
+   - Input: "Region | Risk; Africa | «High»; Asia | High; Europe | Low", and the draft deletes Asia's row.
+     Or "Region | Heat | Rain; Europe | «2.1» | 4.5; Asia | 1.7 | 6.2; Africa | 1.4 | 3.8", and the draft
+     sorts the rows by name.
+   - Right: it's placed, or goes to the editor. Its whole row is still there, so README.md's limit on a
+     phrase with nothing left around it doesn't apply.
+   - Got: "Not found", among the deleted passages. In random tables, so were 210 of 300 numbers after the
+     rows were shuffled, and 50 of 300 one-word values after a column was added.
+5. **If the authors adopt a reviewer's tracked move, the comments on the moved text are "not found".**
+   - Input: the copy has five different sentences, A B C D E, as paragraphs or in one. Ann strikes out B,
+     and inserts it after D. Her comment is on the struck B, or on two of its words. The draft is
+     A C D B E.
+   - Right: it's on B, which the draft has once, unchanged, just where she asked for it.
+   - Got: "Not found". Without her insertion it's placed. Another reviewer's earlier comment on B in that
+     copy is "not found" too.
+6. **A pending tracked move in the draft doubles a comment, and parts it from its response.**
+   - Input: collate one dated comment, and answer row 1. In the annotated draft, an author moves its
+     paragraph with tracked changes, so that "[#1] Ann" is in both the deletion and the insertion. Collate
+     that with the copy and `--earlier`. This assumes that a word processor copies a comment with its
+     text, as the program does elsewhere.
+   - Right: one row, number 1, with its response (rule 1), as it is once the move is accepted. The
+     draft's text has the comment just once.
+   - Got: three rows. Row 2 is placed with no response, row 3 is "not found", and row 1 is unmatched. They
+     stay so in the next round. Without `--earlier` it has two rows, as does one of the draft's own comments.
+7. **A sentence that has all its words is "not found" after citations are added or its clauses swapped.**
+   - Input: "«Most glaciers are retreating and will soon vanish.»" gains "(Smith et al., 2019; Jones et
+     al., 2020; Li and Wu, 2021; Okafor et al., 2022; Berg et al., 2023)" after "retreating". Or "«Under
+     high emissions by the end of the century, most glaciers will have melted away.»" becomes "Most
+     glaciers will have melted away by the end of the century under high emissions."
+   - Right: it's placed, or goes to the editor. NOTES.md asks for more than half of its words, and all
+     are there, between the same neighbors.
+   - Got: "Not found". With three citations it's placed. Three sentences in reverse order are "not found"
+     too. Where such a passage is placed, "Now reads" may give just a scrap: "«Glaciers are retreating
+     worldwide.»" with four citations before its last word "Now reads: Glaciers are retreating (Smith".
+
+### For the owner to decide
+None of these gives a message.
+1. A comment's numbered list loses its numbers, in the table and the margin, though its text may say
+   "see 1". NOTES.md drops "other formatting", but README.md only warns of this for responses.
+2. One of the draft's own comments, if undated, gets a second row once the authors add a word to its
+   passage and an older copy still has it. The margin then has it twice, on overlapping words.
+3. Dates are compared as text. One comment in two copies, dated "…09:30:12.123" and "…09:30:12.123000000",
+   gets two rows. Whether word processors respell dates like this wasn't tried.
+4. A Location names only the nearest heading, so "Observed, paragraph 1" may be under Africa or under Asia.
+   Each cell of a table counts as a paragraph, and no row or column is named.
