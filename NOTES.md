@@ -1,14 +1,7 @@
 # Notes
 
 ## Open questions
-1. Two tables may have different responses in one row, and the ticket doesn't say which it takes. No
-   response may be lost, so it keeps both, with a warning. Should the run be refused instead?
-2. Tables from separate runs may have one number on different comments. The ticket would make those one
-   row, which puts a response beside another comment. So the run is refused, also where it's in doubt
-   (see "With several tables"). Is that right?
-3. Tables from separate runs may also have one comment under two numbers. Those are two rows, as in one
-   table, so both are unmatched unless the Location or an annotated draft decides. Should that be
-   refused too?
+None.
 
 ## Rules that must always hold
 1. Every distinct comment appears exactly once in the response table, also when an annotated draft is
@@ -136,6 +129,8 @@
 - A later table adds the "Place:" lines that no table before it gave the row, even one that it repeats
   itself. Lines are compared by their characters, without regard to spacing or formatting. A line came
   from the first table that has it, and is added without its links or its paragraph's style.
+- One comment that the tables have under two numbers is two rows, as in one table. Both are unmatched
+  unless the Location or an annotated draft decides.
 - The rest of a row is from the first table that has it. But it's matched by another table's Location if
   only that fits a comment, and it wasn't "matched last time" if any table has it in the fourth section.
 - The run is refused, naming the number and two tables, if their rows under that number differ in:
