@@ -1587,6 +1587,34 @@ test "a row that an editor moved to a like row's old Location wasn't renumbered"
   })
 }
 
+const low_path = "Under SSP1-2.6, sea level is likely to rise by 0.44 m by the end of the century."
+const high_path = "Under SSP5-8.5, sea level is likely to rise by 0.77 m by the end of the century."
+const in_africa = "In Africa, crop yields are likely to fall by 20% by the end of the century."
+const in_asia = "In Asia, crop yields are likely to fall by 10% by the end of the century."
+
+// Returns a file that has this markup between two paragraphs that never change.
+fn amid(body: Str) -> Text {
+  file_of(p("{rose} {causes}") + body + p("{carbon} {heatwaves}"))
+}
+
+test "a comment stays on its own finding when two like ones change places" with scenarios {
+  scenarios.run(main, autostart: false, () => {
+    low = low_path
+      .replace("likely", comment("Ann", "Too weak.", "likely"))
+      .replace("0.44 m", comment("Ann", "Give the range.", "0.44 m"))
+    africa = h("Africa") + p(comment("Ann", "Which crops?", in_africa))
+    asia = h("Asia") + p(in_asia)
+    ann = amid(p(low) + p(high_path) + p(soils) + africa + asia + h("Oceans"))
+    again = amid(p(high_path) + p(low) + p(soils) + asia + africa + h("Oceans"))
+    current =
+      amid(p(high_path) + p(low_path) + p(soils) + asia + h("Africa") + p(in_africa) + h("Oceans"))
+
+    (draft, responses) = collated([current, ann, again], counts: "3 comments: 3 placed")
+    expect draft.body == viewer.view(again).body
+    expect new_wordings(responses) == [none, none, none]
+  })
+}
+
 // The simulation runs this hundreds of times, so it leaves out the parsing, which writes nothing.
 fn only_save() -> u8 {
   save("out", "the draft", "the table") catch _ { return 1 }
