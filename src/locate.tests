@@ -499,3 +499,96 @@ test "what follows an abbreviation isn't a whole sentence" {
   expect place_in("{ice} Venice floods, e.g. [{phrase}]", "{fire} Wheat fails {phrase}")
     is :tied([_])
 }
+
+// What the authors did with one of several like findings. They're put in the order of their ranks.
+data Fate { rank: u8, is_deleted: Bool }
+type Fates = List<Fate> where 2 <= it.size <= 5
+type Layout = paragraphs | one_paragraph | list | far_apart
+
+// `word` is the same in every finding until it's reworded.
+fn finding(number: Int, word: Str = "mean") -> Text {
+  "Under SSP{number} (Li et al. 2021), {word} sea level is likely to rise by 0.{number}4 m by 2100."
+}
+
+fn Layout.of(self, findings: [Text]) -> Text {
+  var body = ""
+  for at, it in findings {
+    body.add(match self {
+      :paragraphs => "{it}\n"
+      :one_paragraph => "{it} "
+      :list => it.replace("2100.", "2100") + "\n"
+      :far_apart => "{it} {sentence_named("S{at}", :many, :period)}\n"
+    })
+  }
+
+  "{ice}\n{body}\n{rain}"
+}
+
+// Puts brackets around up to `size` words, from `start` on.
+fn with_brackets(text: Str, start: Size, size: Size) -> Text {
+  all = text.words().list()
+  end = min(start + size, all.size)
+  marked = "[{all[start..end].join(" ")}]"
+  "{all[..start].join(" ")} {marked} {all[end..].join(" ")}".trim()
+}
+
+type FindingWord = Int where 0 <= it <= 17
+type FindingWords = Int where 1 <= it <= 18
+
+test "however like findings are reordered or deleted, a comment is on its own or on none" (
+  fates: Fates,
+  layout: Layout,
+  own: u8,
+  start: FindingWord,
+  size: FindingWords,
+) {
+  numbers = List.filled_by(fates.size, at => at)
+  findings = numbers.map(at => {
+    if at == Int(own) % fates.size { with_brackets(finding(at), start, size) } else { finding(at) }
+  })
+
+  kept = numbers.filter(at => not fates[at].is_deleted).sorted_by(at => fates[at].rank)
+  check(layout.of(findings), layout.of(kept.map(at => findings[at])))
+}
+
+test "a comment stays on its finding if one of the two was reworded as they changed places" {
+  layout = each(Layout.all)
+  (start, size) = each((0, 18), (10, 1), (14, 2))
+  (own, other) = each(("global", "mean"), ("mean", "global"))
+  check(
+    layout.of([with_brackets(finding(1), start, size), finding(5)]),
+    layout.of([finding(5, other), with_brackets(finding(1, own), start, size)]),
+  )
+}
+
+test "a sentence that two like paragraphs share goes with its own, and so do several sentences" {
+  (own, other) = each(
+    ("{finding(1)} [{seas}]", "{finding(5)} {seas}"),
+    ("[{finding(1)} {seas}]", "{finding(5)} {seas}"),
+    ("[{finding(1)} {finding(2)}]", "{finding(5)} {finding(6)}"),
+  )
+
+  check("{ice}\n{own}\n{other}\n{rain}", "{ice}\n{other}\n{own}\n{rain}")
+}
+
+test "a passage that grew as it changed places with its like is found" {
+  other = "{finding(5)} {finding(6)}"
+  check(
+    "{ice}\n[{finding(1)} {finding(2)}]\n{other}\n{rain}",
+    "{ice}\n{other}\n[{finding(1)} {crops} {finding(2)}]\n{rain}",
+  )
+}
+
+test "a passage doesn't take in the like of a sentence that it lost" {
+  check(
+    "{ice} [{seas} {fire} {finding(1)}] {finding(5)} {rain}",
+    "{ice} [{seas} {fire}] {finding(5)} {rain}",
+  )
+}
+
+test "a finding that's brought into line with another one keeps its comment" {
+  check(
+    "{ice} [{finding(1)}] {rain}\n{fire} {finding(1, "global")} {crops}",
+    "{ice} [{finding(1, "global")}] {rain}\n{fire} {finding(1, "global")} {crops}",
+  )
+}

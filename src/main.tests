@@ -1615,6 +1615,16 @@ test "a comment stays on its own finding when two like ones change places" with 
   })
 }
 
+test "a comment on a sentence that two sections share stays in its own when they change places"
+    with scenarios {
+  scenarios.run(main, autostart: false, () => {
+    (africa, asia) = (h("Africa") + p(on(floods)), h("Asia") + p(floods))
+    current = amid(asia + h("Africa") + p(floods) + h("Oceans"))
+    (_, responses) = collated([current, amid(africa + asia + h("Oceans"))])
+    expect responses.locations() == ["Africa, paragraph 1"]
+  })
+}
+
 // The simulation runs this hundreds of times, so it leaves out the parsing, which writes nothing.
 fn only_save() -> u8 {
   save("out", "the draft", "the table") catch _ { return 1 }
