@@ -10,8 +10,9 @@ None.
 3. Adding comments never alters the chapter's text or how it looks, whatever names the files' styles
    have. A proposal appears only in the table.
 4. A passage with two equally good new locations is left for an editor.
-5. A comment on a passage that's gone isn't attached to another one, unless an editor says so, and its
-   row keeps the words that its reviewer saw.
+5. Unless an editor says so, a comment isn't put on another sentence that its reviewer's copy already
+   had, and one on a passage that's gone isn't attached to another. Its row keeps the words that its
+   reviewer saw.
 6. A run never overwrites anybody's work, and never leaves half a result.
 7. No response is lost, reworded or put beside another comment, and no row's number passes to another
    comment.
@@ -66,6 +67,10 @@ None.
   location has to be. An editor is shown up to five.
 - A location that the reviewer's copy already had, such as a finding's repetition in the summary,
   doesn't compete. If it's unclear which of two repetitions survived, an editor is asked.
+- A sentence has only moved if the draft has it, word for word, as often as the copy did, or less often
+  if it has six words or more. A comment from another sentence never begins or ends in it.
+- If one of two like sentences is unchanged and the other lightly reworded, their words decide which is
+  which, wherever they stand. A sentence that two unchanged paragraphs or sections share goes with its own.
 - In a copy whose text is exactly the current draft's, every comment keeps its place.
 - In the draft, a comment covers whole words, and whole fields such as citations.
 - A numbered comment that covers nothing now, or only spaces and the punctuation of another word, has

@@ -103,6 +103,8 @@ table, and delete the row. Ten tables of 20,000 rows took 30 s and 200 MB more t
   unmatched.
 - A new sentence on the same spot can't be told from a rewriting. If it has a phrase of the old one, it
   gets the comments on that phrase.
+- If two like sentences change places and both are reworded, their surroundings decide, so a comment may
+  go to the other one. So it may if the sentence is the same in both, and its paragraph changed too.
 - In a copy without dates, an author who left a comment can't be told from a reviewer, so their tracked
   changes are undone. A comment on their new word then quotes the old one, and is "not found".
 - Collating an annotated draft again writes its numbered comments afresh. They lose their "resolved"
@@ -212,6 +214,8 @@ adopted proposal or an editor's line. So is widening a place to whole fields.
   Sharing a table out among three authors gives the same result as the whole table.
 - That a comment outside the running text, or on a heading or footnote that's still there, goes to the
   editor, and that a numbered comment with no words left is gone.
+- That a comment stays on its own finding, or is "not found" with it, however like findings are
+  reordered or deleted.
 - That whole sentences are found whatever was added between them.
 - That a comment still has one row when an annotated draft is collated again.
 - That a kill, a power cut, a failing disk or a second run at once leaves both files or neither.

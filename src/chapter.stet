@@ -1,5 +1,6 @@
 // One draft's words, indexed so that a passage can be looked for without reading them all.
 import ./align { Clue, Pattern, word_score }
+import ./census { Census }
 import ./document { Paragraph, Position, Story }
 import ./formatted { Formatted }
 import ./words { Word }
@@ -25,6 +26,9 @@ pub fn Span.covers(self, other: Span) -> Bool {
   @story == other.story and @start <= other.start and other.end <= @end
 }
 
+pub fn Span.first_word(self) -> Span { Span { ..self, end: @start + 1 } }
+pub fn Span.last_word(self) -> Span { Span { ..self, start: @end - 1 } }
+
 // The result may reach past the end of its story.
 pub fn Span.widened(self, count: Size) -> Span {
   Span { ..self, start: max(@start - count, 0), end: @end + count }
@@ -42,6 +46,7 @@ pub type Chapter {
   pub readonly stories: List<Story>,
   pub readonly words: List<List<Word>>,  // Each story's words.
   triples: List<Triple>,                 // Those of the stories that take comments, by hash.
+  pub readonly census: Census = Census {},
 }
 
 pub fn Chapter.new(take stories: List<Story>) -> Chapter {
@@ -53,7 +58,9 @@ pub fn Chapter.new(take stories: List<Story>) -> Chapter {
   }
 
   triples.sort_by_int(triple => triple.hash)
-  Chapter { stories, words: all_words, triples }
+  var text = Chapter { stories, words: all_words, triples }
+  text.census = Census(text)
+  text
 }
 
 fn keys_of(run: [Word]) -> List<u64> { run.map(word => word.key) }
@@ -203,6 +210,11 @@ pub fn Chapter.count_left(self, passage: [u64], spans: [Span]) -> Size {
 pub fn Chapter.match_at(self, pattern: Pattern, span: Span) -> Match? {
   nearby = @matches_in(@area(pattern, span.story, span.start - pattern.before.size), pattern)
   nearby.filter(found => found.span.overlaps(span)).max_by(found => found.score)
+}
+
+// Returns the places that resemble the pattern, as if the story began at this word.
+pub fn Chapter.matches_from(self, word: Span, pattern: Pattern) -> List<Match> {
+  @matches_in(Span { ..@area(pattern, word.story, word.start), start: word.start }, pattern)
 }
 
 pub fn Chapter.score_at(self, pattern: Pattern, span: Span) -> Int {

@@ -3,6 +3,7 @@ part ties
 
 import ./align { Pattern, word_score }
 import ./chapter { Chapter, Match, Span }
+import ./lineage { Lineage }
 import ./phrases
 import ./sentences
 
@@ -13,7 +14,7 @@ pub type Place =
   | gone
 
 // Fewer words than this could agree by chance, as "it is very likely that" does.
-const convincing_words = 6
+pub const convincing_words = 6
 
 // An editor is shown at most this many locations.
 pub const max_contenders = 5
@@ -32,6 +33,8 @@ data Search {
   intact: Set<Span> = Set(),
   repetitions: List<Span> = [],
 }
+
+fn Search.lineage(self) -> Lineage { Lineage { source: @source, draft: @draft } }
 
 pub fn locate(source: Chapter, passage: Span, draft: Chapter) -> Place {
   spec by_words = locate_by_words(source, passage, draft)
@@ -142,7 +145,7 @@ fn locate_by_words(source: Chapter, passage: Span, draft: Chapter) -> Place {
   count = passage.size().ceil_div(max_piece_words)
   if count == 1 {
     search = Search { source, passage, pattern: source.pattern(passage), draft }
-    return search.locate_by(draft.search(search.pattern))
+    return search.locate_by(search.matches())
   }
 
   pieces = List.filled_by(count, at => locate_piece(source, draft, Span {
@@ -255,7 +258,7 @@ fn stretch_from(first: Span, spans: [Span], reach: Size) -> Span {
 
 fn locate_piece(source: Chapter, draft: Chapter, passage: Span) -> Piece {
   search = Search { source, passage, pattern: source.pattern(passage), draft }
-  matches = draft.search(search.pattern)
+  matches = search.matches()
   place = search.locate_by(matches)
   :found(span) = place else return Piece { place }
   Piece { place, runner_up: search.runner_up(matches, span) }
@@ -273,6 +276,17 @@ fn Search.runner_up(self, matches: [Match], best: Span) -> Span? {
   }
 
   none
+}
+
+// Only the best match that ends at each word is found. If that begins in another sentence's words,
+// the rest of it may still be the passage, so that's aligned again by itself.
+fn Search.matches(self) -> List<Match> {
+  all = @draft.search(@pattern)
+  starts = all.filter_map(it => {
+    if @has_enough_words(it) { @lineage().start_after_strangers(@passage, it.span) } else { none }
+  })
+
+  all + Set.of(starts).keys().flat_map(word => @draft.matches_from(word, @pattern))
 }
 
 fn Search.locate_by(self, matches: [Match]) -> Place {
@@ -384,9 +398,13 @@ fn Search.best_of(self, matches: [Match], is_cut_out: Bool) -> List<Match> {
   contenders
 }
 
+fn Search.is_recognizable(self, found: Match) -> Bool {
+  @has_enough_words(found) and not @lineage().are_strangers(@passage, found.span)
+}
+
 // Most of the passage's words have to be there. Half will do if the rest were replaced, as when
 // "medium confidence" becomes "high confidence".
-fn Search.is_recognizable(self, found: Match) -> Bool {
+fn Search.has_enough_words(self, found: Match) -> Bool {
   size = @passage.size()
   found.span.size() > 0
     and (2 * found.kept > size or (2 * found.kept == size and found.span.size() >= size))
@@ -394,7 +412,9 @@ fn Search.is_recognizable(self, found: Match) -> Bool {
 
 // Returns true if the passage's surroundings are there, and nothing between them resembles it.
 fn Search.is_gap(self, found: Match) -> Bool {
-  found.kept == 0 and 4 * (found.score + @passage.size()) >= 3 * @pattern.context_score()
+  found.kept == 0
+    and 4 * (found.score + @passage.size()) >= 3 * @pattern.context_score()
+    and not @lineage().are_strangers(@passage, found.span)
 }
 
 fn Search.is_convincing(self, found: Match, is_cut_out: Bool) -> Bool {
@@ -407,7 +427,7 @@ fn Search.is_convincing(self, found: Match, is_cut_out: Bool) -> Bool {
 }
 
 fn Search.is_same_sentence(self, span: Span) -> Bool {
-  if @intact.has(span) { return true }
+  if @intact.has(span) or @lineage().is_unchanged(@passage, span) { return true }
   @source.sentences(@passage) is some(keys) and keys.size >= 3 and @draft.sentences(span) == keys
 }
 
@@ -417,9 +437,14 @@ data Ancestry { own: Int, rival: Int, perfect: Int }
 fn Search.ancestry(self, span: Span) -> Ancestry {
   if @intact.has(span) { return @intact_ancestry(span) }
   pattern = @draft.pattern(span)
+  lineage = @lineage()
+  others = @lookalikes(pattern).filter(it => lineage.may_become(it.span, span))
+  is_displaced = not lineage.is_unchanged(@passage, span)
+    and others.any(it => lineage.is_displaced(@passage, it.span, span))
   Ancestry {
-    own: @source.score_at(pattern, @passage),
-    rival: @best_rival(pattern),
+    own: if is_displaced { 0 } else { @source.score_at(pattern, @passage) },
+    rival: others.first_where(it => not lineage.is_displaced(it.span, @passage, span))?.score
+      else 0,
     perfect: pattern.perfect_score(),
   }
 }
@@ -428,11 +453,13 @@ fn Search.ancestry(self, span: Span) -> Ancestry {
 fn Search.intact_ancestry(self, span: Span) -> Ancestry {
   pattern = Pattern { ..@draft.pattern(span), passage: @pattern.passage }
   own = @source.score_around(pattern, @passage)
-  var rival = if @passage.size() <= max_piece_words { @best_rival(pattern) } else { 0 }
+  others = if @passage.size() <= max_piece_words { @lookalikes(pattern) } else { [] }
+  var rival = others.first_where(it => not @is_elsewhere_now(it.span, span))?.score else 0
 
   // A repetition that already had the same additions is a little ahead.
   grown = if span.size() > @passage.size() { @draft.keys(span) } else { [] }
   for other in @repetitions {
+    if @is_elsewhere_now(other, span) { continue }
     lead = if @source.keys(other) == grown { 1 } else { 0 }
     rival = max(rival, @source.score_around(pattern, other) + lead)
   }
@@ -441,15 +468,16 @@ fn Search.intact_ancestry(self, span: Span) -> Ancestry {
   Ancestry { own, rival, perfect: if rival == 0 { own } else { pattern.perfect_score() } }
 }
 
-fn Search.best_rival(self, pattern: Pattern) -> Int {
-  var rival = 0
-  for found in @source.search(pattern) {
-    if 2 * found.kept >= pattern.passage.size and not found.span.overlaps(@passage) {
-      rival = max(rival, found.score)
-    }
-  }
+// Returns true if the draft still has these words of the copy, and not at the span.
+fn Search.is_elsewhere_now(self, other: Span, span: Span) -> Bool {
+  @lineage().is_still_there(other) and not @lineage().may_become(other, span)
+}
 
-  rival
+// Returns the copy's other places that resemble the pattern, with the best one first.
+fn Search.lookalikes(self, pattern: Pattern) -> List<Match> {
+  @source.search(pattern)
+    .filter(it => 2 * it.kept >= pattern.passage.size and not it.span.overlaps(@passage))
+    .sorted_by(it => -it.score)
 }
 
 // A chapter repeats its findings in its summary. If the body's sentence is deleted, the summary's

@@ -584,6 +584,11 @@ test "a passage doesn't take in the like of a sentence that it lost" {
     "{ice} [{seas} {fire} {finding(1)}] {finding(5)} {rain}",
     "{ice} [{seas} {fire}] {finding(5)} {rain}",
   )
+
+  check(
+    "{ice} {finding(5)} [{finding(1)} {seas} {fire}] {rain}",
+    "{ice} {finding(5)} [{seas} {fire}] {rain}",
+  )
 }
 
 test "a finding that's brought into line with another one keeps its comment" {

@@ -23,14 +23,45 @@ pub fn of_passage(source: Chapter, passage: Span) -> List<Sentence>? {
   sentences
 }
 
+const abbreviations =
+  Set.of(words.split("al approx ca cf eg eq fig figs ie sect vs").map(word => word.key))
+
+// Divides a story into its sentences and lines. Unlike a passage's, these run on past "et al.",
+// since the words that tell two sentences apart may be on either side of it.
+pub fn spans(chapter: Chapter, story: Size) -> List<Span> {
+  all = chapter.words[story]
+  var found = List<Span>(), start = 0
+  for end in 1..=all.size {
+    if not is_boundary(chapter, story, end) { continue }
+    runs_on = end < all.size
+      and not ends_line(chapter, story, end)
+      and (abbreviations.has(all[end - 1].key)
+        or unicode.is_lower(chapter.spelling(story, end).char_list()[0]))
+    if runs_on { continue }
+    found.push(Span { story, start, end })
+    start = end
+  }
+
+  found
+}
+
+fn ends_line(chapter: Chapter, story: Size, at: Size) -> Bool {
+  all = chapter.words[story]
+  chapter.stories[story].text.plain[all[at - 1].end..all[at].start].has('\n')
+}
+
 // Returns true if a sentence or a line ends just before this word. It errs toward yes, since a
 // sentence that's taken for two is still found. A reference in brackets may stand between two.
 fn is_boundary(chapter: Chapter, story: Size, at: Size) -> Bool {
   all = chapter.words[story]
   if at == 0 or at == all.size { return true }
+  if ends_line(chapter, story, at) { return true }
+  if chapter.spelling(story, at - 1).bytes.all(it => it.is_letter() or it.is_digit()) {
+    return false
+  }
+
   text = chapter.stories[story].text
   word = all[at - 1]
-  if text.plain[word.end..all[at].start].has('\n') { return true }
 
   // A full stop may be followed by quotes, brackets or a raised citation.
   var has_stop = false, last = ' '
