@@ -4,7 +4,8 @@ import server/scenarios {
   CommandResult, check_all_or_nothing, check_concurrent, read_file, run_command, write_file,
 }
 import ./samples {
-  automatic, comment, common, file_of, in_style, italic, lowered, p, raised, struck_through, style,
+  automatic, comment, common, file_of, grid, in_style, italic, lowered, p, raised, struck_through,
+  style,
 }
 import ./typist { Line, Typist }
 import ./viewer { View }
@@ -1622,6 +1623,44 @@ test "a comment on a sentence that two sections share stays in its own when they
     current = amid(asia + h("Africa") + p(floods) + h("Oceans"))
     (_, responses) = collated([current, amid(africa + asia + h("Oceans"))])
     expect responses.locations() == ["Africa, paragraph 1"]
+  })
+}
+
+test "a comment keeps its row and column when a table is sorted or its columns are swapped"
+    with scenarios {
+  scenarios.run(main, autostart: false, () => {
+    between = p(soils) + p(drought) + p(floods)
+    (risk, heat) = (comment("Ann", "Too high.", "High"), comment("Ann", "Source?", "High"))
+    ann = grid("Region | Risk; Asia | {risk}; Africa | High; Europe | Low")
+      + between
+      + grid("Region | Heat | Drought; Africa | {heat} | High; Asia | Low | Low")
+    again = grid("Region | Risk; Africa | High; Asia | {risk}; Europe | Low")
+      + between
+      + grid("Region | Drought | Heat; Africa | High | {heat}; Asia | Low | Low")
+    current = again.replace(risk, "High").replace(heat, "High")
+
+    (draft, _) = collated([current, ann, again].map(it => amid(it)), counts: "2 comments: 2 placed")
+    expect draft.body == viewer.view(amid(again)).body
+  })
+}
+
+test "a comment on a deleted row isn't put on a like one" with scenarios {
+  scenarios.run(main, autostart: false, () => {
+    (up, down) = ("Increase (high confidence)", "Decrease (low confidence)")
+    others = "Decrease (medium confidence) | Increase (low confidence)"
+    header = "Region | Heat | Drought | Flood"
+    rest =
+      "Asia | {up} | {others}; Europe | Increase (low confidence) | Decrease (medium confidence)"
+    ann = grid(
+      "{header}; Africa | {comment("Ann", "Source?", up)} | {others};"
+        + "{rest} | {comment("Ann", "Not in the north.", down)}"
+    )
+
+    (draft, _) = collated(
+      [amid(grid("{header}; {rest} | {down}")), amid(ann)],
+      counts: "2 comments: 1 placed, 0 for an editor to place, 1 not found",
+    )
+    expect draft.margin == ["Not in the north."] and draft.body.contains("[{down}]")
   })
 }
 

@@ -78,6 +78,12 @@ pub fn row_of(cells: [Text]) -> Text {
   "<table:table-row>{markup.join("")}</table:table-row>"
 }
 
+// Returns a table whose rows are parted by semicolons, and its cells by bars.
+pub fn grid(cells: Str) -> Text {
+  rows = cells.split(';').map(row => row_of(row.split('|').map(it => p(it.trim()))))
+  "<table:table>{rows.join("")}</table:table>"
+}
+
 // Returns a table that has a response table's header, and then these rows.
 pub fn table_of(rows: Str) -> Text {
   titles = ["No.", "Location", "Passage as reviewed", "Reviewer", "Comment", "Response"]
