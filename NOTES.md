@@ -10,9 +10,9 @@ None.
 3. Adding comments never alters the chapter's text or how it looks, whatever names the files' styles
    have. A proposal appears only in the table.
 4. A passage with two equally good new locations is left for an editor.
-5. Unless an editor says so, a comment isn't put on another sentence that its reviewer's copy already
-   had, and one on a passage that's gone isn't attached to another. Its row keeps the words that its
-   reviewer saw.
+5. Unless an editor says so, a comment isn't put on another sentence or cell that its reviewer's copy
+   already had, and one on a passage that's gone isn't attached to another. Its row keeps the words that
+   its reviewer saw.
 6. A run never overwrites anybody's work, and never leaves half a result.
 7. No response is lost, reworded or put beside another comment, and no row's number passes to another
    comment.
@@ -71,6 +71,14 @@ None.
   if it has six words or more. A comment from another sentence never begins or ends in it.
 - If one of two like sentences is unchanged and the other lightly reworded, their words decide which is
   which, wherever they stand. A sentence that two unchanged paragraphs or sections share goes with its own.
+- In the chapter's tables, a row is known by its first cell and a column by its top cell. A merged cell
+  labels all that it spans. If the table has a comment's row and column once each, in the copy and the
+  draft, and their cell has the passage, the comment is there. If the cell has it less often than it did,
+  and a search can't say which is left, an editor is asked.
+- A comment never goes to another row or column that its copy had, nor leaves one that's still there,
+  except with a sentence of six words or more that the copy and the draft each have just once.
+- Tables that share labels are told apart by their values, and by the sentences before and after them.
+  If those don't settle it, and a search finds nothing, an editor is shown the cell in each.
 - In a copy whose text is exactly the current draft's, every comment keeps its place.
 - In the draft, a comment covers whole words, and whole fields such as citations.
 - A numbered comment that covers nothing now, or only spaces and the punctuation of another word, has

@@ -105,6 +105,10 @@ table, and delete the row. Ten tables of 20,000 rows took 30 s and 200 MB more t
   gets the comments on that phrase.
 - If two like sentences change places and both are reworded, their surroundings decide, so a comment may
   go to the other one. So it may if the sentence is the same in both, and its paragraph changed too.
+- A table's row is known by its first cell, and a column by its top cell. If that label is reworded or
+  repeated, only the words around a cell say which it is. After a sort or a deletion, its comment may then
+  be "not found", or go to a like cell whose label is new or the same. Where the first column only numbers
+  the rows, or the top row holds values, those still count as the labels.
 - In a copy without dates, an author who left a comment can't be told from a reviewer, so their tracked
   changes are undone. A comment on their new word then quotes the old one, and is "not found".
 - Collating an annotated draft again writes its numbered comments afresh. They lose their "resolved"
@@ -156,8 +160,8 @@ passage for the original, and move that.
 
 *Searching for a passage.* These rules limit where a search may put a comment. It isn't proved that a
 passage which is still there gets found, since finding, scoring and ruling out locations are only tested.
-A comment may also be placed in other ways, which are only tested too: by a copy of the current draft, an
-adopted proposal or an editor's line. So is widening a place to whole fields.
+A comment may also be placed in other ways, which are only tested too: by a copy of the current draft, a
+cell's labels, an adopted proposal or an editor's line. So is widening a place to whole fields.
 - *Ties go to the editor.* For up to 100 words, or for whole sentences, a location is chosen only if it
   scores higher than every separate one that wasn't ruled out. If there are some and none is ahead, the
   editor is asked. A search by whole sentences may settle a tie between words, by scoring them again.
@@ -215,7 +219,7 @@ adopted proposal or an editor's line. So is widening a place to whole fields.
 - That a comment outside the running text, or on a heading or footnote that's still there, goes to the
   editor, and that a numbered comment with no words left is gone.
 - That a comment stays on its own finding, or is "not found" with it, however like findings are
-  reordered or deleted.
+  reordered or deleted. The same for a cell, and a table's rows and columns.
 - That whole sentences are found whatever was added between them.
 - That a comment still has one row when an annotated draft is collated again.
 - That a kill, a power cut, a failing disk or a second run at once leaves both files or neither.

@@ -5,9 +5,7 @@ import ./sentences
 
 // `key` stands for a sentence's words. `homes` stand for those words within just the same
 // paragraph, and within just the same section.
-pub data Sentence { start: Size, end: Size, key: u64, homes: [u64; 2] }
-
-pub fn Sentence.size(self) -> Int { @end - @start }
+pub data Sentence { span: Span, key: u64, homes: [u64; 2] }
 
 // `counts` says how often the running text has each key and each home.
 pub data Census { by_story: List<List<Sentence>> = [], counts: Map<u64, Int> = Map() }
@@ -27,17 +25,13 @@ pub fn Census.new(text: Chapter) -> Census {
 }
 
 fn sentences_in(text: Chapter, story: Size) -> List<Sentence> {
-  var all = sentences.spans(text, story).map(span => Sentence {
-    start: span.start,
-    end: span.end,
-    key: key_of(text.keys(span)),
-    homes: [0, 0],
-  })
+  var all = sentences.spans(text, story)
+    .map(span => Sentence { span, key: key_of(text.keys(span)), homes: [0, 0] })
 
   paragraphs = text.stories[story].paragraphs
   for level, openings in [copy paragraphs, paragraphs.filter(it => it.is_heading)] {
     groups = List.filled_by(all.size, at => at).group_by(at => {
-      openings.partition_point(it => it.start <= text.words[story][all[at].start].start)
+      openings.partition_point(it => it.start <= text.words[story][all[at].span.start].start)
     })
 
     for _, members in groups {
@@ -67,6 +61,6 @@ pub fn Census.count(self, key: u64) -> Int { @counts.get(key) else 0 }
 // Returns the sentences that the span has any of.
 pub fn Census.under(self, span: Span) -> [Sentence] {
   all = @by_story[span.story]
-  first = all.partition_point(it => it.end <= span.start)
-  all[first..all.partition_point(it => it.start < span.end)]
+  first = all.partition_point(it => it.span.end <= span.start)
+  all[first..all.partition_point(it => it.span.start < span.end)]
 }

@@ -3,6 +3,7 @@ import ./align { Clue, Pattern, word_score }
 import ./census { Census }
 import ./document { Paragraph, Position, Story }
 import ./formatted { Formatted }
+import ./grids { Grids }
 import ./words { Word }
 
 // A passage's surroundings are the rest of its sentence, up to a limit, and some words beyond that.
@@ -47,6 +48,7 @@ pub type Chapter {
   pub readonly words: List<List<Word>>,  // Each story's words.
   triples: List<Triple>,                 // Those of the stories that take comments, by hash.
   pub readonly census: Census = Census {},
+  pub readonly grids: Grids = Grids {},
 }
 
 pub fn Chapter.new(take stories: List<Story>) -> Chapter {
@@ -60,6 +62,7 @@ pub fn Chapter.new(take stories: List<Story>) -> Chapter {
   triples.sort_by_int(triple => triple.hash)
   var text = Chapter { stories, words: all_words, triples }
   text.census = Census(text)
+  text.grids = Grids(text)
   text
 }
 
@@ -179,7 +182,7 @@ pub fn Chapter.hung_from(self, story: Size) -> Span? {
   @covered(anchor.story, anchor.at, anchor.at)
 }
 
-fn Chapter.words_of(self, story: Size, paragraph: Paragraph) -> Span {
+pub fn Chapter.words_of(self, story: Size, paragraph: Paragraph) -> Span {
   Span {
     story,
     start: @words[story].partition_point(word => word.start < paragraph.start),

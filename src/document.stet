@@ -26,7 +26,11 @@ pub data Story {
 pub data Anchor { story: Size, at: Size }
 
 // The bytes from `start` to `end` of a story, which came from the element at `node`.
-pub data Paragraph { node: Size, start: Size, end: Size, is_heading: Bool }
+pub data Paragraph { node: Size, start: Size, end: Size, is_heading: Bool, slot: Slot? = none }
+
+// Where a cell is in the table at `table_node`. `at` has its row and its column, and `spans` has
+// how many of each it takes up.
+pub data Slot { table_node: Size, at: [Size; 2], spans: [Size; 2] = [1, 1] }
 
 // The place just before a node, or that many bytes into it if it's text.
 pub data Position { node: Size, offset: Size = 0 }
@@ -122,6 +126,8 @@ data Scope {
   stylesheet: Size = 0,
   comment: Size? = none,  // The comment whose wording this is.
   field: Size? = none,    // The outermost element in this paragraph that can't hold a comment.
+  table_node: Size? = none,
+  slot: Slot? = none,  // The innermost cell that this is in, within its story.
 }
 
 type Reader {
@@ -130,9 +136,10 @@ type Reader {
   insertions: List<Insertion> = [],
   open_insertions: List<Insertion> = [],
   scopes: List<Scope>,
-  stylesheets: List<Styles>,          // The file's, and then those of the documents that it embeds.
-  unended: Map<Text, Size> = Map(),   // The comments whose range may still end, by their names.
+  stylesheets: List<Styles>,  // The file's, and then those of the documents that it embeds.
+  unended: Map<Text, Size> = Map(),  // The comments whose range may still end, by their names.
   keeps_space: List<Bool> = [false],  // For each story, whether whitespace would now be shown.
+  filled: Map<Size, List<Size>> = Map(),  // For each table, how many cells each row has so far.
 }
 
 pub fn read(nodes: [Node]) -> Document {
@@ -200,6 +207,7 @@ fn Reader.open(edit self, element: Element, nodes: [Node], at: Size) {
       start,
       end: start,
       is_heading: element.name == "text:h",
+      slot: scope.slot,
     }
   } else if role is :other {
     if scope.field is none and not can_hold_comments(element.name) { scope.field = at }
@@ -218,6 +226,7 @@ fn Reader.open(edit self, element: Element, nodes: [Node], at: Size) {
     // All the text in a comment is part of its wording.
     if outer.comment is none or element.name == "office:annotation" {
       scope.story = @stories.size
+      scope.slot = none
       scope.look = @stylesheets[scope.stylesheet].base
       takes_comments = role is :chapter_text and not scope.is_hidden
       is_outside = scope.is_in_layout and not takes_comments and not scope.is_deleted
@@ -234,6 +243,11 @@ fn Reader.open(edit self, element: Element, nodes: [Node], at: Size) {
     "office:annotation-end" => @end_comment(element)
     "text:change-start" => @start_insertion(element)
     "text:change-end" => @end_insertion(element)
+    "table:table" => scope.table_node = at
+    "table:table-row" => if scope.table_node is some(node) {
+      @filled.get_or_insert(node, []).push(0)
+    }
+    "table:table-cell" | "table:covered-table-cell" => scope.slot = @next_slot(scope, element)
     "text:s" => @add_whitespace(" ".repeat(space_count(element)))
     "text:tab" => @add_whitespace("\t")
     "text:line-break" => @add_whitespace("\n")
@@ -255,6 +269,31 @@ fn Reader.close(edit self) {
 
   if scope.comment is some(index) and @scope().comment != index {
     @comments[index].remark.wording = @stories[scope.story].without_last_line_feed()
+  }
+}
+
+fn Reader.next_slot(edit self, scope: Scope, cell: Element) -> Slot? {
+  table_node = try scope.table_node
+  edit rows = @filled.get(table_node) else return none
+  row = rows.size - 1
+  column = rows[row]
+  rows[row] += cell_count(cell, "table:number-columns-repeated")
+  Slot {
+    table_node,
+    at: [row, column],
+    spans: [
+      cell_count(cell, "table:number-rows-spanned"),
+      cell_count(cell, "table:number-columns-spanned"),
+    ],
+  }
+}
+
+// A count that makes no sense is taken for a missing one, since the cell's text can still be read.
+fn cell_count(cell: Element, name: Str) -> Size {
+  if cell.get(name)?.trim().to_int() is some(count) and 1 <= count <= u16.max_value() {
+    count
+  } else {
+    1
   }
 }
 

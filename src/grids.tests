@@ -1,17 +1,41 @@
 import ./chapter { Chapter }
-import ./samples { comment, document_of, grid, p }
+import ./document { Document }
+import ./flat_xml { Element, Node }
+import ./samples { grid, p }
 import ./sightings
 
 const ice = "Arctic summer ice has thinned in every decade since 1979."
 const rain = "Monsoon rainfall is likely to increase over South Asia."
+
+// Starting a parser for each drawn table would take too long, and this markup is very plain.
+fn document_of(body: Str) -> Document {
+  var nodes = List<Node>()
+  source = "<office:document><office:text>{body}</office:text></office:document>"
+  for piece in source.split('<').list()[1..] {
+    (tag, some(text)) = piece.cut('>') else panic("every tag ends")
+    (name, attribute) = tag.trim_suffix("/").cut(' ')
+    var element = Element { name }
+    if attribute?.cut('=') is some((key, some(value))) {
+      element.attributes.push((key, value.trim_chars("'")))
+    }
+
+    if not tag.starts_with("/") { nodes.push(:open(element)) }
+    if tag.starts_with("/") or tag.ends_with("/") { nodes.push(:close) }
+    nodes.push(:text(text))
+  }
+
+  document.read(nodes)
+}
 
 fn unmarked(body: Str) -> Text { body.replace("[", "").replace("]", "") }
 
 // Ann's comment is on what's in brackets in `was`, and belongs on what's in brackets in `now`. If
 // there are none it isn't found, and if there are several an editor is offered them.
 fn check(was: Str, now: Str) {
-  (opening, closing) = comment("Ann", "?", "|").cut('|')
-  ann = document_of(p(ice) + was.replace("[", opening).replace("]", closing else "") + p(rain))
+  marked = was
+    .replace("[", "<office:annotation office:name='a'/>")
+    .replace("]", "<office:annotation-end office:name='a'/>")
+  ann = document_of(p(ice) + marked + p(rain))
   draft = Chapter(document_of(p(ice) + unmarked(now) + p(rain)).stories)
   place = sightings.in_file(1, [ann], draft)[0].place
 
@@ -154,19 +178,23 @@ test "like findings that change places within a cell keep their comments" {
   check(grid("Topic | Text; Seas | {low} {high}"), grid("Topic | Text; Seas | {high}"))
 }
 
-test "a merged cell labels all its rows, and leaves the other cells in their columns" {
-  (cell, covered) = ("<table:table-cell>", "<table:covered-table-cell/>")
-  tall = "<table:table-cell table:number-rows-spanned='2'>"
-  [was, now] = [
-    "Region | Heat | Rain; Asia | Low | Low; * | [High] | High; Africa | High | High",
-    "Region | Heat | Rain; Africa | Low | High; Asia | Low | Low; * | [High] | High",
-  ].map(it => {
-    grid(it)
-      .replace("{cell}{p("Asia")}", tall + p("Asia"))
-      .replace("{cell}{p("*")}</table:table-cell>", covered)
-  }) else panic("there are two")
+// Asia's label spans two rows, and covers the cell that has a *.
+fn merged(cells: Str) -> Text {
+  cell = "<table:table-cell>"
+  grid(cells)
+    .replace(cell + p("Asia"), "<table:table-cell table:number-rows-spanned='2'>" + p("Asia"))
+    .replace("{cell}{p("*")}</table:table-cell>", "<table:covered-table-cell/>")
+}
 
-  check(was, now)
+test "a merged cell labels all its rows, and leaves the other cells in their columns" {
+  (header, asia) = ("Region | Heat | Rain", "Asia | Low | Low; * | High | High")
+  africa = "Africa | [High] | High"
+  check(merged("{header}; {asia}; {africa}"), merged("{header}; {africa}; {asia}"))
+  check(merged("{header}; {africa}; {asia}"), merged("{header}; {asia}"))
+  check(
+    merged("{header}; Asia | Low | Low; * | [High] | High"),
+    merged("Region | Rain; Asia | Low; * | High"),
+  )
 }
 
 test "a table within a cell has rows and columns of its own" {

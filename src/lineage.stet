@@ -1,19 +1,24 @@
 // Parallel findings differ by a word or two, so a search takes one that has moved into another's
 // place for a rewording of it. This says which of the draft's words can't have come from which of
 // the copy's, whatever is around them.
+part heirs
+
 import ./census { Sentence }
 import ./chapter { Chapter, Span }
-import ./locate { convincing_words }
+import ./grids { Cell, Pairing }
+import ./locate { Place, convincing_words, max_contenders }
 
 // A reviewer's copy, and the current draft. Below, `was` is in the one and `now` in the other.
-pub data Lineage { source: read Chapter, draft: read Chapter }
+pub data Lineage { source: read Chapter, draft: read Chapter, tables: read Pairing }
 
-// Returns true if `now` begins or ends in a sentence that the copy had somewhere else than at
-// `was`.
+// Returns true if `now` begins or ends in a sentence or a cell that isn't one of those of `was`.
 pub fn Lineage.are_strangers(self, was: Span, now: Span) -> Bool {
-  own = @source.census.under(was)
   ends = @draft.census.under(now)
-  [ends.first(), ends.last()].any(end => end is some(it) and @is_foreign(it, own))
+  [ends.first(), ends.last()].any(end => {
+    it = end else return false
+    not @may_come_from(was, it)
+      or (@cell_of(it) is some(cell) and @is_out_of_line(was, cell) and not @is_followed(was, it))
+  })
 }
 
 // If `now` only begins in such a sentence, returns the first of its words that isn't in one.
@@ -23,25 +28,44 @@ pub fn Lineage.start_after_strangers(self, was: Span, now: Span) -> Span? {
   }
 
   @draft.census.under(now)[1..]
-    .map(it => Span { ..now, start: it.start, end: it.start + 1 })
+    .map(it => it.span.first_word())
     .first_where(word => not @are_strangers(was, word))
 }
 
 // Returns true if `was` may have become just `now`, from end to end.
 pub fn Lineage.may_become(self, was: Span, now: Span) -> Bool {
-  not @are_strangers(was.first_word(), now.first_word())
-    and not @are_strangers(was.last_word(), now.last_word())
+  ends = @draft.census.under(now)
+  @may_come_from(was.first_word(), ends[0]) and @may_come_from(was.last_word(), ends[ends.size - 1])
 }
 
-fn Lineage.is_foreign(self, now: Sentence, own: [Sentence]) -> Bool {
-  @has_only_moved(now) and own.all(was => was.key != now.key or @have_other_homes(was, now))
+// Returns false if the copy had the draft's sentence, or its cell, somewhere else than at `was`.
+fn Lineage.may_come_from(self, was: Span, now: Sentence) -> Bool {
+  if @cell_of(now) is some(cell) and @former(cell) is some(former) {
+    if not former.span.overlaps(was) { return @is_followed(was, now) }
+
+    // A cell that now reads as another one did has only been reworded.
+    if not @source.census.under(former.span).any(it => it.key == now.key) { return true }
+  }
+
+  not @has_only_moved(now)
+    or @source.census.under(was).any(it => it.key == now.key and not @have_other_homes(it, now))
+}
+
+fn Lineage.cell_of(self, now: Sentence) -> Cell? { @draft.grids.under(now.span).first() }
+
+// A sentence of `was` is followed even to another cell, if there's no mistaking it.
+fn Lineage.is_followed(self, was: Span, now: Sentence) -> Bool {
+  now.span.size() >= convincing_words
+    and @source.census.count(now.key) == 1
+    and @draft.census.count(now.key) == 1
+    and @source.census.under(was).any(it => it.key == now.key)
 }
 
 // If the draft has a sentence more often than the copy did, another may have been brought into line
 // with it. So may a short one, such as "High confidence.", if it's less often.
 fn Lineage.has_only_moved(self, now: Sentence) -> Bool {
   (had, has) = (@source.census.count(now.key), @draft.census.count(now.key))
-  had == has or (had > has and now.size() >= convincing_words)
+  had == has or (had > has and now.span.size() >= convincing_words)
 }
 
 // A sentence that two paragraphs or sections share stays with each, if neither has changed.
@@ -64,17 +88,20 @@ pub fn Lineage.is_still_there(self, was: Span) -> Bool {
 pub fn Lineage.is_unchanged(self, was: Span, now: Span) -> Bool {
   found = @draft.census.under(now)
   found.map(it => it.key) == @source.census.under(was).map(it => it.key)
-    and found.sum(it => it.size()) >= convincing_words
+    and found.sum(it => it.span.size()) >= convincing_words
     and found.all(it => @has_only_moved(it))
 }
 
-// Returns true if `was` is still there, and `now` is a light rewording of `other`, which it's more
-// like.
-pub fn Lineage.is_displaced(self, was: Span, other: Span, now: Span) -> Bool {
+// Returns true if `was` is still there, and `now` is a light rewording of another of the copy's
+// places, which it's more like.
+pub fn Lineage.is_displaced(self, was: Span, others: [Span], now: Span) -> Bool {
   if not @is_still_there(was) { return false }
   wording = wording_of(@draft, now)
-  changes = difference(wording, wording_of(@source, other))
-  2 * changes <= wording.size and changes < difference(wording, wording_of(@source, was))
+  own_changes = difference(wording, wording_of(@source, was))
+  own_changes > 0 and others.any(it => {
+    changes = difference(wording, wording_of(@source, it))
+    2 * changes <= wording.size and changes < own_changes and @may_become(it, now)
+  })
 }
 
 fn wording_of(text: Chapter, span: Span) -> Set<u64> {

@@ -3,6 +3,7 @@ part ties
 
 import ./align { Pattern, word_score }
 import ./chapter { Chapter, Match, Span }
+import ./grids { Pairing }
 import ./lineage { Lineage }
 import ./phrases
 import ./sentences
@@ -30,17 +31,23 @@ data Search {
   passage: Span,
   pattern: Pattern,
   draft: read Chapter,
+  tables: read Pairing,
   intact: Set<Span> = Set(),
   repetitions: List<Span> = [],
 }
 
-fn Search.lineage(self) -> Lineage { Lineage { source: @source, draft: @draft } }
+fn Search.lineage(self) -> Lineage { Lineage { source: @source, draft: @draft, tables: @tables } }
 
-pub fn locate(source: Chapter, passage: Span, draft: Chapter) -> Place {
-  spec by_words = locate_by_words(source, passage, draft)
+pub fn locate(
+  source: Chapter,
+  passage: Span,
+  draft: Chapter,
+  tables: Pairing = Pairing {},
+) -> Place {
+  spec by_words = locate_by_words(source, passage, draft, tables)
 
   // Nothing overrules the last search that was made, except in which places an editor is shown.
-  claim if sentence_search(source, passage, draft, by_words) is some(search) {
+  claim if sentence_search(source, passage, draft, tables, by_words) is some(search) {
     (result is :tied(_) and search.locate_by_sentences(by_words) is :tied(_))
       or result == search.locate_by_sentences(by_words)
   } else {
@@ -52,15 +59,21 @@ pub fn locate(source: Chapter, passage: Span, draft: Chapter) -> Place {
     not phrases.surroundings(source, passage, draft, span).are_gone()
   }
 
-  aligned = locate_by_words(source, passage, draft)
-  search = sentence_search(source, passage, draft, aligned) else return aligned
+  aligned = locate_by_words(source, passage, draft, tables)
+  search = sentence_search(source, passage, draft, tables, aligned) else return aligned
   place = search.locate_by_sentences(aligned)
   has_grown = search.intact.any(span => span.size() > passage.size())
   if not has_grown and place is :tied(_) and aligned is :tied(_) { aligned } else { place }
 }
 
 // Returns none if looking for the passage's whole sentences can't add to what its words found.
-fn sentence_search(source: Chapter, passage: Span, draft: Chapter, aligned: Place) -> Search? {
+fn sentence_search(
+  source: Chapter,
+  passage: Span,
+  draft: Chapter,
+  tables: Pairing,
+  aligned: Place,
+) -> Search? {
   sought = try sentences.of_passage(source, passage)
   if sought.size == 1 { return none }
   intact = sentences.places(sought, draft)
@@ -76,6 +89,7 @@ fn sentence_search(source: Chapter, passage: Span, draft: Chapter, aligned: Plac
     passage,
     pattern: source.pattern(passage),
     draft,
+    tables,
     intact: Set.of(intact),
     repetitions: sentences.places(sought, source).filter(span => not span.overlaps(passage)),
   }
@@ -141,14 +155,14 @@ fn Search.intact_match(self, span: Span) -> Match {
   Match { span, score: @draft.score_around(@pattern, span) - cost, kept: @passage.size() }
 }
 
-fn locate_by_words(source: Chapter, passage: Span, draft: Chapter) -> Place {
+fn locate_by_words(source: Chapter, passage: Span, draft: Chapter, tables: Pairing) -> Place {
   count = passage.size().ceil_div(max_piece_words)
   if count == 1 {
-    search = Search { source, passage, pattern: source.pattern(passage), draft }
+    search = Search { source, passage, pattern: source.pattern(passage), draft, tables }
     return search.locate_by(search.matches())
   }
 
-  pieces = List.filled_by(count, at => locate_piece(source, draft, Span {
+  pieces = List.filled_by(count, at => locate_piece(source, draft, tables, Span {
     story: passage.story,
     start: passage.start + passage.size() * at / count,
     end: passage.start + passage.size() * (at + 1) / count,
@@ -256,8 +270,8 @@ fn stretch_from(first: Span, spans: [Span], reach: Size) -> Span {
   }
 }
 
-fn locate_piece(source: Chapter, draft: Chapter, passage: Span) -> Piece {
-  search = Search { source, passage, pattern: source.pattern(passage), draft }
+fn locate_piece(source: Chapter, draft: Chapter, tables: Pairing, passage: Span) -> Piece {
+  search = Search { source, passage, pattern: source.pattern(passage), draft, tables }
   matches = search.matches()
   place = search.locate_by(matches)
   :found(span) = place else return Piece { place }
@@ -438,13 +452,13 @@ fn Search.ancestry(self, span: Span) -> Ancestry {
   if @intact.has(span) { return @intact_ancestry(span) }
   pattern = @draft.pattern(span)
   lineage = @lineage()
-  others = @lookalikes(pattern).filter(it => lineage.may_become(it.span, span))
-  is_displaced = not lineage.is_unchanged(@passage, span)
-    and others.any(it => lineage.is_displaced(@passage, it.span, span))
+  others = @lookalikes(pattern)
+  is_displaced = lineage.is_displaced(@passage, others.map(it => it.span), span)
   Ancestry {
     own: if is_displaced { 0 } else { @source.score_at(pattern, @passage) },
-    rival: others.first_where(it => not lineage.is_displaced(it.span, @passage, span))?.score
-      else 0,
+    rival: best_score(others, it => {
+      lineage.may_become(it, span) and not lineage.is_displaced(it, [@passage], span)
+    }),
     perfect: pattern.perfect_score(),
   }
 }
@@ -454,7 +468,7 @@ fn Search.intact_ancestry(self, span: Span) -> Ancestry {
   pattern = Pattern { ..@draft.pattern(span), passage: @pattern.passage }
   own = @source.score_around(pattern, @passage)
   others = if @passage.size() <= max_piece_words { @lookalikes(pattern) } else { [] }
-  var rival = others.first_where(it => not @is_elsewhere_now(it.span, span))?.score else 0
+  var rival = best_score(others, it => not @is_elsewhere_now(it, span))
 
   // A repetition that already had the same additions is a little ahead.
   grown = if span.size() > @passage.size() { @draft.keys(span) } else { [] }
@@ -473,11 +487,20 @@ fn Search.is_elsewhere_now(self, other: Span, span: Span) -> Bool {
   @lineage().is_still_there(other) and not @lineage().may_become(other, span)
 }
 
-// Returns the copy's other places that resemble the pattern, with the best one first.
+// Returns the copy's other places that resemble the pattern.
 fn Search.lookalikes(self, pattern: Pattern) -> List<Match> {
   @source.search(pattern)
     .filter(it => 2 * it.kept >= pattern.passage.size and not it.span.overlaps(@passage))
-    .sorted_by(it => -it.score)
+}
+
+// A table may have thousands of like cells, so only a match that would lead is tested.
+fn best_score(matches: [Match], is_rival: fn(Span) -> Bool) -> Int {
+  var best = 0
+  for it in matches {
+    if it.score > best and is_rival(it.span) { best = it.score }
+  }
+
+  best
 }
 
 // A chapter repeats its findings in its summary. If the body's sentence is deleted, the summary's

@@ -1640,7 +1640,7 @@ test "a comment keeps its row and column when a table is sorted or its columns a
     current = again.replace(risk, "High").replace(heat, "High")
 
     (draft, _) = collated([current, ann, again].map(it => amid(it)), counts: "2 comments: 2 placed")
-    expect draft.body == viewer.view(amid(again)).body
+    expect draft.rows == viewer.view(amid(again)).rows
   })
 }
 
@@ -1660,7 +1660,7 @@ test "a comment on a deleted row isn't put on a like one" with scenarios {
       [amid(grid("{header}; {rest} | {down}")), amid(ann)],
       counts: "2 comments: 1 placed, 0 for an editor to place, 1 not found",
     )
-    expect draft.margin == ["Not in the north."] and draft.body.contains("[{down}]")
+    expect draft.margin == ["Not in the north."] and draft.rows[2][3] == "[{down}]"
   })
 }
 

@@ -134,6 +134,9 @@ pub table Tag | element: Str {
   region      | "text:changed-region"
   deletion    | "text:deletion"
   marker      | "text:change"
+  whole_table | "table:table"
+  row         | "table:table-row"
+  cell        | "table:table-cell"
 }
 
 pub type Step = open(Tag) | close | write

@@ -5,7 +5,9 @@ import unicode
 import ./chapter { Chapter, Span }
 import ./document { Comment, Document, Remark, Story }
 import ./formatted { Formatted }
+import ./grids { Pairing }
 import ./labels
+import ./lineage { Lineage }
 import ./locate { Place }
 import ./namesakes
 import ./proposals { Edits }
@@ -178,11 +180,13 @@ fn has_lost_its_words(source: Chapter, comment: Comment) -> Bool {
 
 // The text that some comments were made on. If it's the current draft's, `twins` has the draft's
 // number for each of its stories.
-data Source { chapter: Chapter, twins: Map<Size, Size> }
+data Source { chapter: Chapter, twins: Map<Size, Size>, tables: Pairing }
 
 fn Source.new(take stories: List<Story>, draft: Chapter) -> Source {
   text = Chapter(stories)
-  Source { twins: text.twin_stories(draft), chapter: text }
+  twins = text.twin_stories(draft)
+  tables = if twins.is_empty() { grids.paired(text.grids, draft.grids) } else { Pairing {} }
+  Source { chapter: text, twins, tables }
 }
 
 data Finding { excerpt: Excerpt, place: Place, vicinity: List<Span> = [] }
@@ -206,7 +210,8 @@ fn Source.place_of(self, passage: Span, draft: Chapter) -> Place {
   place = if @twins.get(passage.story) is some(story) {
     Place.found(Span { ..passage, story })
   } else {
-    locate.locate(@chapter, passage, draft)
+    lineage = Lineage { source: @chapter, draft, tables: @tables }
+    lineage.place_of(passage, () => locate.locate(@chapter, passage, draft, @tables))
   }
 
   match place {

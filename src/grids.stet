@@ -1,0 +1,197 @@
+// A draft's tables. A row is known by its first cell, and a column by its top cell.
+import arrays
+import ./census
+import ./chapter { Chapter, Span }
+import ./document { Slot }
+import ./locate
+
+// A cell that has text. `labels` stand for the words of its row's label, and of its column's.
+pub data Cell { grid: Size, span: Span, labels: [u64; 2] }
+
+// `lines` has the rows that have each label, and then the columns. `values` stands for each cell
+// that isn't a label, and `neighbors` for the sentences before and after the table.
+data Grid {
+  cells: Map<[u64; 2], Cell> = Map(),
+  lines: [Map<u64, Set<Size>>; 2] = [Map(), Map()],
+  values: Set<u64> = Set(),
+  neighbors: [u64?; 2],
+}
+
+// `paragraphs` has the words of each one that's in a cell, in order.
+pub data Grids { all: List<Grid> = [], paragraphs: List<(Span, Cell)> = [] }
+
+pub fn Grids.new(text: Chapter) -> Grids {
+  var grids = Grids {}
+  for Span { story, .. } in text.running_text() {
+    parts = text.stories[story].paragraphs.filter_map(it => {
+      span = text.words_of(story, it)
+      if span.size() > 0 { Part { slot: try it.slot, span } } else { none }
+    })
+
+    for _, its_parts in parts.group_by(it => it.slot.table_node) { grids.add(its_parts, text) }
+  }
+
+  grids.paragraphs.sort_by(it => (it.0.story, it.0.start))
+  grids
+}
+
+// Some or all of a cell's words.
+data Part { slot: Slot, span: Span }
+
+fn extent(parts: [Part]) -> Span {
+  var whole = copy parts[0].span
+  for it in parts {
+    whole = Span {
+      ..whole,
+      start: min(whole.start, it.span.start),
+      end: max(whole.end, it.span.end),
+    }
+  }
+
+  whole
+}
+
+fn Grids.add(edit self, parts: [Part], text: Chapter) {
+  by_slot = parts.group_by(it => it.slot)
+  wholes = by_slot.map((slot, its_parts) => Part { slot, span: extent(its_parts) })
+  labels = [0, 1].map(axis => {
+    wholes
+      .filter(it => it.slot.at[1 - axis] == 0)
+      .map(it => Label { slot: it.slot, key: census.key_of(text.keys(it.span)) })
+  })
+
+  around = extent(parts).widened(1)
+  var grid = Grid {
+    neighbors: arrays.map([around.first_word(), around.last_word()], word => {
+      if word.overlaps(extent(parts)) { none } else { text.census.under(word).first()?.key }
+    }),
+  }
+
+  for Part { slot, span } in wholes {
+    cell = Cell {
+      grid: @all.size,
+      span,
+      labels: [label_of(slot, 0, labels[0]), label_of(slot, 1, labels[1])],
+    }
+
+    grid.cells[cell.labels] = cell
+    for axis, label in cell.labels {
+      _ = grid.lines[axis].get_or_insert(label, Set()).add(slot.at[axis])
+    }
+
+    if not slot.at.has(0) {
+      _ = grid.values.add(census.key_of(cell.labels[..] + text.keys(span)))
+    }
+
+    for it in by_slot[slot] { @paragraphs.push((it.span, cell)) }
+  }
+
+  @all.push(grid)
+}
+
+data Label { slot: Slot, key: u64 }
+
+// A merged cell is the label of each row or column that it spans.
+fn label_of(slot: Slot, axis: Size, labels: [Label]) -> u64 {
+  last = labels[..labels.partition_point(it => it.slot.at[axis] <= slot.at[axis])].last()
+  if last is some(label) and slot.at[axis] < label.slot.at[axis] + label.slot.spans[axis] {
+    label.key
+  } else {
+    census.key_of([])
+  }
+}
+
+// Returns the cell of each paragraph that the span has any of.
+pub fn Grids.under(self, span: Span) -> List<Cell> {
+  rest = @paragraphs[
+    @paragraphs.partition_point(it => { (it.0.story, it.0.end) <= (span.story, span.start) })..
+  ]
+  rest[..rest.partition_point(it => it.0.overlaps(span))].map(it => it.1)
+}
+
+// Returns the table's cell that has these labels, unless it has either of them twice.
+pub fn Grids.find(self, grid: Size, labels: [u64; 2]) -> Cell? {
+  is_sole = every axis, label in labels { @all[grid].lines[axis].get(label)?.size == 1 }
+  if is_sole { @all[grid].cells.get(labels) } else { none }
+}
+
+pub fn Grids.has_label(self, grid: Size, axis: Size, label: u64) -> Bool {
+  @all[grid].lines[axis].has(label)
+}
+
+// Which of the draft's tables each of a copy's has become, and the reverse. If that isn't clear,
+// `options` has those that it may have, with the likeliest first.
+pub data Pairing {
+  heirs: Map<Size, Size> = Map(),
+  origins: Map<Size, Size> = Map(),
+  options: Map<Size, List<Size>> = Map(),
+}
+
+pub fn Pairing.candidates(self, grid: Size) -> List<Size> {
+  if @heirs.get(grid) is some(heir) { [heir] } else { @options.get(grid) else [] }
+}
+
+data Pair { was: Size, now: Size, score: Int }
+
+// A neighbor that's the same earns this, and so does each half of the values.
+const share = 100
+
+// Many tables have the same labels, so their values and their neighbors decide among those.
+pub fn paired(source: Grids, draft: Grids) -> Pairing {
+  pairs = possible_pairs(source, draft).sorted_by(it => -it.score)
+  by_source = pairs.group_by(it => it.was)
+  by_draft = pairs.group_by(it => it.now)
+  var pairing = Pairing {}
+  for pair in pairs {
+    if not pairing.is_open(pair) { continue }
+    is_clear = pair.score >= share and (by_source[pair.was] + by_draft[pair.now]).all(it => {
+      it == pair or not pairing.is_open(it) or locate.is_clear_lead(pair.score, it.score, 4 * share)
+    })
+
+    if is_clear {
+      pairing.heirs[pair.was] = pair.now
+      pairing.origins[pair.now] = pair.was
+    } else {
+      pairing.options.get_or_insert(pair.was, []).push(pair.now)
+    }
+  }
+
+  pairing
+}
+
+fn Pairing.is_open(self, pair: Pair) -> Bool {
+  not @heirs.has(pair.was) and not @origins.has(pair.now)
+}
+
+// A table that has only moved is never taken for another that has.
+fn possible_pairs(source: Grids, draft: Grids) -> List<Pair> {
+  (had, has) = (source.contents(), draft.contents())
+  are_kept = had.map(key => has.count(it => it == key) >= had.count(it => it == key))
+  are_old = has.map(key => has.count(it => it == key) <= had.count(it => it == key))
+  var pairs = List<Pair>()
+  for was, one in source.all {
+    for now, other in draft.all {
+      if had[was] != has[now] and are_kept[was] and are_old[now] { continue }
+      if one.shares_labels_with(other) { pairs.push(Pair { was, now, score: one.likeness(other) }) }
+    }
+  }
+
+  pairs
+}
+
+// Returns a key for each table's cells, whatever their order.
+fn Grids.contents(self) -> List<u64> {
+  @all.map(
+    it => census.key_of((it.values.keys() + it.lines[0].keys() + it.lines[1].keys()).sorted())
+  )
+}
+
+fn Grid.shares_labels_with(self, other: Grid) -> Bool {
+  every axis, labels in @lines { labels.any((label, _) => other.lines[axis].has(label)) }
+}
+
+fn Grid.likeness(self, other: Grid) -> Int {
+  same_values = @values.count(it => other.values.has(it))
+  same_neighbors = [0, 1].count(side => @neighbors[side] == other.neighbors[side])
+  share * same_neighbors + 4 * share * same_values / max(@values.size + other.values.size, 1)
+}
