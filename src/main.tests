@@ -1664,6 +1664,28 @@ test "a comment on a deleted row isn't put on a like one" with scenarios {
   })
 }
 
+const shading =
+  "Shading shows the very likely range across all the CMIP6 models that were available "
+    + "at the time of the literature cutoff."
+
+test "a response doesn't pass to a like comment that new paragraphs shift to its Location"
+    with scenarios {
+  added = each(p(soils), p(soils) + p(drought))
+  scenarios.run(main, autostart: false, () => {
+    body = [rose, shading, causes, shading, carbon].map(it => p(it)).join("")
+    ann = file_of(body.replace("CMIP6 models", on("CMIP6 models")))
+    _ = collated([file_of(body), ann])
+    (_, responses) = carried(
+      [file_of(added + body), ann],
+      answered("out"),
+      "next",
+      "2 comments: 2 placed, 0 for an editor to place, 0 not found\n"
+        + "Earlier rows: 0 matched, 2 unmatched, 2 with a response\n",
+    )
+    expect exchanges(responses) == ["3 ? ", "4 ? ", "1 ? Re 1", "2 ? Re 2"]
+  })
+}
+
 // The simulation runs this hundreds of times, so it leaves out the parsing, which writes nothing.
 fn only_save() -> u8 {
   save("out", "the draft", "the table") catch _ { return 1 }
