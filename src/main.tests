@@ -1686,6 +1686,49 @@ test "a response doesn't pass to a like comment that new paragraphs shift to its
   })
 }
 
+// Returns a chapter that has a like paragraph for each letter, and a comment on the capitals. A dot
+// stands for another paragraph, and a bar for a heading.
+fn shaded(layout: Str) -> Text {
+  var body = h("First")
+  for at, mark in layout.char_list() {
+    body.add(match mark {
+      '.' => p("Finding {at}.")
+      '|' => h("Second")
+      'A'..='Z' => p(shading.replace("CMIP6 models", on("CMIP6 models")))
+      else => p(shading)
+    })
+  }
+
+  file_of(body)
+}
+
+test "the Location still decides if it leaves only rows or only comments over, or another heading's"
+    with scenarios {
+  (first, second, expected) = each(
+    (".A.B", ".a.B", "2 ? Re 2|1 ? Re 1"),
+    (".A.B.c", ".A.B.C", "1 ? Re 1|2 ? Re 2|3 ? "),
+    (".A.B|C", ".A.B|.C", "1 ? Re 1|2 ? Re 2|4 ? |3 ? Re 3"),
+    (".A.B", "...A|B", "3 ? |4 ? |1 ? Re 1|2 ? Re 2"),
+  )
+
+  scenarios.run(main, autostart: false, () => {
+    _ = collated([shaded(first.lower_ascii()), shaded(first)])
+    files = [shaded(second.lower_ascii()), shaded(second)]
+    expect exchanges(carried(files, answered("out"), "next", "").1).join("|") == expected
+  })
+}
+
+test "a row that an editor moved doesn't unsettle a like one under its heading" with scenarios {
+  number = each(1, 2)
+  scenarios.run(main, autostart: false, () => {
+    files = [shaded(".a.b."), shaded(".A.B.")]
+    _ = collated(files)
+    filled = with_lines(answered("out"), [(number, "Place: Finding 4")])
+    (_, responses) = carried(files, filled, "next", "2 matched")
+    expect exchanges(responses).sorted() == ["1 ? Re 1", "2 ? Re 2"]
+  })
+}
+
 // The simulation runs this hundreds of times, so it leaves out the parsing, which writes nothing.
 fn only_save() -> u8 {
   save("out", "the draft", "the table") catch _ { return 1 }
