@@ -122,6 +122,9 @@ None.
 - A numbered comment and its original that are placed apart go where the numbered one is.
 - Where rows are alike, those that were matched last time come first. One that the Location doesn't
   settle is unmatched, even if just one comment is left over.
+- Where the Location must choose among like rows under one heading, it decides none of them if it would
+  leave one of them over, and also a like comment, wherever that is. A row that an editor moved isn't
+  left over if it gets the remaining comment, so long as one file's like rows keep their order.
 - The fourth section is left out if it has no rows. A response of only spaces isn't counted.
 - A response's links stay on their words.
 - "Place:" may be in any case. Of several such lines, all stay and the last counts. Its words may run

@@ -39,8 +39,9 @@ name the table with `--earlier`, and the copies again:
 A comment keeps its row's number and response, and new ones are numbered on from the highest. A row
 needs its comment's reviewer, date and wording. It also needs its number in an annotated draft, or its
 quotation and surroundings, or a time of day that no other row or comment shares. If that leaves a
-choice, the Location decides. A row that matches nothing is kept whole under "Earlier comments that
-weren't matched", where a later run can match it.
+choice, the Location decides, unless it would leave over both a like row under that heading and a like
+comment, as it does when paragraphs were added above them. A row that matches nothing is kept whole under
+"Earlier comments that weren't matched", where a later run can match it.
 
 To place a comment, an editor adds a line to its Location, with some words from the draft:
 
@@ -95,6 +96,10 @@ table, and delete the row. Ten tables of 20,000 rows took 30 s and 200 MB more t
 - With or without `--earlier`, a numbered comment is taken for a like remark that has the same three
   words on each side. So if its own copy isn't named, and a late one has that remark, by the same name
   and date, on a repetition of the passage, they get one row.
+- A shift can still give a comment a like row's number and response, if it doesn't leave both a row and a
+  comment over. That takes the same remark on a repeated passage, and something more: a copy that's late
+  or missing, rows that were unmatched before, a "Place:" line on another copy's row, or headings that
+  traded names. Numbers in an annotated draft don't shift, so revise that one.
 - Name every author's table. A row that's in none of those named is unknown, so its comment counts as
   new, and its number may be given out again.
 - Tables from different rounds are refused where they can't be told from tables that were numbered
@@ -216,6 +221,7 @@ cell's labels, an adopted proposal or an editor's line. So is widening a place t
 - Five rounds of a review of 1,200 comments, with repeated remarks and paragraphs, late and missing
   copies, sorted tables and a rewritten draft. Every response stays with its number and its comment.
   Sharing a table out among three authors gives the same result as the whole table.
+- That like rows stay with their comments, or are unmatched, however their paragraphs are shifted.
 - That a comment outside the running text, or on a heading or footnote that's still there, goes to the
   editor, and that a numbered comment with no words left is gone.
 - That a comment stays on its own finding, or is "not found" with it, however like findings are

@@ -1718,14 +1718,16 @@ test "the Location still decides if it leaves only rows or only comments over, o
   })
 }
 
-test "a row that an editor moved doesn't unsettle a like one under its heading" with scenarios {
-  number = each(1, 2)
+test "a row that an editor moved doesn't unsettle a like one under its heading, or hide a shift"
+    with scenarios {
+  (number, shifted) = each((1, "....A.B"), (2, "A.B"))
   scenarios.run(main, autostart: false, () => {
-    files = [shaded(".a.b."), shaded(".A.B.")]
+    files = [shaded("..a.b"), shaded("..A.B")]
     _ = collated(files)
-    filled = with_lines(answered("out"), [(number, "Place: Finding 4")])
+    filled = with_lines(answered("out"), [(number, "Place: First")])
     (_, responses) = carried(files, filled, "next", "2 matched")
     expect exchanges(responses).sorted() == ["1 ? Re 1", "2 ? Re 2"]
+    _ = carried([shaded(shifted.lower_ascii()), shaded(shifted)], filled, "shifted", "0 matched")
   })
 }
 

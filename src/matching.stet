@@ -32,6 +32,7 @@ pub fn row_numbers(entries: [Entry], rows: Rows, draft: Chapter, names: [Text]) 
       matcher.pair(pass)
     }
 
+    matcher.withdraw_shifted()
     if collation.has_time(remark) { matcher.pair_by_time() }
     for id, number in matcher.numbers { numbers[Id { ..id, comment: alike[id.comment] }] = number }
   }
@@ -83,6 +84,11 @@ fn Clues.new(row: Row, draft: Chapter) -> Clues {
   }
 }
 
+// Returns the row's Location without its paragraphs' numbers.
+fn Clues.headings(self) -> List<Text> { @location.map(line => copy line.trim_end_chars(digits)) }
+
+const digits = ascii_set("0123456789")
+
 // A comment in the files. `passages` has one for each sighting, and `distinct` has the same.
 data Candidate {
   sightings: List<Sighting>,
@@ -109,7 +115,8 @@ data Matcher {
   numbers: Map<Id, Int> = Map(),
   // The sightings so far of each row that was found by its number.
   pinned: Map<Int, List<Id>> = Map(),
-  paired: Set<Int> = Set(),  // The rows that have been given a comment in another way.
+  paired: Set<Int> = Set(),       // The rows that have been given a comment in another way.
+  by_location: Set<Int> = Set(),  // Those of them that have nothing surer than their Locations.
 }
 
 // Returns the comment's sightings that have no row yet.
@@ -185,8 +192,43 @@ fn Matcher.pair(edit self, pass: Pass) {
     clear = numbers.filter_map(it => it)
     if clear is [number] and (pass is not :unrivaled or numbers.size == 1) {
       @give(number, comment)
+      if pass is not :unrivaled and @paired.has(number) and not @pinned.has(number) {
+        _ = @by_location.add(number)
+      }
     }
   }
+}
+
+// Adding or cutting a paragraph renumbers the rest under its heading, and may shift a comment to a
+// like row's Location. That shows if a row is left over there, and a like comment is too.
+fn Matcher.withdraw_shifted(edit self) {
+  left_over = Set.of(
+    List.filled_by(@comments.size, at => at).flat_map(at => @rest_of(at)).map(id => @passage(id))
+  )
+
+  var withdrawn = Set<Int>()
+  for (passage, _), alike in @rows.keys()
+      .group_by(it => (@rows[it].passage, @rows[it].headings())) {
+    if left_over.has(passage) and alike.any(it => not @paired.has(it) and not @pinned.has(it)) {
+      withdrawn.extend(alike.filter(it => @by_location.has(it)))
+    }
+  }
+
+  withdrawn.extend(@crossed())
+  @numbers.retain((_, number) => not withdrawn.has(number))
+}
+
+// A row that an editor moved has lost its own Location, and takes the comment that's left over.
+// Then a shift shows only in that one file's like comments are no longer in the order of their
+// numbers.
+fn Matcher.crossed(self) -> List<Int> {
+  comment_of = Map.of_pairs(@numbers.map((id, number) => (number, id.comment)))
+  groups = @by_location.keys().sorted().group_by(it => (@rows[it].passage, @rows[it].files))
+  groups.values().flat_map(alike => {
+    is_crossed = alike.any(it => @rows[it].chosen is not none)
+      and not alike.map(it => comment_of[it]).is_sorted()
+    if is_crossed { copy alike } else { [] }
+  })
 }
 
 // If an editor or a numbered comment gave a row its Location, only its files tell it from its like.
