@@ -1731,6 +1731,64 @@ test "a row that an editor moved doesn't unsettle a like one under its heading, 
   })
 }
 
+const hot =
+  "Heat waves have become more frequent since 1950 (high confidence) in most land regions."
+
+const wet = "Heavy rain has become more frequent since 1950 (high confidence) in most land regions."
+
+// Returns a chapter with two like findings and a repeated paragraph. An anonymous reviewer has
+// marked the first of each, or the second, or neither.
+fn with_twins(marked: Int? = none, cites: Bool = true) -> Text {
+  why = undated(comment("Author", "Why?", "high confidence"))
+  cite = if cites { undated(comment("Author", "Cite.", floods)) } else { copy floods }
+  paragraphs = [0, 1].map(at => p("{causes} {if marked == at { cite } else { floods }} {carbon}"))
+  findings = [0, 1].map(at => {
+    p([hot, wet][at].replace("high confidence", if marked == at { why } else { "high confidence" }))
+  })
+
+  file_of(
+    h("Summary") + paragraphs[0] + h("Body") + findings.join("") + paragraphs[1] + p(heatwaves)
+  )
+}
+
+test "a late comment on a like passage keeps its own place, and gets its own row" with scenarios {
+  scenarios.run(main, autostart: false, () => {
+    write_file("draft", with_twins())
+    write_file("early", with_twins(0))
+    expect run_command("draft early -o first").exit_code == 0
+    files = [saved("first/annotated.fodt"), with_twins(1)]
+    counts = "4 comments: 4 placed, 0 for an editor to place, 0 not found\n"
+    (_, afresh) = collated(files, counts: counts)
+    (_, responses) = carried(
+      files,
+      answered("first"),
+      "next",
+      "{counts}Earlier rows: 2 matched, 0 unmatched, 2 with a response\n",
+    )
+
+    expect exchanges(responses) == ["1 Cite. Re 1", "2 Why? Re 2", "3 Why? ", "4 Cite. "]
+    expect responses.locations() == afresh.locations()
+    expect afresh.locations()[1..] == [1, 2, 3].map(it => "Body, paragraph {it}")
+  })
+}
+
+test "a comment that an editor moved to a like passage still has one row" with scenarios {
+  scenarios.run(main, autostart: false, () => {
+    early = with_twins(0, cites: false)
+    _ = collated([with_twins(), early])
+    filled = with_lines(answered("out"), [(1, "Place: {wet.cut_text(" in most").0}")])
+    _ = carried([with_twins(), early], filled, "moved", "1 matched")
+    (_, responses) = carried(
+      [saved("moved/annotated.fodt"), early],
+      saved("moved/responses.fodt"),
+      "next",
+      "1 comment: 1 placed, 0 for an editor to place, 0 not found\n"
+        + "Earlier rows: 1 matched, 0 unmatched, 1 with a response\n",
+    )
+    expect responses.locations()[0].starts_with("Body, paragraph 2\n")
+  })
+}
+
 // The simulation runs this hundreds of times, so it leaves out the parsing, which writes nothing.
 fn only_save() -> u8 {
   save("out", "the draft", "the table") catch _ { return 1 }
