@@ -1789,6 +1789,71 @@ test "a comment that an editor moved to a like passage still has one row" with s
   })
 }
 
+// What the authors made of a passage in the annotated draft.
+table Outcome | text: Str {
+  kept        | floods
+  rewritten   | "Storm surges will reach further inland."
+  deleted     | ""
+}
+
+// Returns a chapter that has each of these between just the same two sentences.
+fn repeating(first: Str, second: Str) -> Text {
+  undated(
+    file_of(
+      h("Summary")
+        + p("{ice} {causes} {first} {carbon} {soils}")
+        + h("Body")
+        + p("{rain} {causes} {second} {carbon} {drought}")
+    )
+  )
+}
+
+test "whatever became of two like passages, a remark on each has a row, and its own copy adds none"
+    with scenarios {
+  set_time_limit(120s)
+  (own, other) = (each(Outcome.all), each(Outcome.all))
+  scenarios.run(main, autostart: false, () => {
+    write_file("draft", repeating(floods, floods))
+    write_file("early", repeating(on(floods), floods))
+    write_file("late", repeating(floods, on(floods)))
+    write_file("revised", repeating(comment("[#1] Ann", "?", own.text), other.text))
+    expect run_command("draft early -o first").exit_code == 0
+    write_file("table", answered("first"))
+
+    for at, copies in ["early", "late", "late early"] {
+      for tables in ["", "table"] {
+        expect run_with("revised {copies}", tables, "out{at}{tables}").exit_code == 0
+        rows = viewer.view(saved("out{at}{tables}/responses.fodt")).rows
+        (late, early) =
+          (rows.filter(it => it[3].contains("late")), rows.filter(it => not it[3].contains("late")))
+        expect early.size == 1 and early[0][5] == if tables.is_empty() { "" } else { "Re 1" }
+        expect early[0][1] == if own is :deleted { "Not found" } else { "Summary, paragraph 1" }
+        expect late.map(it => (it[3], it[5])) == if at == 0 { [] } else { [("Ann\nlate", "")] }
+        expect late.all(
+          it => it[1] == if other is :kept { "Body, paragraph 1" } else { "Not found" }
+        )
+      }
+    }
+  })
+}
+
+test "a late comment on a repetition doesn't take the row of one that an editor moved, or that's missing"
+    with scenarios {
+  (current, line) = each(("moved/annotated.fodt", "Place: {soils}"), ("draft", ""))
+  scenarios.run(main, autostart: false, () => {
+    write_file("draft", repeating(floods, floods))
+    write_file("early", repeating(on(floods), floods))
+    write_file("late", repeating(floods, on(floods)))
+    expect run_command("draft early -o first").exit_code == 0
+    write_file("table", with_lines(answered("first"), [(1, line)]))
+    expect run_with("draft early", "table", "moved").exit_code == 0
+
+    earlier = "moved/responses.fodt"
+    expect exchanges(pooled("{current} early", earlier, "own", "1 comment:")) == ["1 ? Re 1"]
+    expect exchanges(pooled("{current} late", earlier, "next", "")).sorted() == ["1 ? Re 1", "2 ? "]
+  })
+}
+
 // The simulation runs this hundreds of times, so it leaves out the parsing, which writes nothing.
 fn only_save() -> u8 {
   save("out", "the draft", "the table") catch _ { return 1 }
