@@ -35,6 +35,9 @@ None.
   if it has the same three words on each side as its original, if it's on the only location that an
   editor would be shown for that, or if it's beside the text that was proposed and has been adopted.
   In the last case it moves to that text.
+- The first two don't hold if the original is placed elsewhere with either side as it was, or if its copy
+  has a like passage too. They're then one comment only if the numbered one stands where the original's
+  passage stood. If the files don't show that, it's listed twice.
 - A comment that's in several files is placed if any of them places it, or else goes to the editor if
   any sends it there.
 - Its row quotes a file where it has no number, if there is one, preferring one that placed it. Each
@@ -119,7 +122,11 @@ None.
 - If one file has a number on two comments, the Location decides which has the row.
 - A numbered comment's originals are those that have its row's quotation and surroundings, or whose
   file and quoted words the row gives, or that are the same comment without the table.
-- A numbered comment and its original that are placed apart go where the numbered one is.
+- A numbered comment and its original that are placed apart go where the numbered one is. But the row has
+  to show that they're one. Either it has a quotation and surroundings that the original's copy has just
+  once, or it names that copy, and a "Place:" line or a rewriting explains why they're apart.
+- A row with no numbered comment isn't given one on a passage that its copy repeats, if it has another
+  Location and doesn't name that copy. A time of day that nothing else shares still matches them.
 - Where rows are alike, those that were matched last time come first. One that the Location doesn't
   settle is unmatched, even if just one comment is left over.
 - Where the Location must choose among like rows under one heading, it decides none of them if it would

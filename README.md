@@ -93,9 +93,8 @@ table, and delete the row. Ten tables of 20,000 rows took 30 s and 200 MB more t
   which words were marked.
 - Give `--earlier` the annotated draft that was made with that table. Numbers from before a run that
   numbered the rows afresh are usually noticed, but not where their passage has been rewritten too.
-- With or without `--earlier`, a numbered comment is taken for a like remark that has the same three
-  words on each side. So if its own copy isn't named, and a late one has that remark, by the same name
-  and date, on a repetition of the passage, they get one row.
+- On a repeated passage, a row's file names help to tell its comment from a like one. If such a copy is
+  renamed, and its comment was moved or shifted, that may be listed twice.
 - A shift can still give a comment a like row's number and response, if it doesn't leave both a row and a
   comment over. That takes the same remark on a repeated passage, and something more: a copy that's late
   or missing, rows that were unmatched before, a "Place:" line on another copy's row, or headings that
@@ -121,7 +120,8 @@ table, and delete the row. Ten tables of 20,000 rows took 30 s and 200 MB more t
   the unplaced comments, only come back if the copies are named again, or stay in the table with
   `--earlier`.
 - Two reviewers with the same name, such as "Author1", who make the same undated remark on the same
-  passage get one row, which names both files.
+  passage get one row, which names both files. So do those on two passages that are both gone, if the
+  table would show them alike, with the same words around them.
 - Hidden text counts as part of the draft, so a comment may be placed where it isn't shown.
 
 ## How sure it is
@@ -146,8 +146,7 @@ the files and tables, and most of the handing on from one step to the next, are 
 
 With an annotated draft, a step comes before these. It moves comments, so that a numbered one and its
 original share a place. It's proved to lose none, to keep their wording, and never to join two of one
-file. Which comments it moves, and where to, is only tested. It can mistake a like remark on another
-passage for the original, and move that.
+file. Which comments it moves, and where to, is only tested.
 
 *Earlier tables:*
 - *No earlier row is lost.* Each row that was read is kept just once, with its number and response,
@@ -227,7 +226,8 @@ cell's labels, an adopted proposal or an editor's line. So is widening a place t
 - That a comment stays on its own finding, or is "not found" with it, however like findings are
   reordered or deleted. The same for a cell, and a table's rows and columns.
 - That whole sentences are found whatever was added between them.
-- That a comment still has one row when an annotated draft is collated again.
+- That a comment still has one row when an annotated draft is collated again, and that a late copy's
+  like remark on a like passage gets its own row and place.
 - That a kill, a power cut, a failing disk or a second run at once leaves both files or neither.
 
 The tests' files were written by hand or by script. The results haven't been opened in LibreOffice, and

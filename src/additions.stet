@@ -54,12 +54,25 @@ fn Source.gap_at(self, point: Comment, room: Size, draft: Chapter) -> Gap {
   }
 }
 
+fn Source.gap_around(self, passage: Span, draft: Chapter) -> Gap {
+  Gap {
+    before: @find_word(passage.story, passage.start - 1, draft),
+    after: @find_word(passage.story, passage.end, draft),
+    room: 0,
+  }
+}
+
 fn Source.find_word(self, story: Size, at: Int, draft: Chapter) -> Span? {
   if not (0 <= at < @chapter.words[story].size) { return none }
   if @place_of(Span { story, start: at, end: at + 1 }, draft) is :found(span) { span } else { none }
 }
 
 fn Gap.sides(self) -> List<Span> { [@before, @after].filter_map(side => side) }
+
+// Returns the word next to each side, toward the other.
+fn Gap.inner_words(self) -> List<Span> {
+  [@before?.widened(1).last_word(), @after?.widened(1).first_word()].filter_map(word => word)
+}
 
 // If neither side was found, nothing says that the span is anywhere else.
 fn Gap.holds(self, span: Span) -> Bool {

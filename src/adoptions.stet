@@ -73,12 +73,7 @@ fn Source.is_replaced_by(self, passage: Span, place: Place, span: Span, draft: C
     and not span.covers(kept)
   if is_kept { return false }
 
-  gap = Gap {
-    before: @find_word(passage.story, passage.start - 1, draft),
-    after: @find_word(passage.story, passage.end, draft),
-    room: 0,
-  }
-
+  gap = @gap_around(passage, draft)
   if not gap.sides().is_empty() { return gap.holds(span) }
 
   // A short text, such as a footnote, has too few words for a search to find its neighbors by.

@@ -285,9 +285,27 @@ pub fn Chapter.keys(self, span: Span) -> List<u64> {
   keys_of(@words[span.story][span.start..span.end])
 }
 
-// Returns the keys of the span, and of up to `count` words on each side of it.
+// Returns the span with up to `count` words on each side of it.
+pub fn Chapter.around(self, span: Span, count: Size) -> Span {
+  Span { ..span.widened(count), end: min(span.end + count, @words[span.story].size) }
+}
+
 pub fn Chapter.keys_around(self, span: Span, count: Size) -> List<u64> {
-  @keys(Span { ..span.widened(count), end: min(span.end + count, @words[span.story].size) })
+  @keys(@around(span, count))
+}
+
+// Returns true if the running text has the span's words somewhere else too. Fewer than three can't
+// be looked up, so then that's asked of their sentences.
+pub fn Chapter.is_repeated(self, span: Span) -> Bool {
+  keys = @keys(span)
+  hits = @hits(keys)
+  offset = hits.find_min_by(hit => hit.1 - hit.0)
+    else return @census.under(span).all(it => @census.count(it.key) > 1)
+  @triples[hits[offset].0..hits[offset].1].any(it => {
+    start = it.at - offset
+    (it.story, start) != (span.story, span.start)
+      and every at, key in keys { @words[it.story].get(start + at)?.key == key }
+  })
 }
 
 // Returns each place within the span that has just these words. They may overlap.

@@ -1826,8 +1826,21 @@ test "whatever became of two like passages, a remark on each has a row, and its 
         rows = viewer.view(saved("out{at}{tables}/responses.fodt")).rows
         (late, early) =
           (rows.filter(it => it[3].contains("late")), rows.filter(it => not it[3].contains("late")))
+
+        // Two that aren't placed are one comment if they have the same quotation and surroundings.
+        if copies == "late early" and own is :deleted and other is not :kept {
+          expect rows.map(it => it[1]) == ["Not found"] and rows[0][3].contains("late\nearly")
+          continue
+        }
+
         expect early.size == 1 and early[0][5] == if tables.is_empty() { "" } else { "Re 1" }
-        expect early[0][1] == if own is :deleted { "Not found" } else { "Summary, paragraph 1" }
+        unplaced = if copies == "late" and tables.is_empty() {
+          "Not on any words"
+        } else {
+          "Not found"
+        }
+
+        expect early[0][1] == if own is :deleted { unplaced } else { "Summary, paragraph 1" }
         expect late.map(it => (it[3], it[5])) == if at == 0 { [] } else { [("Ann\nlate", "")] }
         expect late.all(
           it => it[1] == if other is :kept { "Body, paragraph 1" } else { "Not found" }

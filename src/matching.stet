@@ -176,7 +176,7 @@ fn Matcher.pair(edit self, pass: Pass) {
     comments = waiting.get(key) else continue
     numbers = alike.filter(number => comments.any(it => @can_join(number, @rest_of(it))))
     is_clear = comments.size == numbers.size and match pass {
-      :unrivaled => numbers.size == 1
+      :unrivaled => numbers.size == 1 and not @may_be_on_repetition(comments[0], numbers[0])
       :numbered => numbers.all(it => @pinned.has(it))
       :moved => every at, comment in comments { @may_be_at(comment, numbers[at]) }
       :searched | :recent | :located => true
@@ -237,6 +237,15 @@ fn Matcher.may_be_at(self, comment: Size, number: Int) -> Bool {
   @has_location(comment, number)
     or ((row.chosen is not none or @pinned.has(number))
       and @comments[comment].sightings.any(it => row.files.has(@names[it.file])))
+}
+
+// A row's own copy may be missing, and another may have its remark on a repetition of its passage.
+fn Matcher.may_be_on_repetition(self, comment: Size, number: Int) -> Bool {
+  not @pinned.has(number)
+    and not @has_location(comment, number)
+    and @comments[comment].sightings.all(it => {
+      it.bearings.is_repeated and not @rows[number].files.has(@names[it.file])
+    })
 }
 
 fn Matcher.pair_by_time(edit self) {

@@ -33,9 +33,16 @@ fn Matcher.pin_numbered(edit self) {
   for it in all {
     is_with_original = @numbers.has(it.id)
       and not @paired.has(it.number)
+      and not @is_moved_onto_another(it, all)
       and @rest_of(it.id.comment).any(id => @passage(id) == @rows[it.number].passage)
     if is_with_original { @give(it.number, it.id.comment) }
   }
+}
+
+// An editor may have put a comment on a like one's words, whose original isn't its own.
+fn Matcher.is_moved_onto_another(self, label: Label, all: [Label]) -> Bool {
+  @rows[label.number].chosen is not none
+    and all.any(it => it.place == label.place and @rows[it.number].chosen is none)
 }
 
 fn Matcher.has_location(self, comment: Size, number: Int) -> Bool {
@@ -112,4 +119,20 @@ fn Matcher.cites(self, number: Int, id: Id) -> Bool {
 fn Matcher.can_join(self, number: Int, joining: [Id]) -> Bool {
   ids = @pinned.get(number) else return true
   ids.all(one => joining.all(other => @sighting(one).file != @sighting(other).file))
+    and joining.any(id => @may_be_original(number, id, ids))
+}
+
+// A comment that's apart from a row's numbered one may be a like remark on a repetition. It isn't
+// if the row quotes words that its file has just once. Nor is it if the row gives its file, and an
+// editor or a rewriting has parted the two.
+fn Matcher.may_be_original(self, number: Int, id: Id, pinned: [Id]) -> Bool {
+  row = @rows[number]
+  it = @sighting(id)
+  is_rewritten = not it.bearings.is_anchored or not pinned.any(one => {
+    @sighting(one).is_numbered and @passage(one).letters().contains(row.passage.letters())
+  })
+
+  pinned.any(one => one.comment == id.comment or it.meets(@sighting(one)))
+    or (@passage(id) == row.passage and not it.bearings.is_repeated)
+    or (@cites(number, id) and (row.chosen is not none or is_rewritten))
 }

@@ -1,5 +1,5 @@
 // Finds each comment of one file in the current draft.
-part additions, adoptions
+part additions, adoptions, bearings
 
 import unicode
 import ./chapter { Chapter, Span }
@@ -45,6 +45,7 @@ pub data Sighting {
   is_numbered: Bool = false,
   number: Int? = none,  // The one that it was given then.
   vicinity: List<Span> = [],
+  bearings: Bearings = Bearings {},
 }
 
 // What a comment is about: its place in the current draft, or failing that, the words that its
@@ -112,6 +113,7 @@ fn in_version(file: Size, version: Document, draft: Chapter) -> List<Sighting> {
       excerpt: finding.excerpt,
       place: finding.place,
       vicinity: finding.vicinity,
+      bearings: finding.bearings,
     }
   })
 }
@@ -189,17 +191,28 @@ fn Source.new(take stories: List<Story>, draft: Chapter) -> Source {
   Source { chapter: text, twins, tables }
 }
 
-data Finding { excerpt: Excerpt, place: Place, vicinity: List<Span> = [] }
+data Finding {
+  excerpt: Excerpt,
+  place: Place,
+  vicinity: List<Span> = [],
+  bearings: Bearings = Bearings {},
+}
 
 fn Source.find(self, comment: Comment, draft: Chapter) -> Finding {
   Comment { story, start, end, .. } = comment
   marked = excerpt_between(@chapter, story, start, end)
-  if has_lost_its_words(@chapter, comment) { return Finding { excerpt: marked, place: :gone } }
+  if has_lost_its_words(@chapter, comment) {
+    bearings = Bearings { gap: @gap_at(comment, 0, draft).inner_words() }
+    return Finding { excerpt: marked, place: :gone, bearings }
+  }
+
   passage = @chapter.covered(story, start, end)
     else return Finding { excerpt: marked, place: :outside }
+  place = @place_of(passage, draft)
   Finding {
     excerpt: if marked.has_words() { marked } else { excerpt_at(@chapter, passage) },
-    place: @place_of(passage, draft),
+    place,
+    bearings: @bearings(passage, place, labels.is_labeled(comment.remark.author), draft),
   }
 }
 

@@ -3,11 +3,8 @@
 import unicode
 import ./collation
 import ./formatted
-import ./sightings { Excerpt, Identity, Sighting }
+import ./sightings { Excerpt, Identity, Sighting, flank_words }
 import ./words
-
-// How many words on each side of a passage have to agree.
-const flank_words = 3
 
 // A comment of one file.
 data Key { file: Size, identity: Identity }
@@ -110,18 +107,20 @@ fn keys_in(text: Str) -> List<u64> {
 
 // A stray goes to the adopted text beside it. An original goes to a placed stray that's on the only
 // location that an editor would be shown. Between the same words, they go to the stray if it's
-// placed, and to the original if it's gone.
+// placed, and to the original if it's gone. Only the first holds if they may be on two like
+// passages.
 fn Unsettled.follows(self, other: Unsettled) -> Bool {
   (own, theirs) = (@sighting, other.sighting)
   has_same_flanks = @flanks == other.flanks and @flanks.0.size + @flanks.1.size >= flank_words
   if own.is_numbered {
-    :found(span) =
-      own.place else return own.place is :gone and (has_same_flanks or @is_beside_adopted(theirs))
+    :found(span) = own.place
+      else return own.place is :gone
+        and ((has_same_flanks and theirs.may_follow(own)) or @is_beside_adopted(theirs))
     theirs.place is :found(_) and span.overlaps_any(theirs.vicinity)
   } else {
     :found(span) = theirs.place else return false
-    (has_same_flanks and own.vicinity.is_empty())
-      or (own.place is :tied([offered]) and span.overlaps(offered))
+    is_offered = own.place is :tied([offered]) and span.overlaps(offered)
+    ((has_same_flanks and own.vicinity.is_empty()) or is_offered) and own.may_follow(theirs)
   }
 }
 
