@@ -1867,6 +1867,36 @@ test "a late comment on a repetition doesn't take the row of one that an editor 
   })
 }
 
+test "a comment on untouched words is placed on them, though it covers an addition too"
+    with scenarios {
+  scenarios.run(main, autostart: false, () => {
+    however =
+      "However, newer satellite records suggest that this rise began much earlier than that."
+    changes = ["ct2", "ct3", "ct4"].map(id => samples.insertion("Ann", id)).join("")
+    ann = chapter_with([
+      ("rate", comment("Ann", "Plural.", "rate" + samples.inserted("s"))),
+      (
+        "explained",
+        comment("Ann", "Hedge this.", samples.inserted("very probably ", "ct3") + "explained"),
+      ),
+      (
+        heatwaves,
+        comment("Ann", "Please add this.", heatwaves + samples.inserted(" {however}", "ct4")),
+      ),
+      (h("Sea level"), changes + h("Sea level")),
+    ])
+
+    (draft, responses) = collated([chapter_with([]), ann], counts: "3 comments: 3 placed")
+    expect ["rate", "explained", heatwaves].all(it => draft.body.contains("[{it}]"))
+    expect every at, quoted in ["rates", "very probably explained", "{heatwaves} {however}"] {
+      responses.passages()[at].lines()[0].contains(quoted)
+    }
+
+    expect responses.passages().map(it => copy (it.cut_text("\nProposed: ").1 else ""))
+      == ["s", "very probably", however]
+  })
+}
+
 // The simulation runs this hundreds of times, so it leaves out the parsing, which writes nothing.
 fn only_save() -> u8 {
   save("out", "the draft", "the table") catch _ { return 1 }
