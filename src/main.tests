@@ -713,7 +713,7 @@ fn ways_to_propose() -> List<(Text, Text, List<Text>)> {
     ("", "by{on(" {samples.inserted("0.25-")}")}{other}0.20 m", ["0.25-7"]),
     ("", "by 0.20 m {on(samples.inserted("One.</text:p><text:p>Two."))}", ["One.\nTwo."]),
     ("", "by 0.20 m{samples.inserted(samples.footnote(on("Own data.")))}", ["Own data."]),
-    ("", "by {on("{samples.inserted("about ")}0.20")} m", []),
+    ("", "by {on("{samples.inserted("about ")}0.20")} m", ["about"]),
     ("", "by {samples.inserted("about ")}{pin}0.20 m", []),
     ("", "by {on(samples.inserted("about ", "ct4"))}0.20 m", []),
   ]
@@ -1894,6 +1894,18 @@ test "a comment on untouched words is placed on them, though it covers an additi
 
     expect responses.passages().map(it => copy (it.cut_text("\nProposed: ").1 else ""))
       == ["s", "very probably", however]
+  })
+}
+
+test "such a comment keeps its one row when the authors adopt the addition in the annotated draft"
+    with scenarios {
+  scenarios.run(main, autostart: false, () => {
+    hedged = undated(on(samples.inserted("very probably ") + "explained"))
+    ann = file_of(samples.insertion("Ann") + p(causes.replace("explained", hedged)))
+    _ = collated([file_of(p(causes)), ann], counts: "1 placed")
+    adopted = saved("out/annotated.fodt").replace("expansion ", "expansion very probably ")
+    (draft, _) = collated([adopted, ann], "again", "1 comment: 1 placed")
+    expect draft.body.contains("[very probably explained]")
   })
 }
 

@@ -158,7 +158,7 @@ const fire = "Fire weather now starts earlier across southern Europe."
 
 // Ann adds text at the * of `site`, and comments on what's in brackets. `beside` is the word that
 // her comment goes with, and `adopted` is what it covers if the draft has the text.
-data Added { site: Text, text: Text, beside: Text, adopted: Text }
+data Added { site: Text, text: Text, beside: Text = "", adopted: Text = "" }
 
 fn ways_to_add() -> List<Added> {
   (islands, enter) = ("Small islands face the greatest risk.", "</text:p><text:p>")
@@ -189,8 +189,9 @@ fn Added.unmarked(self) -> Text { @text.replace("[", "").replace("]", "") }
 // Returns what Ann's comment is placed on in the draft.
 fn Added.placed_in(self, draft_body: Str) -> Text? {
   (opening, closing) = comment("Ann", "?", "|").cut('|')
-  marked = samples.inserted(@text.replace("[", opening).replace("]", closing else ""))
-  file = samples.file_of(samples.insertion("Ann") + p(@site.replace("*", marked)))
+  edited = @site.replace("*", samples.inserted(@text))
+  marked = edited.replace("[", opening).replace("]", closing else "")
+  file = samples.file_of(samples.insertion("Ann") + p(marked))
   draft = Chapter(document_of(draft_body).stories)
   sighting = in_file(1, struck.read_copy(flat_xml.parse(file)), draft)[0]
   if sighting.place is :found(span) { draft.quote(span).plain } else { none }
@@ -260,4 +261,100 @@ test "it isn't on other words in that spot, or on the new words in another" {
   for kept in [p("{ice} {rain} {fire}") + later, p("{ice} {rain} {deltas} {fire}")] {
     expect typed_over("{ice} [*] {fire}", rain, deltas, kept) == rain
   }
+}
+
+// Ann adds this many words before a word of her passage, or after its last. With none, she adds a
+// letter to the word before.
+data Extra { at: u8, size: ExtraWords }
+type ExtraWords = Int where 0 <= it <= 30
+type Extras = List<Extra> where 1 <= it.size <= 3
+type WordOfRain = Int where 0 <= it <= 8
+
+// Returns a file of one paragraph, with a comment on these bytes and with Ann's insertions.
+fn edited_by_ann(text: Str, marked: (Size, Size), added: [(Size, Size)]) -> Document {
+  Document {
+    stories: [Story { text: Formatted(text), takes_comments: true }],
+    comments: [
+      Comment { remark: Remark { author: "Ann" }, story: 0, start: marked.0, end: marked.1 },
+    ],
+    insertions: added.map(((start, end)) => document.Insertion {
+      id: "ct{start}",
+      story: 0,
+      start,
+      end,
+      author: "Ann",
+    }),
+  }
+}
+
+test "whatever a reviewer adds within their passage, it's on the draft's words and proposes the rest" (
+  first: WordOfRain,
+  last: WordOfRain,
+  extras: Extras,
+  has_news: Bool,
+) {
+  all = rain.words().list()
+  (from, to) = (min(first, last), max(first, last) + 1)
+  sizes = Map.of(extras, it => (from + Int(it.at) % (to - from + 1), it.size))
+  var text = "{ice} {all[..from].join(" ")}".trim() + " ", added = List<(Size, Size)>()
+  start = text.size
+  for at in from..=to {
+    if sizes.get(at) is some(size) {
+      more = numbered_words("new{at}w", size)
+      typed = if at == from { "{more}x " } else if size == 0 { "s" } else { " {more}" }
+      added.push((text.size, text.size + typed.size))
+      text.add(typed)
+    }
+
+    if at < to {
+      text.add(if at == from { all[at] } else { " {all[at]}" })
+    }
+  }
+
+  end = text.size
+  text.add(" {all[to..].join(" ")} {fire}")
+  ann = edited_by_ann(text, (start, end), added)
+  news = if has_news { "Several findings have been revised. " } else { "" }
+  for (current, covered) in [
+    ("{ice} {rain} {fire}", all[from..to].join(" ")),
+    (text, text[start..end]),
+  ] {
+    draft = Chapter([Story { text: Formatted(news + current), takes_comments: true }])
+    sighting = in_file(1, [ann], draft)[0]
+    expect sighting.place is :found(span) and draft.quote(span).plain == covered
+    expect sighting.excerpt.quotation.plain == text[start..end]
+    expect sighting.proposals.map(it => it.plain) == added.map(it => copy text[it.0..it.1].trim())
+  }
+}
+
+test "such a comment is on no other words than its own, and on the addition only at its point" {
+  islands = "Small islands face the greatest risk from storms and floods by the end of the century."
+  added = Added { site: "{ice} [{rain}*] {fire}", text: " {islands}" }
+  expect added.placed_in(p("{ice} {rain} {fire}") + p("{deltas} {islands}")) == rain
+  expect added.placed_in(p("{ice} {rain} {deltas} {fire}")) == rain
+  expect added.placed_in(p("{ice} {fire}")) is none
+  reworded = "{rain} {islands.replace("greatest", "highest")}"
+  expect added.placed_in(p("{ice} {reworded} {fire}")) == reworded
+
+  hedged = Added { ..added, site: "{ice} {rain.replace("likely", "[*likely]")}", text: "very " }
+  expect hedged.placed_in(p("{ice} {rain.replace("likely", "now likely")}")) == "likely"
+}
+
+test "a comment on a word is on it, though its reviewer added letters just outside the mark" {
+  added = Added { site: "{ice} {rain.replace("rainfall", "[rainfall]*")}", text: "s" }
+  expect added.placed_in(p("{ice} {rain}")) == "rainfall"
+  expect added.placed_in(p("{ice} {rain.replace("rainfall", "rainfalls")}")) == "rainfalls"
+}
+
+test "a comment on an addition and on typed-over words is on whichever of those the draft has" {
+  (word, hedge) = (each("likely", "sure"), each("", "very much "))
+  marked = samples.inserted("very much ", "ct3") + "is " + samples.marker + samples.inserted("sure")
+  changes =
+    samples.deletion("Ann", "likely") + samples.insertion("Ann") + samples.insertion("Ann", "ct3")
+  body = p("{ice} {rain.replace("is likely", comment("Ann", "?", marked))}")
+  draft =
+    Chapter(document_of(p("News. {ice} {rain.replace("is likely", "{hedge}is {word}")}")).stories)
+  sighting = in_file(1, struck.read_copy(flat_xml.parse(samples.file_of(changes + body))), draft)[0]
+  expect sighting.place is :found(span) and draft.quote(span).plain == "{hedge}is {word}"
+  expect sighting.proposals.map(it => it.plain) == ["very much", "sure"]
 }
