@@ -98,9 +98,11 @@ None.
 - A comment that's only on text which its reviewer added is on the point where that would go, so its
   row quotes the word beside that. An added footnote goes where it would hang. If the draft has the text
   at that point, even reworded, the comment is on it. So it is if the text is found and the point isn't.
-- A row has a "Proposed: " line for each different text that its own reviewer typed over any of the
-  comment's words. If the comment is only on text that they added, the line has all of that addition,
-  even if they marked just a part.
+- A comment on words that were there, among which its own reviewer added some, is on the ones that were
+  there. If the draft has half or more of an addition in that spot, it covers that too. Its row quotes all
+  that was marked, so until that's adopted, "Now reads" gives the draft's words without the addition.
+- A row has a "Proposed: " line for each different text that its own reviewer added within the comment's
+  passage, or typed over any of its words. The line has all of an addition, even if they marked just a part.
 - A reviewer is anybody who has a comment in the copy. For a comment that's dated after all of somebody
   else's changes, those count as accepted too. But a comment that begins or ends in struck text, or is on
   nothing else, is read with that text, whoever struck it.

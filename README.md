@@ -215,7 +215,8 @@ cell's labels, an adopted proposal or an editor's line. So is widening a place t
 - The rest of a row: its location's heading and paragraph, the words around its quotation, its files
   and links, and that it shows the new wording just when its passage changed.
 - That a comment on added text goes to its point, or to that text if the draft has adopted it, and
-  that one on typed-over words goes to the new ones if it has adopted those.
+  that one on typed-over words goes to the new ones if it has adopted those. Also that one on added and
+  other words is on the others, and on the addition once that's adopted.
 - Where an editor's line puts a comment, and that a row keeps its earlier quotations, proposals and links.
 - Five rounds of a review of 1,200 comments, with repeated remarks and paragraphs, late and missing
   copies, sorted tables and a rewritten draft. Every response stays with its number and its comment.

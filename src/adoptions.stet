@@ -15,7 +15,7 @@ fn on_replacements(
     for comment in version.comments {
       if comment.remark.author != author { continue }
       if own.replacements_under(comment, source.chapter).is_empty() { continue }
-      passage = source.chapter.covered(comment.story, comment.start, comment.end) else continue
+      passage = source.passage_of(comment) else continue
       finding = source.find(comment, draft)
       is_untouched = finding.place is :found(span)
         and draft.keys_around(span, shown_words) == source.chapter.keys_around(passage, shown_words)

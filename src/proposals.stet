@@ -1,6 +1,6 @@
 // What a reviewer typed with tracked changes, and which of their comments are on it.
 import unicode
-import ./chapter { Chapter }
+import ./chapter { Chapter, Span }
 import ./document { Comment, Insertion, Paragraph, Story }
 import ./formatted { Formatted }
 
@@ -41,12 +41,17 @@ fn joined(insertions: [Insertion]) -> List<Insertion> {
   runs
 }
 
-// Returns the added text that the comment is on, or else what was typed over its words.
+// Returns the added text that the comment is only on, or else each text that was added among its
+// words or typed over them.
 pub fn Edits.proposed(self, comment: Comment, source: Chapter) -> List<Formatted> {
   texts: List<Formatted> = if @addition_under(comment, source) is some(addition) {
     [addition.text]
   } else {
-    @replacements_under(comment, source).filter_map(it => it.typed)
+    added =
+      @runs.filter(it => it.story == comment.story and overlaps(it, comment.start, comment.end))
+    (added + @replacements_under(comment, source))
+      .sorted_by(it => it.start)
+      .map(it => it.typed else source.stories[it.story].quote(it.start, it.end))
   }
 
   texts.map(text => text.trimmed()).filter(text => not text.plain.is_empty())
@@ -54,6 +59,19 @@ pub fn Edits.proposed(self, comment: Comment, source: Chapter) -> List<Formatted
 
 pub fn Edits.replacements_under(self, comment: Comment, source: Chapter) -> List<Insertion> {
   @replacements.filter(it => touches(comment, it, source))
+}
+
+// Returns the words of each addition that are in this passage, or have some of its letters.
+pub fn Edits.added_words(self, passage: Span, source: Chapter) -> List<Span> {
+  all = source.words[passage.story]
+  (start, end) = (all[passage.start].start, all[passage.end - 1].end)
+  @runs
+    .filter(it => it.story == passage.story and overlaps(it, start, end))
+    .filter_map(it => source.covered(it.story, max(it.start, start), min(it.end, end)))
+}
+
+fn overlaps(insertion: Insertion, start: Size, end: Size) -> Bool {
+  max(insertion.start, start) < min(insertion.end, end)
 }
 
 // Added text, which begins at or hangs from this byte of a story.
@@ -95,6 +113,17 @@ pub fn Edits.without_additions(self, take stories: List<Story>) -> List<Story> {
 
 // Returns where this byte of a story is without the additions.
 pub fn Edits.shifted(self, story: Size, at: Size) -> Size { moved(story, at, @runs) }
+
+// Returns the replacements alone, where they are without the additions.
+pub fn Edits.only_replacements(self) -> Edits {
+  replacements = @replacements.map(it => Insertion {
+    ..it,
+    start: @shifted(it.story, it.start),
+    end: @shifted(it.story, it.end),
+  })
+
+  Edits { additions: [], runs: [], replacements }
+}
 
 // Returns the stories with what was typed in place of what it replaced.
 pub fn Edits.with_replacements(self, take stories: List<Story>) -> List<Story> {

@@ -100,8 +100,12 @@ fn in_version(file: Size, version: Document, draft: Chapter) -> List<Sighting> {
   edits = proposals.by_author(version.insertions)
   added = on_additions(version, source, edits, draft)
   typed_over = on_replacements(version, source, edits, draft)
+  mixed = among_additions(version, source, edits, typed_over, draft)
   version.comments.map(comment => {
-    finding = added.get(comment) else typed_over.get(comment) else source.find(comment, draft)
+    finding = added.get(comment)
+      else mixed.get(comment)
+      else typed_over.get(comment)
+      else source.find(comment, draft)
     own = edits.get(comment.remark.author)
     Sighting {
       remark: Remark { ..comment.remark, author: labels.unlabeled(comment.remark.author) },
@@ -206,14 +210,17 @@ fn Source.find(self, comment: Comment, draft: Chapter) -> Finding {
     return Finding { excerpt: marked, place: :gone, bearings }
   }
 
-  passage = @chapter.covered(story, start, end)
-    else return Finding { excerpt: marked, place: :outside }
+  passage = @passage_of(comment) else return Finding { excerpt: marked, place: :outside }
   place = @place_of(passage, draft)
   Finding {
     excerpt: if marked.has_words() { marked } else { excerpt_at(@chapter, passage) },
     place,
     bearings: @bearings(passage, place, labels.is_labeled(comment.remark.author), draft),
   }
+}
+
+fn Source.passage_of(self, comment: Comment) -> Span? {
+  @chapter.covered(comment.story, comment.start, comment.end)
 }
 
 fn Source.place_of(self, passage: Span, draft: Chapter) -> Place {
