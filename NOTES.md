@@ -74,6 +74,7 @@ None.
   if it has six words or more. A comment from another sentence never begins or ends in it.
 - If one of two like sentences is unchanged and the other lightly reworded, their words decide which is
   which, wherever they stand. A sentence that two unchanged paragraphs or sections share goes with its own.
+  One that's still under each of two headings stays under its own, unless its whole paragraph moved.
 - In the chapter's tables, a row is known by its first cell and a column by its top cell. A merged cell
   labels all that it spans. If the table has a comment's row and column once each, in the copy and the
   draft, and their cell has the passage, the comment is there. If the cell has it less often than it did,

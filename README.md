@@ -108,7 +108,8 @@ table, and delete the row. Ten tables of 20,000 rows took 30 s and 200 MB more t
 - A new sentence on the same spot can't be told from a rewriting. If it has a phrase of the old one, it
   gets the comments on that phrase.
 - If two like sentences change places and both are reworded, their surroundings decide, so a comment may
-  go to the other one. So it may if the sentence is the same in both, and its paragraph changed too.
+  go to the other one. So it may if they're under one heading and differ only in signs or punctuation,
+  unless they're in different paragraphs that are both unchanged.
 - A table's row is known by its first cell, and a column by its top cell. If that label is reworded or
   repeated, only the words around a cell say which it is. After a sort or a deletion, its comment may then
   be "not found", or go to a like cell whose label is new or the same. Where the first column only numbers

@@ -1,11 +1,12 @@
 // Counts a draft's sentences by their words. Comparing two drafts' counts shows which sentences
 // have at most moved.
 import ./chapter { Chapter, Span }
+import ./document { Paragraph }
 import ./sentences
 
-// `key` stands for a sentence's words. `homes` stand for those words within just the same
-// paragraph, and within just the same section.
-pub data Sentence { span: Span, key: u64, homes: [u64; 2] }
+// `key` stands for a sentence's words. Each of its homes stands for those words in one setting:
+// within just the same paragraph, within just the same section, or under the same heading.
+pub data Sentence { span: Span, key: u64, paragraph: u64 = 0, section: u64 = 0, heading: u64 = 0 }
 
 // `counts` says how often the running text has each key and each home.
 pub data Census { by_story: List<List<Sentence>> = [], counts: Map<u64, Int> = Map() }
@@ -15,7 +16,7 @@ pub fn Census.new(text: Chapter) -> Census {
   for number, story in text.stories {
     all = sentences_in(text, number)
     for it in if story.takes_comments { all[..] } else { [] } {
-      for key in [it.key, it.homes[0], it.homes[1]] { census.counts.increment(key) }
+      for key in [it.key, it.paragraph, it.section, it.heading] { census.counts.increment(key) }
     }
 
     census.by_story.push(all)
@@ -25,24 +26,33 @@ pub fn Census.new(text: Chapter) -> Census {
 }
 
 fn sentences_in(text: Chapter, story: Size) -> List<Sentence> {
-  var all = sentences.spans(text, story)
-    .map(span => Sentence { span, key: key_of(text.keys(span)), homes: [0, 0] })
-
+  var all =
+    sentences.spans(text, story).map(span => Sentence { span, key: key_of(text.keys(span)) })
   paragraphs = text.stories[story].paragraphs
-  for level, openings in [copy paragraphs, paragraphs.filter(it => it.is_heading)] {
-    groups = List.filled_by(all.size, at => at).group_by(at => {
-      openings.partition_point(it => it.start <= text.words[story][all[at].span.start].start)
-    })
+  for _, members in grouped(all, paragraphs, text) {
+    whole = key_of(members.map(at => all[at].key))
+    for at in members { all[at].paragraph = key_of([1, all[at].key, whole]) }
+  }
 
-    for _, members in groups {
-      whole = key_of(members.map(at => all[at].key))
-      for at in members {
-        all[at].homes[level] = key_of([all[at].key, whole, u64(level)])
-      }
+  headings = paragraphs.filter(it => it.is_heading)
+  for count, members in grouped(all, headings, text) {
+    whole = key_of(members.map(at => all[at].key))
+    title = key_of(headings.get(count - 1).map(it => text.keys(text.words_of(story, it))) else [])
+    for at in members {
+      all[at].section = key_of([2, all[at].key, whole])
+      all[at].heading = key_of([3, all[at].key, title])
     }
   }
 
   all
+}
+
+// Groups the sentences' positions by how many of these paragraphs have begun.
+fn grouped(all: [Sentence], openings: [Paragraph], text: Chapter) -> Map<Int, List<Int>> {
+  List.filled_by(all.size, at => at).group_by(at => {
+    span = all[at].span
+    Int(openings.partition_point(it => it.start <= text.words[span.story][span.start].start))
+  })
 }
 
 // Returns one key for a run of them.

@@ -68,13 +68,20 @@ fn Lineage.has_only_moved(self, now: Sentence) -> Bool {
   had == has or (had > has and now.span.size() >= convincing_words)
 }
 
-// A sentence that two paragraphs or sections share stays with each, if neither has changed.
+// A sentence that two paragraphs or sections share stays with each, if neither has changed. Failing
+// that, it stays under its heading, unless its whole paragraph or its table has moved.
 fn Lineage.have_other_homes(self, was: Sentence, now: Sentence) -> Bool {
-  any at, home in was.homes {
-    home != now.homes[at]
-      and @is_kept(home)
-      and @source.census.count(now.homes[at]) >= @draft.census.count(now.homes[at])
-  }
+  if @are_both_old(was.paragraph, now.paragraph) { return true }
+  has_moved_whole = was.paragraph == now.paragraph
+    and (@source.census.count(was.paragraph) == 1
+      or (@cell_of(now) is some(cell) and @former(cell) is not none))
+  not has_moved_whole
+    and (@are_both_old(was.section, now.section) or @are_both_old(was.heading, now.heading))
+}
+
+// Returns true if these homes differ, and the copy and the draft each have both.
+fn Lineage.are_both_old(self, was: u64, now: u64) -> Bool {
+  was != now and @is_kept(was) and @source.census.count(now) >= @draft.census.count(now)
 }
 
 fn Lineage.is_kept(self, key: u64) -> Bool { @draft.census.count(key) >= @source.census.count(key) }

@@ -597,3 +597,11 @@ test "a finding that's brought into line with another one keeps its comment" {
     "{ice} [{finding(1, "global")}] {rain}\n{fire} {finding(1, "global")} {crops}",
   )
 }
+
+test "like findings are told apart by words before a bracket, and not by a reference after them" {
+  [asia, africa] = [
+    "Asia (high confidence) CO2 is [likely]",
+    "Africa (high confidence) CO2 is likely",
+  ].map(it => "In {it} to rise by 2100. \{2.3}") else panic("there are two")
+  check("{ice} {asia} {africa} {rain}", "{ice} {africa} {asia} {rain}")
+}

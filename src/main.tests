@@ -1909,6 +1909,16 @@ test "such a comment keeps its one row when the authors adopt the addition in th
   })
 }
 
+test "a comment stays on its finding if the summary has both, and the body's change places"
+    with scenarios {
+  scenarios.run(main, autostart: false, () => {
+    summary = h("Summary") + p(low_path) + p(high_path) + p(soils) + h("Body")
+    ann = amid(summary + p(low_path.replace("likely", on("likely"))) + p(high_path))
+    (_, responses) = collated([amid(summary + p(high_path) + p(low_path)), ann])
+    expect responses.locations() == ["Body, paragraph 2"]
+  })
+}
+
 // The simulation runs this hundreds of times, so it leaves out the parsing, which writes nothing.
 fn only_save() -> u8 {
   save("out", "the draft", "the table") catch _ { return 1 }

@@ -26,23 +26,29 @@ pub fn of_passage(source: Chapter, passage: Span) -> List<Sentence>? {
 const abbreviations =
   Set.of(words.split("al approx ca cf eg eq fig figs ie sect vs").map(word => word.key))
 
-// Divides a story into its sentences and lines. Unlike a passage's, these run on past "et al.",
-// since the words that tell two sentences apart may be on either side of it.
+// Divides a story into its sentences and lines. Unlike a passage's, these run on past "et al." and
+// past brackets, since the words that tell two sentences apart may be on either side of those.
 pub fn spans(chapter: Chapter, story: Size) -> List<Span> {
   all = chapter.words[story]
   var found = List<Span>(), start = 0
   for end in 1..=all.size {
     if not is_boundary(chapter, story, end) { continue }
+    is_reference = words.is_bracket_or_quote(first_char(chapter, story, start))
     runs_on = end < all.size
       and not ends_line(chapter, story, end)
       and (abbreviations.has(all[end - 1].key)
-        or unicode.is_lower(chapter.spelling(story, end).char_list()[0]))
+        or unicode.is_lower(first_char(chapter, story, end))
+        or not (is_reference or ending_of(chapter, story, end - 1).has_stop))
     if runs_on { continue }
     found.push(Span { story, start, end })
     start = end
   }
 
   found
+}
+
+fn first_char(chapter: Chapter, story: Size, at: Size) -> Char {
+  chapter.spelling(story, at).char_list()[0]
 }
 
 fn ends_line(chapter: Chapter, story: Size, at: Size) -> Bool {
@@ -60,20 +66,25 @@ fn is_boundary(chapter: Chapter, story: Size, at: Size) -> Bool {
     return false
   }
 
-  text = chapter.stories[story].text
-  word = all[at - 1]
+  Ending { has_stop, last } = ending_of(chapter, story, at - 1)
+  has_stop
+    or (words.is_bracket_or_quote(last) and not unicode.is_lower(first_char(chapter, story, at)))
+}
 
-  // A full stop may be followed by quotes, brackets or a raised citation.
+data Ending { has_stop: Bool, last: Char }
+
+// A full stop may be followed by quotes, brackets or a raised citation.
+fn ending_of(chapter: Chapter, story: Size, at: Size) -> Ending {
+  text = chapter.stories[story].text
   var has_stop = false, last = ' '
-  for (offset, char) in unicode.char_indices(chapter.spelling(story, at - 1)) {
-    if text.look_at(word.start + offset).level is :raised { continue }
+  for (offset, char) in unicode.char_indices(chapter.spelling(story, at)) {
+    if text.look_at(chapter.words[story][at].start + offset).level is :raised { continue }
     if unicode.is_letter(char) or (last == '.' and char.is_digit()) { has_stop = false }
     if char is '.' | '?' | '!' | '…' | '。' | '？' | '！' { has_stop = true }
     last = char
   }
 
-  next = chapter.spelling(story, at).char_list()[0]
-  has_stop or (words.is_bracket_or_quote(last) and not unicode.is_lower(next))
+  Ending { has_stop, last }
 }
 
 // Returns each stretch of a paragraph that has the sentences in order, from the first one's first
