@@ -82,7 +82,7 @@ None.
 - A comment never goes to another row or column that its copy had, nor leaves one that's still there,
   except with a sentence of six words or more that the copy and the draft each have just once.
 - Tables that share labels are told apart by their values, and by the sentences before and after them.
-  If those don't settle it, and a search finds nothing, an editor is shown the cell in each.
+  If those don't settle it, an editor is shown the cell in each.
 - In a copy whose text is exactly the current draft's, every comment keeps its place.
 - In the draft, a comment covers whole words, and whole fields such as citations.
 - A numbered comment that covers nothing now, or only spaces and the punctuation of another word, has

@@ -113,7 +113,8 @@ table, and delete the row. Ten tables of 20,000 rows took 30 s and 200 MB more t
 - A table's row is known by its first cell, and a column by its top cell. If that label is reworded or
   repeated, only the words around a cell say which it is. After a sort or a deletion, its comment may then
   be "not found", or go to a like cell whose label is new or the same. Where the first column only numbers
-  the rows, or the top row holds values, those still count as the labels.
+  the rows, or the top row holds values, those still count as the labels. A new table that has a deleted
+  one's labels is taken for it.
 - In a copy without dates, an author who left a comment can't be told from a reviewer, so their tracked
   changes are undone. A comment on their new word then quotes the old one, and is "not found".
 - Collating an annotated draft again writes its numbered comments afresh. They lose their "resolved"

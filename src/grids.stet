@@ -13,6 +13,7 @@ pub data Cell { grid: Size, span: Span, labels: [u64; 2] }
 data Grid {
   cells: Map<[u64; 2], Cell> = Map(),
   lines: [Map<u64, Set<Size>>; 2] = [Map(), Map()],
+  labels: Set<u64> = Set(),
   values: Set<u64> = Set(),
   neighbors: [u64?; 2],
 }
@@ -77,6 +78,7 @@ fn Grids.add(edit self, parts: [Part], text: Chapter) {
     grid.cells[cell.labels] = cell
     for axis, label in cell.labels {
       _ = grid.lines[axis].get_or_insert(label, Set()).add(slot.at[axis])
+      _ = grid.labels.add(label)
     }
 
     if not slot.at.has(0) {
@@ -133,8 +135,9 @@ pub fn Pairing.candidates(self, grid: Size) -> List<Size> {
 
 data Pair { was: Size, now: Size, score: Int }
 
-// A neighbor that's the same earns this, and so does each half of the values.
+// A neighbor that's the same earns this. So do the labels, and each half of the values.
 const share = 100
+const perfect_score = 5 * share
 
 // Many tables have the same labels, so their values and their neighbors decide among those.
 pub fn paired(source: Grids, draft: Grids) -> Pairing {
@@ -144,8 +147,10 @@ pub fn paired(source: Grids, draft: Grids) -> Pairing {
   var pairing = Pairing {}
   for pair in pairs {
     if not pairing.is_open(pair) { continue }
-    is_clear = pair.score >= share and (by_source[pair.was] + by_draft[pair.now]).all(it => {
-      it == pair or not pairing.is_open(it) or locate.is_clear_lead(pair.score, it.score, 4 * share)
+    is_clear = 2 * pair.score > share and (by_source[pair.was] + by_draft[pair.now]).all(it => {
+      it == pair
+        or not pairing.is_open(it)
+        or locate.is_clear_lead(pair.score, it.score, perfect_score)
     })
 
     if is_clear {
@@ -181,9 +186,7 @@ fn possible_pairs(source: Grids, draft: Grids) -> List<Pair> {
 
 // Returns a key for each table's cells, whatever their order.
 fn Grids.contents(self) -> List<u64> {
-  @all.map(
-    it => census.key_of((it.values.keys() + it.lines[0].keys() + it.lines[1].keys()).sorted())
-  )
+  @all.map(it => census.key_of((it.values.keys() + it.labels.keys()).sorted()))
 }
 
 fn Grid.shares_labels_with(self, other: Grid) -> Bool {
@@ -191,7 +194,11 @@ fn Grid.shares_labels_with(self, other: Grid) -> Bool {
 }
 
 fn Grid.likeness(self, other: Grid) -> Int {
-  same_values = @values.count(it => other.values.has(it))
-  same_neighbors = [0, 1].count(side => @neighbors[side] == other.neighbors[side])
-  share * same_neighbors + 4 * share * same_values / max(@values.size + other.values.size, 1)
+  share * [0, 1].count(side => @neighbors[side] == other.neighbors[side])
+    + shared_part(@labels, other.labels)
+    + 2 * shared_part(@values, other.values)
+}
+
+fn shared_part(one: Set<u64>, other: Set<u64>) -> Int {
+  2 * share * one.count(it => other.has(it)) / max(one.size + other.size, 1)
 }

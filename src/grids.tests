@@ -125,6 +125,14 @@ test "a table that's now there twice is for an editor" {
   sorted = p("In 2050:") + grid("Region | Risk; Africa | High; Asia | [High]") + p("So far.")
   was = p("In 2050:") + grid("Region | Risk; Asia | [High]; Africa | High") + p("So far.")
   check(was, sorted + sorted)
+  check(was, each(was + sorted, sorted + was))
+}
+
+test "a table is known by its labels, though its neighbors and its other values have all changed" {
+  check(
+    p("In 2050:") + grid("Region | Heat | Rain; Asia | [1] | 2; Africa | 3 | 4") + p("So far."),
+    p("By then:") + grid("Region | Heat | Rain; Africa | 1 | 5; Asia | [1] | 6") + p("That's all."),
+  )
 }
 
 test "a comment is on the same words of its cell, or on none if the cell has lost them" {

@@ -32,6 +32,11 @@ pub fn Lineage.place_of(self, passage: Span, search: fn() -> Place) -> Place {
   if spans.is_empty() { return search() }
   if is_paired and @is_intact(was, cells[0]) { return :found(spans[0]) }
 
+  // A search would choose between like tables by which of them kept the order of its cells.
+  if cells.count(now => now.span.overlaps_any(spans)) > 1 {
+    return :tied(spans.first_items(max_contenders))
+  }
+
   // If the cell has the passage less often than it did, what's left may be another occurrence.
   keys = @source.keys(passage)
   is_there = is_paired
