@@ -45,7 +45,10 @@ fn Source.bearings(
 
   has_like = @has_flanks_again(passage)
     or (place is :tied(_) and @chapter.is_repeated(@chapter.whole_sentences(passage)))
-  gap = if has_like or is_numbered { @gap_around(passage, draft).inner_words() } else { [] }
+
+  // If a repeated passage is tied, so are the words beside it, and looking for them is slow.
+  needs_gap = (has_like or is_numbered) and not (is_repeated and place is :tied(_))
+  gap = if needs_gap { @gap_around(passage, draft).inner_words() } else { [] }
   Bearings { has_like, is_repeated, gap }
 }
 
