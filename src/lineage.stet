@@ -106,10 +106,17 @@ pub fn Lineage.is_displaced(self, was: Span, others: [Span], now: Span) -> Bool 
   wording = wording_of(@draft, now)
   own_changes = difference(wording, wording_of(@source, was))
   own_changes > 0 and others.any(it => {
-    changes = difference(wording, wording_of(@source, it))
-    2 * changes <= wording.size and changes < own_changes and @may_become(it, now)
+    other = wording_of(@source, it)
+    are_alike(wording, other) and difference(wording, other) < own_changes and @may_become(it, now)
   })
 }
+
+// Returns true if `now` is in another sentence than `was`, which reads much the same.
+pub fn Lineage.is_lookalike(self, was: Span, now: Span) -> Bool {
+  @are_strangers(was, now) and are_alike(wording_of(@draft, now), wording_of(@source, was))
+}
+
+fn are_alike(now: Set<u64>, was: Set<u64>) -> Bool { 2 * difference(now, was) <= now.size }
 
 fn wording_of(text: Chapter, span: Span) -> Set<u64> {
   Set.of(text.keys(text.whole_sentences(span)))

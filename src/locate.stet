@@ -424,11 +424,12 @@ fn Search.has_enough_words(self, found: Match) -> Bool {
     and (2 * found.kept > size or (2 * found.kept == size and found.span.size() >= size))
 }
 
-// Returns true if the passage's surroundings are there, and nothing between them resembles it.
+// Returns true if the passage's surroundings are there, and nothing between them resembles it. A
+// like finding has those surroundings too, and says nothing about this one.
 fn Search.is_gap(self, found: Match) -> Bool {
   found.kept == 0
     and 4 * (found.score + @passage.size()) >= 3 * @pattern.context_score()
-    and not @lineage().are_strangers(@passage, found.span)
+    and not @lineage().is_lookalike(@passage, found.span)
 }
 
 fn Search.is_convincing(self, found: Match, is_cut_out: Bool) -> Bool {

@@ -605,3 +605,10 @@ test "like findings are told apart by words before a bracket, and not by a refer
   ].map(it => "In {it} to rise by 2100. \{2.3}") else panic("there are two")
   check("{ice} {asia} {africa} {rain}", "{ice} {africa} {asia} {rain}")
 }
+
+test "a deleted sentence's repetition is known though the next sentence begins in lower case" {
+  check(
+    "{fire} {seas} pH fell too. {crops}\n{ice} [{seas}] {rain}",
+    "{fire} {seas} {crops}\n{ice} {rain}",
+  )
+}

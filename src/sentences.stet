@@ -36,8 +36,7 @@ pub fn spans(chapter: Chapter, story: Size) -> List<Span> {
     is_reference = words.is_bracket_or_quote(first_char(chapter, story, start))
     runs_on = end < all.size
       and not ends_line(chapter, story, end)
-      and (abbreviations.has(all[end - 1].key)
-        or unicode.is_lower(first_char(chapter, story, end))
+      and (is_abbreviation(chapter, story, end - 1)
         or not (is_reference or ending_of(chapter, story, end - 1).has_stop))
     if runs_on { continue }
     found.push(Span { story, start, end })
@@ -45,6 +44,13 @@ pub fn spans(chapter: Chapter, story: Size) -> List<Span> {
   }
 
   found
+}
+
+// Any short word may be one, if the next is in lower case.
+fn is_abbreviation(chapter: Chapter, story: Size, at: Size) -> Bool {
+  abbreviations.has(chapter.words[story][at].key)
+    or (chapter.spelling(story, at).size <= "incl.".size
+      and unicode.is_lower(first_char(chapter, story, at + 1)))
 }
 
 fn first_char(chapter: Chapter, story: Size, at: Size) -> Char {
