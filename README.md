@@ -174,7 +174,8 @@ cell's labels, an adopted proposal or an editor's line. So is widening a place t
 - *A phrase isn't placed on its own words alone.* A short part of a sentence is never placed where
   nothing that was around it is left. Telling what's such a phrase, and what's left, is only tested.
 - *A repetition isn't taken for the passage.* A chosen location scores higher against the passage than
-  against the best rival that was found in the reviewer's copy.
+  against the best rival that was found in the reviewer's copy, and wasn't ruled out as a sentence or
+  cell that's somewhere else now.
 - *A passage of over 100 words* is looked for in pieces. They place it only where more than half of them
   were found, within one and a half times its length. Most of them must have no second location, or else
   all must have chosen this one, in order. They give up on it only if half or more are gone. That two
