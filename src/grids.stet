@@ -1,5 +1,4 @@
 // A draft's tables. A row is known by its first cell, and a column by its top cell.
-import arrays
 import ./census
 import ./chapter { Chapter, Span }
 import ./document { Slot }
@@ -61,13 +60,7 @@ fn Grids.add(edit self, parts: [Part], text: Chapter) {
       .map(it => Label { slot: it.slot, key: census.key_of(text.keys(it.span)) })
   })
 
-  around = extent(parts).widened(1)
-  var grid = Grid {
-    neighbors: arrays.map([around.first_word(), around.last_word()], word => {
-      if word.overlaps(extent(parts)) { none } else { text.census.under(word).first()?.key }
-    }),
-  }
-
+  var grid = Grid { neighbors: neighbors_of(extent(parts), text) }
   for Part { slot, span } in wholes {
     cell = Cell {
       grid: @all.size,
@@ -89,6 +82,14 @@ fn Grids.add(edit self, parts: [Part], text: Chapter) {
   }
 
   @all.push(grid)
+}
+
+fn neighbors_of(whole: Span, text: Chapter) -> [u64?; 2] {
+  around = text.census.under(whole.widened(1))
+  [
+    around.first_where(it => it.span.end <= whole.start)?.key,
+    around.last_where(it => it.span.start >= whole.end)?.key,
+  ]
 }
 
 data Label { slot: Slot, key: u64 }
