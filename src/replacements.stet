@@ -1,109 +1,84 @@
-// A tracked replacement is a deletion with an insertion right beside it. If the struck text is put
-// back, the new text has to go, or the two would run together, as in "0.200.25".
-import ./flat_xml { Node }
+// A comment on words that its reviewer typed over is on the new ones, if the draft has adopted them
+// in that spot. It still quotes the old ones.
+part of sightings
 
-type Kind =
-  | deletion  // The marker where struck text was.
-  | insertion_start(Text)
-  | insertion_end(Text)
-  | comment_start
-  | comment_end
-  | text
-  | paragraph_start
-  | other
-
-// The nodes from `start` to `end`, which are only ever moved or dropped together.
-data Unit { kind: Kind, start: Size, end: Size }
-
-// Takes out the new text of each replacement that's made of the changes with these ids. A comment
-// on any of that text then covers the deletion's marker, and so do its insertions, whose ids are
-// returned too.
-pub fn without_new_text(nodes: [Node], ids: Set<Text>) -> (List<Node>, Set<Text>) {
-  units = units_of(nodes, ids)
-  var insertion_ends = Map<Text, Size>()
-  for at, unit in units {
-    if unit.kind is :insertion_end(id) { insertion_ends[id] = at }
-  }
-
-  var kept = List<Node>(), replacing = Set<Text>(), at = 0
-  while at < units.size {
-    run = units[at..run_end(units, at, insertion_ends)]
-    is_replacement = run.any(unit => unit.kind is :deletion)
-    for unit in if is_replacement { emptied(run) } else { copy run } {
-      if is_replacement and unit.kind is :insertion_start(id) { _ = replacing.add(id) }
-      kept.extend(nodes[unit.start..unit.end])
+// Returns a finding for each comment on such words. `source` has the version's text.
+fn on_replacements(
+  version: Document,
+  source: Source,
+  edits: Map<Text, Edits>,
+  draft: Chapter,
+) -> Map<Comment, Finding> {
+  var findings = Map<Comment, Finding>()
+  for author, own in edits {
+    var changed = List<(Comment, Span)>()
+    for comment in version.comments {
+      if comment.remark.author != author { continue }
+      if own.replacements_under(comment, source.chapter).is_empty() { continue }
+      passage = source.passage_of(comment) else continue
+      finding = source.find(comment, draft)
+      is_untouched = finding.place is :found(span)
+        and draft.keys_around(span, shown_words) == source.chapter.keys_around(passage, shown_words)
+      if not is_untouched { changed.push((comment, passage)) }
+      findings[comment] = finding
     }
 
-    at += run.size
-  }
-
-  (kept, replacing)
-}
-
-// Returns the end of the changes that begin at `start` and have no other text between them. A
-// second deletion begins another run, since it may have a comment of its own.
-fn run_end(units: [Unit], start: Size, insertion_ends: Map<Text, Size>) -> Size {
-  var at = start, end = start + 1, has_deletion = false
-  while at < units.size {
-    match units[at].kind {
-      :deletion => {
-        if has_deletion { break }
-        has_deletion = true
-        end = at + 1
+    if changed.is_empty() { continue }
+    retyped = Source(own.with_replacements(copy version.stories), draft)
+    for (comment, passage) in changed {
+      span = retyped.find_typed(comment, own, source.chapter, draft) else continue
+      edit finding = findings[comment]
+      if source.is_replaced_by(passage, finding.place, span, draft) {
+        finding.place = :found(span)
+        finding.vicinity = [span.widened(1)]
       }
-      :insertion_start(id) => {
-        at = max(at, insertion_ends.get(id) else at)
-        end = at + 1
-      }
-      :text | :paragraph_start => break
-      else => if at == start { break }
     }
-
-    at += 1
   }
 
-  end
+  findings
 }
 
-fn emptied(run: [Unit]) -> List<Unit> {
-  run.filter(unit => unit.kind is not :text).sorted_by(unit => match unit.kind {
-    :comment_start | :insertion_start(_) => 0
-    :comment_end | :insertion_end(_) => 2
-    else => 1
-  })
+// This source has the replacements, and `original` doesn't. Returns where the draft has the
+// comment's passage, if every word that was typed in it is there.
+fn Source.find_typed(
+  self,
+  comment: Comment,
+  own: Edits,
+  original: Chapter,
+  draft: Chapter,
+) -> Span? {
+  story = comment.story
+  replaced = own.replacements_under(comment, original)
+  start = min(comment.start, replaced[0].start)
+  end = max(comment.end, replaced[replaced.size - 1].end)
+  passage = try @chapter.covered(story, own.retyped(story, start), own.retyped(story, end))
+  :found(span) = @place_of(passage, draft) else return none
+
+  typed = replaced
+    .filter(it => it.typed is some(text) and not unicode.trim(text.plain).is_empty())
+    .filter_map(
+      it => @chapter.covered(story, own.retyped(story, it.start), own.retyped(story, it.end))
+    )
+  has_them = typed.all(it => not draft.occurrences(@chapter.keys(it), span).is_empty())
+  if has_them and not typed.is_empty() { span } else { none }
 }
 
-fn units_of(nodes: [Node], ids: Set<Text>) -> List<Unit> {
-  var units = List<Unit>(), start = 0
-  while start < nodes.size {
-    unit = unit_at(nodes, start, ids)
-    units.push(unit)
-    start = unit.end
-  }
+// Returns true if the draft's `span` stands where the passage stood. `place` is where a search for
+// the passage's own words led.
+fn Source.is_replaced_by(self, passage: Span, place: Place, span: Span, draft: Chapter) -> Bool {
+  // The old words may have been kept beside the new ones, or may contain them.
+  is_kept = place is :found(kept)
+    and draft.keys(kept) == @chapter.keys(passage)
+    and kept.widened(1).overlaps(span)
+    and not span.covers(kept)
+  if is_kept { return false }
 
-  units
-}
+  gap = @gap_around(passage, draft)
+  if not gap.sides().is_empty() { return gap.holds(span) }
 
-fn unit_at(nodes: [Node], start: Size, ids: Set<Text>) -> Unit {
-  :open(opened) = nodes[start] else return Unit {
-    kind: if nodes[start] is :text(_) { :text } else { :other },
-    start,
-    end: start + 1,
-  }
-
-  id = opened.get("text:change-id") else ""
-  kind: Kind = match opened.name {
-    "text:change" if ids.has(id) => :deletion
-    "text:change-start" if ids.has(id) => :insertion_start(id)
-    "text:change-end" => :insertion_end(id)
-    "office:annotation" => :comment_start
-    "office:annotation-end" => :comment_end
-    "text:s" | "text:tab" | "text:line-break" if nodes[start + 1] is :close => :text
-    "text:p" | "text:h" => :paragraph_start
-    else => :other
-  }
-
-  is_whole =
-    kind is not :deletion | :paragraph_start | :other or opened.name == "text:changed-region"
-  Unit { kind, start, end: 1 + if is_whole { flat_xml.closing(nodes, start) } else { start } }
+  // A short text, such as a footnote, has too few words for a search to find its neighbors by.
+  (was, now) = (@chapter.words[passage.story][..], draft.words[span.story][..])
+  place is not :found(_)
+    and was.get(passage.start - 1)?.key == now.get(span.start - 1)?.key
+    and was.get(passage.end)?.key == now.get(span.end)?.key
 }

@@ -1,5 +1,5 @@
 // Finds each comment of one file in the current draft.
-part additions, adoptions, bearings
+part additions, bearings, gaps, replacements
 
 import unicode
 import ./chapter { Chapter, Span }

@@ -2,7 +2,7 @@
 // draft, and the comment on it often says why it should go.
 import ./document { Comment, Document, Insertion, Remark }
 import ./flat_xml { Element, Node, element }
-import ./replacements
+import ./new_text
 
 // Reads a reviewer's copy, as the versions of its text that its comments were made on. Each comment
 // is in just one of them.
@@ -112,7 +112,7 @@ fn read_undone(nodes: [Node], as_saved: Document, all: [Change], people: [Text])
   changes = all.filter(change => people.has(change.author))
   ids = Set.of(changes.filter(it => it.is_deletion or it.is_insertion).map(change => change.id))
   deletions = Set.of(changes.filter(change => change.is_deletion).map(change => change.id))
-  (emptied, replacing) = replacements.without_new_text(with_positions(nodes), ids)
+  (emptied, replacing) = new_text.taken_out(with_positions(nodes), ids)
   undone = restored(emptied, deletions)
   positions =
     undone.filter_map(node => if node is :open(it) { it.get(position)?.to_int() } else { none })
