@@ -2,40 +2,26 @@
 // in that spot. It still quotes the old ones.
 part of sightings
 
-// Returns a finding for each comment on such words. `source` has the version's text.
-fn on_replacements(
-  version: Document,
-  source: Source,
-  edits: Map<Text, Edits>,
-  draft: Chapter,
-) -> Map<Comment, Finding> {
-  var findings = Map<Comment, Finding>()
-  for author, own in edits {
-    var changed = List<(Comment, Span)>()
-    for comment in version.comments {
-      if comment.remark.author != author { continue }
-      if own.replacements_under(comment, source.chapter).is_empty() { continue }
-      passage = source.passage_of(comment) else continue
-      finding = source.find(comment, draft)
-      is_untouched = finding.place is :found(span)
-        and draft.keys_around(span, shown_words) == source.chapter.keys_around(passage, shown_words)
-      if not is_untouched { changed.push((comment, passage)) }
-      findings[comment] = finding
-    }
+// A text, and one reviewer's edits to it. `retyped` is the text with their replacements made. That
+// takes long to index, so it's left until a comment needs it.
+data EditedSource { source: read Source, edits: read Edits, retyped: Source? = none }
 
-    if changed.is_empty() { continue }
-    retyped = Source(own.with_replacements(copy version.stories), draft)
-    for (comment, passage) in changed {
-      span = retyped.find_typed(comment, own, source.chapter, draft) else continue
-      edit finding = findings[comment]
-      if source.is_replaced_by(passage, finding.place, span, draft) {
-        finding.place = :found(span)
-        finding.vicinity = [span.widened(1)]
-      }
-    }
+// Finds a comment by its old words, and moves it to the new ones if the draft has adopted those.
+fn EditedSource.find(edit self, comment: Comment, draft: Chapter) -> Finding {
+  finding = @source.find(comment, draft)
+  if @edits.replacements_under(comment, @source.chapter).is_empty() { return finding }
+  passage = @source.passage_of(comment) else return finding
+  is_untouched = finding.place is :found(kept)
+    and draft.keys_around(kept, shown_words) == @source.chapter.keys_around(passage, shown_words)
+  if is_untouched { return finding }
+
+  if @retyped is none {
+    @retyped = Source(@edits.with_replacements(copy @source.chapter.stories), draft)
   }
 
-  findings
+  span = @retyped?.find_typed(comment, @edits, @source.chapter, draft) else return finding
+  if not @source.is_replaced_by(passage, finding.place, span, draft) { return finding }
+  Finding { ..finding, place: :found(span), vicinity: [span.widened(1)] }
 }
 
 // This source has the replacements, and `original` doesn't. Returns where the draft has the

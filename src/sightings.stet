@@ -1,5 +1,5 @@
 // Finds each comment of one file in the current draft.
-part additions, bearings, gaps, replacements
+part additions, bearings, gaps, replacements, tracked
 
 import unicode
 import ./chapter { Chapter, Span }
@@ -10,7 +10,7 @@ import ./labels
 import ./lineage { Lineage }
 import ./locate { Place }
 import ./namesakes
-import ./proposals { Edits }
+import ./proposals { Addition, Edits }
 import ./words
 
 // How many words are shown on each side of a quotation.
@@ -98,14 +98,9 @@ fn in_version(file: Size, version: Document, draft: Chapter) -> List<Sighting> {
   if version.comments.is_empty() { return [] }
   source = Source(version.stories, draft)
   edits = proposals.by_author(version.insertions)
-  added = on_additions(version, source, edits, draft)
-  typed_over = on_replacements(version, source, edits, draft)
-  mixed = among_additions(version, source, edits, typed_over, draft)
+  edited = with_edits(version.comments, source, edits, draft)
   version.comments.map(comment => {
-    finding = added.get(comment)
-      else mixed.get(comment)
-      else typed_over.get(comment)
-      else source.find(comment, draft)
+    finding = edited.get(comment) else source.find(comment, draft)
     own = edits.get(comment.remark.author)
     Sighting {
       remark: Remark { ..comment.remark, author: labels.unlabeled(comment.remark.author) },
