@@ -44,7 +44,7 @@ fn Source.bearings(
   }
 
   has_like = @has_flanks_again(passage)
-    or (place is :tied(_) and @chapter.is_repeated(@chapter.whole_sentences(passage)))
+    or (place is :tied(_) and @chapter.is_repeated(@chapter.rough_sentences(passage)))
 
   // If a repeated passage is tied, so are the words beside it, and looking for them is slow.
   needs_gap = (has_like or is_numbered) and not (is_repeated and place is :tied(_))

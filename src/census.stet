@@ -1,12 +1,23 @@
 // Counts a draft's sentences by their words. Comparing two drafts' counts shows which sentences
 // have at most moved.
+import ./boundaries
 import ./chapter { Chapter, Span }
 import ./document { Paragraph }
-import ./sentences
 
 // `key` stands for a sentence's words. Each of its homes stands for those words in one setting:
 // within just the same paragraph, within just the same section, or under the same heading.
 pub data Sentence { span: Span, key: u64, paragraph: u64 = 0, section: u64 = 0, heading: u64 = 0 }
+
+// All the keys are counted in one map, so each kind of home has a tag in its keys. Without that, a
+// section of one paragraph would have that paragraph's keys, and they'd be counted twice.
+table Home  | tag: u64 {
+  paragraph | 1
+  section   | 2
+  heading   | 3
+}
+
+// `setting` stands for the words of the paragraph, the section or the heading.
+fn Home.key(self, sentence: Sentence, setting: u64) -> u64 { key_of([@tag, sentence.key, setting]) }
 
 // `counts` says how often the running text has each key and each home.
 pub data Census { by_story: List<List<Sentence>> = [], counts: Map<u64, Int> = Map() }
@@ -26,12 +37,12 @@ pub fn Census.new(text: Chapter) -> Census {
 }
 
 fn sentences_in(text: Chapter, story: Size) -> List<Sentence> {
-  var all =
-    sentences.spans(text, story).map(span => Sentence { span, key: key_of(text.keys(span)) })
+  var all = boundaries.full_sentences(text, story)
+    .map(span => Sentence { span, key: key_of(text.keys(span)) })
   paragraphs = text.stories[story].paragraphs
   for _, members in grouped(all, paragraphs, text) {
     whole = key_of(members.map(at => all[at].key))
-    for at in members { all[at].paragraph = key_of([1, all[at].key, whole]) }
+    for at in members { all[at].paragraph = Home.paragraph.key(all[at], whole) }
   }
 
   headings = paragraphs.filter(it => it.is_heading)
@@ -39,8 +50,8 @@ fn sentences_in(text: Chapter, story: Size) -> List<Sentence> {
     whole = key_of(members.map(at => all[at].key))
     title = key_of(headings.get(count - 1).map(it => text.keys(text.words_of(story, it))) else [])
     for at in members {
-      all[at].section = key_of([2, all[at].key, whole])
-      all[at].heading = key_of([3, all[at].key, title])
+      all[at].section = Home.section.key(all[at], whole)
+      all[at].heading = Home.heading.key(all[at], title)
     }
   }
 

@@ -1,5 +1,6 @@
 // One draft's words, indexed so that a passage can be looked for without reading them all.
 import ./align { Clue, Pattern, word_score }
+import ./boundaries
 import ./census { Census }
 import ./document { Paragraph, Position, Story }
 import ./formatted { Formatted }
@@ -8,7 +9,6 @@ import ./words { Word }
 
 // A passage's surroundings are the rest of its sentence, up to a limit, and some words beyond that.
 // Those tell a finding from its repetition in the summary, however long the sentence is.
-const max_sentence_words = 40
 const context_words = 12
 
 // A triple that's this many times as common as the pattern's rarest is a stock phrase.
@@ -79,9 +79,9 @@ fn triple_hashes(keys: [u64]) -> List<Int> {
 
 pub fn Chapter.pattern(self, span: Span) -> Pattern {
   story = @words[span.story]
-  before = story[..span.start].last_items(max_sentence_words + context_words).reversed()
+  before = story[..span.start].last_items(boundaries.max_rough_words + context_words).reversed()
   after = story[span.end..]
-  (start, end) = sentence_bounds(story, span)
+  Span { start, end, .. } = @rough_sentences(span)
   Pattern {
     before: clues(before, span.start - start).reversed(),
     passage: keys_of(story[span.start..span.end]),
@@ -96,20 +96,6 @@ fn clues(nearby: [Word], in_sentence: Int) -> List<Clue> {
     key: nearby[at].key,
     score: if at < in_sentence { word_score } else { word_score / 2 },
   })
-}
-
-// Widens the span to whole sentences or lines, as far as the limit allows.
-fn sentence_bounds(story: [Word], span: Span) -> (Size, Size) {
-  var start = span.start, end = span.end
-  while start > max(span.start - max_sentence_words, 0) and not story[start - 1].is_last() {
-    start -= 1
-  }
-
-  while end < min(span.end + max_sentence_words, story.size) and not story[end - 1].is_last() {
-    end += 1
-  }
-
-  (start, end)
 }
 
 // Returns the places that resemble the pattern. Many of them overlap. Places that share only stock
@@ -268,17 +254,15 @@ fn Chapter.matches_in(self, area: Span, pattern: Pattern) -> List<Match> {
   })
 }
 
-pub fn Chapter.whole_sentences(self, span: Span) -> Span {
-  (start, end) = sentence_bounds(@words[span.story], span)
-  Span { ..span, start, end }
+pub fn Chapter.rough_sentences(self, span: Span) -> Span {
+  boundaries.rough_sentences(@words[span.story], span)
 }
 
-// Returns the keys of the whole sentences that the span is in, or none if it's in something else,
-// such as a heading or a table's cell.
-pub fn Chapter.sentences(self, span: Span) -> List<u64>? {
-  story = @words[span.story]
-  (start, end) = sentence_bounds(story, span)
-  if story[end - 1].ends_sentence { keys_of(story[start..end]) } else { none }
+// Returns the keys of the rough sentences that the span is in, or none if they don't end in a stop,
+// as a heading or a table's cell doesn't.
+pub fn Chapter.rough_sentence_keys(self, span: Span) -> List<u64>? {
+  whole = @rough_sentences(span)
+  if @words[span.story][whole.end - 1].ends_sentence { @keys(whole) } else { none }
 }
 
 pub fn Chapter.keys(self, span: Span) -> List<u64> {

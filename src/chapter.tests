@@ -29,9 +29,9 @@ test "a story that takes no comments isn't searched, but can be scored" {
 
 test "a span's sentences are found, and a heading isn't one" {
   draft = chapter_of("Sea level\nSeas rise fast. Ice melts. Coasts flood.\n")
-  expect draft.sentences(span(3, 4)) == draft.pattern(span(2, 5)).passage
-  expect draft.sentences(span(4, 7)) == draft.pattern(span(2, 7)).passage
-  expect draft.sentences(span(0, 2)) is none
+  expect draft.rough_sentence_keys(span(3, 4)) == draft.pattern(span(2, 5)).passage
+  expect draft.rough_sentence_keys(span(4, 7)) == draft.pattern(span(2, 7)).passage
+  expect draft.rough_sentence_keys(span(0, 2)) is none
 }
 
 test "a place is described by its heading and paragraph" {

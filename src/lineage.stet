@@ -91,12 +91,26 @@ pub fn Lineage.is_still_there(self, was: Span) -> Bool {
   @source.census.under(was).all(it => @is_kept(it.key))
 }
 
-// Returns true if `now` is in just the sentences of `was`, which are too long to agree by chance.
-pub fn Lineage.is_unchanged(self, was: Span, now: Span) -> Bool {
+// Returns true if `now` is in just the sentences of `was`. Each test finds some that the other
+// misses. Only the first takes a heading, a cell or a very long sentence. Only the second takes a
+// short sentence, a new repetition, or one that was changed beyond an "et al."
+pub fn Lineage.is_same_sentence(self, was: Span, now: Span) -> Bool {
+  @is_unchanged(was, now) or @has_same_rough_sentences(was, now)
+}
+
+// Returns true if the census has both in the same sentences, which have only moved, and are too
+// long to agree by chance.
+fn Lineage.is_unchanged(self, was: Span, now: Span) -> Bool {
   found = @draft.census.under(now)
   found.map(it => it.key) == @source.census.under(was).map(it => it.key)
     and found.sum(it => it.span.size()) >= convincing_words
     and found.all(it => @has_only_moved(it))
+}
+
+fn Lineage.has_same_rough_sentences(self, was: Span, now: Span) -> Bool {
+  @source.rough_sentence_keys(was) is some(keys)
+    and keys.size >= 3
+    and @draft.rough_sentence_keys(now) == keys
 }
 
 // Returns true if `was` is still there, and `now` is a light rewording of another of the copy's
@@ -119,7 +133,7 @@ pub fn Lineage.is_lookalike(self, was: Span, now: Span) -> Bool {
 fn are_alike(now: Set<u64>, was: Set<u64>) -> Bool { 2 * difference(now, was) <= now.size }
 
 fn wording_of(text: Chapter, span: Span) -> Set<u64> {
-  Set.of(text.keys(text.whole_sentences(span)))
+  Set.of(text.keys(text.rough_sentences(span)))
 }
 
 fn difference(one: Set<u64>, other: Set<u64>) -> Int {

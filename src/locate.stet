@@ -442,8 +442,7 @@ fn Search.is_convincing(self, found: Match, is_cut_out: Bool) -> Bool {
 }
 
 fn Search.is_same_sentence(self, span: Span) -> Bool {
-  if @intact.has(span) or @lineage().is_unchanged(@passage, span) { return true }
-  @source.sentences(@passage) is some(keys) and keys.size >= 3 and @draft.sentences(span) == keys
+  @intact.has(span) or @lineage().is_same_sentence(@passage, span)
 }
 
 // How well a place in the draft matches the reviewer's copy, at the passage and at its best rival.

@@ -1,9 +1,8 @@
 // A short part of a sentence, such as "by the end of the 21st century", turns up in sentences on
 // any subject. Only what's around it can say whether it's the one that was reviewed.
-import unicode
 import ./align { Clue, Pattern, word_score }
+import ./boundaries
 import ./chapter { Chapter, Span }
-import ./sentences
 import ./words
 
 const max_words = 12
@@ -18,16 +17,8 @@ const stock_words = Set.of(
 
 pub fn is_phrase(source: Chapter, passage: Span) -> Bool {
   passage.size() <= max_words
-    and (sentences.of_passage(source, passage) is none
-      or runs_on(source, passage.story, passage.start)
-      or runs_on(source, passage.story, passage.end))
-}
-
-// Returns true if this word is in lower case and in the middle of a line, as it is after "e.g."
-fn runs_on(source: Chapter, story: Size, at: Size) -> Bool {
-  0 < at < source.words[story].size
-    and not source.words[story][at - 1].ends_line
-    and unicode.is_lower(source.spelling(story, at).char_list()[0])
+    and not (boundaries.is_likely(source, passage.story, passage.start)
+      and boundaries.is_likely(source, passage.story, passage.end))
 }
 
 // What's left, at a place in the draft, of what was around a passage.
@@ -36,8 +27,8 @@ pub data Surroundings { has_sentence: Bool, has_previous: Bool, has_next: Bool }
 pub fn Surroundings.are_gone(self) -> Bool { not (@has_sentence or @has_previous or @has_next) }
 
 pub fn surroundings(source: Chapter, passage: Span, draft: Chapter, span: Span) -> Surroundings {
-  was = source.whole_sentences(passage)
-  now = draft.whole_sentences(span)
+  was = source.rough_sentences(passage)
+  now = draft.rough_sentences(span)
   rest = Pattern {
     before: clues(source.keys(Span { ..was, end: passage.start })),
     passage: [],
@@ -64,7 +55,7 @@ fn clues(keys: [u64]) -> List<Clue> {
 // Returns the keys of the sentence that this word is in. There are none past an end of the story.
 fn sentence_at(chapter: Chapter, story: Size, at: Int) -> List<u64> {
   if not (0 <= at < chapter.words[story].size) { return [] }
-  chapter.keys(chapter.whole_sentences(Span { story, start: at, end: at + 1 }))
+  chapter.keys(chapter.rough_sentences(Span { story, start: at, end: at + 1 }))
 }
 
 fn are_alike(was: [u64], now: [u64]) -> Bool {

@@ -6,7 +6,7 @@ fn chapter_of(body: Str) -> Chapter {
   Chapter(document.read(flat_xml.parse(file_of(body, automatic(style("Up", raised))))).stories)
 }
 
-fn whole_text(source: Chapter) -> List<Sentence> {
+fn whole_text(source: Chapter) -> List<Sought> {
   passage = Span { story: 1, start: 0, end: source.words[1].size }
   of_passage(source, passage) else panic("a whole text is whole sentences")
 }
