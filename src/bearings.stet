@@ -2,9 +2,6 @@
 // another file's, this says whether it may be on a passage of its own.
 part of sightings
 
-// How many words on each side of a passage have to agree.
-pub const flank_words = 3
-
 // What a comment's own file shows about its passage. `gap` has the draft's words that stand where
 // the passage stood, and is only looked for if they may be needed.
 pub data Bearings {
@@ -38,8 +35,8 @@ fn Source.bearings(
   draft: Chapter,
 ) -> Bearings {
   is_repeated = @chapter.is_repeated(@chapter.around(passage, shown_words))
-  (before, after) = flanks(@chapter, passage)
-  if place is :found(span) and (flanks(draft, span).0 == before or flanks(draft, span).1 == after) {
+  was = flanks.in_text(@chapter, passage)
+  if place is :found(span) and flanks.in_text(draft, span).share_a_side(was) {
     return Bearings { is_anchored: true, is_repeated }
   }
 
@@ -52,14 +49,9 @@ fn Source.bearings(
   Bearings { has_like, is_repeated, gap }
 }
 
-fn flanks(text: Chapter, passage: Span) -> (List<u64>, List<u64>) {
-  whole = text.around(passage, flank_words)
-  (text.keys(Span { ..whole, end: passage.start }), text.keys(Span { ..whole, start: passage.end }))
-}
-
 // Returns true if another passage, of about this one's size, is between the same words.
 fn Source.has_flanks_again(self, passage: Span) -> Bool {
-  (before, after) = flanks(@chapter, passage)
+  Flanks { before, after } = flanks.in_text(@chapter, passage)
   @chapter.running_text().any(story => {
     starts: List<Size> = if before.is_empty() {
       [0]

@@ -4,6 +4,7 @@ part additions, bearings, gaps, replacements, tracked
 import unicode
 import ./chapter { Chapter, Span }
 import ./document { Comment, Document, Remark, Story }
+import ./flanks { Flanks }
 import ./formatted { Formatted }
 import ./grids { Pairing }
 import ./labels

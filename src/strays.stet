@@ -1,10 +1,9 @@
 // A stray is a numbered comment that isn't where any reviewer's copy puts it, because the authors
 // have since rewritten or deleted its passage, or adopted what it proposed.
-import unicode
 import ./collation
+import ./flanks { Flanks }
 import ./formatted
-import ./sightings { Excerpt, Identity, Sighting, flank_words }
-import ./words
+import ./sightings { Excerpt, Identity, Sighting }
 
 // A comment of one file.
 data Key { file: Size, identity: Identity }
@@ -50,7 +49,7 @@ fn leaders_in(all: [Sighting]) -> Map<Key, Sighting> {
     .filter(
       it => not carried.has(it.remark) and not (it.is_numbered and originals.has(it.identity()))
     )
-    .map(sighting => Unsettled { sighting, flanks: flanks_of(sighting.excerpt) })
+    .map(sighting => Unsettled { sighting, flanks: flanks.in_excerpt(sighting.excerpt) })
 
   groups = unsettled.group_by(it => (it.sighting.remark, it.sighting.is_numbered))
   var taken = Set.of(all.map(it => key_of(it))), leaders = Map<Key, Sighting>()
@@ -85,25 +84,7 @@ spec fn are_free(leaders: Map<Key, Sighting>, all: [Sighting]) -> Bool {
   }
 }
 
-// `flanks` has the keys of the words before the passage, and of those after it.
-data Unsettled { sighting: Sighting, flanks: (List<u64>, List<u64>) }
-
-fn flanks_of(excerpt: Excerpt) -> (List<u64>, List<u64>) {
-  (
-    copy keys_in(excerpt.before.plain).last_items(flank_words),
-    copy keys_in(excerpt.after.plain).first_items(flank_words),
-  )
-}
-
-// A numbered comment covers its words' punctuation, and its original may not.
-fn keys_in(text: Str) -> List<u64> {
-  words.split(text)
-    .filter(
-      it => not text[it.start..it.end].char_list()
-        .all(char => unicode.is_punctuation_or_symbol(char))
-    )
-    .map(it => it.key)
-}
+data Unsettled { sighting: Sighting, flanks: Flanks }
 
 // A stray goes to the adopted text beside it. An original goes to a placed stray that's on the only
 // location that an editor would be shown. Between the same words, they go to the stray if it's
@@ -111,7 +92,7 @@ fn keys_in(text: Str) -> List<u64> {
 // passages.
 fn Unsettled.follows(self, other: Unsettled) -> Bool {
   (own, theirs) = (@sighting, other.sighting)
-  has_same_flanks = @flanks == other.flanks and @flanks.0.size + @flanks.1.size >= flank_words
+  has_same_flanks = @flanks == other.flanks and @flanks.are_enough()
   if own.is_numbered {
     :found(span) = own.place
       else return own.place is :gone
@@ -128,7 +109,9 @@ fn Unsettled.follows(self, other: Unsettled) -> Bool {
 fn Unsettled.is_beside_adopted(self, original: Sighting) -> Bool {
   seen = original.excerpt
   not original.vicinity.is_empty() and original.proposals.any(typed => {
-    @flanks == flanks_of(Excerpt { ..seen, before: formatted.join([copy seen.before, typed]) })
-      or @flanks == flanks_of(Excerpt { ..seen, after: formatted.join([typed, copy seen.after]) })
+    @flanks
+        == flanks.in_excerpt(Excerpt { ..seen, before: formatted.join([copy seen.before, typed]) })
+      or @flanks
+        == flanks.in_excerpt(Excerpt { ..seen, after: formatted.join([typed, copy seen.after]) })
   })
 }
