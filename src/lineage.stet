@@ -92,7 +92,7 @@ pub fn Lineage.is_still_there(self, was: Span) -> Bool {
 }
 
 // Returns true if `now` is in just the sentences of `was`. Each test finds some that the other
-// misses. Only the first takes a heading, a cell or a very long sentence. Only the second takes a
+// misses. Only the first takes a line that has no stop, such as a heading. Only the second takes a
 // short sentence, a new repetition, or one that was changed beyond an "et al."
 pub fn Lineage.is_same_sentence(self, was: Span, now: Span) -> Bool {
   @is_unchanged(was, now) or @has_same_rough_sentences(was, now)
