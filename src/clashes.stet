@@ -16,7 +16,7 @@ pub fn reconcile(edit rows: Rows, tables: [Table], entries: [Entry], draft: Chap
       evidence.check(number, accounts)
       spots = accounts.filter_map(it => it.spots.get(number))
       fitting = spots.first_where(it => evidence.spots.has(it)) else continue
-      rows[number].located.lines = fitting.location
+      rows[number].location.lines = fitting.location
     }
   }
 }
@@ -36,7 +36,7 @@ fn Account.new(given: Table, numbers: [Int], draft: Chapter) -> Account {
   for number in numbers {
     row = given.rows.get(number) else continue
     excerpt = row.excerpt()
-    spot = Spot { passage: Passage(excerpt), location: row.located.lines }
+    spot = Spot { passage: Passage(excerpt), location: row.location.lines }
     chosen =
       row.chosen_place(excerpt, draft).map(it => responses.location_lines(it, excerpt, draft))
     if chosen == spot.location { _ = account.moved.add(number) }

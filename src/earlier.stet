@@ -1,5 +1,4 @@
 // Reads a response table from an earlier run, which people have filled in.
-import unicode
 import ./cells { Cell, Paragraph }
 import ./chapter { Chapter }
 import ./choices
@@ -7,17 +6,16 @@ import ./document { Remark }
 import ./flat_xml { Node }
 import ./formatted { Formatted }
 import ./locate { Place }
+import ./locations { Location }
 import ./responses { Column, Section }
 import ./sightings { Excerpt }
 import ./table_reader
 
-// `remark` and `located` are what the cells say of their comment. `was_matched` is false in the
-// fourth section.
+// `remark` is what the cells say of their comment. `was_matched` is false in the fourth section.
 pub data Row {
   remark: Remark,
-  located: Location,
   was_matched: Bool,
-  location: Cell,
+  location: Location,
   passage: Cell,
   reviewer: Cell,
   comment: Cell,
@@ -54,12 +52,10 @@ pub fn read(nodes: [Node]) -> Rows {
       if rows.has(number) { fail Refused { reason: "the number {number} is used twice" } }
       remark = remark_in(reviewer, comment)
       was_matched = it.section != responses.unmatched_title
-      located = location_in(location)
       rows[number] = Row {
         remark,
-        located,
         was_matched,
-        location,
+        location: Location(location),
         passage,
         reviewer,
         comment,
@@ -160,48 +156,9 @@ pub fn clarified(take rows: Rows, remarks: Set<Remark>, names: [Text]) -> Rows {
 
 pub fn Row.has_response(self) -> Bool { not @response.filled_lines().is_empty() }
 
-// `lines` are as `responses.location_lines` gives them, and `choices` are an editor's lines.
-pub data Location { lines: List<Text> = [], choices: List<Formatted> = [] }
-
-// The draft may have a heading or a passage that begins with "Place: " too.
-fn location_in(cell: Cell) -> Location {
-  all = cell.paragraphs
-  var location = Location {}
-  for at, paragraph in all {
-    lines = if offered_in(all, at) is some(quoted) {
-      copy cells.text_of(paragraph.pieces[quoted + 1..]).lines()[1..]
-    } else {
-      paragraph.text().lines()
-    }
-
-    may_describe = at == 0 or offered_in(all, at + 1) is not none
-    for position, line in lines {
-      text = unicode.trim(line.plain)
-      is_ours = may_describe and position == 0 and is_description(text)
-      if choices.words_in(text) is not none and not is_ours {
-        location.choices.push(line)
-      } else if not text.is_empty() {
-        location.lines.push(text)
-      }
-    }
-  }
-
-  location
-}
-
 // Returns where the editor's last line puts a comment on this excerpt.
 pub fn Row.chosen_place(self, seen: Excerpt, draft: Chapter) -> Place? {
-  choices.place_of((try @located.choices.last()).plain, seen, draft)
-}
-
-// If this paragraph is a passage that the editor was offered, returns its highlighted piece.
-fn offered_in(all: [Paragraph], at: Size) -> Size? {
-  if all.get(at - 1)?.style != "Label" or all.get(at)?.style != "Detail" { return none }
-  all[at].pieces.find_where(it => it.mark.is_quoted)
-}
-
-fn is_description(line: Str) -> Bool {
-  line.ends_with(", heading") or line.cut_last(' ').0.ends_with(", paragraph")
+  choices.place_of((try @location.choices().last()).plain, seen, draft)
 }
 
 // An empty quotation leaves no trace, so then all the surroundings are before it.

@@ -71,7 +71,7 @@ fn Clues.new(row: Row, draft: Chapter) -> Clues {
   Clues {
     passage: Passage(excerpt),
     keys: excerpt.keys(),
-    location: row.located.lines,
+    location: row.location.lines,
     chosen: row.chosen_place(excerpt, draft),
     was_matched: row.was_matched,
     files: row.reviewer.filled_lines(),

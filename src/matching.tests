@@ -1,7 +1,7 @@
 import ./cells { Cell, Mark, Paragraph }
 import ./document { Comment, Document, Position, Remark, Run, Story }
-import ./earlier { Location }
 import ./formatted { Formatted }
+import ./locations { Location }
 import ./sightings
 
 const shading = "Shading shows the very likely range across all the models that were available at "
@@ -36,13 +36,12 @@ fn row_of(entry: Entry, draft: Chapter, was_matched: Bool) -> Row {
   passage.add(quotation, Mark { is_quoted: true })
   passage.add(after, Mark {})
   reviewer.add(Formatted("Ann\nann"), Mark {})
+  var location = Paragraph { style: "Plain" }
+  location.add(draft.describe(entry.sighting.place.spans()[0]), Mark {})
   Row {
     remark: why,
-    located: Location {
-      lines: responses.location_lines(entry.sighting.place, entry.sighting.excerpt, draft),
-    },
     was_matched,
-    location: Cell {},
+    location: Location(Cell { paragraphs: [location] }),
     passage: Cell { paragraphs: [passage] },
     reviewer: Cell { paragraphs: [reviewer] },
     comment: Cell {},

@@ -133,17 +133,11 @@ fn merged(number: Int, tables: [Table]) -> Row {
   row
 }
 
-// The lines go in the cell too, since an unmatched row is written from its cells.
 fn add_choices(edit row: Row, later: Version) {
-  had = Set.of(row.located.choices.map(it => spelling(it)))
-  added = later.row.located.choices.filter(it => not had.has(spelling(it)))
+  had = Set.of(row.location.choices().map(it => spelling(it)))
+  added = later.row.location.choices().filter(it => not had.has(spelling(it)))
   if added.is_empty() { return }
-  row.location.paragraphs += added.map(text => Paragraph {
-    style: "Plain",
-    pieces: [Piece { text }],
-  })
-
-  row.located.choices += added
+  row.location.add_choices(added)
   row.placed_in = later.name
 }
 

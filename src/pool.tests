@@ -72,14 +72,14 @@ test "a later table adds the lines that no table before it had" {
   })
 
   row = pooled(tables)[1]
-  expect row.located.choices.map(it => it.plain).join("").replace("Place: ", "") == expected
+  expect row.location.choices().map(it => it.plain).join("").replace("Place: ", "") == expected
   expect row.placed_in == source
 }
 
 test "spacing and formatting make no other line" {
   again = p(" Place: <text:s/>{in_style("Out", "seas")}\u{a0}")
   row = pooled([table_with("a", "", p("Place: seas")), table_with("b", "", again)])[1]
-  expect row.location.lines() == ["Not found", "Place: seas"]
+  expect row.location.cell().lines() == ["Not found", "Place: seas"]
 }
 
 type Letter = a | b | c

@@ -136,7 +136,7 @@ fn cell(column: Column, listing: Listing, draft: Chapter, names: [Text]) -> List
 fn kept_cell(column: Column, number: Int, kept: Row) -> List<Node> {
   match column {
     :number => styled("Number", "{number}")
-    :location => copied(kept.location.paragraphs)
+    :location => copied(kept.location.cell().paragraphs)
     :passage => copied(kept.passage.paragraphs)
     :reviewer => copied(kept.reviewer.paragraphs)
     :comment => copied(kept.comment.paragraphs)
@@ -283,5 +283,5 @@ fn keeps(written: Written, number: Int, kept: Row) -> Bool {
   written.section == unmatched_title
     and written.cells[0].lines() == ["{number}"]
     and written.cells[1..]
-      == [kept.location, kept.passage, kept.reviewer, kept.comment, kept.response]
+      == [kept.location.cell(), kept.passage, kept.reviewer, kept.comment, kept.response]
 }

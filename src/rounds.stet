@@ -12,7 +12,7 @@ import ./sightings { Sighting }
 // `row` is the comment's row in the earlier table.
 pub data Listing { number: Int, entry: Entry, row: Row? = none }
 
-pub fn Listing.choices(self) -> List<Formatted> { @row.map(it => it.located.choices) else [] }
+pub fn Listing.choices(self) -> List<Formatted> { @row.map(it => it.location.choices()) else [] }
 
 // Says why an editor's line has no effect, if it hasn't.
 fn Listing.warning(self, draft: Chapter) -> Text? {
