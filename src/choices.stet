@@ -1,7 +1,7 @@
 // An editor places a comment with a line in its row's Location: "Place: " and words from the draft.
 import unicode
 import ./chapter { Chapter, Span }
-import ./locate { Place }
+import ./placement { Place }
 import ./responses
 import ./sightings { Excerpt }
 import ./words
@@ -15,7 +15,7 @@ pub fn words_in(line: Str) -> Str? {
 // Returns where the line puts a comment on this excerpt, or none if the draft lacks its words.
 pub fn place_of(line: Str, seen: Excerpt, draft: Chapter) -> Place? {
   spans = occurrences(try words_in(line), draft)
-  if spans.size > 1 { return :tied(spans.first_items(locate.max_contenders)) }
+  if spans.size > 1 { return :tied(spans.first_items(placement.max_contenders)) }
   span = try spans.first()
   passages = draft.occurrences(seen.keys(), span)
   :found(draft.with_whole_fields(if passages is [passage] { passage } else { span }))

@@ -2,7 +2,7 @@
 import ./chapter { Chapter, Span }
 import ./document { Remark }
 import ./formatted { Formatted }
-import ./locate { Place }
+import ./placement { Place }
 import ./sightings { Identity, Sighting }
 
 // `sighting` is the one that the row quotes, with the best place that any of them had. The rest is

@@ -1,6 +1,6 @@
 import ./document { Comment, Document, Position, Run, Story }
 import ./formatted { Formatted, Look }
-import ./locate { Place }
+import ./placement { Place }
 import ./samples { document_of, footnote, p }
 
 const timed = "2026-11-02T09:30:00"

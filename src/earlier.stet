@@ -5,8 +5,8 @@ import ./choices
 import ./document { Remark }
 import ./flat_xml { Node }
 import ./formatted { Formatted }
-import ./locate { Place }
 import ./locations { Location }
+import ./placement { Place }
 import ./responses { Column, Section }
 import ./sightings { Excerpt }
 import ./table_reader

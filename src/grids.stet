@@ -2,7 +2,7 @@
 import ./census
 import ./chapter { Chapter, Span }
 import ./document { Slot }
-import ./locate
+import ./placement
 
 // A cell that has text. `labels` stand for the words of its row's label, and of its column's.
 pub data Cell { grid: Size, span: Span, labels: [u64; 2] }
@@ -151,7 +151,7 @@ pub fn paired(source: Grids, draft: Grids) -> Pairing {
     is_clear = 2 * pair.score > share and (by_source[pair.was] + by_draft[pair.now]).all(it => {
       it == pair
         or not pairing.is_open(it)
-        or locate.is_clear_lead(pair.score, it.score, perfect_score)
+        or placement.is_clear_lead(pair.score, it.score, perfect_score)
     })
 
     if is_clear {

@@ -6,7 +6,7 @@ part heirs
 import ./census { Sentence }
 import ./chapter { Chapter, Span }
 import ./grids { Cell, Pairing }
-import ./locate { Place, convincing_words, max_contenders }
+import ./placement { Place, convincing_words, max_contenders }
 
 // A reviewer's copy, and the current draft. Below, `was` is in the one and `now` in the other.
 pub data Lineage { source: read Chapter, draft: read Chapter, tables: read Pairing }

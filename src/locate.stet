@@ -3,51 +3,33 @@ part ties
 
 import ./align { Pattern, word_score }
 import ./chapter { Chapter, Match, Span }
-import ./grids { Pairing }
 import ./lineage { Lineage }
 import ./phrases
+import ./placement { Place, convincing_words, is_clear_lead, max_contenders }
 import ./sentences
-
-pub type Place =
-  | found(Span)
-  | tied(List<Span>)  // None of these is clearly right, so an editor has to decide.
-  | outside           // The comment isn't on the running text, so that's for an editor too.
-  | gone
-
-// Fewer words than this could agree by chance, as "it is very likely that" does.
-pub const convincing_words = 6
-
-// An editor is shown at most this many locations.
-pub const max_contenders = 5
 
 // Aligning a passage takes time by the square of its size, so a longer one is found in pieces.
 const max_piece_words = 100
 
-// A passage in a reviewer's copy, and the draft to find it in. In a search by sentences, `intact`
-// has each place in the draft that has them all, and `repetitions` has the copy's other such
-// places.
+// A passage of the lineage's copy, to be found in its draft. In a search by sentences, `intact` has
+// each place in the draft that has them all, and `repetitions` has the copy's other such places.
 data Search {
-  source: read Chapter,
+  lineage: read Lineage,
   passage: Span,
   pattern: Pattern,
-  draft: read Chapter,
-  tables: read Pairing,
   intact: Set<Span> = Set(),
   repetitions: List<Span> = [],
 }
 
-fn Search.lineage(self) -> Lineage { Lineage { source: @source, draft: @draft, tables: @tables } }
+fn Search.new(lineage: Lineage, passage: Span) -> Search {
+  Search { lineage, passage, pattern: lineage.source.pattern(passage) }
+}
 
-pub fn locate(
-  source: Chapter,
-  passage: Span,
-  draft: Chapter,
-  tables: Pairing = Pairing {},
-) -> Place {
-  spec by_words = locate_by_words(source, passage, draft, tables)
+pub fn locate(lineage: Lineage, passage: Span) -> Place {
+  spec by_words = locate_by_words(lineage, passage)
 
   // Nothing overrules the last search that was made, except in which places an editor is shown.
-  claim if sentence_search(source, passage, draft, tables, by_words) is some(search) {
+  claim if sentence_search(lineage, passage, by_words) is some(search) {
     (result is :tied(_) and search.locate_by_sentences(by_words) is :tied(_))
       or result == search.locate_by_sentences(by_words)
   } else {
@@ -55,25 +37,20 @@ pub fn locate(
   }
 
   // A phrase is never placed on its own words alone.
-  claim if result is :found(span) and phrases.is_phrase(source, passage) {
-    not phrases.surroundings(source, passage, draft, span).are_gone()
+  claim if result is :found(span) and phrases.is_phrase(lineage.source, passage) {
+    not phrases.surroundings(lineage.source, passage, lineage.draft, span).are_gone()
   }
 
-  aligned = locate_by_words(source, passage, draft, tables)
-  search = sentence_search(source, passage, draft, tables, aligned) else return aligned
+  aligned = locate_by_words(lineage, passage)
+  search = sentence_search(lineage, passage, aligned) else return aligned
   place = search.locate_by_sentences(aligned)
   has_grown = search.intact.any(span => span.size() > passage.size())
   if not has_grown and place is :tied(_) and aligned is :tied(_) { aligned } else { place }
 }
 
 // Returns none if looking for the passage's whole sentences can't add to what its words found.
-fn sentence_search(
-  source: Chapter,
-  passage: Span,
-  draft: Chapter,
-  tables: Pairing,
-  aligned: Place,
-) -> Search? {
+fn sentence_search(lineage: Lineage, passage: Span, aligned: Place) -> Search? {
+  Lineage { source, draft, .. } = lineage
   sought = try sentences.of_passage(source, passage)
   if sought.size == 1 { return none }
   intact = sentences.places(sought, draft)
@@ -85,11 +62,7 @@ fn sentence_search(
   if intact.is_empty() or is_settled { return none }
 
   Search {
-    source,
-    passage,
-    pattern: source.pattern(passage),
-    draft,
-    tables,
+    ..Search(lineage, passage),
     intact: Set.of(intact),
     repetitions: sentences.places(sought, source).filter(span => not span.overlaps(passage)),
   }
@@ -103,7 +76,8 @@ fn Search.locate_by_sentences(self, aligned: Place) -> Place {
   // separate place that has its sentences is as good.
   claim if result is :found(span) {
     @is_rightly_chosen(span, matches, false)
-      or (result == aligned and @outranks_all(@draft.match_at(@pattern, span), matches, false))
+      or (result == aligned
+        and @outranks_all(@lineage.draft.match_at(@pattern, span), matches, false))
   }
 
   contenders = @best_of(@sentence_matches(aligned), is_cut_out: false)
@@ -122,17 +96,18 @@ fn Search.sentence_matches(self, aligned: Place) -> List<Match> {
   }
 
   claim every span in aligned.spans() {
-    if @draft.match_at(@pattern, span) is some(rival) {
+    if @lineage.draft.match_at(@pattern, span) is some(rival) {
       result.has(rival) or any place in @intact { span.overlaps(place) }
     }
   }
 
   claim every it in result {
-    @intact.has(it.span) or any span in aligned.spans() { @draft.match_at(@pattern, span) == it }
+    @intact.has(it.span)
+      or any span in aligned.spans() { @lineage.draft.match_at(@pattern, span) == it }
   }
 
   @intact.keys().map(span => @intact_match(span))
-    + @rivals(aligned).filter_map(span => @draft.match_at(@pattern, span))
+    + @rivals(aligned).filter_map(span => @lineage.draft.match_at(@pattern, span))
 }
 
 // Aligning the words may have found just one side of an addition, or a rival somewhere else.
@@ -141,28 +116,20 @@ fn Search.rivals(self, aligned: Place) -> List<Span> {
   aligned.spans().filter(span => not span.overlaps_any(intact))
 }
 
-pub fn Place.spans(self) -> List<Span> {
-  match self {
-    :found(span) => [span]
-    :tied(spans) => spans
-    :outside | :gone => []
-  }
-}
-
 // An addition costs as much as one edit, however long it is.
 fn Search.intact_match(self, span: Span) -> Match {
   cost = if span.size() > @passage.size() { 1 } else { 0 }
-  Match { span, score: @draft.score_around(@pattern, span) - cost, kept: @passage.size() }
+  Match { span, score: @lineage.draft.score_around(@pattern, span) - cost, kept: @passage.size() }
 }
 
-fn locate_by_words(source: Chapter, passage: Span, draft: Chapter, tables: Pairing) -> Place {
+fn locate_by_words(lineage: Lineage, passage: Span) -> Place {
   count = passage.size().ceil_div(max_piece_words)
   if count == 1 {
-    search = Search { source, passage, pattern: source.pattern(passage), draft, tables }
+    search = Search(lineage, passage)
     return search.locate_by(search.matches())
   }
 
-  pieces = List.filled_by(count, at => locate_piece(source, draft, tables, Span {
+  pieces = List.filled_by(count, at => locate_piece(lineage, Span {
     story: passage.story,
     start: passage.start + passage.size() * at / count,
     end: passage.start + passage.size() * (at + 1) / count,
@@ -170,7 +137,7 @@ fn locate_by_words(source: Chapter, passage: Span, draft: Chapter, tables: Pairi
 
   places = pieces.map(piece => piece.place)
   place = unrivaled(joined(places, passage.size()), pieces)
-  if place is :gone { remains(places, source.keys(passage), draft) } else { place }
+  if place is :gone { remains(places, lineage.source.keys(passage), lineage.draft) } else { place }
 }
 
 // A piece that's gone may have left nearly half of its words, so most of a passage can be there
@@ -199,10 +166,10 @@ fn unrivaled(place: Place, pieces: [Piece]) -> Place {
   }
 
   :found(whole) = place else return place
-  only_here = pieces.count(it => it.place.start_in(whole) is not none and it.runner_up is none)
+  only_here = pieces.count(it => start_in(it.place, whole) is not none and it.runner_up is none)
   is_unanimous = every at, it in pieces {
-    it.place.start_in(whole) is some(start)
-      and (at == 0 or (pieces[at - 1].place.start_in(whole) is some(last) and last < start))
+    start_in(it.place, whole) is some(start)
+      and (at == 0 or (start_in(pieces[at - 1].place, whole) is some(last) and last < start))
   }
 
   if is_unanimous or 2 * only_here > pieces.size { return place }
@@ -215,8 +182,8 @@ fn unrivaled(place: Place, pieces: [Piece]) -> Place {
   panic("most pieces are in the location, so one of them has a runner-up")
 }
 
-fn Place.start_in(self, whole: Span) -> Size? {
-  if self is :found(span) and whole.covers(span) { span.start } else { none }
+fn start_in(piece: Place, whole: Span) -> Size? {
+  if piece is :found(span) and whole.covers(span) { span.start } else { none }
 }
 
 spec fn is_in_order(first: Place, second: Place) -> Bool {
@@ -270,8 +237,8 @@ fn stretch_from(first: Span, spans: [Span], reach: Size) -> Span {
   }
 }
 
-fn locate_piece(source: Chapter, draft: Chapter, tables: Pairing, passage: Span) -> Piece {
-  search = Search { source, passage, pattern: source.pattern(passage), draft, tables }
+fn locate_piece(lineage: Lineage, passage: Span) -> Piece {
+  search = Search(lineage, passage)
   matches = search.matches()
   place = search.locate_by(matches)
   :found(span) = place else return Piece { place }
@@ -295,12 +262,12 @@ fn Search.runner_up(self, matches: [Match], best: Span) -> Span? {
 // Only the best match that ends at each word is found. If that begins in another sentence's words,
 // the rest of it may still be the passage, so that's aligned again by itself.
 fn Search.matches(self) -> List<Match> {
-  all = @draft.search(@pattern)
+  all = @lineage.draft.search(@pattern)
   starts = all.filter_map(it => {
-    if @has_enough_words(it) { @lineage().start_after_strangers(@passage, it.span) } else { none }
+    if @has_enough_words(it) { @lineage.start_after_strangers(@passage, it.span) } else { none }
   })
 
-  all + Set.of(starts).keys().flat_map(word => @draft.matches_from(word, @pattern))
+  all + Set.of(starts).keys().flat_map(word => @lineage.draft.matches_from(word, @pattern))
 }
 
 fn Search.locate_by(self, matches: [Match]) -> Place {
@@ -317,11 +284,6 @@ fn Search.locate_among(self, matches: [Match], is_cut_out: Bool) -> Place {
 fn Search.decided(self, contenders: [Match]) -> Place {
   place = choose(contenders, @pattern.perfect_score())
   if place is :found(span) { @confirmed(span) } else { place }
-}
-
-// The worse the best match is, the further ahead it has to be, since more of its lead is chance.
-pub fn is_clear_lead(best: Int, other: Int, perfect: Int) -> Bool {
-  best > other and 3 * (best - other) > perfect - best
 }
 
 // `contenders` are different places, with the best one first.
@@ -413,7 +375,7 @@ fn Search.best_of(self, matches: [Match], is_cut_out: Bool) -> List<Match> {
 }
 
 fn Search.is_recognizable(self, found: Match) -> Bool {
-  @has_enough_words(found) and not @lineage().are_strangers(@passage, found.span)
+  @has_enough_words(found) and not @lineage.are_strangers(@passage, found.span)
 }
 
 // Most of the passage's words have to be there. Half will do if the rest were replaced, as when
@@ -429,7 +391,7 @@ fn Search.has_enough_words(self, found: Match) -> Bool {
 fn Search.is_gap(self, found: Match) -> Bool {
   found.kept == 0
     and 4 * (found.score + @passage.size()) >= 3 * @pattern.context_score()
-    and not @lineage().is_lookalike(@passage, found.span)
+    and not @lineage.is_lookalike(@passage, found.span)
 }
 
 fn Search.is_convincing(self, found: Match, is_cut_out: Bool) -> Bool {
@@ -442,7 +404,7 @@ fn Search.is_convincing(self, found: Match, is_cut_out: Bool) -> Bool {
 }
 
 fn Search.is_same_sentence(self, span: Span) -> Bool {
-  @intact.has(span) or @lineage().is_same_sentence(@passage, span)
+  @intact.has(span) or @lineage.is_same_sentence(@passage, span)
 }
 
 // How well a place in the draft matches the reviewer's copy, at the passage and at its best rival.
@@ -450,14 +412,13 @@ data Ancestry { own: Int, rival: Int, perfect: Int }
 
 fn Search.ancestry(self, span: Span) -> Ancestry {
   if @intact.has(span) { return @intact_ancestry(span) }
-  pattern = @draft.pattern(span)
-  lineage = @lineage()
+  pattern = @lineage.draft.pattern(span)
   others = @lookalikes(pattern)
-  is_displaced = lineage.is_displaced(@passage, others.map(it => it.span), span)
+  is_displaced = @lineage.is_displaced(@passage, others.map(it => it.span), span)
   Ancestry {
-    own: if is_displaced { 0 } else { @source.score_at(pattern, @passage) },
+    own: if is_displaced { 0 } else { @lineage.source.score_at(pattern, @passage) },
     rival: best_score(others, it => {
-      lineage.may_become(it, span) and not lineage.is_displaced(it, [@passage], span)
+      @lineage.may_become(it, span) and not @lineage.is_displaced(it, [@passage], span)
     }),
     perfect: pattern.perfect_score(),
   }
@@ -465,17 +426,17 @@ fn Search.ancestry(self, span: Span) -> Ancestry {
 
 // What was added is left out of the pattern, or it would count against the passage.
 fn Search.intact_ancestry(self, span: Span) -> Ancestry {
-  pattern = Pattern { ..@draft.pattern(span), passage: @pattern.passage }
-  own = @source.score_around(pattern, @passage)
+  pattern = Pattern { ..@lineage.draft.pattern(span), passage: @pattern.passage }
+  own = @lineage.source.score_around(pattern, @passage)
   others = if @passage.size() <= max_piece_words { @lookalikes(pattern) } else { [] }
   var rival = best_score(others, it => not @is_elsewhere_now(it, span))
 
   // A repetition that already had the same additions is a little ahead.
-  grown = if span.size() > @passage.size() { @draft.keys(span) } else { [] }
+  grown = if span.size() > @passage.size() { @lineage.draft.keys(span) } else { [] }
   for other in @repetitions {
     if @is_elsewhere_now(other, span) { continue }
-    lead = if @source.keys(other) == grown { 1 } else { 0 }
-    rival = max(rival, @source.score_around(pattern, other) + lead)
+    lead = if @lineage.source.keys(other) == grown { 1 } else { 0 }
+    rival = max(rival, @lineage.source.score_around(pattern, other) + lead)
   }
 
   // With no rival, it doesn't matter how much the surroundings have changed.
@@ -484,12 +445,12 @@ fn Search.intact_ancestry(self, span: Span) -> Ancestry {
 
 // Returns true if the draft still has these words of the copy, and not at the span.
 fn Search.is_elsewhere_now(self, other: Span, span: Span) -> Bool {
-  @lineage().is_still_there(other) and not @lineage().may_become(other, span)
+  @lineage.is_still_there(other) and not @lineage.may_become(other, span)
 }
 
 // Returns the copy's other places that resemble the pattern.
 fn Search.lookalikes(self, pattern: Pattern) -> List<Match> {
-  @source.search(pattern)
+  @lineage.source.search(pattern)
     .filter(it => 2 * it.kept >= pattern.passage.size and not it.span.overlaps(@passage))
 }
 
@@ -514,14 +475,14 @@ fn Search.belongs_elsewhere(self, span: Span) -> Bool {
 // that copy had the sentence twice, it may not be clear which of them survived.
 fn Search.confirmed(self, span: Span) -> Place {
   claim if result is :found(accepted) { accepted == span and @leads_back(span) }
-  claim if result is :found(_) and phrases.is_phrase(@source, @passage) {
-    not phrases.surroundings(@source, @passage, @draft, span).are_gone()
+  claim if result is :found(_) and phrases.is_phrase(@lineage.source, @passage) {
+    not phrases.surroundings(@lineage.source, @passage, @lineage.draft, span).are_gone()
   }
 
   Ancestry { own, rival, perfect } = @ancestry(span)
   is_ahead = is_clear_lead(own, rival, perfect)
-  if phrases.is_phrase(@source, @passage) {
-    around = phrases.surroundings(@source, @passage, @draft, span)
+  if phrases.is_phrase(@lineage.source, @passage) {
+    around = phrases.surroundings(@lineage.source, @passage, @lineage.draft, span)
     if is_ahead and around.are_gone() { return :tied([span]) }
 
     // A long new sentence hides even a perfect match's lead, and puts its neighbors out of reach.

@@ -1,5 +1,6 @@
 import ./document { Paragraph, Story }
 import ./formatted { Formatted }
+import ./grids { Pairing }
 import ./words
 
 // A line feed ends a paragraph, and ↵ stands for a line break within one.
@@ -14,6 +15,12 @@ fn story_of(text: Str) -> Story {
 }
 
 fn chapter_of(text: Str) -> Chapter { Chapter([story_of(text)]) }
+
+fn located(source: Chapter, passage: Span, draft: Chapter) -> Place {
+  tables = Pairing {}
+  locate(Lineage { source, draft, tables }, passage)
+}
+
 fn unmarked(text: Str) -> Text { text.replace("[", "").replace("]", "") }
 
 // Looks for the words that are in brackets in `source`.
@@ -24,7 +31,7 @@ fn place_in(source: Str, draft: Str) -> Place {
   (start, end) =
     words.covered(unmarked(source), before.words[0], open, close - 1) else panic("it has words")
 
-  locate(before, Span { story: 0, start, end }, chapter_of(draft))
+  located(before, Span { story: 0, start, end }, chapter_of(draft))
 }
 
 // Puts brackets at each place that it finds.
@@ -156,7 +163,7 @@ test "so are two that each kept one side of the surroundings" {
 
 test "if one of two repetitions survives, and nothing says which, an editor is asked" {
   source = chapter_of("{seas} {ice} {seas} {rain}")
-  expect locate(source, Span { story: 0, start: 0, end: 13 }, chapter_of("{fire} {seas} {crops}"))
+  expect located(source, Span { story: 0, start: 0, end: 13 }, chapter_of("{fire} {seas} {crops}"))
     == :tied([Span { story: 0, start: 13, end: 26 }])
 }
 
@@ -164,13 +171,13 @@ test "so is one if even their surroundings were the same, as two footnotes' may 
   note = story_of(seas)
   whole = Span { story: 0, start: 0, end: 13 }
   passage = each(whole, Span { ..whole, start: 2, end: 4 })
-  expect locate(Chapter([note, note]), passage, Chapter([note])) == :tied([passage])
+  expect located(Chapter([note, note]), passage, Chapter([note])) == :tied([passage])
 }
 
 test "nor does one of two like notes take the comment of the other, which was reworded" {
   note = story_of(seas)
   draft = Chapter([story_of(seas.replace("faster after 1900", "more since 1970")), note])
-  expect locate(Chapter([note, note]), Span { story: 0, start: 0, end: 13 }, draft) is :tied(_)
+  expect located(Chapter([note, note]), Span { story: 0, start: 0, end: 13 }, draft) is :tied(_)
 }
 
 table Sentence | text: Str {
@@ -192,7 +199,7 @@ test "in a draft that has everything twice, nothing is placed" (
   source = chapter_of("{prose(before)} {seas} {prose(after)}")
   start = words.split(prose(before)).size
   half = story_of(prose(edited))
-  expect locate(source, Span { story: 0, start, end: start + 13 }, Chapter([half, half]))
+  expect located(source, Span { story: 0, start, end: start + 13 }, Chapter([half, half]))
     is not :found(_)
 }
 
@@ -226,7 +233,7 @@ test "a long passage that's repeated on the spot isn't stretched over both" {
 fn place_of_section(sentences: Int, draft: Str) -> Place {
   start = words.split(ice).size
   passage = Span { story: 0, start, end: start + 5 * sentences }
-  locate(chapter_of("{ice} {section(0, sentences)} {rain}"), passage, chapter_of(draft))
+  located(chapter_of("{ice} {section(0, sentences)} {rain}"), passage, chapter_of(draft))
 }
 
 // Replaces the middle word of each of these sentences.
@@ -315,7 +322,7 @@ fn place_after_cuts(sentences: [(Length, Bool)]) -> Place {
 
   start = words.split(ice).size
   passage = Span { story: 0, start, end: start + words.split(was).size }
-  locate(chapter_of("{ice}\n{was}\n{rain}"), passage, chapter_of("{ice}\n{now}\n{rain}"))
+  located(chapter_of("{ice}\n{was}\n{rain}"), passage, chapter_of("{ice}\n{now}\n{rain}"))
 }
 
 test "a paragraph of 127 words isn't given up on because 37 of them were cut" {
@@ -378,7 +385,7 @@ test "if they're in two such places, neither is chosen" (growths: Growths, setti
   source = chapter_of(setting.around(was, false))
   start = if setting is :alone { 0 } else { words.split(ice).size }
   passage = Span { story: 0, start, end: start + words.split(was).size }
-  expect locate(source, passage, Chapter([half, half])) is :tied(spans)
+  expect located(source, passage, Chapter([half, half])) is :tied(spans)
     and spans.any(span => span.story == 0)
     and spans.any(span => span.story == 1)
 }

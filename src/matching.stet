@@ -4,7 +4,7 @@ part clashes, numbers, passes, shifts
 import ./chapter { Chapter }
 import ./collation { Entry }
 import ./earlier { Row, Rows }
-import ./locate { Place }
+import ./placement { Place }
 import ./pool { Clash, Table }
 import ./responses
 import ./sightings { Excerpt, Sighting }

@@ -2,7 +2,7 @@
 // one of just the same words, an editor should see it.
 import ./align { Pattern }
 import ./chapter { Chapter, Span }
-import ./locate { Place }
+import ./placement { Place }
 
 // `spot` is where it stands in the text: a heading's own words, or the word that a footnote hangs
 // from, if there is one.
@@ -26,7 +26,7 @@ pub fn place_of(source: Chapter, passage: Span, draft: Chapter) -> Place {
   ranked.sort_by(it => -it.score)
   var spans = List<Span>()
   for candidate in ranked {
-    if spans.size == locate.max_contenders { break }
+    if spans.size == placement.max_contenders { break }
     if not candidate.is_one_of(rivals, source) { spans.push(candidate.span) }
   }
 
@@ -43,7 +43,7 @@ fn Candidate.is_one_of(self, rivals: [Namesake], source: Chapter) -> Bool {
   rivals.any(it => {
     it.spot is some(spot)
       and spot.overlaps(likeliest.widened(1))
-      and locate.is_clear_lead(it.score(pattern, source), @score, pattern.perfect_score())
+      and placement.is_clear_lead(it.score(pattern, source), @score, pattern.perfect_score())
   })
 }
 

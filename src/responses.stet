@@ -7,13 +7,13 @@ import ./document { Position }
 import ./earlier { Row }
 import ./flat_xml { Node, element }
 import ./formatted { Formatted }
-import ./locate { Place }
 import ./palette { Palette }
+import ./placement { Place }
 import ./rewording
 import ./rounds { Listing, Round }
-import ./table_reader
 import ./sightings { Excerpt, Sighting }
 import ./splice { Insertion }
+import ./table_reader
 
 // An empty document that has the table's styles, and the palette's for every look.
 const blank: [u8] = embed "blank_responses.fodt"
@@ -176,7 +176,9 @@ fn verdict(place: Place, excerpt: Excerpt) -> List<Text> {
   match place {
     :found(_) => []
     :tied([_]) => ["Possibly here:"]
-    :tied(spans) if spans.size == locate.max_contenders => ["One of these, or another like them:"]
+    :tied(spans) if spans.size == placement.max_contenders => [
+      "One of these, or another like them:",
+    ]
     :tied(_) => ["One of these:"]
     :outside => ["Not in the running text"]
     :gone => if excerpt.quotation.plain.is_blank() { ["Not on any words"] } else { ["Not found"] }

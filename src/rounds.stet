@@ -5,8 +5,8 @@ import ./collation { Entry }
 import ./document { Remark }
 import ./earlier { Row, Rows }
 import ./formatted { Formatted }
-import ./locate { Place }
 import ./matching { Id }
+import ./placement { Place }
 import ./sightings { Sighting }
 
 // `row` is the comment's row in the earlier table.

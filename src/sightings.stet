@@ -9,8 +9,9 @@ import ./formatted { Formatted }
 import ./grids { Pairing }
 import ./labels
 import ./lineage { Lineage }
-import ./locate { Place }
+import ./locate
 import ./namesakes
+import ./placement { Place }
 import ./proposals { Addition, Edits }
 import ./words
 
@@ -227,7 +228,7 @@ fn Source.place_of(self, passage: Span, draft: Chapter) -> Place {
     Place.found(Span { ..passage, story })
   } else {
     lineage = Lineage { source: @chapter, draft, tables: @tables }
-    lineage.place_of(passage, () => locate.locate(@chapter, passage, draft, @tables))
+    lineage.place_of(passage, () => locate.locate(lineage, passage))
   }
 
   match place {

@@ -1,6 +1,6 @@
 import ./flat_xml
-import ./struck
 import ./samples { Step, comment, document_of, footnote, p, pin, tangled }
+import ./struck
 
 fn sight(copy_body: Str, draft_body: Str) -> (Excerpt, Text?) {
   draft = Chapter(document_of(draft_body).stories)
@@ -122,7 +122,7 @@ test "a whole heading or footnote isn't given up on while the draft has one of t
   expect offered(marked, holder.amid("New", title.lower_ascii())) == ["Newb0"]
   expect offered(marked, holder.amid("One", title) + holder.amid("Two", title))
     == ["Oneb0", "Twob0"]
-  expect offered(marked, holder.amid("New", title).repeat(7)).size == locate.max_contenders
+  expect offered(marked, holder.amid("New", title).repeat(7)).size == placement.max_contenders
 }
 
 test "it has to be whole, of the same kind and of just those words" {
