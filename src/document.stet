@@ -1,4 +1,5 @@
 // Reads the text and the comments of a flat OpenDocument file.
+import ./axes { PerAxis }
 import ./flat_xml { Element, Node }
 import ./formatted { Formatted, Look, whitespace }
 import ./styles { Styles }
@@ -30,7 +31,7 @@ pub data Paragraph { node: Size, start: Size, end: Size, is_heading: Bool, slot:
 
 // Where a cell is in the table at `table_node`. `at` has its row and its column, and `spans` has
 // how many of each it takes up.
-pub data Slot { table_node: Size, at: [Size; 2], spans: [Size; 2] = [1, 1] }
+pub data Slot { table_node: Size, at: PerAxis<Size>, spans: PerAxis<Size> }
 
 // The place just before a node, or that many bytes into it if it's text.
 pub data Position { node: Size, offset: Size = 0 }
@@ -280,11 +281,11 @@ fn Reader.next_slot(edit self, scope: Scope, cell: Element) -> Slot? {
   rows[row] += cell_count(cell, "table:number-columns-repeated")
   Slot {
     table_node,
-    at: [row, column],
-    spans: [
-      cell_count(cell, "table:number-rows-spanned"),
-      cell_count(cell, "table:number-columns-spanned"),
-    ],
+    at: PerAxis { row, column },
+    spans: PerAxis {
+      row: cell_count(cell, "table:number-rows-spanned"),
+      column: cell_count(cell, "table:number-columns-spanned"),
+    },
   }
 }
 

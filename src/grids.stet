@@ -1,20 +1,21 @@
 // A draft's tables. A row is known by its first cell, and a column by its top cell.
+import ./axes { Axis, PerAxis }
 import ./census
 import ./chapter { Chapter, Span }
 import ./document { Slot }
 import ./placement
 
 // A cell that has text. `labels` stand for the words of its row's label, and of its column's.
-pub data Cell { grid: Size, span: Span, labels: [u64; 2] }
+pub data Cell { grid: Size, span: Span, labels: PerAxis<u64> }
 
-// `lines` has the rows that have each label, and then the columns. `values` stands for each cell
-// that isn't a label, and `neighbors` for the sentences before and after the table.
+// `lines` has the rows and the columns that have each label. `values` stands for each cell that
+// isn't a label.
 data Grid {
-  cells: Map<[u64; 2], Cell> = Map(),
-  lines: [Map<u64, Set<Size>>; 2] = [Map(), Map()],
+  cells: Map<PerAxis<u64>, Cell> = Map(),
+  lines: PerAxis<Map<u64, Set<Size>>> = PerAxis { row: Map(), column: Map() },
   labels: Set<u64> = Set(),
   values: Set<u64> = Set(),
-  neighbors: [u64?; 2],
+  neighbors: Neighbors,
 }
 
 // `paragraphs` has the words of each one that's in a cell, in order.
@@ -54,28 +55,29 @@ fn extent(parts: [Part]) -> Span {
 fn Grids.add(edit self, parts: [Part], text: Chapter) {
   by_slot = parts.group_by(it => it.slot)
   wholes = by_slot.map((slot, its_parts) => Part { slot, span: extent(its_parts) })
-  labels = [0, 1].map(axis => {
-    wholes
-      .filter(it => it.slot.at[1 - axis] == 0)
-      .map(it => Label { slot: it.slot, key: census.key_of(text.keys(it.span)) })
-  })
-
+  labels = PerAxis { row: labels_of(wholes, :row, text), column: labels_of(wholes, :column, text) }
   var grid = Grid { neighbors: neighbors_of(extent(parts), text) }
   for Part { slot, span } in wholes {
     cell = Cell {
       grid: @all.size,
       span,
-      labels: [label_of(slot, 0, labels[0]), label_of(slot, 1, labels[1])],
+      labels: PerAxis {
+        row: label_of(slot, :row, labels.row),
+        column: label_of(slot, :column, labels.column),
+      },
     }
 
     grid.cells[cell.labels] = cell
-    for axis, label in cell.labels {
-      _ = grid.lines[axis].get_or_insert(label, Set()).add(slot.at[axis])
+    for axis in Axis.all {
+      label = cell.labels.of(axis)
+      _ = grid.lines.of(axis).get_or_insert(label, Set()).add(slot.at.of(axis))
       _ = grid.labels.add(label)
     }
 
-    if not slot.at.has(0) {
-      _ = grid.values.add(census.key_of(cell.labels[..] + text.keys(span)))
+    if slot.at.row > 0 and slot.at.column > 0 {
+      _ = grid.values.add(
+        census.key_of([cell.labels.row, cell.labels.column][..] + text.keys(span))
+      )
     }
 
     for it in by_slot[slot] { @paragraphs.push((it.span, cell)) }
@@ -84,20 +86,31 @@ fn Grids.add(edit self, parts: [Part], text: Chapter) {
   @all.push(grid)
 }
 
-fn neighbors_of(whole: Span, text: Chapter) -> [u64?; 2] {
+// The keys of the sentences on each side of a table.
+data Neighbors { before: u64?, after: u64? }
+
+fn neighbors_of(whole: Span, text: Chapter) -> Neighbors {
   around = text.census.under(whole.widened(1))
-  [
-    around.first_where(it => it.span.end <= whole.start)?.key,
-    around.last_where(it => it.span.start >= whole.end)?.key,
-  ]
+  Neighbors {
+    before: around.first_where(it => it.span.end <= whole.start)?.key,
+    after: around.last_where(it => it.span.start >= whole.end)?.key,
+  }
 }
 
 data Label { slot: Slot, key: u64 }
 
+// The rows' labels are in the first column, and the columns' are in the first row.
+fn labels_of(cells: [Part], axis: Axis, text: Chapter) -> List<Label> {
+  cells
+    .filter(it => it.slot.at.of(axis.other()) == 0)
+    .map(it => Label { slot: it.slot, key: census.key_of(text.keys(it.span)) })
+}
+
 // A merged cell is the label of each row or column that it spans.
-fn label_of(slot: Slot, axis: Size, labels: [Label]) -> u64 {
-  last = labels[..labels.partition_point(it => it.slot.at[axis] <= slot.at[axis])].last()
-  if last is some(label) and slot.at[axis] < label.slot.at[axis] + label.slot.spans[axis] {
+fn label_of(slot: Slot, axis: Axis, labels: [Label]) -> u64 {
+  line = slot.at.of(axis)
+  last = labels[..labels.partition_point(it => it.slot.at.of(axis) <= line)].last()
+  if last is some(label) and line < label.slot.at.of(axis) + label.slot.spans.of(axis) {
     label.key
   } else {
     census.key_of([])
@@ -113,13 +126,13 @@ pub fn Grids.under(self, span: Span) -> List<Cell> {
 }
 
 // Returns the table's cell that has these labels, unless it has either of them twice.
-pub fn Grids.find(self, grid: Size, labels: [u64; 2]) -> Cell? {
-  is_sole = every axis, label in labels { @all[grid].lines[axis].get(label)?.size == 1 }
+pub fn Grids.find(self, grid: Size, labels: PerAxis<u64>) -> Cell? {
+  is_sole = Axis.all.all(axis => @all[grid].lines.of(axis).get(labels.of(axis))?.size == 1)
   if is_sole { @all[grid].cells.get(labels) } else { none }
 }
 
-pub fn Grids.has_label(self, grid: Size, axis: Size, label: u64) -> Bool {
-  @all[grid].lines[axis].has(label)
+pub fn Grids.has_label(self, grid: Size, axis: Axis, label: u64) -> Bool {
+  @all[grid].lines.of(axis).has(label)
 }
 
 // Which of the draft's tables each of a copy's has become, and the reverse. If that isn't clear,
@@ -191,11 +204,12 @@ fn Grids.contents(self) -> List<u64> {
 }
 
 fn Grid.shares_labels_with(self, other: Grid) -> Bool {
-  every axis, labels in @lines { labels.any((label, _) => other.lines[axis].has(label)) }
+  Axis.all.all(axis => @lines.of(axis).any((label, _) => other.lines.of(axis).has(label)))
 }
 
 fn Grid.likeness(self, other: Grid) -> Int {
-  share * [0, 1].count(side => @neighbors[side] == other.neighbors[side])
+  (if @neighbors.before == other.neighbors.before { share } else { 0 })
+    + (if @neighbors.after == other.neighbors.after { share } else { 0 })
     + shared_part(@labels, other.labels)
     + 2 * shared_part(@values, other.values)
 }

@@ -13,11 +13,11 @@ fn Lineage.former(self, now: Cell) -> Cell? {
 fn Lineage.is_out_of_line(self, was: Span, now: Cell) -> Bool {
   own = @source.grids.under(was)
   if own.is_empty() { return false }
-  [0, 1].any(axis => {
-    label = now.labels[axis]
-    own.all(it => it.labels[axis] != label)
+  Axis.all.any(axis => {
+    label = now.labels.of(axis)
+    own.all(it => it.labels.of(axis) != label)
       and (own.any(it => @source.grids.has_label(it.grid, axis, label))
-        or own.all(it => @draft.grids.has_label(now.grid, axis, it.labels[axis])))
+        or own.all(it => @draft.grids.has_label(now.grid, axis, it.labels.of(axis))))
   })
 }
 

@@ -3,6 +3,7 @@
 // the copy's, whatever is around them.
 part heirs
 
+import ./axes { Axis }
 import ./census { Sentence }
 import ./chapter { Chapter, Span }
 import ./grids { Cell, Pairing }
