@@ -35,6 +35,12 @@ fn Search.locate_by_sentences(self, aligned: Place) -> Place {
   }
 
   contenders = @best_of(@sentence_matches(aligned), is_cut_out: false)
+
+  // A tie shows in the first two contenders. This step makes the proof quicker.
+  prove if @has_tie(matches, false) {
+    contenders.size > 1 and contenders[1].score == contenders[0].score
+  }
+
   is_elsewhere =
     @rivals(aligned) == aligned.spans() and not contenders.any(it => @intact.has(it.span))
 

@@ -8,7 +8,7 @@ pub fn reconcile(edit rows: Rows, tables: [Table], entries: [Entry], draft: Chap
   if tables.size == 1 { return }
   positions = List.filled_by(entries.size, at => at).group_by(at => entries[at].sighting.remark)
   for remark, numbers in rows.keys().group_by(number => rows[number].remark) {
-    comments = (positions.get(remark) else []).map(at => Candidate(entries[at], draft))
+    comments = (positions.get(remark) else []).map(at => CommentClues(entries[at], draft))
     is_known_by_time = collation.has_time(remark) and numbers.size == 1 and comments.size <= 1
     evidence = Evidence(comments, is_known_by_time)
     accounts = tables.map(it => Account(it, numbers, draft))
@@ -61,7 +61,7 @@ data Evidence {
   comments: Map<Passage, Set<Size>> = Map(),
 }
 
-fn Evidence.new(comments: [Candidate], is_known_by_time: Bool) -> Evidence {
+fn Evidence.new(comments: [CommentClues], is_known_by_time: Bool) -> Evidence {
   var evidence = Evidence { is_known_by_time }
   for at, comment in comments {
     for passage in comment.distinct {

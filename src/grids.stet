@@ -6,12 +6,12 @@ import ./document { Slot }
 import ./placement
 
 // A cell that has text. `labels` stand for the words of its row's label, and of its column's.
-pub data Cell { grid: Size, span: Span, labels: PerAxis<u64> }
+pub data GridCell { grid: Size, span: Span, labels: PerAxis<u64> }
 
 // `lines` has the rows and the columns that have each label. `values` stands for each cell that
 // isn't a label.
 data Grid {
-  cells: Map<PerAxis<u64>, Cell> = Map(),
+  cells: Map<PerAxis<u64>, GridCell> = Map(),
   lines: PerAxis<Map<u64, Set<Size>>> = PerAxis { row: Map(), column: Map() },
   labels: Set<u64> = Set(),
   values: Set<u64> = Set(),
@@ -19,7 +19,7 @@ data Grid {
 }
 
 // `paragraphs` has the words of each one that's in a cell, in order.
-pub data Grids { all: List<Grid> = [], paragraphs: List<(Span, Cell)> = [] }
+pub data Grids { all: List<Grid> = [], paragraphs: List<(Span, GridCell)> = [] }
 
 pub fn Grids.new(text: Chapter) -> Grids {
   var grids = Grids {}
@@ -58,7 +58,7 @@ fn Grids.add(edit self, parts: [Part], text: Chapter) {
   labels = PerAxis { row: labels_of(wholes, :row, text), column: labels_of(wholes, :column, text) }
   var grid = Grid { neighbors: neighbors_of(extent(parts), text) }
   for Part { slot, span } in wholes {
-    cell = Cell {
+    cell = GridCell {
       grid: @all.size,
       span,
       labels: PerAxis {
@@ -97,17 +97,17 @@ fn neighbors_of(whole: Span, text: Chapter) -> Neighbors {
   }
 }
 
-data Label { slot: Slot, key: u64 }
+data LabelCell { slot: Slot, key: u64 }
 
 // The rows' labels are in the first column, and the columns' are in the first row.
-fn labels_of(cells: [Part], axis: Axis, text: Chapter) -> List<Label> {
+fn labels_of(cells: [Part], axis: Axis, text: Chapter) -> List<LabelCell> {
   cells
     .filter(it => it.slot.at.of(axis.other()) == 0)
-    .map(it => Label { slot: it.slot, key: census.key_of(text.keys(it.span)) })
+    .map(it => LabelCell { slot: it.slot, key: census.key_of(text.keys(it.span)) })
 }
 
 // A merged cell is the label of each row or column that it spans.
-fn label_of(slot: Slot, axis: Axis, labels: [Label]) -> u64 {
+fn label_of(slot: Slot, axis: Axis, labels: [LabelCell]) -> u64 {
   line = slot.at.of(axis)
   last = labels[..labels.partition_point(it => it.slot.at.of(axis) <= line)].last()
   if last is some(label) and line < label.slot.at.of(axis) + label.slot.spans.of(axis) {
@@ -118,7 +118,7 @@ fn label_of(slot: Slot, axis: Axis, labels: [Label]) -> u64 {
 }
 
 // Returns the cell of each paragraph that the span has any of.
-pub fn Grids.under(self, span: Span) -> List<Cell> {
+pub fn Grids.under(self, span: Span) -> List<GridCell> {
   rest = @paragraphs[
     @paragraphs.partition_point(it => { (it.0.story, it.0.end) <= (span.story, span.start) })..
   ]
@@ -126,7 +126,7 @@ pub fn Grids.under(self, span: Span) -> List<Cell> {
 }
 
 // Returns the table's cell that has these labels, unless it has either of them twice.
-pub fn Grids.find(self, grid: Size, labels: PerAxis<u64>) -> Cell? {
+pub fn Grids.find(self, grid: Size, labels: PerAxis<u64>) -> GridCell? {
   is_sole = Axis.all.all(axis => @all[grid].lines.of(axis).get(labels.of(axis))?.size == 1)
   if is_sole { @all[grid].cells.get(labels) } else { none }
 }

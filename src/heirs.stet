@@ -3,14 +3,14 @@
 part of lineage
 
 // Returns the copy's cell that has become this one of the draft, if their labels say so.
-fn Lineage.former(self, now: Cell) -> Cell? {
+fn Lineage.former(self, now: GridCell) -> GridCell? {
   _ = try @draft.grids.find(now.grid, now.labels)
   @source.grids.find(try @tables.origins.get(now.grid), now.labels)
 }
 
 // Returns true if the labels show that `now` is in another row or column than any of `was`, even
 // though some of them are new or repeated.
-fn Lineage.is_out_of_line(self, was: Span, now: Cell) -> Bool {
+fn Lineage.is_out_of_line(self, was: Span, now: GridCell) -> Bool {
   own = @source.grids.under(was)
   if own.is_empty() { return false }
   Axis.all.any(axis => {
@@ -52,12 +52,12 @@ pub fn Lineage.place_of(self, passage: Span, search: fn() -> Place) -> Place {
   }
 }
 
-fn Lineage.is_intact(self, was: Cell, now: Cell) -> Bool {
+fn Lineage.is_intact(self, was: GridCell, now: GridCell) -> Bool {
   @source.keys(was.span) == @draft.keys(now.span)
 }
 
 // Returns where a cell has the passage. In one that's intact, that's only where it was.
-fn Lineage.occurrences(self, passage: Span, was: Cell, now: Cell) -> List<Span> {
+fn Lineage.occurrences(self, passage: Span, was: GridCell, now: GridCell) -> List<Span> {
   var within = copy now.span
   if @is_intact(was, now) {
     within.start += passage.start - was.span.start

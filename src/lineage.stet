@@ -6,7 +6,7 @@ part heirs
 import ./axes { Axis }
 import ./census { Sentence }
 import ./chapter { Chapter, Span }
-import ./grids { Cell, Pairing }
+import ./grids { GridCell, Pairing }
 import ./placement { Place, convincing_words, max_contenders }
 
 // A reviewer's copy, and the current draft. Below, `was` is in the one and `now` in the other.
@@ -52,7 +52,7 @@ fn Lineage.may_come_from(self, was: Span, now: Sentence) -> Bool {
     or @source.census.under(was).any(it => it.key == now.key and not @have_other_homes(it, now))
 }
 
-fn Lineage.cell_of(self, now: Sentence) -> Cell? { @draft.grids.under(now.span).first() }
+fn Lineage.cell_of(self, now: Sentence) -> GridCell? { @draft.grids.under(now.span).first() }
 
 // A sentence of `was` is followed even to another cell, if there's no mistaking it.
 fn Lineage.is_followed(self, was: Span, now: Sentence) -> Bool {

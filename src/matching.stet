@@ -20,8 +20,8 @@ pub fn row_numbers(entries: [Entry], rows: Rows, draft: Chapter, names: [Text]) 
   for remark, alike in positions.group_by(at => entries[at].sighting.remark) {
     its_rows = by_remark.get(remark) else continue
     var matcher = Matcher {
-      rows: Map.of(its_rows, number => (number, Clues(rows[number], draft))),
-      comments: alike.map(at => Candidate(entries[at], draft)),
+      rows: Map.of(its_rows, number => (number, RowClues(rows[number], draft))),
+      comments: alike.map(at => CommentClues(entries[at], draft)),
       names,
     }
 
@@ -56,7 +56,7 @@ fn on_one_line(text: Str) -> Text {
 }
 
 // What a row is known by. `chosen` is where an editor's line puts its comment.
-data Clues {
+data RowClues {
   passage: Passage,
   keys: List<u64>,
   location: List<Text>,
@@ -66,9 +66,9 @@ data Clues {
   details: List<Text>,
 }
 
-fn Clues.new(row: Row, draft: Chapter) -> Clues {
+fn RowClues.new(row: Row, draft: Chapter) -> RowClues {
   excerpt = row.excerpt()
-  Clues {
+  RowClues {
     passage: Passage(excerpt),
     keys: excerpt.keys(),
     location: row.location.lines,
@@ -80,21 +80,21 @@ fn Clues.new(row: Row, draft: Chapter) -> Clues {
 }
 
 // Returns the row's Location without its paragraphs' numbers.
-fn Clues.headings(self) -> List<Text> { @location.map(line => copy line.trim_end_chars(digits)) }
+fn RowClues.headings(self) -> List<Text> { @location.map(line => copy line.trim_end_chars(digits)) }
 
 const digits = ascii_set("0123456789")
 
 // A comment in the files. `passages` has one for each sighting, and `distinct` has the same.
-data Candidate {
+data CommentClues {
   sightings: List<Sighting>,
   passages: List<Passage>,
   distinct: Set<Passage>,
   location: List<Text>,
 }
 
-fn Candidate.new(entry: Entry, draft: Chapter) -> Candidate {
+fn CommentClues.new(entry: Entry, draft: Chapter) -> CommentClues {
   passages = entry.group.map(it => Passage(it.excerpt))
-  Candidate {
+  CommentClues {
     sightings: entry.group,
     distinct: Set.of(passages),
     passages,
@@ -104,8 +104,8 @@ fn Candidate.new(entry: Entry, draft: Chapter) -> Candidate {
 
 // The rows and the comments that have one remark.
 data Matcher {
-  rows: Map<Int, Clues>,
-  comments: List<Candidate>,
+  rows: Map<Int, RowClues>,
+  comments: List<CommentClues>,
   names: [Text],
   numbers: Map<Id, Int> = Map(),
   // The sightings so far of each row that was found by its number.

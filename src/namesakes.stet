@@ -20,7 +20,7 @@ pub fn place_of(source: Chapter, passage: Span, draft: Chapter) -> Place {
 
   var ranked = named(draft, keys, is_footnote).map(it => {
     pattern = it.spot.map(spot => draft.pattern(spot))
-    Candidate { span: it.span, score: own.score(pattern, source), pattern }
+    ScoredNamesake { span: it.span, score: own.score(pattern, source), pattern }
   })
 
   ranked.sort_by(it => -it.score)
@@ -34,10 +34,10 @@ pub fn place_of(source: Chapter, passage: Span, draft: Chapter) -> Place {
 }
 
 // One of the draft's, and how well its surroundings agree with the passage's.
-data Candidate { span: Span, score: Int, pattern: Pattern? }
+data ScoredNamesake { span: Span, score: Int, pattern: Pattern? }
 
 // A chapter may have hundreds of "Ibid.", so only the rival that a search leads to is scored.
-fn Candidate.is_one_of(self, rivals: [Namesake], source: Chapter) -> Bool {
+fn ScoredNamesake.is_one_of(self, rivals: [Namesake], source: Chapter) -> Bool {
   pattern = @pattern else return false
   likeliest = source.search(pattern).max_by(it => it.score)?.span else return false
   rivals.any(it => {

@@ -3,18 +3,18 @@
 part of matching
 
 // A sighting that has the number of a row with its remark.
-data Label { id: Id, file: Size, number: Int, place: Place }
+data Numbered { id: Id, file: Size, number: Int, place: Place }
 
-fn Matcher.labels(self) -> List<Label> {
+fn Matcher.numbered_sightings(self) -> List<Numbered> {
   List.filled_by(@comments.size, at => at).flat_map(at => @rest_of(at)).filter_map(id => {
     Sighting { file, place, .. } = @sighting(id)
     number = try @sighting(id).number
-    if @rows.has(number) { Label { id, file, number, place } } else { none }
+    if @rows.has(number) { Numbered { id, file, number, place } } else { none }
   })
 }
 
 fn Matcher.pin_numbered(edit self) {
-  all = @labels()
+  all = @numbered_sightings()
   if all.is_empty() { return }
   fits_already = @fits_one_for_one()
   current = all.filter(it => not @is_outdated(it, all, fits_already))
@@ -40,9 +40,9 @@ fn Matcher.pin_numbered(edit self) {
 }
 
 // An editor may have put a comment on a like one's words, whose original isn't its own.
-fn Matcher.is_moved_onto_another(self, label: Label, all: [Label]) -> Bool {
-  @rows[label.number].chosen is not none
-    and all.any(it => it.place == label.place and @rows[it.number].chosen is none)
+fn Matcher.is_moved_onto_another(self, numbered: Numbered, all: [Numbered]) -> Bool {
+  @rows[numbered.number].chosen is not none
+    and all.any(it => it.place == numbered.place and @rows[it.number].chosen is none)
 }
 
 fn Matcher.has_location(self, comment: Size, number: Int) -> Bool {
@@ -65,9 +65,9 @@ fn Matcher.fits_one_for_one(self) -> Bool {
 
 // An annotated draft may be from before a run that numbered the rows afresh. If its reviewer made
 // one remark several times, a number may then be that of the same remark on another passage.
-fn Matcher.is_outdated(self, label: Label, all: [Label], fits_already: Bool) -> Bool {
-  (comment, own) = (label.id.comment, label.number)
-  if @rows[own].chosen is some(:found(span)) and span.overlaps_any(label.place.spans()) {
+fn Matcher.is_outdated(self, numbered: Numbered, all: [Numbered], fits_already: Bool) -> Bool {
+  (comment, own) = (numbered.id.comment, numbered.number)
+  if @rows[own].chosen is some(:found(span)) and span.overlaps_any(numbered.place.spans()) {
     return false
   }
 
@@ -79,12 +79,12 @@ fn Matcher.is_outdated(self, label: Label, all: [Label], fits_already: Bool) -> 
   fits_already or @rows.any((rival, row) => {
     @has_passage(comment, rival)
       and (@has_location(comment, rival) or not is_located)
-      and @sighting(label.id).excerpt.keys() == row.keys
-      and @passage(label.id).letters().contains(row.passage.letters())
+      and @sighting(numbered.id).excerpt.keys() == row.keys
+      and @passage(numbered.id).letters().contains(row.passage.letters())
       and not all.any(it => {
         it.number == rival
-          and it.file == label.file
-          and (it.place == label.place or @passage(it.id) == row.passage)
+          and it.file == numbered.file
+          and (it.place == numbered.place or @passage(it.id) == row.passage)
       })
   })
 }
@@ -95,7 +95,7 @@ fn Passage.letters(self) -> Text { (@before + @quotation + @after).replace(" ", 
 // Gives a numbered comment's row the rest of its originals: those that were collated with it, and
 // those whose file and words the row gives. It only has the surroundings of one.
 fn Matcher.gather_originals(edit self) {
-  for it in @labels() {
+  for it in @numbered_sightings() {
     if @pinned.get(it.number) is some(ids) and ids.has(it.id) { @give(it.number, it.id.comment) }
   }
 

@@ -43,7 +43,7 @@ fn Matcher.pair_pinned(edit self) {
   @accept(offers(@alike(:passage, _ => true), it => it.numbers.all(number => @pinned.has(number))))
 }
 
-fn Matcher.pair_by_location(edit self, takes: fn(Clues) -> Bool) {
+fn Matcher.pair_by_location(edit self, takes: fn(RowClues) -> Bool) {
   @accept(offers(@alike(:passage_and_location, takes), _ => true))
 }
 
@@ -80,7 +80,7 @@ fn Likeness.key(self, passage: Passage, location: [Text]) -> (Passage, List<Text
 data Alike { numbers: List<Int>, comments: List<Size> }
 
 // Groups the free comments with the free rows that the pass `takes`.
-fn Matcher.alike(self, likeness: Likeness, takes: fn(Clues) -> Bool) -> List<Alike> {
+fn Matcher.alike(self, likeness: Likeness, takes: fn(RowClues) -> Bool) -> List<Alike> {
   var waiting = Map<(Passage, List<Text>), List<Size>>()
   for at, comment in @comments {
     for key in Set.of(@rest_of(at).map(id => likeness.key(@passage(id), comment.location))) {

@@ -27,11 +27,11 @@ fn remains(places: [Place], keys: [u64], draft: Chapter) -> Place {
 }
 
 // Where a piece of a passage is. If it's found, `runner_up` is a worse place that could be it too.
-data Piece { place: Place, runner_up: Span? = none }
+data LocatedPiece { place: Place, runner_up: Span? = none }
 
 // If a long passage is in the draft twice, its pieces may prefer different places, and the place
 // that most of them prefer needn't be the better one.
-fn unrivaled(place: Place, pieces: [Piece]) -> Place {
+fn unrivaled(place: Place, pieces: [LocatedPiece]) -> Place {
   claim result == place or (place is :found(_) and result is :tied(_))
 
   // Either every piece chose the location, in order, or most of them have no other to choose.
@@ -51,7 +51,7 @@ fn unrivaled(place: Place, pieces: [Piece]) -> Place {
 
   if is_unanimous or 2 * only_here > pieces.size { return place }
   for piece in pieces {
-    if piece is Piece { place: :found(span), runner_up: some(other) } {
+    if piece is LocatedPiece { place: :found(span), runner_up: some(other) } {
       return :tied([span, other])
     }
   }
@@ -114,12 +114,12 @@ fn stretch_from(first: Span, spans: [Span], reach: Size) -> Span {
   }
 }
 
-fn locate_piece(lineage: Lineage, passage: Span) -> Piece {
+fn locate_piece(lineage: Lineage, passage: Span) -> LocatedPiece {
   search = Search(lineage, passage)
   matches = search.matches()
   place = search.locate_by(matches)
-  :found(span) = place else return Piece { place }
-  Piece { place, runner_up: search.runner_up(matches, span) }
+  :found(span) = place else return LocatedPiece { place }
+  LocatedPiece { place, runner_up: search.runner_up(matches, span) }
 }
 
 // Only the next few places are tried, since ruling one out takes a search, and a table may have

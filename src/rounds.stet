@@ -67,9 +67,9 @@ pub fn next(entries: [Entry], rows: Rows, draft: Chapter, names: [Text]) -> Roun
   }
 
   all = members(entries, matching.row_numbers(entries, rows, draft, names), rows)
-  var matches = regrouped(all, rows, draft)
-  matches.sort_by(it => collation.rank(it.entry.sighting, draft))
-  numbered(matches, rows)
+  var owned = regrouped(all, rows, draft)
+  owned.sort_by(it => collation.rank(it.entry.sighting, draft))
+  numbered(owned, rows)
 }
 
 spec fn keeps_rows(round: Round, rows: Rows) -> Bool {
@@ -141,26 +141,26 @@ fn members_of(entry: Entry, comment: Size, numbers: Map<Id, Int>, rows: Rows) ->
   all
 }
 
-data Match { entry: Entry, owner: Owner }
+data OwnedEntry { entry: Entry, owner: Owner }
 
-spec fn have_own_owners(matches: [Match], rows: Rows) -> Bool {
-  every i, one in matches {
+spec fn have_own_owners(owned: [OwnedEntry], rows: Rows) -> Bool {
+  every i, one in owned {
     one.owner.remark(rows) == one.entry.sighting.remark
-      and every j in 0..i { one.owner != matches[j].owner }
+      and every j in 0..i { one.owner != owned[j].owner }
   }
 }
 
-fn regrouped(all: [Member], rows: Rows, draft: Chapter) -> List<Match> {
+fn regrouped(all: [Member], rows: Rows, draft: Chapter) -> List<OwnedEntry> {
   proved require every it in all { it.owner.remark(rows) == it.sighting.remark }
   claim have_own_owners(result, rows)
   claim every member in all {
     any it in result { includes(it.entry, member.sighting) }
   }
 
-  all.group_by(it => it.owner).map((owner, group) => match_of(owner, group, rows, draft))
+  all.group_by(it => it.owner).map((owner, group) => owned_entry(owner, group, rows, draft))
 }
 
-fn match_of(owner: Owner, group: [Member], rows: Rows, draft: Chapter) -> Match {
+fn owned_entry(owner: Owner, group: [Member], rows: Rows, draft: Chapter) -> OwnedEntry {
   claim result.owner == owner
   claim if every it in group { owner.remark(rows) == it.sighting.remark } {
     owner.remark(rows) == result.entry.sighting.remark
@@ -169,7 +169,7 @@ fn match_of(owner: Owner, group: [Member], rows: Rows, draft: Chapter) -> Match 
 
   var entry = collation.entry_of(group.map(it => it.sighting).sorted_by(it => it.file))
   if owner is :row(number) { carry(rows[number], edit entry, draft) }
-  Match { entry, owner }
+  OwnedEntry { entry, owner }
 }
 
 fn carry(row: Row, edit entry: Entry, draft: Chapter) {
@@ -198,21 +198,21 @@ fn place_of(entry: Entry, row: Row, draft: Chapter) -> Place {
   if latest.place.spans()[0].overlaps_any(place.spans()) { place } else { latest.place }
 }
 
-fn numbered(matches: [Match], rows: Rows) -> Round {
-  proved require have_own_owners(matches, rows)
+fn numbered(owned: [OwnedEntry], rows: Rows) -> Round {
+  proved require have_own_owners(owned, rows)
   claim keeps_rows(result, rows) and have_own_numbers(result.listings)
-  claim result.listings.size == matches.size
-    and every at, it in result.listings { it.entry == matches[at].entry and has_own_row(it, rows) }
+  claim result.listings.size == owned.size
+    and every at, it in result.listings { it.entry == owned[at].entry and has_own_row(it, rows) }
 
   var listings = List<Listing>(), highest = rows.keys().max() else 0
-  for at, it in matches {
+  for at, it in owned {
     invariant listings.size == at and have_own_numbers(listings)
     invariant every number, _ in rows { number <= highest }
     invariant every done, listing in listings {
-      listing.entry == matches[done].entry
+      listing.entry == owned[done].entry
         and has_own_row(listing, rows)
         and listing.number <= highest
-        and (listing.row is none or matches[done].owner == :row(listing.number))
+        and (listing.row is none or owned[done].owner == :row(listing.number))
     }
 
     if it.owner is :row(number) {
