@@ -1,11 +1,9 @@
 import ./chapter { Chapter }
 import ./document { Document }
 import ./flat_xml { Element, Node }
+import ./prose { ice, rain }
 import ./samples { grid, p }
 import ./sightings
-
-const ice = "Arctic summer ice has thinned in every decade since 1979."
-const rain = "Monsoon rainfall is likely to increase over South Asia."
 
 // Starting a parser for each drawn table would take too long, and this markup is very plain.
 fn document_of(body: Str) -> Document {

@@ -1,6 +1,7 @@
 import ./document { Paragraph, Story }
 import ./formatted { Formatted }
 import ./grids { Pairing }
+import ./prose { arctic, maize, monsoon, sea_rise, wildfire }
 import ./words
 
 // A line feed ends a paragraph, and ↵ stands for a line break within one.
@@ -55,64 +56,65 @@ fn moved(source: Str, draft: Str) -> Text {
 // The brackets in `draft` are the expected places: none if it's gone, and several for a tie.
 fn check(source: Str, draft: Str) { expect moved(source, unmarked(draft)) == draft }
 
-const ice = "Arctic summer ice has thinned in every decade since satellites began to measure it."
-
-const rain =
-  "Monsoon rainfall is projected to increase over South Asia, with heavier daily extremes."
-
-const crops =
-  "Maize yields fall sharply when daytime temperatures stay above thirty degrees for long."
-
-const fire = "Fire weather now starts earlier across southern Europe and lasts well into autumn."
-const seas = "Global mean sea level rose faster after 1900 than in any earlier century."
-
 test "a passage is found after text is added before it" {
-  check("{ice} [{seas}] {rain}", "{fire} {crops}\n{ice} [{seas}] {rain}")
+  check("{arctic} [{sea_rise}] {monsoon}", "{wildfire} {maize}\n{arctic} [{sea_rise}] {monsoon}")
 }
 
 test "a sentence is followed when it moves, however little of it was marked" {
-  check("{ice} [{seas}] {rain} {fire}", "{ice} {rain} {fire} [{seas}] {crops}")
   check(
-    "{ice} Coral reefs [bleach] often. {rain} {fire}",
-    "{ice} {rain} {fire} Coral reefs [bleach] often.",
+    "{arctic} [{sea_rise}] {monsoon} {wildfire}",
+    "{arctic} {monsoon} {wildfire} [{sea_rise}] {maize}",
+  )
+  check(
+    "{arctic} Coral reefs [bleach] often. {monsoon} {wildfire}",
+    "{arctic} {monsoon} {wildfire} Coral reefs [bleach] often.",
   )
 }
 
 test "a common word is told from its twins by its surroundings" {
   text = "Drought is likely in the south. Flooding is [likely] in the north. Hail is likely too."
-  check(text, "{ice} {text}")
+  check(text, "{arctic} {text}")
 }
 
 test "a reworded passage is found" {
   check(
-    "{ice} [{seas}] {rain}",
-    "{ice} [Global average sea level has risen faster after 1900 than in any previous century.] {rain}",
+    "{arctic} [{sea_rise}] {monsoon}",
+    "{arctic} [Global average sea level has risen faster after 1900 than in any previous century.] {monsoon}",
   )
 
   check(
-    "{ice} We have [medium confidence] in this. {rain}",
-    "{ice} We have [high confidence] in this. {rain}",
+    "{arctic} We have [medium confidence] in this. {monsoon}",
+    "{arctic} We have [high confidence] in this. {monsoon}",
   )
 }
 
 test "a passage is found when its paragraph is split or joined" {
-  check("{ice} [{seas} {fire}]\n{rain}", "{ice}\n[{seas}\n{fire}] {rain}")
+  check(
+    "{arctic} [{sea_rise} {wildfire}]\n{monsoon}",
+    "{arctic}\n[{sea_rise}\n{wildfire}] {monsoon}",
+  )
 }
 
 test "a passage that's deleted or rewritten is gone" {
-  check("{ice} [{seas}] {rain}", "{ice} {rain}")
-  check("{ice} [{seas}] {rain}", "{ice} {crops} {rain}")
-  check("{ice} [{seas}] {rain}", "")
-  check("{ice} It warms [the ocean] and the land. {rain}", "{ice} It warms the land. {rain}")
+  check("{arctic} [{sea_rise}] {monsoon}", "{arctic} {monsoon}")
+  check("{arctic} [{sea_rise}] {monsoon}", "{arctic} {maize} {monsoon}")
+  check("{arctic} [{sea_rise}] {monsoon}", "")
+  check(
+    "{arctic} It warms [the ocean] and the land. {monsoon}",
+    "{arctic} It warms the land. {monsoon}",
+  )
 }
 
 test "a deleted sentence isn't mistaken for its repetition in the summary" {
-  check("{fire} {seas} {crops}\n{ice} [{seas}] {rain}", "{fire} {seas} {crops}\n{ice} {rain}")
-  check("Summary\n{seas}\nFindings\n[{seas}]", "Summary\n{seas}\n{fire}")
+  check(
+    "{wildfire} {sea_rise} {maize}\n{arctic} [{sea_rise}] {monsoon}",
+    "{wildfire} {sea_rise} {maize}\n{arctic} {monsoon}",
+  )
+  check("Summary\n{sea_rise}\nFindings\n[{sea_rise}]", "Summary\n{sea_rise}\n{wildfire}")
 }
 
 test "nor is a word in the middle of a long one" {
-  long = "{ice} {fire} {seas} {crops} {rain}".replace(".", ",") + " and so on."
+  long = "{arctic} {wildfire} {sea_rise} {maize} {monsoon}".replace(".", ",") + " and so on."
   marked = long.replace("sea level", "[sea] level")
   summary = "In summary, these are the key findings. {long} The chapter has more about each.\n"
   check(
@@ -127,78 +129,87 @@ test "nor is a word in the middle of a long one" {
 
 test "a sentence's last word stays with it when the next sentence moves" {
   check(
-    "{ice} Glaciers shrank in all regions [overall.] {rain} {fire} Snow fell overall. {crops}",
-    "{ice} Glaciers shrank in all regions [overall.] {fire} Snow fell overall. {rain} {crops}",
+    "{arctic} Glaciers shrank in all regions [overall.] {monsoon} {wildfire} Snow fell overall. {maize}",
+    "{arctic} Glaciers shrank in all regions [overall.] {wildfire} Snow fell overall. {monsoon} {maize}",
   )
 }
 
 test "a replaced word isn't mistaken for the same word in new text" {
   check(
-    "{ice} It is [very] likely that the rate will double. {rain}",
-    "{ice} It is likely that the rate will double. {rain} {fire} It is very likely that the rate fell.",
+    "{arctic} It is [very] likely that the rate will double. {monsoon}",
+    "{arctic} It is likely that the rate will double. {monsoon} {wildfire} It is very likely that the rate fell.",
   )
 }
 
 test "a table's changed cell isn't mistaken for another row's" {
   check(
-    "{ice}\nAfrica\n[Very high confidence]\n{rain}\nAsia\nLow\n{fire}",
-    "{ice}\nAfrica\nLow\n{rain}\nAsia\nVery high confidence\n{fire}",
+    "{arctic}\nAfrica\n[Very high confidence]\n{monsoon}\nAsia\nLow\n{wildfire}",
+    "{arctic}\nAfrica\nLow\n{monsoon}\nAsia\nVery high confidence\n{wildfire}",
   )
 }
 
 test "a passage that stays where it was isn't tied with a new repetition" {
-  check("{ice} [{seas}] {rain}", "{fire} {seas} {crops} {ice} [{seas}] {rain}")
+  check(
+    "{arctic} [{sea_rise}] {monsoon}",
+    "{wildfire} {sea_rise} {maize} {arctic} [{sea_rise}] {monsoon}",
+  )
 }
 
 test "two equally good locations are a tie" {
-  paragraph = "{ice} [{seas}] {rain}\n"
+  paragraph = "{arctic} [{sea_rise}] {monsoon}\n"
   check(paragraph, paragraph + paragraph)
-  check(paragraph, "{fire} [{seas}] {crops} [{seas}]")
-  check(paragraph, "{ice} [{seas}] [{seas}] {rain}")
+  check(paragraph, "{wildfire} [{sea_rise}] {maize} [{sea_rise}]")
+  check(paragraph, "{arctic} [{sea_rise}] [{sea_rise}] {monsoon}")
 }
 
 test "so are two that each kept one side of the surroundings" {
-  check("{ice} [{seas}] {rain}", "{ice} [{seas}] {fire} {crops} [{seas}] {rain}")
+  check(
+    "{arctic} [{sea_rise}] {monsoon}",
+    "{arctic} [{sea_rise}] {wildfire} {maize} [{sea_rise}] {monsoon}",
+  )
 }
 
 test "if one of two repetitions survives, and nothing says which, an editor is asked" {
-  source = chapter_of("{seas} {ice} {seas} {rain}")
-  expect located(source, Span { story: 0, start: 0, end: 13 }, chapter_of("{fire} {seas} {crops}"))
-    == :tied([Span { story: 0, start: 13, end: 26 }])
+  source = chapter_of("{sea_rise} {arctic} {sea_rise} {monsoon}")
+  expect located(
+    source,
+    Span { story: 0, start: 0, end: 13 },
+    chapter_of("{wildfire} {sea_rise} {maize}"),
+  ) == :tied([Span { story: 0, start: 13, end: 26 }])
 }
 
 test "so is one if even their surroundings were the same, as two footnotes' may be" {
-  note = story_of(seas)
+  note = story_of(sea_rise)
   whole = Span { story: 0, start: 0, end: 13 }
   passage = each(whole, Span { ..whole, start: 2, end: 4 })
   expect located(Chapter([note, note]), passage, Chapter([note])) == :tied([passage])
 }
 
 test "nor does one of two like notes take the comment of the other, which was reworded" {
-  note = story_of(seas)
-  draft = Chapter([story_of(seas.replace("faster after 1900", "more since 1970")), note])
+  note = story_of(sea_rise)
+  draft = Chapter([story_of(sea_rise.replace("faster after 1900", "more since 1970")), note])
   expect located(Chapter([note, note]), Span { story: 0, start: 0, end: 13 }, draft) is :tied(_)
 }
 
-table Sentence | text: Str {
-  on_ice       | ice
-  on_rain      | rain
-  on_crops     | crops
-  on_fire      | fire
-  short        | "It is very likely."
-  on_seas      | seas
+table Sample | text: Str {
+  on_ice     | arctic
+  on_rain    | monsoon
+  on_crops   | maize
+  on_fire    | wildfire
+  short      | "It is very likely."
+  on_seas    | sea_rise
 }
 
-fn prose(sentences: [Sentence]) -> Text { sentences.map(it => "{it.text} ").join("") }
+fn text_of(sentences: [Sample]) -> Text { sentences.map(it => "{it.text} ").join("") }
 
 test "in a draft that has everything twice, nothing is placed" (
-  before: List<Sentence>,
-  after: List<Sentence>,
-  edited: List<Sentence>,
+  before: List<Sample>,
+  after: List<Sample>,
+  edited: List<Sample>,
 ) {
-  source = chapter_of("{prose(before)} {seas} {prose(after)}")
-  start = words.split(prose(before)).size
-  half = story_of(prose(edited))
+  source = chapter_of("{text_of(before)} {sea_rise} {text_of(after)}")
+  start = words.split(text_of(before)).size
+  half = story_of(text_of(edited))
   expect located(source, Span { story: 0, start, end: start + 13 }, Chapter([half, half]))
     is not :found(_)
 }
@@ -210,30 +221,30 @@ fn section(from: Int, to: Int) -> Text {
 
 test "a comment on a whole section is found, though parts were cut or added" {
   check(
-    "{ice} [{section(0, 200)}] {rain}",
-    "{ice} [{section(0, 60)} {fire} {section(100, 200)}] {rain}",
+    "{arctic} [{section(0, 200)}] {monsoon}",
+    "{arctic} [{section(0, 60)} {wildfire} {section(100, 200)}] {monsoon}",
   )
-  check("{ice} [{section(0, 200)}] {rain}", "{ice} [{section(40, 200)}] {rain}")
+  check("{arctic} [{section(0, 200)}] {monsoon}", "{arctic} [{section(40, 200)}] {monsoon}")
 }
 
 test "a section that's mostly gone isn't found, and one that's repeated is a tie" {
-  source = "{ice} [{section(0, 200)}] {rain}"
-  check(source, "{ice} {section(0, 60)} {rain}")
+  source = "{arctic} [{section(0, 200)}] {monsoon}"
+  check(source, "{arctic} {section(0, 60)} {monsoon}")
   twice = "[{section(0, 20)}] {section(20, 200)}\n".repeat(2)
   check(source, twice)
 }
 
 test "a long passage that's repeated on the spot isn't stretched over both" {
   check(
-    "{ice} [{section(0, 40)}] {rain}",
-    "{ice} [{section(0, 20)}] {section(20, 40)} {section(0, 20)} [{section(20, 40)}] {rain}",
+    "{arctic} [{section(0, 40)}] {monsoon}",
+    "{arctic} [{section(0, 20)}] {section(20, 40)} {section(0, 20)} [{section(20, 40)}] {monsoon}",
   )
 }
 
 fn place_of_section(sentences: Int, draft: Str) -> Place {
-  start = words.split(ice).size
+  start = words.split(arctic).size
   passage = Span { story: 0, start, end: start + 5 * sentences }
-  located(chapter_of("{ice} {section(0, sentences)} {rain}"), passage, chapter_of(draft))
+  located(chapter_of("{arctic} {section(0, sentences)} {monsoon}"), passage, chapter_of(draft))
 }
 
 // Replaces the middle word of each of these sentences.
@@ -249,7 +260,7 @@ fn edited(text: Str, sentences: [Int]) -> Text {
 test "a long passage is a tie between two places that each changed two of its words" {
   one = edited(section(0, 60), [10, 30])
   other = edited(section(0, 60), [45, 55])
-  expect place_of_section(60, "{crops}\n{one}\n{fire}\n{other}\n{crops}") is :tied(_)
+  expect place_of_section(60, "{maize}\n{one}\n{wildfire}\n{other}\n{maize}") is :tied(_)
 }
 
 type Sentences = Int where 21 <= it <= 100
@@ -264,15 +275,15 @@ test "however long a passage is, and wherever the edits fall, two places with as
   other = Set.of(edits.map(edit_at => Int(edit_at.1) % size)).keys()
   count = min(one.size, other.size)
   places = [one, other].map(sentences => edited(section(0, size), sentences[..count]))
-  expect place_of_section(size, places.join(if are_neighbors { "\n" } else { "\n{fire}\n" }))
+  expect place_of_section(size, places.join(if are_neighbors { "\n" } else { "\n{wildfire}\n" }))
     is :tied(_)
 }
 
 test "a long passage is still placed if one piece is repeated, or all prefer one place" {
-  source = "{ice} [{section(0, 60)}] {rain}"
-  check(source, "{section(20, 40)}\n{fire}\n{ice} [{edited(section(0, 60), [5])}] {rain}")
+  source = "{arctic} [{section(0, 60)}] {monsoon}"
+  check(source, "{section(20, 40)}\n{wildfire}\n{arctic} [{edited(section(0, 60), [5])}] {monsoon}")
   worse = edited(section(0, 60), [1, 10, 11, 12, 30, 31, 32, 50, 51, 52])
-  check(source, "{worse}\n{fire}\n{ice} [{edited(section(0, 60), [5])}] {rain}")
+  check(source, "{worse}\n{wildfire}\n{arctic} [{edited(section(0, 60), [5])}] {monsoon}")
 }
 
 test "a long passage takes in all its pieces, even if one was found within another" {
@@ -320,9 +331,13 @@ fn place_after_cuts(sentences: [(Length, Bool)]) -> Place {
     if is_kept { now.add(sentence) }
   }
 
-  start = words.split(ice).size
+  start = words.split(arctic).size
   passage = Span { story: 0, start, end: start + words.split(was).size }
-  located(chapter_of("{ice}\n{was}\n{rain}"), passage, chapter_of("{ice}\n{now}\n{rain}"))
+  located(
+    chapter_of("{arctic}\n{was}\n{monsoon}"),
+    passage,
+    chapter_of("{arctic}\n{now}\n{monsoon}"),
+  )
 }
 
 test "a paragraph of 127 words isn't given up on because 37 of them were cut" {
@@ -365,9 +380,13 @@ type Setting = alone | in_its_paragraph | among_paragraphs | moved
 fn Setting.around(self, passage: Str, is_current: Bool) -> Text {
   match self {
     :alone => passage
-    :in_its_paragraph => "{ice} {passage} {rain}"
-    :among_paragraphs => "{ice}\n{passage}\n{rain}"
-    :moved => if is_current { "{ice} {rain}\n{fire} {passage}" } else { "{ice} {passage} {rain}" }
+    :in_its_paragraph => "{arctic} {passage} {monsoon}"
+    :among_paragraphs => "{arctic}\n{passage}\n{monsoon}"
+    :moved => if is_current {
+      "{arctic} {monsoon}\n{wildfire} {passage}"
+    } else {
+      "{arctic} {passage} {monsoon}"
+    }
   }
 }
 
@@ -383,7 +402,7 @@ test "if they're in two such places, neither is chosen" (growths: Growths, setti
   (was, now) = before_and_after(growths)
   half = story_of(setting.around(now, true))
   source = chapter_of(setting.around(was, false))
-  start = if setting is :alone { 0 } else { words.split(ice).size }
+  start = if setting is :alone { 0 } else { words.split(arctic).size }
   passage = Span { story: 0, start, end: start + words.split(was).size }
   expect located(source, passage, Chapter([half, half])) is :tied(spans)
     and spans.any(span => span.story == 0)
@@ -395,52 +414,56 @@ test "a repetition that the copy had doesn't compete, or take a deleted passage'
   summary_had_grown: Bool,
 ) {
   (was, now) = before_and_after(growths)
-  source = "{fire}\n{if summary_had_grown { now } else { was }}\n{crops}\n{ice}\n[{was}]\n{rain}"
-  summary = "{fire}\n{now}\n{crops}\n"
-  check(source, "{summary}{ice}\n[{now}]\n{rain}")
-  check(source, "{summary}{ice}\n{rain}")
+  source =
+    "{wildfire}\n{if summary_had_grown { now } else { was }}\n{maize}\n{arctic}\n[{was}]\n{monsoon}"
+  summary = "{wildfire}\n{now}\n{maize}\n"
+  check(source, "{summary}{arctic}\n[{now}]\n{monsoon}")
+  check(source, "{summary}{arctic}\n{monsoon}")
 }
 
 test "a passage that grew is covered whole, even if its old neighbor moved into it" {
-  check("{ice} [{seas} It is so.] {rain}", "{ice} [{seas} {rain} It is so.]")
+  check("{arctic} [{sea_rise} It is so.] {monsoon}", "{arctic} [{sea_rise} {monsoon} It is so.]")
 }
 
 test "how much was added doesn't decide between two places, and their surroundings do" {
-  source = "{ice} [{seas} {fire}] {rain}"
-  check(source, "[{seas} Yes. {fire}]\n[{seas} {crops} {fire}]")
-  check(source, "{ice} [{seas} Yes. {fire}] [{seas} {crops} {fire}] {rain}")
-  check(source, "{seas} {fire}\n{crops}\n{ice} [{seas} {section(0, 50)} {fire}] {rain}")
-  check(source, "{source}\n{ice} {seas} {crops} {fire} {rain}")
+  source = "{arctic} [{sea_rise} {wildfire}] {monsoon}"
+  check(source, "[{sea_rise} Yes. {wildfire}]\n[{sea_rise} {maize} {wildfire}]")
+  check(source, "{arctic} [{sea_rise} Yes. {wildfire}] [{sea_rise} {maize} {wildfire}] {monsoon}")
+  check(
+    source,
+    "{sea_rise} {wildfire}\n{maize}\n{arctic} [{sea_rise} {section(0, 50)} {wildfire}] {monsoon}",
+  )
+  check(source, "{source}\n{arctic} {sea_rise} {maize} {wildfire} {monsoon}")
 }
 
 test "a passage that was reworded in its place isn't taken by a new repetition that grew" {
-  passage = each("{seas} {fire}", "{seas} {section(0, 30)} {fire}")
+  passage = each("{sea_rise} {wildfire}", "{sea_rise} {section(0, 30)} {wildfire}")
   reworded = passage.replace("faster", "more")
-  grown = passage.replace(seas, "{seas} {crops}")
-  check("{ice} [{passage}] {rain}", "{grown}\n{ice} [{reworded}] {rain}")
+  grown = passage.replace(sea_rise, "{sea_rise} {maize}")
+  check("{arctic} [{passage}] {monsoon}", "{grown}\n{arctic} [{reworded}] {monsoon}")
 }
 
 test "a deleted passage isn't mistaken for a summary that was brought into line with it" {
   check(
-    "{crops} {seas.replace("faster", "more")} {fire} {rain}\n{ice}\n[{seas} {fire}]",
-    "{crops} {seas} Yes. {fire} {rain}\n{ice}",
+    "{maize} {sea_rise.replace("faster", "more")} {wildfire} {monsoon}\n{arctic}\n[{sea_rise} {wildfire}]",
+    "{maize} {sea_rise} Yes. {wildfire} {monsoon}\n{arctic}",
   )
 }
 
 test "a repetition of one sentence is no rival to a passage that moved and grew" {
   check(
-    "{ice} [{seas} It is so.] {rain}",
-    "{ice} {rain}\n{fire} {seas} {fire}\n[{seas} {crops} It is so.]",
+    "{arctic} [{sea_rise} It is so.] {monsoon}",
+    "{arctic} {monsoon}\n{wildfire} {sea_rise} {wildfire}\n[{sea_rise} {maize} It is so.]",
   )
 }
 
 test "whole sentences that gained nothing are found too, however short or long they are" {
   check("[Yes. No.]", "[Yes. No.]")
   long = section(0, 80)
-  summary = "{fire}\n{long}\n{crops}\n"
-  source = "{summary}{ice}\n[{long}]\n{rain}"
+  summary = "{wildfire}\n{long}\n{maize}\n"
+  source = "{summary}{arctic}\n[{long}]\n{monsoon}"
   check(source, "News.\n{source}")
-  check(source, "{summary}{ice}\n{rain}")
+  check(source, "{summary}{arctic}\n{monsoon}")
 }
 
 type PhraseWords = Int where 1 <= it <= 12
@@ -464,8 +487,8 @@ test "a phrase of a deleted sentence is never placed in a new one elsewhere" (
   now: Frame,
   is_stock: Bool,
 ) {
-  source = "{ice} {was.around("Venice", size, is_stock)} The {rain}\n{fire} The {crops}"
-  draft = "{ice} The {rain}\n{fire} {now.around("Wheat", size, is_stock)} The {crops}"
+  source = "{arctic} {was.around("Venice", size, is_stock)} The {monsoon}\n{wildfire} The {maize}"
+  draft = "{arctic} The {monsoon}\n{wildfire} {now.around("Wheat", size, is_stock)} The {maize}"
   place = place_in(source, unmarked(draft))
   expect place is not :found(_)
   if size >= 6 { check(source, draft) }
@@ -478,8 +501,8 @@ test "a phrase is placed if its sentence moved, or was rewritten between the sam
   is_stock: Bool,
 ) {
   sentence = was.around("Venice", size, is_stock)
-  source = "{ice} {sentence} {rain}\n{fire} {crops}"
-  moved_on = "{ice} {rain}\n{fire} {sentence} {crops}"
+  source = "{arctic} {sentence} {monsoon}\n{wildfire} {maize}"
+  moved_on = "{arctic} {monsoon}\n{wildfire} {sentence} {maize}"
   check(source, moved_on)
 
   // A shorter sentence that has lost both its neighbors is only offered to the editor.
@@ -495,15 +518,15 @@ test "a whole sentence or heading, or thirteen words, can be placed on its own w
   (was, now) = each(
     ("[Seas will go on rising for many more centuries.]", "Seas will go on rising for centuries."),
     ("\n[Changes in the level of the sea]\n", "\nChanges in the level of the sea\n"),
-    ("So [{seas}]", "Thus {seas}"),
+    ("So [{sea_rise}]", "Thus {sea_rise}"),
   )
 
-  expect place_in("{ice} {was} {rain}", "{fire} {now} {crops}") is :found(_)
+  expect place_in("{arctic} {was} {monsoon}", "{wildfire} {now} {maize}") is :found(_)
 }
 
 test "what follows an abbreviation isn't a whole sentence" {
   phrase = "by the end of the 21st century."
-  expect place_in("{ice} Venice floods, e.g. [{phrase}]", "{fire} Wheat fails {phrase}")
+  expect place_in("{arctic} Venice floods, e.g. [{phrase}]", "{wildfire} Wheat fails {phrase}")
     is :tied([_])
 }
 
@@ -528,7 +551,7 @@ fn Layout.of(self, findings: [Text]) -> Text {
     })
   }
 
-  "{ice}\n{body}\n{rain}"
+  "{arctic}\n{body}\n{monsoon}"
 }
 
 // Puts brackets around up to `size` words, from `start` on.
@@ -570,38 +593,38 @@ test "a comment stays on its finding if one of the two was reworded as they chan
 
 test "a sentence that two like paragraphs share goes with its own, and so do several sentences" {
   (own, other) = each(
-    ("{finding(1)} [{seas}]", "{finding(5)} {seas}"),
-    ("[{finding(1)} {seas}]", "{finding(5)} {seas}"),
+    ("{finding(1)} [{sea_rise}]", "{finding(5)} {sea_rise}"),
+    ("[{finding(1)} {sea_rise}]", "{finding(5)} {sea_rise}"),
     ("[{finding(1)} {finding(2)}]", "{finding(5)} {finding(6)}"),
   )
 
-  check("{ice}\n{own}\n{other}\n{rain}", "{ice}\n{other}\n{own}\n{rain}")
+  check("{arctic}\n{own}\n{other}\n{monsoon}", "{arctic}\n{other}\n{own}\n{monsoon}")
 }
 
 test "a passage that grew as it changed places with its like is found" {
   other = "{finding(5)} {finding(6)}"
   check(
-    "{ice}\n[{finding(1)} {finding(2)}]\n{other}\n{rain}",
-    "{ice}\n{other}\n[{finding(1)} {crops} {finding(2)}]\n{rain}",
+    "{arctic}\n[{finding(1)} {finding(2)}]\n{other}\n{monsoon}",
+    "{arctic}\n{other}\n[{finding(1)} {maize} {finding(2)}]\n{monsoon}",
   )
 }
 
 test "a passage doesn't take in the like of a sentence that it lost" {
   check(
-    "{ice} [{seas} {fire} {finding(1)}] {finding(5)} {rain}",
-    "{ice} [{seas} {fire}] {finding(5)} {rain}",
+    "{arctic} [{sea_rise} {wildfire} {finding(1)}] {finding(5)} {monsoon}",
+    "{arctic} [{sea_rise} {wildfire}] {finding(5)} {monsoon}",
   )
 
   check(
-    "{ice} {finding(5)} [{finding(1)} {seas} {fire}] {rain}",
-    "{ice} {finding(5)} [{seas} {fire}] {rain}",
+    "{arctic} {finding(5)} [{finding(1)} {sea_rise} {wildfire}] {monsoon}",
+    "{arctic} {finding(5)} [{sea_rise} {wildfire}] {monsoon}",
   )
 }
 
 test "a finding that's brought into line with another one keeps its comment" {
   check(
-    "{ice} [{finding(1)}] {rain}\n{fire} {finding(1, "global")} {crops}",
-    "{ice} [{finding(1, "global")}] {rain}\n{fire} {finding(1, "global")} {crops}",
+    "{arctic} [{finding(1)}] {monsoon}\n{wildfire} {finding(1, "global")} {maize}",
+    "{arctic} [{finding(1, "global")}] {monsoon}\n{wildfire} {finding(1, "global")} {maize}",
   )
 }
 
@@ -610,12 +633,12 @@ test "like findings are told apart by words before a bracket, and not by a refer
     "Asia (high confidence) CO2 is [likely]",
     "Africa (high confidence) CO2 is likely",
   ].map(it => "In {it} to rise by 2100. \{2.3}") else panic("there are two")
-  check("{ice} {asia} {africa} {rain}", "{ice} {africa} {asia} {rain}")
+  check("{arctic} {asia} {africa} {monsoon}", "{arctic} {africa} {asia} {monsoon}")
 }
 
 test "a deleted sentence's repetition is known though the next sentence begins in lower case" {
   check(
-    "{fire} {seas} pH fell too. {crops}\n{ice} [{seas}] {rain}",
-    "{fire} {seas} {crops}\n{ice} {rain}",
+    "{wildfire} {sea_rise} pH fell too. {maize}\n{arctic} [{sea_rise}] {monsoon}",
+    "{wildfire} {sea_rise} {maize}\n{arctic} {monsoon}",
   )
 }

@@ -3,17 +3,16 @@ import random
 import server/scenarios {
   CommandResult, check_all_or_nothing, check_concurrent, read_file, run_command, write_file,
 }
+import ./prose {
+  carbon, causes, century, deltas, drought, expansion, fire, floods, heatwaves, ice, islands, rain,
+  rate, rose, seas, shading, soils, venice_floods,
+}
 import ./samples {
   automatic, comment, common, file_of, grid, in_style, italic, lowered, p, raised, struck_through,
   style,
 }
 import ./typist { Line, Typist }
 import ./viewer { View }
-
-const ice = "Arctic summer ice has thinned in every decade since 1979."
-const rain = "Monsoon rainfall is projected to increase over South Asia."
-const seas = "Global mean sea level rose faster after 1900 than before."
-const fire = "Fire weather now starts earlier across southern Europe."
 
 fn with_review(scene: fn()) {
   old_draft = p(comment("Bo", "Source?", fire)) + p(comment("Bo", "Which years?", seas))
@@ -426,15 +425,6 @@ test "a paragraph that grew is found, unless it's now there twice or not at all"
   })
 }
 
-const rose = "Global mean sea level rose by 0.20 m between 1901 and 2018."
-const rate = "The rate of rise has increased since the 1960s (high confidence)."
-const causes = "Thermal expansion explained half of the rise, and glaciers a further fifth."
-const floods = "Coastal flooding will become more frequent in most low-lying regions."
-const carbon = "Permafrost thaw releases carbon dioxide and methane to the atmosphere."
-const heatwaves = "Marine heatwaves have doubled in frequency since the 1980s."
-const soils = "Soils hold twice as much carbon as the air."
-const drought = "Drought has killed trees on every continent."
-const century = "by the end of the 21st century"
 const pathways = "pathways that limit warming with no or limited overshoot"
 
 fn h(content: Str) -> Text { "<text:h>{content}</text:h>" }
@@ -484,8 +474,6 @@ test "it does follow one whose sentence moved, or was rewritten on the spot" wit
     expect draft.body.contains("city [{century}.]") and draft.body.contains("in [{pathways}.]")
   })
 }
-
-const expansion = "Thermal expansion explained half of the rise"
 
 test "a row keeps its reviewer's quotation when the authors rewrote it in the annotated draft"
     with scenarios {
@@ -661,8 +649,6 @@ test "a comment on a short heading or footnote that's still there goes to the ed
   })
 }
 
-const islands = "Small islands face the greatest risk."
-
 // Returns the chapter as Ann edited it with tracked changes.
 fn copy_with_proposals() -> Text {
   typed = samples.marker + samples.inserted(comment("Ann", "Use this.", "0.25"))
@@ -782,7 +768,6 @@ test "it has one row, wherever adopting it in the annotated draft left its numbe
 
 test "each of several proposals with one remark keeps its one row, whichever are adopted"
     with scenarios {
-  deltas = "Several large deltas are sinking as well."
   adopted = each("", "{islands} ", "{deltas} ", "{islands} {deltas} ")
   is_dated = each(false, true)
   scenarios.run(main, autostart: false, () => {
@@ -881,8 +866,6 @@ fn carried(
 
 // Returns each row's number, comment and response.
 fn exchanges(responses: View) -> List<Text> { responses.rows.map(it => "{it[0]} {it[4]} {it[5]}") }
-
-const venice_floods = "Venice will be flooded every winter."
 
 test "numbers and responses outlast a late copy, a missing one and a new draft" with scenarios {
   scenarios.run(main, autostart: false, () => {
@@ -1131,7 +1114,7 @@ test "an old number that happens to fit one of two like rows leaves the other it
 test "a number isn't out of date because a like remark was on some of the same words"
     with scenarios {
   scenarios.run(main, autostart: false, () => {
-    (part, more) = ("is projected", "is projected to increase")
+    (part, more) = ("is likely", "is likely to increase")
     sections = [part, more].map(it => h("Asia") + p("{ice} {rain.replace(it, on(it))} {seas}"))
     ann = file_of(sections.join(""))
     _ = collated([regions("Asia Asia"), ann])
@@ -1663,10 +1646,6 @@ test "a comment on a deleted row isn't put on a like one" with scenarios {
     expect draft.margin == ["Not in the north."] and draft.rows[2][3] == "[{down}]"
   })
 }
-
-const shading =
-  "Shading shows the very likely range across all the CMIP6 models that were available "
-    + "at the time of the literature cutoff."
 
 test "a response doesn't pass to a like comment that new paragraphs shift to its Location"
     with scenarios {

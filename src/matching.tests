@@ -2,10 +2,8 @@ import ./cells { Cell, Mark, Paragraph }
 import ./document { Comment, Document, Position, Remark, Run, Story }
 import ./formatted { Formatted }
 import ./locations { Location }
+import ./prose { shading }
 import ./sightings
-
-const shading = "Shading shows the very likely range across all the models that were available at "
-  + "the time of the literature cutoff."
 
 const why = Remark { author: "Ann", wording: Formatted("Why?") }
 

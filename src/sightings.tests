@@ -1,4 +1,5 @@
 import ./flat_xml
+import ./prose { deltas, fire, ice, rain }
 import ./samples { Step, comment, document_of, footnote, p, pin, tangled }
 import ./struck
 
@@ -152,10 +153,6 @@ test "among hundreds of like footnotes, only the one that hangs from the same te
   expect offered(marked.join(""), p("News.") + draft.join("")) == ["N300b0"]
 }
 
-const ice = "Arctic summer ice has thinned in every decade since 1979."
-const rain = "Monsoon rainfall is likely to increase over South Asia."
-const fire = "Fire weather now starts earlier across southern Europe."
-
 // Ann adds text at the * of `site`, and comments on what's in brackets. `beside` is the word that
 // her comment goes with, and `adopted` is what it covers if the draft has the text.
 data Added { site: Text, text: Text, beside: Text = "", adopted: Text = "" }
@@ -228,8 +225,6 @@ fn typed_over(site: Str, struck_text: Str, typed: Str, draft_body: Str) -> Text?
   sighting = in_file(1, struck.read_copy(flat_xml.parse(file)), draft)[0]
   if sighting.place is :found(span) { draft.quote(span).plain } else { none }
 }
-
-const deltas = "Several large deltas are sinking as well."
 
 test "a comment on typed-over words is on the old ones, until the draft has the new ones there" {
   ways: List<(Text, Text, Text, Text, Text)> = [
