@@ -1,6 +1,6 @@
 import ./formatted { Look }
 import ./samples {
-  Step, automatic, comment, document_of, file_of, footnote, in_style, p, raised, style,
+  Step, automatic, chapter_in, comment, document_of, file_of, footnote, in_style, p, raised, style,
 }
 import ./sightings { Sighting }
 
@@ -19,11 +19,7 @@ fn entry(span: Span, wording: Str = "Why?") -> Entry {
 fn span(start: Size, end: Size) -> Span { Span { story: 1, start, end } }
 
 fn annotated(body: Str, entries: [Entry]) -> Text {
-  annotate(
-    flat_xml.parse(file_of(body)),
-    Chapter(document_of(body).stories),
-    rounds.first(entries).listings,
-  )
+  annotate(flat_xml.parse(file_of(body)), chapter_in(body), rounds.first(entries).listings)
 }
 
 fn first_additions(entries: [Entry], nodes: [Node]) -> List<Addition> {

@@ -1,10 +1,10 @@
-import ./samples { document_of, p }
+import ./samples { chapter_in, document_of, p }
 
 type Rule = rough | possible | likely | full
 
 // Returns the rules that end a sentence at the bar.
 fn rules_at_bar(marked: Str) -> List<Rule> {
-  text = Chapter(document_of(p(marked.replace("| ", ""))).stories)
+  text = chapter_in(p(marked.replace("| ", "")))
   at = words.split(marked.cut('|').0).size
   Rule.all.filter(rule => match rule {
     :rough => text.rough_sentences(Span { story: 1, start: at, end: at + 1 }).start == at

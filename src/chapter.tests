@@ -1,9 +1,5 @@
 import ./formatted { Formatted }
-import ./samples { document_of, footnote, p }
-
-fn chapter_of(text: Str) -> Chapter {
-  Chapter([Story { text: Formatted(text), takes_comments: true }])
-}
+import ./samples { chapter_in, chapter_of, document_of, footnote, p }
 
 fn span(start: Size, end: Size) -> Span { Span { story: 0, start, end } }
 
@@ -37,7 +33,7 @@ test "a span's sentences are found, and a heading isn't one" {
 test "a place is described by its heading and paragraph" {
   body =
     "{p("One")}<text:h>3.1<text:tab/>Seas</text:h>{p("Two")}{p("")}{p("Three{footnote("Four")}")}"
-  draft = Chapter(document_of(body).stories)
+  draft = chapter_in(body)
   spans =
     [(1, 0), (1, 2), (1, 3), (3, 0)].map(((story, start)) => Span { story, start, end: start + 1 })
   expect draft.describe(spans[0]).plain == "Paragraph 1"

@@ -1,11 +1,11 @@
-import ./samples { document_of, excerpt, footnote, p }
+import ./samples { chapter_in, document_of, excerpt, footnote, p }
 
 // Returns each place that the line gives or offers, as its first word's position and its text.
 fn chosen(line: Str, seen: Excerpt = excerpt("", "lakes", "")) -> List<Text>? {
   cited = "<text:bibliography-mark>(Smith et al., 2020)</text:bibliography-mark>"
   body = p("The seas rise{footnote("By gauge.")} fast {cited}.")
     + p("Ice melts, and the seas{samples.pin("Bo", "Reword.")} rise.")
-  draft = Chapter(document_of(body).stories)
+  draft = chapter_in(body)
   place = try place_of(line, seen, draft)
   expect (place is :found(_)) == (place.spans().size == 1)
   place.spans().map(span => "{span.start} {draft.quote(span).plain}")

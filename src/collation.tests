@@ -1,7 +1,7 @@
 import ./document { Comment, Document, Position, Run, Story }
 import ./formatted { Formatted, Look }
 import ./placement { Place }
-import ./samples { document_of, footnote, p }
+import ./samples { chapter_in, document_of, footnote, p, story_of }
 
 const timed = "2026-11-02T09:30:00"
 
@@ -13,7 +13,7 @@ fn seen(file: Size, place: Place, quotation: Str = "seas", date: Str = timed) ->
 }
 
 fn collated(all: [Sighting]) -> List<(Place, List<Size>)> {
-  draft = Chapter(document_of(p("The seas{footnote("By gauge.")} rise ever faster.")).stories)
+  draft = chapter_in(p("The seas{footnote("By gauge.")} rise ever faster."))
   collate(all, draft).map(entry => (entry.sighting.place, entry.files))
 }
 
@@ -34,7 +34,7 @@ test "an entry quotes a file where it has no number, and among those one that pl
   numbered = Sighting { ..seen(1, at(1, 2), "rewritten"), is_numbered: true }
   all = [numbered, seen(2, :gone, "oceans"), seen(3, at(1, 2))]
   (count, quotation) = each((1, "rewritten"), (2, "oceans"), (3, "seas"))
-  entries = collate(all[..count], Chapter(document_of(p("The seas rise.")).stories))
+  entries = collate(all[..count], chapter_in(p("The seas rise.")))
   expect entries.map(it => (it.sighting.place, it.sighting.excerpt.quotation.plain))
     == [(at(1, 2), quotation)]
 }
@@ -43,11 +43,6 @@ test "the same words on different passages are different comments" {
   expect collated([seen(1, at(1, 2)), seen(each(1, 2), at(3, 4))]).size == 2
   expect collated([seen(1, at(1, 2)), seen(1, at(1, 3))]).size == 2
   expect collated([seen(1, :gone), seen(1, :gone, "ice"), seen(2, :gone)]).size == 2
-}
-
-fn story_of(text: Str) -> Story {
-  run = Run { start: 0, source: Position { node: 0 }, field: none }
-  Story { text: Formatted(text), takes_comments: true, runs: [run] }
 }
 
 // The bytes from `start` to `end` of the first or the second of two footnotes that read the same.

@@ -1,28 +1,13 @@
-import ./document { Paragraph, Story }
-import ./formatted { Formatted }
+import ./brackets { Fate, unmarked }
 import ./grids { Pairing }
 import ./prose { arctic, maize, monsoon, sea_rise, wildfire }
+import ./samples { chapter_of, story_of }
 import ./words
-
-// A line feed ends a paragraph, and ↵ stands for a line break within one.
-fn story_of(text: Str) -> Story {
-  var paragraphs = List<Paragraph>(), start = 0
-  for line in text.split('\n') {
-    paragraphs.push(Paragraph { node: 0, start, end: start + line.size, is_heading: false })
-    start += line.size + 1
-  }
-
-  Story { text: Formatted(text.replace("↵", "\n  ")), takes_comments: true, paragraphs }
-}
-
-fn chapter_of(text: Str) -> Chapter { Chapter([story_of(text)]) }
 
 fn located(source: Chapter, passage: Span, draft: Chapter) -> Place {
   tables = Pairing {}
   locate(Lineage { source, draft, tables }, passage)
 }
-
-fn unmarked(text: Str) -> Text { text.replace("[", "").replace("]", "") }
 
 // Looks for the words that are in brackets in `source`.
 fn place_in(source: Str, draft: Str) -> Place {
@@ -35,26 +20,11 @@ fn place_in(source: Str, draft: Str) -> Place {
   located(before, Span { story: 0, start, end }, chapter_of(draft))
 }
 
-// Puts brackets at each place that it finds.
-fn moved(source: Str, draft: Str) -> Text {
-  after = chapter_of(draft)
-  spans = match place_in(source, draft) {
-    :found(span) => [span].map(it => it)
-    :tied(spans) => spans.sorted_by(span => span.start)
-    :outside | :gone => List<Span>()
-  }
-
-  var marked = copy draft
-  for _, span in reverse spans {
-    marked.insert(after.words[0][span.end - 1].end, "]")
-    marked.insert(after.words[0][span.start].start, "[")
-  }
-
-  marked
+// Searches for the passage in plain text.
+fn check(source: Str, draft: Str) {
+  now = unmarked(draft)
+  brackets.expect_place(place_in(source, now), chapter_of(now), 0, story_of(draft).text.plain)
 }
-
-// The brackets in `draft` are the expected places: none if it's gone, and several for a tie.
-fn check(source: Str, draft: Str) { expect moved(source, unmarked(draft)) == draft }
 
 test "a passage is found after text is added before it" {
   check("{arctic} [{sea_rise}] {monsoon}", "{wildfire} {maize}\n{arctic} [{sea_rise}] {monsoon}")
@@ -530,9 +500,7 @@ test "what follows an abbreviation isn't a whole sentence" {
     is :tied([_])
 }
 
-// What the authors did with one of several like findings. They're put in the order of their ranks.
-data Fate { rank: u8, is_deleted: Bool }
-type Fates = List<Fate> where 2 <= it.size <= 5
+type FindingFates = List<Fate> where 2 <= it.size <= 5
 type Layout = paragraphs | one_paragraph | list | far_apart
 
 // `word` is the same in every finding until it's reworded.
@@ -566,19 +534,17 @@ type FindingWord = Int where 0 <= it <= 17
 type FindingWords = Int where 1 <= it <= 18
 
 test "however like findings are reordered or deleted, a comment is on its own or on none" (
-  fates: Fates,
+  fates: FindingFates,
   layout: Layout,
   own: u8,
   start: FindingWord,
   size: FindingWords,
 ) {
-  numbers = List.filled_by(fates.size, at => at)
-  findings = numbers.map(at => {
+  findings = List.filled_by(fates.size, at => {
     if at == Int(own) % fates.size { with_brackets(finding(at), start, size) } else { finding(at) }
   })
 
-  kept = numbers.filter(at => not fates[at].is_deleted).sorted_by(at => fates[at].rank)
-  check(layout.of(findings), layout.of(kept.map(at => findings[at])))
+  check(layout.of(findings), layout.of(brackets.survivors(fates).map(at => findings[at])))
 }
 
 test "a comment stays on its finding if one of the two was reworded as they changed places" {

@@ -3,6 +3,7 @@ import ./document { Comment, Document, Position, Remark, Run, Story }
 import ./formatted { Formatted }
 import ./locations { Location }
 import ./prose { shading }
+import ./samples { story_of }
 import ./sightings
 
 const why = Remark { author: "Ann", wording: Formatted("Why?") }
@@ -10,17 +11,14 @@ const why = Remark { author: "Ann", wording: Formatted("Why?") }
 // Returns a draft in which Ann has one remark on each of these paragraphs, which read alike. The
 // comments are in reading order.
 fn reviewed(numbers: [Int], size: Int) -> (List<Entry>, Chapter) {
-  var story = Story { takes_comments: true }, comments = List<Comment>()
-  for number in 1..=size {
-    start = story.text.plain.size
-    story.text.add(if numbers.has(number) { "{shading}\n" } else { "Finding {number}.\n" })
-    end = story.text.plain.size - 1
-    story.runs.push(Run { start, source: Position { node: number }, field: none })
-    story.paragraphs.push(document.Paragraph { node: number, start, end, is_heading: false })
-    if not numbers.has(number) { continue }
-    at = start + (shading.find_bytes("models") else panic("it's there"))
-    comments.push(Comment { remark: why, story: 0, start: at, end: at + "models".size })
-  }
+  lines =
+    List.filled_by(size, at => if numbers.has(at + 1) { copy shading } else { "Finding {at + 1}." })
+  story = story_of(lines.join("\n"))
+  offset = shading.find_bytes("models") else panic("it's there")
+  comments = numbers.map(number => {
+    start = story.paragraphs[number - 1].start + offset
+    Comment { remark: why, story: 0, start, end: start + "models".size }
+  })
 
   draft = Chapter([story])
   sighted = sightings.in_file(1, [Document { stories: [story], comments }], draft)

@@ -1,6 +1,6 @@
 import ./document { Comment, Document, Remark, Story }
 import ./formatted { Level, Look }
-import ./samples { document_of, p }
+import ./samples { chapter_in, document_of, p }
 import ./viewer
 
 fn span(start: Size, end: Size) -> Span { Span { story: 1, start, end } }
@@ -11,7 +11,7 @@ fn entry(place: Place, quotation: Str, remark: Remark, files: [Size] = [1]) -> E
 }
 
 fn coasts() -> Chapter {
-  Chapter(document_of("<text:h>Coasts</text:h>{p("The seas rise.")}{p("The seas rise.")}").stories)
+  chapter_in("<text:h>Coasts</text:h>{p("The seas rise.")}{p("The seas rise.")}")
 }
 
 fn source_for(entries: [Entry]) -> Text {

@@ -1,11 +1,10 @@
-import ./document { Story }
 import ./samples
 
 // Brackets are around what the reviewer marked, and around the words that it was placed on.
 fn shown(reviewed: Str, current: Str) -> Text? {
   [before, quotation, after] = reviewed.split_in(brackets) else panic("it's marked")
   [earlier, placed, later] = current.split_in(brackets) else panic("it's marked")
-  draft = Chapter([Story { text: Formatted("{earlier}{placed}{later}"), takes_comments: true }])
+  draft = samples.chapter_of("{earlier}{placed}{later}")
   start = words.split(earlier).size
   span = Span { story: 0, start, end: start + words.split(placed).size }
   new_wording(samples.excerpt(before, quotation, after), span, draft).map(now => now.plain)

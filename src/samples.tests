@@ -1,5 +1,6 @@
 // Builds small flat OpenDocument files for the tests.
-import ./document { Document }
+import ./chapter { Chapter }
+import ./document { Document, Paragraph, Position, Run, Story }
 import ./flat_xml { Element, Node }
 import ./formatted { Formatted }
 import ./sightings { Excerpt }
@@ -18,7 +19,59 @@ pub fn file_of(body: Str, styles: Str = "") -> Text {
     """
 }
 
-pub fn document_of(body: Str) -> Document { document.read(flat_xml.parse(file_of(body))) }
+pub fn document_of(body: Str, styles: Str = "") -> Document {
+  document.read(flat_xml.parse(file_of(body, styles)))
+}
+
+// Gives the same without starting Python, which a test of many drawn files can't wait for. A tag
+// may have only one attribute, in single quotes.
+pub fn quick_document_of(body: Str) -> Document {
+  var nodes = List<Node>()
+  source = "<office:document><office:text>{body}</office:text></office:document>"
+  for piece in source.split('<').list()[1..] {
+    (tag, some(text)) = piece.cut('>') else panic("every tag ends")
+    (name, attribute) = tag.trim_suffix("/").cut(' ')
+    var element = Element { name }
+    if attribute?.cut('=') is some((key, some(value))) {
+      element.attributes.push((key, value.trim_chars("'")))
+    }
+
+    if not tag.starts_with("/") { nodes.push(:open(element)) }
+    if tag.starts_with("/") or tag.ends_with("/") { nodes.push(:close) }
+    nodes.push(:text(text))
+  }
+
+  document.read(nodes)
+}
+
+test "the quick reader finds the text, cells and comments that the real one does" {
+  marked = "<office:annotation office:name='a'/>High<office:annotation-end office:name='a'/>"
+  body = p("In 2050:") + grid("Region | Risk; Asia | {marked}")
+  (quick, real) = (quick_document_of(body), document_of(body))
+  expect quick.stories[1].text == real.stories[1].text and quick.comments == real.comments
+  expect quick.stories[1].paragraphs.map(it => it.slot?.at)
+    == real.stories[1].paragraphs.map(it => it.slot?.at)
+}
+
+// Returns the chapter in a file whose body is this markup.
+pub fn chapter_in(body: Str, styles: Str = "") -> Chapter {
+  Chapter(document_of(body, styles).stories)
+}
+
+// Returns a chapter whose only story is this plain text.
+pub fn chapter_of(text: Str) -> Chapter { Chapter([story_of(text)]) }
+
+// A line feed ends a paragraph, and ↵ stands for a line break within one.
+pub fn story_of(text: Str) -> Story {
+  var story = Story { text: Formatted(text.replace("↵", "\n  ")), takes_comments: true }, start = 0
+  for node, line in text.split('\n').list() {
+    story.paragraphs.push(Paragraph { node, start, end: start + line.size, is_heading: false })
+    story.runs.push(Run { start, source: Position { node }, field: none })
+    start += line.size + 1
+  }
+
+  story
+}
 
 pub fn excerpt(before: Str, quotation: Str, after: Str) -> Excerpt {
   Excerpt { before: Formatted(before), quotation: Formatted(quotation), after: Formatted(after) }

@@ -1,10 +1,4 @@
-import ./document
-import ./flat_xml
-import ./samples { automatic, file_of, in_style, p, raised, style }
-
-fn chapter_of(body: Str) -> Chapter {
-  Chapter(document.read(flat_xml.parse(file_of(body, automatic(style("Up", raised))))).stories)
-}
+import ./samples { automatic, chapter_in, in_style, p, raised, style }
 
 fn whole_text(source: Chapter) -> List<Sought> {
   passage = Span { story: 1, start: 0, end: source.words[1].size }
@@ -12,7 +6,9 @@ fn whole_text(source: Chapter) -> List<Sought> {
 }
 
 fn first_words(content: Str) -> Text {
-  whole_text(chapter_of(p(content))).map(sentence => sentence.first_word).join("|")
+  whole_text(chapter_in(p(content), automatic(style("Up", raised))))
+    .map(sentence => sentence.first_word)
+    .join("|")
 }
 
 test first_words {
@@ -25,12 +21,12 @@ test first_words {
 
 test "a passage that begins or ends within a sentence has none" {
   (start, end) = each((1, 4), (0, 3))
-  expect of_passage(chapter_of(p("Seas rise. Ice melts.")), Span { story: 1, start, end }) is none
+  expect of_passage(chapter_in(p("Seas rise. Ice melts.")), Span { story: 1, start, end }) is none
 }
 
 fn found_in(content: Str) -> List<Text> {
-  draft = chapter_of(p(content))
-  sought = whole_text(chapter_of(p("Seas rise. Ice melts.")))
+  draft = chapter_in(p(content))
+  sought = whole_text(chapter_in(p("Seas rise. Ice melts.")))
   places(sought, draft).map(span => draft.quote(span).plain)
 }
 

@@ -1,10 +1,11 @@
+import ./brackets { unmarked }
 import ./flat_xml
 import ./prose { deltas, fire, ice, rain }
-import ./samples { Step, comment, document_of, footnote, p, pin, tangled }
+import ./samples { Step, chapter_in, comment, document_of, footnote, p, pin, tangled }
 import ./struck
 
 fn sight(copy_body: Str, draft_body: Str) -> (Excerpt, Text?) {
-  draft = Chapter(document_of(draft_body).stories)
+  draft = chapter_in(draft_body)
   sighting = in_file(1, [document_of(copy_body)], draft)[0]
   (sighting.excerpt, if sighting.place is :found(span) { draft.quote(span).plain } else { none })
 }
@@ -46,7 +47,7 @@ test "a comment in a field is on all its words, even if it holds a paragraph" {
 
 test "in a copy of the current draft, a repeated passage keeps its place" {
   line = p("The seas rise.")
-  draft = Chapter(document_of(line.repeat(40)).stories)
+  draft = chapter_in(line.repeat(40))
   marked = line.repeat(20) + p("The {comment("Ann", "?", "seas")} rise.") + line.repeat(19)
   expect in_file(1, [document_of(marked)], draft)[0].place
     == :found(Span { story: 1, start: 61, end: 62 })
@@ -72,7 +73,7 @@ test "a numbered comment that covers no word is gone, wherever it is and whateve
   left = each("", " ", "\u{a0}", "</text:p><text:p>", ",")
   if left == "," and not before.ends_with("rise") { return }
   body = p(before + comment("[#1] Ann", "?", left.replace(" ", "<text:s/>")) + after)
-  draft = Chapter(document_of(each(copy body, p("News.") + body)).stories)
+  draft = chapter_in(each(copy body, p("News.") + body))
   sighting = in_file(1, [document_of(body)], draft)[0]
   expect sighting.place is :gone
   expect sighting.excerpt.quotation.plain == left.replace("</text:p><text:p>", "\n")
@@ -102,7 +103,7 @@ fn numbered_words(stem: Str, count: Int) -> Text {
 
 // Returns the first word after each location that the comment is given or offered.
 fn offered(copy_body: Str, draft_body: Str) -> List<Text> {
-  draft = Chapter(document_of(draft_body).stories)
+  draft = chapter_in(draft_body)
   spans: List<Span> = match in_file(1, [document_of(copy_body)], draft)[0].place {
     :found(span) => [span]
     :tied(all) => all
@@ -181,15 +182,13 @@ fn ways_to_add() -> List<Added> {
   ways.map(((site, text, beside, adopted)) => Added { site, text, beside, adopted })
 }
 
-fn Added.unmarked(self) -> Text { @text.replace("[", "").replace("]", "") }
-
 // Returns what Ann's comment is placed on in the draft.
 fn Added.placed_in(self, draft_body: Str) -> Text? {
   (opening, closing) = comment("Ann", "?", "|").cut('|')
   edited = @site.replace("*", samples.inserted(@text))
   marked = edited.replace("[", opening).replace("]", closing else "")
   file = samples.file_of(samples.insertion("Ann") + p(marked))
-  draft = Chapter(document_of(draft_body).stories)
+  draft = chapter_in(draft_body)
   sighting = in_file(1, struck.read_copy(flat_xml.parse(file)), draft)[0]
   if sighting.place is :found(span) { draft.quote(span).plain } else { none }
 }
@@ -199,9 +198,9 @@ test "a comment on added text goes with the word beside its point, until the dra
   news = each("", p("Several findings of this chapter have been revised."))
   without = news + p(added.site.replace("*", ""))
   expect added.placed_in(without) == added.beside
-  elsewhere = p("Other findings have a section of their own, at the end. {added.unmarked()}")
+  elsewhere = p("Other findings have a section of their own, at the end. {unmarked(added.text)}")
   expect added.placed_in(without + elsewhere) == added.beside
-  expect added.placed_in(news + p(added.site.replace("*", added.unmarked()))) == added.adopted
+  expect added.placed_in(news + p(added.site.replace("*", unmarked(added.text)))) == added.adopted
   expect added.placed_in(news + p("Nothing of it is left.")) is none
 }
 
@@ -221,7 +220,7 @@ fn typed_over(site: Str, struck_text: Str, typed: Str, draft_body: Str) -> Text?
     .replace("]", closing else "")
     .replace("*", samples.marker + samples.inserted(typed))
   file = samples.file_of(samples.deletion("Ann", struck_text) + samples.insertion("Ann") + p(body))
-  draft = Chapter(document_of(draft_body).stories)
+  draft = chapter_in(draft_body)
   sighting = in_file(1, struck.read_copy(flat_xml.parse(file)), draft)[0]
   if sighting.place is :found(span) { draft.quote(span).plain } else { none }
 }
@@ -241,7 +240,7 @@ test "a comment on typed-over words is on the old ones, until the draft has the 
 
   (site, was, typed, on_old, on_new) = each(ways)
   news = each("", p("Several findings of this chapter have been revised."))
-  current = news + p(site.replace("[", "").replace("]", ""))
+  current = news + p(unmarked(site))
   expect typed_over(site, was, typed, current.replace("*", was)) == on_old
   expect typed_over(site, was, typed, current.replace("*", typed)) == on_new
 }
@@ -268,7 +267,7 @@ type WordOfRain = Int where 0 <= it <= 8
 // Returns a file of one paragraph, with a comment on these bytes and with Ann's insertions.
 fn edited_by_ann(text: Str, marked: (Size, Size), added: [(Size, Size)]) -> Document {
   Document {
-    stories: [Story { text: Formatted(text), takes_comments: true }],
+    stories: [samples.story_of(text)],
     comments: [
       Comment { remark: Remark { author: "Ann" }, story: 0, start: marked.0, end: marked.1 },
     ],
@@ -314,7 +313,7 @@ test "whatever a reviewer adds within their passage, it's on the draft's words a
     ("{ice} {rain} {fire}", all[from..to].join(" ")),
     (text, text[start..end]),
   ] {
-    draft = Chapter([Story { text: Formatted(news + current), takes_comments: true }])
+    draft = samples.chapter_of(news + current)
     sighting = in_file(1, [ann], draft)[0]
     expect sighting.place is :found(span) and draft.quote(span).plain == covered
     expect sighting.excerpt.quotation.plain == text[start..end]
@@ -347,8 +346,7 @@ test "a comment on an addition and on typed-over words is on whichever of those 
   changes =
     samples.deletion("Ann", "likely") + samples.insertion("Ann") + samples.insertion("Ann", "ct3")
   body = p("{ice} {rain.replace("is likely", comment("Ann", "?", marked))}")
-  draft =
-    Chapter(document_of(p("News. {ice} {rain.replace("is likely", "{hedge}is {word}")}")).stories)
+  draft = chapter_in(p("News. {ice} {rain.replace("is likely", "{hedge}is {word}")}"))
   sighting = in_file(1, struck.read_copy(flat_xml.parse(samples.file_of(changes + body))), draft)[0]
   expect sighting.place is :found(span) and draft.quote(span).plain == "{hedge}is {word}"
   expect sighting.proposals.map(it => it.plain) == ["very much", "sure"]
