@@ -14,15 +14,18 @@ import ./samples {
 import ./typist { Line, Typist }
 import ./viewer { View }
 
+with scenarios
+
+fn with_program(scene: fn()) { scenarios.run(main, autostart: false, scene) }
+
 fn with_review(scene: fn()) {
   old_draft = p(comment("Bo", "Source?", fire)) + p(comment("Bo", "Which years?", seas))
-  files: List<(Text, Text)> = [
-    ("draft", file_of(p(ice) + p(seas) + p(rain) + p(seas))),
-    ("ann", file_of(p(ice) + p(seas) + p(comment("Ann", "By how much?", rain)) + p(seas))),
-    ("bo", file_of(old_draft)),
-  ]
-
-  scenarios.run(main, autostart: false, files: files.map(file => (file.0[..], file.1.bytes)), scene)
+  with_program(() => {
+    write_file("draft", file_of(p(ice) + p(seas) + p(rain) + p(seas)))
+    write_file("ann", file_of(p(ice) + p(seas) + p(comment("Ann", "By how much?", rain)) + p(seas)))
+    write_file("bo", file_of(old_draft))
+    scene()
+  })
 }
 
 fn output(path: Str) -> document.Document {
@@ -36,7 +39,7 @@ fn margin(path: Str) -> List<Text> {
   )
 }
 
-test "comments are placed, left for an editor or listed as not found" with scenarios {
+test "comments are placed, left for an editor or listed as not found" {
   with_review(() => {
     expect run_command("draft ann bo ann --out out")
       == CommandResult { stdout: "3 comments: 1 placed, 1 for an editor to place, 1 not found\n" }
@@ -49,7 +52,7 @@ test "comments are placed, left for an editor or listed as not found" with scena
   })
 }
 
-test "the draft's own comment is listed, and isn't added again" with scenarios {
+test "the draft's own comment is listed, and isn't added again" {
   with_review(() => {
     write_file("again", read_file("ann") else "")
     expect run_command("ann again -o out").stdout.starts_with("1 comment: 1 placed")
@@ -57,8 +60,7 @@ test "the draft's own comment is listed, and isn't added again" with scenarios {
   })
 }
 
-test "an annotated draft can be collated again, and its comments get their new numbers"
-    with scenarios {
+test "an annotated draft can be collated again, and its comments get their new numbers" {
   with_review(() => {
     write_file("cy", file_of(p(comment("Cy", "Since when?", ice))))
     expect run_command("draft ann -o first").exit_code == 0
@@ -74,8 +76,8 @@ test "an annotated draft can be collated again, and its comments get their new n
   })
 }
 
-test "a comment beside a citation isn't doubled by collating again" with scenarios {
-  scenarios.run(main, autostart: false, () => {
+test "a comment beside a citation isn't doubled by collating again" {
+  with_program(() => {
     cited = "Seas rise <text:bibliography-mark>(Smith et al., 2020)</text:bibliography-mark>"
     ann = file_of(p("{cited}<office:annotation>{p("Too old.")}</office:annotation> and ice melts."))
     _ = collated([file_of(p("{cited} and ice melts.")), ann])
@@ -85,9 +87,8 @@ test "a comment beside a citation isn't doubled by collating again" with scenari
   })
 }
 
-test "one remark on both ends of a range has two rows, also when it's collated again"
-    with scenarios {
-  scenarios.run(main, autostart: false, () => {
+test "one remark on both ends of a range has two rows, also when it's collated again" {
+  with_program(() => {
     range = ["1.5", "4.5"].map(number => comment("Ann", "Check this.", number)).join("–")
     ann = file_of(p("Warming of {range} degrees is expected."))
     first = collated([file_of(p("Warming of 1.5–4.5 degrees is expected.")), ann, ann])
@@ -99,7 +100,7 @@ test "one remark on both ends of a range has two rows, also when it's collated a
   })
 }
 
-test "every unreadable copy is named, and nothing is written" with scenarios {
+test "every unreadable copy is named, and nothing is written" {
   with_review(() => {
     write_file("zipped", "PK\x03\x04")
     write_file("page", "<html/>")
@@ -117,7 +118,7 @@ test "every unreadable copy is named, and nothing is written" with scenarios {
   })
 }
 
-test "responses that have been filled in aren't overwritten" with scenarios {
+test "responses that have been filled in aren't overwritten" {
   with_review(() => {
     expect run_command("draft ann -o out").exit_code == 0
     write_file("out/responses.fodt", "Agreed.")
@@ -126,19 +127,62 @@ test "responses that have been filled in aren't overwritten" with scenarios {
   })
 }
 
-test "a copy and a folder have to be named" with scenarios {
+test "a copy and a folder have to be named" {
   with_review(() => {
     expect run_command(each("draft -o out", "draft ann")).exit_code == 2
   })
 }
 
-// Collates these files, the first of which is the draft. Returns the annotated draft and the table.
-fn collated(files: [Text], folder: Str = "out", counts: Str = "") -> (View, View) {
-  names = List.filled_by(files.size, at => "{folder}{at}")
-  for at, file in files { write_file(names[at], file) }
-  result = run_command("{names.join(" ")} -o {folder}")
-  expect result.exit_code == 0 and result.stderr == "" and result.stdout.contains(counts)
+// Collates the files that have these names, the first of which is the draft, with any tables named
+// in `earlier`. The summary has to contain `counts`. Returns the annotated draft and the new table.
+fn collated_by_name(
+  files: Str,
+  folder: Str = "out",
+  counts: Str = "",
+  earlier: Str = "",
+  warnings: Str = "",
+  are_poolable: Bool = true,
+) -> (View, View) {
+  result = run_with(files, earlier, folder)
+  expect result.exit_code == 0 and result.stderr == warnings and result.stdout.contains(counts)
+
+  // Nothing may change if the tables are named twice, or if the new one is named in their place.
+  // Nor may it if that's named with them, unless the two rounds can't be told from separate runs.
+  if not earlier.is_empty() {
+    own = "{folder}/responses.fodt"
+    var reruns: List<Text> = ["{earlier} {earlier}", own]
+    if are_poolable { reruns.push("{earlier} {own}") }
+    for at, tables in reruns {
+      again = run_with(files, tables, "{folder}-{at}")
+      expect if at == 0 { again == result } else { again.exit_code == 0 }
+      for name in ["annotated.fodt", "responses.fodt"] {
+        expect saved("{folder}-{at}/{name}") == saved("{folder}/{name}")
+      }
+    }
+  }
+
   (viewer.view(saved("{folder}/annotated.fodt")), viewer.view(saved("{folder}/responses.fodt")))
+}
+
+// Writes these files and any earlier table, and then collates them. The files are named for the
+// folder, as out0 and out1 are. Since a row names its files, a later round uses those names again.
+fn collated(
+  files: [Text],
+  folder: Str = "out",
+  counts: Str = "",
+  earlier: Str? = none,
+  warnings: Str = "",
+  are_poolable: Bool = true,
+) -> (View, View) {
+  (stem, tables) = if earlier is none { (folder, "") } else { ("out", "table") }
+  names = List.filled_by(files.size, at => "{stem}{at}")
+  for at, file in files { write_file(names[at], file) }
+  if earlier is some(filled) { write_file(tables, filled) }
+  collated_by_name(names.join(" "), folder, counts, tables, warnings, are_poolable)
+}
+
+fn run_with(files: Str, tables: Str, folder: Str) -> CommandResult {
+  run_command("{files} {tables.words().map(it => "--earlier {it}").join(" ")} -o {folder}")
 }
 
 fn saved(path: Str) -> Text { read_file(path) else panic("it was written") }
@@ -161,8 +205,8 @@ fn glacier_copy(in_comment: Str, in_chapter: Str, styles: Str) -> Text {
   )
 }
 
-test "a superscript stays one, also when the annotated draft is collated again" with scenarios {
-  scenarios.run(main, autostart: false, () => {
+test "a superscript stays one, also when the annotated draft is collated again" {
+  with_program(() => {
     ann = glacier_copy("T1", "T1", automatic(style("T1", raised)))
     first = collated([glacier_draft(), ann])
     for (draft, responses) in [first, collated([saved("out/annotated.fodt"), ann], "again")] {
@@ -178,9 +222,8 @@ test "a superscript stays one, also when the annotated draft is collated again" 
   })
 }
 
-test "comments are told apart by their superscripts, and not by their styles' names"
-    with scenarios {
-  scenarios.run(main, autostart: false, () => {
+test "comments are told apart by their superscripts, and not by their styles' names" {
+  with_program(() => {
     inherited = common(style("Exponent", raised)) + automatic(style("T7", italic, "Exponent"))
     (draft, responses) = collated([
       glacier_draft(),
@@ -194,8 +237,8 @@ test "comments are told apart by their superscripts, and not by their styles' na
   })
 }
 
-test "struck words, a subscript and a struck paragraph stay so" with scenarios {
-  scenarios.run(main, autostart: false, () => {
+test "struck words, a subscript and a struck paragraph stay so" {
+  with_program(() => {
     styles = style("T1", struck_through)
       + style("T2", lowered)
       + style("P1", struck_through, family: "paragraph")
@@ -243,10 +286,10 @@ fn clashing_draft(files: [Text], is_defined: Bool) -> Text {
 }
 
 // Parsing a file starts a process, so each run draws a hundred comments.
-test "any comment reads as its reviewer wrote it, and the chapter looks as it did" with scenarios {
+test "any comment reads as its reviewer wrote it, and the chapter looks as it did" {
   set_time_limit(120s)
   seed = each(u8(0), 1, 2, 3)
-  scenarios.run(main, autostart: false, () => {
+  with_program(() => {
     var rng = random.new(seed)
     wordings = List.filled_by(100, _ => typist.any_wording(edit rng))
     typed = copy_saying(wordings, seed)
@@ -264,8 +307,8 @@ test "any comment reads as its reviewer wrote it, and the chapter looks as it di
   })
 }
 
-test "every quotation of the chapter keeps its superscripts and subscripts" with scenarios {
-  scenarios.run(main, autostart: false, () => {
+test "every quotation of the chapter keeps its superscripts and subscripts" {
+  with_program(() => {
     styles = automatic(style("Up", raised) + style("Down", lowered))
     gas = "CO{in_style("Down", "2")}"
     area = "km{in_style("Up", "2")}"
@@ -294,9 +337,8 @@ fn new_wordings(responses: View) -> List<Text?> {
   responses.passages().map(cell => cell.cut_text("\nNow reads: ").1.map(now => copy now))
 }
 
-test "a passage that changed at its start shows its new wording, and part of a word doesn't"
-    with scenarios {
-  scenarios.run(main, autostart: false, () => {
+test "a passage that changed at its start shows its new wording, and part of a word doesn't" {
+  with_program(() => {
     current = p("In the last decade the survey found a rise of 15 mm along the northern coast.")
       + p(
         "The models agree that it is unlikely that the ice sheet will recover within this century."
@@ -315,8 +357,8 @@ test "a passage that changed at its start shows its new wording, and part of a w
   })
 }
 
-test "a passage isn't shown as changed because its reviewer struck out some of it" with scenarios {
-  scenarios.run(main, autostart: false, () => {
+test "a passage isn't shown as changed because its reviewer struck out some of it" {
+  with_program(() => {
     sentence = "It is very unlikely, we find, that the ice will recover."
     part = each("very", "un", "ly", ", we find,", "recover")
     marked = comment("Ann", "Cut this.", sentence.replace(part, samples.marker))
@@ -326,8 +368,8 @@ test "a passage isn't shown as changed because its reviewer struck out some of i
   })
 }
 
-test "a comment on a number that its reviewer typed over is on that number" with scenarios {
-  scenarios.run(main, autostart: false, () => {
+test "a comment on a number that its reviewer typed over is on that number" {
+  with_program(() => {
     sentence = "Sea level rose by 0.20 m between 1901 and 2018."
     typed_over = comment("Ann", "Out of date.", samples.marker + samples.inserted("0.25"))
     changes = samples.deletion("Ann", "0.20") + samples.insertion("Ann")
@@ -349,17 +391,16 @@ fn revised_by_bo(now: Str) -> Text {
   )
 }
 
-test "a comment on an author's new word is on that word, though he left a comment too"
-    with scenarios {
-  scenarios.run(main, autostart: false, () => {
+test "a comment on an author's new word is on that word, though he left a comment too" {
+  with_program(() => {
     (draft, _) =
       collated([revised_by_bo("high"), revised_by_bo(comment("Ann", "Too strong.", "high"))])
     expect draft.body.ends_with("Seas rise [(high] confidence).")
   })
 }
 
-test "a comment on a sentence that an author struck isn't put on the next one" with scenarios {
-  scenarios.run(main, autostart: false, () => {
+test "a comment on a sentence that an author struck isn't put on the next one" {
+  with_program(() => {
     body = p("{ice} {comment("Ann", "Source?", samples.marker)} {rain}")
     (_, responses) =
       collated([file_of(p("{ice} {rain}")), file_of(samples.deletion("Bo", fire) + body)])
@@ -367,9 +408,8 @@ test "a comment on a sentence that an author struck isn't put on the next one" w
   })
 }
 
-test "an author's comment in an annotated draft isn't doubled by his own tracked change"
-    with scenarios {
-  scenarios.run(main, autostart: false, () => {
+test "an author's comment in an annotated draft isn't doubled by his own tracked change" {
+  with_program(() => {
     softened = undated(comment("Bo", "Softened.", "{samples.marker}likely"))
     body = p(comment("[#1] Ann", "Why?", ice)) + p("It is {softened} to rain.")
     (_, responses) = collated([file_of(samples.deletion("Bo", "very ") + body), file_of(p(ice))])
@@ -377,9 +417,8 @@ test "an author's comment in an annotated draft isn't doubled by his own tracked
   })
 }
 
-test "collating a revised annotated draft again leaves each comment once, on the words that it's on"
-    with scenarios {
-  scenarios.run(main, autostart: false, () => {
+test "collating a revised annotated draft again leaves each comment once, on the words that it's on" {
+  with_program(() => {
     changed = samples.marker + each("", samples.inserted("high "))
     authors = each(("Bo", "[#1] Ann"), ("[#1] Ann", "Bo"))
     finding =
@@ -400,8 +439,8 @@ test "collating a revised annotated draft again leaves each comment once, on the
 
 fn undated(markup: Str) -> Text { markup.replace("<dc:date>2026-11-02T09:30:00</dc:date>", "") }
 
-test "a paragraph that grew is found, unless it's now there twice or not at all" with scenarios {
-  scenarios.run(main, autostart: false, () => {
+test "a paragraph that grew is found, unless it's now there twice or not at all" {
+  with_program(() => {
     thaw = "Permafrost thaw releases carbon dioxide and methane to the atmosphere."
     first = "Global mean sea level rose by 0.20 m between 1901 and 2018."
     added = "New evidence from satellite gravimetry, published after the first review, shows that "
@@ -448,8 +487,8 @@ fn copy_with_phrases() -> Text {
   ])
 }
 
-test "a comment doesn't follow a stock phrase into a sentence on another subject" with scenarios {
-  scenarios.run(main, autostart: false, () => {
+test "a comment doesn't follow a stock phrase into a sentence on another subject" {
+  with_program(() => {
     current = chapter_with([
       (heatwaves, "Wheat yields fall {century}. {heatwaves}"),
       (drought, "Forests expand along {pathways}. {drought}"),
@@ -463,8 +502,8 @@ test "a comment doesn't follow a stock phrase into a sentence on another subject
   })
 }
 
-test "it does follow one whose sentence moved, or was rewritten on the spot" with scenarios {
-  scenarios.run(main, autostart: false, () => {
+test "it does follow one whose sentence moved, or was rewritten on the spot" {
+  with_program(() => {
     current = chapter_with([
       (floods, "Annual floods reach the lagoon city {century}. {floods}"),
       (drought, "Coal use ends before 2050 in {pathways}. {drought}"),
@@ -475,9 +514,8 @@ test "it does follow one whose sentence moved, or was rewritten on the spot" wit
   })
 }
 
-test "a row keeps its reviewer's quotation when the authors rewrote it in the annotated draft"
-    with scenarios {
-  scenarios.run(main, autostart: false, () => {
+test "a row keeps its reviewer's quotation when the authors rewrote it in the annotated draft" {
+  with_program(() => {
     rewriting = "Warmer water accounts for 38% of it"
     annotated = chapter_with([(expansion, comment("[#1] Ann", "Source?", rewriting))])
     ann = chapter_with([(expansion, comment("Ann", "Source?", expansion))])
@@ -488,8 +526,8 @@ test "a row keeps its reviewer's quotation when the authors rewrote it in the an
   })
 }
 
-test "a row gives each other quotation of its comment once, with a file's name" with scenarios {
-  scenarios.run(main, autostart: false, () => {
+test "a row gives each other quotation of its comment once, with a file's name" {
+  with_program(() => {
     venice = "{comment("Ann", "Cite a source.", "Venice")} will be flooded every winter {century}."
     first = chapter_with([("0.20 m", comment("Ann", "Cite a source.", "0.20 m"))])
     second = chapter_with([(floods, "{venice} {floods}")])
@@ -508,11 +546,10 @@ table Revision | text: Str                                     | is_dated: Bool 
   rewritten    | "Warmer water accounts for 38% of it"         | true
 }
 
-test "whatever the authors made of a passage, and in any order of files, its row has what was seen"
-    with scenarios {
+test "whatever the authors made of a passage, and in any order of files, its row has what was seen" {
   revision = each(Revision.all)
   order = each([0, 2, 3, 3], [1, 0, 2, 3], [1, 2, 3, 0], [0, 0, 3, 2])
-  scenarios.run(main, autostart: false, () => {
+  with_program(() => {
     earlier = expansion.replace("half", "most")
     files = [
       comment("[#1] Ann", "Source?", revision.text),
@@ -537,8 +574,8 @@ test "whatever the authors made of a passage, and in any order of files, its row
   })
 }
 
-test "a numbered comment whose sentence was deleted isn't put on the next one" with scenarios {
-  scenarios.run(main, autostart: false, () => {
+test "a numbered comment whose sentence was deleted isn't put on the next one" {
+  with_program(() => {
     annotated = chapter_with([("{causes} ", comment("[#1] Ann", "Source?", ""))])
     ann = chapter_with([(causes, comment("Ann", "Source?", causes))])
     (draft, responses) = collated([annotated, ann], counts: "1 comment: 0 placed, 0 for an editor")
@@ -547,9 +584,8 @@ test "a numbered comment whose sentence was deleted isn't put on the next one" w
   })
 }
 
-test "a comment on a figure or in a shape goes to the editor, after those with locations"
-    with scenarios {
-  scenarios.run(main, autostart: false, () => {
+test "a comment on a figure or in a shape goes to the editor, after those with locations" {
+  with_program(() => {
     picture = "<draw:frame><draw:image xlink:href='sea.png'/></draw:frame>"
     uptake = "Ocean heat uptake"
     shape = "<draw:custom-shape>{p(uptake)}</draw:custom-shape>"
@@ -599,10 +635,9 @@ fn Aside.in_file(self, content: Str, body: Str) -> Text {
   file_of(body, "<office:master-styles>{markup}</office:master-styles>")
 }
 
-test "a comment outside the running text goes to the editor, even if the body has its words"
-    with scenarios {
+test "a comment outside the running text goes to the editor, even if the body has its words" {
   aside = each(Aside.all)
-  scenarios.run(main, autostart: false, () => {
+  with_program(() => {
     marked = comment("Ann", "Here.", aside.covered)
     ann = aside.in_file(marked, p(ice))
     for at, current in [ann, aside.in_file(aside.covered, p(ice)), file_of(p(rain))] {
@@ -612,8 +647,8 @@ test "a comment outside the running text goes to the editor, even if the body ha
   })
 }
 
-test "but not if it's in text that was struck, or is numbered and has no words" with scenarios {
-  scenarios.run(main, autostart: false, () => {
+test "but not if it's in text that was struck, or is numbered and has no words" {
+  with_program(() => {
     shape = "<draw:rect>{p(comment("Ann", "Here.", fire))}</draw:rect>"
     file = file_of(
       p(ice) + each(
@@ -627,9 +662,8 @@ test "but not if it's in text that was struck, or is numbered and has no words" 
   })
 }
 
-test "a comment on a short heading or footnote that's still there goes to the editor"
-    with scenarios {
-  scenarios.run(main, autostart: false, () => {
+test "a comment on a short heading or footnote that's still there goes to the editor" {
+  with_program(() => {
     current = h("Sea level")
       + p("{rose}{samples.footnote("Own data.")} {rate}")
       + p("Warmer water and melting ice both add to it.")
@@ -669,8 +703,8 @@ fn below_quotations(responses: View) -> List<Text> {
   responses.passages().map(cell => copy (cell.cut('\n').1 else ""))
 }
 
-test "a row says what its reviewer added, or typed over the passage" with scenarios {
-  scenarios.run(main, autostart: false, () => {
+test "a row says what its reviewer added, or typed over the passage" {
+  with_program(() => {
     (_, responses) = collated([chapter_with([]), copy_with_proposals()])
     expect below_quotations(responses).sorted()
       == ["Proposed: 0.25", "Proposed: {islands}", "Proposed: much"]
@@ -707,10 +741,9 @@ fn ways_to_propose() -> List<(Text, Text, List<Text>)> {
 
 fn on(covered: Str) -> Text { comment("Ann", "?", covered) }
 
-test "a row proposes just what its own reviewer typed, however the comment lies on it"
-    with scenarios {
+test "a row proposes just what its own reviewer typed, however the comment lies on it" {
   (struck_text, edited, proposed) = each(ways_to_propose())
-  scenarios.run(main, autostart: false, () => {
+  with_program(() => {
     changes = samples.deletion("Ann", struck_text)
       + samples.insertion("Ann")
       + samples.insertion("Ann", "ct3")
@@ -722,8 +755,8 @@ test "a row proposes just what its own reviewer typed, however the comment lies 
   })
 }
 
-test "a comment on text that its reviewer added is placed where that would go" with scenarios {
-  scenarios.run(main, autostart: false, () => {
+test "a comment on text that its reviewer added is placed where that would go" {
+  with_program(() => {
     current = chapter_with([])
     (draft, _) = collated([current, copy_with_proposals()], counts: "3 comments: 3 placed")
     expect draft.body
@@ -734,8 +767,8 @@ test "a comment on text that its reviewer added is placed where that would go" w
   })
 }
 
-test "a proposal has one row when the authors adopt it in the annotated draft" with scenarios {
-  scenarios.run(main, autostart: false, () => {
+test "a proposal has one row when the authors adopt it in the annotated draft" {
+  with_program(() => {
     _ = collated([chapter_with([]), copy_with_proposals()])
     adopted = saved("out/annotated.fodt").replace("fifth. ", "fifth. {islands} ")
     (draft, responses) = collated([adopted, copy_with_proposals()], "again", "3 comments: 3 placed")
@@ -744,9 +777,8 @@ test "a proposal has one row when the authors adopt it in the annotated draft" w
   })
 }
 
-test "a comment on a number that was typed over and adopted is on it, and quotes the old one"
-    with scenarios {
-  scenarios.run(main, autostart: false, () => {
+test "a comment on a number that was typed over and adopted is on it, and quotes the old one" {
+  with_program(() => {
     (draft, responses) =
       collated([chapter_with([("0.20", "0.25")]), copy_with_proposals()], counts: "3 placed")
     expect draft.body.contains("rose by [0.25] m") and responses.passages()[0].contains(rose)
@@ -754,11 +786,10 @@ test "a comment on a number that was typed over and adopted is on it, and quotes
   })
 }
 
-test "it has one row, wherever adopting it in the annotated draft left its numbered comment"
-    with scenarios {
+test "it has one row, wherever adopting it in the annotated draft left its numbered comment" {
   (before, covered, after) = each(("", "0.25", ""), ("0.25", "", ""), ("", "", "0.25"))
   is_dated = each(false, true)
-  scenarios.run(main, autostart: false, () => {
+  with_program(() => {
     adopted = chapter_with([("0.20", before + comment("[#1] Ann", "Use this.", covered) + after)])
     files = [adopted, copy_with_proposals()].map(it => if is_dated { it } else { undated(it) })
     (draft, _) = collated(files, counts: "3 comments: 3 placed")
@@ -766,11 +797,10 @@ test "it has one row, wherever adopting it in the annotated draft left its numbe
   })
 }
 
-test "each of several proposals with one remark keeps its one row, whichever are adopted"
-    with scenarios {
+test "each of several proposals with one remark keeps its one row, whichever are adopted" {
   adopted = each("", "{islands} ", "{deltas} ", "{islands} {deltas} ")
   is_dated = each(false, true)
-  scenarios.run(main, autostart: false, () => {
+  with_program(() => {
     // The same remark is also on the word that both proposals go with.
     marked = samples.inserted("{on(islands)} {on(deltas)} ") + on("Coastal")
     dated = file_of(samples.insertion("Ann") + p("{causes} {floods.replace("Coastal", marked)}"))
@@ -784,9 +814,8 @@ test "each of several proposals with one remark keeps its one row, whichever are
   })
 }
 
-test "a comment that's placed in the annotated draft isn't offered the same place again"
-    with scenarios {
-  scenarios.run(main, autostart: false, () => {
+test "a comment that's placed in the annotated draft isn't offered the same place again" {
+  with_program(() => {
     numbered = "Annual floods reach the lagoon city {comment("[#1] Ann", "?", "{century}.")}"
     files = [
       chapter_with([(drought, "{numbered} {drought}")]),
@@ -801,11 +830,10 @@ test "a comment that's placed in the annotated draft isn't offered the same plac
   })
 }
 
-test "a comment without a time of its own keeps one row too, whatever became of its passage"
-    with scenarios {
+test "a comment without a time of its own keeps one row too, whatever became of its passage" {
   left = each("Warmer water accounts for 38% of it", "Expansion explained half of the rise too", "")
   is_pasted = each(false, true)
-  scenarios.run(main, autostart: false, () => {
+  with_program(() => {
     other = if is_pasted { "methane" } else { "no such word" }
     files = [
       chapter_with([
@@ -822,8 +850,8 @@ test "a comment without a time of its own keeps one row too, whatever became of 
   })
 }
 
-test "the same undated remark on another passage isn't taken for a numbered one" with scenarios {
-  scenarios.run(main, autostart: false, () => {
+test "the same undated remark on another passage isn't taken for a numbered one" {
+  with_program(() => {
     annotated = chapter_with([(expansion, comment("[#1] Ann", "?", each("Warmer water", "")))])
     ann = chapter_with([(floods, "{on("Venice")} will be flooded every winter. {floods}")])
     _ = collated([undated(annotated), undated(ann)], counts: "2 comments")
@@ -840,35 +868,11 @@ fn answered(folder: Str) -> Text {
     .join(numbered)
 }
 
-// Collates these files with an earlier table, and again with the new one, which has to change
-// nothing. Returns the annotated draft and the table.
-fn carried(
-  files: [Text],
-  filled: Str,
-  folder: Str,
-  counts: Str,
-  warnings: Str = "",
-) -> (View, View) {
-  names = List.filled_by(files.size, at => "out{at}")
-  for at, file in files { write_file(names[at], file) }
-  write_file("table", filled)
-  result = run_command("{names.join(" ")} --earlier table -o {folder}")
-  expect result.exit_code == 0 and result.stderr == warnings and result.stdout.contains(counts)
-
-  expect run_command("{names.join(" ")} --earlier {folder}/responses.fodt -o {folder}_").exit_code
-    == 0
-  for name in ["annotated.fodt", "responses.fodt"] {
-    expect saved("{folder}_/{name}") == saved("{folder}/{name}")
-  }
-
-  (viewer.view(saved("{folder}/annotated.fodt")), viewer.view(saved("{folder}/responses.fodt")))
-}
-
 // Returns each row's number, comment and response.
 fn exchanges(responses: View) -> List<Text> { responses.rows.map(it => "{it[0]} {it[4]} {it[5]}") }
 
-test "numbers and responses outlast a late copy, a missing one and a new draft" with scenarios {
-  scenarios.run(main, autostart: false, () => {
+test "numbers and responses outlast a late copy, a missing one and a new draft" {
+  with_program(() => {
     current = chapter_with([])
     ann = chapter_with([
       (
@@ -887,41 +891,41 @@ test "numbers and responses outlast a late copy, a missing one and a new draft" 
       "3 Too strong. ",
     ]
 
-    (_, late) = carried(
+    (_, late) = collated(
       [current, ann, bo],
-      answered("out").replace("Re 2", amount).replace("Re 3", ""),
       "late",
       "4 comments: 3 placed, 0 for an editor to place, 1 not found\n"
         + "Earlier rows: 3 matched, 0 unmatched, 2 with a response\n",
+      earlier: answered("out").replace("Re 2", amount).replace("Re 3", ""),
     )
     expect exchanges(late) == expected
     expect margin("late/annotated.fodt").map(it => copy it.cut(':').0)
       == ["[#4] Bo", "[#1] Ann", "[#2] Ann"]
 
-    (draft, missing) = carried(
+    (draft, missing) = collated(
       [current, bo],
-      saved("late/responses.fodt"),
       "missing",
       "1 comment: 1 placed, 0 for an editor to place, 0 not found\n"
         + "Earlier rows: 1 matched, 3 unmatched, 2 with a response\n",
+      earlier: saved("late/responses.fodt"),
     )
     expect draft.margin == ["Range?"] and missing.rows[1..] == late.rows[1..]
 
-    (_, revised) = carried(
+    (_, revised) = collated(
       [chapter_with([("{carbon} ", "")]), ann, bo],
-      saved("missing/responses.fodt"),
       "revised",
       "4 comments: 2 placed, 0 for an editor to place, 2 not found\n"
         + "Earlier rows: 4 matched, 0 unmatched, 2 with a response\n",
+      earlier: saved("missing/responses.fodt"),
     )
     expect exchanges(revised).sorted() == expected.sorted()
   })
 }
 
-test "any comment is matched, and any response reads as its author wrote it" with scenarios {
+test "any comment is matched, and any response reads as its author wrote it" {
   set_time_limit(120s)
   (seed, is_named) = each((u8(0), true), (u8(1), false))
-  scenarios.run(main, autostart: false, () => {
+  with_program(() => {
     var rng = random.new(seed), author = Typist { habit: seed }
     current = file_of(p("The seas rise."))
     ann = copy_saying(List.filled_by(100, _ => typist.any_wording(edit rng)), seed)
@@ -937,31 +941,38 @@ test "any comment is matched, and any response reads as its author wrote it" wit
       .replace("</office:automatic-styles>", "{author.automatic}</office:automatic-styles>")
 
     counts = if is_named { " 0 unmatched" } else { " 0 matched" }
-    (_, second) = carried([current, if is_named { ann } else { current }], filled, "next", counts)
+    (_, second) =
+      collated([current, if is_named { ann } else { current }], "next", counts, earlier: filled)
     expect second.comments() == first.comments()
     expect second.rows.map(it => it[5]) == answers.map(lines => typist.as_viewed(lines))
   })
 }
 
-test "a like remark on another passage only gets the row if it has a time of day" with scenarios {
+test "a like remark on another passage only gets the row if it has a time of day" {
   is_dated = each(false, true)
-  scenarios.run(main, autostart: false, () => {
+  with_program(() => {
     copies = [causes, "methane"]
       .map(it => chapter_with([(it, on(it))]))
       .map(it => if is_dated { it } else { undated(it) })
     _ = collated([chapter_with([]), copies[0]])
-    (_, responses) = carried([chapter_with([]), copies[1]], answered("out"), "next", "1 comment:")
+    (_, responses) =
+      collated([chapter_with([]), copies[1]], "next", "1 comment:", earlier: answered("out"))
     expect exchanges(responses).join("|") == if is_dated { "1 ? Re 1" } else { "2 ? |1 ? Re 1" }
   })
 }
 
-test "a time of day isn't enough if another row or comment has it too" with scenarios {
-  scenarios.run(main, autostart: false, () => {
+test "a time of day isn't enough if another row or comment has it too" {
+  with_program(() => {
     one = chapter_with([(causes, on(causes))])
     two = chapter_with([(soils, on(soils)), (rose, on(rose))])
     (first, second) = each((one, two), (two, one))
     _ = collated([chapter_with([]), first])
-    _ = carried([chapter_with([]), second], answered("out"), "next", "Earlier rows: 0 matched")
+    _ = collated(
+      [chapter_with([]), second],
+      "next",
+      "Earlier rows: 0 matched",
+      earlier: answered("out"),
+    )
   })
 }
 
@@ -977,7 +988,7 @@ fn regions(headings: Str, marked: Str = "") -> Text {
   )
 }
 
-test "among like passages the Location decides, or else the row is unmatched" with scenarios {
+test "among like passages the Location decides, or else the row is unmatched" {
   (first, headings, second, expected) = each(
     ("B", "A B C", "A B C", "2 ? |1 ? Re 1|3 ? "),
     ("A B", "A B C", "B", "2 ? Re 2|1 ? Re 1"),
@@ -986,22 +997,22 @@ test "among like passages the Location decides, or else the row is unmatched" wi
     ("A B", "X Y", "X Y", "3 ? |4 ? |1 ? Re 1|2 ? Re 2"),
   )
 
-  scenarios.run(main, autostart: false, () => {
+  with_program(() => {
     _ = collated([regions("A B C"), regions("A B C", first)])
     (_, responses) =
-      carried([regions(headings), regions(headings, second)], answered("out"), "next", "")
+      collated([regions(headings), regions(headings, second)], "next", earlier: answered("out"))
     expect exchanges(responses).join("|") == expected
   })
 }
 
-test "rows that read just alike keep their numbers, unless a comment is missing" with scenarios {
-  scenarios.run(main, autostart: false, () => {
+test "rows that read just alike keep their numbers, unless a comment is missing" {
+  with_program(() => {
     (plain, marked) = (samples.footnote("Ibid."), samples.footnote(on("Ibid.")))
     files = [plain + plain, marked + marked, plain + marked].map(it => file_of(p(ice + it)))
     _ = collated(files[..2])
-    expect exchanges(carried(files[..2], answered("out"), "both", "2 matched").1)
+    expect exchanges(collated(files[..2], "both", "2 matched", earlier: answered("out")).1)
       == ["1 ? Re 1", "2 ? Re 2"]
-    _ = carried([files[0], files[2]], answered("out"), "one", "0 matched")
+    _ = collated([files[0], files[2]], "one", "0 matched", earlier: answered("out"))
   })
 }
 
@@ -1025,8 +1036,8 @@ fn resaved(filled: Str) -> Text {
   source.replace("<text:s></text:s>", " ")
 }
 
-test "a number makes one comment of a rewritten passage and its original" with scenarios {
-  scenarios.run(main, autostart: false, () => {
+test "a number makes one comment of a rewritten passage and its original" {
+  with_program(() => {
     ann = undated(chapter_with([("0.20 m", on("0.20 m")), (causes, on(causes))]))
     older = ann.replace("since the 1960s", "since the 1970s")
     _ = collated([chapter_with([]), ann, older], counts: "2 comments")
@@ -1036,39 +1047,44 @@ test "a number makes one comment of a rewritten passage and its original" with s
       .replace("Coastal flooding", "Floods on coasts")
       .replace(drought, each(copy drought, "{causes} {drought}"))
 
-    (draft, responses) = carried(
+    (draft, responses) = collated(
       [revised, ann, older],
-      resaved(answered("out")),
       "next",
       "2 comments: 2 placed, 0 for an editor to place, 0 not found\n"
         + "Earlier rows: 2 matched, 0 unmatched, 2 with a response\n",
+      earlier: resaved(answered("out")),
     )
     expect exchanges(responses) == ["1 ? Re 1", "2 ? Re 2"] and draft.body.contains("[{rewriting}]")
     expect responses.passages()[1].contains(causes) and new_wordings(responses) == [none, rewriting]
   })
 }
 
-test "a number outranks a Location that has shifted, and a like passage keeps its own comment"
-    with scenarios {
-  scenarios.run(main, autostart: false, () => {
+test "a number outranks a Location that has shifted, and a like passage keeps its own comment" {
+  with_program(() => {
     _ = collated([regions("A B C"), regions("A B C", "A B")])
     renamed = saved("out/annotated.fodt").replace(">B<", ">X<").replace(">A<", ">B<")
-    (_, shifted) = carried([renamed, regions("A")], answered("out"), "shifted", "2 matched")
+    (_, shifted) = collated(
+      [renamed, regions("A")],
+      "shifted",
+      "2 matched",
+      earlier: answered("out"),
+      are_poolable: false,
+    )
     expect exchanges(shifted) == ["1 ? Re 1", "2 ? Re 2"]
 
     _ = collated([regions("A B C"), regions("A B C", "A")], "one")
-    (_, late) = carried(
+    (_, late) = collated(
       [saved("one/annotated.fodt"), regions("A B C", "C"), regions("A B C", "A")],
-      answered("one"),
       "late",
       "2 comments",
+      earlier: answered("one"),
     )
     expect exchanges(late) == ["1 ? Re 1", "2 ? "]
   })
 }
 
-test "a number from before the rows were renumbered doesn't move a response" with scenarios {
-  scenarios.run(main, autostart: false, () => {
+test "a number from before the rows were renumbered doesn't move a response" {
+  with_program(() => {
     files = each(
       [regions("A B C"), regions("A B C", "B C"), regions("A B C", "A")],
       [
@@ -1081,66 +1097,63 @@ test "a number from before the rows were renumbered doesn't move a response" wit
     _ = collated(files[..2], "first")
     again = [saved("first/annotated.fodt")][..] + files[1..]
     _ = collated(again, counts: "3 comments")
-    (_, responses) = carried(again, answered("out"), "next", "3 matched")
+    (_, responses) = collated(again, "next", "3 matched", earlier: answered("out"))
     expect exchanges(responses) == ["1 ? Re 1", "2 ? Re 2", "3 ? Re 3"]
     expect saved("next/annotated.fodt") == saved("out/annotated.fodt")
   })
 }
 
-test "like originals that are both gone keep their rows, whether or not both are numbered"
-    with scenarios {
+test "like originals that are both gone keep their rows, whether or not both are numbered" {
   is_numbered = each(false, true)
-  scenarios.run(main, autostart: false, () => {
+  with_program(() => {
     ann = regions("A B C", "A B")
     _ = collated([regions("A B C"), ann])
     second = if is_numbered { comment("[#2] Ann", "?", soils) } else { copy soils }
     revised = chapter_with([(rose, comment("[#1] Ann", "?", rose)), (soils, second)])
     filled = with_lines(answered("out"), [(2, "Place: {soils}")])
-    (_, responses) = carried([revised, ann], filled, "next", "2 comments: 2 placed")
+    (_, responses) = collated([revised, ann], "next", "2 comments: 2 placed", earlier: filled)
     expect exchanges(responses) == ["1 ? Re 1", "2 ? Re 2"]
   })
 }
 
-test "an old number that happens to fit one of two like rows leaves the other its comment"
-    with scenarios {
-  scenarios.run(main, autostart: false, () => {
+test "an old number that happens to fit one of two like rows leaves the other its comment" {
+  with_program(() => {
     both = comment("[#2] Ann", "?", comment("[#7] Ann", "?", rose))
     files = [chapter_with([(rose, both)]), regions("A")]
     _ = collated(files)
-    _ = carried(files, answered("out"), "next", "2 matched")
+    _ = collated(files, "next", "2 matched", earlier: answered("out"))
   })
 }
 
-test "a number isn't out of date because a like remark was on some of the same words"
-    with scenarios {
-  scenarios.run(main, autostart: false, () => {
+test "a number isn't out of date because a like remark was on some of the same words" {
+  with_program(() => {
     (part, more) = ("is likely", "is likely to increase")
     sections = [part, more].map(it => h("Asia") + p("{ice} {rain.replace(it, on(it))} {seas}"))
     ann = file_of(sections.join(""))
     _ = collated([regions("Asia Asia"), ann])
     kept = rain.replace(more, comment("[#2] Ann", "?", more))
     revised = file_of(h("India") + p("{ice} {kept} {seas.replace("rose", "climbed")}"))
-    _ = carried([revised, ann], answered("out"), "next", "2 comments")
+    _ = collated([revised, ann], "next", "2 comments", earlier: answered("out"))
     expect margin("next/annotated.fodt").has("[#2] Ann: ? {more}")
   })
 }
 
-test "a numbered comment that was copied keeps its row at its Location" with scenarios {
-  scenarios.run(main, autostart: false, () => {
+test "a numbered comment that was copied keeps its row at its Location" {
+  with_program(() => {
     _ = collated([chapter_with([]), chapter_with([(soils, on(soils))])])
     copied = comment("[#1] Ann", "?", "Peat holds most.")
-    (_, responses) = carried(
+    (_, responses) = collated(
       [chapter_with([(rate, copied), (soils, copied)]), regions("A")],
-      answered("out"),
       "next",
       "2 comments",
+      earlier: answered("out"),
     )
     expect exchanges(responses) == ["2 ? ", "1 ? Re 1"]
   })
 }
 
-test "without its copies, a row keeps its quotations, proposals and links" with scenarios {
-  scenarios.run(main, autostart: false, () => {
+test "without its copies, a row keeps its quotations, proposals and links" {
+  with_program(() => {
     linked = "See <text:a xlink:href='https://example.org'>this</text:a>."
     copies = [copy expansion, expansion.replace("half", "most")].map(it => chapter_with([
       (expansion, comment("Bo", linked, it)),
@@ -1148,7 +1161,8 @@ test "without its copies, a row keeps its quotations, proposals and links" with 
     (_, first) =
       collated([chapter_with([("half", "38%")]), copies[0], copies[1], copy_with_proposals()])
     revised = saved("out/annotated.fodt").replace("38%", "42%")
-    (_, second) = carried([revised, regions("A")], resaved(answered("out")), "next", "4 matched")
+    (_, second) =
+      collated([revised, regions("A")], "next", "4 matched", earlier: resaved(answered("out")))
     expect second.passages() == first.passages().map(it => it.replace("38%", "42%"))
     expect below_quotations(second)[..2] == [
       "Proposed: 0.25",
@@ -1158,12 +1172,13 @@ test "without its copies, a row keeps its quotations, proposals and links" with 
   })
 }
 
-test "a paragraph of the present wording isn't kept as a quotation" with scenarios {
-  scenarios.run(main, autostart: false, () => {
+test "a paragraph of the present wording isn't kept as a quotation" {
+  with_program(() => {
     passage = "{ice}</text:p><text:p>In short: {rain}"
     _ = collated([file_of(p(passage.replace("1979", "1980"))), file_of(p(on(passage)))])
     restored = saved("out/annotated.fodt").replace("1980", "1979")
-    (_, responses) = carried([restored, regions("A")], answered("out"), "next", "1 matched")
+    (_, responses) =
+      collated([restored, regions("A")], "next", "1 matched", earlier: answered("out"))
     expect responses.passages() == ["{ice}\nIn short: {rain}"]
   })
 }
@@ -1180,8 +1195,8 @@ fn with_lines(take filled: Text, lines: [(Int, Text)]) -> Text {
   filled
 }
 
-test "an editor's words place a comment, or are offered, or are reported" with scenarios {
-  scenarios.run(main, autostart: false, () => {
+test "an editor's words place a comment, or are offered, or are reported" {
+  with_program(() => {
     (picture, caption) = ("<draw:frame/>", p("Figure 1. Sea level since 1900."))
     current = h("Sea level")
       + p("{rose} {rate}")
@@ -1211,13 +1226,13 @@ test "an editor's words place a comment, or are offered, or are reported" with s
 
     counts = "5 comments: 4 placed, 1 for an editor to place, 0 not found\nEarlier rows: 5 matched"
     warning = "collate: table: row 1: the draft doesn't have the words to place it on\n"
-    second = carried(files, filled, "second", counts, warning)
-    third = carried(
+    second = collated(files, "second", counts, earlier: filled, warnings: warning)
+    third = collated(
       [saved("second/annotated.fodt"), files[1]],
-      saved("second/responses.fodt"),
       "third",
       counts,
-      warning,
+      earlier: saved("second/responses.fodt"),
+      warnings: warning,
     )
     for (draft, responses) in [second, third] {
       expect responses.rows.map(it => "{it[0]} {it[5]}").join("|")
@@ -1233,9 +1248,8 @@ test "an editor's words place a comment, or are offered, or are reported" with s
   })
 }
 
-test "the last of an editor's lines counts, and never moves the draft's own comment"
-    with scenarios {
-  scenarios.run(main, autostart: false, () => {
+test "the last of an editor's lines counts, and never moves the draft's own comment" {
+  with_program(() => {
     files = [chapter_with([(rose, comment("Bo", "Mine.", rose))]), chapter_with([(rate, on(rate))])]
     _ = collated(files)
     filled = with_lines(answered("out"), [
@@ -1243,12 +1257,12 @@ test "the last of an editor's lines counts, and never moves the draft's own comm
       (2, "Place: Drought"),
       (2, "Place: methane"),
     ])
-    (draft, responses) = carried(
+    (draft, responses) = collated(
       files,
-      filled,
       "next",
       "2 placed",
-      "collate: table: row 1: the draft's own comments never move\n",
+      earlier: filled,
+      warnings: "collate: table: row 1: the draft's own comments never move\n",
     )
     expect draft.body == viewer.view(files[0]).body.replace("methane", "[methane]")
     expect responses.locations() == [
@@ -1258,32 +1272,33 @@ test "the last of an editor's lines counts, and never moves the draft's own comm
   })
 }
 
-test "like rows keep their numbers wherever an editor moves one" with scenarios {
+test "like rows keep their numbers wherever an editor moves one" {
   (number, heading, expected) =
     each((1, "Bb", "1 Bb|2 Bb"), (1, "Cc", "1 Cc|2 Bb"), (2, "Aa", "1 Aa|2 Aa"))
-  scenarios.run(main, autostart: false, () => {
+  with_program(() => {
     files = [regions("Aa Bb Cc"), regions("Aa Bb Cc", "Aa Bb")]
     _ = collated(files)
     filled = with_lines(answered("out"), [(number, "Place: {heading} {ice} {rain}")])
-    second = carried(files, filled, "second", "2 matched")
+    second = collated(files, "second", "2 matched", earlier: filled)
     again = [saved("second/annotated.fodt"), files[1]]
-    third = carried(again, saved("second/responses.fodt"), "third", "2 comments")
+    third = collated(again, "third", "2 comments", earlier: saved("second/responses.fodt"))
     for (_, responses) in [second, third] {
       expect responses.rows.map(it => "{it[0]} {it[1].cut(',').0}").sorted().join("|") == expected
     }
   })
 }
 
-test "a heading that begins as an editor's line does is none" with scenarios {
+test "a heading that begins as an editor's line does is none" {
   count = each(1, 2)
-  scenarios.run(main, autostart: false, () => {
+  with_program(() => {
     files = [file_of((h("Place: deltas") + p(rain)).repeat(count)), file_of(p(on(rain)))]
     (_, first) = collated(files)
-    expect carried(files, answered("out"), "next", "1 matched").1.locations() == first.locations()
+    expect collated(files, "next", "1 matched", earlier: answered("out")).1.locations()
+      == first.locations()
   })
 }
 
-test "a table that can't be carried is named, and nothing is written" with scenarios {
+test "a table that can't be carried is named, and nothing is written" {
   with_review(() => {
     expect run_command("draft ann bo -o out").exit_code == 0
     write_file("twice", answered("out").replace(">2<", ">1<"))
@@ -1303,7 +1318,7 @@ test "a table that can't be carried is named, and nothing is written" with scena
 
 // Runs the scene after a first round in "out", whose rows are Ann's. Bo's copy comes late.
 fn with_first_round(scene: fn()) {
-  scenarios.run(main, autostart: false, () => {
+  with_program(() => {
     marked = "{comment("Ann", "Source?", causes)} {comment("Ann", "Too strong.", venice_floods)}"
     write_file("draft", chapter_with([]))
     write_file("ann", chapter_with([
@@ -1343,58 +1358,37 @@ const row_end = "</table:table-row>"
 
 fn is_one_of(row: Str, numbers: [Int]) -> Bool { numbers.any(it => row.contains("Number\">{it}<")) }
 
-fn run_with(files: Str, tables: Str, folder: Str) -> CommandResult {
-  run_command("{files} {tables.words().map(it => "--earlier {it}").join(" ")} -o {folder}")
-}
-
-// Collates these files with these tables, and returns the new one. It has to be the same if they're
-// all named twice, or if it's named with them.
-fn pooled(files: Str, tables: Str, folder: Str, counts: Str, warnings: Str = "") -> View {
-  result = run_with(files, tables, folder)
-  expect result.stderr == warnings and result.exit_code == 0 and result.stdout.contains(counts)
-  expect run_with(files, "{tables} {tables}", "{folder}-twice") == result
-  expect run_with(files, "{tables} {folder}/responses.fodt", "{folder}-again").exit_code == 0
-  for name in ["annotated.fodt", "responses.fodt"] {
-    expect saved("{folder}-twice/{name}") == saved("{folder}/{name}")
-    expect saved("{folder}-again/{name}") == saved("{folder}/{name}")
-  }
-
-  viewer.view(saved("{folder}/responses.fodt"))
-}
-
-test "a row that's in several tables is one, with the response that any of them has"
-    with scenarios {
+test "a row that's in several tables is one, with the response that any of them has" {
   with_first_round(() => {
     counts = "4 comments: 3 placed, 0 for an editor to place, 1 not found\nEarlier rows:"
-    first = pooled(
+    (_, first) = collated_by_name(
       "draft ann bo",
-      "sea land",
       "first",
       "{counts} 3 matched, 0 unmatched, 2 with a response\n",
+      earlier: "sea land",
     )
     expect exchanges(first) == ["4 Range? ", "1 Source? Re 1", "2 How much? Re 2", "3 Too strong. "]
 
-    second = pooled(
+    (_, second) = collated_by_name(
       "draft ann bo",
-      "first/responses.fodt sea",
       "second",
       "{counts} 4 matched, 0 unmatched, 2 with a response\n",
+      earlier: "first/responses.fodt sea",
     )
     expect second == first
   })
 }
 
-test "an unmatched row that's in several tables is counted and listed once" with scenarios {
+test "an unmatched row that's in several tables is counted and listed once" {
   with_first_round(() => {
     counts = "1 comment: 1 placed, 0 for an editor to place, 0 not found\n"
       + "Earlier rows: 0 matched, 3 unmatched, 2 with a response\n"
-    expect exchanges(pooled("draft bo", "land sea", "next", counts))
+    expect exchanges(collated_by_name("draft bo", "next", counts, earlier: "land sea").1)
       == ["4 Range? ", "1 Source? Re 1", "2 How much? Re 2", "3 Too strong. "]
   })
 }
 
-test "authors may delete each other's rows, and new ones are numbered on from any table's"
-    with scenarios {
+test "authors may delete each other's rows, and new ones are numbered on from any table's" {
   with_first_round(() => {
     write_file("sea", without_rows(saved("sea"), [2, 3]))
     write_file("land", without_rows(saved("land"), [1, 3]))
@@ -1402,51 +1396,63 @@ test "authors may delete each other's rows, and new ones are numbered on from an
     expect viewer.view(saved("land")).comments() == ["How much?"]
     counts = "4 comments: 3 placed, 0 for an editor to place, 1 not found\n"
       + "Earlier rows: 3 matched, 0 unmatched, 3 with a response\n"
-    expect exchanges(pooled("draft ann bo", "cities sea land", "next", counts))
+    expect exchanges(collated_by_name("draft ann bo", "next", counts, earlier: "cities sea land").1)
       == ["4 Range? ", "1 Source? Re 1", "2 How much? Re 2", "3 Too strong. Re 3"]
   })
 }
 
-test "different responses in one row are both kept, and reported" with scenarios {
+test "different responses in one row are both kept, and reported" {
   files = each("draft ann bo", "draft bo")
   with_first_round(() => {
     write_file("other", saved("sea").replace("Re 1", "Rejected."))
     warning = "collate: sea, other: row 1: the responses differ, so each is kept\n"
-    responses = pooled(files, "land sea other", "next", "2 with a response", warning)
+    (_, responses) = collated_by_name(
+      files,
+      "next",
+      "2 with a response",
+      earlier: "land sea other",
+      warnings: warning,
+    )
     expect exchanges(responses)[1] == "1 Source? Re 1\nRejected."
   })
 }
 
-test "a row gets an editor's line from one table, and its response from another" with scenarios {
+test "a row gets an editor's line from one table, and its response from another" {
   tables = each("editor cities", "cities editor")
   with_first_round(() => {
     write_file("editor", with_lines(share("out", []), [(3, "Place: {floods}")]))
     counts = "3 comments: 3 placed, 0 for an editor to place, 0 not found\n"
       + "Earlier rows: 3 matched, 0 unmatched, 1 with a response\n"
-    responses = pooled("draft ann", tables, "next", counts)
+    (_, responses) = collated_by_name("draft ann", "next", counts, earlier: tables)
     expect exchanges(responses) == ["1 Source? ", "3 Too strong. Re 3", "2 How much? "]
     expect margin("next/annotated.fodt")[1] == "[#3] Ann: Too strong. {floods}"
   })
 }
 
-test "the last line that a table adds counts, also after a round as an unmatched row"
-    with scenarios {
+test "the last line that a table adds counts, also after a round as an unmatched row" {
   with_first_round(() => {
     for (name, words) in [("sea", "Drought"), ("land", "Soils"), ("cities", "Drought")] {
       write_file(name, with_lines(saved(name), [(3, "Place: {words}")]))
     }
 
-    matched = pooled("draft ann bo", "sea land cities", "matched", "3 matched")
+    (_, matched) =
+      collated_by_name("draft ann bo", "matched", "3 matched", earlier: "sea land cities")
     expect matched.locations()[3] == "Land, paragraph 2\nPlace: Drought\nPlace: Soils"
     expect margin("matched/annotated.fodt")[3] == "[#3] Ann: Too strong. Soils"
 
-    unmatched = pooled("draft bo", "sea land cities", "unmatched", "3 unmatched")
+    (_, unmatched) =
+      collated_by_name("draft bo", "unmatched", "3 unmatched", earlier: "sea land cities")
     expect unmatched.locations()[3] == "Not found\nPlace: Drought\nPlace: Soils"
-    expect pooled("draft ann bo", "unmatched/responses.fodt", "later", "4 matched") == matched
+    expect collated_by_name(
+      "draft ann bo",
+      "later",
+      "4 matched",
+      earlier: "unmatched/responses.fodt",
+    ).1 == matched
   })
 }
 
-test "a warning about a line names the table that it came from" with scenarios {
+test "a warning about a line names the table that it came from" {
   with_first_round(() => {
     for name in ["editor", "same"] {
       write_file(name, with_lines(share("out", []), [(3, "Place: floods in Venice")]))
@@ -1466,7 +1472,7 @@ test "a warning about a line names the table that it came from" with scenarios {
   })
 }
 
-test "a table that's refused alone is refused wherever it's named" with scenarios {
+test "a table that's refused alone is refused wherever it's named" {
   with_first_round(() => {
     write_file("sea", saved("sea").replace(">1<", ">1a<"))
     for tables in ["sea", "sea land", "land sea", "land sea cities", "sea sea"] {
@@ -1492,17 +1498,17 @@ fn expect_clash(files: Str, one: Str, other: Str, number: Int) {
   }
 }
 
-test "tables that have one number on different remarks are refused" with scenarios {
+test "tables that have one number on different remarks are refused" {
   with_first_round(() => {
     expect run_command("draft ann bo -o afresh").exit_code == 0
     expect_clash("draft ann bo", "sea", "afresh/responses.fodt", 1)
   })
 }
 
-test "so are those that have it on one remark about different passages" with scenarios {
+test "so are those that have it on one remark about different passages" {
   (is_dated, files) =
     each((true, "a0 a1 b1"), (false, "a0 a1 b1"), (false, "a0 a1"), (false, "a0 b0"))
-  scenarios.run(main, autostart: false, () => {
+  with_program(() => {
     for (folder, passage) in [("a", causes), ("b", soils)] {
       marked = chapter_with([(passage, on(passage))])
       _ = collated([chapter_with([]), if is_dated { marked } else { undated(marked) }], folder)
@@ -1512,10 +1518,10 @@ test "so are those that have it on one remark about different passages" with sce
   })
 }
 
-test "and those that have it on different repetitions of a passage" with scenarios {
+test "and those that have it on different repetitions of a passage" {
   (marked, files) = each(("Aa", "a0 a1 b1"), ("Aa Bb", "a0 b1"), ("Aa Bb", "a0 b0"))
   line = each("", "Place: Cc")
-  scenarios.run(main, autostart: false, () => {
+  with_program(() => {
     _ = collated([regions("Aa Bb Cc"), regions("Aa Bb Cc", "Bb")], "a")
     _ = collated([regions("Aa Bb Cc"), regions("Aa Bb Cc", marked)], "b")
     write_file("filled", with_lines(answered("a"), [(1, line)]))
@@ -1527,46 +1533,47 @@ test "and those that have it on different repetitions of a passage" with scenari
 fn expect_late_answers(files: Str, expected: [Text]) {
   write_file("slow", answered("out"))
   for at, tables in ["slow second/responses.fodt", "second/responses.fodt slow"] {
-    expect exchanges(pooled(files, tables, "third{at}", " 0 unmatched")) == expected
+    expect exchanges(collated_by_name(files, "third{at}", " 0 unmatched", earlier: tables).1)
+      == expected
   }
 }
 
-test "a row is still one if a later round quoted another of its comment's files" with scenarios {
+test "a row is still one if a later round quoted another of its comment's files" {
   (is_dated, files) = each((true, "out0 out1"), (false, "out0 out1 out2"))
-  scenarios.run(main, autostart: false, () => {
+  with_program(() => {
     marked = chapter_with([(causes, on(causes))])
     ann = if is_dated { marked } else { undated(marked) }
     (_, first) = collated([chapter_with([]), ann])
     older = ann.replace("1960s", "1970s")
-    (_, second) = carried([chapter_with([]), older, ann], share("out", []), "second", "1 matched")
+    (_, second) =
+      collated([chapter_with([]), older, ann], "second", "1 matched", earlier: share("out", []))
     expect second.passages() != first.passages()
     expect_late_answers(files, ["1 ? Re 1"])
   })
 }
 
-test "like rows are still one each if a new draft or an editor has changed their Locations"
-    with scenarios {
+test "like rows are still one each if a new draft or an editor has changed their Locations" {
   (headings, line) = each(("Aa Bb Cc", ""), ("Xx Yy", ""), ("Aa Bb Cc", "Place: Bb Arctic"))
 
-  scenarios.run(main, autostart: false, () => {
+  with_program(() => {
     ann = regions("Aa Bb Cc", "Aa Bb")
     (_, first) = collated([regions("Aa Bb Cc"), ann])
     opening = if line.is_empty() { p("In brief.") } else { "" }
     revised = regions(headings).replace("</text:h>", "</text:h>{opening}")
     filled = with_lines(share("out", []), [(1, line)])
     (_, second) =
-      carried([revised, ann, saved("out/annotated.fodt")], filled, "second", "2 matched")
+      collated([revised, ann, saved("out/annotated.fodt")], "second", "2 matched", earlier: filled)
     expect second.locations()[0].lines()[0] != first.locations()[0]
     expect_late_answers("out0 out1", ["1 ? Re 1", "2 ? Re 2"])
   })
 }
 
-test "a row that an editor moved to a like row's old Location wasn't renumbered" with scenarios {
-  scenarios.run(main, autostart: false, () => {
+test "a row that an editor moved to a like row's old Location wasn't renumbered" {
+  with_program(() => {
     _ = collated([regions("Aa Bb Cc"), regions("Aa Bb Cc", "Aa Bb")])
     renamed = saved("out/annotated.fodt").replace(">Aa<", ">Xx<").replace(">Cc<", ">Aa<")
     filled = with_lines(share("out", []), [(2, "Place: Aa Arctic")])
-    _ = carried([renamed, regions("Aa")], filled, "second", "2 matched")
+    _ = collated([renamed, regions("Aa")], "second", "2 matched", earlier: filled)
     expect_late_answers("out0 out1", ["1 ? Re 1", "2 ? Re 2"])
   })
 }
@@ -1581,8 +1588,8 @@ fn amid(body: Str) -> Text {
   file_of(p("{rose} {causes}") + body + p("{carbon} {heatwaves}"))
 }
 
-test "a comment stays on its own finding when two like ones change places" with scenarios {
-  scenarios.run(main, autostart: false, () => {
+test "a comment stays on its own finding when two like ones change places" {
+  with_program(() => {
     low = low_path
       .replace("likely", comment("Ann", "Too weak.", "likely"))
       .replace("0.44 m", comment("Ann", "Give the range.", "0.44 m"))
@@ -1599,9 +1606,8 @@ test "a comment stays on its own finding when two like ones change places" with 
   })
 }
 
-test "a comment on a sentence that two sections share stays in its own when they change places"
-    with scenarios {
-  scenarios.run(main, autostart: false, () => {
+test "a comment on a sentence that two sections share stays in its own when they change places" {
+  with_program(() => {
     (africa, asia) = (h("Africa") + p(on(floods)), h("Asia") + p(floods))
     current = amid(asia + h("Africa") + p(floods) + h("Oceans"))
     (_, responses) = collated([current, amid(africa + asia + h("Oceans"))])
@@ -1609,9 +1615,8 @@ test "a comment on a sentence that two sections share stays in its own when they
   })
 }
 
-test "a comment keeps its row and column when a table is sorted or its columns are swapped"
-    with scenarios {
-  scenarios.run(main, autostart: false, () => {
+test "a comment keeps its row and column when a table is sorted or its columns are swapped" {
+  with_program(() => {
     between = p(soils) + p(drought) + p(floods)
     (risk, heat) = (comment("Ann", "Too high.", "High"), comment("Ann", "Source?", "High"))
     ann = grid("Region | Risk; Asia | {risk}; Africa | High; Europe | Low")
@@ -1627,8 +1632,8 @@ test "a comment keeps its row and column when a table is sorted or its columns a
   })
 }
 
-test "a comment on a deleted row isn't put on a like one" with scenarios {
-  scenarios.run(main, autostart: false, () => {
+test "a comment on a deleted row isn't put on a like one" {
+  with_program(() => {
     (up, down) = ("Increase (high confidence)", "Decrease (low confidence)")
     others = "Decrease (medium confidence) | Increase (low confidence)"
     header = "Region | Heat | Drought | Flood"
@@ -1647,19 +1652,18 @@ test "a comment on a deleted row isn't put on a like one" with scenarios {
   })
 }
 
-test "a response doesn't pass to a like comment that new paragraphs shift to its Location"
-    with scenarios {
+test "a response doesn't pass to a like comment that new paragraphs shift to its Location" {
   added = each(p(soils), p(soils) + p(drought))
-  scenarios.run(main, autostart: false, () => {
+  with_program(() => {
     body = [rose, shading, causes, shading, carbon].map(it => p(it)).join("")
     ann = file_of(body.replace("CMIP6 models", on("CMIP6 models")))
     _ = collated([file_of(body), ann])
-    (_, responses) = carried(
+    (_, responses) = collated(
       [file_of(added + body), ann],
-      answered("out"),
       "next",
       "2 comments: 2 placed, 0 for an editor to place, 0 not found\n"
         + "Earlier rows: 0 matched, 2 unmatched, 2 with a response\n",
+      earlier: answered("out"),
     )
     expect exchanges(responses) == ["3 ? ", "4 ? ", "1 ? Re 1", "2 ? Re 2"]
   })
@@ -1681,8 +1685,7 @@ fn shaded(layout: Str) -> Text {
   file_of(body)
 }
 
-test "the Location still decides if it leaves only rows or only comments over, or another heading's"
-    with scenarios {
+test "the Location still decides if it leaves only rows or only comments over, or another heading's" {
   (first, second, expected) = each(
     (".A.B", ".a.B", "2 ? Re 2|1 ? Re 1"),
     (".A.B.c", ".A.B.C", "1 ? Re 1|2 ? Re 2|3 ? "),
@@ -1690,23 +1693,27 @@ test "the Location still decides if it leaves only rows or only comments over, o
     (".A.B", "...A|B", "3 ? |4 ? |1 ? Re 1|2 ? Re 2"),
   )
 
-  scenarios.run(main, autostart: false, () => {
+  with_program(() => {
     _ = collated([shaded(first.lower_ascii()), shaded(first)])
     files = [shaded(second.lower_ascii()), shaded(second)]
-    expect exchanges(carried(files, answered("out"), "next", "").1).join("|") == expected
+    expect exchanges(collated(files, "next", earlier: answered("out")).1).join("|") == expected
   })
 }
 
-test "a row that an editor moved doesn't unsettle a like one under its heading, or hide a shift"
-    with scenarios {
+test "a row that an editor moved doesn't unsettle a like one under its heading, or hide a shift" {
   (number, shifted) = each((1, "....A.B"), (2, "A.B"))
-  scenarios.run(main, autostart: false, () => {
+  with_program(() => {
     files = [shaded("..a.b"), shaded("..A.B")]
     _ = collated(files)
     filled = with_lines(answered("out"), [(number, "Place: First")])
-    (_, responses) = carried(files, filled, "next", "2 matched")
+    (_, responses) = collated(files, "next", "2 matched", earlier: filled)
     expect exchanges(responses).sorted() == ["1 ? Re 1", "2 ? Re 2"]
-    _ = carried([shaded(shifted.lower_ascii()), shaded(shifted)], filled, "shifted", "0 matched")
+    _ = collated(
+      [shaded(shifted.lower_ascii()), shaded(shifted)],
+      "shifted",
+      "0 matched",
+      earlier: filled,
+    )
   })
 }
 
@@ -1730,19 +1737,19 @@ fn with_twins(marked: Int? = none, cites: Bool = true) -> Text {
   )
 }
 
-test "a late comment on a like passage keeps its own place, and gets its own row" with scenarios {
-  scenarios.run(main, autostart: false, () => {
+test "a late comment on a like passage keeps its own place, and gets its own row" {
+  with_program(() => {
     write_file("draft", with_twins())
     write_file("early", with_twins(0))
     expect run_command("draft early -o first").exit_code == 0
     files = [saved("first/annotated.fodt"), with_twins(1)]
     counts = "4 comments: 4 placed, 0 for an editor to place, 0 not found\n"
     (_, afresh) = collated(files, counts: counts)
-    (_, responses) = carried(
+    (_, responses) = collated(
       files,
-      answered("first"),
       "next",
       "{counts}Earlier rows: 2 matched, 0 unmatched, 2 with a response\n",
+      earlier: answered("first"),
     )
 
     expect exchanges(responses) == ["1 Cite. Re 1", "2 Why? Re 2", "3 Why? ", "4 Cite. "]
@@ -1751,18 +1758,18 @@ test "a late comment on a like passage keeps its own place, and gets its own row
   })
 }
 
-test "a comment that an editor moved to a like passage still has one row" with scenarios {
-  scenarios.run(main, autostart: false, () => {
+test "a comment that an editor moved to a like passage still has one row" {
+  with_program(() => {
     early = with_twins(0, cites: false)
     _ = collated([with_twins(), early])
     filled = with_lines(answered("out"), [(1, "Place: {wet.cut_text(" in most").0}")])
-    _ = carried([with_twins(), early], filled, "moved", "1 matched")
-    (_, responses) = carried(
+    _ = collated([with_twins(), early], "moved", "1 matched", earlier: filled)
+    (_, responses) = collated(
       [saved("moved/annotated.fodt"), early],
-      saved("moved/responses.fodt"),
       "next",
       "1 comment: 1 placed, 0 for an editor to place, 0 not found\n"
         + "Earlier rows: 1 matched, 0 unmatched, 1 with a response\n",
+      earlier: saved("moved/responses.fodt"),
     )
     expect responses.locations()[0].starts_with("Body, paragraph 2\n")
   })
@@ -1787,11 +1794,10 @@ fn repeating(first: Str, second: Str) -> Text {
   )
 }
 
-test "whatever became of two like passages, a remark on each has a row, and its own copy adds none"
-    with scenarios {
+test "whatever became of two like passages, a remark on each has a row, and its own copy adds none" {
   set_time_limit(120s)
   (own, other) = (each(Outcome.all), each(Outcome.all))
-  scenarios.run(main, autostart: false, () => {
+  with_program(() => {
     write_file("draft", repeating(floods, floods))
     write_file("early", repeating(on(floods), floods))
     write_file("late", repeating(floods, on(floods)))
@@ -1829,10 +1835,9 @@ test "whatever became of two like passages, a remark on each has a row, and its 
   })
 }
 
-test "a late comment on a repetition doesn't take the row of one that an editor moved, or that's missing"
-    with scenarios {
+test "a late comment on a repetition doesn't take the row of one that an editor moved, or that's missing" {
   (current, line) = each(("moved/annotated.fodt", "Place: {soils}"), ("draft", ""))
-  scenarios.run(main, autostart: false, () => {
+  with_program(() => {
     write_file("draft", repeating(floods, floods))
     write_file("early", repeating(on(floods), floods))
     write_file("late", repeating(floods, on(floods)))
@@ -1841,14 +1846,15 @@ test "a late comment on a repetition doesn't take the row of one that an editor 
     expect run_with("draft early", "table", "moved").exit_code == 0
 
     earlier = "moved/responses.fodt"
-    expect exchanges(pooled("{current} early", earlier, "own", "1 comment:")) == ["1 ? Re 1"]
-    expect exchanges(pooled("{current} late", earlier, "next", "")).sorted() == ["1 ? Re 1", "2 ? "]
+    expect exchanges(collated_by_name("{current} early", "own", "1 comment:", earlier: earlier).1)
+      == ["1 ? Re 1"]
+    expect exchanges(collated_by_name("{current} late", "next", earlier: earlier).1).sorted()
+      == ["1 ? Re 1", "2 ? "]
   })
 }
 
-test "a comment on untouched words is placed on them, though it covers an addition too"
-    with scenarios {
-  scenarios.run(main, autostart: false, () => {
+test "a comment on untouched words is placed on them, though it covers an addition too" {
+  with_program(() => {
     however =
       "However, newer satellite records suggest that this rise began much earlier than that."
     changes = ["ct2", "ct3", "ct4"].map(id => samples.insertion("Ann", id)).join("")
@@ -1876,9 +1882,8 @@ test "a comment on untouched words is placed on them, though it covers an additi
   })
 }
 
-test "such a comment keeps its one row when the authors adopt the addition in the annotated draft"
-    with scenarios {
-  scenarios.run(main, autostart: false, () => {
+test "such a comment keeps its one row when the authors adopt the addition in the annotated draft" {
+  with_program(() => {
     hedged = undated(on(samples.inserted("very probably ") + "explained"))
     ann = file_of(samples.insertion("Ann") + p(causes.replace("explained", hedged)))
     _ = collated([file_of(p(causes)), ann], counts: "1 placed")
@@ -1888,9 +1893,8 @@ test "such a comment keeps its one row when the authors adopt the addition in th
   })
 }
 
-test "a comment stays on its finding if the summary has both, and the body's change places"
-    with scenarios {
-  scenarios.run(main, autostart: false, () => {
+test "a comment stays on its finding if the summary has both, and the body's change places" {
+  with_program(() => {
     summary = h("Summary") + p(low_path) + p(high_path) + p(soils) + h("Body")
     ann = amid(summary + p(low_path.replace("likely", on("likely"))) + p(high_path))
     (_, responses) = collated([amid(summary + p(high_path) + p(low_path)), ann])
@@ -1910,20 +1914,19 @@ fn save_arguments() -> u8 {
   0
 }
 
-test "of two runs that save to one folder at once, one gets it whole and the other fails"
-    with scenarios {
+test "of two runs that save to one folder at once, one gets it whole and the other fails" {
   scenarios.run(save_arguments, autostart: false, () => check_concurrent("ann", "bo", busy: [
     "in progress",
   ]))
 }
 
-test "a folder that was made while the copies were being read is left alone" with scenarios {
+test "a folder that was made while the copies were being read is left alone" {
   scenarios.run(only_save, autostart: false, files: [("out/notes", "Agreed.".bytes)], () => {
     expect run_command("").exit_code == 1
     expect read_file("out/notes") == "Agreed." and read_file("out/responses.fodt") is none
   })
 }
 
-test "whatever fails, there are both files or neither" with scenarios {
+test "whatever fails, there are both files or neither" {
   scenarios.run(only_save, autostart: false, () => check_all_or_nothing(""))
 }
