@@ -1,4 +1,5 @@
-// These tests run the real main, with the real Python, on a simulated disk.
+// These tests run the real main, with the real Python, on a simulated disk. They cover the command
+// line and saving, and scenes/ has a file for each other subject.
 import random
 import server/scenarios {
   CommandResult, check_all_or_nothing, check_concurrent, read_file, run_command, write_file,
@@ -11,32 +12,187 @@ import ./samples {
   automatic, comment, common, file_of, grid, in_style, italic, lowered, p, raised, struck_through,
   style,
 }
-import ./typist { Line, Typist }
-import ./viewer { View }
+import ./scenes/drafts {
+  chapter_with, copy_saying, copy_with_phrases, copy_with_proposals, h, on, pathways, regions,
+  repeating, undated, wet, with_first_round, with_review, with_twins,
+}
+import ./scenes/filled_tables { answered, resaved, share, with_lines, without_rows }
+import ./scenes/runs {
+  below_quotations, collated, collated_by_name, exchanges, margin, new_wordings, output, run_with,
+  saved,
+}
+import ./typist { Typist }
+import ./viewer
 
 with scenarios
 
-fn with_program(scene: fn()) { scenarios.run(main, autostart: false, scene) }
+const low_path = "Under SSP1-2.6, sea level is likely to rise by 0.44 m by the end of the century."
 
-fn with_review(scene: fn()) {
-  old_draft = p(comment("Bo", "Source?", fire)) + p(comment("Bo", "Which years?", seas))
-  with_program(() => {
-    write_file("draft", file_of(p(ice) + p(seas) + p(rain) + p(seas)))
-    write_file("ann", file_of(p(ice) + p(seas) + p(comment("Ann", "By how much?", rain)) + p(seas)))
-    write_file("bo", file_of(old_draft))
-    scene()
-  })
-}
+const high_path = "Under SSP5-8.5, sea level is likely to rise by 0.77 m by the end of the century."
 
-fn output(path: Str) -> document.Document {
-  document.read(flat_xml.parse(read_file(path) else panic("it was written")))
-}
+const in_africa = "In Africa, crop yields are likely to fall by 20% by the end of the century."
 
-fn margin(path: Str) -> List<Text> {
-  found = output(path)
-  found.comments.map(
-    it => "{it.remark.author}: {it.remark.wording.plain} {found.stories[it.story].text.plain[it.start..it.end]}"
+const in_asia = "In Asia, crop yields are likely to fall by 10% by the end of the century."
+
+pub fn with_program(scene: fn()) { scenarios.run(main, autostart: false, scene) }
+
+// The draft has another use for the name T1 than the copies do.
+fn glacier_draft() -> Text {
+  file_of(
+    p("Global {in_style("T1", "mean")} sea level rose.")
+      + p("The glacier lost 2 × 10{in_style("T2", "4")} tonnes of ice in one summer."),
+    automatic(style("T1", italic) + style("T2", raised)),
   )
+}
+
+fn glacier_copy(in_comment: Str, in_chapter: Str, styles: Str) -> Text {
+  wording = "Should be 2 × 10{in_style(in_comment, "3")} tonnes"
+  passage = comment("Ann", wording, "2 × 10{in_style(in_chapter, "4")} tonnes")
+  file_of(
+    p("Global mean sea level rose.") + p("The glacier lost {passage} of ice in one summer."),
+    styles,
+  )
+}
+
+// Returns a draft that has its own use for each style that these files name.
+fn clashing_draft(files: [Text], is_defined: Bool) -> Text {
+  names = files.flat_map(file => flat_xml.parse(file)).filter_map(node => {
+    if node is :open(opened) { opened.get("style:name").map(name => copy name) } else { none }
+  })
+
+  var styles = "", body = "The seas rise.</text:p><text:p>"
+  for name in Set.of(names) {
+    if is_defined { styles.add(style(name, italic)) }
+    body.add(in_style(name, "x"))
+  }
+
+  file_of(p(body), common(styles))
+}
+
+// Returns a file in which Bo, an author, changed "medium" to `now` and left a comment.
+fn revised_by_bo(now: Str) -> Text {
+  changes = samples.deletion("Bo", "medium") + samples.insertion("Bo")
+  finding = "Seas rise ({samples.marker}{samples.inserted(now)} confidence)."
+  file_of(
+    changes.replace("</dc:creator>", "</dc:creator><dc:date>2026-10-01T12:00:00</dc:date>")
+      + p(comment("Bo", "Revised.", ice))
+      + p(finding)
+  )
+}
+
+// What the authors made of a passage. Without a date, a comment is only known by its place.
+table Revision | text: Str                                     | is_dated: Bool {
+  untouched    | expansion                                     | true
+  reworded     | "Thermal expansion explained 38% of the rise" | true
+  undated      | "Thermal expansion explained 38% of the rise" | false
+  rewritten    | "Warmer water accounts for 38% of it"         | true
+}
+
+// Markup that has a comment where the * is, which isn't on the running text.
+table Aside    | markup: Str                                         | covered: Str {
+  blank_line   | "<text:p>*</text:p>"                                | ""
+  figure       | "<text:p>*</text:p>"                                | "<draw:frame/>"
+  cell         | "<table:table><text:p>*</text:p></table:table>"     | "<text:s/>"
+  frame        | "<text:p>See <draw:frame>*</draw:frame> this.</text:p>" | ""
+  shape        | "<draw:g><draw:rect><text:p>*</text:p></draw:rect></draw:g>" | rain
+  chart        | "<draw:object><text:p>*</text:p></draw:object>"     | rain
+  header       | "<style:header><text:p>*</text:p></style:header>"   | rain
+  header_frame | "<draw:text-box><text:p>*</text:p></draw:text-box>" | fire
+}
+
+fn Aside.in_file(self, content: Str, body: Str) -> Text {
+  markup = @markup.replace("*", content)
+  if self is not :header | :header_frame { return file_of(body + markup) }
+  file_of(body, "<office:master-styles>{markup}</office:master-styles>")
+}
+
+// Returns ways for Ann to edit "by 0.20 m", each with the proposals that her row should have. The
+// deletion is her own, of `struck`, and the insertion ct4 is Bo's.
+fn ways_to_propose() -> List<(Text, Text, List<Text>)> {
+  (marker, pin) = (samples.marker, samples.pin("Ann", "?"))
+  (typed, other) = (samples.inserted("0.25"), samples.inserted("7", "ct3"))
+  units = "10{in_style("Up", "3")} t CO{in_style("Down", "2")}"
+  [
+    ("0.20", "by {on(marker + typed)} m", ["0.25"]),
+    ("0.20", "by {on(typed)}{marker} m", ["0.25"]),
+    (on("0.20"), "by {marker}{typed} m", ["0.25"]),
+    ("0.20", on("by {marker}{typed} m"), ["0.25"]),
+    ("0.20", "by {marker}{typed}{pin} m", ["0.25"]),
+    ("0.20", "by {on(marker + typed + other)} m", ["0.257"]),
+    ("0.20", "by {marker}{on(samples.inserted(units))} m", ["10^3 t CO_2"]),
+    ("0.20", "by {on(marker)} m", []),
+    ("0.20", "{on("by")} {marker}{typed} m", []),
+    ("0.20", "by {on(marker + samples.inserted("0.25", "ct4"))} m", []),
+    ("", "by 0.20 m{samples.inserted(" or {on(units)}")}", ["or 10^3 t CO_2"]),
+    ("", "by 0.20 m{samples.inserted(" or{pin} so")}", ["or so"]),
+    ("", "by{on(" {samples.inserted("0.25-")}")}{other}0.20 m", ["0.25-7"]),
+    ("", "by 0.20 m {on(samples.inserted("One.</text:p><text:p>Two."))}", ["One.\nTwo."]),
+    ("", "by 0.20 m{samples.inserted(samples.footnote(on("Own data.")))}", ["Own data."]),
+    ("", "by {on("{samples.inserted("about ")}0.20")} m", ["about"]),
+    ("", "by {samples.inserted("about ")}{pin}0.20 m", []),
+    ("", "by {on(samples.inserted("about ", "ct4"))}0.20 m", []),
+  ]
+}
+
+fn expect_clash(files: Str, one: Str, other: Str, number: Int) {
+  for (first, second) in [(one, other), (other, one)] {
+    expect run_with(files, "{first} {second}", "next") == CommandResult {
+      exit_code: 1,
+      stderr: "collate: {first}, {second}: row {number}: the number seems to be on two different "
+        + "comments, so the tables can't be pooled\n",
+    }
+
+    expect read_file("next/responses.fodt") is none
+  }
+}
+
+// Pools a slow author's answers to the round in "out" with the table in "second", in either order.
+fn expect_late_answers(files: Str, expected: [Text]) {
+  write_file("slow", answered("out"))
+  for at, tables in ["slow second/responses.fodt", "second/responses.fodt slow"] {
+    expect exchanges(collated_by_name(files, "third{at}", " 0 unmatched", earlier: tables).1)
+      == expected
+  }
+}
+
+// Returns a file that has this markup between two paragraphs that never change.
+fn amid(body: Str) -> Text {
+  file_of(p("{rose} {causes}") + body + p("{carbon} {heatwaves}"))
+}
+
+// Returns a chapter that has a like paragraph for each letter, and a comment on the capitals. A dot
+// stands for another paragraph, and a bar for a heading.
+fn shaded(layout: Str) -> Text {
+  var body = h("First")
+  for at, mark in layout.char_list() {
+    body.add(match mark {
+      '.' => p("Finding {at}.")
+      '|' => h("Second")
+      'A'..='Z' => p(shading.replace("CMIP6 models", on("CMIP6 models")))
+      else => p(shading)
+    })
+  }
+
+  file_of(body)
+}
+
+// What the authors made of a passage in the annotated draft.
+table Outcome | text: Str {
+  kept        | floods
+  rewritten   | "Storm surges will reach further inland."
+  deleted     | ""
+}
+
+// The simulation runs this hundreds of times, so it leaves out the parsing, which writes nothing.
+fn only_save() -> u8 {
+  save("out", "the draft", "the table") catch _ { return 1 }
+  0
+}
+
+fn save_arguments() -> u8 {
+  name = Env.args().first() else panic("the test gives one")
+  save("out", "{name}'s draft", "{name}'s table") catch e { return io.report(1, "{e}") }
+  0
 }
 
 test "comments are placed, left for an editor or listed as not found" {
@@ -133,78 +289,6 @@ test "a copy and a folder have to be named" {
   })
 }
 
-// Collates the files that have these names, the first of which is the draft, with any tables named
-// in `earlier`. The summary has to contain `counts`. Returns the annotated draft and the new table.
-fn collated_by_name(
-  files: Str,
-  folder: Str = "out",
-  counts: Str = "",
-  earlier: Str = "",
-  warnings: Str = "",
-  are_poolable: Bool = true,
-) -> (View, View) {
-  result = run_with(files, earlier, folder)
-  expect result.exit_code == 0 and result.stderr == warnings and result.stdout.contains(counts)
-
-  // Nothing may change if the tables are named twice, or if the new one is named in their place.
-  // Nor may it if that's named with them, unless the two rounds can't be told from separate runs.
-  if not earlier.is_empty() {
-    own = "{folder}/responses.fodt"
-    var reruns: List<Text> = ["{earlier} {earlier}", own]
-    if are_poolable { reruns.push("{earlier} {own}") }
-    for at, tables in reruns {
-      again = run_with(files, tables, "{folder}-{at}")
-      expect if at == 0 { again == result } else { again.exit_code == 0 }
-      for name in ["annotated.fodt", "responses.fodt"] {
-        expect saved("{folder}-{at}/{name}") == saved("{folder}/{name}")
-      }
-    }
-  }
-
-  (viewer.view(saved("{folder}/annotated.fodt")), viewer.view(saved("{folder}/responses.fodt")))
-}
-
-// Writes these files and any earlier table, and then collates them. The files are named for the
-// folder, as out0 and out1 are. Since a row names its files, a later round uses those names again.
-fn collated(
-  files: [Text],
-  folder: Str = "out",
-  counts: Str = "",
-  earlier: Str? = none,
-  warnings: Str = "",
-  are_poolable: Bool = true,
-) -> (View, View) {
-  (stem, tables) = if earlier is none { (folder, "") } else { ("out", "table") }
-  names = List.filled_by(files.size, at => "{stem}{at}")
-  for at, file in files { write_file(names[at], file) }
-  if earlier is some(filled) { write_file(tables, filled) }
-  collated_by_name(names.join(" "), folder, counts, tables, warnings, are_poolable)
-}
-
-fn run_with(files: Str, tables: Str, folder: Str) -> CommandResult {
-  run_command("{files} {tables.words().map(it => "--earlier {it}").join(" ")} -o {folder}")
-}
-
-fn saved(path: Str) -> Text { read_file(path) else panic("it was written") }
-
-// The draft has another use for the name T1 than the copies do.
-fn glacier_draft() -> Text {
-  file_of(
-    p("Global {in_style("T1", "mean")} sea level rose.")
-      + p("The glacier lost 2 × 10{in_style("T2", "4")} tonnes of ice in one summer."),
-    automatic(style("T1", italic) + style("T2", raised)),
-  )
-}
-
-fn glacier_copy(in_comment: Str, in_chapter: Str, styles: Str) -> Text {
-  wording = "Should be 2 × 10{in_style(in_comment, "3")} tonnes"
-  passage = comment("Ann", wording, "2 × 10{in_style(in_chapter, "4")} tonnes")
-  file_of(
-    p("Global mean sea level rose.") + p("The glacier lost {passage} of ice in one summer."),
-    styles,
-  )
-}
-
 test "a superscript stays one, also when the annotated draft is collated again" {
   with_program(() => {
     ann = glacier_copy("T1", "T1", automatic(style("T1", raised)))
@@ -257,34 +341,6 @@ test "struck words, a subscript and a struck paragraph stay so" {
   })
 }
 
-// `habit` chooses how the copy's styles give each character its look.
-fn copy_saying(wordings: [List<Line>], habit: u8) -> Text {
-  var ann = Typist { habit }, notes = ""
-  for lines in wordings {
-    notes.add("<office:annotation>{ann.paragraphs(lines)}</office:annotation>")
-  }
-
-  // The look of the words that a comment is on is no part of it.
-  body = "<text:p text:style-name='Around'>{in_style("Around", "The seas{notes} rise.")}</text:p>"
-  around = style("Around", raised) + style("Around", struck_through, family: "paragraph")
-  file_of(body, common(ann.common) + automatic(ann.automatic + around))
-}
-
-// Returns a draft that has its own use for each style that these files name.
-fn clashing_draft(files: [Text], is_defined: Bool) -> Text {
-  names = files.flat_map(file => flat_xml.parse(file)).filter_map(node => {
-    if node is :open(opened) { opened.get("style:name").map(name => copy name) } else { none }
-  })
-
-  var styles = "", body = "The seas rise.</text:p><text:p>"
-  for name in Set.of(names) {
-    if is_defined { styles.add(style(name, italic)) }
-    body.add(in_style(name, "x"))
-  }
-
-  file_of(p(body), common(styles))
-}
-
 // Parsing a file starts a process, so each run draws a hundred comments.
 test "any comment reads as its reviewer wrote it, and the chapter looks as it did" {
   set_time_limit(120s)
@@ -332,11 +388,6 @@ test "every quotation of the chapter keeps its superscripts and subscripts" {
   })
 }
 
-// Returns what each row says that its passage now reads as.
-fn new_wordings(responses: View) -> List<Text?> {
-  responses.passages().map(cell => cell.cut_text("\nNow reads: ").1.map(now => copy now))
-}
-
 test "a passage that changed at its start shows its new wording, and part of a word doesn't" {
   with_program(() => {
     current = p("In the last decade the survey found a rise of 15 mm along the northern coast.")
@@ -378,17 +429,6 @@ test "a comment on a number that its reviewer typed over is on that number" {
     expect responses.passages() == ["{sentence}\nProposed: 0.25"]
     expect draft.body == sentence.replace("0.20", "[0.20]")
   })
-}
-
-// Returns a file in which Bo, an author, changed "medium" to `now` and left a comment.
-fn revised_by_bo(now: Str) -> Text {
-  changes = samples.deletion("Bo", "medium") + samples.insertion("Bo")
-  finding = "Seas rise ({samples.marker}{samples.inserted(now)} confidence)."
-  file_of(
-    changes.replace("</dc:creator>", "</dc:creator><dc:date>2026-10-01T12:00:00</dc:date>")
-      + p(comment("Bo", "Revised.", ice))
-      + p(finding)
-  )
 }
 
 test "a comment on an author's new word is on that word, though he left a comment too" {
@@ -437,8 +477,6 @@ test "collating a revised annotated draft again leaves each comment once, on the
   })
 }
 
-fn undated(markup: Str) -> Text { markup.replace("<dc:date>2026-11-02T09:30:00</dc:date>", "") }
-
 test "a paragraph that grew is found, unless it's now there twice or not at all" {
   with_program(() => {
     thaw = "Permafrost thaw releases carbon dioxide and methane to the atmosphere."
@@ -464,29 +502,6 @@ test "a paragraph that grew is found, unless it's now there twice or not at all"
   })
 }
 
-const pathways = "pathways that limit warming with no or limited overshoot"
-
-fn h(content: Str) -> Text { "<text:h>{content}</text:h>" }
-
-// Returns a short chapter in which the first text of each pair is replaced by the second.
-fn chapter_with(edits: [(Text, Text)]) -> Text {
-  var body = h("Sea level")
-    + p("{rose} {rate}")
-    + p("{causes} {floods}")
-    + h("Land")
-    + p("{carbon} {heatwaves}")
-    + p("{soils} {drought}")
-  for (from, to) in edits { body = body.replace(from, to) }
-  file_of(body)
-}
-
-fn copy_with_phrases() -> Text {
-  chapter_with([
-    (rate, "Coal use ends before 2050 in {comment("Ann", "Define these.", pathways)}. {rate}"),
-    (floods, "Venice will be flooded every winter {comment("Ann", "Late.", century)}. {floods}"),
-  ])
-}
-
 test "a comment doesn't follow a stock phrase into a sentence on another subject" {
   with_program(() => {
     current = chapter_with([
@@ -502,7 +517,7 @@ test "a comment doesn't follow a stock phrase into a sentence on another subject
   })
 }
 
-test "it does follow one whose sentence moved, or was rewritten on the spot" {
+test "a comment follows a stock phrase whose sentence moved, or was rewritten on the spot" {
   with_program(() => {
     current = chapter_with([
       (floods, "Annual floods reach the lagoon city {century}. {floods}"),
@@ -536,14 +551,6 @@ test "a row gives each other quotation of its comment once, with a file's name" 
     lines = responses.passages()[0].lines()
     expect lines[0].contains("rose by 0.20 m between") and lines[1..] == ["In out1: Venice"]
   })
-}
-
-// What the authors made of a passage. Without a date, a comment is only known by its place.
-table Revision | text: Str                                     | is_dated: Bool {
-  untouched    | expansion                                     | true
-  reworded     | "Thermal expansion explained 38% of the rise" | true
-  undated      | "Thermal expansion explained 38% of the rise" | false
-  rewritten    | "Warmer water accounts for 38% of it"         | true
 }
 
 test "whatever the authors made of a passage, and in any order of files, its row has what was seen" {
@@ -617,24 +624,6 @@ test "a comment on a figure or in a shape goes to the editor, after those with l
   })
 }
 
-// Markup that has a comment where the * is, which isn't on the running text.
-table Aside    | markup: Str                                         | covered: Str {
-  blank_line   | "<text:p>*</text:p>"                                | ""
-  figure       | "<text:p>*</text:p>"                                | "<draw:frame/>"
-  cell         | "<table:table><text:p>*</text:p></table:table>"     | "<text:s/>"
-  frame        | "<text:p>See <draw:frame>*</draw:frame> this.</text:p>" | ""
-  shape        | "<draw:g><draw:rect><text:p>*</text:p></draw:rect></draw:g>" | rain
-  chart        | "<draw:object><text:p>*</text:p></draw:object>"     | rain
-  header       | "<style:header><text:p>*</text:p></style:header>"   | rain
-  header_frame | "<draw:text-box><text:p>*</text:p></draw:text-box>" | fire
-}
-
-fn Aside.in_file(self, content: Str, body: Str) -> Text {
-  markup = @markup.replace("*", content)
-  if self is not :header | :header_frame { return file_of(body + markup) }
-  file_of(body, "<office:master-styles>{markup}</office:master-styles>")
-}
-
 test "a comment outside the running text goes to the editor, even if the body has its words" {
   aside = each(Aside.all)
   with_program(() => {
@@ -647,7 +636,7 @@ test "a comment outside the running text goes to the editor, even if the body ha
   })
 }
 
-test "but not if it's in text that was struck, or is numbered and has no words" {
+test "a comment in struck text, or a numbered one with no words, is gone and isn't for the editor" {
   with_program(() => {
     shape = "<draw:rect>{p(comment("Ann", "Here.", fire))}</draw:rect>"
     file = file_of(
@@ -683,26 +672,6 @@ test "a comment on a short heading or footnote that's still there goes to the ed
   })
 }
 
-// Returns the chapter as Ann edited it with tracked changes.
-fn copy_with_proposals() -> Text {
-  typed = samples.marker + samples.inserted(comment("Ann", "Use this.", "0.25"))
-  sentence = samples.inserted(comment("Ann", "Please add this.", islands) + " ", "ct3")
-  word = samples.inserted(comment("Ann", "Stronger.", "much") + " ", "ct4")
-  changes = samples.deletion("Ann", "0.20")
-    + ["ct2", "ct3", "ct4"].map(id => samples.insertion("Ann", id)).join("")
-  chapter_with([
-    ("0.20", typed),
-    ("Coastal", "{sentence}Coastal"),
-    ("more", "{word}more"),
-    (h("Sea level"), changes + h("Sea level")),
-  ])
-}
-
-// Returns what each row has below its quotation.
-fn below_quotations(responses: View) -> List<Text> {
-  responses.passages().map(cell => copy (cell.cut('\n').1 else ""))
-}
-
 test "a row says what its reviewer added, or typed over the passage" {
   with_program(() => {
     (_, responses) = collated([chapter_with([]), copy_with_proposals()])
@@ -710,36 +679,6 @@ test "a row says what its reviewer added, or typed over the passage" {
       == ["Proposed: 0.25", "Proposed: {islands}", "Proposed: much"]
   })
 }
-
-// Returns ways for Ann to edit "by 0.20 m", each with the proposals that her row should have. The
-// deletion is her own, of `struck`, and the insertion ct4 is Bo's.
-fn ways_to_propose() -> List<(Text, Text, List<Text>)> {
-  (marker, pin) = (samples.marker, samples.pin("Ann", "?"))
-  (typed, other) = (samples.inserted("0.25"), samples.inserted("7", "ct3"))
-  units = "10{in_style("Up", "3")} t CO{in_style("Down", "2")}"
-  [
-    ("0.20", "by {on(marker + typed)} m", ["0.25"]),
-    ("0.20", "by {on(typed)}{marker} m", ["0.25"]),
-    (on("0.20"), "by {marker}{typed} m", ["0.25"]),
-    ("0.20", on("by {marker}{typed} m"), ["0.25"]),
-    ("0.20", "by {marker}{typed}{pin} m", ["0.25"]),
-    ("0.20", "by {on(marker + typed + other)} m", ["0.257"]),
-    ("0.20", "by {marker}{on(samples.inserted(units))} m", ["10^3 t CO_2"]),
-    ("0.20", "by {on(marker)} m", []),
-    ("0.20", "{on("by")} {marker}{typed} m", []),
-    ("0.20", "by {on(marker + samples.inserted("0.25", "ct4"))} m", []),
-    ("", "by 0.20 m{samples.inserted(" or {on(units)}")}", ["or 10^3 t CO_2"]),
-    ("", "by 0.20 m{samples.inserted(" or{pin} so")}", ["or so"]),
-    ("", "by{on(" {samples.inserted("0.25-")}")}{other}0.20 m", ["0.25-7"]),
-    ("", "by 0.20 m {on(samples.inserted("One.</text:p><text:p>Two."))}", ["One.\nTwo."]),
-    ("", "by 0.20 m{samples.inserted(samples.footnote(on("Own data.")))}", ["Own data."]),
-    ("", "by {on("{samples.inserted("about ")}0.20")} m", ["about"]),
-    ("", "by {samples.inserted("about ")}{pin}0.20 m", []),
-    ("", "by {on(samples.inserted("about ", "ct4"))}0.20 m", []),
-  ]
-}
-
-fn on(covered: Str) -> Text { comment("Ann", "?", covered) }
 
 test "a row proposes just what its own reviewer typed, however the comment lies on it" {
   (struck_text, edited, proposed) = each(ways_to_propose())
@@ -786,7 +725,7 @@ test "a comment on a number that was typed over and adopted is on it, and quotes
   })
 }
 
-test "it has one row, wherever adopting it in the annotated draft left its numbered comment" {
+test "a comment on an adopted replacement has one row, wherever its numbered comment was left" {
   (before, covered, after) = each(("", "0.25", ""), ("0.25", "", ""), ("", "", "0.25"))
   is_dated = each(false, true)
   with_program(() => {
@@ -830,7 +769,7 @@ test "a comment that's placed in the annotated draft isn't offered the same plac
   })
 }
 
-test "a comment without a time of its own keeps one row too, whatever became of its passage" {
+test "a numbered comment without a time of its own keeps one row, whatever became of its passage" {
   left = each("Warmer water accounts for 38% of it", "Expansion explained half of the rise too", "")
   is_pasted = each(false, true)
   with_program(() => {
@@ -857,19 +796,6 @@ test "the same undated remark on another passage isn't taken for a numbered one"
     _ = collated([undated(annotated), undated(ann)], counts: "2 comments")
   })
 }
-
-// Returns a saved table in which each empty response is "Re" and its row's number.
-fn answered(folder: Str) -> Text {
-  empty = `<text:p text:style-name="Plain"></text:p>`
-  numbered = `<text:p text:style-name="Number">`
-  saved("{folder}/responses.fodt")
-    .split_text(numbered)
-    .map(row => row.replace(empty, p("Re {row.cut('<').0}")))
-    .join(numbered)
-}
-
-// Returns each row's number, comment and response.
-fn exchanges(responses: View) -> List<Text> { responses.rows.map(it => "{it[0]} {it[4]} {it[5]}") }
 
 test "numbers and responses outlast a late copy, a missing one and a new draft" {
   with_program(() => {
@@ -961,7 +887,7 @@ test "a like remark on another passage only gets the row if it has a time of day
   })
 }
 
-test "a time of day isn't enough if another row or comment has it too" {
+test "a time of day doesn't match a row if another row or comment has it too" {
   with_program(() => {
     one = chapter_with([(causes, on(causes))])
     two = chapter_with([(soils, on(soils)), (rose, on(rose))])
@@ -974,18 +900,6 @@ test "a time of day isn't enough if another row or comment has it too" {
       earlier: answered("out"),
     )
   })
-}
-
-// Returns a chapter that has the same paragraph under each heading, and a comment under those that
-// are `marked`.
-fn regions(headings: Str, marked: Str = "") -> Text {
-  file_of(
-    headings.words()
-      .map(it => {
-        h(it) + p("{ice} {if marked.contains(it) { on(rain) } else { rain }} {seas}")
-      })
-      .join("")
-  )
 }
 
 test "among like passages the Location decides, or else the row is unmatched" {
@@ -1014,26 +928,6 @@ test "rows that read just alike keep their numbers, unless a comment is missing"
       == ["1 ? Re 1", "2 ? Re 2"]
     _ = collated([files[0], files[2]], "one", "0 matched", earlier: answered("out"))
   })
-}
-
-// Returns the table as LibreOffice might save it, after sorting the rows of its one section.
-fn resaved(filled: Str) -> Text {
-  (head, some(rest)) = filled.cut_text("</table:table-header-rows>") else panic("it has rows")
-  (rows, some(tail)) = rest.cut_text("</table:table>") else panic("they end")
-  sorted =
-    rows.split_text("<table:table-row>")[1..].reversed().map(it => "\n <table:table-row>{it}")
-  var source =
-    "{head}</table:table-header-rows><text:soft-page-break/>{sorted.join("")}</table:table>{tail}"
-  for at, name in ["Number", "Plain", "Wording", "Detail", "Label"] {
-    source = source
-      .replace("text:style-name=\"{name}\"", "text:style-name=\"P{at}\"")
-      .replace(
-        "</office:automatic-styles>",
-        style("P{at}", "", name, "paragraph") + "</office:automatic-styles>",
-      )
-  }
-
-  source.replace("<text:s></text:s>", " ")
 }
 
 test "a number makes one comment of a rewritten passage and its original" {
@@ -1183,18 +1077,6 @@ test "a paragraph of the present wording isn't kept as a quotation" {
   })
 }
 
-// Adds a line to the Location of each of these rows.
-fn with_lines(take filled: Text, lines: [(Int, Text)]) -> Text {
-  for (number, line) in lines {
-    start = ">{number}</text:p></table:table-cell>"
-    (before, some(rest)) = filled.cut_text(start) else panic("the row is there")
-    (location, some(after)) = rest.cut_text("</table:table-cell>") else panic("it has a Location")
-    filled = "{before}{start}{location}{p(line)}</table:table-cell>{after}"
-  }
-
-  filled
-}
-
 test "an editor's words place a comment, or are offered, or are reported" {
   with_program(() => {
     (picture, caption) = ("<draw:frame/>", p("Figure 1. Sea level since 1900."))
@@ -1288,7 +1170,7 @@ test "like rows keep their numbers wherever an editor moves one" {
   })
 }
 
-test "a heading that begins as an editor's line does is none" {
+test "a heading that begins with 'Place:' isn't taken for an editor's line" {
   count = each(1, 2)
   with_program(() => {
     files = [file_of((h("Place: deltas") + p(rain)).repeat(count)), file_of(p(on(rain)))]
@@ -1315,48 +1197,6 @@ test "a table that can't be carried is named, and nothing is written" {
     }
   })
 }
-
-// Runs the scene after a first round in "out", whose rows are Ann's. Bo's copy comes late.
-fn with_first_round(scene: fn()) {
-  with_program(() => {
-    marked = "{comment("Ann", "Source?", causes)} {comment("Ann", "Too strong.", venice_floods)}"
-    write_file("draft", chapter_with([]))
-    write_file("ann", chapter_with([
-      (causes, marked),
-      ("methane", comment("Ann", "How much?", "methane")),
-    ]))
-    write_file("bo", chapter_with([("0.20 m", comment("Bo", "Range?", "0.20 m"))]))
-    expect run_command("draft ann -o out").exit_code == 0
-    write_file("sea", share("out", [1]))
-    write_file("land", share("out", [2]))
-    write_file("cities", share("out", [3]))
-    scene()
-  })
-}
-
-// Returns an author's copy of a saved table, in which just these rows are answered.
-fn share(folder: Str, numbers: [Int]) -> Text {
-  blank = saved("{folder}/responses.fodt").split_text(row_start)
-  filled = answered(folder).split_text(row_start)
-  List
-    .filled_by(blank.size, at => if is_one_of(blank[at], numbers) { filled[at] } else { blank[at] })
-    .join(row_start)
-}
-
-fn without_rows(filled: Str, numbers: [Int]) -> Text {
-  var kept = copy filled
-  for rest in filled.split_text(row_start) {
-    row = "{row_start}{rest.cut_text(row_end).0}{row_end}"
-    if is_one_of(row, numbers) { kept = kept.replace(row, "") }
-  }
-
-  kept
-}
-
-const row_start = "<table:table-row>"
-const row_end = "</table:table-row>"
-
-fn is_one_of(row: Str, numbers: [Int]) -> Bool { numbers.any(it => row.contains("Number\">{it}<")) }
 
 test "a row that's in several tables is one, with the response that any of them has" {
   with_first_round(() => {
@@ -1486,18 +1326,6 @@ test "a table that's refused alone is refused wherever it's named" {
   })
 }
 
-fn expect_clash(files: Str, one: Str, other: Str, number: Int) {
-  for (first, second) in [(one, other), (other, one)] {
-    expect run_with(files, "{first} {second}", "next") == CommandResult {
-      exit_code: 1,
-      stderr: "collate: {first}, {second}: row {number}: the number seems to be on two different "
-        + "comments, so the tables can't be pooled\n",
-    }
-
-    expect read_file("next/responses.fodt") is none
-  }
-}
-
 test "tables that have one number on different remarks are refused" {
   with_first_round(() => {
     expect run_command("draft ann bo -o afresh").exit_code == 0
@@ -1505,7 +1333,7 @@ test "tables that have one number on different remarks are refused" {
   })
 }
 
-test "so are those that have it on one remark about different passages" {
+test "tables that have one number on one remark about different passages are refused" {
   (is_dated, files) =
     each((true, "a0 a1 b1"), (false, "a0 a1 b1"), (false, "a0 a1"), (false, "a0 b0"))
   with_program(() => {
@@ -1518,7 +1346,7 @@ test "so are those that have it on one remark about different passages" {
   })
 }
 
-test "and those that have it on different repetitions of a passage" {
+test "tables that have one number on different repetitions of a passage are refused" {
   (marked, files) = each(("Aa", "a0 a1 b1"), ("Aa Bb", "a0 b1"), ("Aa Bb", "a0 b0"))
   line = each("", "Place: Cc")
   with_program(() => {
@@ -1527,15 +1355,6 @@ test "and those that have it on different repetitions of a passage" {
     write_file("filled", with_lines(answered("a"), [(1, line)]))
     expect_clash(files, "filled", "b/responses.fodt", 1)
   })
-}
-
-// Pools a slow author's answers to the round in "out" with the table in "second", in either order.
-fn expect_late_answers(files: Str, expected: [Text]) {
-  write_file("slow", answered("out"))
-  for at, tables in ["slow second/responses.fodt", "second/responses.fodt slow"] {
-    expect exchanges(collated_by_name(files, "third{at}", " 0 unmatched", earlier: tables).1)
-      == expected
-  }
 }
 
 test "a row is still one if a later round quoted another of its comment's files" {
@@ -1576,16 +1395,6 @@ test "a row that an editor moved to a like row's old Location wasn't renumbered"
     _ = collated([renamed, regions("Aa")], "second", "2 matched", earlier: filled)
     expect_late_answers("out0 out1", ["1 ? Re 1", "2 ? Re 2"])
   })
-}
-
-const low_path = "Under SSP1-2.6, sea level is likely to rise by 0.44 m by the end of the century."
-const high_path = "Under SSP5-8.5, sea level is likely to rise by 0.77 m by the end of the century."
-const in_africa = "In Africa, crop yields are likely to fall by 20% by the end of the century."
-const in_asia = "In Asia, crop yields are likely to fall by 10% by the end of the century."
-
-// Returns a file that has this markup between two paragraphs that never change.
-fn amid(body: Str) -> Text {
-  file_of(p("{rose} {causes}") + body + p("{carbon} {heatwaves}"))
 }
 
 test "a comment stays on its own finding when two like ones change places" {
@@ -1669,22 +1478,6 @@ test "a response doesn't pass to a like comment that new paragraphs shift to its
   })
 }
 
-// Returns a chapter that has a like paragraph for each letter, and a comment on the capitals. A dot
-// stands for another paragraph, and a bar for a heading.
-fn shaded(layout: Str) -> Text {
-  var body = h("First")
-  for at, mark in layout.char_list() {
-    body.add(match mark {
-      '.' => p("Finding {at}.")
-      '|' => h("Second")
-      'A'..='Z' => p(shading.replace("CMIP6 models", on("CMIP6 models")))
-      else => p(shading)
-    })
-  }
-
-  file_of(body)
-}
-
 test "the Location still decides if it leaves only rows or only comments over, or another heading's" {
   (first, second, expected) = each(
     (".A.B", ".a.B", "2 ? Re 2|1 ? Re 1"),
@@ -1715,26 +1508,6 @@ test "a row that an editor moved doesn't unsettle a like one under its heading, 
       earlier: filled,
     )
   })
-}
-
-const hot =
-  "Heat waves have become more frequent since 1950 (high confidence) in most land regions."
-
-const wet = "Heavy rain has become more frequent since 1950 (high confidence) in most land regions."
-
-// Returns a chapter with two like findings and a repeated paragraph. An anonymous reviewer has
-// marked the first of each, or the second, or neither.
-fn with_twins(marked: Int? = none, cites: Bool = true) -> Text {
-  why = undated(comment("Author", "Why?", "high confidence"))
-  cite = if cites { undated(comment("Author", "Cite.", floods)) } else { copy floods }
-  paragraphs = [0, 1].map(at => p("{causes} {if marked == at { cite } else { floods }} {carbon}"))
-  findings = [0, 1].map(at => {
-    p([hot, wet][at].replace("high confidence", if marked == at { why } else { "high confidence" }))
-  })
-
-  file_of(
-    h("Summary") + paragraphs[0] + h("Body") + findings.join("") + paragraphs[1] + p(heatwaves)
-  )
 }
 
 test "a late comment on a like passage keeps its own place, and gets its own row" {
@@ -1773,25 +1546,6 @@ test "a comment that an editor moved to a like passage still has one row" {
     )
     expect responses.locations()[0].starts_with("Body, paragraph 2\n")
   })
-}
-
-// What the authors made of a passage in the annotated draft.
-table Outcome | text: Str {
-  kept        | floods
-  rewritten   | "Storm surges will reach further inland."
-  deleted     | ""
-}
-
-// Returns a chapter that has each of these between just the same two sentences.
-fn repeating(first: Str, second: Str) -> Text {
-  undated(
-    file_of(
-      h("Summary")
-        + p("{ice} {causes} {first} {carbon} {soils}")
-        + h("Body")
-        + p("{rain} {causes} {second} {carbon} {drought}")
-    )
-  )
 }
 
 test "whatever became of two like passages, a remark on each has a row, and its own copy adds none" {
@@ -1882,7 +1636,7 @@ test "a comment on untouched words is placed on them, though it covers an additi
   })
 }
 
-test "such a comment keeps its one row when the authors adopt the addition in the annotated draft" {
+test "a comment on old and added words keeps one row when the annotated draft adopts the addition" {
   with_program(() => {
     hedged = undated(on(samples.inserted("very probably ") + "explained"))
     ann = file_of(samples.insertion("Ann") + p(causes.replace("explained", hedged)))
@@ -1900,18 +1654,6 @@ test "a comment stays on its finding if the summary has both, and the body's cha
     (_, responses) = collated([amid(summary + p(high_path) + p(low_path)), ann])
     expect responses.locations() == ["Body, paragraph 2"]
   })
-}
-
-// The simulation runs this hundreds of times, so it leaves out the parsing, which writes nothing.
-fn only_save() -> u8 {
-  save("out", "the draft", "the table") catch _ { return 1 }
-  0
-}
-
-fn save_arguments() -> u8 {
-  name = Env.args().first() else panic("the test gives one")
-  save("out", "{name}'s draft", "{name}'s table") catch e { return io.report(1, "{e}") }
-  0
 }
 
 test "of two runs that save to one folder at once, one gets it whole and the other fails" {
