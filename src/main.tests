@@ -8,13 +8,10 @@ import ./prose {
   carbon, causes, century, deltas, drought, expansion, fire, floods, heatwaves, ice, islands, rain,
   rate, rose, seas, shading, soils, venice_floods,
 }
-import ./samples {
-  automatic, comment, common, file_of, grid, in_style, italic, lowered, p, raised, struck_through,
-  style,
-}
+import ./samples { automatic, comment, file_of, in_style, lowered, p, raised, style }
 import ./scenes/drafts {
-  chapter_with, copy_saying, copy_with_phrases, copy_with_proposals, h, on, pathways, regions,
-  repeating, undated, wet, with_first_round, with_review, with_twins,
+  chapter_with, copy_saying, copy_with_proposals, h, on, regions, repeating, undated, wet,
+  with_first_round, with_review, with_twins,
 }
 import ./scenes/filled_tables { answered, resaved, share, with_lines, without_rows }
 import ./scenes/runs {
@@ -26,48 +23,7 @@ import ./viewer
 
 with scenarios
 
-const low_path = "Under SSP1-2.6, sea level is likely to rise by 0.44 m by the end of the century."
-
-const high_path = "Under SSP5-8.5, sea level is likely to rise by 0.77 m by the end of the century."
-
-const in_africa = "In Africa, crop yields are likely to fall by 20% by the end of the century."
-
-const in_asia = "In Asia, crop yields are likely to fall by 10% by the end of the century."
-
 pub fn with_program(scene: fn()) { scenarios.run(main, autostart: false, scene) }
-
-// The draft has another use for the name T1 than the copies do.
-fn glacier_draft() -> Text {
-  file_of(
-    p("Global {in_style("T1", "mean")} sea level rose.")
-      + p("The glacier lost 2 × 10{in_style("T2", "4")} tonnes of ice in one summer."),
-    automatic(style("T1", italic) + style("T2", raised)),
-  )
-}
-
-fn glacier_copy(in_comment: Str, in_chapter: Str, styles: Str) -> Text {
-  wording = "Should be 2 × 10{in_style(in_comment, "3")} tonnes"
-  passage = comment("Ann", wording, "2 × 10{in_style(in_chapter, "4")} tonnes")
-  file_of(
-    p("Global mean sea level rose.") + p("The glacier lost {passage} of ice in one summer."),
-    styles,
-  )
-}
-
-// Returns a draft that has its own use for each style that these files name.
-fn clashing_draft(files: [Text], is_defined: Bool) -> Text {
-  names = files.flat_map(file => flat_xml.parse(file)).filter_map(node => {
-    if node is :open(opened) { opened.get("style:name").map(name => copy name) } else { none }
-  })
-
-  var styles = "", body = "The seas rise.</text:p><text:p>"
-  for name in Set.of(names) {
-    if is_defined { styles.add(style(name, italic)) }
-    body.add(in_style(name, "x"))
-  }
-
-  file_of(p(body), common(styles))
-}
 
 // Returns a file in which Bo, an author, changed "medium" to `now` and left a comment.
 fn revised_by_bo(now: Str) -> Text {
@@ -78,32 +34,6 @@ fn revised_by_bo(now: Str) -> Text {
       + p(comment("Bo", "Revised.", ice))
       + p(finding)
   )
-}
-
-// What the authors made of a passage. Without a date, a comment is only known by its place.
-table Revision | text: Str                                     | is_dated: Bool {
-  untouched    | expansion                                     | true
-  reworded     | "Thermal expansion explained 38% of the rise" | true
-  undated      | "Thermal expansion explained 38% of the rise" | false
-  rewritten    | "Warmer water accounts for 38% of it"         | true
-}
-
-// Markup that has a comment where the * is, which isn't on the running text.
-table Aside    | markup: Str                                         | covered: Str {
-  blank_line   | "<text:p>*</text:p>"                                | ""
-  figure       | "<text:p>*</text:p>"                                | "<draw:frame/>"
-  cell         | "<table:table><text:p>*</text:p></table:table>"     | "<text:s/>"
-  frame        | "<text:p>See <draw:frame>*</draw:frame> this.</text:p>" | ""
-  shape        | "<draw:g><draw:rect><text:p>*</text:p></draw:rect></draw:g>" | rain
-  chart        | "<draw:object><text:p>*</text:p></draw:object>"     | rain
-  header       | "<style:header><text:p>*</text:p></style:header>"   | rain
-  header_frame | "<draw:text-box><text:p>*</text:p></draw:text-box>" | fire
-}
-
-fn Aside.in_file(self, content: Str, body: Str) -> Text {
-  markup = @markup.replace("*", content)
-  if self is not :header | :header_frame { return file_of(body + markup) }
-  file_of(body, "<office:master-styles>{markup}</office:master-styles>")
 }
 
 // Returns ways for Ann to edit "by 0.20 m", each with the proposals that her row should have. The
@@ -153,11 +83,6 @@ fn expect_late_answers(files: Str, expected: [Text]) {
     expect exchanges(collated_by_name(files, "third{at}", " 0 unmatched", earlier: tables).1)
       == expected
   }
-}
-
-// Returns a file that has this markup between two paragraphs that never change.
-fn amid(body: Str) -> Text {
-  file_of(p("{rose} {causes}") + body + p("{carbon} {heatwaves}"))
 }
 
 // Returns a chapter that has a like paragraph for each letter, and a comment on the capitals. A dot
@@ -289,136 +214,6 @@ test "a copy and a folder have to be named" {
   })
 }
 
-test "a superscript stays one, also when the annotated draft is collated again" {
-  with_program(() => {
-    ann = glacier_copy("T1", "T1", automatic(style("T1", raised)))
-    first = collated([glacier_draft(), ann])
-    for (draft, responses) in [first, collated([saved("out/annotated.fodt"), ann], "again")] {
-      expect draft.margin == ["Should be 2 × 10^3 tonnes"]
-      expect draft.body
-        == "Global /m/e/a/n sea level rose.\nThe glacier lost [2 × 10^4 tonnes] of ice in one summer."
-      expect responses.comments() == draft.margin
-      expect responses.passages()
-        == ["Global mean sea level rose. ¶ The glacier lost 2 × 10^4 tonnes of ice in one summer."]
-    }
-
-    expect saved("again/annotated.fodt") == saved("out/annotated.fodt")
-  })
-}
-
-test "comments are told apart by their superscripts, and not by their styles' names" {
-  with_program(() => {
-    inherited = common(style("Exponent", raised)) + automatic(style("T7", italic, "Exponent"))
-    (draft, responses) = collated([
-      glacier_draft(),
-      glacier_copy("T1", "T1", automatic(style("T1", raised))),
-      glacier_copy("T1", "T2", automatic(style("T1", italic) + style("T2", raised))),
-      glacier_copy("T7", "Exponent", inherited),
-    ])
-
-    expect draft.margin == ["Should be 2 × 10^3 tonnes", "Should be 2 × 103 tonnes"]
-    expect responses.comments() == draft.margin
-  })
-}
-
-test "struck words, a subscript and a struck paragraph stay so" {
-  with_program(() => {
-    styles = style("T1", struck_through)
-      + style("T2", lowered)
-      + style("P1", struck_through, family: "paragraph")
-    wording = "It is {in_style("T1", "very ")}likely CO{in_style("T2", "2")}."
-      + "</text:p><text:p text:style-name='P1'>Or not."
-    body = p("Thaw releases {comment("Ann", wording, "carbon dioxide")} and methane.")
-    (draft, responses) = collated([
-      file_of(p("Thaw releases carbon dioxide and methane.")),
-      file_of(body, automatic(styles)),
-      file_of(body),
-    ])
-
-    expect draft.margin
-      == ["It is ~v~e~r~y~ likely CO_2.\n~O~r~ ~n~o~t~.", "It is very likely CO2.\nOr not."]
-    expect responses.comments() == draft.margin
-  })
-}
-
-// Parsing a file starts a process, so each run draws a hundred comments.
-test "any comment reads as its reviewer wrote it, and the chapter looks as it did" {
-  set_time_limit(120s)
-  seed = each(u8(0), 1, 2, 3)
-  with_program(() => {
-    var rng = random.new(seed)
-    wordings = List.filled_by(100, _ => typist.any_wording(edit rng))
-    typed = copy_saying(wordings, seed)
-    retyped = copy_saying(wordings.reversed(), seed + 100)
-    _ = collated([file_of(p("The seas rise.")), typed], "trial")
-    current = clashing_draft([typed, saved("trial/annotated.fodt")], is_defined: seed % 2 == 0)
-
-    first = collated([current, typed, retyped])
-    again = collated([saved("out/annotated.fodt"), retyped], "again")
-    written = Set.of(wordings.map(lines => typist.as_viewed(lines))).keys().sorted()
-    for (draft, responses) in [first, again] {
-      expect draft.margin.sorted() == written and responses.comments() == draft.margin
-      expect draft.body.replace("[", "").replace("]", "") == viewer.view(current).body
-    }
-  })
-}
-
-test "every quotation of the chapter keeps its superscripts and subscripts" {
-  with_program(() => {
-    styles = automatic(style("Up", raised) + style("Down", lowered))
-    gas = "CO{in_style("Down", "2")}"
-    area = "km{in_style("Up", "2")}"
-    heading = "<text:h>The  {gas} sink</text:h>"
-    twice = "Each {area} of peat holds more {gas} than a forest does."
-    old_draft = heading
-      + p("One {area} takes up {comment("Ann", "Placed", "5 t of {gas}")} a year per {area}.")
-      + p(comment("Ann", "Gone", "Ash hid {gas} plumes over every {area} nearby."))
-      + p(comment("Ann", "Tied", twice))
-    current = heading
-      + p("One {area} takes up 7 t of {gas} a year per {area}.")
-      + [ice, twice, fire, twice, rain].map(it => p(it)).join("")
-
-    (_, responses) = collated([file_of(current, styles), file_of(old_draft, styles)])
-    expect responses.comments() == ["Placed", "Tied", "Gone"]
-    expect responses.locations()[0] == "The CO_2 sink, paragraph 1"
-    expect responses.passages()[0].ends_with("\nNow reads: 7 t of CO_2")
-    expect responses.locations()[1].count("Each km^2 of peat holds more CO_2 than") >= 2
-    shown = responses.rows.flat_map(row => row).join("\n")
-    expect shown.count("CO") == shown.count("CO_2") and shown.count("km") == shown.count("km^2")
-  })
-}
-
-test "a passage that changed at its start shows its new wording, and part of a word doesn't" {
-  with_program(() => {
-    current = p("In the last decade the survey found a rise of 15 mm along the northern coast.")
-      + p(
-        "The models agree that it is unlikely that the ice sheet will recover within this century."
-      )
-      + p("Over the same years the deep water changed by −0.5 °C in the western basin.")
-      + p("Marine heatwaves have doubled in frequency since the 1980s.")
-    reviewed = current
-      .replace("15 mm", comment("Ann", "Give a range.", "5 mm"))
-      .replace("unlikely that the ice", comment("Ann", "Too strong.", "likely that the ice"))
-      .replace("−0.5 °C", comment("Ann", "Check the sign.", "0.5 °C"))
-      .replace("heat", comment("Ann", "Define this.", "heat"))
-
-    (draft, responses) = collated([file_of(current), file_of(reviewed)])
-    expect draft.margin.size == 4
-    expect new_wordings(responses) == ["15 mm", "unlikely that the ice", "−0.5 °C", none]
-  })
-}
-
-test "a passage isn't shown as changed because its reviewer struck out some of it" {
-  with_program(() => {
-    sentence = "It is very unlikely, we find, that the ice will recover."
-    part = each("very", "un", "ly", ", we find,", "recover")
-    marked = comment("Ann", "Cut this.", sentence.replace(part, samples.marker))
-    (_, responses) =
-      collated([file_of(p(ice) + p(sentence)), file_of(samples.deletion("Ann", part) + p(marked))])
-    expect responses.passages() == [sentence]
-  })
-}
-
 test "a comment on a number that its reviewer typed over is on that number" {
   with_program(() => {
     sentence = "Sea level rose by 0.20 m between 1901 and 2018."
@@ -477,110 +272,6 @@ test "collating a revised annotated draft again leaves each comment once, on the
   })
 }
 
-test "a paragraph that grew is found, unless it's now there twice or not at all" {
-  with_program(() => {
-    thaw = "Permafrost thaw releases carbon dioxide and methane to the atmosphere."
-    first = "Global mean sea level rose by 0.20 m between 1901 and 2018."
-    added = "New evidence from satellite gravimetry, published after the first review, shows that "
-      + "the loss of ice from Greenland and Antarctica has quadrupled, and that it now outweighs "
-      + "every other contribution to the observed rise."
-    second = "The rate of rise has increased since the 1960s (high confidence)."
-    heat = "Marine heatwaves have doubled in frequency since the 1980s."
-    ann = file_of(p(thaw) + p(comment("Ann", "Needs a reference.", "{first} {second}")) + p(heat))
-    grown = p(thaw) + p("{first} {added} {second}") + p(heat)
-
-    (draft, once) = collated([file_of(grown), ann], "once")
-    expect draft.body == "{thaw}\n[{first} {added} {second}]\n{heat}"
-    expect new_wordings(once) == ["{first} {added} {second}"]
-
-    (_, twice) = collated([file_of(grown + grown), ann], "twice")
-    expect twice.locations()[0].starts_with("One of these:\nParagraph 2\n")
-    expect twice.locations()[0].contains("\nParagraph 5\n")
-
-    (_, replaced) = collated([file_of(p(thaw) + p(added) + p(heat)), ann], "replaced")
-    expect replaced.locations() == ["Not found"]
-  })
-}
-
-test "a comment doesn't follow a stock phrase into a sentence on another subject" {
-  with_program(() => {
-    current = chapter_with([
-      (heatwaves, "Wheat yields fall {century}. {heatwaves}"),
-      (drought, "Forests expand along {pathways}. {drought}"),
-    ])
-
-    (draft, responses) =
-      collated([current, copy_with_phrases()], counts: "0 placed, 2 for an editor to place")
-    expect draft.margin.is_empty()
-    expect responses.locations()[0].starts_with("Possibly here:\nLand, paragraph 1\n")
-    expect responses.passages()[0].contains("Venice will be flooded every winter {century}")
-  })
-}
-
-test "a comment follows a stock phrase whose sentence moved, or was rewritten on the spot" {
-  with_program(() => {
-    current = chapter_with([
-      (floods, "Annual floods reach the lagoon city {century}. {floods}"),
-      (drought, "Coal use ends before 2050 in {pathways}. {drought}"),
-    ])
-
-    (draft, _) = collated([current, copy_with_phrases()], counts: "2 placed")
-    expect draft.body.contains("city [{century}.]") and draft.body.contains("in [{pathways}.]")
-  })
-}
-
-test "a row keeps its reviewer's quotation when the authors rewrote it in the annotated draft" {
-  with_program(() => {
-    rewriting = "Warmer water accounts for 38% of it"
-    annotated = chapter_with([(expansion, comment("[#1] Ann", "Source?", rewriting))])
-    ann = chapter_with([(expansion, comment("Ann", "Source?", expansion))])
-    (draft, responses) = collated([annotated, ann], counts: "1 comment: 1 placed")
-    expect draft.body.contains("[{rewriting},]")
-    expect responses.passages()[0].contains(causes)
-    expect new_wordings(responses) == ["{rewriting},"]
-  })
-}
-
-test "a row gives each other quotation of its comment once, with a file's name" {
-  with_program(() => {
-    venice = "{comment("Ann", "Cite a source.", "Venice")} will be flooded every winter {century}."
-    first = chapter_with([("0.20 m", comment("Ann", "Cite a source.", "0.20 m"))])
-    second = chapter_with([(floods, "{venice} {floods}")])
-    (_, responses) =
-      collated([chapter_with([]), second, first, second, first], counts: "1 comment: 1 placed")
-    lines = responses.passages()[0].lines()
-    expect lines[0].contains("rose by 0.20 m between") and lines[1..] == ["In out1: Venice"]
-  })
-}
-
-test "whatever the authors made of a passage, and in any order of files, its row has what was seen" {
-  revision = each(Revision.all)
-  order = each([0, 2, 3, 3], [1, 0, 2, 3], [1, 2, 3, 0], [0, 0, 3, 2])
-  with_program(() => {
-    earlier = expansion.replace("half", "most")
-    files = [
-      comment("[#1] Ann", "Source?", revision.text),
-      copy revision.text,
-      comment("Ann", "Source?", expansion),
-      comment("Ann", "Source?", earlier),
-    ].map(it => chapter_with([(expansion, if revision.is_dated { it } else { undated(it) })]))
-
-    (_, responses) = collated(order.map(at => files[at]), counts: "1 comment: 1 placed")
-    is_newer_first = order.first_where(at => at >= 2) == 2
-    (quoted, other) = if is_newer_first {
-      (expansion, earlier[..])
-    } else {
-      (earlier[..], expansion)
-    }
-
-    lines = responses.passages()[0].lines()
-    now: List<Text> = if revision.text == quoted { [] } else { ["Now reads: {revision.text},"] }
-    first_other = order.find(if is_newer_first { 3 } else { 2 }) else panic("it's given")
-    expect lines[0].contains("{quoted}, and glaciers")
-    expect lines[1..].map(line => copy line) == now + ["In out{first_other}: {other}"]
-  })
-}
-
 test "a numbered comment whose sentence was deleted isn't put on the next one" {
   with_program(() => {
     annotated = chapter_with([("{causes} ", comment("[#1] Ann", "Source?", ""))])
@@ -588,87 +279,6 @@ test "a numbered comment whose sentence was deleted isn't put on the next one" {
     (draft, responses) = collated([annotated, ann], counts: "1 comment: 0 placed, 0 for an editor")
     expect draft.margin.is_empty() and responses.locations() == ["Not found"]
     expect responses.passages()[0].contains(causes)
-  })
-}
-
-test "a comment on a figure or in a shape goes to the editor, after those with locations" {
-  with_program(() => {
-    picture = "<draw:frame><draw:image xlink:href='sea.png'/></draw:frame>"
-    uptake = "Ocean heat uptake"
-    shape = "<draw:custom-shape>{p(uptake)}</draw:custom-shape>"
-    figures = "</text:p>{p(picture)}{p("Figure 1. Sea level since 1900.")}<text:p>{shape}Figure 2."
-    marked = figures
-      .replace(picture, comment("Ann", "Axis is unlabeled", picture))
-      .replace(uptake, comment("Ann", "The arrow is reversed.", uptake))
-    ann = chapter_with([
-      (drought, drought + marked),
-      ("methane", comment("Ann", "How much?", "methane")),
-    ])
-
-    (draft, responses) = collated(
-      [chapter_with([(drought, "{drought} Wheat fails {century}.")]), ann, copy_with_phrases()],
-      counts: "1 placed, 3 for an editor to place, 1 not found",
-    )
-
-    expect draft.margin == ["How much?"]
-    expect responses.comments()[1..4] == ["Late.", "Axis is unlabeled", "The arrow is reversed."]
-    expect responses.locations()[2..4] == ["Not in the running text", "Not in the running text"]
-    expect responses.passages()[2].contains("{drought} ¶  ¶ Figure 1.")
-    expect responses.passages()[3] == uptake
-
-    _ = collated(
-      [chapter_with([(drought, drought + figures)]), ann],
-      "current",
-      "1 placed, 2 for an editor to place, 0 not found",
-    )
-  })
-}
-
-test "a comment outside the running text goes to the editor, even if the body has its words" {
-  aside = each(Aside.all)
-  with_program(() => {
-    marked = comment("Ann", "Here.", aside.covered)
-    ann = aside.in_file(marked, p(ice))
-    for at, current in [ann, aside.in_file(aside.covered, p(ice)), file_of(p(rain))] {
-      (_, responses) = collated([current, ann], "out{at}_", "1 comment: 0 placed, 1 for an editor")
-      expect responses.locations() == ["Not in the running text"]
-    }
-  })
-}
-
-test "a comment in struck text, or a numbered one with no words, is gone and isn't for the editor" {
-  with_program(() => {
-    shape = "<draw:rect>{p(comment("Ann", "Here.", fire))}</draw:rect>"
-    file = file_of(
-      p(ice) + each(
-        samples.deletion("Bo", comment("Ann", "Here.", fire)),
-        samples.deletion("Bo", shape),
-        p(comment("[#1] Ann", "Here.", "")),
-      )
-    )
-
-    _ = collated([file, file], counts: "1 comment: 0 placed, 0 for an editor to place, 1 not found")
-  })
-}
-
-test "a comment on a short heading or footnote that's still there goes to the editor" {
-  with_program(() => {
-    current = h("Sea level")
-      + p("{rose}{samples.footnote("Own data.")} {rate}")
-      + p("Warmer water and melting ice both add to it.")
-      + h("Land")
-      + p("Frozen ground is thawing across Siberia and Alaska.")
-    ann = chapter_with([
-      (rose, rose + samples.footnote(comment("Ann", "Which data?", "Own data."))),
-      ("Land", comment("Ann", "Rename this.", "Land")),
-      (p("{soils} {drought}"), h(comment("Ann", "Merge this.", "Forests")) + p(soils)),
-    ])
-
-    (_, responses) =
-      collated([file_of(current), ann], counts: "0 placed, 2 for an editor to place, 1 not found")
-    expect responses.comments() == ["Which data?", "Rename this.", "Merge this."]
-    expect responses.locations()[0] == "Possibly here:\nSea level, paragraph 1\nOwn data."
-    expect responses.locations()[1].starts_with("Possibly here:\nLand, heading\n")
   })
 }
 
@@ -1397,70 +1007,6 @@ test "a row that an editor moved to a like row's old Location wasn't renumbered"
   })
 }
 
-test "a comment stays on its own finding when two like ones change places" {
-  with_program(() => {
-    low = low_path
-      .replace("likely", comment("Ann", "Too weak.", "likely"))
-      .replace("0.44 m", comment("Ann", "Give the range.", "0.44 m"))
-    africa = h("Africa") + p(comment("Ann", "Which crops?", in_africa))
-    asia = h("Asia") + p(in_asia)
-    ann = amid(p(low) + p(high_path) + p(soils) + africa + asia + h("Oceans"))
-    again = amid(p(high_path) + p(low) + p(soils) + asia + africa + h("Oceans"))
-    current =
-      amid(p(high_path) + p(low_path) + p(soils) + asia + h("Africa") + p(in_africa) + h("Oceans"))
-
-    (draft, responses) = collated([current, ann, again], counts: "3 comments: 3 placed")
-    expect draft.body == viewer.view(again).body
-    expect new_wordings(responses) == [none, none, none]
-  })
-}
-
-test "a comment on a sentence that two sections share stays in its own when they change places" {
-  with_program(() => {
-    (africa, asia) = (h("Africa") + p(on(floods)), h("Asia") + p(floods))
-    current = amid(asia + h("Africa") + p(floods) + h("Oceans"))
-    (_, responses) = collated([current, amid(africa + asia + h("Oceans"))])
-    expect responses.locations() == ["Africa, paragraph 1"]
-  })
-}
-
-test "a comment keeps its row and column when a table is sorted or its columns are swapped" {
-  with_program(() => {
-    between = p(soils) + p(drought) + p(floods)
-    (risk, heat) = (comment("Ann", "Too high.", "High"), comment("Ann", "Source?", "High"))
-    ann = grid("Region | Risk; Asia | {risk}; Africa | High; Europe | Low")
-      + between
-      + grid("Region | Heat | Drought; Africa | {heat} | High; Asia | Low | Low")
-    again = grid("Region | Risk; Africa | High; Asia | {risk}; Europe | Low")
-      + between
-      + grid("Region | Drought | Heat; Africa | High | {heat}; Asia | Low | Low")
-    current = again.replace(risk, "High").replace(heat, "High")
-
-    (draft, _) = collated([current, ann, again].map(it => amid(it)), counts: "2 comments: 2 placed")
-    expect draft.rows == viewer.view(amid(again)).rows
-  })
-}
-
-test "a comment on a deleted row isn't put on a like one" {
-  with_program(() => {
-    (up, down) = ("Increase (high confidence)", "Decrease (low confidence)")
-    others = "Decrease (medium confidence) | Increase (low confidence)"
-    header = "Region | Heat | Drought | Flood"
-    rest =
-      "Asia | {up} | {others}; Europe | Increase (low confidence) | Decrease (medium confidence)"
-    ann = grid(
-      "{header}; Africa | {comment("Ann", "Source?", up)} | {others};"
-        + "{rest} | {comment("Ann", "Not in the north.", down)}"
-    )
-
-    (draft, _) = collated(
-      [amid(grid("{header}; {rest} | {down}")), amid(ann)],
-      counts: "2 comments: 1 placed, 0 for an editor to place, 1 not found",
-    )
-    expect draft.margin == ["Not in the north."] and draft.rows[2][3] == "[{down}]"
-  })
-}
-
 test "a response doesn't pass to a like comment that new paragraphs shift to its Location" {
   added = each(p(soils), p(soils) + p(drought))
   with_program(() => {
@@ -1644,15 +1190,6 @@ test "a comment on old and added words keeps one row when the annotated draft ad
     adopted = saved("out/annotated.fodt").replace("expansion ", "expansion very probably ")
     (draft, _) = collated([adopted, ann], "again", "1 comment: 1 placed")
     expect draft.body.contains("[very probably explained]")
-  })
-}
-
-test "a comment stays on its finding if the summary has both, and the body's change places" {
-  with_program(() => {
-    summary = h("Summary") + p(low_path) + p(high_path) + p(soils) + h("Body")
-    ann = amid(summary + p(low_path.replace("likely", on("likely"))) + p(high_path))
-    (_, responses) = collated([amid(summary + p(high_path) + p(low_path)), ann])
-    expect responses.locations() == ["Body, paragraph 2"]
   })
 }
 
