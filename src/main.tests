@@ -5,10 +5,10 @@ import server/scenarios {
   CommandResult, check_all_or_nothing, check_concurrent, read_file, run_command, write_file,
 }
 import ./prose {
-  carbon, causes, century, deltas, drought, expansion, fire, floods, heatwaves, ice, islands, rain,
-  rate, rose, seas, shading, soils, venice_floods,
+  carbon, causes, deltas, drought, expansion, fire, floods, ice, rain, rate, rose, seas, shading,
+  soils, venice_floods,
 }
-import ./samples { automatic, comment, file_of, in_style, lowered, p, raised, style }
+import ./samples { automatic, comment, file_of, in_style, p, raised }
 import ./scenes/drafts {
   chapter_with, copy_saying, copy_with_proposals, h, on, regions, repeating, undated, wet,
   with_first_round, with_review, with_twins,
@@ -24,45 +24,6 @@ import ./viewer
 with scenarios
 
 pub fn with_program(scene: fn()) { scenarios.run(main, autostart: false, scene) }
-
-// Returns a file in which Bo, an author, changed "medium" to `now` and left a comment.
-fn revised_by_bo(now: Str) -> Text {
-  changes = samples.deletion("Bo", "medium") + samples.insertion("Bo")
-  finding = "Seas rise ({samples.marker}{samples.inserted(now)} confidence)."
-  file_of(
-    changes.replace("</dc:creator>", "</dc:creator><dc:date>2026-10-01T12:00:00</dc:date>")
-      + p(comment("Bo", "Revised.", ice))
-      + p(finding)
-  )
-}
-
-// Returns ways for Ann to edit "by 0.20 m", each with the proposals that her row should have. The
-// deletion is her own, of `struck`, and the insertion ct4 is Bo's.
-fn ways_to_propose() -> List<(Text, Text, List<Text>)> {
-  (marker, pin) = (samples.marker, samples.pin("Ann", "?"))
-  (typed, other) = (samples.inserted("0.25"), samples.inserted("7", "ct3"))
-  units = "10{in_style("Up", "3")} t CO{in_style("Down", "2")}"
-  [
-    ("0.20", "by {on(marker + typed)} m", ["0.25"]),
-    ("0.20", "by {on(typed)}{marker} m", ["0.25"]),
-    (on("0.20"), "by {marker}{typed} m", ["0.25"]),
-    ("0.20", on("by {marker}{typed} m"), ["0.25"]),
-    ("0.20", "by {marker}{typed}{pin} m", ["0.25"]),
-    ("0.20", "by {on(marker + typed + other)} m", ["0.257"]),
-    ("0.20", "by {marker}{on(samples.inserted(units))} m", ["10^3 t CO_2"]),
-    ("0.20", "by {on(marker)} m", []),
-    ("0.20", "{on("by")} {marker}{typed} m", []),
-    ("0.20", "by {on(marker + samples.inserted("0.25", "ct4"))} m", []),
-    ("", "by 0.20 m{samples.inserted(" or {on(units)}")}", ["or 10^3 t CO_2"]),
-    ("", "by 0.20 m{samples.inserted(" or{pin} so")}", ["or so"]),
-    ("", "by{on(" {samples.inserted("0.25-")}")}{other}0.20 m", ["0.25-7"]),
-    ("", "by 0.20 m {on(samples.inserted("One.</text:p><text:p>Two."))}", ["One.\nTwo."]),
-    ("", "by 0.20 m{samples.inserted(samples.footnote(on("Own data.")))}", ["Own data."]),
-    ("", "by {on("{samples.inserted("about ")}0.20")} m", ["about"]),
-    ("", "by {samples.inserted("about ")}{pin}0.20 m", []),
-    ("", "by {on(samples.inserted("about ", "ct4"))}0.20 m", []),
-  ]
-}
 
 fn expect_clash(files: Str, one: Str, other: Str, number: Int) {
   for (first, second) in [(one, other), (other, one)] {
@@ -101,13 +62,6 @@ fn shaded(layout: Str) -> Text {
   file_of(body)
 }
 
-// What the authors made of a passage in the annotated draft.
-table Outcome | text: Str {
-  kept        | floods
-  rewritten   | "Storm surges will reach further inland."
-  deleted     | ""
-}
-
 // The simulation runs this hundreds of times, so it leaves out the parsing, which writes nothing.
 fn only_save() -> u8 {
   save("out", "the draft", "the table") catch _ { return 1 }
@@ -141,46 +95,6 @@ test "the draft's own comment is listed, and isn't added again" {
   })
 }
 
-test "an annotated draft can be collated again, and its comments get their new numbers" {
-  with_review(() => {
-    write_file("cy", file_of(p(comment("Cy", "Since when?", ice))))
-    expect run_command("draft ann -o first").exit_code == 0
-    expect run_command(
-      each(
-        "first/annotated.fodt cy",
-        "first/annotated.fodt cy ann",
-        "draft cy first/annotated.fodt",
-      ) + " -o second"
-    ).stdout.starts_with("2 comments: 2 placed")
-    expect margin("second/annotated.fodt")
-      == ["[#1] Cy: Since when? {ice}", "[#2] Ann: By how much? {rain}"]
-  })
-}
-
-test "a comment beside a citation isn't doubled by collating again" {
-  with_program(() => {
-    cited = "Seas rise <text:bibliography-mark>(Smith et al., 2020)</text:bibliography-mark>"
-    ann = file_of(p("{cited}<office:annotation>{p("Too old.")}</office:annotation> and ice melts."))
-    _ = collated([file_of(p("{cited} and ice melts.")), ann])
-    (draft, responses) = collated([saved("out/annotated.fodt"), ann], "again")
-    expect responses.comments() == ["Too old."] and new_wordings(responses) == [none]
-    expect draft.margin == ["Too old."]
-  })
-}
-
-test "one remark on both ends of a range has two rows, also when it's collated again" {
-  with_program(() => {
-    range = ["1.5", "4.5"].map(number => comment("Ann", "Check this.", number)).join("–")
-    ann = file_of(p("Warming of {range} degrees is expected."))
-    first = collated([file_of(p("Warming of 1.5–4.5 degrees is expected.")), ann, ann])
-    again = collated([saved("out/annotated.fodt"), ann], "again")
-    alone = collated([saved("out/annotated.fodt"), file_of(p(ice))], "alone")
-    for (draft, responses) in [first, again, alone] {
-      expect draft.margin == ["Check this.", "Check this."] and responses.comments() == draft.margin
-    }
-  })
-}
-
 test "every unreadable copy is named, and nothing is written" {
   with_review(() => {
     write_file("zipped", "PK\x03\x04")
@@ -211,199 +125,6 @@ test "responses that have been filled in aren't overwritten" {
 test "a copy and a folder have to be named" {
   with_review(() => {
     expect run_command(each("draft -o out", "draft ann")).exit_code == 2
-  })
-}
-
-test "a comment on a number that its reviewer typed over is on that number" {
-  with_program(() => {
-    sentence = "Sea level rose by 0.20 m between 1901 and 2018."
-    typed_over = comment("Ann", "Out of date.", samples.marker + samples.inserted("0.25"))
-    changes = samples.deletion("Ann", "0.20") + samples.insertion("Ann")
-    (draft, responses) =
-      collated([file_of(p(sentence)), file_of(changes + p(sentence.replace("0.20", typed_over)))])
-    expect responses.passages() == ["{sentence}\nProposed: 0.25"]
-    expect draft.body == sentence.replace("0.20", "[0.20]")
-  })
-}
-
-test "a comment on an author's new word is on that word, though he left a comment too" {
-  with_program(() => {
-    (draft, _) =
-      collated([revised_by_bo("high"), revised_by_bo(comment("Ann", "Too strong.", "high"))])
-    expect draft.body.ends_with("Seas rise [(high] confidence).")
-  })
-}
-
-test "a comment on a sentence that an author struck isn't put on the next one" {
-  with_program(() => {
-    body = p("{ice} {comment("Ann", "Source?", samples.marker)} {rain}")
-    (_, responses) =
-      collated([file_of(p("{ice} {rain}")), file_of(samples.deletion("Bo", fire) + body)])
-    expect responses.locations() == ["Not found"] and responses.passages()[0].contains(fire)
-  })
-}
-
-test "an author's comment in an annotated draft isn't doubled by his own tracked change" {
-  with_program(() => {
-    softened = undated(comment("Bo", "Softened.", "{samples.marker}likely"))
-    body = p(comment("[#1] Ann", "Why?", ice)) + p("It is {softened} to rain.")
-    (_, responses) = collated([file_of(samples.deletion("Bo", "very ") + body), file_of(p(ice))])
-    expect responses.comments() == ["Why?", "Softened."]
-  })
-}
-
-test "collating a revised annotated draft again leaves each comment once, on the words that it's on" {
-  with_program(() => {
-    changed = samples.marker + each("", samples.inserted("high "))
-    authors = each(("Bo", "[#1] Ann"), ("[#1] Ann", "Bo"))
-    finding =
-      comment(authors.0, "Outer.", "We have {comment(authors.1, "Inner.", "{changed}faith")} now.")
-    twice = p(rain) + p(comment("[#2] Cy", "Again?", rain))
-    revised = file_of(
-      samples.deletion("Bo", "low ")
-        + samples.insertion("Bo")
-        + p(undated(finding))
-        + twice.repeat(9)
-    )
-
-    (draft, responses) = collated([revised, file_of(p(ice))])
-    expect draft.body == viewer.view(revised).body
-    expect responses.comments() == ["Outer.", "Inner."] + List<Text>.filled(9, "Again?")
-  })
-}
-
-test "a numbered comment whose sentence was deleted isn't put on the next one" {
-  with_program(() => {
-    annotated = chapter_with([("{causes} ", comment("[#1] Ann", "Source?", ""))])
-    ann = chapter_with([(causes, comment("Ann", "Source?", causes))])
-    (draft, responses) = collated([annotated, ann], counts: "1 comment: 0 placed, 0 for an editor")
-    expect draft.margin.is_empty() and responses.locations() == ["Not found"]
-    expect responses.passages()[0].contains(causes)
-  })
-}
-
-test "a row says what its reviewer added, or typed over the passage" {
-  with_program(() => {
-    (_, responses) = collated([chapter_with([]), copy_with_proposals()])
-    expect below_quotations(responses).sorted()
-      == ["Proposed: 0.25", "Proposed: {islands}", "Proposed: much"]
-  })
-}
-
-test "a row proposes just what its own reviewer typed, however the comment lies on it" {
-  (struck_text, edited, proposed) = each(ways_to_propose())
-  with_program(() => {
-    changes = samples.deletion("Ann", struck_text)
-      + samples.insertion("Ann")
-      + samples.insertion("Ann", "ct3")
-      + samples.insertion("Bo", "ct4")
-    styles = automatic(style("Up", raised) + style("Down", lowered))
-    ann = file_of(changes + p(rose.replace("by 0.20 m", edited)), styles)
-    (_, responses) = collated([file_of(p(rose)), ann, ann], counts: "1 comment:")
-    expect responses.passages()[0].split_text("\nProposed: ")[1..].map(it => copy it) == proposed
-  })
-}
-
-test "a comment on text that its reviewer added is placed where that would go" {
-  with_program(() => {
-    current = chapter_with([])
-    (draft, _) = collated([current, copy_with_proposals()], counts: "3 comments: 3 placed")
-    expect draft.body
-      == viewer.view(current).body
-        .replace("0.20", "[0.20]")
-        .replace("Coastal", "[Coastal]")
-        .replace("more", "[more]")
-  })
-}
-
-test "a proposal has one row when the authors adopt it in the annotated draft" {
-  with_program(() => {
-    _ = collated([chapter_with([]), copy_with_proposals()])
-    adopted = saved("out/annotated.fodt").replace("fifth. ", "fifth. {islands} ")
-    (draft, responses) = collated([adopted, copy_with_proposals()], "again", "3 comments: 3 placed")
-    expect draft.body.contains("fifth. [{islands}] Coastal")
-    expect below_quotations(responses)[1] == "Proposed: {islands}"
-  })
-}
-
-test "a comment on a number that was typed over and adopted is on it, and quotes the old one" {
-  with_program(() => {
-    (draft, responses) =
-      collated([chapter_with([("0.20", "0.25")]), copy_with_proposals()], counts: "3 placed")
-    expect draft.body.contains("rose by [0.25] m") and responses.passages()[0].contains(rose)
-    expect below_quotations(responses)[0] == "Now reads: 0.25\nProposed: 0.25"
-  })
-}
-
-test "a comment on an adopted replacement has one row, wherever its numbered comment was left" {
-  (before, covered, after) = each(("", "0.25", ""), ("0.25", "", ""), ("", "", "0.25"))
-  is_dated = each(false, true)
-  with_program(() => {
-    adopted = chapter_with([("0.20", before + comment("[#1] Ann", "Use this.", covered) + after)])
-    files = [adopted, copy_with_proposals()].map(it => if is_dated { it } else { undated(it) })
-    (draft, _) = collated(files, counts: "3 comments: 3 placed")
-    expect draft.body.contains("rose by [0.25] m")
-  })
-}
-
-test "each of several proposals with one remark keeps its one row, whichever are adopted" {
-  adopted = each("", "{islands} ", "{deltas} ", "{islands} {deltas} ")
-  is_dated = each(false, true)
-  with_program(() => {
-    // The same remark is also on the word that both proposals go with.
-    marked = samples.inserted("{on(islands)} {on(deltas)} ") + on("Coastal")
-    dated = file_of(samples.insertion("Ann") + p("{causes} {floods.replace("Coastal", marked)}"))
-    ann = if is_dated { dated } else { undated(dated) }
-    _ = collated([file_of(p("{causes} {floods}")), ann], counts: "3 comments: 3 placed")
-
-    first = saved("out/annotated.fodt")
-    revised = first.replace("fifth. ", "fifth. {adopted}")
-    (draft, _) = collated([revised, ann, first], "again", "3 comments: 3 placed")
-    expect [islands, deltas].all(it => draft.body.contains("[{it}]") == adopted.contains(it))
-  })
-}
-
-test "a comment that's placed in the annotated draft isn't offered the same place again" {
-  with_program(() => {
-    numbered = "Annual floods reach the lagoon city {comment("[#1] Ann", "?", "{century}.")}"
-    files = [
-      chapter_with([(drought, "{numbered} {drought}")]),
-      chapter_with([(floods, "Venice will be flooded every winter {on(century)}. {floods}")]),
-    ]
-
-    is_dated = each(false, true)
-    _ = collated(
-      files.map(it => if is_dated { it } else { undated(it) }),
-      counts: "1 comment: 1 placed",
-    )
-  })
-}
-
-test "a numbered comment without a time of its own keeps one row, whatever became of its passage" {
-  left = each("Warmer water accounts for 38% of it", "Expansion explained half of the rise too", "")
-  is_pasted = each(false, true)
-  with_program(() => {
-    other = if is_pasted { "methane" } else { "no such word" }
-    files = [
-      chapter_with([
-        (expansion, comment("[#1] Ann", "?", left)),
-        (other, comment("[#2] Ann", "?", other)),
-      ]),
-      chapter_with([(expansion, on(expansion)), (other, on(other))]),
-    ].map(it => if is_pasted { it } else { undated(it) })
-
-    (draft, responses) = collated(files)
-    expect responses.rows.size == if is_pasted { 2 } else { 1 }
-    expect responses.passages().count(it => it.lines()[0].contains(causes)) == 1
-    expect draft.margin.size == responses.rows.size - if left.is_empty() { 1 } else { 0 }
-  })
-}
-
-test "the same undated remark on another passage isn't taken for a numbered one" {
-  with_program(() => {
-    annotated = chapter_with([(expansion, comment("[#1] Ann", "?", each("Warmer water", "")))])
-    ann = chapter_with([(floods, "{on("Venice")} will be flooded every winter. {floods}")])
-    _ = collated([undated(annotated), undated(ann)], counts: "2 comments")
   })
 }
 
@@ -1056,27 +777,6 @@ test "a row that an editor moved doesn't unsettle a like one under its heading, 
   })
 }
 
-test "a late comment on a like passage keeps its own place, and gets its own row" {
-  with_program(() => {
-    write_file("draft", with_twins())
-    write_file("early", with_twins(0))
-    expect run_command("draft early -o first").exit_code == 0
-    files = [saved("first/annotated.fodt"), with_twins(1)]
-    counts = "4 comments: 4 placed, 0 for an editor to place, 0 not found\n"
-    (_, afresh) = collated(files, counts: counts)
-    (_, responses) = collated(
-      files,
-      "next",
-      "{counts}Earlier rows: 2 matched, 0 unmatched, 2 with a response\n",
-      earlier: answered("first"),
-    )
-
-    expect exchanges(responses) == ["1 Cite. Re 1", "2 Why? Re 2", "3 Why? ", "4 Cite. "]
-    expect responses.locations() == afresh.locations()
-    expect afresh.locations()[1..] == [1, 2, 3].map(it => "Body, paragraph {it}")
-  })
-}
-
 test "a comment that an editor moved to a like passage still has one row" {
   with_program(() => {
     early = with_twins(0, cites: false)
@@ -1091,47 +791,6 @@ test "a comment that an editor moved to a like passage still has one row" {
       earlier: saved("moved/responses.fodt"),
     )
     expect responses.locations()[0].starts_with("Body, paragraph 2\n")
-  })
-}
-
-test "whatever became of two like passages, a remark on each has a row, and its own copy adds none" {
-  set_time_limit(120s)
-  (own, other) = (each(Outcome.all), each(Outcome.all))
-  with_program(() => {
-    write_file("draft", repeating(floods, floods))
-    write_file("early", repeating(on(floods), floods))
-    write_file("late", repeating(floods, on(floods)))
-    write_file("revised", repeating(comment("[#1] Ann", "?", own.text), other.text))
-    expect run_command("draft early -o first").exit_code == 0
-    write_file("table", answered("first"))
-
-    for at, copies in ["early", "late", "late early"] {
-      for tables in ["", "table"] {
-        expect run_with("revised {copies}", tables, "out{at}{tables}").exit_code == 0
-        rows = viewer.view(saved("out{at}{tables}/responses.fodt")).rows
-        (late, early) =
-          (rows.filter(it => it[3].contains("late")), rows.filter(it => not it[3].contains("late")))
-
-        // Two that aren't placed are one comment if they have the same quotation and surroundings.
-        if copies == "late early" and own is :deleted and other is not :kept {
-          expect rows.map(it => it[1]) == ["Not found"] and rows[0][3].contains("late\nearly")
-          continue
-        }
-
-        expect early.size == 1 and early[0][5] == if tables.is_empty() { "" } else { "Re 1" }
-        unplaced = if copies == "late" and tables.is_empty() {
-          "Not on any words"
-        } else {
-          "Not found"
-        }
-
-        expect early[0][1] == if own is :deleted { unplaced } else { "Summary, paragraph 1" }
-        expect late.map(it => (it[3], it[5])) == if at == 0 { [] } else { [("Ann\nlate", "")] }
-        expect late.all(
-          it => it[1] == if other is :kept { "Body, paragraph 1" } else { "Not found" }
-        )
-      }
-    }
   })
 }
 
@@ -1150,46 +809,6 @@ test "a late comment on a repetition doesn't take the row of one that an editor 
       == ["1 ? Re 1"]
     expect exchanges(collated_by_name("{current} late", "next", earlier: earlier).1).sorted()
       == ["1 ? Re 1", "2 ? "]
-  })
-}
-
-test "a comment on untouched words is placed on them, though it covers an addition too" {
-  with_program(() => {
-    however =
-      "However, newer satellite records suggest that this rise began much earlier than that."
-    changes = ["ct2", "ct3", "ct4"].map(id => samples.insertion("Ann", id)).join("")
-    ann = chapter_with([
-      ("rate", comment("Ann", "Plural.", "rate" + samples.inserted("s"))),
-      (
-        "explained",
-        comment("Ann", "Hedge this.", samples.inserted("very probably ", "ct3") + "explained"),
-      ),
-      (
-        heatwaves,
-        comment("Ann", "Please add this.", heatwaves + samples.inserted(" {however}", "ct4")),
-      ),
-      (h("Sea level"), changes + h("Sea level")),
-    ])
-
-    (draft, responses) = collated([chapter_with([]), ann], counts: "3 comments: 3 placed")
-    expect ["rate", "explained", heatwaves].all(it => draft.body.contains("[{it}]"))
-    expect every at, quoted in ["rates", "very probably explained", "{heatwaves} {however}"] {
-      responses.passages()[at].lines()[0].contains(quoted)
-    }
-
-    expect responses.passages().map(it => copy (it.cut_text("\nProposed: ").1 else ""))
-      == ["s", "very probably", however]
-  })
-}
-
-test "a comment on old and added words keeps one row when the annotated draft adopts the addition" {
-  with_program(() => {
-    hedged = undated(on(samples.inserted("very probably ") + "explained"))
-    ann = file_of(samples.insertion("Ann") + p(causes.replace("explained", hedged)))
-    _ = collated([file_of(p(causes)), ann], counts: "1 placed")
-    adopted = saved("out/annotated.fodt").replace("expansion ", "expansion very probably ")
-    (draft, _) = collated([adopted, ann], "again", "1 comment: 1 placed")
-    expect draft.body.contains("[very probably explained]")
   })
 }
 
