@@ -1,6 +1,6 @@
 import ./formatted { Look }
 import ./samples {
-  Step, automatic, chapter_in, comment, document_of, file_of, footnote, in_style, p, raised, style,
+  Step, automatic, chapter_in, comment, file_of, footnote, in_style, p, raised, style,
 }
 import ./sightings { Sighting }
 

@@ -1,4 +1,4 @@
-import ./samples { chapter_in, document_of, p }
+import ./samples { chapter_in, p }
 
 type Rule = rough | possible | likely | full
 

@@ -1,5 +1,5 @@
 import ./formatted { Formatted }
-import ./samples { chapter_in, chapter_of, document_of, footnote, p }
+import ./samples { chapter_in, chapter_of, footnote, p }
 
 fn span(start: Size, end: Size) -> Span { Span { story: 0, start, end } }
 

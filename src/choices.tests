@@ -1,4 +1,4 @@
-import ./samples { chapter_in, document_of, excerpt, footnote, p }
+import ./samples { chapter_in, excerpt, footnote, p }
 
 // Returns each place that the line gives or offers, as its first word's position and its text.
 fn chosen(line: Str, seen: Excerpt = excerpt("", "lakes", "")) -> List<Text>? {

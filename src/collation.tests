@@ -1,7 +1,7 @@
-import ./document { Comment, Document, Position, Run, Story }
+import ./document { Comment, Document }
 import ./formatted { Formatted, Look }
 import ./placement { Place }
-import ./samples { chapter_in, document_of, footnote, p, story_of }
+import ./samples { chapter_in, footnote, p, story_of }
 
 const timed = "2026-11-02T09:30:00"
 
@@ -25,7 +25,7 @@ test "a comment in several copies has one entry" {
     == [(Place.gone, [1, 2])]
 }
 
-test "so does one that was carried to a draft in which its passage changed" {
+test "a comment that was carried to a draft in which its passage changed has one entry" {
   expect collated([seen(1, :gone, "oceans"), seen(2, at(1, 2)), seen(3, at(1, 3))])
     == [(at(1, 2), [1, 2, 3])]
 }
@@ -82,7 +82,7 @@ test "a comment that's tied in one copy goes to the editor, whichever copy comes
   expect collated(all[first..] + all[..first]).map(it => it.0) == [tie]
 }
 
-test "one that was left in an emptied paragraph goes to the editor, with the words that it was on" {
+test "a comment in an emptied paragraph goes to the editor, with the words that it was on" {
   all = [seen(1, :outside, ""), seen(2, :gone)]
   first = each(0..2)
   entries = collate(all[first..] + all[..first], Chapter([]))

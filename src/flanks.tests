@@ -1,4 +1,4 @@
-import ./samples { chapter_in, document_of, excerpt, p }
+import ./samples { chapter_in, excerpt, p }
 
 fn flanks_of(before: Str, after: Str) -> Flanks {
   Flanks { before: keys(before), after: keys(after) }

@@ -83,7 +83,7 @@ test "a deleted sentence isn't mistaken for its repetition in the summary" {
   check("Summary\n{sea_rise}\nFindings\n[{sea_rise}]", "Summary\n{sea_rise}\n{wildfire}")
 }
 
-test "nor is a word in the middle of a long one" {
+test "a word in the middle of a long deleted sentence isn't mistaken for its repetition" {
   long = "{arctic} {wildfire} {sea_rise} {maize} {monsoon}".replace(".", ",") + " and so on."
   marked = long.replace("sea level", "[sea] level")
   summary = "In summary, these are the key findings. {long} The chapter has more about each.\n"
@@ -132,7 +132,7 @@ test "two equally good locations are a tie" {
   check(paragraph, "{arctic} [{sea_rise}] [{sea_rise}] {monsoon}")
 }
 
-test "so are two that each kept one side of the surroundings" {
+test "two locations that each kept one side of the surroundings are a tie" {
   check(
     "{arctic} [{sea_rise}] {monsoon}",
     "{arctic} [{sea_rise}] {wildfire} {maize} [{sea_rise}] {monsoon}",
@@ -148,14 +148,14 @@ test "if one of two repetitions survives, and nothing says which, an editor is a
   ) == :tied([Span { story: 0, start: 13, end: 26 }])
 }
 
-test "so is one if even their surroundings were the same, as two footnotes' may be" {
+test "an editor is asked if one of two repetitions is left, and their surroundings were the same" {
   note = story_of(sea_rise)
   whole = Span { story: 0, start: 0, end: 13 }
   passage = each(whole, Span { ..whole, start: 2, end: 4 })
   expect located(Chapter([note, note]), passage, Chapter([note])) == :tied([passage])
 }
 
-test "nor does one of two like notes take the comment of the other, which was reworded" {
+test "one of two like notes doesn't take the comment of the other, which was reworded" {
   note = story_of(sea_rise)
   draft = Chapter([story_of(sea_rise.replace("faster after 1900", "more since 1970")), note])
   expect located(Chapter([note, note]), Span { story: 0, start: 0, end: 13 }, draft) is :tied(_)
@@ -368,7 +368,10 @@ test "whole sentences are found, from first to last, whatever was added between 
   check(setting.around("[{was}]", false), setting.around("[{now}]", true))
 }
 
-test "if they're in two such places, neither is chosen" (growths: Growths, setting: Setting) {
+test "if whole sentences are in two places that grew alike, neither is chosen" (
+  growths: Growths,
+  setting: Setting,
+) {
   (was, now) = before_and_after(growths)
   half = story_of(setting.around(now, true))
   source = chapter_of(setting.around(was, false))

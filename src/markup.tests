@@ -25,7 +25,7 @@ test "comments and new styles may be added, and a list for the styles" {
   expect passes(draft(before), commented(draft(after)))
 }
 
-test "nothing else may be added, removed or changed" {
+test "only comments and styles may be added, and nothing may be removed or changed" {
   before = draft(common(style("Emphasis", italic)))
   (from, to) = each(
     ("italic", "normal"),

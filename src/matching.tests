@@ -1,5 +1,5 @@
 import ./cells { Cell, Mark, Paragraph }
-import ./document { Comment, Document, Position, Remark, Run, Story }
+import ./document { Comment, Document, Remark }
 import ./formatted { Formatted }
 import ./locations { Location }
 import ./prose { shading }

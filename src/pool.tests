@@ -17,7 +17,7 @@ test "spacing, blank paragraphs and a paragraph's style make no other response" 
   expect row.response == first.rows[1].response and row.answered_in == ["a"]
 }
 
-test "a response's looks and links do, and so does being only some of a paragraph" {
+test "other looks or links make another response, and so does being only some of a paragraph" {
   responses: List<Text> = [
     "Not 103",
     "103",

@@ -1,6 +1,6 @@
 import ./document { Comment, Document, Remark, Story }
 import ./formatted { Level, Look }
-import ./samples { chapter_in, document_of, p }
+import ./samples { chapter_in, p }
 import ./viewer
 
 fn span(start: Size, end: Size) -> Span { Span { story: 1, start, end } }

@@ -1,6 +1,6 @@
 import ./brackets { unmarked }
 import ./flat_xml
-import ./prose { deltas, fire, ice, rain }
+import ./prose { deltas, fire, ice, islands, rain }
 import ./samples { Step, chapter_in, comment, document_of, footnote, p, pin, tangled }
 import ./struck
 
@@ -21,7 +21,7 @@ test "a comment on a point goes with the word beside it" {
     == (samples.excerpt("The ", "seas", " rise."), "seas")
 }
 
-test "so does one on a space, of any kind" {
+test "a comment on a space of any kind goes with the word beside it" {
   expect sight(
     p("The seas{comment("Ann", "?", each(" ", "\u{a0}"))}rise."),
     p("The seas rise."),
@@ -79,7 +79,7 @@ test "a numbered comment that covers no word is gone, wherever it is and whateve
   expect sighting.excerpt.quotation.plain == left.replace("</text:p><text:p>", "\n")
 }
 
-test "one that still has some of a word, or a whole sign, is placed" {
+test "a numbered comment that still has some of a word, or a whole sign, is placed" {
   (marked, word) = each(("se", "rise"), ("2", "2"), ("×", "×"))
   body = p("They rise 2 × faster.".replace(marked, comment("[#1] Ann", "?", marked)))
   expect sight(body, body).1 == word
@@ -127,7 +127,7 @@ test "a whole heading or footnote isn't given up on while the draft has one of t
   expect offered(marked, holder.amid("New", title).repeat(7)).size == placement.max_contenders
 }
 
-test "it has to be whole, of the same kind and of just those words" {
+test "a heading or footnote is only offered if it was marked whole, and has a namesake of its kind" {
   (holder, other) = each((Holder.heading, Holder.footnote), (Holder.footnote, Holder.heading))
   whole = holder.amid("Old", comment("Ann", "?", "Own data"))
   expect offered(whole, other.amid("New", "Own data") + p("Own data")).is_empty()
@@ -136,7 +136,7 @@ test "it has to be whole, of the same kind and of just those words" {
   expect offered(part, holder.amid("New", "Data") + holder.amid("Too", "Our data")).is_empty()
 }
 
-test "one that the copy had elsewhere doesn't count, unless it's unclear which of them is left" {
+test "a namesake that the copy had elsewhere doesn't count, unless it's unclear which is left" {
   holder = each(Holder.all)
   title = numbered_words("Title", each(1, 2))
   (own, other) = (holder.amid("Own", comment("Ann", "?", title)), holder.amid("Other", title))
@@ -159,7 +159,7 @@ test "among hundreds of like footnotes, only the one that hangs from the same te
 data Added { site: Text, text: Text, beside: Text = "", adopted: Text = "" }
 
 fn ways_to_add() -> List<Added> {
-  (islands, enter) = ("Small islands face the greatest risk.", "</text:p><text:p>")
+  enter = "</text:p><text:p>"
   ways: List<(Text, Text, Text, Text)> = [
     ("{ice} *{rain} {fire}", "[{islands}] ", "Monsoon", islands),
     ("{ice}* {rain} {fire}", " [{islands}]", "1979.", islands),
@@ -204,7 +204,7 @@ test "a comment on added text goes with the word beside its point, until the dra
   expect added.placed_in(news + p("Nothing of it is left.")) is none
 }
 
-test "it's on the adopted text even if that was reworded, or the sentence after it moved or went" {
+test "a comment is on its adopted text even if that was reworded, or the next sentence moved or went" {
   added = ways_to_add()[0]
   adopted = added.adopted.replace("greatest", each("greatest", "highest"))
   expect added.placed_in(p("{ice} {adopted} {each(copy rain, copy fire, "{fire} {rain}")}"))
@@ -245,7 +245,7 @@ test "a comment on typed-over words is on the old ones, until the draft has the 
   expect typed_over(site, was, typed, current.replace("*", typed)) == on_new
 }
 
-test "it isn't on other words in that spot, or on the new words in another" {
+test "a comment on typed-over words isn't on others in that spot, or on the new ones in another" {
   site = "{ice.replace("1979", "[*]")} {rain}"
   current = p("{ice.replace("1979", "1985")} {rain} Snow has thinned since 1980.")
   expect typed_over(site, "1979", "1980", current) is none
@@ -321,13 +321,14 @@ test "whatever a reviewer adds within their passage, it's on the draft's words a
   }
 }
 
-test "such a comment is on no other words than its own, and on the addition only at its point" {
-  islands = "Small islands face the greatest risk from storms and floods by the end of the century."
-  added = Added { site: "{ice} [{rain}*] {fire}", text: " {islands}" }
-  expect added.placed_in(p("{ice} {rain} {fire}") + p("{deltas} {islands}")) == rain
+test "a comment on old and added words is on no others, and on the addition only at its point" {
+  proposal =
+    "Small islands face the greatest risk from storms and floods by the end of the century."
+  added = Added { site: "{ice} [{rain}*] {fire}", text: " {proposal}" }
+  expect added.placed_in(p("{ice} {rain} {fire}") + p("{deltas} {proposal}")) == rain
   expect added.placed_in(p("{ice} {rain} {deltas} {fire}")) == rain
   expect added.placed_in(p("{ice} {fire}")) is none
-  reworded = "{rain} {islands.replace("greatest", "highest")}"
+  reworded = "{rain} {proposal.replace("greatest", "highest")}"
   expect added.placed_in(p("{ice} {reworded} {fire}")) == reworded
 
   hedged = Added { ..added, site: "{ice} {rain.replace("likely", "[*likely]")}", text: "very " }

@@ -2,8 +2,8 @@
 import random
 import server/scenarios { CommandResult, read_file, run_command, write_file }
 import ../main { with_program }
-import ../prose { carbon, causes, expansion, ice, rain, seas, venice_floods }
-import ../samples { automatic, comment, file_of, in_style, p, raised }
+import ../prose { carbon, causes, expansion, ice, rain, venice_floods }
+import ../samples { comment, file_of, in_style, p }
 import ../typist { Typist }
 import ./drafts { chapter_with, copy_saying, copy_with_proposals, on, regions, with_review }
 import ./filled_tables { answered, resaved }

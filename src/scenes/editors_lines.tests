@@ -1,7 +1,7 @@
 // The "Place:" lines with which an editor places a comment.
 import server/scenarios
 import ../main { with_program }
-import ../prose { deltas, floods, ice, rain, rate, rose, venice_floods }
+import ../prose { floods, ice, rain, rate, rose, venice_floods }
 import ../samples { comment, file_of, p }
 import ../viewer
 import ./drafts { chapter_with, h, on, regions, wet, with_twins }

@@ -1,5 +1,5 @@
 // Does to a saved response table what its authors and editors would.
-import ../samples { automatic, p, style }
+import ../samples { p, style }
 import ./runs { saved }
 
 // Returns a saved table in which each empty response is "Re" and its row's number.

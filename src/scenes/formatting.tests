@@ -1,9 +1,10 @@
 // Superscripts, subscripts and strike-through, in comments and in quotations.
 import random
 import server/scenarios
+import ../brackets { unmarked }
 import ../flat_xml
 import ../main { with_program }
-import ../prose { carbon, fire, ice, rain, rose, seas }
+import ../prose { fire, ice, rain }
 import ../samples {
   automatic, comment, common, file_of, in_style, italic, lowered, p, raised, struck_through, style,
 }
@@ -116,7 +117,7 @@ test "any comment reads as its reviewer wrote it, and the chapter looks as it di
     written = Set.of(wordings.map(lines => typist.as_viewed(lines))).keys().sorted()
     for (draft, responses) in [first, again] {
       expect draft.margin.sorted() == written and responses.comments() == draft.margin
-      expect draft.body.replace("[", "").replace("]", "") == viewer.view(current).body
+      expect unmarked(draft.body) == viewer.view(current).body
     }
   })
 }

@@ -2,7 +2,7 @@
 import server/scenarios { run_command, write_file }
 import ../main { with_program }
 import ../prose { carbon, causes, drought, floods, ice, rose, shading, soils }
-import ../samples { comment, file_of, p }
+import ../samples { file_of, p }
 import ./drafts { chapter_with, h, on, regions, repeating, undated }
 import ./filled_tables { answered, with_lines }
 import ./runs { collated, collated_by_name, exchanges, run_with }

@@ -2,7 +2,7 @@
 import server/scenarios
 import ../main { with_program }
 import ../prose { century, drought, fire, ice, rain, rate, rose, soils }
-import ../samples { comment, file_of, p, style }
+import ../samples { comment, file_of, p }
 import ./drafts { chapter_with, copy_with_phrases, h }
 import ./runs { collated }
 

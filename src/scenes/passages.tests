@@ -1,7 +1,7 @@
 // Where a comment goes when its passage was reworded, moved, repeated or deleted.
 import server/scenarios
 import ../main { with_program }
-import ../prose { carbon, causes, century, drought, floods, heatwaves, ice, rate, rose, soils }
+import ../prose { carbon, causes, century, drought, floods, heatwaves, rate, rose, soils }
 import ../samples { comment, file_of, grid, p }
 import ../viewer
 import ./drafts { chapter_with, copy_with_phrases, h, on, pathways }
@@ -10,11 +10,8 @@ import ./runs { collated, new_wordings }
 with scenarios
 
 const low_path = "Under SSP1-2.6, sea level is likely to rise by 0.44 m by the end of the century."
-
 const high_path = "Under SSP5-8.5, sea level is likely to rise by 0.77 m by the end of the century."
-
 const in_africa = "In Africa, crop yields are likely to fall by 20% by the end of the century."
-
 const in_asia = "In Asia, crop yields are likely to fall by 10% by the end of the century."
 
 // Returns a file that has this markup between two paragraphs that never change.
@@ -24,25 +21,23 @@ fn amid(body: Str) -> Text {
 
 test "a paragraph that grew is found, unless it's now there twice or not at all" {
   with_program(() => {
-    thaw = "Permafrost thaw releases carbon dioxide and methane to the atmosphere."
-    first = "Global mean sea level rose by 0.20 m between 1901 and 2018."
     added = "New evidence from satellite gravimetry, published after the first review, shows that "
       + "the loss of ice from Greenland and Antarctica has quadrupled, and that it now outweighs "
       + "every other contribution to the observed rise."
-    second = "The rate of rise has increased since the 1960s (high confidence)."
-    heat = "Marine heatwaves have doubled in frequency since the 1980s."
-    ann = file_of(p(thaw) + p(comment("Ann", "Needs a reference.", "{first} {second}")) + p(heat))
-    grown = p(thaw) + p("{first} {added} {second}") + p(heat)
+    ann = file_of(
+      p(carbon) + p(comment("Ann", "Needs a reference.", "{rose} {rate}")) + p(heatwaves)
+    )
+    grown = p(carbon) + p("{rose} {added} {rate}") + p(heatwaves)
 
     (draft, once) = collated([file_of(grown), ann], "once")
-    expect draft.body == "{thaw}\n[{first} {added} {second}]\n{heat}"
-    expect new_wordings(once) == ["{first} {added} {second}"]
+    expect draft.body == "{carbon}\n[{rose} {added} {rate}]\n{heatwaves}"
+    expect new_wordings(once) == ["{rose} {added} {rate}"]
 
     (_, twice) = collated([file_of(grown + grown), ann], "twice")
     expect twice.locations()[0].starts_with("One of these:\nParagraph 2\n")
     expect twice.locations()[0].contains("\nParagraph 5\n")
 
-    (_, replaced) = collated([file_of(p(thaw) + p(added) + p(heat)), ann], "replaced")
+    (_, replaced) = collated([file_of(p(carbon) + p(added) + p(heatwaves)), ann], "replaced")
     expect replaced.locations() == ["Not found"]
   })
 }

@@ -1,7 +1,7 @@
 // What a row quotes, and when it shows the present wording.
 import server/scenarios
 import ../main { with_program }
-import ../prose { causes, century, expansion, floods, heatwaves, ice, rose }
+import ../prose { causes, century, expansion, floods, heatwaves, ice }
 import ../samples { comment, file_of, p }
 import ./drafts { chapter_with, undated }
 import ./runs { collated, new_wordings }
@@ -23,7 +23,7 @@ test "a passage that changed at its start shows its new wording, and part of a w
         "The models agree that it is unlikely that the ice sheet will recover within this century."
       )
       + p("Over the same years the deep water changed by −0.5 °C in the western basin.")
-      + p("Marine heatwaves have doubled in frequency since the 1980s.")
+      + p(heatwaves)
     reviewed = current
       .replace("15 mm", comment("Ann", "Give a range.", "5 mm"))
       .replace("unlikely that the ice", comment("Ann", "Too strong.", "likely that the ice"))

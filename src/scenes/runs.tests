@@ -58,9 +58,7 @@ pub fn run_with(files: Str, tables: Str, folder: Str) -> CommandResult {
 
 pub fn saved(path: Str) -> Text { read_file(path) else panic("it was written") }
 
-pub fn output(path: Str) -> document.Document {
-  document.read(flat_xml.parse(read_file(path) else panic("it was written")))
-}
+pub fn output(path: Str) -> document.Document { document.read(flat_xml.parse(saved(path))) }
 
 pub fn margin(path: Str) -> List<Text> {
   found = output(path)

@@ -1,9 +1,7 @@
 // Comments on struck, typed-over and added text, before and after the draft adopts it.
 import server/scenarios
 import ../main { with_program }
-import ../prose {
-  causes, deltas, expansion, fire, floods, heatwaves, ice, islands, rain, rate, rose,
-}
+import ../prose { causes, deltas, fire, floods, heatwaves, ice, islands, rain, rose }
 import ../samples { automatic, comment, file_of, in_style, lowered, p, raised, style }
 import ../viewer
 import ./drafts { chapter_with, copy_with_proposals, h, on, undated }
