@@ -1,7 +1,7 @@
 // Comments on figures, shapes, page headers, headings and footnotes.
 import server/scenarios
 import ../main { with_program }
-import ../prose { century, drought, fire, ice, rain, rate, rose, soils }
+import ../prose { causes, century, drought, fire, floods, heatwaves, ice, rain, rate, rose, soils }
 import ../samples { comment, file_of, p }
 import ./drafts { chapter_with, copy_with_phrases, h }
 import ./runs { collated }
@@ -104,5 +104,29 @@ test "a comment on a short heading or footnote that's still there goes to the ed
     expect responses.comments() == ["Which data?", "Rename this.", "Merge this."]
     expect responses.locations()[0] == "Possibly here:\nSea level, paragraph 1\nOwn data."
     expect responses.locations()[1].starts_with("Possibly here:\nLand, heading\n")
+  })
+}
+
+test "comments in a text box and on a citation are placed, beside the draft's own" {
+  with_program(() => {
+    cited = "<text:bibliography-mark>(Li et al., 2021)</text:bibliography-mark>"
+    text_box = p("Box 1: small islands face the greatest risk from storms.")
+    body = p(rose.replace("0.20 m", comment("Lead", "Update this.", "0.20 m")))
+      + p(causes.replace(".", " {cited}."))
+      + p("<draw:frame><draw:text-box>{text_box}</draw:text-box></draw:frame>{floods}")
+      + p(heatwaves)
+    marked = body
+      .replace(cited, comment("Ann", "Too old.", cited))
+      .replace("the greatest risk", comment("Ann", "Says who?", "the greatest risk"))
+    title = "Second order draft"
+    (_, responses) = collated(
+      [
+        Aside.header.in_file(title, p(soils) + body),
+        Aside.header.in_file(comment("Ann", "Wrong order.", title), marked),
+      ],
+      counts: "4 comments: 3 placed, 1 for an editor to place, 0 not found",
+    )
+
+    expect responses.comments() == ["Update this.", "Too old.", "Says who?", "Wrong order."]
   })
 }

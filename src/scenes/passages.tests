@@ -2,7 +2,7 @@
 import server/scenarios
 import ../main { with_program }
 import ../prose { carbon, causes, century, drought, floods, heatwaves, rate, rose, soils }
-import ../samples { comment, file_of, grid, p }
+import ../samples { automatic, comment, file_of, grid, in_style, p, raised, style }
 import ../viewer
 import ./drafts { chapter_with, copy_with_phrases, h, on, pathways }
 import ./runs { collated, new_wordings }
@@ -139,5 +139,47 @@ test "a comment on a deleted row isn't put on a like one" {
       counts: "2 comments: 1 placed, 0 for an editor to place, 1 not found",
     )
     expect draft.margin == ["Not in the north."] and draft.rows[2][3] == "[{down}]"
+  })
+}
+
+test "sentences are told apart across an abbreviation, and end at a raised citation" {
+  with_program(() => {
+    low = "Under SSP1 (Li et al. 2021), sea level is likely to rise by 0.44 m by 2100."
+    high = "Under SSP5 (Li et al. 2021), sea level is likely to rise by 0.77 m by 2100."
+    cited = rose + in_style("Up", "12")
+    added = "New satellite records, published after the first review, show that the loss of ice "
+      + "from Greenland and Antarctica has quadrupled, and that it now outweighs every other cause."
+    current = p("{high} {low}")
+      + p(carbon)
+      + p("{cited} {added} {rate}")
+      + p("{soils} {floods}")
+      + p("{heatwaves} Wheat yields fall {century}.")
+    ann = p("{low.replace("likely", comment("Ann", "Too weak.", "likely"))} {high}")
+      + p(carbon)
+      + p(comment("Ann", "Cite more.", "{cited} {rate}"))
+      + p(
+        "{soils} Venice floods every winter, e.g. {comment("Ann", "Late.", "{century}.")} {floods}"
+      )
+      + p(heatwaves)
+    styles = automatic(style("Up", raised))
+    (draft, _) = collated(
+      [current, ann].map(it => file_of(p(causes) + it + p(drought), styles)),
+      counts: "3 comments: 2 placed, 1 for an editor to place, 0 not found",
+    )
+
+    expect draft.body.contains(low.replace("likely", "[likely]"))
+    expect draft.body.contains("[{rose}^1^2 {added} {rate}]")
+  })
+}
+
+test "a comment on a cell goes to the editor if its table is now there twice" {
+  with_program(() => {
+    was = grid("Region | Risk; Asia | {on("High")}; Africa | High")
+    now = grid("Region | Risk; Africa | High; Asia | High")
+    (before, after) = (p("In 2050:"), p("All are projections."))
+    _ = collated(
+      [amid((before + now + after).repeat(2)), amid(before + was + after)],
+      counts: "1 comment: 0 placed, 1 for an editor to place, 0 not found",
+    )
   })
 }

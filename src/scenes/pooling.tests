@@ -1,7 +1,6 @@
 // Pooling several authors' copies of a table.
 import server/scenarios { CommandResult, read_file, write_file }
 import ../prose { floods }
-import ../samples
 import ../viewer
 import ./drafts { with_first_round }
 import ./filled_tables { share, with_lines, without_rows }

@@ -1,7 +1,7 @@
 // Comments on struck, typed-over and added text, before and after the draft adopts it.
 import server/scenarios
 import ../main { with_program }
-import ../prose { causes, deltas, fire, floods, heatwaves, ice, islands, rain, rose }
+import ../prose { carbon, causes, deltas, fire, floods, heatwaves, ice, islands, rain, rose }
 import ../samples { automatic, comment, file_of, in_style, lowered, p, raised, style }
 import ../viewer
 import ./drafts { chapter_with, copy_with_proposals, h, on, undated }
@@ -204,5 +204,24 @@ test "a comment on old and added words keeps one row when the annotated draft ad
     adopted = saved("out/annotated.fodt").replace("expansion ", "expansion very probably ")
     (draft, _) = collated([adopted, ann], "again", "1 comment: 1 placed")
     expect draft.body.contains("[very probably explained]")
+  })
+}
+
+test "a comment on an addition and a replacement follows both, one or neither into the draft" {
+  // Ann adds a word before `kept`, and types over the word after it.
+  (sentence, added, kept, was, typed, now) = each(
+    (rose[..], "probably ", "rose by ", "0.20", "0.25", "probably rose by 0.25"),
+    (causes[..], "alone ", "explained ", "half", "most", "explained most"),
+    (carbon[..], "slowly ", "releases ", "carbon", "sulfur", "releases carbon"),
+  )
+
+  with_program(() => {
+    changes =
+      samples.deletion("Ann", was) + samples.insertion("Ann") + samples.insertion("Ann", "ct3")
+    edited = samples.inserted(added, "ct3") + kept + samples.marker + samples.inserted(typed)
+    ann = file_of(changes + p(sentence.replace(kept + was, on(edited))) + p(heatwaves))
+    current = file_of(p(sentence.replace(kept + was, now)) + p(heatwaves))
+    (draft, _) = collated([current, ann], counts: "1 comment: 1 placed")
+    expect draft.body.contains("[{now}]")
   })
 }
