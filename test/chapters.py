@@ -6,6 +6,8 @@ import itertools
 import random
 from dataclasses import dataclass, replace
 
+import harness
+
 rng = random.Random(1)
 word_ids = itertools.count()
 VOCABULARY = [f"w{rank}" for rank in range(1, 5000)]
@@ -13,9 +15,6 @@ FREQUENCIES = list(itertools.accumulate(1 / rank for rank in range(1, 5000)))
 OPENINGS = ["It is very likely that the", "There is high confidence that", "", "", "", ""]
 ENDINGS = ["(high confidence).", "by the end of the 21st century.", "today.", "overall."]
 STOCK_NOTE = "See the glossary for a definition of this term."
-NAMESPACES = {name: f"urn:oasis:names:tc:opendocument:xmlns:{name}:1.0" for name in ("office", "text", "table", "style")}
-NAMESPACES["dc"] = "http://purl.org/dc/elements/1.1/"
-NAMESPACES["fo"] = "urn:oasis:names:tc:opendocument:xmlns:xsl-fo-compatible:1.0"
 
 # A look is written as a mark before each character that has it, as in "CO_2". Italics get no mark.
 LOOKS = {"^": 'style:text-position="super 58%"', "_": 'style:text-position="sub 58%"',
@@ -173,9 +172,6 @@ def write(path, draft, names, starts, ends):
         rows = ("".join(f"<table:table-cell>{line('p', cell)}</table:table-cell>" for cell in row) for row in block.parts)
         return f"<table:table>{''.join(f'<table:table-row>{row}</table:table-row>' for row in rows)}</table:table>\n"
 
-    declarations = " ".join(f'xmlns:{name}="{uri}"' for name, uri in NAMESPACES.items())
     styles = "".join(f'<style:style style:name="{name}" style:family="text"><style:text-properties {LOOKS[look]}/></style:style>'
                      for look, name in names.items())
-    with open(path, "w", encoding="utf-8") as file:
-        file.write(f"<office:document {declarations}><office:automatic-styles>{styles}</office:automatic-styles>"
-                   f"<office:body><office:text>{''.join(map(block_markup, draft))}</office:text></office:body></office:document>")
+    harness.save(path, "".join(map(block_markup, draft)), styles)

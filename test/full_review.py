@@ -4,41 +4,29 @@
 The script makes the edits itself, so it knows where each passage went. It reads the results with
 code of its own.
 """
-import itertools
-import os
-import random
 import subprocess
 import time
 from collections import Counter
 from xml.etree import ElementTree
 from xml.sax.saxutils import escape
 
+import harness
+from chapters import ENDINGS, OPENINGS, new_words, random_text, rng
+from harness import OFFICE, TABLE, TEXT, save
+
 COPIES = 200
 SENTENCES = 3000
 COMMENTS_PER_COPY = 25
-NAMESPACES = {name: f"urn:oasis:names:tc:opendocument:xmlns:{name}:1.0" for name in ("office", "text", "table")}
-NAMESPACES["dc"] = "http://purl.org/dc/elements/1.1/"
-OFFICE, TEXT, TABLE, DC = ("{" + uri + "}" for uri in NAMESPACES.values())
-
-rng = random.Random(1)
-word_ids = itertools.count()
-VOCABULARY = [f"w{rank}" for rank in range(1, 5000)]
-FREQUENCIES = list(itertools.accumulate(1 / rank for rank in range(1, 5000)))
-OPENINGS = ["It is very likely that the", "There is high confidence that", "", "", "", ""]
-ENDINGS = ["(high confidence).", "by the end of the 21st century.", "today.", "overall."]
-
-
-def sentence_of(spellings):
-    """A word is an id and a spelling. It keeps its id from one draft to the next."""
-    return [(next(word_ids), spelling) for spelling in spellings]
-
-
-def random_words(count):
-    return rng.choices(VOCABULARY, cum_weights=FREQUENCIES, k=count)
+PROGRAM = harness.start()
 
 
 def new_sentence():
-    return sentence_of(rng.choice(OPENINGS).split() + random_words(rng.randint(8, 30)) + rng.choice(ENDINGS).split())
+    """A word is an id and a spelling. It keeps its id from one draft to the next."""
+    return new_words(f"{rng.choice(OPENINGS)} {random_text(8, 30)} {rng.choice(ENDINGS)}")
+
+
+def text_of(sentences):
+    return " ".join(spelling for sentence in sentences for _, spelling in sentence)
 
 
 def revised(draft):
@@ -50,7 +38,7 @@ def revised(draft):
             continue
         if fate < 0.20:
             at = rng.randrange(len(sentence) - 3)
-            sentence = sentence[:at] + sentence_of(random_words(rng.randint(0, 3))) + sentence[at + rng.randint(0, 3):]
+            sentence = sentence[:at] + new_words(random_text(0, 3)) + sentence[at + rng.randint(0, 3):]
         (arriving if fate > 0.97 else kept).append(sentence)
     for sentence in arriving + [new_sentence() for _ in range(len(draft) // 20)]:
         kept.insert(rng.randrange(len(kept)), sentence)
@@ -64,13 +52,7 @@ def write(path, draft, marks):
         sentences = (" ".join(spelling.join(marks[id]) if id in marks else spelling for id, spelling in sentence)
                      for sentence in draft[at:at + 5])
         paragraphs.append("<text:p>" + " ".join(f'<text:span text:style-name="T1">{it}</text:span>' for it in sentences) + "</text:p>\n")
-    save(path, paragraphs)
-
-
-def save(path, paragraphs):
-    declarations = " ".join(f'xmlns:{name}="{uri}"' for name, uri in NAMESPACES.items())
-    with open(path, "w", encoding="utf-8") as file:
-        file.write(f"<office:document {declarations}><office:body><office:text>{''.join(paragraphs)}</office:text></office:body></office:document>")
+    save(path, "".join(paragraphs))
 
 
 def review(number, draft, covered):
@@ -103,7 +85,7 @@ def read_annotated(element, words, ranges):
 
 
 body = [new_sentence() for _ in range(SENTENCES)]
-summary = [sentence_of(spelling for _, spelling in sentence) for sentence in rng.sample(body, SENTENCES // 20)]
+summary = [new_words(text_of([sentence])) for sentence in rng.sample(body, SENTENCES // 20)]
 drafts = [summary + body]
 drafts += [revised(drafts[0])]
 drafts += [revised(drafts[1])]
@@ -112,7 +94,7 @@ covered = {}
 copies = [review(number, drafts[number % 3], covered) for number in range(COPIES)]
 
 started = time.monotonic()
-subprocess.run([os.environ["PROGRAM"], "draft.fodt", *copies, copies[0], "--out", "out"], check=True)
+subprocess.run([PROGRAM, "draft.fodt", *copies, copies[0], "--out", "out"], check=True)
 current = [word for sentence in drafts[2] for word in sentence]
 print(f"{COPIES} copies of {len(current)} words took {time.monotonic() - started:.1f} s")
 
@@ -143,17 +125,12 @@ for first, *rest in paragraphs:
         rest.insert(rng.randrange(len(rest)), new_sentence())
     grown.append([first] + rest)
 
-
-def text_of(sentences):
-    return " ".join(spelling for sentence in sentences for _, spelling in sentence)
-
-
-save("grown.fodt", [f"<text:p>{text_of(sentences)}</text:p>\n" for sentences in grown])
-save("whole.fodt", [
+save("grown.fodt", "".join(f"<text:p>{text_of(sentences)}</text:p>\n" for sentences in grown))
+save("whole.fodt", "".join(
     f'<text:p><office:annotation office:name="c{at}"><text:p>{at}</text:p></office:annotation>'
     f'{text_of(sentences)}<office:annotation-end office:name="c{at}"/></text:p>'
-    for at, sentences in enumerate(paragraphs)])
-subprocess.run([os.environ["PROGRAM"], "grown.fodt", "whole.fodt", "--out", "grown"], check=True)
+    for at, sentences in enumerate(paragraphs)))
+subprocess.run([PROGRAM, "grown.fodt", "whole.fodt", "--out", "grown"], check=True)
 words, ranges = [], {}
 read_annotated(ElementTree.parse("grown/annotated.fodt").getroot(), words, ranges)
 covering = {wording: " ".join(words[start:end]) for wording, start, end in ranges.values()}

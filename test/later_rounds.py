@@ -6,7 +6,6 @@ is no part of a wording, so each comment links to its own words, which says whos
 A seed, a number of copies and a number of paragraphs may be given as arguments.
 """
 import itertools
-import os
 import random
 import re
 import subprocess
@@ -15,11 +14,12 @@ import time
 from collections import Counter, namedtuple
 from xml.etree import ElementTree
 
+import harness
+from harness import DC, OFFICE, STYLE, TABLE, TEXT, XLINK
+
 SEED, COPIES, PARAGRAPHS = map(int, sys.argv[1:] or (1, 48, 10))
 COMMENTS_PER_COPY = 25
-NAMESPACES = {name: f"urn:oasis:names:tc:opendocument:xmlns:{name}:1.0" for name in ("office", "text", "table", "style")}
-NAMESPACES |= {"dc": "http://purl.org/dc/elements/1.1/", "xlink": "http://www.w3.org/1999/xlink"}
-OFFICE, TEXT, TABLE, STYLE, DC, XLINK = ("{" + uri + "}" for uri in NAMESPACES.values())
+PROGRAM = harness.start()
 rng = random.Random(SEED)
 
 Row = namedtuple("Row", "section addresses response")
@@ -32,11 +32,7 @@ def random_words(count):
 
 
 def save(path, paragraphs):
-    declarations = " ".join(f'xmlns:{name}="{uri}"' for name, uri in NAMESPACES.items())
-    body = "".join(f"<text:p>{' '.join(words)}</text:p>\n" for words in paragraphs)
-    with open(path, "w", encoding="utf-8") as file:
-        file.write(f"<office:document {declarations}><office:body><office:text>{body}</office:text></office:body></office:document>")
-    return path
+    return harness.save(path, "".join(f"<text:p>{' '.join(words)}</text:p>\n" for words in paragraphs))
 
 
 def review(number, draft):
@@ -61,7 +57,7 @@ def collate(folder, files, *tables):
     """Returns the table's rows by their numbers."""
     started = time.monotonic()
     options = ["--out", folder] + [part for table in tables for part in ("--earlier", table)]
-    result = subprocess.run([os.environ["PROGRAM"], *files, *options], stderr=subprocess.PIPE, text=True)
+    result = subprocess.run([PROGRAM, *files, *options], stderr=subprocess.PIPE, text=True)
     assert result.returncode == 0, result.stderr
     print(f"{folder} took {time.monotonic() - started:.1f} s", flush=True)
     rows = {}

@@ -4,18 +4,19 @@
 The comments are formatted, and some cover several sentences that have since been reworded. The
 script knows where each passage went, and reads the results with code of its own.
 """
-import os
 import subprocess
 from collections import Counter, defaultdict
 from dataclasses import dataclass
 from xml.etree import ElementTree
 
 import chapters
+import harness
 from chapters import rng, tokens_in, words_in
+from harness import DC, OFFICE, STYLE, TABLE, TEXT
 
 COPIES = 60
 SECTIONS = 25
-OFFICE, TEXT, TABLE, STYLE, DC, _ = ("{" + uri + "}" for uri in chapters.NAMESPACES.values())
+PROGRAM = harness.start()
 PLACED = "Comments on the current draft"
 
 
@@ -131,7 +132,7 @@ def markup_of(element):
 
 
 def collate(draft, copies, folder):
-    subprocess.run([os.environ["PROGRAM"], draft, *copies, "--out", folder], check=True)
+    subprocess.run([PROGRAM, draft, *copies, "--out", folder], check=True)
     return Output(f"{folder}/annotated.fodt"), Output(f"{folder}/responses.fodt")
 
 
