@@ -24,6 +24,7 @@ A comment's *remark* is its author, date and wording. A *numbered* comment is on
 in an annotated draft, and its *original* is the same comment in a reviewer's copy.
 
 ### Reading the files
+- An annotated draft may be given as a draft or as a copy. Its numbered comments are collated again.
 - Replies, resolved comments and the current draft's own comments all get rows. The draft's own stay in
   it as they are, with no number in the margin.
 - A comment's wording is its characters, spaces and line breaks, and which of them are superscript,
@@ -122,9 +123,9 @@ in an annotated draft, and its *original* is the same comment in a reviewer's co
 - The draft gets a few automatic styles for the comments' formatting, under names that it never mentions.
 
 ### Reading an earlier table
-- Every table in the file needs the six columns' header, and no merged cells or nested tables. Each row
-  needs a positive whole number of its own. So an empty row is refused, and so is a number too large to
-  count on from, of about 19 digits. Of several files that are refused, the first is named.
+- The file has to be a response table. Every table in it needs the six columns' header, and no merged cells
+  or nested tables. Each row needs a positive whole number of its own. So an empty row is refused, and so is
+  a number too large to count on from, of about 19 digits. Of several refused files, the first is named.
 - Pending tracked changes are refused. So is a margin comment, picture or footnote, also outside the rows,
   but not in a page's header or footer. Any frame or shape counts as a picture.
 - A response, and all of an unmatched row, keeps its text, superscripts, subscripts and strike-through, and
@@ -156,6 +157,7 @@ in an annotated draft, and its *original* is the same comment in a reviewer's co
   rewriting explains why they're apart.
 
 ### Pooling several tables
+- New comments are numbered on from the highest number in any of the tables.
 - A row's different responses are each kept whole, in the order that their tables are named, and standard
   error names the row and those tables. A response is left out if another has all its paragraphs, together
   and in order. Blank paragraphs and spacing make no other response, but superscripts, subscripts,

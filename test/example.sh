@@ -12,14 +12,14 @@ grep -qF 'Tide gauges are unreliable before 1950.' collated/responses.fodt
 "$PROGRAM" draft.fodt jonas.fodt amara.fodt --out reversed > /dev/null
 cmp collated/annotated.fodt reversed/annotated.fodt
 
-# A second round, as README.md shows it.
+# A second round, with README.md's line from an editor.
 line='<text:p>Place: as they erode. Coastal flooding will become more frequent.</text:p>'
 sed "s|One of these:</text:p>|&$line|" collated/responses.fodt > filled.fodt
 summary=$("$PROGRAM" collated/annotated.fodt amara.fodt jonas.fodt --earlier filled.fodt --out second)
 test "$summary" = '4 comments: 3 placed, 0 for an editor to place, 1 not found
 Earlier rows: 4 matched, 0 unmatched, 0 with a response'
 
-# Two authors' tables, as README.md shows them.
+# Two authors' tables, with a response in each.
 empty='<text:p text:style-name="Plain"></text:p>'
 sed "s|$empty|<text:p>Accepted.</text:p>|1" collated/responses.fodt > sea.fodt
 sed "s|$empty|<text:p>Noted.</text:p>|2" collated/responses.fodt > land.fodt
